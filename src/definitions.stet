@@ -1,0 +1,127 @@
+// Reads an album's definition, such as `beach and (print or web) and not "Trinidad and Tobago"`.
+// `not` binds most tightly, and then `and`, and then `or`.
+import unicode
+import ./rules { Rule }
+
+// This bounds the depth of a rule, and so of each recursion over one.
+const max_words = 1000
+
+pub data Definition {
+  text: Text,
+  rule: Rule,
+  spellings: Map<Text, Text>,  // how the definition writes each tag, by its key
+}
+
+// What's wrong with something that a person wrote, in words for that person.
+pub data Mistake { message: Text }
+
+type Word = tag(Text) | and_word | or_word | not_word | open | close
+
+const separators = ascii_set(" \t()\"")
+
+pub fn parse(text: Str) -> Definition {
+  words = split_words(text)
+  if words.size > max_words {
+    fail Mistake { message: "it has more than {max_words} words" }
+  }
+
+  var parser = Parser { words }
+  rule = parser.alternatives()
+  parser.end_group(none)
+  Definition { text: unicode.trim(text), rule, spellings: parser.spellings }
+}
+
+fn split_words(text: Str) -> List<Word> {
+  var words = List<Word>(), rest = unicode.trim(text)
+  while not rest.is_empty() {
+    (word, after) = first_word(rest)
+    words.push(word)
+    rest = unicode.trim(after)
+  }
+
+  words
+}
+
+// Returns the word that the text starts with, and what follows it.
+fn first_word(text: Str) -> (Word, Str) {
+  if text.strip_prefix("(") is some(rest) { return (:open, rest) }
+  if text.strip_prefix(")") is some(rest) { return (:close, rest) }
+  if text.strip_prefix("\"") is some(quoted) {
+    (name, some(rest)) = quoted.cut('"') else fail Mistake { message: "a quote isn't closed" }
+    return (tag_named(name), rest)
+  }
+
+  end = text.find_in(separators) else text.size
+  word: Word = match text[..end].lower_ascii() {
+    "and" => :and_word
+    "or" => :or_word
+    "not" => :not_word
+    else => tag_named(text[..end])
+  }
+
+  (word, text[end..])
+}
+
+// Any of these tags may be written to a tag file, so each has to read back from there as one tag.
+fn tag_named(name: Str) -> Word {
+  tag = unicode.trim(name)
+  if tag.is_empty() { fail Mistake { message: "a tag can't be empty" } }
+  if tag.has(',') {
+    fail Mistake { message: "join tags with `and` or `or`, and not with a comma" }
+  }
+
+  if tag.chars.any(c => c.is_unsafe_to_print()) {
+    fail Mistake { message: "a tag can't have a control character" }
+  }
+
+  :tag(tag)
+}
+
+type Parser { words: List<Word>, at: Int = 0, spellings: Map<Text, Text> = Map() }
+
+fn Parser.eat(edit self, word: Word) -> Bool {
+  if @words.get(@at) != word { return false }
+  @at += 1
+  true
+}
+
+fn Parser.alternatives(edit self) -> Rule {
+  var rule = @requirements()
+  while @eat(:or_word) { rule = :either(rule, @requirements()) }
+  rule
+}
+
+fn Parser.requirements(edit self) -> Rule {
+  var rule = @term()
+  while @eat(:and_word) { rule = :both(rule, @term()) }
+  rule
+}
+
+fn Parser.term(edit self) -> Rule {
+  if @eat(:not_word) { return :negated(@term()) }
+  if @eat(:open) {
+    rule = @alternatives()
+    @end_group(:close)
+    return rule
+  }
+
+  some(:tag(tag)) = @words.get(@at) else fail Mistake { message: "a tag is missing" }
+  key = rules.key_of(tag)
+  if not @spellings.has(key) { @spellings[key] = tag }
+  @at += 1
+  :tagged(key)
+}
+
+// Steps over what has to follow a whole rule: a closing parenthesis, or none for the end.
+fn Parser.end_group(edit self, expected: Word?) {
+  next = @words.get(@at)
+  if next is none | some(:close) and next != expected {
+    fail Mistake { message: "the parentheses don't match" }
+  }
+
+  if next != expected {
+    fail Mistake { message: "`and` or `or` is missing, or a tag of several words needs quotes" }
+  }
+
+  @at += 1
+}
