@@ -36,3 +36,6 @@ pub fn Rule.matches(self, tags: Tags) -> Bool {
     :either(left, right) => left.matches(tags) or right.matches(tags)
   }
 }
+
+// One tag to add to a photo, or to take off it.
+pub data Change { key: Text, is_added: Bool }

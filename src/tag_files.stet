@@ -1,0 +1,108 @@
+// The small text file beside each photo:
+//
+//     # Shot by A. Joseph
+//     tags: beach, print, St Lucia
+//     from: 2027-01-01
+//     until: 2027-12-31
+//
+// It's read strictly, since skipping a misspelled `until` would clear the photo for ever.
+import time { Date }
+import unicode
+import ./definitions { Mistake }
+import ./rules { Change, Rule, Tags }
+
+pub data TagFile { tags: Tags, from: Date? = none, until: Date? = none }
+
+// Both dates are days on which the photo may be used.
+pub fn TagFile.is_usable_on(self, day: Date) -> Bool {
+  claim result
+    == not ((@from is some(first) and day < first) or (@until is some(last) and last < day))
+
+  (@from else day) <= day <= (@until else day)
+}
+
+pub fn TagFile.belongs(self, rule: Rule, today: Date) -> Bool {
+  claim result == (rules.holds(rule, @tags) and @is_usable_on(today))
+
+  @is_usable_on(today) and rule.matches(@tags)
+}
+
+type Field = tags | from | until
+
+// Some Windows editors begin a file with this.
+pub const byte_order_mark = "\u{feff}"
+
+pub fn parse(text: Str) -> TagFile {
+  var values = Map<Field, Str>()
+  for index, line in text.trim_prefix(byte_order_mark).lines() {
+    // With another kind of line ending, the dates would pass for part of a tag or a comment.
+    if line.chars.any(c => c is '\r' | '\u{85}' | '\u{2028}' | '\u{2029}') {
+      fail Mistake { message: "line {index + 1} has an unusual line ending" }
+    }
+
+    if is_blank_or_comment(line) { continue }
+    (field, value) = split_field(line)
+      else fail Mistake { message: "line {index + 1} should begin with tags:, from:, until: or #" }
+
+    if values.has(field) {
+      fail Mistake { message: "it has more than one {field.name}: line" }
+    }
+
+    values[field] = value
+  }
+
+  // This also keeps a file that's empty, or that has only just been created, out of every album.
+  listed = values.get(:tags) else fail Mistake { message: "it has no tags: line" }
+  (from, until) = (parse_date(values, :from), parse_date(values, :until))
+  if from is some(first) and until is some(last) and last < first {
+    fail Mistake { message: "its until: date is before its from: date" }
+  }
+
+  TagFile { tags: Set.of(split_tags(listed).map(tag => rules.key_of(tag))), from, until }
+}
+
+pub fn is_blank_or_comment(line: Str) -> Bool { line.is_blank() or line.trim().starts_with("#") }
+
+fn split_field(line: Str) -> (Field, Str)? {
+  (name, value) = line.cut(':')
+  (try Field.from_name(name.trim().lower_ascii()), try value)
+}
+
+fn split_tags(listed: Str) -> List<Text> {
+  listed.split(',').map(tag => Text(unicode.trim(tag))).filter(tag => not tag.is_empty())
+}
+
+fn parse_date(values: Map<Field, Str>, field: Field) -> Date? {
+  value = try values.get(field)
+  Date.parse(value.trim())
+    else fail Mistake { message: "{field.name}: needs a date such as 2027-12-31" }
+}
+
+// Returns the text of a valid tag file with the changes made. Only its tags: line differs.
+// `spellings` says how to write each tag that's added.
+pub fn edited(text: Str, changes: [Change], spellings: Map<Text, Text>) -> Text {
+  lines = text.split('\n').map(line => {
+    (:tags, listed) = split_field(line.trim_prefix(byte_order_mark)) else return Text(line)
+    label = line[..line.size - listed.size]
+    ending = if line.ends_with("\r") { "\r" } else { "" }
+    tags = changed_tags(split_tags(listed), changes, spellings)
+    "{label}{tags.map(tag => " {tag}").join(",")}{ending}"
+  })
+
+  lines.join("\n")
+}
+
+fn changed_tags(
+  take tags: List<Text>,
+  changes: [Change],
+  spellings: Map<Text, Text>,
+) -> List<Text> {
+  for change in changes {
+    tags.retain(tag => rules.key_of(tag) != change.key)
+    if change.is_added {
+      tags.push(spellings.get(change.key) else panic("an added tag comes from a definition"))
+    }
+  }
+
+  tags
+}
