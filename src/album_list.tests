@@ -1,0 +1,21 @@
+test "albums are read, and comments and blank lines aren't" {
+  list = parse("\u{feff}# Ours\r\n\r\nSt. Lucia = \"St Lucia\" \r\n  Print=print\r\n")
+  expect list.albums.keys() == ["St. Lucia", "Print"] and list.mistakes.is_empty()
+  expect list.albums["St. Lucia"].text == `"St Lucia"`
+}
+
+test "a mistake is reported by its line, and spoils only that album" {
+  list = parse("A = a\nB = b and\nC: c\nD = d\nD = e\nE = e")
+  expect list.albums.keys() == ["A", "E"]
+  expect list.mistakes == [
+    "albums.txt, line 2: a tag is missing",
+    "albums.txt, line 3: it should look like NAME = DEFINITION",
+    "albums.txt, line 5: there's already an album named D",
+  ]
+}
+
+test "a name can't lead to another folder, or to another album's files" {
+  name = each("", "..", "../photos", "a/b", "a\u{0}", "A.note.txt", "A.set-aside", "x".repeat(201))
+  list = parse("{name} = a")
+  expect list.albums.is_empty() and list.mistakes[0].contains("an album's name can't")
+}

@@ -1,0 +1,25 @@
+// Where things are in a library:
+//
+//     albums.txt               the definitions
+//     problems.txt             what needs a person's attention, if anything does
+//     photos/                  the photos, in any folders, each beside its tag file
+//     albums/NAME/             an album's links, and its hidden ledger
+//     albums/NAME.note.txt     why changes to that album were undone
+//     albums/NAME.set-aside/   the real files that were put in that album
+
+pub const album_list = "albums.txt"
+pub const problems = "problems.txt"
+pub const photos = "photos"
+pub const albums = "albums"
+
+pub const tag_file_suffix = ".txt"
+pub const note_suffix = ".note.txt"
+pub const set_aside_suffix = ".set-aside"
+
+// File managers, editors and this program keep their own files under such names.
+pub fn is_hidden(name: Str) -> Bool { name.starts_with(".") }
+
+pub fn file_name(path: Str) -> Str {
+  (before, after) = path.cut_last('/')
+  after else before
+}

@@ -1,0 +1,80 @@
+// The photos folder. A photo is known by its path in there, such as 2026/grace-bay.jpg.
+import io
+import system
+import time { Date }
+import ./definitions { Mistake }
+import ./layout
+import ./rules { Rule }
+import ./tag_files { TagFile }
+
+pub data Catalog {
+  tag_files: Map<Text, TagFile> = Map(),
+  unusable: Map<Text, Text> = Map(),  // why each of the other files or folders is in no album
+}
+
+// The photos that an album with this rule should hold.
+pub fn Catalog.members(self, rule: Rule, today: Date) -> Set<Text> {
+  claim every photo: Text {
+    result.has(photo)
+      == (@tag_files.get(photo) is some(file)
+        and rules.holds(rule, file.tags)
+        and file.is_usable_on(today))
+  }
+
+  var members = Set<Text>()
+  for photo, file in @tag_files {
+    if file.belongs(rule, today) { members.add(photo) }
+  }
+
+  members
+}
+
+pub fn Catalog.problems(self) -> List<Text> {
+  @unusable.map((path, reason) => "{layout.photos}/{path}: {reason}")
+}
+
+// A photo that can't be read about is left out, since nobody knows whether it may be used.
+pub fn read_catalog(library: io.Folder) -> Catalog {
+  var catalog = Catalog {}
+  catalog.add_folder(library, layout.photos, "")
+  catalog
+}
+
+// `prefix` is what the paths of the photos in this folder begin with.
+fn Catalog.add_folder(edit self, parent: io.Folder, name: Str, prefix: Str) {
+  @add_entries(parent.subfolder(name), prefix) catch e {
+    if e.reason is :canceled { fail e }
+    @unusable[prefix] = "the folder can't be read: {e.reason}"
+  }
+}
+
+fn Catalog.add_entries(edit self, folder: io.Folder, prefix: Str) fails io.Error {
+  for entry in folder.list() {
+    name = entry.name
+    if layout.is_hidden(name) or name.ends_with("~") { continue }
+    if entry.stat.kind is :folder {
+      @add_folder(folder, name, "{prefix}{name}/")
+    } else if not name.ends_with(layout.tag_file_suffix) {
+      @add_photo(folder, entry, "{prefix}{name}")
+    }
+  }
+}
+
+fn Catalog.add_photo(edit self, folder: io.Folder, entry: io.Entry, photo: Str) {
+  if entry.stat.kind is not :file {
+    @unusable[photo] = "it's a link or a special file, and not a photo"
+    return
+  }
+
+  name = "{entry.name}{layout.tag_file_suffix}"
+  @tag_files[photo] = tag_files.parse(folder.read_text(name)) catch e {
+    @unusable[photo] = match e {
+      Mistake(mistake) => "its tag file has a mistake: {mistake.message}"
+      io.Error { reason: :canceled, .. } => fail folder.error(name, :canceled)
+      io.Error { reason: :missing, .. } => "it has no tag file, which would be named {name}"
+      io.Error(failure) => "its tag file can't be read: {failure.reason}"
+    }
+
+    return
+  }
+}
