@@ -1,0 +1,109 @@
+// Works out what to take out of an album's folder and which links to make, so that it holds one
+// link to each photo that it should, and nothing else.
+import ./layout
+
+pub type Item =
+  // A standard link is written as the watcher would write it, so it works if the library is moved.
+  | link(photo: Text, is_standard: Bool)
+  | stray_link(target: Text)  // a link that doesn't lead into the photos folder
+  | not_a_link
+
+pub data Entry { name: Text, item: Item }
+
+pub fn Entry.photo(self) -> Text? {
+  if @item is :link(photo, _) { photo } else { none }
+}
+
+// The name of each photo's link, by the photo.
+pub type Links = Map<Text, Text>
+
+pub data Plan { kept: Links, taken_out: List<Entry>, made: Links }
+
+pub fn Plan.is_empty(self) -> Bool { @taken_out.is_empty() and @made.is_empty() }
+
+// `earlier` has the names that links used to have, so that a restored link gets its name back.
+pub fn make(entries: [Entry], members: Set<Text>, earlier: Links) -> Plan {
+  // Each member ends up with one link, and no other photo does.
+  claim every photo: Text {
+    members.has(photo) == (result.kept.has(photo) or result.made.has(photo))
+      and not (result.kept.has(photo) and result.made.has(photo))
+  }
+
+  claim every photo, name in result.kept { entries.has(Entry { name, item: :link(photo, true) }) }
+
+  // Everything else goes.
+  claim every entry in entries { result.taken_out.has(entry) != is_kept(entry, result.kept) }
+
+  kept = links_to_keep(entries, members, earlier)
+  taken_out = entries.filter(entry => not is_kept(entry, kept))
+  var names = Names.new(kept, earlier, taken_out), made = Links()
+  for photo in members {
+    if not kept.has(photo) { made[photo] = names.choose(photo) }
+  }
+
+  Plan { kept, taken_out, made }
+}
+
+fn is_kept(entry: Entry, kept: Links) -> Bool {
+  claim result == (entry.item is :link(photo, true) and kept.get(photo) == entry.name)
+
+  entry.item is :link(photo, true) and kept.get(photo) == entry.name
+}
+
+// If a photo has several links, the one that it had before stays.
+fn links_to_keep(entries: [Entry], members: Set<Text>, earlier: Links) -> Links {
+  claim every photo, name in result {
+    members.has(photo) and entries.has(Entry { name, item: :link(photo, true) })
+  }
+
+  var kept = Links()
+  for entry in entries {
+    :link(photo, true) = entry.item else continue
+    if members.has(photo) and (not kept.has(photo) or earlier.get(photo) == entry.name) {
+      kept[photo] = entry.name
+    }
+  }
+
+  kept
+}
+
+// Hands out names for new links. No two links get the same one.
+type Names {
+  taken: Set<Text>,
+  reserved: Links = Map(),
+  copies: Map<Text, Int> = Map(),  // the last number that was tried after each file name
+}
+
+fn Names.new(kept: Links, earlier: Links, taken_out: [Entry]) -> Names {
+  var names = Names { taken: Set.of(kept.values()) }
+  for photo, name in earlier { names.reserve(photo, name) }
+  for entry in taken_out {
+    if entry.photo() is some(photo) { names.reserve(photo, entry.name) }
+  }
+
+  names
+}
+
+fn Names.reserve(edit self, photo: Str, name: Str) {
+  if not @reserved.has(photo) and @taken.add(name) { @reserved[photo] = name }
+}
+
+fn Names.choose(edit self, photo: Str) -> Text {
+  if @reserved.get(photo) is some(name) { return name }
+  file_name = layout.file_name(photo)
+  var name = Text(file_name)
+  while not @taken.add(name) {
+    edit copies = @copies.get_or_insert(file_name, 1)
+    copies += 1
+    name = numbered(file_name, copies)
+  }
+
+  name
+}
+
+// Returns a name such as "bay (2).jpg". A long one is cut to fit in the system's 255 bytes.
+fn numbered(file_name: Str, number: Int) -> Text {
+  (stem, extension) = file_name.cut_last('.')
+  ending = if extension is some(letters) { ".{letters.first_bytes(20)}" } else { "" }
+  "{stem.first_bytes(200)} ({number}){ending}"
+}
