@@ -44,7 +44,7 @@ pub fn make(entries: [Entry], members: Set<Text>, earlier: Links) -> Plan {
   Plan { kept, taken_out, made }
 }
 
-fn is_kept(entry: Entry, kept: Links) -> Bool {
+pub fn is_kept(entry: Entry, kept: Links) -> Bool {
   claim result == (entry.item is :link(photo, true) and kept.get(photo) == entry.name)
 
   entry.item is :link(photo, true) and kept.get(photo) == entry.name

@@ -1,0 +1,182 @@
+// Each album's folder has a ledger of the links that the watcher left there. The system doesn't say
+// who changed a folder, so a change by hand is whatever differs from the ledger.
+//
+// The ledger is inside the folder so that deleting the album deletes it too, and with no ledger
+// there's nothing to differ from.
+import json { Json }
+import ./plans { Entry, Links, Plan }
+
+// A folder that's made again often gets the same inode, but not the same time of creation.
+pub data FolderId { inode: Int, created: Int? }
+
+pub data Ledger {
+  // A ledger only counts in the folder that it was written for, and not in a copy.
+  album: Text,
+  folder: FolderId,
+  definition: Text,
+  links: Links,
+  changing: Set<Text>,  // the photos whose links the watcher had begun to change
+}
+
+pub Ledger is Json { is_saved = true }
+
+// What one look at an album found. A missing folder has no id.
+pub data Contents { folder: FolderId? = none, ledger: Ledger? = none, entries: List<Entry> = [] }
+
+// Someone has added a link to this photo, or removed its link.
+pub data HandChange { photo: Text, is_added: Bool }
+
+// Why none of an album's changes may alter tags.
+pub type Doubt =
+  | no_ledger  // the album is new, or a copy, or is being deleted
+  | emptied    // all of its links have gone, which counts as deleting it
+  | redefined  // they were made under another definition
+
+pub spec fn has_link(entries: [Entry], photo: Text) -> Bool {
+  any entry in entries { entry.item is :link(target, _) and target == photo }
+}
+
+pub fn linked_photos(entries: [Entry]) -> Set<Text> {
+  claim every photo: Text { result.has(photo) == has_link(entries, photo) }
+
+  var photos = Set<Text>()
+  for entry in entries {
+    if entry.item is :link(photo, _) { photos.add(photo) }
+  }
+
+  photos
+}
+
+pub spec fn is_emptied(ledger: Ledger, entries: [Entry]) -> Bool {
+  ledger.links.size > 1 and every photo, _ in ledger.links { not has_link(entries, photo) }
+}
+
+pub fn Contents.doubt(self, definition: Str) -> Doubt? {
+  claim (result is none)
+    == (@ledger is some(ledger)
+      and not is_emptied(ledger, @entries)
+      and ledger.definition == definition)
+
+  ledger = @ledger else return :no_ledger
+  linked = linked_photos(@entries)
+  if ledger.links.size > 1 and not ledger.links.any((photo, _) => linked.has(photo)) {
+    return :emptied
+  }
+
+  if ledger.definition != definition { :redefined } else { none }
+}
+
+// The changes that ask for a tag edit. Nothing else does.
+pub fn Contents.hand_changes(self, definition: Str) -> List<HandChange> {
+  // Deleting an album asks for none, once its ledger has gone or all of its links have.
+  claim if @ledger is none { result.is_empty() }
+  claim if @ledger is some(ledger) and is_emptied(ledger, @entries) { result.is_empty() }
+
+  // Each is a real difference from the ledger, in a link that the watcher wasn't changing.
+  claim every change in result {
+    @ledger is some(ledger)
+      and not ledger.changing.has(change.photo)
+      and has_link(@entries, change.photo) == change.is_added
+      and ledger.links.has(change.photo) != change.is_added
+  }
+
+  if @doubt(definition) is not none { return [] }
+  ledger = @ledger else panic("a missing ledger is a doubt")
+  linked = linked_photos(@entries)
+  names = Set.of(@entries.map(entry => entry.name))
+  var changes = List<HandChange>()
+  for photo, name in ledger.links {
+    // A link that was overwritten, as by saving a file over it, wasn't meant to be removed.
+    if linked.has(photo) or names.has(name) or ledger.changing.has(photo) { continue }
+    changes.push(HandChange { photo, is_added: false })
+  }
+
+  for photo in linked {
+    if ledger.links.has(photo) or ledger.changing.has(photo) { continue }
+    changes.push(HandChange { photo, is_added: true })
+  }
+
+  changes
+}
+
+// Whether the folder is exactly as the watcher left it.
+pub fn Contents.is_undisturbed(self) -> Bool {
+  ledger = @ledger else return false
+  @entries.size == ledger.links.size and @entries.all(entry => plans.is_kept(entry, ledger.links))
+}
+
+// Whether carrying out the plan makes or takes out a link to this photo.
+pub spec fn touches(plan: Plan, photo: Text) -> Bool {
+  plan.made.has(photo) or has_link(plan.taken_out, photo)
+}
+
+// The ledger to save before any of a plan is carried out.
+pub fn before_plan(album: Str, folder: FolderId, definition: Str, plan: Plan) -> Ledger {
+  claim every photo: Text { result.changing.has(photo) == touches(plan, photo) }
+  claim identical(result.links, plan.kept)
+
+  var changing = linked_photos(plan.taken_out)
+  for photo, _ in plan.made { changing.add(photo) }
+  Ledger { album, folder, definition, links: plan.kept, changing }
+}
+
+// The ledger to save afterward. It has what the watcher did, and not what a new look would find,
+// so that a change that someone made meanwhile still stands out.
+pub fn Ledger.after_plan(take self, plan: Plan, failed: Set<Text>) -> Ledger {
+  claim identical(result.changing, failed)
+  claim every photo: Text {
+    result.links.has(photo)
+      == ((old self).links.has(photo) or (plan.made.has(photo) and not failed.has(photo)))
+  }
+
+  for photo, name in plan.made {
+    if not failed.has(photo) { @links[photo] = name }
+  }
+
+  @changing = failed
+  self
+}
+
+// However little or much of a plan was carried out before a crash, none of it is taken for a change
+// by hand. `later` is any state of the folder in which the other photos' links are as they were.
+pub proof fn own_changes_ask_for_nothing(
+  entries: [Entry],
+  members: Set<Text>,
+  earlier: Links,
+  album: Text,
+  folder: FolderId,
+  definition: Text,
+  later: Contents,
+  next_definition: Text,
+) {
+  claim {
+    plan = plans.make(entries, members, earlier)
+    if later.ledger is some(ledger)
+        and identical(ledger, before_plan(album, folder, definition, plan))
+        and every photo: Text {
+          touches(plan, photo) or has_link(later.entries, photo) == has_link(entries, photo)
+        } {
+      later.hand_changes(next_definition).is_empty()
+    }
+  }
+}
+
+// Nor is a plan that has been carried out, apart from the photos for which that failed.
+pub proof fn finished_changes_ask_for_nothing(
+  plan: Plan,
+  failed: Set<Text>,
+  album: Text,
+  folder: FolderId,
+  definition: Text,
+  later: Contents,
+  next_definition: Text,
+) {
+  claim if later.ledger is some(ledger)
+      and identical(ledger, before_plan(album, folder, definition, plan).after_plan(plan, failed))
+      and every photo: Text {
+        failed.has(photo)
+          or has_link(later.entries, photo) == (plan.kept.has(photo) or plan.made.has(photo))
+      } {
+    later.hand_changes(next_definition).is_empty()
+  }
+}

@@ -1,0 +1,41 @@
+fn link(photo: Str) -> Entry { Entry { name: photo, item: :link(photo, true) } }
+fn added(photo: Str) -> HandChange { HandChange { photo, is_added: true } }
+fn removed(photo: Str) -> HandChange { HandChange { photo, is_added: false } }
+
+// An album whose ledger has these photos, and whose folder now has these entries.
+fn album(recorded: [Text], entries: [Entry], changing: [Text] = []) -> Contents {
+  folder = FolderId { inode: 1, created: none }
+  links = Links.of(recorded, photo => (photo, photo))
+  ledger = Ledger { album: "A", folder, definition: "beach", links, changing: Set.of(changing) }
+  Contents { folder, ledger, entries: copy entries }
+}
+
+test "links that differ from the ledger were added or removed by hand" {
+  expect album(["a", "b"], [link("a"), link("b")]).is_undisturbed()
+  changed = album(["a", "b"], [link("a"), link("c")])
+  expect changed.hand_changes("beach") == [removed("b"), added("c")]
+  expect not changed.is_undisturbed()
+}
+
+test "renaming, duplicating or overwriting a link asks for nothing" {
+  renamed = Entry { name: "cover", item: :link("b", true) }
+  overwritten = Entry { name: "b", item: :not_a_link }
+  for rest in [List.filled(1, renamed), [renamed, link("b")], [overwritten]] {
+    contents = album(["a", "b"], [link("a")] + rest)
+    expect contents.hand_changes("beach").is_empty() and not contents.is_undisturbed()
+  }
+}
+
+test "the watcher's unfinished changes ask for nothing, and others beside them still count" {
+  expect album(["a", "b"], [link("a"), link("c")], ["c", "d"]).hand_changes("beach")
+    == [removed("b")]
+}
+
+test "removing every link is deleting the album, unless it had only one" {
+  expect album(["a", "b"], []).doubt("beach") == :emptied
+  expect album(["a"], []).hand_changes("beach") == [removed("a")]
+}
+
+test "a change that was made under another definition asks for nothing" {
+  expect album(["a", "b"], [link("a")]).hand_changes("print").is_empty()
+}
