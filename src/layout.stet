@@ -16,6 +16,10 @@ pub const tag_file_suffix = ".txt"
 pub const note_suffix = ".note.txt"
 pub const set_aside_suffix = ".set-aside"
 
+pub fn album_folder(album: Str) -> Text { "{albums}/{album}" }
+pub fn in_album(album: Str, name: Str) -> Text { "{albums}/{album}/{name}" }
+pub fn set_aside_folder(album: Str) -> Text { "{albums}/{album}{set_aside_suffix}" }
+
 // File managers, editors and this program keep their own files under such names.
 pub fn is_hidden(name: Str) -> Bool { name.starts_with(".") }
 

@@ -1,6 +1,5 @@
 // The photos folder. A photo is known by its path in there, such as 2026/grace-bay.jpg.
 import io
-import system
 import time { Date }
 import ./definitions { Mistake }
 import ./layout
@@ -43,7 +42,6 @@ pub fn read_catalog(library: io.Folder) -> Catalog {
 // `prefix` is what the paths of the photos in this folder begin with.
 fn Catalog.add_folder(edit self, parent: io.Folder, name: Str, prefix: Str) {
   @add_entries(parent.subfolder(name), prefix) catch e {
-    if e.reason is :canceled { fail e }
     @unusable[prefix] = "the folder can't be read: {e.reason}"
   }
 }
@@ -70,7 +68,6 @@ fn Catalog.add_photo(edit self, folder: io.Folder, entry: io.Entry, photo: Str) 
   @tag_files[photo] = tag_files.parse(folder.read_text(name)) catch e {
     @unusable[photo] = match e {
       Mistake(mistake) => "its tag file has a mistake: {mistake.message}"
-      io.Error { reason: :canceled, .. } => fail folder.error(name, :canceled)
       io.Error { reason: :missing, .. } => "it has no tag file, which would be named {name}"
       io.Error(failure) => "its tag file can't be read: {failure.reason}"
     }

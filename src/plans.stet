@@ -102,7 +102,7 @@ fn Names.choose(edit self, photo: Str) -> Text {
 }
 
 // Returns a name such as "bay (2).jpg". A long one is cut to fit in the system's 255 bytes.
-fn numbered(file_name: Str, number: Int) -> Text {
+pub fn numbered(file_name: Str, number: Int) -> Text {
   (stem, extension) = file_name.cut_last('.')
   ending = if extension is some(letters) { ".{letters.first_bytes(20)}" } else { "" }
   "{stem.first_bytes(200)} ({number}){ending}"

@@ -1,0 +1,185 @@
+// Looks at an album's folder, and changes it in an order that's safe to stop at any point.
+import file_details
+import io
+import json
+import system
+import unix
+import ./layout
+import ./ledgers { Contents, FolderId, Ledger }
+import ./library { Library }
+import ./plans { Entry, Item, Plan }
+
+pub const ledger_name = ".ledger"
+pub const ledger_draft = "{layout.albums}/.ledger-draft"
+
+// Whatever is being taken out of an album has this name for a moment.
+const leaving_name = ".leaving"
+
+// What a standard link's target begins with.
+const way_to_photos = "../../{layout.photos}/"
+
+pub fn look(library: Library, album: Str) -> Contents {
+  folder = library.top.subfolder(
+    layout.album_folder(album)
+  ) catch io.Error { reason: :missing, .. } {
+    return Contents {}
+  }
+
+  id = id_of(folder)
+  var contents = Contents { folder: id, ledger: read_ledger(folder, album, id) }
+  for entry in folder.list() {
+    if layout.is_hidden(entry.name) { continue }
+    item = item_of(library, folder, album, entry) catch io.Error { reason: :missing, .. } {
+      continue
+    }
+
+    contents.entries.push(Entry { name: entry.name, item })
+  }
+
+  contents
+}
+
+fn id_of(folder: io.Folder) -> FolderId {
+  created = match FileInfo.id_of(folder.handle) {
+    :ok(identity) => identity.created
+    :unsupported => none
+    :failed(reason) => fail folder.error("", reason)
+  }
+
+  FolderId { inode: file_details.metadata_of(folder).inode, created }
+}
+
+// A ledger that's damaged, or that came from another folder, is as good as none.
+fn read_ledger(folder: io.Folder, album: Str, id: FolderId) -> Ledger? {
+  text = folder.read(ledger_name) catch io.Error { reason: :missing, .. } { return none }
+  ledger = json.decode<Ledger>(text) catch _ { return none }
+  has_bad_name = ledger.links.any((_, name) => layout.is_hidden(name) or name.has('/'))
+  if ledger.album != album or ledger.folder != id or has_bad_name { none } else { ledger }
+}
+
+fn item_of(library: Library, folder: io.Folder, album: Str, entry: io.Entry) -> Item {
+  if entry.stat.kind is not :link { return :not_a_link }
+  target = system.decode_file_name(file_details.link_target_in(folder, entry.name))
+  if target.strip_prefix(way_to_photos) is some(photo) and is_plain_path(photo) {
+    return :link(photo, true)
+  }
+
+  if photo_behind(library, album, entry.name) is some(photo) {
+    :link(photo, false)
+  } else {
+    :stray_link(target)
+  }
+}
+
+fn is_plain_path(path: Str) -> Bool { path.split('/').all(name => name is not "" | "." | "..") }
+
+// People's links may be absolute, or may go by way of other links, so the system resolves them.
+fn photo_behind(library: Library, album: Str, name: Str) -> Text? {
+  link: Path = "{library.path}/albums/{album}/{name}"
+  file = io.real_path(link.any_links()) catch e {
+    if e.reason is :missing | :not_folder | :invalid | :denied { return none }
+    fail e
+  }
+
+  Text(try file.strip_prefix("{io.real_path("{library.path}/photos")}/"))
+}
+
+// Carries out a plan that was made from `seen`. If one link can't be changed the others still are,
+// and then it fails.
+pub fn carry_out(library: Library, album: Str, definition: Str, seen: Contents, plan: Plan) {
+  top = library.top
+  folder = seen.folder else make_folder(top, album)
+  finish_leaving(top, album)
+
+  ledger = ledgers.before_plan(album, folder, definition, plan)
+  if seen.ledger is none {
+    top.sync(layout.album_folder(album))
+    top.save(layout.in_album(album, ledger_name), json.encode(ledger))
+  } else if seen.ledger != ledger {
+    replace_ledger(top, ledger)
+  }
+
+  if plan.is_empty() { return }
+  (failed, failure) = change_links(top, album, plan)
+  replace_ledger(top, ledger.after_plan(plan, failed))
+  if failure is some(e) { fail e }
+}
+
+fn make_folder(top: io.Folder, album: Str) -> FolderId {
+  top.make_folders(layout.album_folder(album))
+  id_of(top.subfolder(layout.album_folder(album)))
+}
+
+// Fails if the old ledger has gone. The album is then being deleted, and a new ledger would make
+// the rest of that look like links being removed one by one.
+fn replace_ledger(top: io.Folder, ledger: Ledger) {
+  // A ledger mustn't survive a power cut without the links that it describes.
+  top.sync(layout.album_folder(ledger.album))
+
+  path = layout.in_album(ledger.album, ledger_name)
+  top.remove(ledger_draft, durable: false)
+  top.stage(path, json.encode(ledger), ledger_draft)
+  if top.swap(ledger_draft, path) { return top.remove(ledger_draft, durable: false) }
+
+  // This disk can't swap, so the check and the rename are two steps.
+  if not top.exists(path) { fail top.error(path, :missing) }
+  top.rename(ledger_draft, path)
+}
+
+// Returns the photos whose links couldn't be changed, and the first failure.
+fn change_links(top: io.Folder, album: Str, plan: Plan) -> (Set<Text>, io.Error?) {
+  var failed = Set<Text>(), failure: io.Error? = none
+  for entry in plan.taken_out {
+    take_out(top, album, entry) catch e {
+      if entry.photo() is some(photo) { failed.add(photo) }
+      if failure is none { failure = e }
+    }
+  }
+
+  for photo, name in plan.made {
+    target = "{way_to_photos}{photo}"
+    file_details.make_symlink_below(top, layout.in_album(album, name), target) catch e {
+      failed.add(photo)
+      if failure is none { failure = e }
+    }
+  }
+
+  (failed, failure)
+}
+
+// Someone may have moved a real file over a link since we looked, so a link isn't removed under a
+// name that others use.
+fn take_out(top: io.Folder, album: Str, entry: Entry) {
+  if entry.item is :not_a_link { return set_aside(top, album, entry.name, entry.name) }
+  top.rename_new(
+    layout.in_album(album, entry.name),
+    layout.in_album(album, leaving_name),
+    durable: false,
+  )
+  finish_leaving(top, album, entry.name)
+}
+
+// After a crash, the name that it had is no longer known.
+fn finish_leaving(top: io.Folder, album: Str, name: Str = "recovered") {
+  path = layout.in_album(album, leaving_name)
+  stat = top.stat(path) else return
+  if stat.kind is :link {
+    top.remove(path, durable: false)
+  } else {
+    set_aside(top, album, leaving_name, name)
+  }
+}
+
+// It may be the only copy of a photo, so it's moved, and never over another file.
+fn set_aside(top: io.Folder, album: Str, name: Str, new_name: Str) {
+  folder = layout.set_aside_folder(album)
+  top.make_folders(folder)
+  var destination = "{folder}/{new_name}", copies = 1
+  while top.exists(destination) {
+    copies += 1
+    destination = "{folder}/{plans.numbered(new_name, copies)}"
+  }
+
+  top.rename_new(layout.in_album(album, name), destination)
+  Log.line("{album}: set aside {destination}")
+}

@@ -1,0 +1,74 @@
+// What the staff do and see, on the simulated machine of a scenario test. The library is L, and the
+// date there is 2027-03-01.
+import file_details
+import io
+import system
+import server/scenarios { CommandResult, main_host, read_file, run_command, write_file }
+
+pub const files: [(Str, [u8])] = [
+  ("L/albums.txt", "Beaches = beach\nPrint = beach and print\nWater = beach or reef\n"),
+  ("L/photos/bay.jpg", "bay pixels"),
+  ("L/photos/bay.jpg.txt", "tags: beach, print\n"),
+  ("L/photos/cove.jpg", "cove pixels"),
+  ("L/photos/cove.jpg.txt", "# A. Joseph\ntags: beach, print\nuntil: 2027-03-01\n"),
+  ("L/photos/dunes.jpg", "dunes pixels"),
+  ("L/photos/dunes.jpg.txt", "tags: beach\n"),
+  ("L/photos/expired.jpg", "expired pixels"),
+  ("L/photos/expired.jpg.txt", "tags: print\nuntil: 2027-02-28\n"),
+  ("L/photos/town/fort.jpg", "fort pixels"),
+  ("L/photos/town/fort.jpg.txt", "tags: history\n"),
+]
+
+fn on_machine<R>(work: fn() -> R fails io.Error) -> R {
+  main_host().run_function(() => work() catch e { panic("the staff couldn't do that: {e}") })
+}
+
+fn top() -> io.Folder { io.Folder.open_to_edit("L") }
+
+pub fn run_once() -> CommandResult { run_command("L --once") }
+
+pub fn sync() {
+  result = run_once()
+  if result.exit_code != 0 { panic("{result.stderr}") }
+}
+
+pub fn remove(path: Str) { on_machine(() => top().remove_tree(path)) }
+pub fn move(from: Str, to: Str) { on_machine(() => top().rename(from, to)) }
+pub fn exists(path: Str) -> Bool { on_machine(() => top().exists(path)) }
+pub fn write(path: Str, text: Str) { on_machine(() => top().save(path, text)) }
+pub fn make_folder(path: Str) { on_machine(() => top().make_folders(path)) }
+pub fn text_of(path: Str) -> Text { read_file("L/{path}") else "(missing)" }
+
+pub fn make_link(path: Str, target: Str) {
+  on_machine(() => file_details.make_symlink(system.any_path(target), system.any_path("L/{path}")))
+}
+
+// Lists an album as in "bay.jpg fort.jpg>town/fort.jpg", where > shows a link's target if that
+// isn't the photo of the same name. Anything but a link has a ! after it.
+pub fn album(name: Str) -> Text {
+  on_machine(() => {
+    if not top().exists("albums/{name}") { return "(missing)" }
+    folder = top().subfolder("albums/{name}")
+    shown = folder.list().filter(entry => not entry.name.starts_with(".")).map(entry => {
+      if entry.stat.kind is not :link { return "{entry.name}!" }
+      target = file_details.link_target_in(folder, entry.name).utf8_lossy()
+      photo = target.trim_prefix("../../photos/")
+      if photo == entry.name and photo != target { entry.name } else { "{entry.name}>{photo}" }
+    })
+
+    shown.join(" ")
+  })
+}
+
+// The photos and tag files that aren't as they were at the start.
+pub fn changed_files() -> List<Text> {
+  changed =
+    files.filter(((path, text)) => path.starts_with("L/photos/") and read_file(path)?.bytes != text)
+  changed.map(((path, _)) => Text(path.trim_prefix("L/photos/")))
+}
+
+pub fn expect_albums_as_at_first() {
+  expect album("Beaches") == "bay.jpg cove.jpg dunes.jpg"
+  expect album("Print") == "bay.jpg cove.jpg"
+  expect album("Water") == "bay.jpg cove.jpg dunes.jpg"
+}
