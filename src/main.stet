@@ -1,17 +1,21 @@
 import cli
 import io
 import system
+import tasks
 import zone
-import ./keeper
+import ./keeper { Keeper, log }
 import ./library { Library }
 
 // Keeps folders of links in step with photo tags and usage dates.
 data Options {
-  library: cli.File,  // the folder that has albums.txt and photos/
-  once: Bool,         // bring the albums into step, and then exit
+  library: cli.File,          // the folder that has albums.txt and photos/
+  once: Bool,                 // bring the albums into step, and then exit
+  settle: SettlingTime = 5s,  // how long an album has to be still before changes to it count
 }
 
-Options is cli.Cli { library as "LIBRARY" }
+Options is cli.Cli { library as "LIBRARY", settle as "--settle DURATION" }
+
+type SettlingTime = Duration where it > 0s, "has to be more than 0s"
 
 fn run(options: Options) -> u8 {
   local = zone.local(system.time_zone())
@@ -22,9 +26,17 @@ fn run(options: Options) -> u8 {
     return io.report(2, "albums: another copy is already looking after {options.library}")
   }
 
-  problems = keeper.pass(library, local.to_local(Clock.now()).date)
-  for problem in problems { Log.line("{system.unquoted_line(problem)}") }
-  if problems.is_empty() { 0 } else { 1 }
+  var keeper = Keeper.new(options.settle)
+  loop {
+    outcome = keeper.pass(library, local.to_local(Clock.now()).date)
+    if outcome.is_waiting {
+      _ = tasks.sleep(options.settle)
+      continue
+    }
+
+    for problem in outcome.problems { log(problem) }
+    return if outcome.problems.is_empty() { 0 } else { 1 }
+  }
 }
 
 fn main() -> u8 {

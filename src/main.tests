@@ -1,6 +1,6 @@
 // These tests run the real main on a simulated machine.
 import server/scenarios { CommandResult, main_host, move_clock, run_command }
-import ./staff { album, changed_files, expect_albums_as_at_first, sync, text_of }
+import ./staff { album, changed_files, expect_albums_as_at_first, note, sync, text_of }
 
 // Runs a scene in a library whose albums have been filled.
 fn in_library(scene: fn()) {
@@ -71,5 +71,73 @@ test "a folder that isn't a library is refused" with scenarios {
       exit_code: 2,
       stderr: "albums: \"L/photos/photos\": no such file or folder\n",
     }
+  })
+}
+
+test "a deleted album comes back, however much of it was deleted, and no tag changes"
+    with scenarios {
+  in_library(() => {
+    (paths, explanation) = each(
+      (["Water/.ledger", "Water/bay.jpg"], "ledger was missing"),
+      (["Print/bay.jpg", "Print/cove.jpg"], "counts as deleting it"),
+    )
+    for path in paths { staff.remove("albums/{path}") }
+    staff.remove("albums/Beaches")
+    sync()
+    expect_albums_as_at_first()
+    expect changed_files().is_empty() and (note("Water") + note("Print")).contains(explanation)
+  })
+}
+
+test "a ledger doesn't count in another album, or in a copy of its own" with scenarios {
+  in_library(() => {
+    ledger = text_of("albums/Water/.ledger")
+    for name in ["Print", "Water"] { staff.remove("albums/{name}") }
+    staff.move("albums/Beaches", "albums/Print")
+    staff.make_folder("albums/Water")
+    staff.write("albums/Water/.ledger", ledger)
+    staff.make_link("albums/Water/bay.jpg", "../../photos/bay.jpg")
+    sync()
+    expect_albums_as_at_first()
+    expect changed_files().is_empty()
+    expect note("Print").ends_with("no tags were changed.\n  Took out the link to dunes.jpg\n\n")
+  })
+}
+
+test "a link that's overwritten comes back, and a link to something else goes" with scenarios {
+  in_library(() => {
+    staff.write("retouched.jpg", "retouched")
+    staff.move("retouched.jpg", "albums/Beaches/bay.jpg")
+    staff.make_link("albums/Beaches/list", "../../albums.txt")
+    sync()
+    expect_albums_as_at_first()
+    expect changed_files().is_empty() and text_of("albums/Beaches.set-aside/bay.jpg") == "retouched"
+    expect note("Beaches") == """
+      2027-03-01: bay.jpg isn't a link, so it has been moved to albums/Beaches.set-aside. Keep photos in photos/, and put links to them in albums.
+
+      2027-03-01: The link list was removed, because ../../albums.txt isn't one of the library's photos.
+
+      2027-03-01: The link to bay.jpg was overwritten, so it has been put back. Its tags weren't changed.
+
+
+      """
+  })
+}
+
+test "a renamed link keeps its new name" with scenarios {
+  in_library(() => {
+    staff.move("albums/Beaches/bay.jpg", "albums/Beaches/cover.jpg")
+    sync()
+    expect album("Beaches") == "cove.jpg cover.jpg>bay.jpg dunes.jpg"
+    expect changed_files().is_empty() and note("Beaches") == "(missing)"
+  })
+}
+
+test "a note that can't be written doesn't keep an expired photo in its album" with scenarios {
+  in_library(() => {
+    staff.make_folder("albums/Print.note.txt")
+    staff.write("albums/Print/new.jpg", "new")
+    move_clock(24h)
+    expect staff.run_once().exit_code == 1 and album("Print") == "bay.jpg"
   })
 }

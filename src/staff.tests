@@ -72,3 +72,5 @@ pub fn expect_albums_as_at_first() {
   expect album("Print") == "bay.jpg cove.jpg"
   expect album("Water") == "bay.jpg cove.jpg dunes.jpg"
 }
+
+pub fn note(name: Str) -> Text { text_of("albums/{name}.note.txt") }

@@ -1,0 +1,65 @@
+// The notes that tell the staff why an album was put back as it was.
+import io
+import time { Date }
+import ./layout
+import ./ledgers { Contents, Doubt }
+import ./library { Library }
+import ./plans { Entry, Plan }
+
+const for_good = "To be rid of an album, take its line out of {layout.album_list}."
+
+pub const deleted =
+  "The album was deleted, so it has been made again. No tags were changed. {for_good}"
+
+table doubted(doubt: Doubt) -> Text {
+  :no_ledger => "The album's hidden ledger was missing, or was another folder's, so there's no telling which links were changed by hand."
+  :emptied   => "All of the album's links were removed at once, which counts as deleting it. To untag every photo, remove them in two goes. {for_good}"
+  :redefined => "The album's definition was changed at the same time as its links."
+}
+
+// Explains the parts of a plan that undo what someone did to a folder, apart from changes that
+// asked for a tag edit.
+pub fn for_plan(album: Str, definition: Str, seen: Contents, plan: Plan) -> List<Text> {
+  var notes = plan.taken_out.filter_map(entry => for_unwanted(album, entry))
+  if seen.folder is none or seen.is_undisturbed() or plan.is_empty() { return notes }
+  if seen.doubt(definition) is some(doubt) {
+    var note = "{doubted(doubt)} The album has been restored, and no tags were changed."
+    for entry in plan.taken_out {
+      if entry.photo() is some(photo) { note.add("\n  Took out the link to {photo}") }
+    }
+
+    notes.push(note)
+  } else if seen.ledger is some(ledger) {
+    names = Set.of(plan.taken_out.map(entry => entry.name) + plan.kept.values())
+    linked = ledgers.linked_photos(seen.entries)
+    for photo, _ in plan.made {
+      if not linked.has(photo) and ledger.links.get(photo) is some(name) and names.has(name) {
+        notes.push(
+          "The link to {photo} was overwritten, so it has been put back. Its tags weren't changed."
+        )
+      }
+    }
+  }
+
+  notes
+}
+
+fn for_unwanted(album: Str, entry: Entry) -> Text? {
+  match entry.item {
+    :link(_, _) => none
+    :stray_link(target) =>
+      "The link {entry.name} was removed, because {target} isn't one of the library's photos."
+    :not_a_link => "{entry.name} isn't a link, so it has been moved to {layout.set_aside_folder(album)}. Keep photos in {layout.photos}/, and put links to them in albums."
+  }
+}
+
+// Adds to the end of an album's note. Trying a change again doesn't repeat what it said that day.
+pub fn add(library: Library, album: Str, notes: [Text], today: Date) {
+  if notes.is_empty() { return }
+  path = "{layout.album_folder(album)}{layout.note_suffix}"
+  earlier = library.top.read(path) catch io.Error { reason: :missing, .. } { [] }
+  written = Set.of(earlier.utf8_lossy().split_text("\n\n").map(paragraph => Text(paragraph)))
+  fresh = notes.map(note => "{today}: {note}").filter(paragraph => not written.has(paragraph))
+  if fresh.is_empty() { return }
+  library.top.save(path, concat([earlier, fresh.join("\n\n"), "\n\n"]))
+}
