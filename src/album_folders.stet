@@ -3,7 +3,6 @@ import file_details
 import io
 import json
 import system
-import unix
 import ./layout
 import ./ledgers { Contents, FolderId, Ledger }
 import ./library { Library }
@@ -11,6 +10,10 @@ import ./plans { Entry, Item, Plan }
 
 pub const ledger_name = ".ledger"
 pub const ledger_draft = "{layout.albums}/.ledger-draft"
+
+// An empty file that's never touched again. No copy can have its time of last change, so that
+// stands for the time when the folder was made, which not every disk records.
+const stamp_name = ".stamp"
 
 // Whatever is being taken out of an album has this name for a moment.
 const leaving_name = ".leaving"
@@ -40,12 +43,7 @@ pub fn look(library: Library, album: Str) -> Contents {
 }
 
 fn id_of(folder: io.Folder) -> FolderId {
-  created = match FileInfo.id_of(folder.handle) {
-    :ok(identity) => identity.created
-    :unsupported => none
-    :failed(reason) => fail folder.error("", reason)
-  }
-
+  created = file_details.metadata_in(folder, stamp_name)?.changed.to_nanos()
   FolderId { inode: file_details.metadata_of(folder).inode, created }
 }
 
@@ -88,7 +86,7 @@ fn photo_behind(library: Library, album: Str, name: Str) -> Text? {
 // and then it fails.
 pub fn carry_out(library: Library, album: Str, definition: Str, seen: Contents, plan: Plan) {
   top = library.top
-  folder = seen.folder else make_folder(top, album)
+  folder = seen.ledger?.folder else stamp_folder(top, album)
   finish_leaving(top, album)
 
   ledger = ledgers.before_plan(album, folder, definition, plan)
@@ -105,9 +103,13 @@ pub fn carry_out(library: Library, album: Str, definition: Str, seen: Contents, 
   if failure is some(e) { fail e }
 }
 
-fn make_folder(top: io.Folder, album: Str) -> FolderId {
+fn stamp_folder(top: io.Folder, album: Str) -> FolderId {
   top.make_folders(layout.album_folder(album))
-  id_of(top.subfolder(layout.album_folder(album)))
+  folder = top.subfolder(layout.album_folder(album))
+  folder.save(stamp_name, [])
+  id = id_of(folder)
+  if id.created is none { fail folder.error(stamp_name, :missing) }
+  id
 }
 
 // Fails if the old ledger has gone. The album is then being deleted, and a new ledger would make

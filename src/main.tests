@@ -141,3 +141,89 @@ test "a note that can't be written doesn't keep an expired photo in its album" w
     expect staff.run_once().exit_code == 1 and album("Print") == "bay.jpg"
   })
 }
+
+test "removing a link takes off its one tag, and the other albums follow" with scenarios {
+  in_library(() => {
+    staff.remove("albums/Beaches/cove.jpg")
+    sync()
+    expect changed_files() == ["cove.jpg.txt"] and note("Beaches") == "(missing)"
+    expect text_of("photos/cove.jpg.txt") == "# A. Joseph\ntags: print\nuntil: 2027-03-01\n"
+    expect album("Beaches") == "bay.jpg dunes.jpg" and album("Print") == "bay.jpg"
+  })
+}
+
+test "adding a link adds the missing tags, however the link is written" with scenarios {
+  in_library(() => {
+    staff.make_link("shortcut", "photos/town")
+    target =
+      each("../../photos/town/fort.jpg", "/here/L/photos/town/fort.jpg", "../../shortcut/fort.jpg")
+    staff.make_link("albums/Print/cover.jpg", target)
+    sync()
+    expect changed_files() == ["town/fort.jpg.txt"]
+    expect text_of("photos/town/fort.jpg.txt") == "tags: history, beach, print\n"
+    expect album("Print") == "bay.jpg cove.jpg cover.jpg>town/fort.jpg"
+    expect album("Water") == "bay.jpg cove.jpg dunes.jpg fort.jpg>town/fort.jpg"
+  })
+}
+
+test "an unclear change is undone, and the note gives the choices" with scenarios {
+  in_library(() => {
+    staff.remove("albums/Print/bay.jpg")
+    staff.add_link("Water", "town/fort.jpg")
+    sync()
+    expect_albums_as_at_first()
+    expect changed_files().is_empty()
+    expect note("Print") == """
+      2027-03-01: bay.jpg was removed from Print (beach and print), and that has been undone.
+        There's more than one way to do it. Choose one, and make it in photos/bay.jpg.txt:
+        - remove the tag "print"
+        - remove the tag "beach"
+
+
+      """
+    expect note("Water").contains("- add the tag \"reef\"\n  - add the tag \"beach\"")
+  })
+}
+
+test "a link can't bring in a photo that's expired, untagged or missing" with scenarios {
+  in_library(() => {
+    staff.write("photos/bare.jpg", "pixels")
+    for photo in ["expired.jpg", "bare.jpg", "gone.jpg"] { staff.add_link("Print", photo) }
+    expect staff.run_once().exit_code == 1
+    expect_albums_as_at_first()
+    expect changed_files().is_empty()
+    for reason in ["only be used until 2027-02-28", "has no tag file", "no such photo"] {
+      expect note("Print").contains(reason)
+    }
+  })
+}
+
+test "a move that no tags could make is undone in both albums" with scenarios {
+  in_library(() => {
+    staff.move("albums/Beaches/dunes.jpg", "albums/Print/dunes.jpg")
+    sync()
+    expect_albums_as_at_first()
+    expect changed_files().is_empty()
+    expect note("Beaches").contains("No tags could do it") and note("Print") == note("Beaches")
+  })
+}
+
+test "a change is undone if its tag file is read-only" with scenarios {
+  in_library(() => {
+    staff.make_read_only("photos/dunes.jpg.txt")
+    staff.remove("albums/Beaches/dunes.jpg")
+    sync()
+    expect_albums_as_at_first()
+    expect changed_files().is_empty() and note("Beaches").contains("couldn't be saved")
+  })
+}
+
+test "a change is undone if the definition changed too" with scenarios {
+  in_library(() => {
+    staff.remove("albums/Beaches/bay.jpg")
+    staff.write("albums.txt", "Beaches = print\nPrint = beach and print\nWater = beach or reef")
+    sync()
+    expect album("Beaches") == "bay.jpg cove.jpg"
+    expect changed_files().is_empty() and note("Beaches").contains("definition was changed")
+  })
+}

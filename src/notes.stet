@@ -5,6 +5,8 @@ import ./layout
 import ./ledgers { Contents, Doubt }
 import ./library { Library }
 import ./plans { Entry, Plan }
+import ./requests { Refusal, Request }
+import ./rules { Change }
 
 const for_good = "To be rid of an album, take its line out of {layout.album_list}."
 
@@ -51,6 +53,50 @@ fn for_unwanted(album: Str, entry: Entry) -> Text? {
       "The link {entry.name} was removed, because {target} isn't one of the library's photos."
     :not_a_link => "{entry.name} isn't a link, so it has been moved to {layout.set_aside_folder(album)}. Keep photos in {layout.photos}/, and put links to them in albums."
   }
+}
+
+// Explains why a photo's links were put back, and what the person can do instead.
+pub fn for_refusal(photo: Str, asked: [Request], refusal: Refusal) -> Text {
+  tag_file = "{layout.photos}/{photo}{layout.tag_file_suffix}"
+  why = match refusal {
+    :several_ways(listed, has_more) => {
+      spellings = requests.spellings(asked)
+      var text = "There's more than one way to do it. Choose one, and make it in {tag_file}:"
+      for way in listed { text.add("\n  - {describe_changes(way, spellings)}") }
+      if has_more { text.add("\n  There are other ways too.") }
+      text
+    }
+    :outside_dates(from, until) => {
+      first = if from is some(day) { " from {day}" } else { "" }
+      last = if until is some(day) { " until {day}" } else { "" }
+      "It may only be used{first}{last}. If that has changed, change the dates in {tag_file}."
+    }
+    :impossible => "No tags could do it. Check the definitions in {layout.album_list}."
+    :too_intricate => "The definitions were too intricate to work out. Edit the tags in {tag_file}."
+    :unusable(reason) => "The photo can't be used, because {reason}."
+    :edited_meanwhile => "Someone was editing {tag_file} at the same time. Try again."
+    :not_saved(reason) => "{tag_file} couldn't be saved: {reason}."
+  }
+
+  "{photo} was {describe_requests(asked)}, and that has been undone.\n  {why}"
+}
+
+pub fn describe_requests(asked: [Request]) -> Text {
+  phrases = asked.map(request => {
+    verb = if request.is_added { "added to" } else { "removed from" }
+    "{verb} {request.album} ({request.definition.text})"
+  })
+
+  phrases.join(" and ")
+}
+
+pub fn describe_changes(changes: [Change], spellings: Map<Text, Text>) -> Text {
+  phrases = changes.map(change => {
+    tag = spellings.get(change.key) else panic("only a definition's tags are changed")
+    "{if change.is_added { "add" } else { "remove" }} the tag \"{tag}\""
+  })
+
+  phrases.join(" and ")
 }
 
 // Adds to the end of an album's note. Trying a change again doesn't repeat what it said that day.

@@ -37,6 +37,11 @@ pub fn move(from: Str, to: Str) { on_machine(() => top().rename(from, to)) }
 pub fn exists(path: Str) -> Bool { on_machine(() => top().exists(path)) }
 pub fn write(path: Str, text: Str) { on_machine(() => top().save(path, text)) }
 pub fn make_folder(path: Str) { on_machine(() => top().make_folders(path)) }
+
+pub fn make_read_only(path: Str) {
+  on_machine(() => file_details.set_metadata(top(), path, mode: 0o444))
+}
+
 pub fn text_of(path: Str) -> Text { read_file("L/{path}") else "(missing)" }
 
 pub fn make_link(path: Str, target: Str) {
@@ -74,3 +79,8 @@ pub fn expect_albums_as_at_first() {
 }
 
 pub fn note(name: Str) -> Text { text_of("albums/{name}.note.txt") }
+
+pub fn add_link(name: Str, photo: Str) {
+  (_, file_name) = photo.cut_last('/')
+  make_link("albums/{name}/{file_name else photo}", "../../photos/{photo}")
+}

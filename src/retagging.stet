@@ -1,0 +1,76 @@
+// Turns requests into edits of tag files. Nothing else writes in the photos folder.
+import file_changes
+import io
+import tasks
+import time { Date }
+import ./layout
+import ./library { Library }
+import ./photos { Catalog }
+import ./requests { Refusal, Request, Verdict }
+import ./tag_files { TagFile }
+import ./ways { Way }
+
+// A search takes microseconds, but definitions can be written for which it would take years.
+const search_limits = tasks.Limits { cpu: :total(1s) }
+
+// Edits the photo's tags as its requests ask, and keeps the catalog up to date. Returns the changes
+// that it made, or fails with a Refusal.
+pub fn grant(
+  library: Library,
+  edit catalog: Catalog,
+  photo: Str,
+  asked: [Request],
+  today: Date,
+) -> Way {
+  edit file = catalog.tag_files.get(photo) else {
+    reason = catalog.unusable.get(photo) else "there's no such photo"
+    if catalog.unusable.has(photo) or asked.any(request => request.is_added) {
+      fail Refusal.unusable(reason)
+    }
+
+    return []
+  }
+
+  match decide_in_time(asked, file, today) {
+    :nothing_to_do => []
+    :refuse(refusal) => fail refusal
+    :retag(after) => {
+      changes = ways.changes_between(file.tags, after)
+      save(library, photo, file, changes, requests.spellings(asked)) catch io.Error(e) {
+        fail if e.reason is :changed {
+          Refusal.edited_meanwhile
+        } else {
+          Refusal.not_saved("{e.reason}")
+        }
+      }
+
+      file.tags = after
+      changes
+    }
+  }
+}
+
+fn decide_in_time(asked: [Request], file: TagFile, today: Date) -> Verdict {
+  tasks.isolated(
+    limits: search_limits,
+    () => requests.decide(asked, file, today),
+  ) catch tasks.StopReport(report) {
+    if report.reason is not :cpu { panic("the search for tags was stopped: {report}") }
+    :refuse(:too_intricate)
+  }
+}
+
+// Fails with :changed if the file is no longer the one that the changes were worked out for, or if
+// someone is in the middle of writing it.
+fn save(library: Library, photo: Str, expected: TagFile, changes: Way, spellings: Map<Text, Text>) {
+  name = "{layout.photos}/{photo}{layout.tag_file_suffix}"
+  path = library.path.inside(name) else panic("a photo's path is made of names from listings")
+  snapshot = file_changes.snapshot(path)
+  text = snapshot.bytes?.utf8() else fail library.top.error(name, :changed)
+  current = tag_files.parse(text) catch _ { fail library.top.error(name, :changed) }
+  if current != expected or library.top.is_open_for_writing(name) == true {
+    fail library.top.error(name, :changed)
+  }
+
+  snapshot.replace_if_unchanged(path, tag_files.edited(text, changes, spellings))
+}
