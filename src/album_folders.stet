@@ -103,6 +103,13 @@ pub fn carry_out(library: Library, album: Str, definition: Str, seen: Contents, 
   if failure is some(e) { fail e }
 }
 
+// Removes the folder of an album that has been emptied, unless other programs have files in it.
+pub fn remove(library: Library, album: Str) {
+  library.top.remove(layout.in_album(album, ledger_name))
+  library.top.remove(layout.in_album(album, stamp_name))
+  _ = library.top.remove_folder_if_empty(layout.album_folder(album))
+}
+
 fn stamp_folder(top: io.Folder, album: Str) -> FolderId {
   top.make_folders(layout.album_folder(album))
   folder = top.subfolder(layout.album_folder(album))

@@ -1,8 +1,11 @@
 // Brings a library's albums into step, a pass at a time. Each pass looks at everything afresh.
+import io
 import system
 import time { Date }
 import ./album_folders
+import ./album_list { AlbumList }
 import ./definitions { Definition }
+import ./layout
 import ./ledgers { Contents, HandChange }
 import ./library { Library }
 import ./notes
@@ -15,6 +18,7 @@ import ./settling { Settler }
 pub type Keeper {
   settler: Settler,
   filled: Set<Text> = Set(),  // the albums that this run has had in step
+  logged: Set<Text> = Set(),  // the problems that have been logged, and that haven't gone since
 }
 
 pub fn Keeper.new(settling_time: Duration) -> Keeper {
@@ -24,7 +28,16 @@ pub fn Keeper.new(settling_time: Duration) -> Keeper {
 pub data Outcome {
   is_waiting: Bool = false,   // some album has yet to settle
   problems: List<Text> = [],  // what needs a person's attention
+  has_failed: Bool = false,   // the system refused something, which may be worth trying again
 }
+
+fn Outcome.add_failure(edit self, failure: io.Error) {
+  @problems.push(failure.unquoted())
+  @has_failed = true
+}
+
+// Stands for the definition of an album that's no longer listed.
+const retired = Definition { text: "", rule: :constant(false), spellings: Map() }
 
 // An album as one pass finds it.
 type Album {
@@ -38,14 +51,8 @@ type Album {
 
 pub fn Keeper.pass(edit self, library: Library, today: Date) -> Outcome {
   list = library.read_album_list()
-  var outcome = Outcome { problems: list.mistakes }, albums = List<Album>()
-  for name, definition in list.albums {
-    albums.push(@look(library, name, definition) catch e {
-      outcome.problems.push(e.unquoted())
-      continue
-    })
-  }
-
+  var outcome = Outcome { problems: list.mistakes }
+  var albums = @look_at_albums(library, list, edit outcome)
   hold_back_related(edit albums)
   var catalog = photos.read_catalog(library.top)
   outcome.problems += catalog.problems()
@@ -58,16 +65,66 @@ pub fn Keeper.pass(edit self, library: Library, today: Date) -> Outcome {
     if album.is_settled { @update(library, album, catalog, today, edit outcome) }
   }
 
+  library.publish_problems(outcome.problems) catch e { outcome.add_failure(e) }
+  for problem in outcome.problems {
+    if not @logged.has(problem) { log(problem) }
+  }
+
+  @logged = Set.of(outcome.problems)
   outcome
 }
 
-fn Keeper.look(edit self, library: Library, name: Str, definition: Definition) -> Album {
-  started = Clock.monotonic()
-  seen = album_folders.look(library, name)
-  is_new = seen.folder is none and not @filled.has(name)
-  is_settled =
-    is_new or seen.is_undisturbed() or @settler.has_settled(name, seen, started, Clock.monotonic())
-  Album { name, definition, seen, hand_changes: seen.hand_changes(definition.text), is_settled }
+fn Keeper.look_at_albums(
+  edit self,
+  library: Library,
+  list: AlbumList,
+  edit outcome: Outcome,
+) -> List<Album> {
+  var names = Set.of(list.albums.keys())
+  names.extend(library.album_folder_names()) catch e { outcome.add_failure(e) }
+  @filled.retain_all(names)
+
+  var albums = List<Album>()
+  for name in names {
+    started = Clock.monotonic()
+    seen = album_folders.look(library, name) catch e {
+      outcome.add_failure(e)
+      continue
+    }
+
+    definition = definition_of(name, list, seen) else {
+      if not seen.entries.is_empty() {
+        outcome.problems.push(
+          "{layout.album_folder(name)}: it isn't an album, so it isn't kept up to date"
+        )
+      }
+
+      continue
+    }
+
+    // Retiring waits too, since the list may be in the middle of being saved.
+    is_new = seen.folder is none and not @filled.has(name)
+    needs_no_wait = (is_new or seen.is_undisturbed()) and definition != retired
+    is_settled = needs_no_wait or @settler.has_settled(name, seen, started, Clock.monotonic())
+    albums.push(Album {
+      name,
+      definition,
+      hand_changes: seen.hand_changes(definition.text),
+      seen,
+      is_settled,
+    })
+  }
+
+  albums
+}
+
+// Returns none for a folder that isn't the watcher's. While the list has a mistake, an album that
+// seems to be missing from it keeps its last definition, so that its photos still expire.
+fn definition_of(name: Str, list: AlbumList, seen: Contents) -> Definition? {
+  if list.albums.get(name) is some(definition) { return definition }
+  ledger = try seen.ledger
+  if list.mistakes.is_empty() or ledger.definition == retired.text { return retired }
+  definitions.parse(ledger.definition) catch _ { return none }
 }
 
 // The two halves of a move have to be decided together, so an album waits for any other in which
@@ -131,17 +188,20 @@ fn Keeper.update(
   // The note comes first, so that a crash can't leave an album restored with no explanation. But
   // one that can't be written mustn't keep an expired photo in the album.
   for reason in reasons { log("{name}: {reason.replace("\n ", "")}") }
-  notes.add(library, name, reasons, today) catch e { outcome.problems.push(e.unquoted()) }
-  album_folders.carry_out(library, name, definition.text, seen, plan) catch e {
-    return outcome.problems.push(e.unquoted())
+  notes.add(library, name, reasons, today) catch e { outcome.add_failure(e) }
+  {
+    album_folders.carry_out(library, name, definition.text, seen, plan)
+    if definition == retired { album_folders.remove(library, name) }
+  } catch e {
+    return outcome.add_failure(e)
   }
 
   if not plan.is_empty() {
     log("{name}: {plan.made.size} in, {plan.taken_out.size} out")
   }
 
-  @filled.add(name)
+  if definition == retired { @filled.swap_remove(name) } else { @filled.add(name) }
   @settler.forget(name)
 }
 
-pub fn log(message: Str) { Log.line("{system.unquoted_line(message)}") }
+fn log(message: Str) { Log.line("{system.unquoted_line(message)}") }

@@ -22,3 +22,18 @@ pub fn Library.read_album_list(self) -> AlbumList {
 
   album_list.parse(text)
 }
+
+// The folders in albums/ that are albums, or that look as if they were.
+pub fn Library.album_folder_names(self) -> List<Text> {
+  entries = @top.list(layout.albums) catch io.Error { reason: :missing, .. } { [] }
+  names = entries.filter(entry => entry.stat.kind is :folder).map(entry => entry.name)
+  names.filter(name => not layout.is_hidden(name) and not name.ends_with(layout.set_aside_suffix))
+}
+
+// The file is only there while there are problems.
+pub fn Library.publish_problems(self, problems: [Text]) {
+  text = problems.map(problem => "{problem}\n").join("")
+  earlier = @top.read(layout.problems) catch io.Error { reason: :missing, .. } { [] }
+  if earlier == text.bytes { return }
+  if problems.is_empty() { @top.remove(layout.problems) } else { @top.save(layout.problems, text) }
+}

@@ -3,7 +3,7 @@ import io
 import system
 import tasks
 import zone
-import ./keeper { Keeper, log }
+import ./keeper { Keeper }
 import ./library { Library }
 
 // Keeps folders of links in step with photo tags and usage dates.
@@ -34,7 +34,6 @@ fn run(options: Options) -> u8 {
       continue
     }
 
-    for problem in outcome.problems { log(problem) }
     return if outcome.problems.is_empty() { 0 } else { 1 }
   }
 }

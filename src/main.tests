@@ -227,3 +227,41 @@ test "a change is undone if the definition changed too" with scenarios {
     expect changed_files().is_empty() and note("Beaches").contains("definition was changed")
   })
 }
+
+test "an album that's taken off the list goes, and no tag or photo does" with scenarios {
+  in_library(() => {
+    staff.write("albums/Water/mine.jpg", "mine")
+    staff.remove("albums/Water/bay.jpg")
+    staff.write("albums.txt", "Print = beach and print")
+    sync()
+    expect album("Beaches") == "(missing)" and album("Water") == "(missing)"
+    expect changed_files().is_empty() and text_of("albums/Water.set-aside/mine.jpg") == "mine"
+  })
+}
+
+test "while the list has a mistake, albums keep their definitions and photos still expire"
+    with scenarios {
+  in_library(() => {
+    list = text_of("albums.txt")
+    staff.write("albums.txt", list.replace("Print =", "Print:"))
+    move_clock(24h)
+    problem = "albums.txt, line 2: it should look like NAME = DEFINITION\n"
+    result = staff.run_once()
+    expect result.exit_code == 1 and result.stderr.ends_with(problem)
+    expect album("Print") == "bay.jpg" and text_of("problems.txt") == problem
+
+    staff.write("albums.txt", list)
+    sync()
+    expect not staff.exists("problems.txt")
+  })
+}
+
+test "a folder that isn't an album is reported and left alone" with scenarios {
+  in_library(() => {
+    staff.move("albums/Print", "albums/Old print")
+    expect staff.run_once().exit_code == 1
+    expect_albums_as_at_first()
+    expect changed_files().is_empty() and album("Old print") == "bay.jpg cove.jpg"
+    expect text_of("problems.txt").starts_with("albums/Old print: it isn't an album")
+  })
+}
