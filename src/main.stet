@@ -1,10 +1,10 @@
 import cli
 import io
+import sockets
 import system
-import tasks
 import zone
-import ./keeper { Keeper }
 import ./library { Library }
+import ./watching
 
 // Keeps folders of links in step with photo tags and usage dates.
 data Options {
@@ -26,16 +26,16 @@ fn run(options: Options) -> u8 {
     return io.report(2, "albums: another copy is already looking after {options.library}")
   }
 
-  var keeper = Keeper.new(options.settle)
-  loop {
-    outcome = keeper.pass(library, local.to_local(Clock.now()).date)
-    if outcome.is_waiting {
-      _ = tasks.sleep(options.settle)
-      continue
-    }
-
-    return if outcome.problems.is_empty() { 0 } else { 1 }
+  if options.once {
+    return if watching.run_once(library, local, options.settle).problems.is_empty() { 0 } else { 1 }
   }
+
+  signal = sockets.receive_signals(
+    [:int, :term],
+    signals => watching.run(library, local, options.settle, signals),
+  )
+  Signals.exit_with_signal(signal)
+  0
 }
 
 fn main() -> u8 {

@@ -1,0 +1,104 @@
+// These tests leave the real main running on a simulated machine, while the staff work.
+import server/scenarios { HostProcess, move_clock, start_command, wait }
+import ./main as program
+import ./staff { album, changed_files, expect_albums_as_at_first, note, text_of }
+
+// It's 09:00 UTC, which is 05:00 in the eastern Caribbean.
+fn while_watching(scene: fn(HostProcess)) {
+  scenarios.run(program.main, autostart: false, settings: ["TZ=AST4"], files: staff.files, () => {
+    watcher = start_command("L")
+    wait(3s)
+    scene(watcher)
+  })
+}
+
+test "a tag that's edited takes effect at once, and a link once its album is still" with scenarios {
+  while_watching(_ => {
+    staff.write("photos/dunes.jpg.txt", "tags: beach, print")
+    wait(1s)
+    expect album("Print") == "bay.jpg cove.jpg dunes.jpg"
+
+    staff.remove("albums/Beaches/bay.jpg")
+    wait(4s)
+    expect changed_files() == ["dunes.jpg.txt"]
+    wait(2s)
+    expect text_of("photos/bay.jpg.txt") == "tags: print\n"
+      and album("Print") == "cove.jpg dunes.jpg"
+  })
+}
+
+test "photos leave and arrive at local midnight" with scenarios {
+  while_watching(_ => {
+    staff.write("photos/town/fort.jpg.txt", "tags: beach, print\nfrom: 2027-03-02")
+    move_clock(18h + 58m)
+    wait(110s)
+    expect album("Print") == "bay.jpg cove.jpg"
+    wait(10s)
+    expect album("Print") == "bay.jpg fort.jpg>town/fort.jpg"
+    wait(1m)
+    expect changed_files() == ["town/fort.jpg.txt"] and note("Print") == "(missing)"
+
+    move_clock(-24h)
+    wait(61s)
+    expect album("Print") == "bay.jpg cove.jpg"
+  })
+}
+
+test "deleting an album slowly changes no tags, whichever file goes first" with scenarios {
+  while_watching(_ => {
+    names = ["bay.jpg", "cove.jpg", "dunes.jpg", ".ledger", ".stamp"]
+    first = each(0..5)
+    for name in names[first..] + names[..first] {
+      staff.remove("albums/Beaches/{name}")
+      wait(4s)
+    }
+
+    staff.remove("albums/Beaches")
+    wait(1m)
+    expect_albums_as_at_first()
+    expect changed_files().is_empty() and note("Beaches").contains("The album was deleted")
+  })
+}
+
+test "deleting every album changes no tags" with scenarios {
+  while_watching(_ => {
+    staff.remove("albums")
+    wait(1m)
+    expect_albums_as_at_first()
+    expect changed_files().is_empty()
+  })
+}
+
+test "a link that's put straight back changes no tags" with scenarios {
+  while_watching(_ => {
+    staff.remove("albums/Beaches/bay.jpg")
+    wait(3s)
+    staff.add_link("Beaches", "bay.jpg")
+    wait(1m)
+    expect changed_files().is_empty() and note("Beaches") == "(missing)"
+  })
+}
+
+test "a move waits for both its albums, and a busy album holds up no others" with scenarios {
+  while_watching(_ => {
+    staff.move("albums/Beaches/dunes.jpg", "albums/Print/dunes.jpg")
+    staff.remove("albums/Water/cove.jpg")
+    for number in 0..5 {
+      staff.write("albums/Print/{number}.jpg", "pixels")
+      wait(3s)
+    }
+
+    expect changed_files() == ["cove.jpg.txt"]
+    wait(1m)
+    expect changed_files() == ["cove.jpg.txt"] and note("Beaches").contains("No tags could do it")
+  })
+}
+
+test "a second copy is refused, and a signal stops the first" with scenarios {
+  while_watching(watcher => {
+    result = staff.run_once()
+    expect result.exit_code == 2 and result.stderr.contains("another copy")
+    watcher.signal(:term)
+    expect watcher.wait_for_exit(1s) == 143
+  })
+}
