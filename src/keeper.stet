@@ -56,6 +56,7 @@ pub fn Keeper.pass(edit self, library: Library, today: Date) -> Outcome {
   hold_back_related(edit albums)
   var catalog = photos.read_catalog(library.top)
   outcome.problems += catalog.problems()
+  if catalog.has_failed { outcome.has_failed = true }
 
   // Tags are saved before any ledger, so a crash can't lose a change by hand. The next run finds it
   // again, and has nothing left to edit.
@@ -185,10 +186,15 @@ fn Keeper.update(
   var reasons = album.refusals + notes.for_plan(name, definition.text, seen, plan)
   if seen.folder is none and @filled.has(name) { reasons.push(notes.deleted) }
 
-  // The note comes first, so that a crash can't leave an album restored with no explanation. But
-  // one that can't be written mustn't keep an expired photo in the album.
+  // The note comes first, so that no failure leaves an album restored with no explanation. But one
+  // that can never be written mustn't keep an expired photo in the album, and then the log has to
+  // do.
   for reason in reasons { log("{name}: {reason.replace("\n ", "")}") }
-  notes.add(library, name, reasons, today) catch e { outcome.add_failure(e) }
+  notes.add(library, name, reasons, today) catch e {
+    outcome.add_failure(e)
+    if e.reason is not :denied | :is_folder | :link | :not_file { return }
+  }
+
   {
     album_folders.carry_out(library, name, definition.text, seen, plan)
     if definition == retired { album_folders.remove(library, name) }

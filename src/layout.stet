@@ -16,6 +16,7 @@ pub const tag_file_suffix = ".txt"
 pub const note_suffix = ".note.txt"
 pub const set_aside_suffix = ".set-aside"
 
+pub fn tag_file(photo: Str) -> Text { "{photos}/{photo}{tag_file_suffix}" }
 pub fn album_folder(album: Str) -> Text { "{albums}/{album}" }
 pub fn in_album(album: Str, name: Str) -> Text { "{albums}/{album}/{name}" }
 pub fn set_aside_folder(album: Str) -> Text { "{albums}/{album}{set_aside_suffix}" }

@@ -57,7 +57,7 @@ fn for_unwanted(album: Str, entry: Entry) -> Text? {
 
 // Explains why a photo's links were put back, and what the person can do instead.
 pub fn for_refusal(photo: Str, asked: [Request], refusal: Refusal) -> Text {
-  tag_file = "{layout.photos}/{photo}{layout.tag_file_suffix}"
+  tag_file = layout.tag_file(photo)
   why = match refusal {
     :several_ways(listed, has_more) => {
       spellings = requests.spellings(asked)
@@ -75,7 +75,7 @@ pub fn for_refusal(photo: Str, asked: [Request], refusal: Refusal) -> Text {
     :too_intricate => "The definitions were too intricate to work out. Edit the tags in {tag_file}."
     :unusable(reason) => "The photo can't be used, because {reason}."
     :edited_meanwhile => "Someone was editing {tag_file} at the same time. Try again."
-    :not_saved(reason) => "{tag_file} couldn't be saved: {reason}."
+    :not_saved(reason) => "{tag_file} couldn't be saved: {reason}. If the disk took the edit after all, the albums will follow it."
   }
 
   "{photo} was {describe_requests(asked)}, and that has been undone.\n  {why}"
@@ -107,5 +107,6 @@ pub fn add(library: Library, album: Str, notes: [Text], today: Date) {
   written = Set.of(earlier.utf8_lossy().split_text("\n\n").map(paragraph => Text(paragraph)))
   fresh = notes.map(note => "{today}: {note}").filter(paragraph => not written.has(paragraph))
   if fresh.is_empty() { return }
+  library.top.make_folders(layout.albums)
   library.top.save(path, concat([earlier, fresh.join("\n\n"), "\n\n"]))
 }

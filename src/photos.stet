@@ -9,6 +9,17 @@ import ./tag_files { TagFile }
 pub data Catalog {
   tag_files: Map<Text, TagFile> = Map(),
   unusable: Map<Text, Text> = Map(),  // why each of the other files or folders is in no album
+  has_failed: Bool = false,           // something couldn't be read, and may be readable in a moment
+}
+
+// Says why a photo has no tags in the catalog, or returns none if there's no such photo.
+pub fn Catalog.why_unusable(self, photo: Str) -> Text? {
+  if @unusable.get(photo) is some(reason) { return reason }
+  for path, reason in @unusable {
+    if (path.is_empty() or path.ends_with("/")) and photo.starts_with(path) { return reason }
+  }
+
+  none
 }
 
 // The photos that an album with this rule should hold.
@@ -43,6 +54,7 @@ pub fn read_catalog(library: io.Folder) -> Catalog {
 fn Catalog.add_folder(edit self, parent: io.Folder, name: Str, prefix: Str) {
   @add_entries(parent.subfolder(name), prefix) catch e {
     @unusable[prefix] = "the folder can't be read: {e.reason}"
+    @note_failure(e)
   }
 }
 
@@ -66,6 +78,7 @@ fn Catalog.add_photo(edit self, folder: io.Folder, entry: io.Entry, photo: Str) 
 
   name = "{entry.name}{layout.tag_file_suffix}"
   @tag_files[photo] = tag_files.parse(folder.read_text(name)) catch e {
+    if e is io.Error(failure) { @note_failure(failure) }
     @unusable[photo] = match e {
       Mistake(mistake) => "its tag file has a mistake: {mistake.message}"
       io.Error { reason: :missing, .. } => "it has no tag file, which would be named {name}"
@@ -74,4 +87,8 @@ fn Catalog.add_photo(edit self, folder: io.Folder, entry: io.Entry, photo: Str) 
 
     return
   }
+}
+
+fn Catalog.note_failure(edit self, failure: io.Error) {
+  if failure.reason is :other | :busy | :too_many | :changed { @has_failed = true }
 }

@@ -23,16 +23,17 @@ pub fn grant(
   today: Date,
 ) -> Way {
   edit file = catalog.tag_files.get(photo) else {
-    reason = catalog.unusable.get(photo) else "there's no such photo"
-    if catalog.unusable.has(photo) or asked.any(request => request.is_added) {
-      fail Refusal.unusable(reason)
-    }
-
+    if catalog.why_unusable(photo) is some(reason) { fail Refusal.unusable(reason) }
+    if asked.any(request => request.is_added) { fail Refusal.unusable("there's no such photo") }
     return []
   }
 
   match decide_in_time(asked, file, today) {
-    :nothing_to_do => []
+    :nothing_to_do => {
+      // A run that was killed may have made this edit, and not have got as far as syncing it.
+      io.sync_parent(tag_file_path(library, photo)) catch e { fail Refusal.not_saved("{e.reason}") }
+      []
+    }
     :refuse(refusal) => fail refusal
     :retag(after) => {
       changes = ways.changes_between(file.tags, after)
@@ -63,8 +64,8 @@ fn decide_in_time(asked: [Request], file: TagFile, today: Date) -> Verdict {
 // Fails with :changed if the file is no longer the one that the changes were worked out for, or if
 // someone is in the middle of writing it.
 fn save(library: Library, photo: Str, expected: TagFile, changes: Way, spellings: Map<Text, Text>) {
-  name = "{layout.photos}/{photo}{layout.tag_file_suffix}"
-  path = library.path.inside(name) else panic("a photo's path is made of names from listings")
+  name = layout.tag_file(photo)
+  path = tag_file_path(library, photo)
   snapshot = file_changes.snapshot(path)
   text = snapshot.bytes?.utf8() else fail library.top.error(name, :changed)
   current = tag_files.parse(text) catch _ { fail library.top.error(name, :changed) }
@@ -73,4 +74,8 @@ fn save(library: Library, photo: Str, expected: TagFile, changes: Way, spellings
   }
 
   snapshot.replace_if_unchanged(path, tag_files.edited(text, changes, spellings))
+}
+
+fn tag_file_path(library: Library, photo: Str) -> Path {
+  library.path.inside(layout.tag_file(photo)) else panic("a photo's path is made of listed names")
 }

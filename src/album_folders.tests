@@ -1,0 +1,146 @@
+// These tests stop the real main at each of its file operations in turn, to crash it or to have the
+// staff act just then.
+import sim
+import server/scenarios { move_clock, power_loss }
+import ./main as program
+import ./staff { album, changed_files, note, sync, text_of }
+
+const fort_tags = "tags: beach, print\n"
+
+// The albums have been filled, and since then cove.jpg has expired and fort.jpg has been tagged. So
+// the next run has a link to take out of each album, and one to make.
+fn with_work_to_do(scene: fn()) {
+  scenarios.run(program.main, autostart: false, settings: ["TZ=UTC"], files: staff.files, () => {
+    staff.write("albums.txt", "Beaches = beach\nPrint = beach and print")
+    sync()
+    move_clock(24h)
+    staff.write("photos/town/fort.jpg.txt", fort_tags)
+    scene()
+  })
+}
+
+fn expect_work_done_and_no_tags_changed() {
+  expect album("Beaches") == "bay.jpg dunes.jpg fort.jpg>town/fort.jpg"
+  expect album("Print") == "bay.jpg fort.jpg>town/fort.jpg"
+  expect changed_files() == ["town/fort.jpg.txt"]
+  expect text_of("photos/town/fort.jpg.txt") == fort_tags
+}
+
+// A jump in the date is left out, since it rightly changes what the albums should hold.
+fn run_with_faults() {
+  simulate(except: [:clock_jump], () => { _ = staff.run_once() })
+}
+
+// The power cut loses whatever a failed run left unsynced, even though a later run has built on it.
+fn recover() {
+  sync()
+  power_loss()
+  sync()
+}
+
+test "whatever fails, the watcher's own changes alter no tags" with scenarios {
+  set_time_limit(120s)
+  with_work_to_do(() => {
+    // A link that was half taken out would now be asking for its tags back.
+    staff.write("photos/bay.jpg.txt", "tags: beach\n")
+    run_with_faults()
+    expect text_of("photos/bay.jpg.txt") == "tags: beach\n"
+    sync()
+    expect text_of("photos/bay.jpg.txt") == "tags: beach\n"
+    staff.write("photos/bay.jpg.txt", "tags: beach, print\n")
+    sync()
+    expect_work_done_and_no_tags_changed()
+    expect note("Beaches") == "(missing)" and note("Print") == "(missing)"
+  })
+}
+
+test "whatever fails, a deleted album comes back and a real file is kept" with scenarios {
+  set_time_limit(120s)
+  with_work_to_do(() => {
+    staff.remove("albums/Beaches")
+    staff.write("albums/Print/mine.jpg", "mine")
+    run_with_faults()
+    recover()
+    expect_work_done_and_no_tags_changed()
+    expect text_of("albums/Print.set-aside/mine.jpg") == "mine"
+  })
+}
+
+test "whatever fails, a removal is either made or explained" with scenarios {
+  set_time_limit(120s)
+  with_work_to_do(() => {
+    staff.remove("albums/Beaches/dunes.jpg")
+    run_with_faults()
+    recover()
+    if text_of("photos/dunes.jpg.txt") == "tags:\n" {
+      expect album("Beaches") == "bay.jpg fort.jpg>town/fort.jpg"
+    } else {
+      expect_work_done_and_no_tags_changed()
+      expect note("Beaches").contains("dunes.jpg was removed")
+    }
+  })
+}
+
+test "a link that was removed before a power cut still counts" with scenarios {
+  with_work_to_do(() => {
+    staff.remove("albums/Beaches/dunes.jpg")
+    power_loss()
+    sync()
+    expect text_of("photos/dunes.jpg.txt") == "tags:\n"
+  })
+}
+
+const max_operations = 400
+
+// Runs the program, has the staff act before one of its file operations, and runs it again. Returns
+// false if the run had fewer operations than that.
+fn meddle(act: concurrent fn()) -> Bool {
+  operation = each(1..=max_operations)
+  (_, acted) = sim.pause_at_file_operation(operation, 1m, () => staff.run_once(), _ => act())
+  if operation == max_operations { expect acted is none }  // So no operation was left out.
+  sync()
+  acted is not none
+}
+
+test "an album can be deleted at any moment" with scenarios {
+  set_time_limit(120s)
+  with_work_to_do(() => {
+    _ = meddle(() => staff.remove("albums/Beaches"))
+    expect_work_done_and_no_tags_changed()
+  })
+}
+
+test "a deletion that misses the newest link changes no tags" with scenarios {
+  set_time_limit(120s)
+  with_work_to_do(() => {
+    _ = meddle(() => {
+      for name in ["bay.jpg", "cove.jpg", "dunes.jpg", ".ledger", ".stamp"] {
+        staff.remove("albums/Beaches/{name}")
+      }
+    })
+
+    expect_work_done_and_no_tags_changed()
+  })
+}
+
+test "a real file that's moved over a link at any moment is kept" with scenarios {
+  set_time_limit(120s)
+  with_work_to_do(() => {
+    staff.write("mine.jpg", "mine")
+    if meddle(() => staff.move("mine.jpg", "albums/Beaches/cove.jpg")) {
+      expect text_of("albums/Beaches.set-aside/cove.jpg") == "mine"
+    }
+
+    expect_work_done_and_no_tags_changed()
+  })
+}
+
+test "a link that's removed at any moment counts" with scenarios {
+  set_time_limit(120s)
+  with_work_to_do(() => {
+    if meddle(() => staff.remove("albums/Beaches/dunes.jpg")) {
+      expect text_of("photos/dunes.jpg.txt") == "tags:\n"
+      expect album("Beaches") == "bay.jpg fort.jpg>town/fort.jpg"
+    }
+  })
+}
