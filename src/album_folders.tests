@@ -81,6 +81,16 @@ test "whatever fails, a removal is either made or explained" with scenarios {
   })
 }
 
+test "whatever fails, half of a refused move isn't granted" with scenarios {
+  set_time_limit(120s)
+  with_work_to_do(() => {
+    staff.move("albums/Beaches/dunes.jpg", "albums/Print/dunes.jpg")
+    run_with_faults()
+    recover()
+    expect_work_done_and_no_tags_changed()
+  })
+}
+
 test "a link that was removed before a power cut still counts" with scenarios {
   with_work_to_do(() => {
     staff.remove("albums/Beaches/dunes.jpg")

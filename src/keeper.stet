@@ -7,13 +7,14 @@ import ./album_list { AlbumList }
 import ./definitions { Definition }
 import ./layout
 import ./ledgers { Contents, HandChange }
-import ./library { Library }
+import ./library { Library, may_pass }
 import ./notes
 import ./photos { Catalog }
 import ./plans { Links }
-import ./requests { Request }
+import ./requests { Refusal, Request }
 import ./retagging
 import ./settling { Settler }
+import ./undoing { Undoing }
 
 pub type Keeper {
   settler: Settler,
@@ -47,12 +48,14 @@ type Album {
   hand_changes: List<HandChange>,
   is_settled: Bool,
   refusals: List<Text> = [],  // the notes about hand changes that have to be undone
+  is_updated: Bool = false,
 }
 
 pub fn Keeper.pass(edit self, library: Library, today: Date) -> Outcome {
   list = library.read_album_list()
   var outcome = Outcome { problems: list.mistakes }
-  var albums = @look_at_albums(library, list, edit outcome)
+  (found, saw_all) = @look_at_albums(library, list, edit outcome)
+  var albums = found
   hold_back_related(edit albums)
   var catalog = photos.read_catalog(library.top)
   outcome.problems += catalog.problems()
@@ -60,10 +63,24 @@ pub fn Keeper.pass(edit self, library: Library, today: Date) -> Outcome {
 
   // Tags are saved before any ledger, so a crash can't lose a change by hand. The next run finds it
   // again, and has nothing left to edit.
-  grant_requests(library, edit albums, edit catalog, today)
+  var refused: Undoing? = none
+  if saw_all {
+    refused = grant_requests(library, edit albums, edit catalog, today) catch e {
+      outcome.add_failure(e)
+      none
+    }
+  }
+
   outcome.is_waiting = albums.any(album => not album.is_settled)
-  for album in albums {
-    if album.is_settled { @update(library, album, catalog, today, edit outcome) }
+  for edit album in albums {
+    is_decided = refused is not none or album.hand_changes.is_empty()
+    if album.is_settled and is_decided {
+      album.is_updated = @update(library, album, catalog, today, edit outcome)
+    }
+  }
+
+  if refused is some(moves) {
+    forget_undone(library, moves, albums) catch e { outcome.add_failure(e) }
   }
 
   library.publish_problems(outcome.problems) catch e { outcome.add_failure(e) }
@@ -75,21 +92,23 @@ pub fn Keeper.pass(edit self, library: Library, today: Date) -> Outcome {
   outcome
 }
 
+// Also returns false if an album couldn't be seen just now, since it may have half of a move.
 fn Keeper.look_at_albums(
   edit self,
   library: Library,
   list: AlbumList,
   edit outcome: Outcome,
-) -> List<Album> {
+) -> (List<Album>, Bool) {
   var names = Set.of(list.albums.keys())
   names.extend(library.album_folder_names()) catch e { outcome.add_failure(e) }
   @filled.retain_all(names)
 
-  var albums = List<Album>()
+  var albums = List<Album>(), saw_all = true
   for name in names {
     started = Clock.monotonic()
     seen = album_folders.look(library, name) catch e {
       outcome.add_failure(e)
+      if may_pass(e) { saw_all = false }
       continue
     }
 
@@ -116,7 +135,7 @@ fn Keeper.look_at_albums(
     })
   }
 
-  albums
+  (albums, saw_all)
 }
 
 // Returns none for a folder that isn't the watcher's. While the list has a mistake, an album that
@@ -132,14 +151,25 @@ fn definition_of(name: Str, list: AlbumList, seen: Contents) -> Definition? {
 // the same photo has been added or removed.
 fn hold_back_related(edit albums: List<Album>) {
   loop {
-    waiting = albums.filter(album => not album.is_settled)
-    held = Set.of(waiting.flat_map(album => album.hand_changes.map(change => change.photo)))
+    held = changed_photos(albums, album => not album.is_settled)
     at = albums.find_where(album => {
       album.is_settled and album.hand_changes.any(change => held.has(change.photo))
     }) else return
 
     albums[at].is_settled = false
   }
+}
+
+// The photos that have been added or removed by hand in some of the albums.
+fn changed_photos(albums: [Album], includes: fn(Album) -> Bool) -> Set<Text> {
+  var changed = Set<Text>()
+  for album in albums {
+    if includes(album) {
+      changed.extend(album.hand_changes.map(change => change.photo))
+    }
+  }
+
+  changed
 }
 
 fn requests_by_photo(albums: [Album]) -> Map<Text, List<Request>> {
@@ -155,9 +185,22 @@ fn requests_by_photo(albums: [Album]) -> Map<Text, List<Request>> {
   by_photo
 }
 
-fn grant_requests(library: Library, edit albums: List<Album>, edit catalog: Catalog, today: Date) {
+// Edits the tags that can be edited, and gives the albums notes about the rest. Returns the refused
+// moves, which it has saved.
+fn grant_requests(
+  library: Library,
+  edit albums: List<Album>,
+  edit catalog: Catalog,
+  today: Date,
+) -> Undoing {
+  earlier = undoing.load(library.top)
+  var moves = earlier
   for photo, asked in requests_by_photo(albums) {
-    changes = retagging.grant(library, edit catalog, photo, asked, today) catch refusal {
+    changes = {
+      if earlier.photos.has(photo) { fail Refusal.half_undone }
+      retagging.grant(library, edit catalog, photo, asked, today)
+    } catch refusal {
+      if asked.size > 1 { moves.photos.add(photo) }
       note = notes.for_refusal(photo, asked, refusal)
       for edit album in albums {
         if asked.any(request => request.album == album.name) { album.refusals.push(note) }
@@ -170,8 +213,18 @@ fn grant_requests(library: Library, edit albums: List<Album>, edit catalog: Cata
     edit_made = notes.describe_changes(changes, requests.spellings(asked))
     log("{photo} was {notes.describe_requests(asked)}, so: {edit_made}")
   }
+
+  if moves != earlier { moves.save(library.top) }
+  moves
 }
 
+fn forget_undone(library: Library, moves: Undoing, albums: [Album]) {
+  pending = changed_photos(albums, album => not album.is_updated)
+  left = Undoing { photos: moves.photos.filter(photo => pending.has(photo)) }
+  if left != moves { left.save(library.top) }
+}
+
+// Returns whether the album is now in step.
 fn Keeper.update(
   edit self,
   library: Library,
@@ -179,7 +232,7 @@ fn Keeper.update(
   catalog: Catalog,
   today: Date,
   edit outcome: Outcome,
-) {
+) -> Bool {
   Album { name, definition, seen, .. } = album
   members = catalog.members(definition.rule, today)
   plan = plans.make(seen.entries, members, seen.ledger?.links else Links())
@@ -192,14 +245,15 @@ fn Keeper.update(
   for reason in reasons { log("{name}: {reason.replace("\n ", "")}") }
   notes.add(library, name, reasons, today) catch e {
     outcome.add_failure(e)
-    if e.reason is not :denied | :is_folder | :link | :not_file { return }
+    if e.reason is not :denied | :is_folder | :link | :not_file { return false }
   }
 
   {
     album_folders.carry_out(library, name, definition.text, seen, plan)
     if definition == retired { album_folders.remove(library, name) }
   } catch e {
-    return outcome.add_failure(e)
+    outcome.add_failure(e)
+    return false
   }
 
   if not plan.is_empty() {
@@ -208,6 +262,7 @@ fn Keeper.update(
 
   if definition == retired { @filled.swap_remove(name) } else { @filled.add(name) }
   @settler.forget(name)
+  true
 }
 
 fn log(message: Str) { Log.line("{system.unquoted_line(message)}") }

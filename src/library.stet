@@ -37,3 +37,8 @@ pub fn Library.publish_problems(self, problems: [Text]) {
   if earlier == text.bytes { return }
   if problems.is_empty() { @top.remove(layout.problems) } else { @top.save(layout.problems, text) }
 }
+
+// Whether the disk may do what was asked in a moment, with nobody's help.
+pub fn may_pass(failure: io.Error) -> Bool {
+  failure.reason is :other | :busy | :too_many | :changed
+}

@@ -3,6 +3,7 @@ import io
 import time { Date }
 import ./definitions { Mistake }
 import ./layout
+import ./library { may_pass }
 import ./rules { Rule }
 import ./tag_files { TagFile }
 
@@ -54,7 +55,7 @@ pub fn read_catalog(library: io.Folder) -> Catalog {
 fn Catalog.add_folder(edit self, parent: io.Folder, name: Str, prefix: Str) {
   @add_entries(parent.subfolder(name), prefix) catch e {
     @unusable[prefix] = "the folder can't be read: {e.reason}"
-    @note_failure(e)
+    if may_pass(e) { @has_failed = true }
   }
 }
 
@@ -78,7 +79,7 @@ fn Catalog.add_photo(edit self, folder: io.Folder, entry: io.Entry, photo: Str) 
 
   name = "{entry.name}{layout.tag_file_suffix}"
   @tag_files[photo] = tag_files.parse(folder.read_text(name)) catch e {
-    if e is io.Error(failure) { @note_failure(failure) }
+    if e is io.Error(failure) and may_pass(failure) { @has_failed = true }
     @unusable[photo] = match e {
       Mistake(mistake) => "its tag file has a mistake: {mistake.message}"
       io.Error { reason: :missing, .. } => "it has no tag file, which would be named {name}"
@@ -87,8 +88,4 @@ fn Catalog.add_photo(edit self, folder: io.Folder, entry: io.Entry, photo: Str) 
 
     return
   }
-}
-
-fn Catalog.note_failure(edit self, failure: io.Error) {
-  if failure.reason is :other | :busy | :too_many | :changed { @has_failed = true }
 }

@@ -18,6 +18,7 @@ pub type Refusal =
   | too_intricate
   | unusable(reason: Text)
   | edited_meanwhile
+  | half_undone
   | not_saved(reason: Text)
 
 // With these tags, the photo matches each album that it was added to and none that it was removed
