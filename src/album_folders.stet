@@ -113,7 +113,7 @@ pub fn remove(library: Library, album: Str) {
 fn stamp_folder(top: io.Folder, album: Str) -> FolderId {
   top.make_folders(layout.album_folder(album))
   folder = top.subfolder(layout.album_folder(album))
-  folder.save(stamp_name, [])
+  top.save(layout.in_album(album, stamp_name), [])
   folder.sync(stamp_name)  // Giving it its name changed its time, after the save had synced it.
   id = id_of(folder)
   if id.created is none { fail folder.error(stamp_name, :missing) }

@@ -28,3 +28,15 @@ pub fn file_name(path: Str) -> Str {
   (before, after) = path.cut_last('/')
   after else before
 }
+
+// These two spell the names out, so that a slip in a constant can't change what's claimed.
+pub spec fn is_own_file(path: Str) -> Bool {
+  path == "problems.txt"
+    or path == "albums/.undoing"
+    or path == "albums/.ledger-draft"
+    or (path.starts_with("albums/") and (path.ends_with("/.ledger") or path.ends_with("/.stamp")))
+}
+
+pub spec fn is_note(path: Str) -> Bool {
+  path.starts_with("albums/") and path.ends_with(".note.txt")
+}

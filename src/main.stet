@@ -1,10 +1,58 @@
 import cli
+import file_changes
+import file_details
 import io
 import sockets
 import system
 import zone
+import ./layout
 import ./library { Library }
+import ./retagging
 import ./watching
+
+// These are the only ways in which the program changes files.
+claim never uses files except [
+  files.read,
+  io.Folder.open_to_edit,
+  io.Folder.lock,
+  io.Folder.sync,
+  io.sync_parent,
+  io.Folder.make_folders,
+  io.Folder.remove_folder_if_empty,
+  file_details.make_symlink_below,
+  io.Folder.remove,
+  io.Folder.save,
+  io.Folder.stage,
+  io.Folder.rename_new,
+  io.Folder.rename,
+  io.Folder.swap,
+  file_changes.Snapshot.replace_if_unchanged,
+]
+
+// Whatever it removes has just been seen to be a link, or is one of the program's own files.
+claim before io.Folder.remove(_, path, _) {
+  layout.is_own_file(path)
+    or (last io.Folder.stat(_, seen) returned some(stat) and seen == path and stat.kind is :link)
+}
+
+// It only writes over its own files and notes, and only moves what's in albums/.
+claim before io.Folder.save(_, path, _, _, _) { layout.is_own_file(path) or layout.is_note(path) }
+claim before io.Folder.stage(_, _, _, at, _, _, _) { layout.is_own_file(at) }
+
+claim before io.Folder.rename(_, from, to, _, _) {
+  layout.is_own_file(from) and layout.is_own_file(to)
+}
+
+claim before io.Folder.swap(_, from, to, _) { layout.is_own_file(from) and layout.is_own_file(to) }
+
+claim before io.Folder.rename_new(_, from, to, _, _) {
+  from.starts_with("albums/") and to.starts_with("albums/")
+}
+
+// It only writes a tag file when the latest decision was that there's a clear way.
+claim before file_changes.Snapshot.replace_if_unchanged(_, _, _, _) {
+  last retagging.decide_in_time returned :retag(_)
+}
 
 // Keeps folders of links in step with photo tags and usage dates.
 data Options {
