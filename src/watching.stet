@@ -1,7 +1,7 @@
 // Decides when to make a pass. The system's events only say that it's time to look again, so one
 // that's lost or out of order can't lead to a wrong change.
+import error
 import file_watch { TreeWatch }
-import io
 import sockets
 import system
 import tasks
@@ -46,7 +46,7 @@ pub fn run(
     var interval = if outcome.has_failed { retry_interval } else { rescan_interval }
     if outcome.is_waiting { interval = min(interval, settling_time) }
 
-    (failure, _, _, signal) = tasks.race(
+    (has_library, _, _, signal) = tasks.race(
       () => wait_for_changes(edit watch),
       () => tasks.sleep(interval),
       () => wait_for_another_day(local, today),
@@ -54,7 +54,9 @@ pub fn run(
     )
 
     if signal is some(received) { return received }
-    if failure is some(e) { fail e }
+    if not has_library {
+      fail error.other("the library's folder was moved or removed")
+    }
   }
 }
 
@@ -69,22 +71,22 @@ fn wait_for_another_day(local: Zone, today: Date) {
   }
 }
 
-// Returns the failure if the watch has ended for good.
-fn wait_for_changes(edit watch: TreeWatch) -> io.Error? {
+// Returns false if the library's folder has gone.
+fn wait_for_changes(edit watch: TreeWatch) -> Bool {
   {
     while watch.next() is some(changes) and not changes.any(change => matters(change)) {}
     tasks.limit_waits(max_wait_for_lull, () => {
       while tasks.limit_waits(lull, () => watch.next()) is not none {}
     })
   } catch e {
-    if e.reason is :closed { return e }
+    if e.reason is :closed { return false }
 
     // The system may be out of watches. Until it has more, this amounts to polling.
     Log.line("can't watch for changes: {e}")
     _ = tasks.sleep(retry_interval)
   }
 
-  none
+  true
 }
 
 fn matters(change: Change) -> Bool {
