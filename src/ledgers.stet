@@ -6,7 +6,8 @@
 import json { Json }
 import ./plans { Entry, Links, Plan }
 
-// A folder that's made again often gets the same inode, but not the same time of creation.
+// A folder that's made again often gets the same inode, so `created` has the time of its stamp
+// file, or none if that's missing.
 pub data FolderId { inode: Int, created: Int? }
 
 pub data Ledger {

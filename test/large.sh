@@ -1,0 +1,57 @@
+#!/bin/sh
+# 30,000 photos: more events than the system queues, and work that lasts long enough to interrupt.
+set -eu
+
+wait_for() {
+  for _ in $(seq 600); do
+    if eval "$1"; then return; fi
+    sleep 0.2
+  done
+  echo "still not true: $1"
+  tail log
+  exit 1
+}
+
+has_links() { test "$(ls "L/albums/$1" 2> /dev/null | wc -l)" -eq "$2"; }
+tag_files() { find L/photos -name '*.txt' | sort | xargs cat | cksum; }
+
+mkdir -p L/photos
+printf 'All = all\nOdd = t1\n' > L/albums.txt
+"$PROGRAM" L 2> log &
+watcher=$!
+trap 'kill -KILL $watcher 2> /dev/null || true' EXIT
+wait_for 'test -d L/albums/Odd'
+
+# The watcher sleeps through the import. Each file name is used in 30 folders.
+for folder in $(seq 30); do mkdir "L/photos/$folder"; done
+sleep 1
+kill -STOP $watcher
+for folder in $(seq 30); do
+  for number in $(seq 1000); do
+    : > "L/photos/$folder/$number.jpg"
+    echo "tags: all, t$((number % 2))" > "L/photos/$folder/$number.jpg.txt"
+  done
+done
+before=$(tag_files)
+kill -CONT $watcher
+wait_for 'has_links All 30000 && has_links Odd 15000'
+
+rm -r L/albums/All
+wait_for 'has_links All 30000'
+
+# Kill it while it's taking links out, and put the definition back before it starts again.
+printf 'All = t0\nOdd = t1\n' > L/albums.txt
+timeout 60 sh -c 'while test -L L/albums/All/1.jpg; do :; done'
+kill -KILL $watcher
+wait $watcher || true
+printf 'All = all\nOdd = t1\n' > L/albums.txt
+"$PROGRAM" L --once --settle 100ms
+has_links All 30000
+test "$(tag_files)" = "$before"
+
+# Hundreds of links at once.
+rm L/albums/Odd/1[0-9][0-9].jpg L/albums/Odd/1[0-9][0-9]' ('*
+"$PROGRAM" L --once --settle 100ms 2> log
+has_links Odd 13500
+has_links All 30000
+test "$(cat L/photos/7/101.jpg.txt)" = 'tags: all'
