@@ -20,3 +20,37 @@
 5. A link that's added or removed by hand changes tags only if there's one clear way to do it.
    Otherwise the album is restored, and a note explains the choices.
 6. A tag edit changes only those tags. It never changes a usage date, or anything else in the file.
+
+## Other rules
+Changes by hand:
+- Those that are made while the watcher is stopped count when it next starts. After a crash, the links
+  that it was in the middle of changing are just put right, even if someone has changed them since.
+- All the changes to one photo's links are decided together, so a move between albums is granted or
+  undone as a whole. An edit may also put the photo in other albums, or take it out of them.
+- A link never changes a date. Adding a photo that's outside its dates is undone, and removing one
+  leaves its tags alone.
+- They're undone, with a note, if the album's definition changed at the same time, if someone was
+  editing the tag file, or if that file can't be read or saved. An edit that another program saves in
+  the instant between the watcher's last check and its own save can still be lost.
+- They're undone in the same way if the album's hidden files are missing, or were copied from
+  elsewhere. A `chmod -R` or `chown -R` looks like that too, until the watcher's next pass.
+- An album that's still being changed is left alone until it settles, even by a date that passes.
+- Renaming a link changes no tags, and the new name stays. A second link to the same photo is removed.
+- A link that's overwritten comes back, and its photo's tags don't change.
+- A link to anything but a photo is removed, with a note. Hidden files in an album are ignored.
+
+Albums:
+- A link has its photo's file name, or a name such as `bay (2).jpg` if that's taken. Links are made
+  relative, so the library can be moved.
+- A deleted album comes back as long as it's in albums.txt. Taking its line out removes its folder.
+- While albums.txt has a mistake or is missing, no album is removed, and one whose line can't be read
+  keeps its last definition.
+- Any other folder in albums/ is left alone, and is listed in problems.txt unless it's empty.
+- A definition has at most 1,000 words, and a name at most 200 bytes. A note lists at most ten choices.
+- If a note's file can never be written, as when it's read-only, the album is still restored, and the
+  explanation is only in the log.
+
+Photos:
+- Any regular file in photos/ is a photo, unless it's hidden or its name ends in `.txt` or `~`. Links
+  in there aren't followed.
+- Changes that the system doesn't report, as on a network disk, are noticed within five minutes.
