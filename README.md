@@ -50,7 +50,7 @@ A tag file has a `tags:` line. `from:` and `until:` are optional, and both days 
 
 There's **one clear way** when some set of tag changes does the job, and every other set that does
 includes it. Adding a photo to `beach and print` is clear, and so is removing one from `beach or reef`.
-Removing one from `beach and print` isn't. NOTES.md has the finer rules, and the open questions.
+Removing one from `beach and print` isn't. NOTES.md has the finer rules.
 
 ## What's proved
 
@@ -68,7 +68,7 @@ Removing one from `beach and print` isn't. NOTES.md has the finer rules, and the
   afterward. That those are saved at the right moments is only tested.
 - **Deleting an album.** A folder asks for no tag edit if its ledger is gone, or if it had several
   links and all are gone. Waiting for a deletion to get that far is only tested, and **one that
-  stalls for longer than the settling time can pass for links removed by hand.**
+  stalls for longer than the settling time counts as removing links by hand.**
 
 ## What's only tested
 
