@@ -34,6 +34,7 @@ type Step =
   | describe(Photo, Bits, Day, Day)
   | add_or_remove(Collection, Photo)
   | move(Collection, Collection, Photo)
+  | sort_into_folder(Collection, Photo)
   | delete(Collection)
   | next_day
   | kill
@@ -91,6 +92,11 @@ fn Model.take(edit self, step: Step) -> List<Collection> {
     :move(from, to, photo) => if @holds(from, photo) and not @holds(to, photo) {
       staff.move("albums/{from.name}/{photo.name}", "albums/{to.name}/{photo.name}")
       if not @ask(photo, [(from, false), (to, true)]) { return [from, to] }
+    }
+    :sort_into_folder(album, photo) => if @holds(album, photo) {
+      staff.make_folder("albums/{album.name}/best")
+      staff.move("albums/{album.name}/{photo.name}", "albums/{album.name}/best/{photo.name}")
+      return [album]
     }
     :delete(album) => {
       staff.remove("albums/{album.name}")

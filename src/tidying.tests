@@ -1,5 +1,5 @@
 // The staff tidy up folders, both while the real main is watching and between runs with --once.
-import server/scenarios { start_command, wait }
+import server/scenarios { main_host, start_command, wait }
 import ./main as program
 import ./staff { album, note, text_of }
 
@@ -43,8 +43,7 @@ fn changed_files(folder: Str = "new") -> List<Text> {
 
 // Moves a link within Beaches, to a path whose folders may be new.
 fn drag(name: Str, to: Str) {
-  (folder, _) = to.cut_last('/')
-  staff.make_folder("albums/Beaches/{folder}")
+  if to.cut_last('/') is (folder, some(_)) { staff.make_folder("albums/Beaches/{folder}") }
   staff.move("albums/Beaches/{name}", "albums/Beaches/{to}")
 }
 
@@ -97,5 +96,59 @@ test "a link that's moved into a hidden folder has been removed" with scenarios 
     mode.settle()
     expect text_of("photos/new/bay.jpg.txt") == "tags: print\n"
     expect album("Beaches") == "cove.jpg>new/cove.jpg reef.jpg>new/reef.jpg"
+  })
+}
+
+type Beach = bay | cove | reef
+
+table Place | prefix: Str {
+  top       | ""
+  best      | "best/"
+  deep      | "best/for/print/"
+  other     | "other/"
+  dotted    | "other/."  // only the link is hidden, and not its folder
+}
+
+// Some file managers write a link afresh as they move it, so that it still works.
+data Shuffle { photo: Beach, to: Place, is_renamed: Bool, is_rewritten: Bool }
+
+test "however links are moved about in their album, no tag changes" (shuffles: [Shuffle; 5])
+    with scenarios {
+  set_time_limit(120s)
+  in_each_mode(mode => {
+    var paths = Map.of(Beach.all, photo => (photo, "{photo.name}.jpg"))
+    for at, Shuffle { photo, to, is_renamed, is_rewritten } in shuffles {
+      path = if is_renamed { "{to.prefix}{at}.jpg" } else { "{to.prefix}{photo.name}.jpg" }
+      drag(paths[photo], path)
+      paths[photo] = path
+      if is_rewritten and to is not :top {
+        staff.remove("albums/Beaches/{path}")
+        staff.make_link("albums/Beaches/{path}", "/here/L/photos/new/{photo.name}.jpg")
+      }
+    }
+
+    mode.settle()
+    expect changed_files().is_empty()
+    links = paths.map((photo, path) => {
+      is_put_back = path.has('/')
+      expect note("Beaches").contains(put_back("new/{photo.name}.jpg")) == is_put_back
+      if is_put_back {
+        "{photo.name}.jpg>new/{photo.name}.jpg"
+      } else {
+        "{path}>new/{photo.name}.jpg"
+      }
+    })
+
+    expect album("Beaches") == links.sorted().join(" ")
+  })
+}
+
+test "a link that may be in a folder that can't be read comes back" with scenarios {
+  in_each_mode(mode => {
+    drag("bay.jpg", "best/private/bay.jpg")
+    main_host().edit_disk(disk => disk.denied = ["L/albums/Beaches/best/private"])
+    mode.settle()
+    expect changed_files().is_empty() and album("Beaches") == all_beaches
+    expect note("Beaches").contains("new/bay.jpg may have been moved into a folder")
   })
 }
