@@ -15,6 +15,12 @@ test "a link that's restored or rewritten gets the name that it had" {
   expect plan.made.values() == ["bay (2).jpg", "bay.jpg", "cover.jpg"]
 }
 
+test "a link that was renamed and rewritten keeps its new name" {
+  absolute = Entry { name: "cover.jpg", item: :link("a.jpg", false) }
+  plan = make([absolute], set_of(["a.jpg"]), Links.of_pairs([("a.jpg", "a.jpg")]))
+  expect plan.made.values() == ["cover.jpg"]
+}
+
 test "of two links to one photo, the new one goes" {
   entries = [link("a copy.jpg", "a.jpg"), link("a.jpg", "a.jpg")]
   plan = make(entries, set_of(["a.jpg"]), Links.of_pairs([("a.jpg", "a.jpg")]))
