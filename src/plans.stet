@@ -75,17 +75,23 @@ type Names {
 }
 
 fn Names.new(kept: Links, earlier: Links, taken_out: [Entry]) -> Names {
-  var names = Names { taken: Set.of(kept.values()) }
-  for photo, name in earlier { names.reserve(photo, name) }
+  var present = Links()
   for entry in taken_out {
-    if entry.photo() is some(photo) { names.reserve(photo, entry.name) }
+    photo = entry.photo() else continue
+    if not present.has(photo) or earlier.get(photo) == entry.name { present[photo] = entry.name }
   }
 
+  var names = Names { taken: Set.of(kept.values()) }
+  for photo, name in earlier {
+    if not present.has(photo) { names.reserve(photo, name) }
+  }
+
+  for photo, name in present { names.reserve(photo, name) }
   names
 }
 
 fn Names.reserve(edit self, photo: Str, name: Str) {
-  if not @reserved.has(photo) and @taken.add(name) { @reserved[photo] = name }
+  if @taken.add(name) { @reserved[photo] = name }
 }
 
 fn Names.choose(edit self, photo: Str) -> Text {
