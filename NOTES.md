@@ -11,6 +11,7 @@
 5. A link that's added or removed by hand changes tags only if there's one clear way to do it.
    Otherwise the album is restored, and a note explains the choices.
 6. A tag edit changes only those tags. It never changes a usage date, or anything else in the file.
+7. A photo never loses or gains a tag because its link was moved about inside its own album.
 
 ## Other rules
 Changes by hand:
@@ -28,7 +29,13 @@ Changes by hand:
 - An album that's still being changed is left alone until it settles, even by a date that passes.
 - Renaming a link changes no tags, and the new name stays. A second link to the same photo is removed.
 - A link that's overwritten comes back, and its photo's tags don't change.
-- A link to anything but a photo is removed, with a note. Hidden files in an album are ignored.
+- A link that's moved into a folder inside its album, at any depth and under any name, comes back at
+  the top under the name that it had, if its photo still belongs. The folder is set aside, and the
+  note names the photo. A link in such a folder never adds a tag.
+- If such a folder can't be read, every link that's missing from the album is taken to be in it.
+- A link to anything but a photo is removed, with a note.
+- Hidden folders in an album are ignored, and so are hidden files at its top. A link that's moved to
+  one has been removed.
 
 Albums:
 - A link has its photo's file name, or a name such as `bay (2).jpg` if that's taken. Links are made

@@ -4,8 +4,8 @@ import io
 import json
 import system
 import ./layout
-import ./ledgers { Contents, FolderId, Ledger }
-import ./library { Library }
+import ./ledgers { Contents, FolderId, Ledger, Nested }
+import ./library { Library, may_pass }
 import ./plans { Entry, Item, Plan }
 
 pub const ledger_name = ".ledger"
@@ -22,9 +22,8 @@ const leaving_name = ".leaving"
 const way_to_photos = "../../{layout.photos}/"
 
 pub fn look(library: Library, album: Str) -> Contents {
-  folder = library.top.subfolder(
-    layout.album_folder(album)
-  ) catch io.Error { reason: :missing, .. } {
+  path = layout.album_folder(album)
+  folder = library.top.subfolder(path) catch io.Error { reason: :missing, .. } {
     return Contents {}
   }
 
@@ -32,14 +31,43 @@ pub fn look(library: Library, album: Str) -> Contents {
   var contents = Contents { folder: id, ledger: read_ledger(folder, album, id) }
   for entry in folder.list() {
     if layout.is_hidden(entry.name) { continue }
-    item = item_of(library, folder, album, entry) catch io.Error { reason: :missing, .. } {
+    item = item_of(library, folder, path, entry) catch io.Error { reason: :missing, .. } {
       continue
     }
 
     contents.entries.push(Entry { name: entry.name, item })
+    if entry.stat.kind is :folder {
+      find_nested(library, layout.in_album(album, entry.name), edit contents.nested)
+    }
   }
 
   contents
+}
+
+// Adds the links that are in a folder, and in those below it that aren't hidden.
+fn find_nested(library: Library, path: Str, edit nested: Nested) {
+  folder = library.top.subfolder(path) catch e { return pass_over(e, edit nested) }
+  found = folder.walk(
+    enter: below => not layout.is_hidden(layout.file_name(below)),
+    on_failure: (_, e) => pass_over(e, edit nested),
+  ) catch e {
+    return pass_over(e, edit nested)
+  }
+
+  for entry in found {
+    item = item_of(library, folder, path, entry) catch e {
+      pass_over(e, edit nested)
+      continue
+    }
+
+    if item is :link(photo, _) { nested.photos.add(photo) }
+  }
+}
+
+// Something that can never be read mustn't stop its album from being kept up to date.
+fn pass_over(failure: io.Error, edit nested: Nested) {
+  if may_pass(failure) { fail failure }
+  if failure.reason is not :missing { nested.is_partial = true }
 }
 
 fn id_of(folder: io.Folder) -> FolderId {
@@ -55,14 +83,16 @@ fn read_ledger(folder: io.Folder, album: Str, id: FolderId) -> Ledger? {
   if ledger.album != album or ledger.folder != id or has_bad_name { none } else { ledger }
 }
 
-fn item_of(library: Library, folder: io.Folder, album: Str, entry: io.Entry) -> Item {
+// `path` is the folder's. A standard link is known by its text, since moving it to another depth
+// breaks it.
+fn item_of(library: Library, folder: io.Folder, path: Str, entry: io.Entry) -> Item {
   if entry.stat.kind is not :link { return :not_a_link }
   target = system.decode_file_name(file_details.link_target_in(folder, entry.name))
   if target.strip_prefix(way_to_photos) is some(photo) and is_plain_path(photo) {
     return :link(photo, true)
   }
 
-  if photo_behind(library, album, entry.name) is some(photo) {
+  if photo_behind(library, "{path}/{entry.name}") is some(photo) {
     :link(photo, false)
   } else {
     :stray_link(target)
@@ -72,8 +102,8 @@ fn item_of(library: Library, folder: io.Folder, album: Str, entry: io.Entry) -> 
 fn is_plain_path(path: Str) -> Bool { path.split('/').all(name => name is not "" | "." | "..") }
 
 // People's links may be absolute, or may go by way of other links, so the system resolves them.
-fn photo_behind(library: Library, album: Str, name: Str) -> Text? {
-  link: Path = "{library.path}/albums/{album}/{name}"
+fn photo_behind(library: Library, path: Str) -> Text? {
+  link = library.path.inside(path) else panic("a link's path is made of listed names")
   file = io.real_path(link.any_links()) catch e {
     if e.reason is :missing | :not_folder | :invalid | :denied { return none }
     fail e

@@ -22,7 +22,20 @@ pub data Ledger {
 pub Ledger is Json { is_saved = true }
 
 // What one look at an album found. A missing folder has no id.
-pub data Contents { folder: FolderId? = none, ledger: Ledger? = none, entries: List<Entry> = [] }
+pub data Contents {
+  folder: FolderId? = none,
+  ledger: Ledger? = none,
+  entries: List<Entry> = [],
+  nested: Nested = Nested {},
+}
+
+// The photos that have links in folders inside an album, at any depth.
+pub data Nested {
+  photos: Set<Text> = Set(),
+  is_partial: Bool = false,  // some folder can't be read, so any link may be in there
+}
+
+pub fn Nested.may_have(self, photo: Str) -> Bool { @is_partial or @photos.has(photo) }
 
 // Someone has added a link to this photo, or removed its link.
 pub data HandChange { photo: Text, is_added: Bool }
@@ -48,21 +61,22 @@ pub fn linked_photos(entries: [Entry]) -> Set<Text> {
   photos
 }
 
-pub spec fn is_emptied(ledger: Ledger, entries: [Entry]) -> Bool {
-  ledger.links.size > 1 and every photo, _ in ledger.links { not has_link(entries, photo) }
+pub spec fn is_emptied(ledger: Ledger, seen: Contents) -> Bool {
+  ledger.links.size > 1 and every photo, _ in ledger.links {
+    not has_link(seen.entries, photo) and not seen.nested.photos.has(photo)
+  }
 }
 
 pub fn Contents.doubt(self, definition: Str) -> Doubt? {
   claim (result is none)
     == (@ledger is some(ledger)
-      and not is_emptied(ledger, @entries)
+      and not is_emptied(ledger, self)
       and ledger.definition == definition)
 
   ledger = @ledger else return :no_ledger
   linked = linked_photos(@entries)
-  if ledger.links.size > 1 and not ledger.links.any((photo, _) => linked.has(photo)) {
-    return :emptied
-  }
+  has_some_left = ledger.links.any((photo, _) => linked.has(photo) or @nested.photos.has(photo))
+  if ledger.links.size > 1 and not has_some_left { return :emptied }
 
   if ledger.definition != definition { :redefined } else { none }
 }
@@ -71,7 +85,7 @@ pub fn Contents.doubt(self, definition: Str) -> Doubt? {
 pub fn Contents.hand_changes(self, definition: Str) -> List<HandChange> {
   // Deleting an album asks for none, once its ledger has gone or all of its links have.
   claim if @ledger is none { result.is_empty() }
-  claim if @ledger is some(ledger) and is_emptied(ledger, @entries) { result.is_empty() }
+  claim if @ledger is some(ledger) and is_emptied(ledger, self) { result.is_empty() }
 
   // Each is a real difference from the ledger, in a link that the watcher wasn't changing.
   claim every change in result {
@@ -79,6 +93,11 @@ pub fn Contents.hand_changes(self, definition: Str) -> List<HandChange> {
       and not ledger.changing.has(change.photo)
       and has_link(@entries, change.photo) == change.is_added
       and ledger.links.has(change.photo) != change.is_added
+  }
+
+  // No photo counts as removed while its link is, or may be, in a folder inside the album.
+  claim every change in result {
+    change.is_added or not (@nested.photos.has(change.photo) or @nested.is_partial)
   }
 
   if @doubt(definition) is not none { return [] }
@@ -89,7 +108,7 @@ pub fn Contents.hand_changes(self, definition: Str) -> List<HandChange> {
   for photo, name in ledger.links {
     // A link that was overwritten, as by saving a file over it, wasn't meant to be removed.
     if linked.has(photo) or names.has(name) or ledger.changing.has(photo) { continue }
-    changes.push(HandChange { photo, is_added: false })
+    if not @nested.may_have(photo) { changes.push(HandChange { photo, is_added: false }) }
   }
 
   for photo in linked {

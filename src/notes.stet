@@ -24,26 +24,36 @@ table doubted(doubt: Doubt) -> Text {
 pub fn for_plan(album: Str, definition: Str, seen: Contents, plan: Plan) -> List<Text> {
   var notes = plan.taken_out.filter_map(entry => for_unwanted(album, entry))
   if seen.folder is none or seen.is_undisturbed() or plan.is_empty() { return notes }
-  if seen.doubt(definition) is some(doubt) {
-    var note = "{doubted(doubt)} The album has been restored, and no tags were changed."
+  doubt = seen.doubt(definition)
+  if doubt is some(reason) {
+    var note = "{doubted(reason)} The album has been restored, and no tags were changed."
     for entry in plan.taken_out {
       if entry.photo() is some(photo) { note.add("\n  Took out the link to {photo}") }
     }
 
     notes.push(note)
-  } else if seen.ledger is some(ledger) {
-    names = Set.of(plan.taken_out.map(entry => entry.name) + plan.kept.values())
-    linked = ledgers.linked_photos(seen.entries)
-    for photo, _ in plan.made {
-      if not linked.has(photo) and ledger.links.get(photo) is some(name) and names.has(name) {
-        notes.push(
-          "The link to {photo} was overwritten, so it has been put back. Its tags weren't changed."
-        )
-      }
+  }
+
+  ledger = seen.ledger else return notes
+  names = Set.of(seen.entries.map(entry => entry.name))
+  linked = ledgers.linked_photos(seen.entries)
+  for photo, _ in plan.made {
+    if linked.has(photo) { continue }
+    name = ledger.links.get(photo) else continue
+    if seen.nested.photos.has(photo) {
+      notes.push(put_back(photo, "was moved into a folder"))
+    } else if doubt is none and names.has(name) {
+      notes.push(put_back(photo, "was overwritten"))
+    } else if seen.nested.is_partial {
+      notes.push(put_back(photo, "may have been moved into a folder"))
     }
   }
 
   notes
+}
+
+fn put_back(photo: Str, what_happened: Str) -> Text {
+  "The link to {photo} {what_happened}, so it has been put back. Its tags weren't changed."
 }
 
 fn for_unwanted(album: Str, entry: Entry) -> Text? {
