@@ -32,7 +32,8 @@ Changes by hand:
 - A link that's moved into a folder inside its album, at any depth and under any name, comes back at
   the top under the name that it had, if its photo still belongs. The folder is set aside, and the
   note names the photo. A link in such a folder never adds a tag.
-- If such a folder can't be read, every link that's missing from the album is taken to be in it.
+- If such a folder can't be read, or is nested too deep for the system's paths (over 3,072 bytes in
+  the library), every link that's missing from the album is taken to be in it.
 - A link to anything but a photo is removed, with a note.
 - Hidden folders in an album are ignored, and so are hidden files at its top. A link that's moved to
   one has been removed.

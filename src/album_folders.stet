@@ -21,6 +21,10 @@ const leaving_name = ".leaving"
 // What a standard link's target begins with.
 const way_to_photos = "../../{layout.photos}/"
 
+// The system can't resolve a path of over 4096 bytes, which have to include the library's own path.
+// A folder that's deeper than this counts as one that can't be read.
+const max_path_bytes = 3072
+
 pub fn look(library: Library, album: Str) -> Contents {
   path = layout.album_folder(album)
   folder = library.top.subfolder(path) catch io.Error { reason: :missing, .. } {
@@ -48,13 +52,14 @@ pub fn look(library: Library, album: Str) -> Contents {
 fn find_nested(library: Library, path: Str, edit nested: Nested) {
   folder = library.top.subfolder(path) catch e { return pass_over(e, edit nested) }
   found = folder.walk(
-    enter: below => not layout.is_hidden(layout.file_name(below)),
+    enter: below => not layout.is_hidden(layout.file_name(below)) and not is_too_deep(path, below),
     on_failure: (_, e) => pass_over(e, edit nested),
   ) catch e {
     return pass_over(e, edit nested)
   }
 
   for entry in found {
+    if is_too_deep(path, entry.name) { nested.is_partial = true }
     item = item_of(library, folder, path, entry) catch e {
       pass_over(e, edit nested)
       continue
@@ -63,6 +68,8 @@ fn find_nested(library: Library, path: Str, edit nested: Nested) {
     if item is :link(photo, _) { nested.photos.add(photo) }
   }
 }
+
+fn is_too_deep(path: Str, below: Str) -> Bool { path.size + below.size > max_path_bytes }
 
 // Something that can never be read mustn't stop its album from being kept up to date.
 fn pass_over(failure: io.Error, edit nested: Nested) {
