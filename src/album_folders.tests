@@ -154,3 +154,22 @@ test "a link that's removed at any moment counts" with scenarios {
     }
   })
 }
+
+test "a link that's moved into a folder at any moment comes back, and a removal still counts"
+    with scenarios {
+  set_time_limit(120s)
+  with_work_to_do(() => {
+    staff.make_folder("albums/Beaches/best")
+    has_acted = meddle(() => {
+      staff.remove("albums/Beaches/dunes.jpg")
+      if staff.exists("albums/Beaches/best") {
+        staff.move("albums/Beaches/bay.jpg", "albums/Beaches/best/bay.jpg")
+      }
+    })
+
+    expect text_of("photos/bay.jpg.txt") == "tags: beach, print\n"
+    if has_acted { expect album("Beaches") == "bay.jpg fort.jpg>town/fort.jpg" }
+    expect note("Beaches").contains("The link to bay.jpg")
+      == staff.exists("albums/Beaches.set-aside/best/bay.jpg")
+  })
+}
