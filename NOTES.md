@@ -17,6 +17,7 @@
 Changes by hand:
 - Those that are made while the watcher is stopped count when it next starts. After a crash, the links
   that it was in the middle of changing are just put right, even if someone has changed them since.
+  While it's setting a folder aside, that's all of the album's links.
 - All the changes to one photo's links are decided together, so a move between albums is granted or
   undone as a whole. An edit may also put the photo in other albums, or take it out of them.
 - A link never changes a date. Adding a photo that's outside its dates is undone, and removing one

@@ -40,7 +40,7 @@ pub fn look(library: Library, album: Str) -> Contents {
     }
 
     contents.entries.push(Entry { name: entry.name, item })
-    if entry.stat.kind is :folder {
+    if item is :folder {
       find_nested(library, layout.in_album(album, entry.name), edit contents.nested)
     }
   }
@@ -93,6 +93,7 @@ fn read_ledger(folder: io.Folder, album: Str, id: FolderId) -> Ledger? {
 // `path` is the folder's. A standard link is known by its text, since moving it to another depth
 // breaks it.
 fn item_of(library: Library, folder: io.Folder, path: Str, entry: io.Entry) -> Item {
+  if entry.stat.kind is :folder { return :folder }
   if entry.stat.kind is not :link { return :not_a_link }
   target = system.decode_file_name(file_details.link_target_in(folder, entry.name))
   if target.strip_prefix(way_to_photos) is some(photo) and is_plain_path(photo) {
@@ -136,8 +137,21 @@ pub fn carry_out(library: Library, album: Str, definition: Str, seen: Contents, 
 
   if plan.is_empty() { return }
   (failed, failure) = change_links(top, album, plan)
-  replace_ledger(top, ledger.after_plan(plan, failed))
+  replace_ledger(top, ledger.after_plan(plan, failed.union(carried_off(library, album, plan))))
   if failure is some(e) { fail e }
+}
+
+// The photos whose links were moved into a folder after the look, and have been set aside with it.
+// The next pass puts them back.
+fn carried_off(library: Library, album: Str, plan: Plan) -> Set<Text> {
+  if not plan.moves_a_folder() { return Set() }
+  names = Set.of(library.top.list_names(layout.album_folder(album)))
+  missing = plan.kept.keys().filter(photo => not names.has(plan.kept[photo]))
+  if missing.is_empty() { return Set() }
+
+  var nested = Nested {}
+  find_nested(library, layout.set_aside_folder(album), edit nested)
+  Set.of(missing.filter(photo => nested.may_have(photo)))
 }
 
 // Removes the folder of an album that has been emptied, unless other programs have files in it.
@@ -197,7 +211,7 @@ fn change_links(top: io.Folder, album: Str, plan: Plan) -> (Set<Text>, io.Error?
 // Someone may have moved a real file over a link since we looked, so a link isn't removed under a
 // name that others use.
 fn take_out(top: io.Folder, album: Str, entry: Entry) {
-  if entry.item is :not_a_link { return set_aside(top, album, entry.name, entry.name) }
+  if entry.item is :folder | :not_a_link { return set_aside(top, album, entry.name, entry.name) }
   top.rename_new(
     layout.in_album(album, entry.name),
     layout.in_album(album, leaving_name),

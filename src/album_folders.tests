@@ -173,3 +173,15 @@ test "a link that's moved into a folder at any moment comes back, and a removal 
       == staff.exists("albums/Beaches.set-aside/best/bay.jpg")
   })
 }
+
+test "whatever fails, a link that was moved into a folder comes back" with scenarios {
+  set_time_limit(120s)
+  with_work_to_do(() => {
+    staff.make_folder("albums/Beaches/best")
+    staff.move("albums/Beaches/dunes.jpg", "albums/Beaches/best/dunes.jpg")
+    run_with_faults()
+    recover()
+    expect_work_done_and_no_tags_changed()
+    expect note("Beaches").contains("The link to dunes.jpg was moved into a folder")
+  })
+}

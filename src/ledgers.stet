@@ -125,9 +125,12 @@ pub fn Contents.is_undisturbed(self) -> Bool {
   @entries.size == ledger.links.size and @entries.all(entry => plans.is_kept(entry, ledger.links))
 }
 
-// Whether carrying out the plan makes or takes out a link to this photo.
+// Whether carrying out the plan may make or take out a link to this photo. Someone may move any
+// link into a folder just before it's set aside.
 pub spec fn touches(plan: Plan, photo: Text) -> Bool {
-  plan.made.has(photo) or has_link(plan.taken_out, photo)
+  plan.made.has(photo)
+    or has_link(plan.taken_out, photo)
+    or (plan.kept.has(photo) and any entry in plan.taken_out { entry.item is :folder })
 }
 
 // The ledger to save before any of a plan is carried out.
@@ -137,6 +140,10 @@ pub fn before_plan(album: Str, folder: FolderId, definition: Str, plan: Plan) ->
 
   var changing = linked_photos(plan.taken_out)
   for photo, _ in plan.made { changing.add(photo) }
+  if plan.moves_a_folder() {
+    for photo, _ in plan.kept { changing.add(photo) }
+  }
+
   Ledger { album, folder, definition, links: plan.kept, changing }
 }
 

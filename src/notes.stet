@@ -44,7 +44,7 @@ pub fn for_plan(album: Str, definition: Str, seen: Contents, plan: Plan) -> List
       notes.push(put_back(photo, "was moved into a folder"))
     } else if doubt is none and names.has(name) {
       notes.push(put_back(photo, "was overwritten"))
-    } else if seen.nested.is_partial {
+    } else if seen.nested.is_partial or ledger.changing.has(photo) {
       notes.push(put_back(photo, "may have been moved into a folder"))
     }
   }
@@ -61,7 +61,7 @@ fn for_unwanted(album: Str, entry: Entry) -> Text? {
     :link(_, _) => none
     :stray_link(target) =>
       "The link {entry.name} was removed, because {target} isn't one of the library's photos."
-    :not_a_link => "{entry.name} isn't a link, so it has been moved to {layout.set_aside_folder(album)}. Keep photos in {layout.photos}/, and put links to them in albums."
+    :folder | :not_a_link => "{entry.name} isn't a link, so it has been moved to {layout.set_aside_folder(album)}. Keep photos in {layout.photos}/, and put links to them in albums."
   }
 }
 

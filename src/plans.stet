@@ -6,7 +6,8 @@ pub type Item =
   // A standard link is written as the watcher would write it, so it works if the library is moved.
   | link(photo: Text, is_standard: Bool)
   | stray_link(target: Text)  // a link that doesn't lead into the photos folder
-  | not_a_link
+  | folder
+  | not_a_link  // and not a folder either
 
 pub data Entry { name: Text, item: Item }
 
@@ -20,6 +21,8 @@ pub type Links = Map<Text, Text>
 pub data Plan { kept: Links, taken_out: List<Entry>, made: Links }
 
 pub fn Plan.is_empty(self) -> Bool { @taken_out.is_empty() and @made.is_empty() }
+
+pub fn Plan.moves_a_folder(self) -> Bool { @taken_out.any(entry => entry.item is :folder) }
 
 // `earlier` has the names that links used to have, so that a restored link gets its name back.
 pub fn make(entries: [Entry], members: Set<Text>, earlier: Links) -> Plan {
