@@ -1,5 +1,5 @@
 // The staff tidy up folders, both while the real main is watching and between runs with --once.
-import server/scenarios { main_host, start_command, wait }
+import server/scenarios { HostProcess, main_host, start_command, wait }
 import ./main as program
 import ./staff { album, note, text_of }
 
@@ -23,12 +23,22 @@ fn Mode.settle(self) {
   if self is :watching { wait(12s) } else { staff.sync() }
 }
 
+// Lets the library settle, and returns the watcher if it's still running.
+fn Mode.start(self) -> HostProcess? {
+  watcher = if self is :watching { some(start_command("L")) } else { none }
+  @settle()
+  watcher
+}
+
+fn in_library(scene: fn()) {
+  scenarios.run(program.main, autostart: false, settings: ["TZ=UTC"], files: files, scene)
+}
+
 // Runs a scene in a settled library, once in each mode.
 fn in_each_mode(scene: fn(Mode)) {
   mode = each(Mode.all)
-  scenarios.run(program.main, autostart: false, settings: ["TZ=UTC"], files: files, () => {
-    _watcher = if mode is :watching { some(start_command("L")) } else { none }
-    mode.settle()
+  in_library(() => {
+    _watcher = mode.start()
     scene(mode)
   })
 }
@@ -150,5 +160,57 @@ test "a link that may be in a folder that can't be read comes back" with scenari
     mode.settle()
     expect changed_files().is_empty() and album("Beaches") == all_beaches
     expect note("Beaches").contains("new/bay.jpg may have been moved into a folder")
+  })
+}
+
+fn add_another_bay() {
+  staff.make_folder("photos/new/x")
+  staff.write("photos/new/x/bay.jpg", "more pixels")
+  staff.write("photos/new/x/bay.jpg.txt", "tags: beach\n")
+}
+
+test "renaming a folder of photos keeps their links' names" with scenarios {
+  in_each_mode(mode => {
+    staff.move("photos/new", "photos/2026")
+    mode.settle()
+    expect album("Beaches") == all_beaches.replace("new/", "2026/")
+    expect changed_files("2026").is_empty() and note("Beaches") == "(missing)"
+  })
+}
+
+test "photos that move together are numbered as when an album is first filled" with scenarios {
+  in_each_mode(mode => {
+    add_another_bay()
+    mode.settle()
+    links = "bay (2).jpg>new/x/bay.jpg {all_beaches}"
+    expect album("Beaches") == links
+
+    staff.move("photos/new", "photos/2026")
+    mode.settle()
+    expect album("Beaches") == links.replace("new/", "2026/")
+  })
+}
+
+test "a numbered link keeps its name when the plain one goes" with scenarios {
+  in_each_mode(mode => {
+    add_another_bay()
+    mode.settle()
+    staff.write("photos/new/bay.jpg.txt", "tags: print\n")
+    mode.settle()
+    expect album("Beaches")
+      == "bay (2).jpg>new/x/bay.jpg cove.jpg>new/cove.jpg reef.jpg>new/reef.jpg"
+  })
+}
+
+test "a new link gets the name of one that was removed while the watcher was stopped"
+    with scenarios {
+  mode = each(Mode.all)
+  in_library(() => {
+    staff.sync()
+    staff.remove("albums/Beaches/bay.jpg")
+    add_another_bay()
+    _watcher = mode.start()
+    expect text_of("photos/new/bay.jpg.txt") == "tags: print\n"
+    expect album("Beaches") == all_beaches.replace("new/bay", "new/x/bay")
   })
 }
