@@ -24,6 +24,17 @@ pub fn Plan.is_empty(self) -> Bool { @taken_out.is_empty() and @made.is_empty() 
 
 pub fn Plan.moves_a_folder(self) -> Bool { @taken_out.any(entry => entry.item is :folder) }
 
+// Whether some link has this name once the plan has been carried out.
+spec fn is_in_use(plan: Plan, name: Str) -> Bool {
+  (any _, used in plan.kept { used == name }) or (any _, used in plan.made { used == name })
+}
+
+spec fn had_name(entries: [Entry], earlier: Links, photo: Text, name: Text) -> Bool {
+  earlier.get(photo) == name or any entry in entries {
+    entry.name == name and entry.item is :link(target, _) and target == photo
+  }
+}
+
 // `earlier` has the names that links used to have, so that a restored link gets its name back.
 pub fn make(entries: [Entry], members: Set<Text>, earlier: Links) -> Plan {
   // Each member ends up with one link, and no other photo does.
@@ -36,6 +47,13 @@ pub fn make(entries: [Entry], members: Set<Text>, earlier: Links) -> Plan {
 
   // Everything else goes.
   claim every entry in entries { result.taken_out.has(entry) != is_kept(entry, result.kept) }
+
+  // A link gets a name that it already had, or its photo's file name unless another link has that.
+  claim every photo, name in result.made {
+    had_name(entries, earlier, photo, name)
+      or name == layout.file_name(photo)
+      or is_in_use(result, layout.file_name(photo))
+  }
 
   kept = links_to_keep(entries, members, earlier)
   taken_out = entries.filter(entry => not is_kept(entry, kept))

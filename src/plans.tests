@@ -43,16 +43,41 @@ table Name | text: Str {
   three    | "x (3).jpg"
 }
 
-test "no two links get the same name" (
-  found: List<(Name, Photo, Bool)>,
-  wanted: List<Photo>,
-  recorded: List<(Photo, Name)>,
-) {
+// A folder's entries, the album's members, and the names in its ledger.
+data Drawn { found: List<(Name, Photo, Bool)>, wanted: List<Photo>, recorded: List<(Photo, Name)> }
+
+fn Drawn.entries(self) -> List<Entry> {
   by_name =
-    Map.of(found, ((name, photo, is_standard)) => (name, Item.link(photo.path, is_standard)))
-  entries = by_name.map((name, item) => Entry { name: name.text, item })
-  members = set_of(wanted.map(photo => Text(photo.path)))
-  earlier = Links.of(recorded, ((photo, name)) => (Text(photo.path), Text(name.text)))
-  plan = make(entries, members, earlier)
-  expect set_of(plan.kept.values() + plan.made.values()).size == members.size
+    Map.of(@found, ((name, photo, is_standard)) => (name, Item.link(photo.path, is_standard)))
+  by_name.map((name, item) => Entry { name: name.text, item })
+}
+
+fn Drawn.members(self) -> Set<Text> { set_of(@wanted.map(photo => Text(photo.path))) }
+
+fn Drawn.earlier(self) -> Links {
+  Links.of(@recorded, ((photo, name)) => (Text(photo.path), Text(name.text)))
+}
+
+test "no two links get the same name" (drawn: Drawn) {
+  plan = make(drawn.entries(), drawn.members(), drawn.earlier())
+  expect set_of(plan.kept.values() + plan.made.values()).size == drawn.members().size
+}
+
+test "new links take turns at the lowest name that's free in the settled album" (drawn: Drawn) {
+  (entries, earlier) = (drawn.entries(), drawn.earlier())
+  plan = make(entries, drawn.members(), earlier)
+  known = plan.made.keys().filter(photo => {
+    name = plan.made[photo]
+    earlier.get(photo) == name
+      or entries.any(entry => entry.photo() == photo and entry.name == name)
+  })
+
+  var used = plan.kept.values() + known.map(photo => plan.made[photo])
+  for photo in drawn.members() {
+    if plan.kept.has(photo) or known.has(photo) { continue }
+    stem = layout.file_name(photo).trim_suffix(".jpg")
+    choices = List.filled_by(9, at => if at == 0 { "{stem}.jpg" } else { "{stem} ({at + 1}).jpg" })
+    expect choices.first_where(name => not used.has(name)) == plan.made[photo]
+    used.push(plan.made[photo])
+  }
 }
