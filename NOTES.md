@@ -12,6 +12,9 @@
    Otherwise the album is restored, and a note explains the choices.
 6. A tag edit changes only those tags. It never changes a usage date, or anything else in the file.
 7. A photo never loses or gains a tag because its link was moved about inside its own album.
+8. The watcher gives a new link a numbered name only if the plain name is in use in the settled album.
+9. Moving or renaming photos never changes a tag, even if the watcher is killed while it replaces
+   their links.
 
 ## Other rules
 Changes by hand:
@@ -40,8 +43,12 @@ Changes by hand:
   one has been removed.
 
 Albums:
-- A link has its photo's file name, or a name such as `bay (2).jpg` if that's taken. Links are made
-  relative, so the library can be moved.
+- A new link gets its photo's file name if that's free in the settled album, and otherwise the lowest
+  free number from 2, as in `bay (2).jpg`. New links that want one name take turns in the order of
+  photos/, sorted by name at each level. A photo that has moved counts as a new photo.
+- A link that stays keeps its name, even a numbered one. One that's put back gets its old name, unless
+  another link has taken it, and one that's added by hand keeps the name that it was given.
+- Links are made relative, so the library can be moved.
 - A deleted album comes back as long as it's in albums.txt. Taking its line out removes its folder.
 - Removing all the links of an album that had several counts as deleting it.
 - While albums.txt has a mistake or is missing, no album is removed, and one whose line can't be read

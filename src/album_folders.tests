@@ -185,3 +185,28 @@ test "whatever fails, a link that was moved into a folder comes back" with scena
     expect note("Beaches").contains("The link to dunes.jpg was moved into a folder")
   })
 }
+
+test "whatever fails, moving photos alters no tags and keeps their links' names" with scenarios {
+  set_time_limit(120s)
+  with_work_to_do(() => {
+    sync()
+    staff.move("photos/town", "photos/city")
+    for suffix in ["", ".txt"] {
+      staff.move("photos/bay.jpg{suffix}", "photos/city/bay.jpg{suffix}")
+    }
+
+    run_with_faults()
+    recover()
+    expect album("Beaches") == "bay.jpg>city/bay.jpg dunes.jpg fort.jpg>city/fort.jpg"
+    expect album("Print") == "bay.jpg>city/bay.jpg fort.jpg>city/fort.jpg"
+    expect note("Beaches") == "(missing)" and note("Print") == "(missing)"
+
+    staff.move("photos/city", "photos/town")
+    for suffix in ["", ".txt"] {
+      staff.move("photos/town/bay.jpg{suffix}", "photos/bay.jpg{suffix}")
+    }
+
+    sync()
+    expect_work_done_and_no_tags_changed()
+  })
+}

@@ -24,9 +24,8 @@ pub fn Plan.is_empty(self) -> Bool { @taken_out.is_empty() and @made.is_empty() 
 
 pub fn Plan.moves_a_folder(self) -> Bool { @taken_out.any(entry => entry.item is :folder) }
 
-// Whether some link has this name once the plan has been carried out.
-spec fn is_in_use(plan: Plan, name: Str) -> Bool {
-  (any _, used in plan.kept { used == name }) or (any _, used in plan.made { used == name })
+spec fn has_name(links: Links, name: Str) -> Bool {
+  any _, used in links { used == name }
 }
 
 spec fn had_name(entries: [Entry], earlier: Links, photo: Text, name: Text) -> Bool {
@@ -52,14 +51,25 @@ pub fn make(entries: [Entry], members: Set<Text>, earlier: Links) -> Plan {
   claim every photo, name in result.made {
     had_name(entries, earlier, photo, name)
       or name == layout.file_name(photo)
-      or is_in_use(result, layout.file_name(photo))
+      or has_name(result.kept, layout.file_name(photo))
+      or has_name(result.made, layout.file_name(photo))
   }
 
   kept = links_to_keep(entries, members, earlier)
   taken_out = entries.filter(entry => not is_kept(entry, kept))
-  var names = Names.new(kept, earlier, taken_out), made = Links()
+  restored = names_to_restore(entries, members, kept, earlier)
+  var names = Names { taken: Set.of(kept.values() + restored.values()) }, made = restored
   for photo in members {
-    if not kept.has(photo) { made[photo] = names.choose(photo) }
+    invariant every name in names.taken { has_name(kept, name) or has_name(made, name) }
+    invariant every other, name in made {
+      had_name(entries, earlier, other, name)
+        or name == layout.file_name(other)
+        or names.taken.has(layout.file_name(other))
+    }
+
+    if not kept.has(photo) and not made.has(photo) {
+      made[photo] = names.choose(layout.file_name(photo))
+    }
   }
 
   Plan { kept, taken_out, made }
@@ -88,36 +98,60 @@ fn links_to_keep(entries: [Entry], members: Set<Text>, earlier: Links) -> Links 
   kept
 }
 
-// Hands out names for new links. No two links get the same one.
-type Names {
-  taken: Set<Text>,
-  reserved: Links = Map(),
-  copies: Map<Text, Int> = Map(),  // the last number that was tried after each file name
-}
+// The names that go back to links which have to be made again. A link that's leaving holds none.
+fn names_to_restore(entries: [Entry], members: Set<Text>, kept: Links, earlier: Links) -> Links {
+  claim every photo, name in result {
+    members.has(photo) and not kept.has(photo) and had_name(entries, earlier, photo, name)
+  }
 
-fn Names.new(kept: Links, earlier: Links, taken_out: [Entry]) -> Names {
   var present = Links()
-  for entry in taken_out {
-    photo = entry.photo() else continue
+  for entry in entries {
+    invariant every photo, name in present {
+      not kept.has(photo) and had_name(entries, earlier, photo, name)
+    }
+
+    :link(photo, _) = entry.item else continue
+    if kept.has(photo) { continue }
     if not present.has(photo) or earlier.get(photo) == entry.name { present[photo] = entry.name }
   }
 
-  var names = Names { taken: Set.of(kept.values()) }
+  var restored = Links(), taken = Set.of(kept.values())
   for photo, name in earlier {
-    if not present.has(photo) { names.reserve(photo, name) }
+    invariant every restored_photo, restored_name in restored {
+      members.has(restored_photo)
+        and not kept.has(restored_photo)
+        and had_name(entries, earlier, restored_photo, restored_name)
+    }
+
+    is_missing = not kept.has(photo) and not present.has(photo)
+    if is_missing and members.has(photo) and taken.add(name) { restored[photo] = name }
   }
 
-  for photo, name in present { names.reserve(photo, name) }
-  names
+  for photo, name in present {
+    invariant every restored_photo, restored_name in restored {
+      members.has(restored_photo)
+        and not kept.has(restored_photo)
+        and had_name(entries, earlier, restored_photo, restored_name)
+    }
+
+    if members.has(photo) and taken.add(name) { restored[photo] = name }
+  }
+
+  restored
 }
 
-fn Names.reserve(edit self, photo: Str, name: Str) {
-  if @taken.add(name) { @reserved[photo] = name }
+// Hands out names for new links. No two links get the same one.
+type Names {
+  taken: Set<Text>,
+  copies: Map<Text, Int> = Map(),  // the last number that was tried after each file name
 }
 
-fn Names.choose(edit self, photo: Str) -> Text {
-  if @reserved.get(photo) is some(name) { return name }
-  file_name = layout.file_name(photo)
+fn Names.choose(edit self, file_name: Str) -> Text {
+  claim result == file_name or (old @taken).has(file_name)
+  claim every name: Text {
+    @taken.has(name) == (name == result or (old @taken).has(name))
+  }
+
   var name = Text(file_name)
   while not @taken.add(name) {
     edit copies = @copies.get_or_insert(file_name, 1)

@@ -12,7 +12,11 @@ test "a link that's restored or rewritten gets the name that it had" {
   absolute = Entry { name: "cover.jpg", item: :link("c.jpg", false) }
   earlier = Links.of_pairs([("b/bay.jpg", "bay.jpg")])
   plan = make([absolute], set_of(["a/bay.jpg", "b/bay.jpg", "c.jpg"]), earlier)
-  expect plan.made.values() == ["bay (2).jpg", "bay.jpg", "cover.jpg"]
+  expect plan.made == Links.of_pairs([
+    ("a/bay.jpg", "bay (2).jpg"),
+    ("b/bay.jpg", "bay.jpg"),
+    ("c.jpg", "cover.jpg"),
+  ])
 }
 
 test "a link that was renamed and rewritten keeps its new name" {
