@@ -214,3 +214,14 @@ test "a new link gets the name of one that was removed while the watcher was sto
     expect album("Beaches") == all_beaches.replace("new/bay", "new/x/bay")
   })
 }
+
+test "a new link gets the name of one that a removal from another album takes out" with scenarios {
+  in_each_mode(mode => {
+    staff.write("albums.txt", "Beaches = beach\nWater = beach or reef\n")
+    mode.settle()
+    staff.remove("albums/Beaches/bay.jpg")
+    add_another_bay()
+    mode.settle()
+    expect album("Water") == all_beaches.replace("new/bay", "new/x/bay")
+  })
+}
