@@ -163,11 +163,13 @@ test "a link that may be in a folder that can't be read comes back" with scenari
   })
 }
 
-fn add_another_bay() {
-  staff.make_folder("photos/new/x")
-  staff.write("photos/new/x/bay.jpg", "more pixels")
-  staff.write("photos/new/x/bay.jpg.txt", "tags: beach\n")
+fn add_beach(folder: Str, name: Str) {
+  staff.make_folder("photos/{folder}")
+  staff.write("photos/{folder}/{name}", "more pixels")
+  staff.write("photos/{folder}/{name}.txt", "tags: beach\n")
 }
+
+fn add_another_bay() { add_beach("new/x", "bay.jpg") }
 
 test "renaming a folder of photos keeps their links' names" with scenarios {
   in_each_mode(mode => {
@@ -223,5 +225,53 @@ test "a new link gets the name of one that a removal from another album takes ou
     add_another_bay()
     mode.settle()
     expect album("Water") == all_beaches.replace("new/bay", "new/x/bay")
+  })
+}
+
+// What happens to a photo named x.jpg, all at the same time as the others.
+type Fate = stays | arrives | moves | is_untagged | is_unlinked | is_sorted_away
+
+// The name of each photo's link in an album.
+fn names_in(name: Str) -> Map<Text, Text> {
+  var names = Map<Text, Text>()
+  for shown in album(name).replace(" (", "(").words() {
+    (link, some(photo)) = shown.cut('>') else panic("every photo here is in a folder")
+    names[photo] = link.replace("(", " (")
+  }
+
+  names
+}
+
+test "whatever changes at once, new links get the lowest free names" (fates: [Fate; 4])
+    with scenarios {
+  set_time_limit(120s)
+  in_each_mode(mode => {
+    staff.write("albums.txt", "Beaches = beach\nWater = beach or reef\n")
+    for at, fate in fates {
+      if fate is not :arrives { add_beach("{at}", "x.jpg") }
+    }
+
+    mode.settle()
+    before = [names_in("Beaches"), names_in("Water")]
+    for at, fate in fates {
+      match fate {
+        :stays => {}
+        :arrives => add_beach("{at}", "x.jpg")
+        :moves => staff.move("photos/{at}", "photos/moved{at}")
+        :is_untagged => staff.write("photos/{at}/x.jpg.txt", "tags:\n")
+        :is_unlinked => staff.remove("albums/Beaches/{before[0]["{at}/x.jpg"]}")
+        :is_sorted_away => drag(before[0]["{at}/x.jpg"], "best/{at}.jpg")
+      }
+    }
+
+    mode.settle()
+    for at, after in [names_in("Beaches"), names_in("Water")] {
+      expect after.size == 3 + fates.count(fate => fate is not :is_untagged | :is_unlinked)
+      var free = List.filled_by(4, n => if n == 0 { "x.jpg" } else { "x ({n + 1}).jpg" })
+      free.retain(name => not before[at].any((photo, held) => held == name and after.has(photo)))
+      for photo in after.keys().sorted() {
+        expect after[photo] == (before[at].get(photo) else free.remove(0))
+      }
+    }
   })
 }
