@@ -46,6 +46,7 @@ Albums:
 - A new link gets its photo's file name if that's free in the settled album, and otherwise the lowest
   free number from 2, as in `bay (2).jpg`. New links that want one name take turns in the order of
   photos/, sorted by name at each level. A photo that has moved counts as a new photo.
+- A new link whose number depends on a change by hand in another album waits until that has settled.
 - A link that stays keeps its name, even a numbered one. One that's put back gets its old name, unless
   another link has taken it, and one that's added by hand keeps the name that it was given.
 - Links are made relative, so the library can be moved.

@@ -72,10 +72,11 @@ pub fn Keeper.pass(edit self, library: Library, today: Date) -> Outcome {
   }
 
   outcome.is_waiting = albums.any(album => not album.is_settled)
+  undecided = changed_photos(albums, album => not album.is_settled or refused is none)
   for edit album in albums {
     is_decided = refused is not none or album.hand_changes.is_empty()
     if album.is_settled and is_decided {
-      album.is_updated = @update(library, album, catalog, today, edit outcome)
+      album.is_updated = @update(library, album, catalog, undecided, today, edit outcome)
     }
   }
 
@@ -224,18 +225,20 @@ fn forget_undone(library: Library, moves: Undoing, albums: [Album]) {
   if left != moves { left.save(library.top) }
 }
 
-// Returns whether the album is now in step.
+// Returns whether the album is now in step. The `undecided` photos have changes by hand that may
+// yet alter their tags.
 fn Keeper.update(
   edit self,
   library: Library,
   album: Album,
   catalog: Catalog,
+  undecided: Set<Text>,
   today: Date,
   edit outcome: Outcome,
 ) -> Bool {
   Album { name, definition, seen, .. } = album
   members = catalog.members(definition.rule, today)
-  plan = plans.make(seen.entries, members, seen.ledger?.links else Links())
+  plan = plans.make_for_now(seen.entries, members, seen.ledger?.links else Links(), undecided)
   var reasons = album.refusals + notes.for_plan(name, definition.text, seen, plan)
   if seen.folder is none and @filled.has(name) { reasons.push(notes.deleted) }
 

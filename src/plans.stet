@@ -18,11 +18,23 @@ pub fn Entry.photo(self) -> Text? {
 // The name of each photo's link, by the photo.
 pub type Links = Map<Text, Text>
 
-pub data Plan { kept: Links, taken_out: List<Entry>, made: Links }
+pub data Plan {
+  kept: Links,
+  taken_out: List<Entry>,
+  made: Links,
+  restored: Links,  // those of `made` that get back a name that they had
+}
 
 pub fn Plan.is_empty(self) -> Bool { @taken_out.is_empty() and @made.is_empty() }
 
 pub fn Plan.moves_a_folder(self) -> Bool { @taken_out.any(entry => entry.item is :folder) }
+
+// The photos whose new links can't have their file names.
+pub fn Plan.numbered_photos(self) -> List<Text> {
+  @made.filter_map((photo, name) => {
+    if name == layout.file_name(photo) or @restored.has(photo) { none } else { photo }
+  })
+}
 
 spec fn has_name(links: Links, name: Str) -> Bool {
   any _, used in links { used == name }
@@ -72,7 +84,34 @@ pub fn make(entries: [Entry], members: Set<Text>, earlier: Links) -> Plan {
     }
   }
 
-  Plan { kept, taken_out, made }
+  Plan { kept, taken_out, made, restored }
+}
+
+// Like `make`, while the `undecided` photos may be about to leave. A link keeps its number for
+// good, so one whose number depends on them is left for a later pass.
+pub fn make_for_now(
+  entries: [Entry],
+  members: Set<Text>,
+  earlier: Links,
+  undecided: Set<Text>,
+) -> Plan {
+  // Only members end up with links, and all of them do once nothing is undecided.
+  claim every photo: Text {
+    has_link = result.kept.has(photo) or result.made.has(photo)
+    if undecided.is_empty() or earlier.has(photo) {
+      has_link == members.has(photo)
+    } else {
+      members.has(photo) or not has_link
+    }
+  }
+
+  plan = make(entries, members, earlier)
+  new = plan.numbered_photos().filter(photo => not earlier.has(photo))
+  if new.is_empty() or undecided.is_empty() { return plan }
+
+  without = make(entries, members.difference(undecided), earlier)
+  waiting = new.filter(photo => without.made.get(photo) != plan.made.get(photo))
+  make(entries, members.difference(Set.of(waiting)), earlier)
 }
 
 pub fn is_kept(entry: Entry, kept: Links) -> Bool {
