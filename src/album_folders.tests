@@ -210,3 +210,20 @@ test "whatever fails, moving photos alters no tags and keeps their links' names"
     expect_work_done_and_no_tags_changed()
   })
 }
+
+test "a photo that's moved at any moment keeps its tags and its link's name" with scenarios {
+  set_time_limit(120s)
+  with_work_to_do(() => {
+    has_acted = meddle(() => {
+      for suffix in ["", ".txt"] {
+        staff.move("photos/bay.jpg{suffix}", "photos/town/bay.jpg{suffix}")
+      }
+    })
+
+    if has_acted {
+      expect album("Beaches") == "bay.jpg>town/bay.jpg dunes.jpg fort.jpg>town/fort.jpg"
+      expect album("Print") == "bay.jpg>town/bay.jpg fort.jpg>town/fort.jpg"
+      expect text_of("photos/town/bay.jpg.txt") == "tags: beach, print\n"
+    }
+  })
+}
