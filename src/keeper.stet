@@ -10,7 +10,7 @@ import ./ledgers { Contents, HandChange }
 import ./library { Library, may_pass }
 import ./notes
 import ./photos { Catalog }
-import ./plans { Links }
+import ./plans { Links, Plan }
 import ./requests { Refusal, Request }
 import ./retagging
 import ./settling { Settler }
@@ -237,8 +237,11 @@ fn Keeper.update(
   edit outcome: Outcome,
 ) -> Bool {
   Album { name, definition, seen, .. } = album
-  members = catalog.members(definition.rule, today)
-  plan = plans.make_for_now(seen.entries, members, seen.ledger?.links else Links(), undecided)
+  plan = plan_for(library, seen, catalog.members(definition.rule, today), undecided) catch e {
+    outcome.add_failure(e)
+    return false
+  }
+
   var reasons = album.refusals + notes.for_plan(name, definition.text, seen, plan)
   if seen.folder is none and @filled.has(name) { reasons.push(notes.deleted) }
 
@@ -266,6 +269,22 @@ fn Keeper.update(
   if definition == retired { @filled.swap_remove(name) } else { @filled.add(name) }
   @settler.forget(name)
   true
+}
+
+// A photo that's moved while the catalog is being read may be in it twice, so before a link is
+// numbered, this checks that the photos with its file name are all still there.
+fn plan_for(library: Library, seen: Contents, members: Set<Text>, undecided: Set<Text>) -> Plan {
+  earlier = seen.ledger?.links else Links()
+  plan = plans.make_for_now(seen.entries, members, earlier, undecided)
+  contested = Set.of(plan.numbered_photos().map(photo => Text(layout.file_name(photo))))
+  if contested.is_empty() { return plan }
+
+  gone = members.filter(photo => {
+    contested.has(layout.file_name(photo)) and not library.top.exists("{layout.photos}/{photo}")
+  })
+
+  if gone.is_empty() { return plan }
+  plans.make_for_now(seen.entries, members.difference(gone), earlier, undecided)
 }
 
 fn log(message: Str) { Log.line("{system.unquoted_line(message)}") }
