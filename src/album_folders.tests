@@ -227,3 +227,18 @@ test "a photo that's moved at any moment keeps its tags and its link's name" wit
     }
   })
 }
+
+test "whatever fails, a link that's put back or rewritten keeps its name" with scenarios {
+  set_time_limit(120s)
+  with_work_to_do(() => {
+    staff.move("albums/Beaches/dunes.jpg", "albums/Beaches/cover.jpg")
+    sync()
+    staff.make_folder("albums/Beaches/best")
+    staff.move("albums/Beaches/cover.jpg", "albums/Beaches/best/cover.jpg")
+    staff.remove("albums/Beaches/bay.jpg")
+    staff.make_link("albums/Beaches/front.jpg", "/here/L/photos/bay.jpg")
+    run_with_faults()
+    recover()
+    expect album("Beaches") == "cover.jpg>dunes.jpg fort.jpg>town/fort.jpg front.jpg>bay.jpg"
+  })
+}
