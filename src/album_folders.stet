@@ -6,7 +6,7 @@ import system
 import ./layout
 import ./ledgers { Contents, FolderId, Ledger, Nested }
 import ./library { Library, may_pass }
-import ./plans { Entry, Item, Plan }
+import ./plans { Entry, Item, Links, Plan }
 
 pub const ledger_name = ".ledger"
 pub const ledger_draft = "{layout.albums}/.ledger-draft"
@@ -86,8 +86,12 @@ fn id_of(folder: io.Folder) -> FolderId {
 fn read_ledger(folder: io.Folder, album: Str, id: FolderId) -> Ledger? {
   text = folder.read(ledger_name) catch io.Error { reason: :missing, .. } { return none }
   ledger = json.decode<Ledger>(text) catch _ { return none }
-  has_bad_name = ledger.links.any((_, name) => layout.is_hidden(name) or name.has('/'))
-  if ledger.album != album or ledger.folder != id or has_bad_name { none } else { ledger }
+  is_damaged = has_bad_name(ledger.links) or has_bad_name(ledger.restoring)
+  if ledger.album != album or ledger.folder != id or is_damaged { none } else { ledger }
+}
+
+fn has_bad_name(links: Links) -> Bool {
+  links.any((_, name) => layout.is_hidden(name) or name.has('/'))
 }
 
 // `path` is the folder's. A standard link is known by its text, since moving it to another depth

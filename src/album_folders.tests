@@ -237,6 +237,7 @@ test "whatever fails, a link that's put back or rewritten keeps its name" with s
     staff.move("albums/Beaches/cover.jpg", "albums/Beaches/best/cover.jpg")
     staff.remove("albums/Beaches/bay.jpg")
     staff.make_link("albums/Beaches/front.jpg", "/here/L/photos/bay.jpg")
+    staff.flush("albums/Beaches")  // Or a power cut could lose that link, and keep the removal.
     run_with_faults()
     recover()
     expect album("Beaches") == "cover.jpg>dunes.jpg fort.jpg>town/fort.jpg front.jpg>bay.jpg"

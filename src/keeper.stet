@@ -10,7 +10,7 @@ import ./ledgers { Contents, HandChange }
 import ./library { Library, may_pass }
 import ./notes
 import ./photos { Catalog }
-import ./plans { Links, Plan }
+import ./plans { Plan }
 import ./requests { Refusal, Request }
 import ./retagging
 import ./settling { Settler }
@@ -274,7 +274,7 @@ fn Keeper.update(
 // A photo that's moved while the catalog is being read may be in it twice, so before a link is
 // numbered, this checks that the photos with its file name are all still there.
 fn plan_for(library: Library, seen: Contents, members: Set<Text>, undecided: Set<Text>) -> Plan {
-  earlier = seen.ledger?.links else Links()
+  earlier = seen.earlier_names()
   plan = plans.make_for_now(seen.entries, members, earlier, undecided)
   contested = Set.of(plan.numbered_photos().map(photo => Text(layout.file_name(photo))))
   if contested.is_empty() { return plan }

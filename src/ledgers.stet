@@ -16,7 +16,8 @@ pub data Ledger {
   folder: FolderId,
   definition: Text,
   links: Links,
-  changing: Set<Text>,  // the photos whose links the watcher had begun to change
+  changing: Set<Text>,       // the photos whose links the watcher had begun to change
+  restoring: Links = Map(),  // the names that some of those are to get back
 }
 
 pub Ledger is Json { is_saved = true }
@@ -27,6 +28,14 @@ pub data Contents {
   ledger: Ledger? = none,
   entries: List<Entry> = [],
   nested: Nested = Nested {},
+}
+
+// The names that the album's links had, before any changes by hand or unfinished ones.
+pub fn Contents.earlier_names(self) -> Links {
+  ledger = @ledger else return Links()
+  var names = ledger.links
+  for photo, name in ledger.restoring { names[photo] = name }
+  names
 }
 
 // The photos that have links in folders inside an album, at any depth.
@@ -144,7 +153,7 @@ pub fn before_plan(album: Str, folder: FolderId, definition: Str, plan: Plan) ->
     for photo, _ in plan.kept { changing.add(photo) }
   }
 
-  Ledger { album, folder, definition, links: plan.kept, changing }
+  Ledger { album, folder, definition, links: plan.kept, changing, restoring: plan.restored }
 }
 
 // The ledger to save afterward. It has what the watcher did, and not what a new look would find,
@@ -160,6 +169,7 @@ pub fn Ledger.after_plan(take self, plan: Plan, failed: Set<Text>) -> Ledger {
     if not failed.has(photo) { @links[photo] = name }
   }
 
+  @restoring.retain((photo, _) => failed.has(photo))
   @changing = failed
   self
 }

@@ -265,3 +265,14 @@ test "a folder that isn't an album is reported and left alone" with scenarios {
     expect text_of("problems.txt").starts_with("albums/Old print: it isn't an album")
   })
 }
+
+test "a ledger from before it had `restoring` still counts" with scenarios {
+  in_library(() => {
+    (before, some(_)) =
+      text_of("albums/Beaches/.ledger").cut_text(`,"restoring"`) else panic("no such field")
+    staff.write("albums/Beaches/.ledger", before + "}")
+    staff.remove("albums/Beaches/dunes.jpg")
+    sync()
+    expect text_of("photos/dunes.jpg.txt") == "tags:\n"
+  })
+}

@@ -36,6 +36,7 @@ pub fn remove(path: Str) { on_machine(() => top().remove_tree(path)) }
 pub fn move(from: Str, to: Str) { on_machine(() => top().rename(from, to)) }
 pub fn exists(path: Str) -> Bool { on_machine(() => top().exists(path)) }
 pub fn write(path: Str, text: Str) { on_machine(() => top().save(path, text)) }
+pub fn flush(path: Str) { on_machine(() => top().sync(path)) }
 pub fn make_folder(path: Str) { on_machine(() => top().make_folders(path)) }
 
 pub fn make_read_only(path: Str) {
