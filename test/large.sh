@@ -55,3 +55,26 @@ rm L/albums/Odd/1[0-9][0-9].jpg L/albums/Odd/1[0-9][0-9]' ('*
 has_links Odd 13500
 has_links All 30000
 test "$(cat L/photos/7/101.jpg.txt)" = 'tags: all'
+
+# Rename a folder of photos, and kill the watcher while it's replacing their links.
+names() { ls L/albums/All L/albums/Odd | cksum; }
+names_before=$(names)
+before=$(tag_files)
+"$PROGRAM" L 2> log &
+watcher=$!
+mv L/photos/1 L/photos/1a
+timeout 60 sh -c 'while test "$(readlink L/albums/All/1.jpg)" = ../../photos/1/1.jpg; do :; done'
+kill -KILL $watcher
+wait $watcher || true
+"$PROGRAM" L --once --settle 100ms
+test "$(readlink L/albums/All/999.jpg)" = ../../photos/1a/999.jpg
+test "$(names)" = "$names_before"
+test "$(tag_files)" = "$before"
+
+# Sort thousands of links into a folder.
+mkdir -p L/albums/All/best/print
+mv L/albums/All/2* L/albums/All/best/print/
+"$PROGRAM" L --once --settle 100ms 2> log
+test "$(names)" = "$names_before"
+test "$(tag_files)" = "$before"
+test "$(grep -c 'was moved into a folder' L/albums/All.note.txt)" -eq 3330
