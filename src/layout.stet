@@ -5,7 +5,7 @@
 //     photos/                  the photos, in any folders, each beside its tag file
 //     albums/NAME/             an album's links, and its hidden ledger
 //     albums/NAME.note.txt     why changes to that album were undone
-//     albums/NAME.set-aside/   the real files that were put in that album
+//     albums/NAME.set-aside/   the real files and folders that were put in that album
 
 pub const album_list = "albums.txt"
 pub const problems = "problems.txt"
