@@ -63,4 +63,5 @@ Photos:
 - Any regular file in photos/ is a photo, unless it's hidden or its name ends in `.txt` or `~`. Links
   in there aren't followed.
 - A date that's left out sets no limit. A photo whose tag file is missing or faulty is in no album.
+  Nor is one whose tag file can't be read just then. When it comes back, it gets a new link.
 - Changes that the system doesn't report, as on a network disk, are noticed within five minutes.

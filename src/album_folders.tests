@@ -174,15 +174,19 @@ test "a link that's moved into a folder at any moment comes back, and a removal 
   })
 }
 
+// A photo whose tag file can't be read leaves its albums, and later comes back as a new one.
+fn has_left_beaches(photo: Str) -> Bool { not text_of("albums/Beaches/.ledger").contains(photo) }
+
 test "whatever fails, a link that was moved into a folder comes back" with scenarios {
   set_time_limit(120s)
   with_work_to_do(() => {
     staff.make_folder("albums/Beaches/best")
     staff.move("albums/Beaches/dunes.jpg", "albums/Beaches/best/dunes.jpg")
     run_with_faults()
+    has_left = has_left_beaches("dunes.jpg")
     recover()
     expect_work_done_and_no_tags_changed()
-    expect note("Beaches").contains("The link to dunes.jpg was moved into a folder")
+    expect note("Beaches").contains("The link to dunes.jpg was moved into a folder") != has_left
   })
 }
 
@@ -239,7 +243,13 @@ test "whatever fails, a link that's put back or rewritten keeps its name" with s
     staff.make_link("albums/Beaches/front.jpg", "/here/L/photos/bay.jpg")
     staff.flush("albums/Beaches")  // Or a power cut could lose that link, and keep the removal.
     run_with_faults()
+    links: List<Text> = [
+      if has_left_beaches("dunes.jpg") { "dunes.jpg" } else { "cover.jpg>dunes.jpg" },
+      if has_left_beaches("bay.jpg") { "bay.jpg" } else { "front.jpg>bay.jpg" },
+      "fort.jpg>town/fort.jpg",
+    ]
+
     recover()
-    expect album("Beaches") == "cover.jpg>dunes.jpg fort.jpg>town/fort.jpg front.jpg>bay.jpg"
+    expect album("Beaches") == links.sorted().join(" ")
   })
 }
