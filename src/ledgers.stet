@@ -90,8 +90,39 @@ pub fn Contents.doubt(self, definition: Str) -> Doubt? {
   if ledger.definition != definition { :redefined } else { none }
 }
 
+// The photo's link has gone from the album, and wasn't overwritten or moved into a folder there.
+spec fn is_removed(ledger: Ledger, seen: Contents, photo: Text) -> Bool {
+  ledger.links.get(photo) is some(name)
+    and not has_link(seen.entries, photo)
+    and not (seen.nested.photos.has(photo) or seen.nested.is_partial)
+    and every entry in seen.entries { entry.name != name }
+}
+
+spec fn is_added(ledger: Ledger, seen: Contents, photo: Text) -> Bool {
+  has_link(seen.entries, photo) and not ledger.links.has(photo)
+}
+
+// Someone has made this change to an album that they haven't deleted or redefined.
+pub spec fn Contents.asks_for(self, change: HandChange, definition: Str) -> Bool {
+  @ledger is some(ledger)
+    and ledger.definition == definition
+    and not is_emptied(ledger, self)
+    and not ledger.changing.has(change.photo)
+    and if change.is_added {
+      is_added(ledger, self, change.photo)
+    } else {
+      is_removed(ledger, self, change.photo)
+    }
+}
+
 // The changes that ask for a tag edit. Nothing else does.
 pub fn Contents.hand_changes(self, definition: Str) -> List<HandChange> {
+  // Every change by hand is noticed, and nothing else is taken for one.
+  claim every change: HandChange { result.has(change) == @asks_for(change, definition) }
+
+  // An album that has been redefined asks for none.
+  claim if @ledger is some(ledger) and ledger.definition != definition { result.is_empty() }
+
   // Deleting an album asks for none, once its ledger has gone or all of its links have.
   claim if @ledger is none { result.is_empty() }
   claim if @ledger is some(ledger) and is_emptied(ledger, self) { result.is_empty() }
@@ -115,12 +146,26 @@ pub fn Contents.hand_changes(self, definition: Str) -> List<HandChange> {
   names = Set.of(@entries.map(entry => entry.name))
   var changes = List<HandChange>()
   for photo, name in ledger.links {
+    invariant every change in changes { @asks_for(change, definition) }
+    invariant every change: HandChange {
+      if @asks_for(change, definition) and not change.is_added {
+        _rest.has(change.photo) or changes.has(change)
+      }
+    }
+
     // A link that was overwritten, as by saving a file over it, wasn't meant to be removed.
     if linked.has(photo) or names.has(name) or ledger.changing.has(photo) { continue }
     if not @nested.may_have(photo) { changes.push(HandChange { photo, is_added: false }) }
   }
 
   for photo in linked {
+    invariant every change in changes { @asks_for(change, definition) }
+    invariant every change: HandChange {
+      if @asks_for(change, definition) {
+        (change.is_added and _rest.has(change.photo)) or changes.has(change)
+      }
+    }
+
     if ledger.links.has(photo) or ledger.changing.has(photo) { continue }
     changes.push(HandChange { photo, is_added: true })
   }
