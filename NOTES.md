@@ -51,7 +51,8 @@ Albums:
   another link has taken it, and one that's added by hand keeps the name that it was given.
 - Links are made relative, so the library can be moved.
 - A deleted album comes back as long as it's in albums.txt. Taking its line out removes its folder.
-- Removing all the links of an album that had several counts as deleting it.
+- Removing all the links of an album that had several counts as deleting it. That's so even if the
+  watcher makes new links as they go, and the links that it was changing count among the several.
 - While albums.txt has a mistake or is missing, no album is removed, and one whose line can't be read
   keeps its last definition.
 - Any other folder in albums/ is left alone, and is listed in problems.txt unless it's empty.

@@ -141,17 +141,28 @@ pub fn carry_out(library: Library, album: Str, definition: Str, seen: Contents, 
 
   if plan.is_empty() { return }
   (failed, failure) = change_links(top, album, plan)
-  replace_ledger(top, ledger.after_plan(plan, failed.union(carried_off(library, album, plan))))
+  lost = lost_links(top, album, plan).filter(photo => not failed.has(photo))
+  moved = carried_off(library, album, plan, lost)
+  may_be_emptying = not lost.is_empty() and moved.is_empty()
+  replace_ledger(top, ledger.after_plan(plan, failed.union(moved), may_be_emptying))
   if failure is some(e) { fail e }
+}
+
+// The photos whose links should be there now that the plan has been carried out, and aren't.
+fn lost_links(top: io.Folder, album: Str, plan: Plan) -> List<Text> {
+  names = Set.of(top.list_names(layout.album_folder(album)))
+  missing_from(plan.kept, names) + missing_from(plan.made, names)
+}
+
+fn missing_from(links: Links, names: Set<Text>) -> List<Text> {
+  links.filter_map((photo, name) => if names.has(name) { none } else { photo })
 }
 
 // The photos whose links were moved into a folder after the look, and have been set aside with it.
 // The next pass puts them back.
-fn carried_off(library: Library, album: Str, plan: Plan) -> Set<Text> {
-  if not plan.moves_a_folder() { return Set() }
-  names = Set.of(library.top.list_names(layout.album_folder(album)))
-  missing = plan.kept.keys().filter(photo => not names.has(plan.kept[photo]))
-  if missing.is_empty() { return Set() }
+fn carried_off(library: Library, album: Str, plan: Plan, lost: [Text]) -> Set<Text> {
+  missing = lost.filter(photo => plan.kept.has(photo))
+  if missing.is_empty() or not plan.moves_a_folder() { return Set() }
 
   var nested = Nested {}
   find_nested(library, layout.set_aside_folder(album), edit nested)

@@ -133,6 +133,47 @@ test "a deletion that misses the newest link changes no tags" with scenarios {
   })
 }
 
+// Like `rm ALBUM/*`, which leaves the hidden files. Removing a lone link would be a true removal.
+fn remove_all_if_several(name: Str) {
+  links = staff.links_in(name)
+  if links.size > 1 {
+    for link in links { staff.remove("albums/{name}/{link}") }
+  }
+}
+
+// Print keeps the same photos, but taking one out of it by hand would now change a tag.
+fn make_removals_clear() { staff.write("albums.txt", "Beaches = beach\nPrint = print") }
+
+test "all of an album's links can be removed at any moment" with scenarios {
+  set_time_limit(120s)
+  with_work_to_do(() => {
+    make_removals_clear()
+    name = each("Beaches", "Print")
+    _ = meddle(() => remove_all_if_several(name))
+    expect_work_done_and_no_tags_changed()
+  })
+}
+
+test "all of an album's links can be removed as it's being filled" with scenarios {
+  set_time_limit(120s)
+  with_work_to_do(() => {
+    staff.remove("albums/Beaches")
+    _ = meddle(() => remove_all_if_several("Beaches"))
+    expect_work_done_and_no_tags_changed()
+  })
+}
+
+test "whatever fails, all of an album's links can be removed afterward" with scenarios {
+  set_time_limit(120s)
+  with_work_to_do(() => {
+    make_removals_clear()
+    run_with_faults()
+    remove_all_if_several("Print")
+    recover()
+    expect_work_done_and_no_tags_changed()
+  })
+}
+
 test "a real file that's moved over a link at any moment is kept" with scenarios {
   set_time_limit(120s)
   with_work_to_do(() => {

@@ -18,6 +18,10 @@ pub data Ledger {
   links: Links,
   changing: Set<Text>,       // the photos whose links the watcher had begun to change
   restoring: Links = Map(),  // the names that some of those are to get back
+
+  // The links that the watcher made while someone was removing others. Whoever was removing them
+  // all may never have seen these.
+  made_meanwhile: Set<Text> = Set(),
 }
 
 pub Ledger is Json { is_saved = true }
@@ -70,10 +74,34 @@ pub fn linked_photos(entries: [Entry]) -> Set<Text> {
   photos
 }
 
+spec fn is_gone(seen: Contents, photo: Text) -> Bool {
+  not has_link(seen.entries, photo) and not seen.nested.photos.has(photo)
+}
+
+// Several links have gone, and all that are left are ones that the watcher has only just made.
 pub spec fn is_emptied(ledger: Ledger, seen: Contents) -> Bool {
-  ledger.links.size > 1 and every photo, _ in ledger.links {
-    not has_link(seen.entries, photo) and not seen.nested.photos.has(photo)
+  (every photo, _ in ledger.links { is_gone(seen, photo) or ledger.made_meanwhile.has(photo) })
+    and any photo: Text, other: Text {
+      photo != other
+        and ledger.links.has(photo)
+        and (ledger.links.has(other) or ledger.changing.has(other))
+        and is_gone(seen, photo)
+        and is_gone(seen, other)
+    }
+}
+
+fn Contents.has_been_emptied(self, ledger: Ledger) -> Bool {
+  claim result == is_emptied(ledger, self)
+
+  var left = linked_photos(@entries)
+  left.add_all(@nested.photos)
+  if ledger.links.any((photo, _) => left.has(photo) and not ledger.made_meanwhile.has(photo)) {
+    return false
   }
+
+  first = ledger.links.keys().first_where(photo => not left.has(photo)) else return false
+  ledger.links.any((photo, _) => photo != first and not left.has(photo))
+    or ledger.changing.any(photo => photo != first and not left.has(photo))
 }
 
 pub fn Contents.doubt(self, definition: Str) -> Doubt? {
@@ -83,10 +111,7 @@ pub fn Contents.doubt(self, definition: Str) -> Doubt? {
       and ledger.definition == definition)
 
   ledger = @ledger else return :no_ledger
-  linked = linked_photos(@entries)
-  has_some_left = ledger.links.any((photo, _) => linked.has(photo) or @nested.photos.has(photo))
-  if ledger.links.size > 1 and not has_some_left { return :emptied }
-
+  if @has_been_emptied(ledger) { return :emptied }
   if ledger.definition != definition { :redefined } else { none }
 }
 
@@ -126,6 +151,11 @@ pub fn Contents.hand_changes(self, definition: Str) -> List<HandChange> {
   // Deleting an album asks for none, once its ledger has gone or all of its links have.
   claim if @ledger is none { result.is_empty() }
   claim if @ledger is some(ledger) and is_emptied(ledger, self) { result.is_empty() }
+  claim if @ledger is some(ledger)
+      and ledger.links.size > 1
+      and every photo, _ in ledger.links { is_gone(self, photo) } {
+    result.is_empty()
+  }
 
   // Each is a real difference from the ledger, in a link that the watcher wasn't changing.
   claim every change in result {
@@ -202,8 +232,14 @@ pub fn before_plan(album: Str, folder: FolderId, definition: Str, plan: Plan) ->
 }
 
 // The ledger to save afterward. It has what the watcher did, and not what a new look would find,
-// so that a change that someone made meanwhile still stands out.
-pub fn Ledger.after_plan(take self, plan: Plan, failed: Set<Text>) -> Ledger {
+// so that a change that someone made meanwhile still stands out. `may_be_emptying` says that they
+// may be removing all of the links.
+pub fn Ledger.after_plan(
+  take self,
+  plan: Plan,
+  failed: Set<Text>,
+  may_be_emptying: Bool,
+) -> Ledger {
   claim identical(result.changing, failed)
   claim every photo: Text {
     result.links.has(photo)
@@ -216,6 +252,7 @@ pub fn Ledger.after_plan(take self, plan: Plan, failed: Set<Text>) -> Ledger {
 
   @restoring.retain((photo, _) => failed.has(photo))
   @changing = failed
+  if may_be_emptying { @made_meanwhile = Set.of(plan.made.keys()) }
   self
 }
 
@@ -247,6 +284,7 @@ pub proof fn own_changes_ask_for_nothing(
 pub proof fn finished_changes_ask_for_nothing(
   plan: Plan,
   failed: Set<Text>,
+  may_be_emptying: Bool,
   album: Text,
   folder: FolderId,
   definition: Text,
@@ -254,7 +292,10 @@ pub proof fn finished_changes_ask_for_nothing(
   next_definition: Text,
 ) {
   claim if later.ledger is some(ledger)
-      and identical(ledger, before_plan(album, folder, definition, plan).after_plan(plan, failed))
+      and identical(
+        ledger,
+        before_plan(album, folder, definition, plan).after_plan(plan, failed, may_be_emptying),
+      )
       and every photo: Text {
         failed.has(photo)
           or has_link(later.entries, photo) == (plan.kept.has(photo) or plan.made.has(photo))

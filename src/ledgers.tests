@@ -36,6 +36,23 @@ test "removing every link is deleting the album, unless it had only one" {
   expect album(["a"], []).hand_changes("beach") == [removed("a")]
 }
 
+test "a link that the watcher was changing counts as one of several, but not as one that's left" {
+  expect album(["a"], [], ["b"]).doubt("beach") == :emptied
+  expect album(["a"], [link("c")], ["b", "c"]).doubt("beach") == :emptied
+  expect album(["a"], [link("b")], ["b"]).hand_changes("beach") == [removed("a")]
+  expect album([], [], ["a", "b"]).doubt("beach") is none
+}
+
+test "a link that was made as the others were removed doesn't keep the album from being emptied" {
+  var contents = album(["a", "b", "c"], [link("c")])
+  expect contents.hand_changes("beach") == [removed("a"), removed("b")]
+  if edit contents.ledger is some(ledger) { ledger.made_meanwhile.add("c") }
+  expect contents.doubt("beach") == :emptied
+
+  contents.entries.push(link("b"))
+  expect contents.hand_changes("beach") == [removed("a")]
+}
+
 test "a change that was made under another definition asks for nothing" {
   expect album(["a", "b"], [link("a")]).hand_changes("print").is_empty()
 }

@@ -66,6 +66,14 @@ pub fn album(name: Str) -> Text {
   })
 }
 
+// The names in an album that aren't hidden.
+pub fn links_in(name: Str) -> List<Text> {
+  on_machine(() => {
+    if not top().exists("albums/{name}") { return [] }
+    top().list_names("albums/{name}").filter(link => not link.starts_with("."))
+  })
+}
+
 // The photos and tag files that aren't as they were at the start.
 pub fn changed_files() -> List<Text> {
   changed =
