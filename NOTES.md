@@ -31,6 +31,7 @@ Changes by hand:
 - They're undone in the same way if the album's hidden files are missing, or were copied from
   elsewhere. A `chmod -R` or `chown -R` looks like that too, until the watcher's next pass.
 - An album that's still being changed is left alone until it settles, even by a date that passes.
+  Adding or removing anything in a folder inside it is a change too, unless that folder is hidden.
 - Renaming a link changes no tags, and the new name stays. A second link to the same photo is removed.
 - A link that's overwritten comes back, and its photo's tags don't change.
 - A link that's moved into a folder inside its album, at any depth and under any name, comes back at

@@ -58,6 +58,7 @@ fn find_nested(library: Library, path: Str, edit nested: Nested) {
     return pass_over(e, edit nested)
   }
 
+  nested.count += found.size
   for entry in found {
     if is_too_deep(path, entry.name) { nested.is_partial = true }
     item = item_of(library, folder, path, entry) catch e {

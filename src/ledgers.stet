@@ -46,6 +46,9 @@ pub fn Contents.earlier_names(self) -> Links {
 pub data Nested {
   photos: Set<Text> = Set(),
   is_partial: Bool = false,  // some folder can't be read, so any link may be in there
+
+  // How many things of any kind are in there, so that filling or emptying a folder is a change.
+  count: Int = 0,
 }
 
 pub fn Nested.may_have(self, photo: Str) -> Bool { @is_partial or @photos.has(photo) }

@@ -60,6 +60,38 @@ test "deleting an album slowly changes no tags, whichever file goes first" with 
   })
 }
 
+test "a deletion that's busy in a folder of real files hasn't stalled" with scenarios {
+  while_watching(_ => {
+    staff.make_folder("albums/Beaches/raw")
+    for number in 0..5 { staff.write("albums/Beaches/raw/{number}.jpg", "pixels") }
+    staff.remove("albums/Beaches/bay.jpg")
+    for number in 0..5 {
+      wait(4s)
+      staff.remove("albums/Beaches/raw/{number}.jpg")
+    }
+
+    staff.remove("albums/Beaches")
+    wait(1m)
+    expect changed_files().is_empty()
+    expect_albums_as_at_first()
+  })
+}
+
+test "a folder isn't set aside while it's being copied into an album" with scenarios {
+  while_watching(_ => {
+    staff.make_folder("albums/Beaches/raw")
+    for number in 0..5 {
+      wait(4s)
+      expect staff.exists("albums/Beaches/raw")
+      staff.write("albums/Beaches/raw/{number}.jpg", "pixels")
+    }
+
+    wait(1m)
+    expect_albums_as_at_first()
+    expect staff.exists("albums/Beaches.set-aside/raw/4.jpg")
+  })
+}
+
 test "deleting every album changes no tags" with scenarios {
   while_watching(_ => {
     staff.remove("albums")
