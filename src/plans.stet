@@ -46,6 +46,20 @@ spec fn had_name(entries: [Entry], earlier: Links, photo: Text, name: Text) -> B
   }
 }
 
+// No link is made under a name that another link in the plan has.
+spec fn makes_no_clash(kept: Links, made: Links) -> Bool {
+  every photo, name in made {
+    not has_name(kept, name) and every other, used in made { other == photo or used != name }
+  }
+}
+
+// As in any folder's listing.
+spec fn has_distinct_names(entries: [Entry]) -> Bool {
+  every one in entries {
+    every other in entries { one.name != other.name or one == other }
+  }
+}
+
 // `earlier` has the names that links used to have, so that a restored link gets its name back.
 pub fn make(entries: [Entry], members: Set<Text>, earlier: Links) -> Plan {
   // Each member ends up with one link, and no other photo does.
@@ -67,12 +81,17 @@ pub fn make(entries: [Entry], members: Set<Text>, earlier: Links) -> Plan {
       or has_name(result.made, layout.file_name(photo))
   }
 
+  claim makes_no_clash(result.kept, result.made)
+
   kept = links_to_keep(entries, members, earlier)
   taken_out = entries.filter(entry => not is_kept(entry, kept))
   restored = names_to_restore(entries, members, kept, earlier)
   var names = Names { taken: Set.of(kept.values() + restored.values()) }, made = restored
   for photo in members {
     invariant every name in names.taken { has_name(kept, name) or has_name(made, name) }
+    invariant every _, name in kept { names.taken.has(name) }
+    invariant every _, name in made { names.taken.has(name) }
+    invariant makes_no_clash(kept, made)
     invariant every other, name in made {
       had_name(entries, earlier, other, name)
         or name == layout.file_name(other)
@@ -85,6 +104,18 @@ pub fn make(entries: [Entry], members: Set<Text>, earlier: Links) -> Plan {
   }
 
   Plan { kept, taken_out, made, restored }
+}
+
+pub proof fn no_two_links_share_a_name(entries: [Entry], members: Set<Text>, earlier: Links) {
+  claim {
+    plan = make(entries, members, earlier)
+    if has_distinct_names(entries) {
+      every photo: Text, other: Text {
+        name = plan.kept.get(photo) else plan.made.get(photo)
+        other == photo or name is none or (plan.kept.get(other) else plan.made.get(other)) != name
+      }
+    }
+  }
 }
 
 // Like `make`, while the `undecided` photos may be about to leave. A link keeps its number for
@@ -143,6 +174,8 @@ fn names_to_restore(entries: [Entry], members: Set<Text>, kept: Links, earlier: 
     members.has(photo) and not kept.has(photo) and had_name(entries, earlier, photo, name)
   }
 
+  claim makes_no_clash(kept, result)
+
   var present = Links()
   for entry in entries {
     invariant every photo, name in present {
@@ -162,6 +195,10 @@ fn names_to_restore(entries: [Entry], members: Set<Text>, kept: Links, earlier: 
         and had_name(entries, earlier, restored_photo, restored_name)
     }
 
+    invariant every _, used in kept { taken.has(used) }
+    invariant every _, used in restored { taken.has(used) }
+    invariant makes_no_clash(kept, restored)
+
     is_missing = not kept.has(photo) and not present.has(photo)
     if is_missing and members.has(photo) and taken.add(name) { restored[photo] = name }
   }
@@ -172,6 +209,10 @@ fn names_to_restore(entries: [Entry], members: Set<Text>, kept: Links, earlier: 
         and not kept.has(restored_photo)
         and had_name(entries, earlier, restored_photo, restored_name)
     }
+
+    invariant every _, used in kept { taken.has(used) }
+    invariant every _, used in restored { taken.has(used) }
+    invariant makes_no_clash(kept, restored)
 
     if members.has(photo) and taken.add(name) { restored[photo] = name }
   }
@@ -186,6 +227,7 @@ type Names {
 }
 
 fn Names.choose(edit self, file_name: Str) -> Text {
+  claim not (old @taken).has(result)
   claim result == file_name or (old @taken).has(file_name)
   claim every name: Text {
     @taken.has(name) == (name == result or (old @taken).has(name))
