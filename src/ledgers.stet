@@ -4,7 +4,7 @@
 // The ledger is inside the folder so that deleting the album deletes it too, and with no ledger
 // there's nothing to differ from.
 import json { Json }
-import ./plans { Entry, Links, Plan }
+import ./plans { Entry, Links, Plan, has_link }
 
 // A folder that's made again often gets the same inode, so `created` has the time of its stamp
 // file, or none if that's missing.
@@ -36,6 +36,14 @@ pub data Contents {
 
 // The names that the album's links had, before any changes by hand or unfinished ones.
 pub fn Contents.earlier_names(self) -> Links {
+  claim if @ledger is some(ledger) {
+    every photo: Text {
+      result.get(photo) == (ledger.restoring.get(photo) else ledger.links.get(photo))
+    }
+  } else {
+    result.is_empty()
+  }
+
   ledger = @ledger else return Links()
   var names = ledger.links
   for photo, name in ledger.restoring { names[photo] = name }
@@ -61,10 +69,6 @@ pub type Doubt =
   | no_ledger  // the album is new, or a copy, or is being deleted
   | emptied    // all of its links have gone, which counts as deleting it
   | redefined  // they were made under another definition
-
-pub spec fn has_link(entries: [Entry], photo: Text) -> Bool {
-  any entry in entries { entry.item is :link(target, _) and target == photo }
-}
 
 pub fn linked_photos(entries: [Entry]) -> Set<Text> {
   claim every photo: Text { result.has(photo) == has_link(entries, photo) }
@@ -223,7 +227,7 @@ pub spec fn touches(plan: Plan, photo: Text) -> Bool {
 // The ledger to save before any of a plan is carried out.
 pub fn before_plan(album: Str, folder: FolderId, definition: Str, plan: Plan) -> Ledger {
   claim every photo: Text { result.changing.has(photo) == touches(plan, photo) }
-  claim identical(result.links, plan.kept)
+  claim identical(result.links, plan.kept) and identical(result.restoring, plan.restored)
 
   var changing = linked_photos(plan.taken_out)
   for photo, _ in plan.made { changing.add(photo) }
@@ -247,6 +251,12 @@ pub fn Ledger.after_plan(
   claim every photo: Text {
     result.links.has(photo)
       == ((old self).links.has(photo) or (plan.made.has(photo) and not failed.has(photo)))
+  }
+
+  // It remembers each name, for when that link has to be put back.
+  claim every photo, name in plan.made { failed.has(photo) or result.links.get(photo) == name }
+  claim every photo, name in (old self).links {
+    plan.made.has(photo) or result.links.get(photo) == name
   }
 
   for photo, name in plan.made {

@@ -124,6 +124,17 @@ test "a link that's overwritten comes back, and a link to something else goes" w
   })
 }
 
+test "a link that's added over another keeps its name, however it's written" with scenarios {
+  in_library(() => {
+    staff.remove("albums/Beaches/bay.jpg")
+    target = each("../../photos/town/fort.jpg", "/here/L/photos/town/fort.jpg")
+    staff.make_link("albums/Beaches/bay.jpg", target)
+    sync()
+    expect album("Beaches") == "bay (2).jpg>bay.jpg bay.jpg>town/fort.jpg cove.jpg dunes.jpg"
+    expect changed_files() == ["town/fort.jpg.txt"]
+  })
+}
+
 test "a renamed link keeps its new name" with scenarios {
   in_library(() => {
     staff.move("albums/Beaches/bay.jpg", "albums/Beaches/cover.jpg")

@@ -36,14 +36,22 @@ pub fn Plan.numbered_photos(self) -> List<Text> {
   })
 }
 
+pub spec fn has_link(entries: [Entry], photo: Text) -> Bool {
+  any entry in entries { entry.item is :link(target, _) and target == photo }
+}
+
+spec fn has_link_named(entries: [Entry], photo: Text, name: Text) -> Bool {
+  any entry in entries {
+    entry.name == name and entry.item is :link(target, _) and target == photo
+  }
+}
+
 spec fn has_name(links: Links, name: Str) -> Bool {
   any _, used in links { used == name }
 }
 
 spec fn had_name(entries: [Entry], earlier: Links, photo: Text, name: Text) -> Bool {
-  earlier.get(photo) == name or any entry in entries {
-    entry.name == name and entry.item is :link(target, _) and target == photo
-  }
+  earlier.get(photo) == name or has_link_named(entries, photo, name)
 }
 
 // No link is made under a name that another link in the plan has.
@@ -83,15 +91,29 @@ pub fn make(entries: [Entry], members: Set<Text>, earlier: Links) -> Plan {
 
   claim makes_no_clash(result.kept, result.made)
 
+  // A link that's there keeps its name, even if it has to be written again.
+  claim if has_distinct_names(entries) {
+    every photo, name in result.made {
+      not has_link(entries, photo) or has_link_named(entries, photo, name)
+    }
+  }
+
+  // One that's put back gets its old name, unless another link that had the same name keeps it.
+  claim every photo, name in result.made {
+    if not has_link(entries, photo) and earlier.get(photo) is some(was) {
+      name == was
+        or has_name(result.kept, was)
+        or any other, used in result.made { used == was and had_name(entries, earlier, other, was) }
+    }
+  }
+
   kept = links_to_keep(entries, members, earlier)
   taken_out = entries.filter(entry => not is_kept(entry, kept))
   restored = names_to_restore(entries, members, kept, earlier)
   var names = Names { taken: Set.of(kept.values() + restored.values()) }, made = restored
   for photo in members {
-    invariant every name in names.taken { has_name(kept, name) or has_name(made, name) }
-    invariant every _, name in kept { names.taken.has(name) }
-    invariant every _, name in made { names.taken.has(name) }
-    invariant makes_no_clash(kept, made)
+    invariant are_names_of(names.taken, kept, made) and makes_no_clash(kept, made)
+    invariant every other, name in restored { made.get(other) == name }
     invariant every other, name in made {
       had_name(entries, earlier, other, name)
         or name == layout.file_name(other)
@@ -128,11 +150,11 @@ pub fn make_for_now(
 ) -> Plan {
   // Only members end up with links, and all of them do once nothing is undecided.
   claim every photo: Text {
-    has_link = result.kept.has(photo) or result.made.has(photo)
+    is_linked = result.kept.has(photo) or result.made.has(photo)
     if undecided.is_empty() or earlier.has(photo) {
-      has_link == members.has(photo)
+      is_linked == members.has(photo)
     } else {
-      members.has(photo) or not has_link
+      members.has(photo) or not is_linked
     }
   }
 
@@ -168,56 +190,88 @@ fn links_to_keep(entries: [Entry], members: Set<Text>, earlier: Links) -> Links 
   kept
 }
 
-// The names that go back to links which have to be made again. A link that's leaving holds none.
+// The names of the links that are in the folder, but have to be written again.
+fn names_to_rewrite(entries: [Entry], members: Set<Text>, kept: Links, earlier: Links) -> Links {
+  claim every photo, name in result { has_link_named(entries, photo, name) }
+  claim every photo: Text {
+    result.has(photo) == (members.has(photo) and not kept.has(photo) and has_link(entries, photo))
+  }
+
+  var present = Links()
+  for entry in entries {
+    :link(photo, _) = entry.item else continue
+    if kept.has(photo) or not members.has(photo) { continue }
+    if not present.has(photo) or earlier.get(photo) == entry.name { present[photo] = entry.name }
+  }
+
+  present
+}
+
+// The names that go back to links which have to be made again. A link that's leaving holds none,
+// and one that's in the folder comes before one that's missing.
 fn names_to_restore(entries: [Entry], members: Set<Text>, kept: Links, earlier: Links) -> Links {
+  proved require every photo, name in kept { has_link_named(entries, photo, name) }
   claim every photo, name in result {
     members.has(photo) and not kept.has(photo) and had_name(entries, earlier, photo, name)
   }
 
   claim makes_no_clash(kept, result)
-
-  var present = Links()
-  for entry in entries {
-    invariant every photo, name in present {
-      not kept.has(photo) and had_name(entries, earlier, photo, name)
+  claim every photo in members {
+    if not kept.has(photo) and has_link(entries, photo) and has_distinct_names(entries) {
+      result.get(photo) is some(name) and has_link_named(entries, photo, name)
     }
-
-    :link(photo, _) = entry.item else continue
-    if kept.has(photo) { continue }
-    if not present.has(photo) or earlier.get(photo) == entry.name { present[photo] = entry.name }
   }
 
+  claim every photo, name in earlier {
+    if members.has(photo) and not kept.has(photo) and not has_link(entries, photo) {
+      has_name(kept, name) or has_name(result, name)
+    }
+  }
+
+  present = names_to_rewrite(entries, members, kept, earlier)
   var restored = Links(), taken = Set.of(kept.values())
-  for photo, name in earlier {
-    invariant every restored_photo, restored_name in restored {
-      members.has(restored_photo)
-        and not kept.has(restored_photo)
-        and had_name(entries, earlier, restored_photo, restored_name)
+  for photo, name in present {
+    invariant are_names_of(taken, kept, restored) and makes_no_clash(kept, restored)
+    invariant every done, used in restored { present.get(done) == used and not _rest.has(done) }
+    invariant if has_distinct_names(entries) {
+      every other, _ in present { _rest.has(other) or restored.has(other) }
     }
 
-    invariant every _, used in kept { taken.has(used) }
-    invariant every _, used in restored { taken.has(used) }
-    invariant makes_no_clash(kept, restored)
-
-    is_missing = not kept.has(photo) and not present.has(photo)
-    if is_missing and members.has(photo) and taken.add(name) { restored[photo] = name }
+    if taken.add(name) { restored[photo] = name }
   }
 
-  for photo, name in present {
-    invariant every restored_photo, restored_name in restored {
-      members.has(restored_photo)
-        and not kept.has(restored_photo)
-        and had_name(entries, earlier, restored_photo, restored_name)
+  spec rewritten = restored
+  for photo, name in earlier {
+    invariant are_names_of(taken, kept, restored) and makes_no_clash(kept, restored)
+    invariant every done, used in rewritten { restored.get(done) == used }
+    invariant every done, used in restored {
+      present.get(done) == used
+        or (earlier.get(done) == used
+          and members.has(done)
+          and not kept.has(done)
+          and not _rest.has(done))
     }
 
-    invariant every _, used in kept { taken.has(used) }
-    invariant every _, used in restored { taken.has(used) }
-    invariant makes_no_clash(kept, restored)
+    invariant every other, was in earlier {
+      if not _rest.has(other)
+          and members.has(other)
+          and not kept.has(other)
+          and not present.has(other) {
+        taken.has(was)
+      }
+    }
 
-    if members.has(photo) and taken.add(name) { restored[photo] = name }
+    is_missing = members.has(photo) and not kept.has(photo) and not present.has(photo)
+    if is_missing and taken.add(name) { restored[photo] = name }
   }
 
   restored
+}
+
+spec fn are_names_of(taken: Set<Text>, kept: Links, made: Links) -> Bool {
+  (every name in taken { has_name(kept, name) or has_name(made, name) })
+    and (every _, name in kept { taken.has(name) })
+    and every _, name in made { taken.has(name) }
 }
 
 // Hands out names for new links. No two links get the same one.
