@@ -128,6 +128,8 @@ fn photo_behind(library: Library, path: Str) -> Text? {
 // Carries out a plan that was made from `seen`. If one link can't be changed the others still are,
 // and then it fails.
 pub fn carry_out(library: Library, album: Str, definition: Str, seen: Contents, plan: Plan) {
+  proved require plan.fits(seen.entries)
+
   top = library.top
   folder = seen.ledger?.folder else stamp_folder(top, album)
   finish_leaving(top, album)

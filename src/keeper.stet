@@ -236,6 +236,25 @@ fn Keeper.update(
   today: Date,
   edit outcome: Outcome,
 ) -> Bool {
+  // What's carried out is a plan for this album, with just the photos that belong in it today.
+  claim before album_folders.carry_out(_, name, definition, seen, plan) {
+    name == album.name
+      and definition == album.definition.text
+      and identical(seen, album.seen)
+      and plan.is_well_named(seen.entries, seen.earlier_names())
+      and every photo: Text {
+        if catalog.belongs(photo, album.definition.rule, today) {
+          plan.links_to(photo)
+            or plans.may_wait(photo, seen.earlier_names(), undecided)
+            or was_found_missing(photo)
+        } else {
+          not plan.links_to(photo)
+        }
+      }
+  }
+
+  claim if result { album_folders.carry_out returned _ }
+
   Album { name, definition, seen, .. } = album
   plan = plan_for(library, seen, catalog.members(definition.rule, today), undecided) catch e {
     outcome.add_failure(e)
@@ -271,17 +290,41 @@ fn Keeper.update(
   true
 }
 
+spec fn was_found_missing(photo: Text) -> Bool {
+  any io.Folder.exists(_, path) returned false { path == "photos/{photo}" }
+}
+
 // A photo that's moved while the catalog is being read may be in it twice, so before a link is
 // numbered, this checks that the photos with its file name are all still there.
 fn plan_for(library: Library, seen: Contents, members: Set<Text>, undecided: Set<Text>) -> Plan {
+  claim if succeeds {
+    result.fits(seen.entries) and result.is_well_named(seen.entries, seen.earlier_names())
+  }
+
+  claim if succeeds {
+    every photo: Text { members.has(photo) or not result.links_to(photo) }
+  }
+
+  claim if succeeds {
+    every photo in members {
+      result.links_to(photo)
+        or plans.may_wait(photo, seen.earlier_names(), undecided)
+        or was_found_missing(photo)
+    }
+  }
+
   earlier = seen.earlier_names()
   plan = plans.make_for_now(seen.entries, members, earlier, undecided)
   contested = Set.of(plan.numbered_photos().map(photo => Text(layout.file_name(photo))))
   if contested.is_empty() { return plan }
 
-  gone = members.filter(photo => {
-    contested.has(layout.file_name(photo)) and not library.top.exists("{layout.photos}/{photo}")
-  })
+  var gone = Set<Text>()
+  for photo in members {
+    invariant every other in gone { was_found_missing(other) }
+
+    if not contested.has(layout.file_name(photo)) { continue }
+    if not library.top.exists("{layout.photos}/{photo}") { gone.add(photo) }
+  }
 
   if gone.is_empty() { return plan }
   plans.make_for_now(seen.entries, members.difference(gone), earlier, undecided)

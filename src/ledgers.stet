@@ -273,23 +273,21 @@ pub fn Ledger.after_plan(
 // by hand. `later` is any state of the folder in which the other photos' links are as they were.
 pub proof fn own_changes_ask_for_nothing(
   entries: [Entry],
-  members: Set<Text>,
-  earlier: Links,
+  plan: Plan,
   album: Text,
   folder: FolderId,
   definition: Text,
   later: Contents,
   next_definition: Text,
 ) {
-  claim {
-    plan = plans.make(entries, members, earlier)
-    if later.ledger is some(ledger)
-        and identical(ledger, before_plan(album, folder, definition, plan))
-        and every photo: Text {
-          touches(plan, photo) or has_link(later.entries, photo) == has_link(entries, photo)
-        } {
-      later.hand_changes(next_definition).is_empty()
-    }
+  require plan.fits(entries)
+
+  claim if later.ledger is some(ledger)
+      and identical(ledger, before_plan(album, folder, definition, plan))
+      and every photo: Text {
+        touches(plan, photo) or has_link(later.entries, photo) == has_link(entries, photo)
+      } {
+    later.hand_changes(next_definition).is_empty()
   }
 }
 

@@ -23,14 +23,13 @@ pub fn Catalog.why_unusable(self, photo: Str) -> Text? {
   none
 }
 
+pub spec fn Catalog.belongs(self, photo: Text, rule: Rule, today: Date) -> Bool {
+  @tag_files.get(photo) is some(file) and rules.holds(rule, file.tags) and file.is_usable_on(today)
+}
+
 // The photos that an album with this rule should hold.
 pub fn Catalog.members(self, rule: Rule, today: Date) -> Set<Text> {
-  claim every photo: Text {
-    result.has(photo)
-      == (@tag_files.get(photo) is some(file)
-        and rules.holds(rule, file.tags)
-        and file.is_usable_on(today))
-  }
+  claim every photo: Text { result.has(photo) == @belongs(photo, rule, today) }
 
   var members = Set<Text>()
   for photo, file in @tag_files {

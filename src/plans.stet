@@ -31,6 +31,10 @@ pub fn Plan.moves_a_folder(self) -> Bool { @taken_out.any(entry => entry.item is
 
 // The photos whose new links can't have their file names.
 pub fn Plan.numbered_photos(self) -> List<Text> {
+  claim every photo in result {
+    @made.get(photo) is some(name) and name != layout.file_name(photo)
+  }
+
   @made.filter_map((photo, name) => {
     if name == layout.file_name(photo) or @restored.has(photo) { none } else { photo }
   })
@@ -68,44 +72,59 @@ spec fn has_distinct_names(entries: [Entry]) -> Bool {
   }
 }
 
-// `earlier` has the names that links used to have, so that a restored link gets its name back.
-pub fn make(entries: [Entry], members: Set<Text>, earlier: Links) -> Plan {
-  // Each member ends up with one link, and no other photo does.
-  claim every photo: Text {
-    members.has(photo) == (result.kept.has(photo) or result.made.has(photo))
-      and not (result.kept.has(photo) and result.made.has(photo))
-  }
+// Once the plan has been carried out, the folder has a link to this photo.
+pub spec fn Plan.links_to(self, photo: Text) -> Bool { @kept.has(photo) or @made.has(photo) }
 
-  claim every photo, name in result.kept { entries.has(Entry { name, item: :link(photo, true) }) }
+// In a folder with these entries, the plan leaves one link to each of its photos, and nothing else.
+pub spec fn Plan.fits(self, entries: [Entry]) -> Bool {
+  (every photo, name in @kept {
+    not @made.has(photo) and entries.has(Entry { name, item: :link(photo, true) })
+  }) and every entry in entries { @taken_out.has(entry) != is_kept(entry, @kept) }
+}
 
-  // Everything else goes.
-  claim every entry in entries { result.taken_out.has(entry) != is_kept(entry, result.kept) }
+pub spec fn Plan.is_well_named(self, entries: [Entry], earlier: Links) -> Bool {
+  makes_no_clash(@kept, @made)
+    and @numbers_only_if_needed(entries, earlier)
+    and @keeps_present_names(entries)
+    and @restores_old_names(entries, earlier)
+}
 
-  // A link gets a name that it already had, or its photo's file name unless another link has that.
-  claim every photo, name in result.made {
+// A link gets a name that it already had, or its photo's file name unless another link has that.
+spec fn Plan.numbers_only_if_needed(self, entries: [Entry], earlier: Links) -> Bool {
+  every photo, name in @made {
     had_name(entries, earlier, photo, name)
       or name == layout.file_name(photo)
-      or has_name(result.kept, layout.file_name(photo))
-      or has_name(result.made, layout.file_name(photo))
+      or has_name(@kept, layout.file_name(photo))
+      or has_name(@made, layout.file_name(photo))
   }
+}
 
-  claim makes_no_clash(result.kept, result.made)
-
-  // A link that's there keeps its name, even if it has to be written again.
-  claim if has_distinct_names(entries) {
-    every photo, name in result.made {
-      not has_link(entries, photo) or has_link_named(entries, photo, name)
-    }
+// A link that's there keeps its name, even if it has to be written again.
+spec fn Plan.keeps_present_names(self, entries: [Entry]) -> Bool {
+  not has_distinct_names(entries) or every photo, name in @made {
+    not has_link(entries, photo) or has_link_named(entries, photo, name)
   }
+}
 
-  // One that's put back gets its old name, unless another link that had the same name keeps it.
-  claim every photo, name in result.made {
+// A link that's put back gets its old name, unless another link that had the same name keeps it.
+spec fn Plan.restores_old_names(self, entries: [Entry], earlier: Links) -> Bool {
+  every photo, name in @made {
     if not has_link(entries, photo) and earlier.get(photo) is some(was) {
       name == was
-        or has_name(result.kept, was)
-        or any other, used in result.made { used == was and had_name(entries, earlier, other, was) }
+        or has_name(@kept, was)
+        or any other, used in @made { used == was and had_name(entries, earlier, other, was) }
     }
   }
+}
+
+// `earlier` has the names that links used to have, so that a restored link gets its name back.
+pub fn make(entries: [Entry], members: Set<Text>, earlier: Links) -> Plan {
+  claim every photo: Text { result.links_to(photo) == members.has(photo) }
+  claim result.fits(entries)
+  claim makes_no_clash(result.kept, result.made)
+  claim result.numbers_only_if_needed(entries, earlier)
+  claim result.keeps_present_names(entries)
+  claim result.restores_old_names(entries, earlier)
 
   kept = links_to_keep(entries, members, earlier)
   taken_out = entries.filter(entry => not is_kept(entry, kept))
@@ -114,6 +133,12 @@ pub fn make(entries: [Entry], members: Set<Text>, earlier: Links) -> Plan {
   for photo in members {
     invariant are_names_of(names.taken, kept, made) and makes_no_clash(kept, made)
     invariant every other, name in restored { made.get(other) == name }
+    invariant if has_distinct_names(entries) {
+      every other, name in made {
+        not has_link(entries, other) or has_link_named(entries, other, name)
+      }
+    }
+
     invariant every other, name in made {
       had_name(entries, earlier, other, name)
         or name == layout.file_name(other)
@@ -128,16 +153,18 @@ pub fn make(entries: [Entry], members: Set<Text>, earlier: Links) -> Plan {
   Plan { kept, taken_out, made, restored }
 }
 
-pub proof fn no_two_links_share_a_name(entries: [Entry], members: Set<Text>, earlier: Links) {
-  claim {
-    plan = make(entries, members, earlier)
-    if has_distinct_names(entries) {
-      every photo: Text, other: Text {
-        name = plan.kept.get(photo) else plan.made.get(photo)
-        other == photo or name is none or (plan.kept.get(other) else plan.made.get(other)) != name
-      }
-    }
+pub proof fn no_two_links_share_a_name(plan: Plan, entries: [Entry], earlier: Links) {
+  require plan.fits(entries), plan.is_well_named(entries, earlier), has_distinct_names(entries)
+
+  claim every photo: Text, other: Text {
+    name = plan.kept.get(photo) else plan.made.get(photo)
+    other == photo or name is none or (plan.kept.get(other) else plan.made.get(other)) != name
   }
+}
+
+// Only a new link is left for later, and only while something is undecided.
+pub spec fn may_wait(photo: Text, earlier: Links, undecided: Set<Text>) -> Bool {
+  not earlier.has(photo) and not undecided.is_empty()
 }
 
 // Like `make`, while the `undecided` photos may be about to leave. A link keeps its number for
@@ -148,14 +175,16 @@ pub fn make_for_now(
   earlier: Links,
   undecided: Set<Text>,
 ) -> Plan {
-  // Only members end up with links, and all of them do once nothing is undecided.
-  claim every photo: Text {
-    is_linked = result.kept.has(photo) or result.made.has(photo)
-    if undecided.is_empty() or earlier.has(photo) {
-      is_linked == members.has(photo)
-    } else {
-      members.has(photo) or not is_linked
-    }
+  claim every photo: Text { members.has(photo) or not result.links_to(photo) }
+  claim result.fits(entries)
+  claim result.is_well_named(entries, earlier)
+
+  // Every member gets its link, unless that's a new one which would have been numbered.
+  claim every photo in members {
+    result.links_to(photo)
+      or (may_wait(photo, earlier, undecided)
+        and make(entries, members, earlier).made.get(photo) is some(name)
+        and name != layout.file_name(photo))
   }
 
   plan = make(entries, members, earlier)

@@ -85,3 +85,21 @@ test "new links take turns at the lowest name that's free in the settled album" 
     used.push(plan.made[photo])
   }
 }
+
+test "a link that's numbered now would be, whichever undecided photos leave" (
+  drawn: Drawn,
+  undecided: List<(Photo, Bool)>,
+) {
+  (entries, members, earlier) = (drawn.entries(), drawn.members(), drawn.earlier())
+  now = make_for_now(
+    entries,
+    members,
+    earlier,
+    Set.of(undecided.map(((photo, _)) => Text(photo.path))),
+  )
+  leaving = undecided.filter(((_, leaves)) => leaves).map(((photo, _)) => Text(photo.path))
+  settled = make(entries, members.difference(Set.of(leaving)), earlier)
+  for photo in now.numbered_photos() {
+    if not earlier.has(photo) { expect settled.made.get(photo) == now.made[photo] }
+  }
+}
