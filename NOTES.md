@@ -23,6 +23,7 @@ Changes by hand:
   While it's setting a folder aside, that's all of the album's links.
 - All the changes to one photo's links are decided together, so a move between albums is granted or
   undone as a whole. An edit may also put the photo in other albums, or take it out of them.
+- An edit writes the `tags:` line with a comma and a space between tags, and puts new ones last.
 - A link never changes a date. Adding a photo that's outside its dates is undone, and removing one
   leaves its tags alone.
 - They're undone, with a note, if the album's definition changed at the same time, if someone was

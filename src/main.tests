@@ -163,6 +163,16 @@ test "removing a link takes off its one tag, and the other albums follow" with s
   })
 }
 
+test "a tag file is edited whichever byte order marks it begins with" with scenarios {
+  in_library(() => {
+    marks = "\u{feff}".repeat(each(0..=2))
+    staff.write("photos/dunes.jpg.txt", "{marks}tags: beach, sand\r\n")
+    staff.remove("albums/Beaches/dunes.jpg")
+    sync()
+    expect text_of("photos/dunes.jpg.txt") == "{marks}tags: sand\r\n"
+  })
+}
+
 test "adding a link adds the missing tags, however the link is written" with scenarios {
   in_library(() => {
     staff.make_link("shortcut", "photos/town")

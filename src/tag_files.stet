@@ -69,6 +69,9 @@ fn split_field(line: Str) -> (Field, Str)? {
 }
 
 fn split_tags(listed: Str) -> List<Text> {
+  claim listed.has('\n') or every tag in result { not tag.has('\n') }
+
+  proof parts_lack(listed, ',', '\n')
   listed.split(',').map(tag => Text(unicode.trim(tag))).filter(tag => not tag.is_empty())
 }
 
@@ -78,18 +81,43 @@ fn parse_date(values: Map<Field, Str>, field: Field) -> Date? {
     else fail Mistake { message: "{field.name}: needs a date such as 2027-12-31" }
 }
 
-// Returns the text of a valid tag file with the changes made. Only its tags: line differs.
-// `spellings` says how to write each tag that's added.
-pub fn edited(text: Str, changes: [Change], spellings: Map<Text, Text>) -> Text {
-  lines = text.split('\n').map(line => {
-    (:tags, listed) = split_field(line.trim_prefix(byte_order_mark)) else return Text(line)
-    label = line[..line.size - listed.size]
-    ending = if line.ends_with("\r") { "\r" } else { "" }
-    tags = changed_tags(split_tags(listed), changes, spellings)
-    "{label}{tags.map(tag => " {tag}").join(",")}{ending}"
-  })
+// The two texts have the same lines, except for what follows the colon of a tags: line.
+pub spec fn differ_only_in_tags(before: [u8], after: [u8]) -> Bool {
+  (was, now) = (before.parts('\n'), after.parts('\n'))
+  now.size == was.size and every at in 0..was.size { is_same_but_for_tags(was[at], now[at]) }
+}
 
+spec fn is_same_but_for_tags(was: [u8], now: [u8]) -> Bool {
+  now == was
+    or (was.cut(':') is (label, some(_))
+      and label.replace("\u{feff}", "").trim().lower_ascii() == "tags"
+      and now.starts_with(label + ":"))
+}
+
+// Returns the text of a valid tag file with the changes made. `spellings` says how to write each
+// tag that's added.
+pub fn edited(text: Str, changes: [Change], spellings: Map<Text, Text>) -> Text {
+  require every _, spelling in spellings { not spelling.has('\n') }
+  claim differ_only_in_tags(text, result)
+
+  lines = text.split('\n').map(line => edited_line(line, changes, spellings))
+  proof joined_lines_split(lines)
   lines.join("\n")
+}
+
+fn edited_line(line: Str, changes: [Change], spellings: Map<Text, Text>) -> Text {
+  claim is_same_but_for_tags(line, result)
+  claim if not line.has('\n') and every _, spelling in spellings { not spelling.has('\n') } {
+    not result.has('\n')
+  }
+
+  (label, some(listed)) = line.cut(':') else return line
+  if label.replace(byte_order_mark, "").trim().lower_ascii() != "tags" { return line }
+  ending = if line.ends_with("\r") { "\r" } else { "" }
+  tags = changed_tags(split_tags(listed), changes, spellings)
+  spaced = tags.map(tag => " {tag}")
+  proof join_lacks(spaced, ',', '\n')
+  "{label}:{spaced.join(",")}{ending}"
 }
 
 fn changed_tags(
@@ -97,6 +125,16 @@ fn changed_tags(
   changes: [Change],
   spellings: Map<Text, Text>,
 ) -> List<Text> {
+  // A tag stays, as it's spelled, unless there's a change to it. The only others are those added.
+  claim every tag in old tags {
+    result.has(tag) or any change in changes { change.key == rules.key_of(tag) }
+  }
+
+  claim every tag in result {
+    (old tags).has(tag)
+      or any change in changes { change.is_added and spellings.get(change.key) == tag }
+  }
+
   for change in changes {
     tags.retain(tag => rules.key_of(tag) != change.key)
     if change.is_added {
@@ -105,4 +143,28 @@ fn changed_tags(
   }
 
   tags
+}
+
+// These three show that an edit can't begin a new line.
+proof fn parts_lack(text: [u8], separator: u8, byte: u8) {
+  claim text.has(byte) or every part in text.parts(separator) { not part.has(byte) }
+}
+
+proof fn join_lacks(parts: [[u8]], separator: u8, byte: u8) {
+  claim if separator != byte and every part in parts { not part.has(byte) } {
+    not parts.join([separator]).has(byte)
+  }
+}
+
+proof fn joined_lines_split(lines: [[u8]]) {
+  claim if lines.size > 0 and every line in lines { not line.has('\n') } {
+    lines.join("\n").parts('\n') == lines
+  }
+
+  if lines.size > 1 {
+    joined_lines_split(lines[..lines.size - 1])
+    parts_join(lines[..lines.size - 1].join("\n"), '\n', lines[lines.size - 1])
+  } else if lines.size == 1 {
+    parts_join(lines[0], '\n', [])
+  }
 }
