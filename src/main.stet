@@ -49,6 +49,9 @@ claim before io.Folder.rename_new(_, from, to, _, _) {
   from.starts_with("albums/") and to.starts_with("albums/")
 }
 
+// Tag files are only written by `grant`, whose claims say which file and what it's given.
+claim never uses file_changes.Snapshot.replace_if_unchanged except [retagging.grant]
+
 // It only writes a tag file when the latest decision was that there's a clear way.
 claim before file_changes.Snapshot.replace_if_unchanged(_, _, _, _) {
   last retagging.decide_in_time returned :retag(_)

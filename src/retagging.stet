@@ -1,17 +1,26 @@
 // Turns requests into edits of tag files. Nothing else writes in the photos folder.
 import file_changes
 import io
+import system
 import tasks
 import time { Date }
 import ./layout
 import ./library { Library }
 import ./photos { Catalog }
 import ./requests { Refusal, Request, Verdict }
+import ./rules { Tags }
 import ./tag_files { TagFile }
 import ./ways { Way }
 
 // A search takes microseconds, but definitions can be written for which it would take years.
 const search_limits = tasks.Limits { cpu: :total(1s) }
+
+// The new text has these tags and the same dates, and its other lines are just as they were.
+spec fn is_edit(was: [u8], now: [u8], file: TagFile, after: Tags) -> Bool {
+  tag_files.reads_as(was, file)
+    and tag_files.reads_as(now, TagFile { tags: after, from: file.from, until: file.until })
+    and tag_files.differ_only_in_tags(was, now)
+}
 
 // Edits the photo's tags as its requests ask, and keeps the catalog up to date. Returns the changes
 // that it made, or fails with a Refusal.
@@ -22,6 +31,43 @@ pub fn grant(
   asked: [Request],
   today: Date,
 ) -> Way {
+  // The only file that it writes is this photo's tag file, and it writes that at most once.
+  claim file_changes.Snapshot.replace_if_unchanged.calls.size <= 1
+  claim before file_changes.Snapshot.replace_if_unchanged(_, path, _, _) {
+    path.bytes == system.joined_inside(library.path.bytes, "photos/{photo}.txt")
+  }
+
+  // What it writes is what the file held, with the one clear way to grant the requests.
+  claim before file_changes.Snapshot.replace_if_unchanged(snapshot, _, now, _) {
+    snapshot.bytes is some(was)
+      and (old catalog).tag_files.get(photo) is some(file)
+      and last decide_in_time returned :retag(after)
+      and requests.is_clear_way(asked, file.tags, after)
+      and not asked.is_empty()
+      and is_edit(was, now, file, after)
+  }
+
+  // An edit that's decided on is saved, or else the requests are refused.
+  claim if succeeds {
+    not decide_in_time returned :retag(_) or file_changes.Snapshot.replace_if_unchanged returned _
+  }
+
+  // The albums follow the catalog, in which only this photo's tags change, and only once saved.
+  claim every other: Text {
+    other == photo or identical(catalog.tag_files.get(other), (old catalog).tag_files.get(other))
+  }
+
+  claim if (old catalog).tag_files.get(photo) is some(was) {
+    catalog.tag_files.get(photo) is some(now)
+      and now.from == was.from
+      and now.until == was.until
+      and if succeeds and last decide_in_time returned :retag(after) {
+        identical(now.tags, after)
+      } else {
+        identical(now.tags, was.tags)
+      }
+  }
+
   edit file = catalog.tag_files.get(photo) else {
     if catalog.why_unusable(photo) is some(reason) { fail Refusal.unusable(reason) }
     if asked.any(request => request.is_added) { fail Refusal.unusable("there's no such photo") }
@@ -37,7 +83,7 @@ pub fn grant(
     :refuse(refusal) => fail refusal
     :retag(after) => {
       changes = ways.changes_between(file.tags, after)
-      save(library, photo, file, changes, requests.spellings(asked)) catch io.Error(e) {
+      save(library, photo, file, after, requests.spellings(asked)) catch io.Error(e) {
         fail if e.reason is :changed {
           Refusal.edited_meanwhile
         } else {
@@ -52,6 +98,10 @@ pub fn grant(
 }
 
 fn decide_in_time(asked: [Request], file: TagFile, today: Date) -> Verdict {
+  claim if result is :retag(after) {
+    requests.is_clear_way(asked, file.tags, after) and not asked.is_empty()
+  }
+
   tasks.isolated(
     limits: search_limits,
     () => requests.decide(asked, file, today),
@@ -63,17 +113,21 @@ fn decide_in_time(asked: [Request], file: TagFile, today: Date) -> Verdict {
 
 // Fails with :changed if the file is no longer the one that the changes were worked out for, or if
 // someone is in the middle of writing it.
-fn save(library: Library, photo: Str, expected: TagFile, changes: Way, spellings: Map<Text, Text>) {
+fn save(library: Library, photo: Str, file: TagFile, after: Tags, spellings: Map<Text, Text>) {
   name = layout.tag_file(photo)
   path = tag_file_path(library, photo)
   snapshot = file_changes.snapshot(path)
   text = snapshot.bytes?.utf8() else fail library.top.error(name, :changed)
-  current = tag_files.parse(text) catch _ { fail library.top.error(name, :changed) }
-  if current != expected or library.top.is_open_for_writing(name) == true {
+  if not tag_files.reads_as(text, file) or library.top.is_open_for_writing(name) == true {
     fail library.top.error(name, :changed)
   }
 
-  snapshot.replace_if_unchanged(path, tag_files.edited(text, changes, spellings))
+  edited = tag_files.edited(text, ways.changes_between(file.tags, after), spellings)
+  if not tag_files.reads_as(edited, TagFile { ..file, tags: after }) {
+    fail Refusal.unusable("its tag file wouldn't read back as it should after the edit")
+  }
+
+  snapshot.replace_if_unchanged(path, edited)
 }
 
 fn tag_file_path(library: Library, photo: Str) -> Path {

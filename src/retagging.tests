@@ -1,29 +1,88 @@
 import system { FakeDisk }
-import ./definitions
+import ./definitions { Definition }
 
 with Fs, Disk, FileInfo, FileControl = FakeDisk.new()
 
-test "a tag file that someone else has just edited, or is still writing, is left alone" {
-  tag_file = "L/photos/bay.jpg.txt"
-  for name in ["L/albums.txt", "L/photos/bay.jpg", tag_file] {
-    Fs.files[name] = "tags: beach".bytes
-  }
+const tag_file = "L/photos/bay.jpg.txt"
+const today = Date { year: 2027, month: 1, day: 7 }
 
+// A library with one photo, which has this tag file.
+fn library_with(text: Str) -> (Library, Catalog) {
+  for name in ["L/albums.txt", "L/photos/bay.jpg", tag_file] { Fs.files[name] = text.bytes }
   opened = Library.open("L")
-  var catalog = photos.read_catalog(opened.top)
+  catalog = photos.read_catalog(opened.top)
+  (opened, catalog)
+}
+
+fn request(definition: Definition, is_added: Bool = true) -> Request {
+  Request { album: "A", definition: Frozen.of(definition), is_added }
+}
+
+test "a tag file that someone else has just edited, or is still writing, is left alone" {
+  (opened, found) = library_with("tags: beach")
+  var catalog = found
 
   is_still_writing = each(false, true)
-  text = if is_still_writing { "tags: beach" } else { "tags: beach\nuntil: 2020-01-01" }
+  text = if is_still_writing {
+    "tags: beach"
+  } else {
+    each("tags: beach\nuntil: 2020-01-01", "tags: beach\nunt", "")
+  }
+
   Fs.files[tag_file] = text.bytes
   _writer = if is_still_writing { some(io.open_to_write("L/photos/bay.jpg.txt")) } else { none }
 
-  request = Request {
-    album: "A",
-    definition: Frozen.of(definitions.parse("print")),
-    is_added: true,
-  }
-
-  today = Date { year: 2027, month: 1, day: 7 }
-  expect grant(opened, edit catalog, "bay.jpg", [request], today) fails Refusal.edited_meanwhile
+  asked = [request(definitions.parse("print"))]
+  expect grant(opened, edit catalog, "bay.jpg", asked, today) fails Refusal.edited_meanwhile
   expect Fs.files[tag_file] == text
+}
+
+test "a tag file that has just been moved away isn't made again" {
+  (opened, found) = library_with("tags: beach")
+  var catalog = found
+  io.remove("L/photos/bay.jpg.txt")
+  asked = [request(definitions.parse("print"))]
+  expect grant(opened, edit catalog, "bay.jpg", asked, today) fails Refusal.edited_meanwhile
+  expect not Fs.files.has(tag_file)
+}
+
+test "an edit that would read back as other tags isn't saved" {
+  (opened, found) = library_with("tags: beach")
+  var catalog = found, definition = definitions.parse("print")
+  definition.spellings["print"] = "print, web"
+  expect grant(
+    opened,
+    edit catalog,
+    "bay.jpg",
+    [request(definition)],
+    today,
+  ) fails Refusal.unusable(_)
+  expect Fs.files[tag_file] == "tags: beach"
+}
+
+table Piece  | text: Str {
+  letter     | "x"
+  capital    | "\u{130}"
+  accent     | "\u{301}"
+  space      | " "
+  wide_space | "\u{a0}"
+  mark       | "\u{feff}"
+  comment    | "#"
+  field      | "until: 2020-01-01"
+  comma      | ","
+  line_feed  | "\n"
+  line_break | "\u{2028}"
+  next_line  | "\u{85}"
+}
+
+test "any tag that a definition may have can be added and taken off again" (pieces: List<Piece>) {
+  name = pieces.map(piece => piece.text).join("")
+  definition = definitions.parse("\"{name}\"") catch _ { return }
+  original = "# Ours\r\nTags: beach\r\nuntil: 2027-12-31\r\n"
+  (opened, found) = library_with(original)
+  var catalog = found
+  expect grant(opened, edit catalog, "bay.jpg", [request(definition)], today).size == 1
+  expect photos.read_catalog(opened.top).members(definition.rule, today).has("bay.jpg")
+  expect grant(opened, edit catalog, "bay.jpg", [request(definition, false)], today).size == 1
+  expect Fs.files[tag_file] == original
 }

@@ -61,6 +61,15 @@ pub fn parse(text: Str) -> TagFile {
   TagFile { tags: Set.of(split_tags(listed).map(tag => rules.key_of(tag))), from, until }
 }
 
+pub fn reads_as(text: [u8], expected: TagFile) -> Bool {
+  claim if result {
+    text.utf8() is some(valid) and parse(valid) returns read and read == expected
+  }
+
+  file = parse(text.utf8() else return false) catch _ { return false }
+  file == expected
+}
+
 pub fn is_blank_or_comment(line: Str) -> Bool { line.is_blank() or line.trim().starts_with("#") }
 
 fn split_field(line: Str) -> (Field, Str)? {
