@@ -50,8 +50,42 @@ type Album {
   refusals: List<Text> = [],  // the notes about hand changes that have to be undone
   is_updated: Bool = false,
 }
+  claim every change: HandChange {
+    @hand_changes.has(change) == @seen.asks_for(change, @definition.text)
+  }
+
+// In this pass, the Settler has said that the album has had these contents for long enough.
+spec fn was_still(name: Text, seen: Contents) -> Bool {
+  any Settler.has_settled(_, album, contents, _, _) returned true {
+    album == name and identical(contents, seen)
+  }
+}
+
+spec fn Album.has_waited(self) -> Bool {
+  not @is_settled or @hand_changes.is_empty() or was_still(@name, @seen)
+}
+
+// The request is one of this album's changes by hand.
+spec fn Album.makes(self, request: Request, photo: Text) -> Bool {
+  request.album == @name
+    and identical(request.definition, Frozen.of(@definition))
+    and @hand_changes.has(HandChange { photo, is_added: request.is_added })
+}
 
 pub fn Keeper.pass(edit self, library: Library, today: Date) -> Outcome {
+  // A tag edit is only ever asked for by changes by hand, in albums that have since been still.
+  claim before retagging.grant(_, _, photo, asked, _) {
+    every request in asked {
+      any Settler.has_settled(_, album, seen, _, _) returned true {
+        album == request.album
+          and seen.asks_for(
+            HandChange { photo, is_added: request.is_added },
+            request.definition.text,
+          )
+      }
+    }
+  }
+
   list = library.read_album_list()
   var outcome = Outcome { problems: list.mistakes }
   (found, saw_all) = @look_at_albums(library, list, edit outcome)
@@ -100,12 +134,16 @@ fn Keeper.look_at_albums(
   list: AlbumList,
   edit outcome: Outcome,
 ) -> (List<Album>, Bool) {
+  claim every album in result.0 { album.has_waited() }
+
   var names = Set.of(list.albums.keys())
   names.extend(library.album_folder_names()) catch e { outcome.add_failure(e) }
   @filled.retain_all(names)
 
   var albums = List<Album>(), saw_all = true
   for name in names {
+    invariant every album in albums { album.has_waited() }
+
     started = Clock.monotonic()
     seen = album_folders.look(library, name) catch e {
       outcome.add_failure(e)
@@ -125,15 +163,14 @@ fn Keeper.look_at_albums(
 
     // Retiring waits too, since the list may be in the middle of being saved.
     is_new = seen.folder is none and not @filled.has(name)
-    needs_no_wait = (is_new or seen.is_undisturbed()) and definition != retired
+    hand_changes = seen.hand_changes(definition.text)
+    needs_no_wait =
+      (is_new or seen.is_undisturbed()) and hand_changes.is_empty() and definition != retired
+
+    // The Settler isn't shown this look, so it mustn't count across it from an earlier one.
+    if needs_no_wait { @settler.forget(name) }
     is_settled = needs_no_wait or @settler.has_settled(name, seen, started, Clock.monotonic())
-    albums.push(Album {
-      name,
-      definition,
-      hand_changes: seen.hand_changes(definition.text),
-      seen,
-      is_settled,
-    })
+    albums.push(Album { name, definition, seen, hand_changes, is_settled })
   }
 
   (albums, saw_all)
@@ -148,10 +185,22 @@ fn definition_of(name: Str, list: AlbumList, seen: Contents) -> Definition? {
   definitions.parse(ledger.definition) catch _ { return none }
 }
 
+// They're the same albums, except that some are no longer settled.
+spec fn are_held_back(before: [Album], after: [Album]) -> Bool {
+  after.size == before.size and every at in 0..after.size {
+    identical(after[at], before[at])
+      or identical(after[at], Album { ..before[at], is_settled: false })
+  }
+}
+
 // The two halves of a move have to be decided together, so an album waits for any other in which
 // the same photo has been added or removed.
 fn hold_back_related(edit albums: List<Album>) {
+  claim are_held_back(old albums, albums)
+
   loop {
+    invariant are_held_back(old albums, albums)
+
     held = changed_photos(albums, album => not album.is_settled)
     at = albums.find_where(album => {
       album.is_settled and album.hand_changes.any(change => held.has(change.photo))
@@ -174,6 +223,12 @@ fn changed_photos(albums: [Album], includes: fn(Album) -> Bool) -> Set<Text> {
 }
 
 fn requests_by_photo(albums: [Album]) -> Map<Text, List<Request>> {
+  claim every photo, asked in result {
+    every request in asked {
+      any album in albums { album.is_settled and album.makes(request, photo) }
+    }
+  }
+
   var by_photo = Map<Text, List<Request>>()
   for album in albums {
     if not album.is_settled { continue }
@@ -194,6 +249,12 @@ fn grant_requests(
   edit catalog: Catalog,
   today: Date,
 ) -> Undoing {
+  claim before retagging.grant(_, _, photo, asked, _) {
+    every request in asked {
+      any album in old albums { album.is_settled and album.makes(request, photo) }
+    }
+  }
+
   earlier = undoing.load(library.top)
   var moves = earlier
   for photo, asked in requests_by_photo(albums) {

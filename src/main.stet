@@ -5,6 +5,7 @@ import io
 import sockets
 import system
 import zone
+import ./keeper
 import ./layout
 import ./library { Library }
 import ./retagging
@@ -51,6 +52,7 @@ claim before io.Folder.rename_new(_, from, to, _, _) {
 
 // Tag files are only written by `grant`, whose claims say which file and what it's given.
 claim never uses file_changes.Snapshot.replace_if_unchanged except [retagging.grant]
+claim never uses retagging.grant except [keeper.Keeper.pass]
 
 // It only writes a tag file when the latest decision was that there's a clear way.
 claim before file_changes.Snapshot.replace_if_unchanged(_, _, _, _) {
