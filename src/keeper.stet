@@ -72,6 +72,12 @@ spec fn Album.makes(self, request: Request, photo: Text) -> Bool {
     and @hand_changes.has(HandChange { photo, is_added: request.is_added })
 }
 
+spec fn Album.has_asked(self, asked: [Request], change: HandChange) -> Bool {
+  any request in asked {
+    @makes(request, change.photo) and request.is_added == change.is_added
+  }
+}
+
 pub fn Keeper.pass(edit self, library: Library, today: Date) -> Outcome {
   // A tag edit is only ever asked for by changes by hand, in albums that have since been still.
   claim before retagging.grant(_, _, photo, asked, _) {
@@ -193,10 +199,25 @@ spec fn are_held_back(before: [Album], after: [Album]) -> Bool {
   }
 }
 
+// No photo has changes by hand both in an album that's settled and in one that isn't.
+spec fn splits_no_move(albums: [Album]) -> Bool {
+  every album in albums {
+    every other in albums {
+      album.is_settled == other.is_settled
+        or every change in album.hand_changes { not other.has_changed(change.photo) }
+    }
+  }
+}
+
+spec fn Album.has_changed(self, photo: Text) -> Bool {
+  any change in @hand_changes { change.photo == photo }
+}
+
 // The two halves of a move have to be decided together, so an album waits for any other in which
 // the same photo has been added or removed.
 fn hold_back_related(edit albums: List<Album>) {
   claim are_held_back(old albums, albums)
+  claim splits_no_move(albums)
 
   loop {
     invariant are_held_back(old albums, albums)
@@ -212,6 +233,10 @@ fn hold_back_related(edit albums: List<Album>) {
 
 // The photos that have been added or removed by hand in some of the albums.
 fn changed_photos(albums: [Album], includes: fn(Album) -> Bool) -> Set<Text> {
+  claim every album in albums {
+    not includes(album) or every change in album.hand_changes { result.has(change.photo) }
+  }
+
   var changed = Set<Text>()
   for album in albums {
     if includes(album) {
@@ -223,9 +248,16 @@ fn changed_photos(albums: [Album], includes: fn(Album) -> Bool) -> Set<Text> {
 }
 
 fn requests_by_photo(albums: [Album]) -> Map<Text, List<Request>> {
+  claim every _, asked in result { not asked.is_empty() }
   claim every photo, asked in result {
     every request in asked {
       any album in albums { album.is_settled and album.makes(request, photo) }
+    }
+  }
+
+  claim every album in albums {
+    not album.is_settled or every change in album.hand_changes {
+      result.get(change.photo) is some(asked) and album.has_asked(asked, change)
     }
   }
 
@@ -249,6 +281,15 @@ fn grant_requests(
   edit catalog: Catalog,
   today: Date,
 ) -> Undoing {
+  proved require splits_no_move(albums)
+
+  // A photo's changes are decided together, whichever albums they're in.
+  claim before retagging.grant(_, _, photo, asked, _) {
+    every album in old albums {
+      every change in album.hand_changes { change.photo != photo or album.has_asked(asked, change) }
+    }
+  }
+
   claim before retagging.grant(_, _, photo, asked, _) {
     every request in asked {
       any album in old albums { album.is_settled and album.makes(request, photo) }
@@ -257,7 +298,16 @@ fn grant_requests(
 
   earlier = undoing.load(library.top)
   var moves = earlier
-  for photo, asked in requests_by_photo(albums) {
+  by_photo = requests_by_photo(albums)
+  prove every photo, _ in by_photo {
+    any album in albums { album.is_settled and album.has_changed(photo) }
+  }
+
+  prove every photo, _ in by_photo {
+    every album in albums { album.is_settled or not album.has_changed(photo) }
+  }
+
+  for photo, asked in by_photo {
     changes = {
       if earlier.photos.has(photo) { fail Refusal.half_undone }
       retagging.grant(library, edit catalog, photo, asked, today)
