@@ -125,10 +125,36 @@ fn photo_behind(library: Library, path: Str) -> Text? {
   Text(try file.strip_prefix("{io.real_path("{library.path}/photos")}/"))
 }
 
+spec fn has_saved(ledger: Ledger) -> Bool {
+  (last start_ledger(_, first) returned _ and identical(first, ledger))
+    or (last replace_ledger(_, next) returned _ and identical(next, ledger))
+}
+
 // Carries out a plan that was made from `seen`. If one link can't be changed the others still are,
 // and then it fails.
 pub fn carry_out(library: Library, album: Str, definition: Str, seen: Contents, plan: Plan) {
   proved require plan.fits(seen.entries)
+
+  // No link is changed until the folder has a ledger which says that it's being changed.
+  claim before change_links(_, name, changes) {
+    name == album
+      and identical(changes, plan)
+      and last ledgers.before_plan returned ledger
+      and ledger.is_ready_for(plan)
+      and ledger.album == album
+      and (seen.ledger == ledger or has_saved(ledger))
+  }
+
+  // The ledger only says that the plan is done once it is, and then not for the links that failed.
+  claim before replace_ledger(_, ledger) {
+    if change_links called {
+      last change_links returned (failed, _)
+        and ledger.is_done_with(plan)
+        and ledger.changing.has_all(failed)
+    } else {
+      ledger.is_ready_for(plan)
+    }
+  }
 
   top = library.top
   folder = seen.ledger?.folder else stamp_folder(top, album)
@@ -136,8 +162,7 @@ pub fn carry_out(library: Library, album: Str, definition: Str, seen: Contents, 
 
   ledger = ledgers.before_plan(album, folder, definition, plan)
   if seen.ledger is none {
-    top.sync(layout.album_folder(album))
-    top.save(layout.in_album(album, ledger_name), json.encode(ledger))
+    start_ledger(top, ledger)
   } else if seen.ledger != ledger {
     replace_ledger(top, ledger)
   }
@@ -189,9 +214,43 @@ fn stamp_folder(top: io.Folder, album: Str) -> FolderId {
   id
 }
 
+spec fn is_ledger_of(path: Str, ledger: Ledger) -> Bool { path == "albums/{ledger.album}/.ledger" }
+
+spec fn is_ready_to_save(draft: Str, path: Str, ledger: Ledger) -> Bool {
+  draft == ledger_draft
+    and is_ledger_of(path, ledger)
+    and io.Folder.stage returned _
+    and any io.Folder.sync(_, folder) returned _ { folder == "albums/{ledger.album}" }
+}
+
+fn start_ledger(top: io.Folder, ledger: Ledger) {
+  claim if succeeds {
+    any io.Folder.save(_, path, text, _, durable) returned _ {
+      is_ledger_of(path, ledger) and json.spells(text, ledger) and durable
+    }
+  }
+
+  top.sync(layout.album_folder(ledger.album))
+  top.save(layout.in_album(ledger.album, ledger_name), json.encode(ledger))
+}
+
 // Fails if the old ledger has gone. The album is then being deleted, and a new ledger would make
 // the rest of that look like links being removed one by one.
 fn replace_ledger(top: io.Folder, ledger: Ledger) {
+  claim before io.Folder.stage(_, _, text, draft, _, durable, _) {
+    draft == ledger_draft and json.spells(text, ledger) and durable
+  }
+
+  claim before io.Folder.swap(_, draft, path, durable) {
+    is_ready_to_save(draft, path, ledger) and durable
+  }
+
+  claim before io.Folder.rename(_, draft, path, durable, _) {
+    is_ready_to_save(draft, path, ledger) and durable
+  }
+
+  claim if succeeds { io.Folder.swap returned true or io.Folder.rename returned _ }
+
   // A ledger mustn't survive a power cut without the links that it describes.
   top.sync(layout.album_folder(ledger.album))
 

@@ -92,6 +92,13 @@ pub fn Keeper.pass(edit self, library: Library, today: Date) -> Outcome {
     }
   }
 
+  // Updating an album forgets its changes by hand, so that waits until they've been decided.
+  claim before Keeper.update(_, _, album, _, _, day, _) {
+    day == today
+      and album.is_settled
+      and (album.hand_changes.is_empty() or grant_requests returned _)
+  }
+
   list = library.read_album_list()
   var outcome = Outcome { problems: list.mistakes }
   (found, saw_all) = @look_at_albums(library, list, edit outcome)

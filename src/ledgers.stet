@@ -224,9 +224,24 @@ pub spec fn touches(plan: Plan, photo: Text) -> Bool {
     or (plan.kept.has(photo) and any entry in plan.taken_out { entry.item is :folder })
 }
 
+// The ledger has the links that the plan keeps, and marks each one that it may change.
+pub spec fn Ledger.is_ready_for(self, plan: Plan) -> Bool {
+  every photo: Text {
+    @changing.has(photo) == touches(plan, photo) and @links.has(photo) == plan.kept.has(photo)
+  }
+}
+
+// The ledger has the links that the plan leaves, apart from those that it still marks.
+pub spec fn Ledger.is_done_with(self, plan: Plan) -> Bool {
+  every photo: Text {
+    @changing.has(photo) or @links.has(photo) == plan.links_to(photo)
+  }
+}
+
 // The ledger to save before any of a plan is carried out.
 pub fn before_plan(album: Str, folder: FolderId, definition: Str, plan: Plan) -> Ledger {
   claim every photo: Text { result.changing.has(photo) == touches(plan, photo) }
+  claim result.album == album and result.definition == definition
   claim identical(result.links, plan.kept) and identical(result.restoring, plan.restored)
 
   var changing = linked_photos(plan.taken_out)
@@ -247,6 +262,7 @@ pub fn Ledger.after_plan(
   failed: Set<Text>,
   may_be_emptying: Bool,
 ) -> Ledger {
+  claim if (old self).is_ready_for(plan) { result.is_done_with(plan) }
   claim identical(result.changing, failed)
   claim every photo: Text {
     result.links.has(photo)
@@ -274,43 +290,22 @@ pub fn Ledger.after_plan(
 pub proof fn own_changes_ask_for_nothing(
   entries: [Entry],
   plan: Plan,
-  album: Text,
-  folder: FolderId,
-  definition: Text,
   later: Contents,
-  next_definition: Text,
+  definition: Text,
 ) {
-  require plan.fits(entries)
-
-  claim if later.ledger is some(ledger)
-      and identical(ledger, before_plan(album, folder, definition, plan))
-      and every photo: Text {
-        touches(plan, photo) or has_link(later.entries, photo) == has_link(entries, photo)
-      } {
-    later.hand_changes(next_definition).is_empty()
+  require plan.fits(entries), later.ledger is some(ledger) and ledger.is_ready_for(plan)
+  require every photo: Text {
+    touches(plan, photo) or has_link(later.entries, photo) == has_link(entries, photo)
   }
+
+  claim later.hand_changes(definition).is_empty()
 }
 
 // Nor is a plan that has been carried out, apart from the photos for which that failed.
-pub proof fn finished_changes_ask_for_nothing(
-  plan: Plan,
-  failed: Set<Text>,
-  may_be_emptying: Bool,
-  album: Text,
-  folder: FolderId,
-  definition: Text,
-  later: Contents,
-  next_definition: Text,
-) {
-  claim if later.ledger is some(ledger)
-      and identical(
-        ledger,
-        before_plan(album, folder, definition, plan).after_plan(plan, failed, may_be_emptying),
-      )
-      and every photo: Text {
-        failed.has(photo)
-          or has_link(later.entries, photo) == (plan.kept.has(photo) or plan.made.has(photo))
-      } {
-    later.hand_changes(next_definition).is_empty()
+pub proof fn finished_changes_ask_for_nothing(plan: Plan, later: Contents, definition: Text) {
+  claim if later.ledger is some(ledger) and ledger.is_done_with(plan) and every photo: Text {
+    ledger.changing.has(photo) or has_link(later.entries, photo) == plan.links_to(photo)
+  } {
+    later.hand_changes(definition).is_empty()
   }
 }

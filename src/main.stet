@@ -5,6 +5,7 @@ import io
 import sockets
 import system
 import zone
+import ./album_folders
 import ./keeper
 import ./layout
 import ./library { Library }
@@ -49,6 +50,12 @@ claim before io.Folder.swap(_, from, to, _) { layout.is_own_file(from) and layou
 claim before io.Folder.rename_new(_, from, to, _, _) {
   from.starts_with("albums/") and to.starts_with("albums/")
 }
+
+// Links are only made and taken out by `carry_out`, whose claims say that the ledger comes first.
+claim never uses file_details.make_symlink_below except [album_folders.change_links]
+claim never uses album_folders.take_out except [album_folders.change_links]
+claim never uses album_folders.change_links except [album_folders.carry_out]
+claim never uses album_folders.carry_out except [keeper.Keeper.update]
 
 // Tag files are only written by `grant`, whose claims say which file and what it's given.
 claim never uses file_changes.Snapshot.replace_if_unchanged except [retagging.grant]
