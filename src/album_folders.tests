@@ -1,7 +1,7 @@
 // These tests stop the real main at each of its file operations in turn, to crash it or to have the
 // staff act just then.
 import sim
-import server/scenarios { move_clock, power_loss }
+import server/scenarios { main_host, move_clock, power_loss }
 import ./main as program
 import ./staff { album, changed_files, note, sync, text_of }
 
@@ -123,6 +123,8 @@ test "an album can be deleted at any moment" with scenarios {
 test "a deletion that misses the newest link changes no tags" with scenarios {
   set_time_limit(120s)
   with_work_to_do(() => {
+    can_swap = each(true, false)
+    main_host().edit_disk(disk => disk.supports_swaps = can_swap)
     _ = meddle(() => {
       for name in ["bay.jpg", "cove.jpg", "dunes.jpg", ".ledger", ".stamp"] {
         staff.remove("albums/Beaches/{name}")

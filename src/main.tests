@@ -104,6 +104,46 @@ test "a ledger doesn't count in another album, or in a copy of its own" with sce
   })
 }
 
+test "a damaged ledger is as good as none" with scenarios {
+  in_library(() => {
+    ledger = text_of("albums/Beaches/.ledger")
+    damaged = each(
+      Text(ledger.first_bytes(ledger.size / 2)),
+      ledger.replace(`:"dunes.jpg"`, `:".stamp"`),
+      ledger.replace(`:"dunes.jpg"`, `:"../Print/dunes.jpg"`),
+    )
+
+    staff.write("albums/Beaches/.ledger", damaged)
+    staff.remove("albums/Beaches/dunes.jpg")
+    sync()
+    expect_albums_as_at_first()
+    expect changed_files().is_empty() and note("Beaches").contains("ledger was missing")
+  })
+}
+
+test "changes by hand wait while the record of refused moves is damaged" with scenarios {
+  in_library(() => {
+    staff.write("albums/.undoing", "\{")
+    staff.remove("albums/Beaches/dunes.jpg")
+    move_clock(24h)
+    expect staff.run_once().exit_code == 1 and text_of("problems.txt").contains(".undoing")
+    expect changed_files().is_empty() and album("Print") == "bay.jpg"
+
+    staff.remove("albums/.undoing")
+    sync()
+    expect changed_files() == ["dunes.jpg.txt"] and album("Beaches") == "bay.jpg"
+  })
+}
+
+test "a link that leads nowhere, or round in a circle, goes" with scenarios {
+  in_library(() => {
+    staff.make_link("albums/Beaches/odd.jpg", each("nowhere.jpg", "odd.jpg", "bay.jpg/below"))
+    sync()
+    expect_albums_as_at_first()
+    expect changed_files().is_empty() and note("Beaches").contains("The link odd.jpg was removed")
+  })
+}
+
 test "a link that's overwritten comes back, and a link to something else goes" with scenarios {
   in_library(() => {
     staff.write("retouched.jpg", "retouched")
@@ -216,6 +256,31 @@ test "a link can't bring in a photo that's expired, untagged or missing" with sc
     for reason in ["only be used until 2027-02-28", "has no tag file", "no such photo"] {
       expect note("Print").contains(reason)
     }
+  })
+}
+
+test "a link can't bring in a photo before its first day" with scenarios {
+  in_library(() => {
+    tag_file = "tags: history\nfrom: 2027-03-02\n"
+    staff.write("photos/town/fort.jpg.txt", tag_file)
+    staff.add_link("Beaches", "town/fort.jpg")
+    sync()
+    expect_albums_as_at_first()
+    expect text_of("photos/town/fort.jpg.txt") == tag_file
+    expect note("Beaches").contains("It may only be used from 2027-03-02. If")
+  })
+}
+
+test "a note lists ten choices, and says if there are more" with scenarios {
+  in_library(() => {
+    choices = each(10, 11)
+    staff.write("albums.txt", "Any = {List.filled_by(choices, at => "t{at}").join(" or ")}")
+    sync()
+    staff.add_link("Any", "bay.jpg")
+    sync()
+    expect changed_files().is_empty() and album("Any") == ""
+    expect note("Any").count("- add the tag") == 10
+    expect note("Any").contains("There are other ways too.") == (choices == 11)
   })
 }
 

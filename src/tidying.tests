@@ -180,6 +180,36 @@ test "renaming a folder of photos keeps their links' names" with scenarios {
   })
 }
 
+test "a link that's changed by hand asks for nothing once its photo has moved" with scenarios {
+  in_each_mode(mode => {
+    staff.remove("albums/Beaches/bay.jpg")
+    staff.add_link("Forts", "new/cove.jpg")
+    staff.move("photos/new", "photos/2026")
+    mode.settle()
+    expect changed_files("2026").is_empty()
+    expect album("Beaches") == all_beaches.replace("new/", "2026/") and album("Forts") == "fort.jpg"
+    expect note("Beaches") == "(missing)" and note("Forts").contains("there's no such photo")
+  })
+}
+
+test "photos that swap places keep their own tags" with scenarios {
+  in_each_mode(mode => {
+    for (from, to) in [
+      ("fort.jpg", "spare.jpg"),
+      ("new/bay.jpg", "fort.jpg"),
+      ("spare.jpg", "new/bay.jpg"),
+    ] {
+      for suffix in ["", ".txt"] { staff.move("photos/{from}{suffix}", "photos/{to}{suffix}") }
+    }
+
+    mode.settle()
+    expect text_of("photos/fort.jpg.txt") == "tags: beach, print\n"
+    expect text_of("photos/new/bay.jpg.txt") == "tags: fort\n"
+    expect album("Beaches") == "cove.jpg>new/cove.jpg fort.jpg reef.jpg>new/reef.jpg"
+    expect album("Forts") == "bay.jpg>new/bay.jpg"
+  })
+}
+
 test "photos that move together are numbered as when an album is first filled" with scenarios {
   in_each_mode(mode => {
     add_another_bay()

@@ -101,6 +101,30 @@ test "deleting every album changes no tags" with scenarios {
   })
 }
 
+test "while the list is missing, no album goes and photos still expire" with scenarios {
+  while_watching(_ => {
+    staff.remove("albums.txt")
+    move_clock(24h)
+    wait(2m)
+    expect album("Beaches") == "bay.jpg dunes.jpg" and album("Print") == "bay.jpg"
+    expect changed_files().is_empty() and text_of("problems.txt").starts_with("albums.txt")
+  })
+}
+
+test "a change that was taken back has to settle afresh if it's made again" with scenarios {
+  while_watching(_ => {
+    staff.remove("albums/Beaches/bay.jpg")
+    wait(3s)
+    staff.add_link("Beaches", "bay.jpg")
+    wait(1m)
+    staff.remove("albums/Beaches/bay.jpg")
+    wait(4s)
+    expect changed_files().is_empty()
+    wait(2s)
+    expect changed_files() == ["bay.jpg.txt"]
+  })
+}
+
 test "a link that's put straight back changes no tags" with scenarios {
   while_watching(_ => {
     staff.remove("albums/Beaches/bay.jpg")
