@@ -70,3 +70,4 @@ Photos:
 - A date that's left out sets no limit. A photo whose tag file is missing or faulty is in no album.
   Nor is one whose tag file can't be read just then. When it comes back, it gets a new link.
 - Changes that the system doesn't report, as on a network disk, are noticed within five minutes.
+- While it's watching, what the disk failed to do is tried again within ten seconds.

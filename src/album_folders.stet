@@ -74,6 +74,8 @@ fn is_too_deep(path: Str, below: Str) -> Bool { path.size + below.size > max_pat
 
 // Something that can never be read mustn't stop its album from being kept up to date.
 fn pass_over(failure: io.Error, edit nested: Nested) {
+  claim fails or failure.reason is :missing or nested.is_partial
+
   if may_pass(failure) { fail failure }
   if failure.reason is not :missing { nested.is_partial = true }
 }

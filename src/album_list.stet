@@ -7,7 +7,11 @@ import ./tag_files
 // A file's name can have 255 bytes, and this leaves room for the suffixes.
 const max_name_bytes = 200
 
-pub data AlbumList { albums: Map<Text, Definition> = Map(), mistakes: List<Text> = [] }
+pub data AlbumList {
+  albums: Map<Text, Definition> = Map(),
+  mistakes: List<Text> = [],
+  has_failed: Bool = false,  // the file couldn't be read, and may be readable in a moment
+}
 
 // A mistake in one line doesn't stop the others from being read.
 pub fn parse(text: Str) -> AlbumList {

@@ -100,7 +100,7 @@ pub fn Keeper.pass(edit self, library: Library, today: Date) -> Outcome {
   }
 
   list = library.read_album_list()
-  var outcome = Outcome { problems: list.mistakes }
+  var outcome = Outcome { problems: list.mistakes, has_failed: list.has_failed }
   (found, saw_all) = @look_at_albums(library, list, edit outcome)
   var albums = found
   hold_back_related(edit albums)
@@ -148,6 +148,15 @@ fn Keeper.look_at_albums(
   edit outcome: Outcome,
 ) -> (List<Album>, Bool) {
   claim every album in result.0 { album.has_waited() }
+
+  // The Settler is shown what the latest look found, and is told when that look ended.
+  claim before Settler.has_settled(_, album, contents, _, ended) {
+    last album_folders.look(_, name) returned seen
+      and name == album
+      and identical(seen, contents)
+      and last Clock.monotonic returned now
+      and now == ended
+  }
 
   var names = Set.of(list.albums.keys())
   names.extend(library.album_folder_names()) catch e { outcome.add_failure(e) }
@@ -371,7 +380,9 @@ fn Keeper.update(
       }
   }
 
-  claim if result { album_folders.carry_out returned _ }
+  claim if result {
+    album_folders.carry_out returned _ and Settler.forget(_, album.name) called
+  }
 
   Album { name, definition, seen, .. } = album
   plan = plan_for(library, seen, catalog.members(definition.rule, today), undecided) catch e {

@@ -17,7 +17,10 @@ pub fn Library.open(path: Path) -> Library {
 
 pub fn Library.read_album_list(self) -> AlbumList {
   text = @top.read_text(layout.album_list) catch e {
-    return AlbumList { mistakes: ["{layout.album_list}: it can't be read: {e.reason}"] }
+    return AlbumList {
+      mistakes: ["{layout.album_list}: it can't be read: {e.reason}"],
+      has_failed: may_pass(e),
+    }
   }
 
   album_list.parse(text)

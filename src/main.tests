@@ -203,6 +203,14 @@ test "removing a link takes off its one tag, and the other albums follow" with s
   })
 }
 
+test "links that the watcher has just made can be removed, if it isn't all of them" with scenarios {
+  in_library(() => {
+    for name in ["bay.jpg", "dunes.jpg"] { staff.remove("albums/Beaches/{name}") }
+    sync()
+    expect changed_files() == ["bay.jpg.txt", "dunes.jpg.txt"] and album("Beaches") == "cove.jpg"
+  })
+}
+
 test "a tag file is edited whichever byte order marks it begins with" with scenarios {
   in_library(() => {
     marks = "\u{feff}".repeat(each(0..=2))
@@ -216,8 +224,12 @@ test "a tag file is edited whichever byte order marks it begins with" with scena
 test "adding a link adds the missing tags, however the link is written" with scenarios {
   in_library(() => {
     staff.make_link("shortcut", "photos/town")
-    target =
-      each("../../photos/town/fort.jpg", "/here/L/photos/town/fort.jpg", "../../shortcut/fort.jpg")
+    target = each(
+      "../../photos/town/fort.jpg",
+      "/here/L/photos/town/fort.jpg",
+      "../../shortcut/fort.jpg",
+      "../../photos/town/../town/fort.jpg",
+    )
     staff.make_link("albums/Print/cover.jpg", target)
     sync()
     expect changed_files() == ["town/fort.jpg.txt"]

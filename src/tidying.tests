@@ -258,6 +258,22 @@ test "a new link gets the name of one that a removal from another album takes ou
   })
 }
 
+test "a new link waits for a removal that can't be decided yet" with scenarios {
+  in_each_mode(mode => {
+    staff.write("albums.txt", "Beaches = beach\nWater = beach or reef\n")
+    mode.settle()
+    staff.write("albums/.undoing", "damaged")
+    staff.remove("albums/Beaches/bay.jpg")
+    add_another_bay()
+    if mode is :watching { wait(12s) } else { expect staff.run_once().exit_code == 1 }
+    expect album("Water") == all_beaches
+
+    staff.remove("albums/.undoing")
+    mode.settle()
+    expect album("Water") == all_beaches.replace("new/bay", "new/x/bay")
+  })
+}
+
 // What happens to a photo named x.jpg, all at the same time as the others.
 type Fate = stays | arrives | moves | is_untagged | is_unlinked | is_sorted_away
 

@@ -1,5 +1,5 @@
 // These tests leave the real main running on a simulated machine, while the staff work.
-import server/scenarios { HostProcess, move_clock, start_command, wait }
+import server/scenarios { HostProcess, main_host, move_clock, start_command, wait }
 import ./main as program
 import ./staff { album, changed_files, expect_albums_as_at_first, note, text_of }
 
@@ -108,6 +108,40 @@ test "while the list is missing, no album goes and photos still expire" with sce
     wait(2m)
     expect album("Beaches") == "bay.jpg dunes.jpg" and album("Print") == "bay.jpg"
     expect changed_files().is_empty() and text_of("problems.txt").starts_with("albums.txt")
+  })
+}
+
+test "an album doesn't go while the list is being saved" with scenarios {
+  while_watching(_ => {
+    staff.move("albums/Print/bay.jpg", "albums/Print/cover.jpg")
+    wait(12s)
+    list = text_of("albums.txt")
+    staff.write("albums.txt", "")
+    wait(4s)
+    staff.write("albums.txt", list)
+    wait(1m)
+    expect album("Print") == "cove.jpg cover.jpg>bay.jpg"
+  })
+}
+
+test "a change that the system doesn't report is noticed within five minutes" with scenarios {
+  while_watching(_ => {
+    main_host().edit_disk(disk => disk.files["L/photos/bay.jpg.txt"] = "tags: beach".bytes)
+    wait(4m)
+    expect album("Print") == "bay.jpg cove.jpg"
+    wait(1m)
+    expect album("Print") == "cove.jpg"
+  })
+}
+
+test "after the disk fails, the watcher soon tries again by itself" with scenarios {
+  set_time_limit(120s)
+  while_watching(_ => {
+    staff.write("photos/town/fort.jpg.txt", "tags: history, reef\n")
+    simulate(only: [:error], () => wait(1s))
+    wait(30s)
+    expect album("Water") == "bay.jpg cove.jpg dunes.jpg fort.jpg>town/fort.jpg"
+    expect changed_files() == ["town/fort.jpg.txt"] and not staff.exists("problems.txt")
   })
 }
 
