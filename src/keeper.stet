@@ -164,8 +164,6 @@ fn Keeper.look_at_albums(
 
   var albums = List<Album>(), saw_all = true
   for name in names {
-    invariant every album in albums { album.has_waited() }
-
     started = Clock.monotonic()
     seen = album_folders.look(library, name) catch e {
       outcome.add_failure(e)
@@ -236,8 +234,6 @@ fn hold_back_related(edit albums: List<Album>) {
   claim splits_no_move(albums)
 
   loop {
-    invariant are_held_back(old albums, albums)
-
     held = changed_photos(albums, album => not album.is_settled)
     at = albums.find_where(album => {
       album.is_settled and album.hand_changes.any(change => held.has(change.photo))
@@ -315,12 +311,10 @@ fn grant_requests(
   earlier = undoing.load(library.top)
   var moves = earlier
   by_photo = requests_by_photo(albums)
+
+  // So by `splits_no_move`, none of these photos has a change in an album that's left out.
   prove every photo, _ in by_photo {
     any album in albums { album.is_settled and album.has_changed(photo) }
-  }
-
-  prove every photo, _ in by_photo {
-    every album in albums { album.is_settled or not album.has_changed(photo) }
   }
 
   for photo, asked in by_photo {

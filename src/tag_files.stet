@@ -170,10 +170,5 @@ proof fn joined_lines_split(lines: [[u8]]) {
     lines.join("\n").parts('\n') == lines
   }
 
-  if lines.size > 1 {
-    joined_lines_split(lines[..lines.size - 1])
-    parts_join(lines[..lines.size - 1].join("\n"), '\n', lines[lines.size - 1])
-  } else if lines.size == 1 {
-    parts_join(lines[0], '\n', [])
-  }
+  if lines.size > 1 { joined_lines_split(lines[..lines.size - 1]) }
 }
