@@ -47,6 +47,15 @@ pub fn grant(
       and is_edit(was, now, file, after)
   }
 
+  // A photo that's in the catalog gets a decision, on these requests and its own tags and dates.
+  claim not (old catalog).tag_files.has(photo) or decide_in_time called
+  claim before decide_in_time(wishes, file, day) {
+    identical(wishes, asked)
+      and (old catalog).tag_files.get(photo) is some(own)
+      and identical(file, own)
+      and day == today
+  }
+
   // An edit that's decided on is saved, or else the requests are refused.
   claim if succeeds {
     not decide_in_time returned :retag(_) or file_changes.Snapshot.replace_if_unchanged returned _
@@ -98,6 +107,7 @@ pub fn grant(
 }
 
 fn decide_in_time(asked: [Request], file: TagFile, today: Date) -> Verdict {
+  claim result is :refuse(:too_intricate) or identical(result, requests.decide(asked, file, today))
   claim if result is :retag(after) {
     requests.is_clear_way(asked, file.tags, after) and not asked.is_empty()
   }
