@@ -1,5 +1,12 @@
 # Notes
 
+## Open questions
+- Is renaming a link to a hidden name, such as `.bay.jpg`, removing it? Today it is, as is moving it to
+  a hidden folder such as `.Trash`, so its photo can lose a tag. Rule 7 could be read against that.
+- Someone selects all of an album's links, the watcher then adds one, and only after that do they
+  delete their selection. Is that deleting the album? It looks just like removing all but one link on
+  purpose, so today it counts as that, and those photos can lose a tag.
+
 ## Rules that must always hold
 1. Once things settle, each album holds exactly the photos that match its definition and are within
    their usage dates.

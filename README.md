@@ -58,34 +58,57 @@ number if another link has that, as in `bay (2).jpg`. NOTES.md has the finer rul
 
 ## What's proved
 
-- **Albums.** Of the tag files that were read, the photos chosen for an album are exactly those that
-  match its definition and are within their dates. The plan for its folder leaves one link to each of
-  them, and takes out everything else that was listed there. But a new link may be left for later
-  while changes by hand are undecided, and a photo that has just moved away is dropped. When those
-  happen is only tested.
-- **Names.** In a plan, a link that's made gets a name that it had before or its photo's file name,
-  unless another link in that plan has the file name. Which number it then gets is only tested.
-- **Folders in an album.** A photo never counts as removed from an album if a link to it was found in
-  a folder there, and it only counts as added for a link at the top. Finding those links is only tested.
-- **Photos.** The program removes only what it has just seen to be a link, its own files and empty
-  folders. It only moves things within albums/. Apart from its own files and notes, it only writes
-  over a file after deciding on a tag edit. That the file is that photo's tag file is only tested.
-- **One clear way.** The decision is to edit a photo's tags only if there's one clear way to grant all
-  that was asked. For a photo within its dates that needs an edit, it always is if there is one. A
-  search that takes more than a second is stopped, though, and the change is undone.
-- **Its own changes.** With the ledger that the watcher saves before changing an album, no part of
-  that change can be taken for a person's. Nor can the finished change, with the ledger that it saves
-  afterward. That those are saved at the right moments is only tested.
-- **Deleting an album.** A folder asks for no tag edit if its ledger is gone, or if it had several
-  links and all are gone, from its folders too. Waiting for a deletion to get that far is only tested,
-  and **one that stalls for longer than the settling time counts as removing links by hand.**
+The numbers are those of the rules in NOTES.md. The proofs start from what the watcher has read, and
+end at what it asks the system to do.
+
+- **Albums (1).** Of the tag files that were read, the photos chosen for an album are exactly those
+  that match its definition and are within their dates. The plan that the watcher carries out leaves
+  one link to each of them, and takes out everything else that was listed there. It leaves out only a
+  photo that it has just found to be missing, or a new link while changes by hand are undecided. That
+  such a link is made later is only tested.
+- **Photos (2).** The program removes only what it has just seen to be a link, its own files and empty
+  folders. It only moves things within albums/. Apart from its own files and notes, the only file that
+  it writes over is the tag file of the photo whose links were changed.
+- **Its own changes (3, 9).** No link is changed until the album has a ledger that marks it as
+  changing. With that ledger, no part of the change can be taken for a person's. Nor can the finished
+  change, with the ledger that's saved afterward. That a ledger reads back after a crash or a power
+  cut, and that moving a photo leaves its links looking the same, is only tested.
+- **Deleting an album (4).** A folder asks for no tag edit if its ledger is gone, or if it had several
+  links and all are gone, from its folders too. A change by hand only leads to an edit once the looks
+  at its album have found the same for the whole settling time, so **a deletion that stalls for longer
+  than that counts as removing links by hand.** That `--settle` sets this time, and that a link which
+  the watcher makes during a deletion is overlooked, is only tested.
+- **Changes by hand (5).** An album asks for an edit for exactly the links that have been added or
+  removed since its ledger was saved. The exceptions are an album that has been deleted or redefined,
+  and a link that was overwritten, that may be in a folder, or that the watcher was changing. Nothing
+  else leads to an edit, and all the changes that a pass sees to one photo are decided together. That
+  each one goes on to be decided, and is undone with a note if it's refused, is only tested.
+- **One clear way (5).** A photo's tags are only edited if there's one clear way to grant all that was
+  asked. For a photo within its dates that needs an edit, that's always the decision if there is one,
+  unless the search is stopped for taking over a second. The edit is then saved, or else refused.
+- **Tag edits (6).** Every line of the file but its `tags:` line stays the same, byte for byte, so no
+  date is ever changed.
+- **Folders in an album (7).** A photo never counts as removed from an album if a link to it was found
+  at the top or in a folder there, and it only counts as added for a link at the top. Finding those
+  links is only tested.
+- **Names (8).** In the plan that's carried out, no two links have one name. A link that's there keeps
+  its name. One that's put back gets the name in the ledger, unless another link that had that name
+  keeps it. Any other gets its photo's file name, unless another link in that plan has it. This takes
+  it that a folder never lists a name twice. Which number a link gets, and that the plain name is
+  still in use once everything has settled, is only tested.
+
+## What's checked as it runs
+
+Before each tag edit is saved, the new text is read back. Unless it has exactly the decided tags and
+the same dates, the change is undone with a note. That the check comes before every save is proved.
+That a fair edit passes it is only tested, and so is that the other tags keep their spelling.
 
 ## What's only tested
 
-Reading definitions and tag files, that an edit changes nothing but its tags, that links get their
-old names back, the notes, and all other work with the system. The tests compare the running watcher
-with a model, kill it, cut the power and fail the disk as it works, and delete albums, move photos and
-move or remove links before each of its file operations. The scripts in test/ use a real disk, with up
-to 30,000 photos.
+Reading definitions and tag files, the notes, when passes are made, and all other work with the
+system, such as listing a folder and making the links in a plan. The tests compare the running watcher
+with a model, kill it, cut the power and fail the disk as it works, and delete or empty albums, move
+photos and move or remove links before each of its file operations. The scripts in test/ use a real
+disk, with up to 30,000 photos.
 
 Each pass reads the whole library, which took about 2 seconds for 100,000 photos and 200,000 links.
