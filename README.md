@@ -76,8 +76,8 @@ end at what it asks the system to do.
 - **Deleting an album (4).** A folder asks for no tag edit if its ledger is gone, or if it had several
   links and all are gone, from its folders too. A change by hand only leads to an edit once the looks
   at its album have found the same for the whole settling time, so **a deletion that stalls for longer
-  than that counts as removing links by hand.** That `--settle` sets this time, and that a link which
-  the watcher makes during a deletion is overlooked, is only tested.
+  than that counts as removing links by hand.** How that time is set and measured, and that a link
+  which the watcher makes during a deletion is overlooked, is only tested.
 - **Changes by hand (5).** An album asks for an edit for exactly the links that have been added or
   removed since its ledger was saved. The exceptions are an album that has been deleted or redefined,
   and a link that was overwritten, that may be in a folder, or that the watcher was changing. Nothing
@@ -85,7 +85,8 @@ end at what it asks the system to do.
   each one goes on to be decided, and is undone with a note if it's refused, is only tested.
 - **One clear way (5).** A photo's tags are only edited if there's one clear way to grant all that was
   asked. For a photo within its dates that needs an edit, that's always the decision if there is one,
-  unless the search is stopped for taking over a second. The edit is then saved, or else refused.
+  unless the search is stopped. The edit is then saved, or else refused. That a search is only stopped
+  after a second's work is only tested.
 - **Tag edits (6).** Every line of the file but its `tags:` line stays the same, byte for byte, so no
   date is ever changed.
 - **Folders in an album (7).** A photo never counts as removed from an album if a link to it was found
