@@ -109,6 +109,29 @@ test "a link that's moved into a hidden folder has been removed" with scenarios 
   })
 }
 
+test "a link that's given a hidden name comes back, and can then be removed" with scenarios {
+  in_each_mode(mode => {
+    drag("bay.jpg", ".bay.jpg")
+    mode.settle()
+    expect changed_files().is_empty() and album("Beaches") == all_beaches
+    expect not staff.exists("albums/Beaches/.bay.jpg")
+    expect note("Beaches").contains("The link to new/bay.jpg was given a hidden name")
+
+    staff.remove("albums/Beaches/bay.jpg")
+    mode.settle()
+    expect text_of("photos/new/bay.jpg.txt") == "tags: print\n"
+  })
+}
+
+test "other hidden links are left alone" with scenarios {
+  in_each_mode(mode => {
+    staff.make_link("albums/Beaches/.cover.jpg", "../../photos/{each("new/bay.jpg", "fort.jpg")}")
+    mode.settle()
+    expect changed_files().is_empty() and album("Beaches") == all_beaches
+    expect staff.exists("albums/Beaches/.cover.jpg") and note("Beaches") == "(missing)"
+  })
+}
+
 type Beach = bay | cove | reef
 
 table Place | prefix: Str {
