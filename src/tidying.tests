@@ -136,6 +136,7 @@ type Beach = bay | cove | reef
 
 table Place | prefix: Str {
   top       | ""
+  hidden    | "."
   best      | "best/"
   deep      | "best/for/print/"
   other     | "other/"
@@ -163,9 +164,10 @@ test "however links are moved about in their album, no tag changes" (shuffles: [
     mode.settle()
     expect changed_files().is_empty()
     links = paths.map((photo, path) => {
-      is_put_back = path.has('/')
-      expect note("Beaches").contains(put_back("new/{photo.name}.jpg")) == is_put_back
-      if is_put_back {
+      (is_nested, is_hidden) = (path.has('/'), path.starts_with("."))
+      expect note("Beaches").contains(put_back("new/{photo.name}.jpg")) == is_nested
+      expect note("Beaches").contains("{photo.name}.jpg was given a hidden name") == is_hidden
+      if is_nested or is_hidden {
         "{photo.name}.jpg>new/{photo.name}.jpg"
       } else {
         "{path}>new/{photo.name}.jpg"
