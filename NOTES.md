@@ -1,8 +1,6 @@
 # Notes
 
 ## Open questions
-- Is renaming a link to a hidden name, such as `.bay.jpg`, removing it? Today it is, as is moving it to
-  a hidden folder such as `.Trash`, so its photo can lose a tag. Rule 7 could be read against that.
 - Someone selects all of an album's links, the watcher then adds one, and only after that do they
   delete their selection. Is that deleting the album? It looks just like removing all but one link on
   purpose, so today it counts as that, and those photos can lose a tag.
@@ -50,8 +48,9 @@ Changes by hand:
 - If such a folder can't be read, or is nested too deep for the system's paths (over 3,072 bytes in
   the library), every link that's missing from the album is taken to be in it.
 - A link to anything but a photo is removed, with a note.
-- Hidden folders in an album are ignored, and so are hidden files at its top. A link that's moved to
-  one has been removed.
+- Hidden folders in an album are ignored, so a link that's moved into one has been removed.
+- Hidden files at an album's top are ignored too, except a link to a photo whose own link is missing.
+  That's taken to have been renamed, so it gets its old name back, with a note.
 
 Albums:
 - A new link gets its photo's file name if that's free in the settled album, and otherwise the lowest

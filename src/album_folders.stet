@@ -33,7 +33,8 @@ pub fn look(library: Library, album: Str) -> Contents {
 
   id = id_of(folder)
   var contents = Contents { folder: id, ledger: read_ledger(folder, album, id) }
-  for entry in folder.list() {
+  listed = folder.list()
+  for entry in listed {
     if layout.is_hidden(entry.name) { continue }
     item = item_of(library, folder, path, entry) catch io.Error { reason: :missing, .. } {
       continue
@@ -45,7 +46,31 @@ pub fn look(library: Library, album: Str) -> Contents {
     }
   }
 
+  hidden = listed.filter(entry => layout.is_hidden(entry.name))
+  if not contents.is_undisturbed() { find_hidden(library, folder, path, hidden, edit contents) }
   contents
+}
+
+// Adds the album's missing links that are there under hidden names. Other hidden links are left to
+// whoever made them.
+fn find_hidden(
+  library: Library,
+  folder: io.Folder,
+  path: Str,
+  hidden: [io.Entry],
+  edit contents: Contents,
+) {
+  (earlier, linked) = (contents.earlier_names(), ledgers.linked_photos(contents.entries))
+  for entry in hidden {
+    item = item_of(library, folder, path, entry) catch io.Error { reason: :missing, .. } {
+      continue
+    }
+
+    if item is :link(photo, _) and earlier.has(photo) and not linked.has(photo) {
+      contents.entries.push(Entry { name: entry.name, item: :hidden_link(photo) })
+      contents.nested.photos.add(photo)
+    }
+  }
 }
 
 // Adds the links that are in a folder, and in those below it that aren't hidden.
@@ -160,8 +185,6 @@ pub fn carry_out(library: Library, album: Str, definition: Str, seen: Contents, 
 
   top = library.top
   folder = seen.ledger?.folder else stamp_folder(top, album)
-  finish_leaving(top, album)
-
   ledger = ledgers.before_plan(album, folder, definition, plan)
   if seen.ledger is none {
     start_ledger(top, ledger)
@@ -169,6 +192,7 @@ pub fn carry_out(library: Library, album: Str, definition: Str, seen: Contents, 
     replace_ledger(top, ledger)
   }
 
+  finish_leaving(top, album)
   if plan.is_empty() { return }
   (failed, failure) = change_links(top, album, plan)
   lost = lost_links(top, album, plan).filter(photo => not failed.has(photo))
@@ -290,6 +314,7 @@ fn change_links(top: io.Folder, album: Str, plan: Plan) -> (Set<Text>, io.Error?
 // Someone may have moved a real file over a link since we looked, so a link isn't removed under a
 // name that others use.
 fn take_out(top: io.Folder, album: Str, entry: Entry) {
+  if entry.name == leaving_name { return }  // `carry_out` has already seen to it.
   if entry.item is :folder | :not_a_link { return set_aside(top, album, entry.name, entry.name) }
   top.rename_new(
     layout.in_album(album, entry.name),

@@ -50,7 +50,8 @@ pub fn Contents.earlier_names(self) -> Links {
   names
 }
 
-// The photos that have links in folders inside an album, at any depth.
+// The photos that have links in folders inside an album, at any depth, or whose links have been
+// given hidden names.
 pub data Nested {
   photos: Set<Text> = Set(),
   is_partial: Bool = false,  // some folder can't be read, so any link may be in there

@@ -37,10 +37,16 @@ pub fn for_plan(album: Str, definition: Str, seen: Contents, plan: Plan) -> List
   ledger = seen.ledger else return notes
   names = Set.of(seen.entries.map(entry => entry.name))
   linked = ledgers.linked_photos(seen.entries)
+  hidden = Set.of(seen.entries.filter_map(entry => {
+    if entry.item is :hidden_link(photo) { photo } else { none }
+  }))
+
   for photo, _ in plan.made {
     if linked.has(photo) { continue }
     name = ledger.links.get(photo) else continue
-    if seen.nested.photos.has(photo) {
+    if hidden.has(photo) {
+      notes.push(put_back(photo, "was given a hidden name"))
+    } else if seen.nested.photos.has(photo) {
       notes.push(put_back(photo, "was moved into a folder"))
     } else if doubt is none and names.has(name) {
       notes.push(put_back(photo, "was overwritten"))
@@ -58,7 +64,7 @@ fn put_back(photo: Str, what_happened: Str) -> Text {
 
 fn for_unwanted(album: Str, entry: Entry) -> Text? {
   match entry.item {
-    :link(_, _) => none
+    :link(_, _) | :hidden_link(_) => none
     :stray_link(target) =>
       "The link {entry.name} was removed, because {target} isn't one of the library's photos."
     :folder | :not_a_link => "{entry.name} isn't a link, so it has been moved to {layout.set_aside_folder(album)}. Keep photos in {layout.photos}/, and put links to them in albums."

@@ -6,6 +6,7 @@ pub type Item =
   // A standard link is written as the watcher would write it, so it works if the library is moved.
   | link(photo: Text, is_standard: Bool)
   | stray_link(target: Text)  // a link that doesn't lead into the photos folder
+  | hidden_link(photo: Text)  // one of the album's links, which has been given a hidden name
   | folder
   | not_a_link  // and not a folder either
 
