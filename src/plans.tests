@@ -31,6 +31,12 @@ test "of two links to one photo, the new one goes" {
   expect plan.taken_out == [entries[0]] and plan.made.is_empty()
 }
 
+test "a new link doesn't take the number of one that's waiting" {
+  members = set_of(["a/x.jpg", "b/x.jpg", "c/x (2).jpg", "d/x.jpg"])
+  plan = make_for_now([], members, Links(), set_of(["a/x.jpg"]))
+  expect plan.made == Links.of_pairs([("a/x.jpg", "x.jpg")])
+}
+
 expect numbered("x".repeat(120) + "." + "é".repeat(65), 1_000_000).size <= 255
 expect numbered("é".repeat(125), 1_000_000).size <= 255
 
