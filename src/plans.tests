@@ -92,10 +92,8 @@ test "new links take turns at the lowest name that's free in the settled album" 
   }
 }
 
-test "a link that's numbered now would be, whichever undecided photos leave" (
-  drawn: Drawn,
-  undecided: List<(Photo, Bool)>,
-) {
+// `undecided` says of each such photo whether it goes on to leave.
+fn expect_numbers_to_be_final(drawn: Drawn, undecided: [(Photo, Bool)]) {
   (entries, members, earlier) = (drawn.entries(), drawn.members(), drawn.earlier())
   now = make_for_now(
     entries,
@@ -108,4 +106,23 @@ test "a link that's numbered now would be, whichever undecided photos leave" (
   for photo in now.numbered_photos() {
     if not earlier.has(photo) { expect settled.made.get(photo) == now.made[photo] }
   }
+}
+
+test "a link that's numbered now would be, whichever undecided photos leave" (
+  drawn: Drawn,
+  undecided: List<(Photo, Bool)>,
+) {
+  expect_numbers_to_be_final(drawn, undecided)
+}
+
+test "in an empty album, that's so for every order of the photos and every outcome" {
+  var left = Photo.all.map(photo => photo), wanted = List<Photo>()
+  var undecided = List<(Photo, Bool)>()
+  while not left.is_empty() {
+    photo = left.remove(each(0..left.size))
+    wanted.push(photo)
+    if each(false, true) { undecided.push((photo, each(false, true))) }
+  }
+
+  expect_numbers_to_be_final(Drawn { found: [], wanted, recorded: [] }, undecided)
 }
