@@ -57,6 +57,7 @@ Albums:
   free number from 2, as in `bay (2).jpg`. New links that want one name take turns in the order of
   photos/, sorted by name at each level. A photo that has moved counts as a new photo.
 - A new link whose number depends on a change by hand in another album waits until that has settled.
+  The album's other new numbered links wait with it.
 - A link that stays keeps its name, even a numbered one. One that's put back gets its old name, unless
   another link has taken it, and one that's added by hand keeps the name that it was given.
 - Links are made relative, so the library can be moved.

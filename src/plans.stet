@@ -169,7 +169,7 @@ pub spec fn may_wait(photo: Text, earlier: Links, undecided: Set<Text>) -> Bool 
 }
 
 // Like `make`, while the `undecided` photos may be about to leave. A link keeps its number for
-// good, so one whose number depends on them is left for a later pass.
+// good, and numbers go in turn, so if one depends on them, all are left for a later pass.
 pub fn make_for_now(
   entries: [Entry],
   members: Set<Text>,
@@ -193,8 +193,8 @@ pub fn make_for_now(
   if new.is_empty() or undecided.is_empty() { return plan }
 
   without = make(entries, members.difference(undecided), earlier)
-  waiting = new.filter(photo => without.made.get(photo) != plan.made.get(photo))
-  make(entries, members.difference(Set.of(waiting)), earlier)
+  if new.all(photo => without.made.get(photo) == plan.made.get(photo)) { return plan }
+  make(entries, members.difference(Set.of(new)), earlier)
 }
 
 pub fn is_kept(entry: Entry, kept: Links) -> Bool {
