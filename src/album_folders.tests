@@ -188,6 +188,16 @@ test "a real file that's moved over a link at any moment is kept" with scenarios
   })
 }
 
+test "a link that's renamed over one that's leaving, at any moment, keeps its tags" with scenarios {
+  set_time_limit(120s)
+  with_work_to_do(() => {
+    if meddle(() => staff.move("albums/Beaches/dunes.jpg", "albums/Beaches/cove.jpg")) {
+      expect changed_files() == ["town/fort.jpg.txt"]
+      expect album("Beaches") == "bay.jpg cove.jpg>dunes.jpg fort.jpg>town/fort.jpg"
+    }
+  })
+}
+
 test "a link that's removed at any moment counts" with scenarios {
   set_time_limit(120s)
   with_work_to_do(() => {
