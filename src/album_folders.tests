@@ -198,6 +198,34 @@ test "a link that's renamed over one that's leaving, at any moment, keeps its ta
   })
 }
 
+type Unwanted = real_file | stray_link | refused_link | second_link | hidden_link
+
+// Puts something in Beaches that the next run will take out, and returns its path.
+fn Unwanted.plant(self) -> Text {
+  path = if self is :hidden_link { "albums/Beaches/.odd.jpg" } else { "albums/Beaches/odd.jpg" }
+  match self {
+    :real_file => staff.write(path, "mine")
+    :stray_link => staff.make_link(path, "nowhere")
+    :refused_link => staff.make_link(path, "../../photos/expired.jpg")
+    :second_link => staff.make_link(path, "../../photos/dunes.jpg")
+    :hidden_link => staff.move("albums/Beaches/bay.jpg", path)
+  }
+
+  path
+}
+
+test "whatever the watcher takes out, it never takes a photo's last link by mistake"
+    with scenarios {
+  set_time_limit(120s)
+  with_work_to_do(() => {
+    sync()
+    path = each(Unwanted.all).plant()
+    _ = meddle(() => staff.move("albums/Beaches/dunes.jpg", path))
+    expect changed_files() == ["town/fort.jpg.txt"]
+    expect staff.links_in("Beaches").size == 3 and album("Beaches").contains("dunes.jpg")
+  })
+}
+
 test "a link that's removed at any moment counts" with scenarios {
   set_time_limit(120s)
   with_work_to_do(() => {
