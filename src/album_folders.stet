@@ -194,7 +194,7 @@ pub fn carry_out(library: Library, album: Str, definition: Str, seen: Contents, 
 
   finish_leaving(top, album)
   if plan.is_empty() { return }
-  (failed, failure) = change_links(top, album, plan)
+  (failed, failure) = change_links(library, album, plan)
   lost = lost_links(top, album, plan).filter(photo => not failed.has(photo))
   moved = carried_off(library, album, plan, lost)
   may_be_emptying = not lost.is_empty() and moved.is_empty()
@@ -291,10 +291,10 @@ fn replace_ledger(top: io.Folder, ledger: Ledger) {
 }
 
 // Returns the photos whose links couldn't be changed, and the first failure.
-fn change_links(top: io.Folder, album: Str, plan: Plan) -> (Set<Text>, io.Error?) {
+fn change_links(library: Library, album: Str, plan: Plan) -> (Set<Text>, io.Error?) {
   var failed = Set<Text>(), failure: io.Error? = none
   for entry in plan.taken_out {
-    take_out(top, album, entry) catch e {
+    take_out(library, album, entry, plan.kept) catch e {
       if entry.photo() is some(photo) { failed.add(photo) }
       if failure is none { failure = e }
     }
@@ -302,7 +302,7 @@ fn change_links(top: io.Folder, album: Str, plan: Plan) -> (Set<Text>, io.Error?
 
   for photo, name in plan.made {
     target = "{way_to_photos}{photo}"
-    file_details.make_symlink_below(top, layout.in_album(album, name), target) catch e {
+    file_details.make_symlink_below(library.top, layout.in_album(album, name), target) catch e {
       failed.add(photo)
       if failure is none { failure = e }
     }
@@ -311,17 +311,38 @@ fn change_links(top: io.Folder, album: Str, plan: Plan) -> (Set<Text>, io.Error?
   (failed, failure)
 }
 
-// Someone may have moved a real file over a link since we looked, so a link isn't removed under a
-// name that others use.
-fn take_out(top: io.Folder, album: Str, entry: Entry) {
+// Someone may have moved something else over the entry since we looked. So it's first moved to a
+// name that others don't use, and is judged there.
+fn take_out(library: Library, album: Str, entry: Entry, kept: Links) {
   if entry.name == leaving_name { return }  // `carry_out` has already seen to it.
-  if entry.item is :folder | :not_a_link { return set_aside(top, album, entry.name, entry.name) }
-  top.rename_new(
-    layout.in_album(album, entry.name),
-    layout.in_album(album, leaving_name),
-    durable: false,
-  )
-  finish_leaving(top, album, entry.name)
+  top = library.top
+  path = layout.in_album(album, entry.name)
+  var folder = layout.album_folder(album), name = Text(leaving_name)
+  if entry.item is :folder | :not_a_link {
+    folder = layout.set_aside_folder(album)
+    name = set_aside(top, album, entry.name, entry.name)
+  } else {
+    top.rename_new(path, "{folder}/{name}", durable: false)
+  }
+
+  // It has to stay if it's another photo's link, or a second link whose first has since gone.
+  has_to_stay = photo_at(library, folder, name) is some(photo) and match kept.get(photo) {
+    some(first) => photo_at(library, layout.album_folder(album), first) != photo
+    none => entry.photo() != photo and entry.item != :hidden_link(photo)
+  }
+
+  if has_to_stay {
+    top.rename_new("{folder}/{name}", path)
+  } else {
+    finish_leaving(top, album, entry.name)
+  }
+}
+
+// Returns none unless the folder at `path` has a link to a photo under this name.
+fn photo_at(library: Library, path: Str, name: Str) -> Text? {
+  folder = library.top.subfolder(path)
+  entry = io.Entry { name, stat: try folder.stat(name) }
+  if item_of(library, folder, path, entry) is :link(photo, _) { photo } else { none }
 }
 
 // After a crash, the name that it had is no longer known.
@@ -331,20 +352,23 @@ fn finish_leaving(top: io.Folder, album: Str, name: Str = "recovered") {
   if stat.kind is :link {
     top.remove(path, durable: false)
   } else {
-    set_aside(top, album, leaving_name, name)
+    _ = set_aside(top, album, leaving_name, name)
   }
 }
 
-// It may be the only copy of a photo, so it's moved, and never over another file.
-fn set_aside(top: io.Folder, album: Str, name: Str, new_name: Str) {
+// It may be the only copy of a photo, so it's moved, and never over another file. Returns the name
+// that it got.
+fn set_aside(top: io.Folder, album: Str, name: Str, new_name: Str) -> Text {
   folder = layout.set_aside_folder(album)
   top.make_folders(folder)
-  var destination = "{folder}/{new_name}", copies = 1
-  while top.exists(destination) {
+  var free_name = Text(new_name), copies = 1
+  while top.exists("{folder}/{free_name}") {
     copies += 1
-    destination = "{folder}/{plans.numbered(new_name, copies)}"
+    free_name = plans.numbered(new_name, copies)
   }
 
+  destination = "{folder}/{free_name}"
   top.rename_new(layout.in_album(album, name), destination)
   Log.line("{album}: set aside {destination}")
+  free_name
 }

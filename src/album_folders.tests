@@ -208,7 +208,7 @@ fn Unwanted.plant(self) -> Text {
     :stray_link => staff.make_link(path, "nowhere")
     :refused_link => staff.make_link(path, "../../photos/expired.jpg")
     :second_link => staff.make_link(path, "../../photos/dunes.jpg")
-    :hidden_link => staff.move("albums/Beaches/bay.jpg", path)
+    :hidden_link => staff.move("albums/Beaches/cove.jpg", path)
   }
 
   path
@@ -218,7 +218,6 @@ test "whatever the watcher takes out, it never takes a photo's last link by mist
     with scenarios {
   set_time_limit(120s)
   with_work_to_do(() => {
-    sync()
     path = each(Unwanted.all).plant()
     _ = meddle(() => staff.move("albums/Beaches/dunes.jpg", path))
     expect changed_files() == ["town/fort.jpg.txt"]
