@@ -156,6 +156,17 @@ test "all of an album's links can be removed at any moment" with scenarios {
   })
 }
 
+test "an album that was once sorted into a folder can be emptied at any moment" with scenarios {
+  set_time_limit(120s)
+  with_work_to_do(() => {
+    staff.make_folder("albums/Beaches.set-aside/best")
+    staff.add_link("Beaches.set-aside/best", "bay.jpg")
+    staff.make_folder("albums/Beaches/raw")
+    _ = meddle(() => remove_all_if_several("Beaches"))
+    expect_work_done_and_no_tags_changed()
+  })
+}
+
 test "all of an album's links can be removed as it's being filled" with scenarios {
   set_time_limit(120s)
   with_work_to_do(() => {
