@@ -167,6 +167,29 @@ test "an album that was once sorted into a folder can be emptied at any moment" 
   })
 }
 
+test "an album can be emptied at any moment, whatever is in its folders, old or new"
+    with scenarios {
+  set_time_limit(120s)
+  with_work_to_do(() => {
+    staff.make_folder("albums/Beaches/raw")
+    folder = each("Beaches/raw/best", "Beaches.set-aside/raw")
+    staff.make_folder("albums/{folder}")
+    if each(true, false) {
+      staff.add_link(folder, "bay.jpg")
+    } else {
+      staff.make_unreadable("albums/{folder}")
+    }
+
+    // This is how a file manager deletes, and it works on what can't be read.
+    staff.make_folder("trash")
+    _ = meddle(() => {
+      for name in staff.links_in("Beaches") { staff.move("albums/Beaches/{name}", "trash/{name}") }
+    })
+
+    expect_work_done_and_no_tags_changed()
+  })
+}
+
 test "all of an album's links can be removed as it's being filled" with scenarios {
   set_time_limit(120s)
   with_work_to_do(() => {

@@ -43,6 +43,10 @@ pub fn make_read_only(path: Str) {
   on_machine(() => file_details.set_metadata(top(), path, mode: 0o444))
 }
 
+pub fn make_unreadable(path: Str) {
+  on_machine(() => file_details.set_metadata(top(), path, mode: 0o200))
+}
+
 pub fn text_of(path: Str) -> Text { read_file("L/{path}") else "(missing)" }
 
 pub fn make_link(path: Str, target: Str) {
