@@ -194,10 +194,16 @@ pub fn carry_out(library: Library, album: Str, definition: Str, seen: Contents, 
 
   finish_leaving(top, album)
   if plan.is_empty() { return }
+  aside_before = links_set_aside(library, album, plan)
   (failed, failure) = change_links(library, album, plan)
   lost = lost_links(top, album, plan).filter(photo => not failed.has(photo))
-  moved = carried_off(library, album, plan, lost)
-  may_be_emptying = not lost.is_empty() and moved.is_empty()
+
+  // A link may have been moved into a folder after the look, and set aside with it. The next pass
+  // puts it back. Only a link that's new in there shows that the album isn't being emptied.
+  aside = links_set_aside(library, album, plan)
+  moved = Set.of(lost.filter(photo => plan.kept.has(photo) and aside.may_have(photo)))
+  arrived = aside.photos.difference(aside_before.photos.union(seen.nested.photos))
+  may_be_emptying = not lost.is_empty() and not moved.has_any(arrived)
   replace_ledger(top, ledger.after_plan(plan, failed.union(moved), may_be_emptying))
   if failure is some(e) { fail e }
 }
@@ -212,15 +218,14 @@ fn missing_from(links: Links, names: Set<Text>) -> List<Text> {
   links.filter_map((photo, name) => if names.has(name) { none } else { photo })
 }
 
-// The photos whose links were moved into a folder after the look, and have been set aside with it.
-// The next pass puts them back.
-fn carried_off(library: Library, album: Str, plan: Plan, lost: [Text]) -> Set<Text> {
-  missing = lost.filter(photo => plan.kept.has(photo))
-  if missing.is_empty() or not plan.moves_a_folder() { return Set() }
-
+// The links in an album's set-aside folders, which only matter to a plan that adds to those.
+fn links_set_aside(library: Library, album: Str, plan: Plan) -> Nested {
   var nested = Nested {}
-  find_nested(library, layout.set_aside_folder(album), edit nested)
-  Set.of(missing.filter(photo => nested.may_have(photo)))
+  if plan.moves_a_folder() {
+    find_nested(library, layout.set_aside_folder(album), edit nested)
+  }
+
+  nested
 }
 
 // Removes the folder of an album that has been emptied, unless other programs have files in it.
