@@ -60,14 +60,16 @@ test "deleting an album slowly changes no tags, whichever file goes first" with 
   })
 }
 
-test "a deletion that's busy in a folder of real files hasn't stalled" with scenarios {
+// The deletion removes one link, and then takes its time over files whose paths have this prefix.
+fn expect_slow_deletion_to_change_no_tags(prefix: Str) {
   while_watching(_ => {
-    staff.make_folder("albums/Beaches/raw")
-    for number in 0..5 { staff.write("albums/Beaches/raw/{number}.jpg", "pixels") }
+    paths = List.filled_by(5, number => "albums/Beaches/{prefix}{number}.jpg")
+    staff.make_folder(paths[0].cut_last('/').0)
+    for path in paths { staff.write(path, "pixels") }
     staff.remove("albums/Beaches/bay.jpg")
-    for number in 0..5 {
+    for path in paths {
       wait(4s)
-      staff.remove("albums/Beaches/raw/{number}.jpg")
+      staff.remove(path)
     }
 
     staff.remove("albums/Beaches")
@@ -75,6 +77,14 @@ test "a deletion that's busy in a folder of real files hasn't stalled" with scen
     expect changed_files().is_empty()
     expect_albums_as_at_first()
   })
+}
+
+test "a deletion that's busy in a folder of real files hasn't stalled" with scenarios {
+  expect_slow_deletion_to_change_no_tags("raw/")
+}
+
+test "a deletion that's busy among hidden thumbnails hasn't stalled" with scenarios {
+  expect_slow_deletion_to_change_no_tags(".thumbnails/")
 }
 
 test "a folder isn't set aside while it's being copied into an album" with scenarios {
