@@ -87,6 +87,12 @@ test "a deletion that's busy among hidden thumbnails hasn't stalled" with scenar
   expect_slow_deletion_to_change_no_tags(".thumbnails/")
 }
 
+test "a deletion hasn't stalled, wherever in the album it's busy" with scenarios {
+  expect_slow_deletion_to_change_no_tags(
+    "{each("", "a/", ".a/")}{each("", "b/", ".b/")}{each("", ".")}"
+  )
+}
+
 test "a folder isn't set aside while it's being copied into an album" with scenarios {
   while_watching(_ => {
     staff.make_folder("albums/Beaches/raw")
