@@ -39,7 +39,7 @@ Changes by hand:
 - While the watcher's file albums/.undoing is damaged, they aren't decided, and their albums are left
   as they are. problems.txt says so, and deleting that file mends it.
 - An album that's still being changed is left alone until it settles, even by a date that passes.
-  Adding or removing anything in a folder inside it is a change too, unless that folder is hidden.
+  Adding or removing anything inside it, even something hidden, starts that wait again.
 - Renaming a link changes no tags, and the new name stays. A second link to the same photo is removed.
 - A link that's overwritten comes back, and its photo's tags don't change.
 - A link that's moved into a folder inside its album, at any depth and under any name, comes back at

@@ -46,9 +46,20 @@ pub fn look(library: Library, album: Str) -> Contents {
     }
   }
 
+  if contents.is_undisturbed() { return contents }
   hidden = listed.filter(entry => layout.is_hidden(entry.name))
-  if not contents.is_undisturbed() { find_hidden(library, folder, path, hidden, edit contents) }
+  find_hidden(library, folder, path, hidden, edit contents)
+  contents.count = count_everything(folder, path)
   contents
+}
+
+fn count_everything(folder: io.Folder, path: Str) -> Int {
+  found = folder.walk(
+    enter: below => not is_too_deep(path, below),
+    on_failure: (_, e) => if may_pass(e) { fail e },
+  )
+
+  found.size
 }
 
 // Adds the album's missing links that are there under hidden names. Other hidden links are left to
@@ -83,7 +94,6 @@ fn find_nested(library: Library, path: Str, edit nested: Nested) {
     return pass_over(e, edit nested)
   }
 
-  nested.count += found.size
   for entry in found {
     if is_too_deep(path, entry.name) { nested.is_partial = true }
     item = item_of(library, folder, path, entry) catch e {

@@ -32,6 +32,10 @@ pub data Contents {
   ledger: Ledger? = none,
   entries: List<Entry> = [],
   nested: Nested = Nested {},
+
+  // How many things a disturbed album has at any depth, hidden or not, so that it doesn't settle
+  // while any part of it is being filled or emptied.
+  count: Int = 0,
 }
 
 // The names that the album's links had, before any changes by hand or unfinished ones.
@@ -55,9 +59,6 @@ pub fn Contents.earlier_names(self) -> Links {
 pub data Nested {
   photos: Set<Text> = Set(),
   is_partial: Bool = false,  // some folder can't be read, so any link may be in there
-
-  // How many things of any kind are in there, so that filling or emptying a folder is a change.
-  count: Int = 0,
 }
 
 pub fn Nested.may_have(self, photo: Str) -> Bool { @is_partial or @photos.has(photo) }
