@@ -306,6 +306,18 @@ test "a move that no tags could make is undone in both albums" with scenarios {
   })
 }
 
+test "a move into an album that has only just been defined is undone in both" with scenarios {
+  in_library(() => {
+    staff.write("albums.txt", text_of("albums.txt") + "Sand = sand")
+    staff.make_folder("albums/Sand")
+    staff.move("albums/Beaches/dunes.jpg", "albums/Sand/dunes.jpg")
+    sync()
+    expect changed_files().is_empty() and album("Sand") == ""
+    expect_albums_as_at_first()
+    expect note("Beaches").contains("part of a move") and note("Sand").contains("dunes.jpg")
+  })
+}
+
 test "a change is undone if its tag file is read-only" with scenarios {
   in_library(() => {
     staff.make_read_only("photos/dunes.jpg.txt")
