@@ -1,7 +1,8 @@
 // These tests stop the real main at each of its file operations in turn, to crash it or to have the
 // staff act just then.
 import sim
-import server/scenarios { main_host, move_clock, power_loss }
+import server/scenarios { main_host, move_clock, power_loss, start_command, wait }
+import ./ledgers { Doubt }
 import ./main as program
 import ./staff { album, changed_files, note, sync, text_of }
 
@@ -88,6 +89,48 @@ test "whatever fails, half of a refused move isn't granted" with scenarios {
     run_with_faults()
     recover()
     expect_work_done_and_no_tags_changed()
+  })
+}
+
+// Moves dunes.jpg from Beaches to Print, which for this reason can't ask for any edit.
+fn move_into_doubt(doubt: Doubt) {
+  match doubt {
+    :no_ledger => staff.remove("albums/Print/.ledger")
+    :emptied => remove_all_if_several("Print")
+    :redefined => make_removals_clear()
+  }
+
+  staff.move("albums/Beaches/dunes.jpg", "albums/Print/dunes.jpg")
+}
+
+test "whatever fails, a move is undone in both albums if it's undone where it arrives"
+    with scenarios {
+  set_time_limit(120s)
+  with_work_to_do(() => {
+    move_into_doubt(each(Doubt.all))
+    run_with_faults()
+    recover()
+    expect_work_done_and_no_tags_changed()
+    expect note("Beaches").contains("dunes.jpg was removed")
+  })
+}
+
+test "such a move is undone whichever album settles first" with scenarios {
+  with_work_to_do(() => {
+    move_into_doubt(each(Doubt.all))
+    busy = each("Beaches", "Print")
+    _watcher = start_command("L")
+    for number in 0..5 {
+      staff.write("albums/{busy}/{number}.jpg", "pixels")
+      wait(3s)
+    }
+
+    wait(1m)
+    expect_work_done_and_no_tags_changed()
+
+    staff.remove("albums/Beaches/dunes.jpg")
+    wait(1m)
+    expect text_of("photos/dunes.jpg.txt") == "tags:\n"
   })
 }
 
