@@ -4,6 +4,9 @@
 - Someone selects all of an album's links, the watcher then adds one, and only after that do they
   delete their selection. Is that deleting the album? It looks just like removing all but one link on
   purpose, so today it counts as that, and those photos can lose a tag.
+- Should moving all of an album's links to another album be granted, or undone, as a whole? Today it's
+  deleting the first album and adding to the second, so the photos gain tags, and keep the ones that
+  put them in the first. A move out of an album that's redefined or has no ledger goes the same way.
 
 ## Rules that must always hold
 1. Once things settle, each album holds exactly the photos that match its definition and are within
@@ -28,6 +31,8 @@ Changes by hand:
   While it's setting a folder aside, that's all of the album's links.
 - All the changes to one photo's links are decided together, so a move between albums is granted or
   undone as a whole. An edit may also put the photo in other albums, or take it out of them.
+- A removal is undone, with a note, if the link may have been moved to an album whose changes are being
+  undone because it's redefined, emptied or has no ledger.
 - An edit writes the `tags:` line with a comma and a space between tags, and puts new ones last.
 - A link never changes a date. Adding a photo that's outside its dates is undone, and removing one
   leaves its tags alone.

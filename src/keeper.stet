@@ -46,6 +46,7 @@ type Album {
   definition: Definition,
   seen: Contents,
   hand_changes: List<HandChange>,
+  doubted_additions: Set<Text>,
   is_settled: Bool,
   refusals: List<Text> = [],  // the notes about hand changes that have to be undone
   is_updated: Bool = false,
@@ -121,7 +122,8 @@ pub fn Keeper.pass(edit self, library: Library, today: Date) -> Outcome {
   outcome.is_waiting = albums.any(album => not album.is_settled)
   undecided = changed_photos(albums, album => not album.is_settled or refused is none)
   for edit album in albums {
-    is_decided = refused is not none or album.hand_changes.is_empty()
+    is_decided =
+      refused is not none or (album.hand_changes.is_empty() and album.doubted_additions.is_empty())
     if album.is_settled and is_decided {
       album.is_updated = @update(library, album, catalog, undecided, today, edit outcome)
     }
@@ -190,7 +192,8 @@ fn Keeper.look_at_albums(
     // The Settler isn't shown this look, so it mustn't count across it from an earlier one.
     if needs_no_wait { @settler.forget(name) }
     is_settled = needs_no_wait or @settler.has_settled(name, seen, started, Clock.monotonic())
-    albums.push(Album { name, definition, seen, hand_changes, is_settled })
+    doubted_additions = seen.doubted_additions(definition.text)
+    albums.push(Album { name, definition, seen, hand_changes, doubted_additions, is_settled })
   }
 
   (albums, saw_all)
@@ -309,7 +312,7 @@ fn grant_requests(
   }
 
   earlier = undoing.load(library.top)
-  var moves = earlier
+  var moves = Undoing { photos: earlier.photos.union(moved_into_doubt(albums)) }
   by_photo = requests_by_photo(albums)
 
   // So by `splits_no_move`, none of these photos has a change in an album that's left out.
@@ -319,7 +322,7 @@ fn grant_requests(
 
   for photo, asked in by_photo {
     changes = {
-      if earlier.photos.has(photo) { fail Refusal.half_undone }
+      if moves.photos.has(photo) { fail Refusal.half_undone }
       retagging.grant(library, edit catalog, photo, asked, today)
     } catch refusal {
       if asked.size > 1 { moves.photos.add(photo) }
@@ -338,6 +341,20 @@ fn grant_requests(
 
   if moves != earlier { moves.save(library.top) }
   moves
+}
+
+// The photos whose links may have been moved to an album that's in doubt. That half of the move
+// asks for nothing, so the other half mustn't be granted alone.
+fn moved_into_doubt(albums: [Album]) -> Set<Text> {
+  var arrived = Set<Text>(), removed = Set<Text>()
+  for album in albums {
+    arrived.add_all(album.doubted_additions)
+    for change in album.hand_changes {
+      if not change.is_added { removed.add(change.photo) }
+    }
+  }
+
+  removed.intersection(arrived)
 }
 
 fn forget_undone(library: Library, moves: Undoing, albums: [Album]) {

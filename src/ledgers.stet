@@ -212,6 +212,22 @@ pub fn Contents.hand_changes(self, definition: Str) -> List<HandChange> {
   changes
 }
 
+// The photos whose links may have been added by hand to an album that's in doubt.
+pub fn Contents.doubted_additions(self, definition: Str) -> Set<Text> {
+  // A link that isn't the watcher's either asks for an edit, or is one of these.
+  claim every photo: Text {
+    if has_link(@entries, photo) {
+      (@ledger is some(ledger) and (ledger.links.has(photo) or ledger.changing.has(photo)))
+        or @asks_for(HandChange { photo, is_added: true }, definition) != result.has(photo)
+    }
+  }
+
+  if @doubt(definition) is none { return Set() }
+  linked = linked_photos(@entries)
+  ledger = @ledger else return linked
+  linked.filter(photo => not ledger.links.has(photo) and not ledger.changing.has(photo))
+}
+
 // Whether the folder is exactly as the watcher left it.
 pub fn Contents.is_undisturbed(self) -> Bool {
   ledger = @ledger else return false

@@ -91,7 +91,7 @@ pub fn for_refusal(photo: Str, asked: [Request], refusal: Refusal) -> Text {
     :too_intricate => "The definitions were too intricate to work out. Edit the tags in {tag_file}."
     :unusable(reason) => "The photo can't be used, because {reason}."
     :edited_meanwhile => "Someone was editing {tag_file} at the same time. Try again."
-    :half_undone => "It was part of a move that couldn't be made."
+    :half_undone => "It may have been part of a move that couldn't be made. Try again."
     :not_saved(reason) => "{tag_file} couldn't be saved: {reason}. If the disk took the edit after all, the albums will follow it."
   }
 
