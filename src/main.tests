@@ -318,6 +318,20 @@ test "a move into an album that has only just been defined is undone in both" wi
   })
 }
 
+test "moving all of an album's links adds them elsewhere, and its note says so" with scenarios {
+  in_library(() => {
+    staff.write("albums.txt", "Beaches = beach\nSand = sand")
+    sync()
+    for name in staff.links_in("Beaches") {
+      staff.move("albums/Beaches/{name}", "albums/Sand/{name}")
+    }
+
+    sync()
+    expect text_of("photos/dunes.jpg.txt") == "tags: beach, sand\n"
+    expect note("Beaches").contains("moved to another album still count as added there")
+  })
+}
+
 test "a change is undone if its tag file is read-only" with scenarios {
   in_library(() => {
     staff.make_read_only("photos/dunes.jpg.txt")
