@@ -26,7 +26,7 @@ pub fn for_plan(album: Str, definition: Str, seen: Contents, plan: Plan) -> List
   if seen.folder is none or seen.is_undisturbed() or plan.is_empty() { return notes }
   doubt = seen.doubt(definition)
   if doubt is some(reason) {
-    var note = "{doubted(reason)} The album has been restored, and no tags were changed."
+    var note = "{doubted(reason)} Links that were moved to another album still count as added there. Apart from that, the album has been restored, and no tags were changed."
     for entry in plan.taken_out {
       if entry.photo() is some(photo) { note.add("\n  Took out the link to {photo}") }
     }
