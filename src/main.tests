@@ -135,6 +135,17 @@ test "changes by hand wait while the record of refused moves is damaged" with sc
   })
 }
 
+test "a damaged record of refused moves keeps no expired photo in an album" with scenarios {
+  in_library(() => {
+    staff.write("albums/.undoing", "\{")
+    staff.remove("albums/Beaches/dunes.jpg")
+    move_clock(24h)
+    _ = staff.run_once()
+    expect album("Beaches") == "bay.jpg dunes.jpg" and changed_files().is_empty()
+    expect note("Beaches").contains("may have been part of a move")
+  })
+}
+
 test "a link that leads nowhere, or round in a circle, goes" with scenarios {
   in_library(() => {
     staff.make_link("albums/Beaches/odd.jpg", each("nowhere.jpg", "odd.jpg", "bay.jpg/below"))
