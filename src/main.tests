@@ -146,6 +146,23 @@ test "a damaged record of refused moves keeps no expired photo in an album" with
   })
 }
 
+test "whichever of the watcher's files is damaged, the library mends itself" (junk: Text)
+    with scenarios {
+  set_time_limit(120s)
+  in_library(() => {
+    file = each(".undoing", ".ledger-draft", "Print/.ledger", "Print/.stamp", "Print/.leaving")
+    staff.write("albums/{file}", junk)
+    staff.move("albums/Beaches/dunes.jpg", "albums/Print/dunes.jpg")
+    move_clock(24h)
+    expect staff.run_once().exit_code == 0 and changed_files().is_empty()
+    expect album("Beaches") == "bay.jpg dunes.jpg" and album("Print") == "bay.jpg"
+
+    staff.remove("albums/Beaches/dunes.jpg")
+    sync()
+    expect changed_files() == ["dunes.jpg.txt"] and album("Beaches") == "bay.jpg"
+  })
+}
+
 test "a link that leads nowhere, or round in a circle, goes" with scenarios {
   in_library(() => {
     staff.make_link("albums/Beaches/odd.jpg", each("nowhere.jpg", "odd.jpg", "bay.jpg/below"))
