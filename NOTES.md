@@ -41,8 +41,8 @@ Changes by hand:
   the instant between the watcher's last check and its own save can still be lost.
 - They're undone in the same way if the album's hidden files are missing, or were copied from
   elsewhere. A `chmod -R` or `chown -R` looks like that too, until the watcher's next pass.
-- While the watcher's file albums/.undoing is damaged, they aren't decided, and their albums are left
-  as they are. problems.txt says so, and deleting that file mends it.
+- If the watcher's file albums/.undoing is damaged, those that are waiting are undone, with a note.
+  While the system won't let it be read, their albums are left as they are, and problems.txt says so.
 - An album that's still being changed is left alone until it settles, even by a date that passes.
   Adding or removing anything inside it, even something hidden, starts that wait again.
 - Renaming a link changes no tags, and the new name stays. A second link to the same photo is removed.

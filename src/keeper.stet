@@ -311,8 +311,10 @@ fn grant_requests(
     }
   }
 
+  // If the record is damaged, any change by hand may be what's left of a refused move.
   earlier = undoing.load(library.top)
-  var moves = Undoing { photos: earlier.photos.union(moved_into_doubt(albums)) }
+  half_undone = earlier?.photos else changed_photos(albums, _ => true)
+  var moves = Undoing { photos: half_undone.union(moved_into_doubt(albums)) }
   by_photo = requests_by_photo(albums)
 
   // So by `splits_no_move`, none of these photos has a change in an album that's left out.

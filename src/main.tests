@@ -121,9 +121,9 @@ test "a damaged ledger is as good as none" with scenarios {
   })
 }
 
-test "changes by hand wait while the record of refused moves is damaged" with scenarios {
+test "changes by hand wait while the record of refused moves can't be read" with scenarios {
   in_library(() => {
-    staff.write("albums/.undoing", "\{")
+    staff.make_folder("albums/.undoing")
     staff.remove("albums/Beaches/dunes.jpg")
     move_clock(24h)
     expect staff.run_once().exit_code == 1 and text_of("problems.txt").contains(".undoing")

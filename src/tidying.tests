@@ -287,7 +287,7 @@ test "a new link waits for a removal that can't be decided yet" with scenarios {
   in_each_mode(mode => {
     staff.write("albums.txt", "Beaches = beach\nWater = beach or reef\n")
     mode.settle()
-    staff.write("albums/.undoing", "damaged")
+    staff.make_folder("albums/.undoing")
     staff.remove("albums/Beaches/bay.jpg")
     add_another_bay()
     if mode is :watching { wait(12s) } else { expect staff.run_once().exit_code == 1 }

@@ -10,9 +10,10 @@ pub data Undoing { photos: Set<Text> = Set() }
 
 pub Undoing is Json { is_saved = true }
 
-pub fn load(top: io.Folder) -> Undoing {
+// Returns none if the file is damaged.
+pub fn load(top: io.Folder) -> Undoing? {
   text = top.read(path) catch io.Error { reason: :missing, .. } { return Undoing {} }
-  json.decode<Undoing>(text) catch _ { fail top.error(path, :invalid) }
+  json.decode<Undoing>(text) catch _ { return none }
 }
 
 // The file is only there while it has something to say.
