@@ -346,3 +346,15 @@ test "whatever changes at once, new links get the lowest free names" (fates: [Fa
     }
   })
 }
+
+test "a link to another album's link doesn't tag the next photo to get that name" with scenarios {
+  in_each_mode(mode => {
+    staff.make_link("albums/Forts/bay.jpg", "/here/L/albums/Beaches/bay.jpg")
+    wait(1s)
+    add_another_bay()
+    staff.write("photos/new/bay.jpg.txt", "tags: beach\nuntil: 2027-02-28\n")
+    mode.settle()
+    expect text_of("photos/new/x/bay.jpg.txt") == "tags: beach\n" and album("Forts") == "fort.jpg"
+    expect note("Forts").contains("The link bay.jpg was removed")
+  })
+}
