@@ -358,3 +358,27 @@ test "a link to another album's link doesn't tag the next photo to get that name
     expect note("Forts").contains("The link bay.jpg was removed")
   })
 }
+
+test "a link by way of other links only ever tags the photo that it first led to" with scenarios {
+  set_time_limit(120s)
+  in_each_mode(mode => {
+    staff.make_link("albums/Forts/a.jpg", "{each("..", "/here/L/albums")}/Beaches/bay.jpg")
+    if each(false, true) {
+      staff.make_link("albums/Forts/b.jpg", each("a.jpg", "./a.jpg"))
+    }
+
+    wait(1s)
+    add_another_bay()
+    fate = each(Fate.stays, Fate.moves, Fate.is_untagged)
+    if fate is :is_untagged { staff.write("photos/new/bay.jpg.txt", "tags: print\n") }
+    if fate is :moves {
+      for suffix in ["", ".txt"] {
+        staff.move("photos/new/bay.jpg{suffix}", "photos/old.jpg{suffix}")
+      }
+    }
+
+    mode.settle()
+    expect text_of("photos/new/x/bay.jpg.txt") == "tags: beach\n"
+    expect album("Forts") == if fate is :stays { "a.jpg>new/bay.jpg fort.jpg" } else { "fort.jpg" }
+  })
+}
