@@ -52,7 +52,9 @@ Changes by hand:
   note names the photo. A link in such a folder never adds a tag.
 - If such a folder can't be read, or is nested too deep for the system's paths (over 3,072 bytes in
   the library), every link that's missing from the album is taken to be in it.
-- A link to anything but a photo is removed, with a note.
+- A link to anything but a photo is removed, with a note. So is a link to an album's link that has
+  been made again since, which may be another photo's by now. That's only seen if its target ends in
+  `ALBUM/NAME`, and not if it reaches the album under some other name.
 - Hidden folders in an album are ignored, so a link that's moved into one has been removed.
 - Hidden files at an album's top are ignored too, except a link to a photo whose own link is missing.
   That's taken to have been renamed, so it gets its old name back, with a note.

@@ -25,6 +25,9 @@ const way_to_photos = "../../{layout.photos}/"
 // A folder that's deeper than this counts as one that can't be read.
 const max_path_bytes = 3072
 
+// Linux follows no more than this.
+const max_links_in_chain = 40
+
 pub fn look(library: Library, album: Str) -> Contents {
   path = layout.album_folder(album)
   folder = library.top.subfolder(path) catch io.Error { reason: :missing, .. } {
@@ -142,11 +145,35 @@ fn item_of(library: Library, folder: io.Folder, path: Str, entry: io.Entry) -> I
     return :link(photo, true)
   }
 
-  if photo_behind(library, "{path}/{entry.name}") is some(photo) {
-    :link(photo, false)
-  } else {
-    :stray_link(target)
+  photo = photo_behind(library, "{path}/{entry.name}") else return :stray_link(target)
+  is_direct = target.ends_with("/{layout.photos}/{photo}")
+  if not is_direct and passes_newer_link(library.top, path, target, entry.stat.modified) {
+    return :stray_link(target)
   }
+
+  :link(photo, false)
+}
+
+// A link may lead to an album's link. If that one is the newer, its name may have gone to another
+// photo since. `path` is the folder that has the link, and albums are known by their names.
+fn passes_newer_link(top: io.Folder, path: Str, take target: Text, made: system.FileTime) -> Bool {
+  var album = Text(layout.file_name(path))
+  for _ in 0..max_links_in_chain {
+    var names = target.split('/').filter(name => name is not "" | ".").map(name => Text(name))
+    name = names.pop() else return false
+    if names.pop() is some(parent) { album = parent }
+    next = layout.in_album(album, name)
+    stat = top.stat(next) catch e {
+      if may_pass(e) { fail e } else { none }
+    }
+
+    link = stat else return false
+    if link.kind is not :link { return false }
+    if link.modified > made { return true }
+    target = system.decode_file_name(file_details.link_target_in(top, next))
+  }
+
+  false
 }
 
 fn is_plain_path(path: Str) -> Bool { path.split('/').all(name => name is not "" | "." | "..") }
