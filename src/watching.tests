@@ -208,3 +208,33 @@ test "a second copy is refused, and a signal stops the first" with scenarios {
     expect watcher.wait_for_exit(1s) == 143
   })
 }
+
+// Watches the library as `path`, which `divert` then makes lead somewhere else, as to a backup.
+fn expect_diverted_watcher_to_stop(path: Str, divert: fn()) {
+  scenarios.run(program.main, autostart: false, settings: ["TZ=UTC"], files: staff.files, () => {
+    for folder in ["live", "backup"] {
+      staff.make_folder("{folder}/board/photos")
+      staff.write("{folder}/board/albums.txt", "Beaches = beach")
+      staff.write("{folder}/board/photos/bay.jpg", "pixels")
+      staff.write("{folder}/board/photos/bay.jpg.txt", "tags: beach")
+    }
+
+    staff.make_link("current", "live")
+    watcher = start_command(path)
+    wait(3s)
+    divert()
+    (first, second) = if staff.exists("old") { ("old", "live") } else { ("live", "backup") }
+    before = text_of("{second}/board/photos/bay.jpg.txt")
+    staff.remove("{first}/board/albums/Beaches/bay.jpg")
+    wait(1m)
+    expect text_of("{second}/board/photos/bay.jpg.txt") == before
+    expect watcher.wait_for_exit(1s) == 2
+  })
+}
+
+test "a backup that takes the place of a folder above the library isn't edited" with scenarios {
+  expect_diverted_watcher_to_stop("L/live/board", () => {
+    staff.move("live", "old")
+    staff.move("backup", "live")
+  })
+}
