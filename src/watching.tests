@@ -238,3 +238,16 @@ test "a backup that takes the place of a folder above the library isn't edited" 
     staff.move("backup", "live")
   })
 }
+
+test "the watcher stops however its path ceases to lead to its library" with scenarios {
+  expect_diverted_watcher_to_stop("L/current/board", () => {
+    (is_moved, is_replaced) = (each(false, true), each(false, true))
+    if is_moved {
+      staff.move("live", "old")
+      if is_replaced { staff.move("backup", "live") }
+    } else {
+      staff.remove("current")
+      if is_replaced { staff.make_link("current", "backup") }
+    }
+  })
+}
