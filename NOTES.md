@@ -85,3 +85,5 @@ Photos:
   Nor is one whose tag file can't be read just then. When it comes back, it gets a new link.
 - Changes that the system doesn't report, as on a network disk, are noticed within five minutes.
 - While it's watching, what the disk failed to do is tried again within ten seconds.
+- If the library's path stops leading to it, as when a folder above is moved, the watcher exits before
+  its next pass.

@@ -15,6 +15,16 @@ pub fn Library.open(path: Path) -> Library {
   Library { path, top }
 }
 
+// The system doesn't report it if a folder above the library is moved, or a link to it is changed.
+pub fn Library.has_left_its_path(self) -> Bool {
+  {
+    (there, own) = (io.stat(@path), @top.stat())
+    not (there is some(found) and own is some(opened) and found.is_same_file(opened))
+  } catch e {
+    e.reason is :not_folder
+  }
+}
+
 pub fn Library.read_album_list(self) -> AlbumList {
   text = @top.read_text(layout.album_list) catch e {
     return AlbumList {

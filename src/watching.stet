@@ -25,7 +25,7 @@ const rescan_interval = 5m
 pub fn run_once(library: Library, local: Zone, settling_time: Duration) -> Outcome {
   var keeper = Keeper.new(settling_time)
   loop {
-    outcome = keeper.pass(library, today_in(local))
+    outcome = make_pass(edit keeper, library, today_in(local))
     if not outcome.is_waiting { return outcome }
     _ = tasks.sleep(settling_time)
   }
@@ -42,7 +42,7 @@ pub fn run(
   var watch = file_watch.watch_tree(library.path, []), keeper = Keeper.new(settling_time)
   loop {
     today = today_in(local)
-    outcome = keeper.pass(library, today)
+    outcome = make_pass(edit keeper, library, today)
     var interval = if outcome.has_failed { retry_interval } else { rescan_interval }
     if outcome.is_waiting { interval = min(interval, settling_time) }
 
@@ -54,11 +54,17 @@ pub fn run(
     )
 
     if signal is some(received) { return received }
-    if not has_library {
-      fail error.other("the library's folder was moved or removed")
-    }
+    if not has_library { fail library_has_gone() }
   }
 }
+
+// Tag files are saved by their paths, which mustn't have come to be another library's.
+fn make_pass(edit keeper: Keeper, library: Library, today: Date) -> Outcome {
+  if library.has_left_its_path() { fail library_has_gone() }
+  keeper.pass(library, today)
+}
+
+fn library_has_gone() -> error.Error { error.other("the library's folder was moved or removed") }
 
 fn today_in(local: Zone) -> Date { local.to_local(Clock.now()).date }
 
