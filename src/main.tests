@@ -408,6 +408,14 @@ test "while the list has a mistake, albums keep their definitions and photos sti
   })
 }
 
+test "a list with unusual line endings retires no album" with scenarios {
+  in_library(() => {
+    staff.write("albums.txt", "# Ours\n{text_of("albums.txt")}".replace("\n", "\r"))
+    expect staff.run_once().exit_code == 1
+    expect_albums_as_at_first()
+  })
+}
+
 test "a folder that isn't an album is reported and left alone" with scenarios {
   in_library(() => {
     staff.move("albums/Print", "albums/Old print")
