@@ -19,3 +19,9 @@ test "a name can't lead to another folder, or to another album's files" {
   list = parse("{name} = a")
   expect list.albums.is_empty() and list.mistakes[0].contains("an album's name can't")
 }
+
+test "whatever ends the line before it, an album is either read or reported" {
+  ending = each("\n", "\r\n", "\r", "\u{85}", "\u{2028}", "\u{2029}")
+  list = parse("{each("", "# Ours", "A = a")}{ending}B = b{ending}")
+  expect list.albums.has("B") == list.mistakes.is_empty()
+}
