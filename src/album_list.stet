@@ -17,7 +17,6 @@ pub data AlbumList {
 pub fn parse(text: Str) -> AlbumList {
   var list = AlbumList {}, names = Set<Text>()
   for index, line in text.trim_prefix(tag_files.byte_order_mark).lines() {
-    if tag_files.is_blank_or_comment(line) { continue }
     list.add_line(line, edit names) catch Mistake(mistake) {
       list.mistakes.push("{layout.album_list}, line {index + 1}: {mistake.message}")
     }
@@ -27,6 +26,12 @@ pub fn parse(text: Str) -> AlbumList {
 }
 
 fn AlbumList.add_line(edit self, line: Str, edit names: Set<Text>) {
+  // The albums after it would pass for part of a comment, and so be retired.
+  if tag_files.has_unusual_ending(unicode.trim(line)) {
+    fail Mistake { message: "it has an unusual line ending" }
+  }
+
+  if tag_files.is_blank_or_comment(line) { return }
   (before, some(definition)) = line.cut('=')
     else fail Mistake { message: "it should look like NAME = DEFINITION" }
 

@@ -36,7 +36,7 @@ pub fn parse(text: Str) -> TagFile {
   var values = Map<Field, Str>()
   for index, line in text.trim_prefix(byte_order_mark).lines() {
     // With another kind of line ending, the dates would pass for part of a tag or a comment.
-    if line.chars.any(c => c is '\r' | '\u{85}' | '\u{2028}' | '\u{2029}') {
+    if has_unusual_ending(line) {
       fail Mistake { message: "line {index + 1} has an unusual line ending" }
     }
 
@@ -68,6 +68,10 @@ pub fn reads_as(text: [u8], expected: TagFile) -> Bool {
 
   file = parse(text.utf8() else return false) catch _ { return false }
   file == expected
+}
+
+pub fn has_unusual_ending(line: Str) -> Bool {
+  line.chars.any(c => c is '\r' | '\u{85}' | '\u{2028}' | '\u{2029}')
 }
 
 pub fn is_blank_or_comment(line: Str) -> Bool { line.is_blank() or line.trim().starts_with("#") }
