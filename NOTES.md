@@ -7,6 +7,10 @@
 - Should moving all of an album's links to another album be granted, or undone, as a whole? Today it's
   deleting the first album and adding to the second, so the photos gain tags, and keep the ones that
   put them in the first. A move out of an album that's redefined or has no ledger goes the same way.
+- Several links are removed while a pass makes new ones, and only the new ones are left. Is that
+  deleting the album? Today it is, so they come back with a note, even if their removal was meant.
+- Should curly quotes and no-break spaces in a definition be mistakes, or be read as plain ones? Today
+  they're part of the tag, so `not “people”` keeps out no photo that's tagged `people`.
 
 ## Rules that must always hold
 1. Once things settle, each album holds exactly the photos that match its definition and are within
@@ -52,6 +56,8 @@ Changes by hand:
   note names the photo. A link in such a folder never adds a tag.
 - If such a folder can't be read, or is nested too deep for the system's paths (over 3,072 bytes in
   the library), every link that's missing from the album is taken to be in it.
+- A link that's moved over a real file just before that's set aside is moved back. If the watcher is
+  killed or the disk fails in between, it counts as removed.
 - A link to anything but a photo is removed, with a note. So is a link to an album's link that has
   been made again since, which may be another photo's by now. That's only seen if its target ends in
   `ALBUM/NAME`, and not if it reaches the album under some other name.
@@ -80,7 +86,7 @@ Albums:
 
 Photos:
 - Any regular file in photos/ is a photo, unless it's hidden or its name ends in `.txt` or `~`. Links
-  in there aren't followed.
+  in there aren't followed, and folders that are hidden or end in `~` are skipped.
 - A date that's left out sets no limit. A photo whose tag file is missing or faulty is in no album.
   Nor is one whose tag file can't be read just then. When it comes back, it gets a new link.
 - Changes that the system doesn't report, as on a network disk, are noticed within five minutes.

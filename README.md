@@ -53,8 +53,9 @@ includes it. Adding a photo to `beach and print` is clear, and so is removing on
 Removing one from `beach and print` isn't.
 
 A link that's moved into a folder inside its own album hasn't been removed. It comes back, the folder
-is set aside, and the note names the photo. A new link gets its photo's file name, or the lowest free
-number if another link has that, as in `bay (2).jpg`. NOTES.md has the finer rules.
+is set aside, and the note names the photo. One that's given a hidden name comes back too. A new link
+gets its photo's file name, or the lowest free number if another link has that, as in `bay (2).jpg`.
+NOTES.md has the finer rules.
 
 ## What's proved
 
@@ -65,24 +66,28 @@ end at what it asks the system to do.
   that match its definition and are within their dates. The plan that the watcher carries out leaves
   one link to each of them, and takes out everything else that was listed there. It leaves out only a
   photo that it has just found to be missing, or a new link while changes by hand are undecided. That
-  such a link is made later is only tested.
+  such a link is made later is only tested, and so is that a pass updates every settled album, by the
+  definition that albums.txt gives it.
 - **Photos (2).** The program removes only what it has just seen to be a link, its own files and empty
   folders. It only moves things within albums/. Apart from its own files and notes, the only file that
-  it writes over is the tag file of the photo whose links were changed.
+  it writes over is the tag file of the photo whose links were changed, going by its path.
 - **Its own changes (3, 9).** No link is changed until the album has a ledger that marks it as
   changing. With that ledger, no part of the change can be taken for a person's. Nor can the finished
   change, with the ledger that's saved afterward. That a ledger reads back after a crash or a power
-  cut, and that moving a photo leaves its links looking the same, is only tested.
+  cut, that moving a photo leaves its links looking the same, and that a link is spared if it's moved
+  over something that the watcher is taking out, is only tested.
 - **Deleting an album (4).** A folder asks for no tag edit if its ledger is gone, or if it had several
   links and all are gone, from its folders too. A change by hand only leads to an edit once the looks
   at its album have found the same for the whole settling time, so **a deletion that stalls for longer
-  than that counts as removing links by hand.** How that time is set and measured, and that a link
-  which the watcher makes during a deletion is overlooked, is only tested.
+  than that counts as removing links by hand.** How that time is set and measured, that a deletion
+  under way makes the looks differ, and that a link which the watcher makes during one is overlooked,
+  is only tested.
 - **Changes by hand (5).** An album asks for an edit for exactly the links that have been added or
   removed since its ledger was saved. The exceptions are an album that has been deleted or redefined,
   and a link that was overwritten, that may be in a folder, or that the watcher was changing. Nothing
-  else leads to an edit, and all the changes that a pass sees to one photo are decided together. That
-  each one goes on to be decided, and is undone with a note if it's refused, is only tested.
+  else leads to an edit, and all the edits that a pass is asked for on one photo are decided together.
+  That each one goes on to be decided, and is undone with a note if it's refused, is only tested. So is
+  which photo a link stands for, and that a move into a deleted or redefined album is undone as a whole.
 - **One clear way (5).** A photo's tags are only edited if there's one clear way to grant all that was
   asked. For a photo within its dates that needs an edit, that's always the decision if there is one,
   unless the search is stopped. The edit is then saved, or else refused. That a search is only stopped
@@ -103,6 +108,8 @@ end at what it asks the system to do.
 Before each tag edit is saved, the new text is read back. Unless it has exactly the decided tags and
 the same dates, the change is undone with a note. That the check comes before every save is proved.
 That a fair edit passes it is only tested, and so is that the other tags keep their spelling.
+
+Before each pass, it checks that the library's path still leads to the folder that it opened.
 
 ## What's only tested
 
