@@ -132,6 +132,17 @@ test "other hidden links are left alone" with scenarios {
   })
 }
 
+test "removing all that's visible is deleting the album, whatever is left hidden" with scenarios {
+  in_each_mode(mode => {
+    staff.make_folder("albums/Beaches/.trash")
+    name = each(".cover.jpg", ".leaving", ".trash/bay.jpg")
+    staff.make_link("albums/Beaches/{name}", "../../photos/new/bay.jpg")
+    for link in staff.links_in("Beaches") { staff.remove("albums/Beaches/{link}") }
+    mode.settle()
+    expect changed_files().is_empty() and album("Beaches") == all_beaches
+  })
+}
+
 type Beach = bay | cove | reef
 
 table Place | prefix: Str {
