@@ -84,8 +84,8 @@ end at what it asks the system to do.
   is only tested.
 - **Changes by hand (5).** An album asks for an edit for exactly the links that have been added or
   removed since its ledger was saved. The exceptions are an album that has been deleted or redefined,
-  and a link that was overwritten, that may be in a folder, or that the watcher was changing. Nothing
-  else leads to an edit, and all the edits that a pass is asked for on one photo are decided together.
+  and a link that was overwritten or hidden, may be in a folder, or was being changed by the watcher.
+  Nothing else leads to an edit, and all that a pass is asked to do to one photo is decided together.
   That each one goes on to be decided, and is undone with a note if it's refused, is only tested. So is
   which photo a link stands for, and that a move into a deleted or redefined album is undone as a whole.
 - **One clear way (5).** A photo's tags are only edited if there's one clear way to grant all that was

@@ -82,7 +82,7 @@ fn find_hidden(
 
     if item is :link(photo, _) and earlier.has(photo) and not linked.has(photo) {
       contents.entries.push(Entry { name: entry.name, item: :hidden_link(photo) })
-      contents.nested.photos.add(photo)
+      contents.hidden.add(photo)
     }
   }
 }

@@ -32,6 +32,7 @@ pub data Contents {
   ledger: Ledger? = none,
   entries: List<Entry> = [],
   nested: Nested = Nested {},
+  hidden: Set<Text> = Set(),  // the photos whose links have been given hidden names
 
   // How many things a disturbed album has at any depth, hidden or not, so that it doesn't settle
   // while any part of it is being filled or emptied.
@@ -54,8 +55,7 @@ pub fn Contents.earlier_names(self) -> Links {
   names
 }
 
-// The photos that have links in folders inside an album, at any depth, or whose links have been
-// given hidden names.
+// The photos that have links in folders inside an album, at any depth.
 pub data Nested {
   photos: Set<Text> = Set(),
   is_partial: Bool = false,  // some folder can't be read, so any link may be in there
@@ -124,11 +124,12 @@ pub fn Contents.doubt(self, definition: Str) -> Doubt? {
   if ledger.definition != definition { :redefined } else { none }
 }
 
-// The photo's link has gone from the album, and wasn't overwritten or moved into a folder there.
+// The photo's link has gone from the album, and wasn't overwritten, hidden or moved into a folder.
 spec fn is_removed(ledger: Ledger, seen: Contents, photo: Text) -> Bool {
   ledger.links.get(photo) is some(name)
     and not has_link(seen.entries, photo)
     and not (seen.nested.photos.has(photo) or seen.nested.is_partial)
+    and not seen.hidden.has(photo)
     and every entry in seen.entries { entry.name != name }
 }
 
@@ -179,6 +180,9 @@ pub fn Contents.hand_changes(self, definition: Str) -> List<HandChange> {
     change.is_added or not (@nested.photos.has(change.photo) or @nested.is_partial)
   }
 
+  // Nor while its link is there under a hidden name.
+  claim every change in result { change.is_added or not @hidden.has(change.photo) }
+
   if @doubt(definition) is not none { return [] }
   ledger = @ledger else panic("a missing ledger is a doubt")
   linked = linked_photos(@entries)
@@ -194,7 +198,8 @@ pub fn Contents.hand_changes(self, definition: Str) -> List<HandChange> {
 
     // A link that was overwritten, as by saving a file over it, wasn't meant to be removed.
     if linked.has(photo) or names.has(name) or ledger.changing.has(photo) { continue }
-    if not @nested.may_have(photo) { changes.push(HandChange { photo, is_added: false }) }
+    if @nested.may_have(photo) or @hidden.has(photo) { continue }
+    changes.push(HandChange { photo, is_added: false })
   }
 
   for photo in linked {

@@ -37,14 +37,10 @@ pub fn for_plan(album: Str, definition: Str, seen: Contents, plan: Plan) -> List
   ledger = seen.ledger else return notes
   names = Set.of(seen.entries.map(entry => entry.name))
   linked = ledgers.linked_photos(seen.entries)
-  hidden = Set.of(seen.entries.filter_map(entry => {
-    if entry.item is :hidden_link(photo) { photo } else { none }
-  }))
-
   for photo, _ in plan.made {
     if linked.has(photo) { continue }
     name = ledger.links.get(photo) else continue
-    if hidden.has(photo) {
+    if seen.hidden.has(photo) {
       notes.push(put_back(photo, "was given a hidden name"))
     } else if seen.nested.photos.has(photo) {
       notes.push(put_back(photo, "was moved into a folder"))
