@@ -3,7 +3,9 @@
 import file_details
 import io
 import system
-import server/scenarios { CommandResult, main_host, read_file, run_command, write_file }
+import server/scenarios {
+  CommandResult, HostProcess, main_host, read_file, run_command, start_command, wait, write_file,
+}
 
 pub const files: [(Str, [u8])] = [
   ("L/albums.txt", "Beaches = beach\nPrint = beach and print\nWater = beach or reef\n"),
@@ -30,6 +32,19 @@ pub fn run_once() -> CommandResult { run_command("L --once") }
 pub fn sync() {
   result = run_once()
   if result.exit_code != 0 { panic("{result.stderr}") }
+}
+
+pub type Mode = watching | once
+
+pub fn Mode.settle(self) {
+  if self is :watching { wait(12s) } else { sync() }
+}
+
+// Lets the library settle, and returns the watcher if it's still running.
+pub fn Mode.start(self) -> HostProcess? {
+  watcher = if self is :watching { some(start_command("L")) } else { none }
+  @settle()
+  watcher
 }
 
 pub fn remove(path: Str) { on_machine(() => top().remove_tree(path)) }
@@ -79,9 +94,10 @@ pub fn links_in(name: Str) -> List<Text> {
 }
 
 // The photos and tag files that aren't as they were at the start.
-pub fn changed_files() -> List<Text> {
-  changed =
-    files.filter(((path, text)) => path.starts_with("L/photos/") and read_file(path)?.bytes != text)
+pub fn changed_files(at_first: [(Str, [u8])] = files) -> List<Text> {
+  changed = at_first.filter(
+    ((path, text)) => path.starts_with("L/photos/") and read_file(path)?.bytes != text
+  )
   changed.map(((path, _)) => Text(path.trim_prefix("L/photos/")))
 }
 

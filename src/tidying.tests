@@ -1,7 +1,7 @@
 // The staff tidy up folders, both while the real main is watching and between runs with --once.
-import server/scenarios { HostProcess, main_host, start_command, wait }
+import server/scenarios { main_host, wait }
 import ./main as program
-import ./staff { album, note, text_of }
+import ./staff { Mode, album, note, text_of }
 
 const files: [(Str, [u8])] = [
   ("L/albums.txt", "Beaches = beach\nForts = fort\n"),
@@ -16,19 +16,6 @@ const files: [(Str, [u8])] = [
 ]
 
 const all_beaches = "bay.jpg>new/bay.jpg cove.jpg>new/cove.jpg reef.jpg>new/reef.jpg"
-
-type Mode = watching | once
-
-fn Mode.settle(self) {
-  if self is :watching { wait(12s) } else { staff.sync() }
-}
-
-// Lets the library settle, and returns the watcher if it's still running.
-fn Mode.start(self) -> HostProcess? {
-  watcher = if self is :watching { some(start_command("L")) } else { none }
-  @settle()
-  watcher
-}
 
 fn in_library(scene: fn()) {
   scenarios.run(program.main, autostart: false, settings: ["TZ=UTC"], files: files, scene)
