@@ -1,0 +1,69 @@
+// The staff write one tag in several ways.
+import server/scenarios { wait }
+import ./board { add_albums, all_beaches, changed_files, in_each_mode }
+import ./staff { album, text_of }
+
+test "a pasted definition keeps out the photos that it bars" with scenarios {
+  in_each_mode(mode => {
+    add_albums("A = beach and not “people”\nB = beach and not 'people'")
+    add_albums("C = beach and not\u{a0}people")
+    mode.settle()
+    for name in ["A", "B", "C"] { expect album(name) == "bay.jpg cove.jpg reef.jpg" }
+    expect not staff.exists("problems.txt")
+  })
+}
+
+test "a tag that's quoted in a tag file bars its photo, and can be taken off" with scenarios {
+  in_each_mode(mode => {
+    staff.write("photos/crowd.jpg.txt", "tags: beach, \"people\"\n")
+    add_albums("Quiet = beach and not people")
+    mode.settle()
+    expect album("Quiet") == "bay.jpg cove.jpg reef.jpg"
+
+    staff.add_link("Quiet", "crowd.jpg")
+    mode.settle()
+    expect text_of("photos/crowd.jpg.txt") == "tags: beach\n"
+  })
+}
+
+test "each spelling matches and is kept, and an added tag has the definition's" with scenarios {
+  in_each_mode(mode => {
+    tags = [("a", "St John’s"), ("b", "st  johns"), ("c", "St\u{a0}John's"), ("d", "St. John's")]
+    for (name, tag) in tags {
+      staff.write("photos/{name}.jpg", "pixels")
+      staff.write("photos/{name}.jpg.txt", "tags: {tag}\n")
+    }
+
+    add_albums("Town = “St John's”")
+    mode.settle()
+    expect album("Town") == "a.jpg b.jpg c.jpg" and changed_files().is_empty()
+    for (name, tag) in tags { expect text_of("photos/{name}.jpg.txt") == "tags: {tag}\n" }
+
+    staff.add_link("Town", "fort.jpg")
+    mode.settle()
+    expect text_of("photos/fort.jpg.txt") == "tags: fort, St John's\n"
+  })
+}
+
+test "a removal takes off every spelling of its tag, and leaves the others alone" with scenarios {
+  in_each_mode(mode => {
+    staff.write("photos/bay.jpg.txt", "tags: ‘Beach’, “print”, '', beach\n")
+    mode.settle()
+    expect album("Beaches") == all_beaches and not staff.exists("problems.txt")
+
+    staff.remove("albums/Beaches/bay.jpg")
+    mode.settle()
+    expect text_of("photos/bay.jpg.txt") == "tags: “print”, ''\n"
+  })
+}
+
+test "single quotes make no tag by themselves, and don't join words" with scenarios {
+  in_each_mode(mode => {
+    add_albums("Odd = beach and not ''\nLucia = 'St Lucia'")
+    if mode is :watching { wait(12s) } else { expect staff.run_once().exit_code == 1 }
+    expect album("Odd") == "(missing)" and album("Lucia") == "(missing)"
+    expect text_of("problems.txt").starts_with(
+      "albums.txt, line 3: a tag can't be empty\nalbums.txt, line 4: `and` or `or` is missing"
+    )
+  })
+}
