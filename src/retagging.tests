@@ -1,4 +1,5 @@
 import system { FakeDisk }
+import unicode
 import ./definitions { Definition }
 
 with Fs, Disk, FileInfo, FileControl = FakeDisk.new()
@@ -85,4 +86,57 @@ test "any tag that a definition may have can be added and taken off again" (piec
   expect photos.read_catalog(opened.top).members(definition.rule, today).has("bay.jpg")
   expect grant(opened, edit catalog, "bay.jpg", [request(definition, false)], today).size == 1
   expect Fs.files[tag_file] == original
+}
+
+table Mark     | text: Str {
+  nothing      | ""
+  single       | "'"
+  left_single  | "‘"
+  right_single | "’"
+  double       | "\""
+  left_double  | "“"
+  right_double | "”"
+}
+
+table Gap  | text: Str {
+  space    | " "
+  tab      | "\t"
+  no_break | "\u{a0}"
+}
+
+// One way to write the tag `st johns`.
+data Spelling { marks: [Mark; 3], gap: Gap, padding: [List<(Mark, Gap)>; 3], is_upper: Bool }
+
+fn Spelling.text(self) -> Text {
+  pads = @padding.map(pad => pad.map(((mark, gap)) => mark.text + gap.text).join(""))
+  text =
+    "{pads[0]}St{@gap.text}{pads[1]}{@marks[0].text}John{@marks[1].text}s{pads[2]}{@marks[2].text}"
+  if @is_upper { text.upper_ascii() } else { text }
+}
+
+// In a definition, a double quote would end the tag.
+fn Spelling.for_definition(self) -> Text {
+  @text().replace("\"", "").replace("“", "").replace("”", "")
+}
+
+test "however a tag is spelled, it's one tag, and other tags keep their spelling" (
+  in_file: [Spelling; 2],
+  in_definition: [Spelling; 2],
+) {
+  (open, close) = (each("\"", "“", "”"), each("\"", "“", "”"))
+  gap = each(Gap.all).text
+  wanted = in_definition.map(spelling => spelling.for_definition())
+  definition = definitions.parse(wanted.map(tag => "{open}{tag}{close}").join("{gap}or{gap}"))
+  others = "“St. John’s”, '', StJohns, \"St  Kitts\""
+  original = "tags: {in_file[0].text()}, {others}, {in_file[1].text()}\n"
+  (opened, found) = library_with(original)
+  var catalog = found
+  expect catalog.members(definition.rule, today).has("bay.jpg")
+
+  _ = grant(opened, edit catalog, "bay.jpg", [request(definition)], today)
+  expect Fs.files[tag_file] == original
+  _ = grant(opened, edit catalog, "bay.jpg", [request(definition, false)], today)
+  expect Fs.files[tag_file] == "tags: {others}\n"
+  _ = grant(opened, edit catalog, "bay.jpg", [request(definition)], today)
+  expect Fs.files[tag_file] == "tags: {others}, {unicode.trim(wanted[0])}\n"
 }
