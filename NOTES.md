@@ -9,8 +9,6 @@
   put them in the first. A move out of an album that's redefined or has no ledger goes the same way.
 - Several links are removed while a pass makes new ones, and only the new ones are left. Is that
   deleting the album? Today it is, so they come back with a note, even if their removal was meant.
-- Should curly quotes and no-break spaces in a definition be mistakes, or be read as plain ones? Today
-  they're part of the tag, so `not “people”` keeps out no photo that's tagged `people`.
 
 ## Rules that must always hold
 1. Once things settle, each album holds exactly the photos that match its definition and are within
@@ -27,6 +25,10 @@
 8. The watcher gives a new link a numbered name only if the plain name is in use in the settled album.
 9. Moving or renaming photos never changes a tag, even if the watcher is killed while it replaces
    their links.
+10. Two tags that differ only in case, in the quote marks `"` `'` `“` `”` `‘` `’` or in runs of spaces,
+    tabs and no-break spaces are one tag, both for filling albums and for deciding what's clear.
+11. No tag file is rewritten just to change a spelling, and an edit leaves the spelling of its other
+    tags alone.
 
 ## Other rules
 Changes by hand:

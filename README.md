@@ -37,7 +37,8 @@ exits with 2 if it can't start or its library goes, and `--once` exits with 1 if
 | problems.txt | Mistakes in those files, and failures. It goes when they do |
 
 A definition joins tags with `and`, `or`, `not` and parentheses. A tag of several words goes in
-quotes, and case doesn't matter. In both kinds of file, a line that begins with `#` is a comment.
+double quotes, straight or curly, and not in single ones. A no-break space separates words as a space
+does. In both kinds of file, a line that begins with `#` is a comment.
 
     Tobago online = "Trinidad and Tobago" and (web or social) and not people
 
@@ -47,6 +48,14 @@ A tag file has a `tags:` line. `from:` and `until:` are optional, and both days 
     tags: beach, web, Trinidad and Tobago
     from: 2027-01-01
     until: 2027-12-31
+
+**When tags are compared,** case and the six marks `"` `'` `“` `”` `‘` `’` are ignored. Any run of
+spaces, tabs or no-break spaces then counts as one space, and as nothing at either end. Any other
+punctuation is part of the tag, so `St John’s` is `st johns`, but isn't `St. John's`. A tag with nothing
+left of it is a mistake in a definition. In a tag file it matches nothing, and is left alone.
+
+Taking a tag off a photo takes off every spelling of it. One that's added is written as the definition
+spells it, without the double quotes, and the photo's other tags keep their spelling.
 
 There's **one clear way** when some set of tag changes does the job, and every other set that does
 includes it. Adding a photo to `beach and print` is clear, and so is removing one from `beach or reef`.
@@ -113,7 +122,8 @@ Before each pass, it checks that the library's path still leads to the folder th
 
 ## What's only tested
 
-Reading definitions and tag files, the notes, when passes are made, and all other work with the
+Reading definitions and tag files, which spellings are one tag (10), that spellings are kept (11), the
+notes, when passes are made, and all other work with the
 system, such as listing a folder and making the links in a plan. The tests compare the running watcher
 with a model, kill it, cut the power and fail the disk as it works, and delete or empty albums, move
 photos and move or remove links before each of its file operations. The scripts in test/ use a real

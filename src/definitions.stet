@@ -17,8 +17,6 @@ pub data Mistake { message: Text }
 
 type Word = tag(Text) | and_word | or_word | not_word | open | close
 
-const separators = ascii_set(" \t()\"")
-
 pub fn parse(text: Str) -> Definition {
   words = split_words(text)
   if words.size > max_words {
@@ -46,31 +44,41 @@ fn split_words(text: Str) -> List<Word> {
 fn first_word(text: Str) -> (Word, Str) {
   if text.strip_prefix("(") is some(rest) { return (:open, rest) }
   if text.strip_prefix(")") is some(rest) { return (:close, rest) }
-  if text.strip_prefix("\"") is some(quoted) {
-    (name, some(rest)) = quoted.cut('"') else fail Mistake { message: "a quote isn't closed" }
+  if after_quote(text) is some(quoted) {
+    (name, closing) = unicode.split_prefix_where(quoted, c => not rules.is_double_quote(c))
+    rest = after_quote(closing) else fail Mistake { message: "a quote isn't closed" }
     return (tag_named(name), rest)
   }
 
-  end = text.find_in(separators) else text.size
-  word: Word = match text[..end].lower_ascii() {
+  (name, rest) = unicode.split_prefix_where(text, c => not ends_word(c))
+  word: Word = match name.lower_ascii() {
     "and" => :and_word
     "or" => :or_word
     "not" => :not_word
-    else => tag_named(text[..end])
+    else => tag_named(name)
   }
 
-  (word, text[end..])
+  (word, rest)
+}
+
+fn after_quote(text: Str) -> Str? {
+  (first, size) = try text.decode_char(0)
+  if rules.is_double_quote(first) { text[size..] } else { none }
+}
+
+fn ends_word(c: Char) -> Bool {
+  c is '(' | ')' or rules.is_spacing(c) or rules.is_double_quote(c)
 }
 
 // Any of these tags may be written to a tag file, so each has to read back from there as one tag.
 fn tag_named(name: Str) -> Word {
   tag = unicode.trim(name)
-  if tag.is_empty() { fail Mistake { message: "a tag can't be empty" } }
+  if rules.key_of(tag).is_empty() { fail Mistake { message: "a tag can't be empty" } }
   if tag.has(',') {
     fail Mistake { message: "join tags with `and` or `or`, and not with a comma" }
   }
 
-  if tag.chars.any(c => c.is_unsafe_to_print()) {
+  if tag.chars.any(c => c.is_unsafe_to_print() and not rules.is_spacing(c)) {
     fail Mistake { message: "a tag can't have a control character" }
   }
 

@@ -31,8 +31,8 @@ test "each mistake is explained" {
   for text in ["(a", "a)"] { expect mistake_in(text) == "the parentheses don't match" }
   expect mistake_in("St Lucia").contains("needs quotes")
   expect mistake_in("a, b").contains("comma")
-  expect mistake_in(`"a`) == "a quote isn't closed"
-  expect mistake_in(`" "`) == "a tag can't be empty"
+  for text in [`"a`, "“a", "a”"] { expect mistake_in(text) == "a quote isn't closed" }
+  for text in [`" "`, "“”", "‘’", `"' '"`] { expect mistake_in(text) == "a tag can't be empty" }
   expect mistake_in("a\rb") == "a tag can't have a control character"
 }
 

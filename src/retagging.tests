@@ -67,6 +67,8 @@ table Piece  | text: Str {
   accent     | "\u{301}"
   space      | " "
   wide_space | "\u{a0}"
+  tab        | "\t"
+  apostrophe | "’"
   mark       | "\u{feff}"
   comment    | "#"
   field      | "until: 2020-01-01"

@@ -1,8 +1,23 @@
 // A rule says which tags a photo must have, or must not have, to be in an album.
 import unicode
 
-// Tags are compared by their keys, so "Curaçao" and "curaçao" are the same tag.
-pub fn key_of(tag: Str) -> Text { unicode.name_key(tag) }
+// Tags are compared by their keys, so `St John’s` and `st  johns` are the same tag. A tag that's
+// all quote marks and spacing has an empty key.
+pub fn key_of(tag: Str) -> Text {
+  var plain = ""
+  for c in tag.chars {
+    if is_spacing(c) {
+      if not plain.ends_with(" ") { plain.push(' ') }
+    } else if not is_double_quote(c) and c is not '\'' | '‘' | '’' {
+      plain.push_char(c)
+    }
+  }
+
+  unicode.name_key(plain)
+}
+
+pub fn is_spacing(c: Char) -> Bool { c is ' ' | '\t' | '\u{a0}' }
+pub fn is_double_quote(c: Char) -> Bool { c is '"' | '“' | '”' }
 
 // The keys of a photo's tags.
 pub type Tags = Set<Text>

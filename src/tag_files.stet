@@ -58,7 +58,9 @@ pub fn parse(text: Str) -> TagFile {
     fail Mistake { message: "its until: date is before its from: date" }
   }
 
-  TagFile { tags: Set.of(split_tags(listed).map(tag => rules.key_of(tag))), from, until }
+  var tags = Set.of(split_tags(listed).map(tag => rules.key_of(tag)))
+  tags.swap_remove("")
+  TagFile { tags, from, until }
 }
 
 pub fn reads_as(text: [u8], expected: TagFile) -> Bool {

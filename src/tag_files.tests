@@ -10,6 +10,7 @@ test "tags and dates are read, whichever editor wrote them" {
   expect parse("# A. Joseph\n\ntags: beach, St Lucia\nuntil: 2027-12-31\n") == expected
   expect parse("\u{feff}Until : 2027-12-31 \r\nTAGS:Beach,,st lucia,beach,\r\n") == expected
   expect parse("tags:") == TagFile { tags: Set() }
+  expect parse("tags: '', “ ”") == TagFile { tags: Set() }
 }
 
 test "a photo may be used on its first and last days" {
