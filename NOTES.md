@@ -80,7 +80,7 @@ Albums:
 - Removing all the links of an album that had several counts as deleting it. That's so even if the
   watcher makes new links as they go, and the links that it was changing count among the several.
 - While albums.txt has a mistake or is missing, no album is removed, and one whose line can't be read
-  keeps its last definition.
+  keeps its last definition, even one that only an earlier version allowed, such as `not ''`.
 - Any other folder in albums/ is left alone, and is listed in problems.txt unless it's empty.
 - A definition has at most 1,000 words, and a name at most 200 bytes. A note lists at most ten choices.
 - If a note's file can never be written, as when it's read-only, the album is still restored, and the

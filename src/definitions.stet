@@ -17,8 +17,18 @@ pub data Mistake { message: Text }
 
 type Word = tag(Text) | and_word | or_word | not_word | open | close
 
-pub fn parse(text: Str) -> Definition {
-  words = split_words(text)
+// In the earlier one, curly quotes and no-break spaces are part of a word, and `''` is a tag.
+type Syntax = current | earlier
+
+pub fn parse(text: Str) -> Definition { parse_as(text, :current) }
+
+// An album's ledger may have a definition that only an earlier version of the program allowed.
+pub fn parse_saved(text: Str) -> Definition {
+  parse(text) catch _ { parse_as(text, :earlier) }
+}
+
+fn parse_as(text: Str, syntax: Syntax) -> Definition {
+  words = split_words(text, syntax)
   if words.size > max_words {
     fail Mistake { message: "it has more than {max_words} words" }
   }
@@ -29,10 +39,10 @@ pub fn parse(text: Str) -> Definition {
   Definition { text: unicode.trim(text), rule, spellings: parser.spellings }
 }
 
-fn split_words(text: Str) -> List<Word> {
+fn split_words(text: Str, syntax: Syntax) -> List<Word> {
   var words = List<Word>(), rest = unicode.trim(text)
   while not rest.is_empty() {
-    (word, after) = first_word(rest)
+    (word, after) = first_word(rest, syntax)
     words.push(word)
     rest = unicode.trim(after)
   }
@@ -41,39 +51,46 @@ fn split_words(text: Str) -> List<Word> {
 }
 
 // Returns the word that the text starts with, and what follows it.
-fn first_word(text: Str) -> (Word, Str) {
+fn first_word(text: Str, syntax: Syntax) -> (Word, Str) {
   if text.strip_prefix("(") is some(rest) { return (:open, rest) }
   if text.strip_prefix(")") is some(rest) { return (:close, rest) }
-  if after_quote(text) is some(quoted) {
-    (name, closing) = unicode.split_prefix_where(quoted, c => not rules.is_double_quote(c))
-    rest = after_quote(closing) else fail Mistake { message: "a quote isn't closed" }
-    return (tag_named(name), rest)
+  if after_quote(text, syntax) is some(quoted) {
+    (name, closing) = unicode.split_prefix_where(quoted, c => not is_quote(c, syntax))
+    rest = after_quote(closing, syntax) else fail Mistake { message: "a quote isn't closed" }
+    return (tag_named(name, syntax), rest)
   }
 
-  (name, rest) = unicode.split_prefix_where(text, c => not ends_word(c))
+  (name, rest) = unicode.split_prefix_where(text, c => not ends_word(c, syntax))
   word: Word = match name.lower_ascii() {
     "and" => :and_word
     "or" => :or_word
     "not" => :not_word
-    else => tag_named(name)
+    else => tag_named(name, syntax)
   }
 
   (word, rest)
 }
 
-fn after_quote(text: Str) -> Str? {
+fn after_quote(text: Str, syntax: Syntax) -> Str? {
   (first, size) = try text.decode_char(0)
-  if rules.is_double_quote(first) { text[size..] } else { none }
+  if is_quote(first, syntax) { text[size..] } else { none }
 }
 
-fn ends_word(c: Char) -> Bool {
-  c is '(' | ')' or rules.is_spacing(c) or rules.is_double_quote(c)
+fn ends_word(c: Char, syntax: Syntax) -> Bool {
+  c is '(' | ')' | ' ' | '\t' or is_quote(c, syntax) or (syntax is :current and rules.is_spacing(c))
+}
+
+fn is_quote(c: Char, syntax: Syntax) -> Bool {
+  c == '"' or (syntax is :current and rules.is_double_quote(c))
 }
 
 // Any of these tags may be written to a tag file, so each has to read back from there as one tag.
-fn tag_named(name: Str) -> Word {
+fn tag_named(name: Str, syntax: Syntax) -> Word {
   tag = unicode.trim(name)
-  if rules.key_of(tag).is_empty() { fail Mistake { message: "a tag can't be empty" } }
+  if rules.key_of(tag).is_empty() and syntax is :current {
+    fail Mistake { message: "a tag can't be empty" }
+  }
+
   if tag.has(',') {
     fail Mistake { message: "join tags with `and` or `or`, and not with a comma" }
   }

@@ -205,7 +205,7 @@ fn definition_of(name: Str, list: AlbumList, seen: Contents) -> Definition? {
   if list.albums.get(name) is some(definition) { return definition }
   ledger = try seen.ledger
   if list.mistakes.is_empty() or ledger.definition == retired.text { return retired }
-  definitions.parse(ledger.definition) catch _ { return none }
+  definitions.parse_saved(ledger.definition) catch _ { return none }
 }
 
 // They're the same albums, except that some are no longer settled.

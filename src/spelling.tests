@@ -1,4 +1,5 @@
 // The staff write one tag in several ways.
+import json
 import server/scenarios { wait }
 import ./board { add_albums, all_beaches, changed_files, in_each_mode }
 import ./staff { album, text_of }
@@ -65,5 +66,18 @@ test "single quotes make no tag by themselves, and don't join words" with scenar
     expect text_of("problems.txt").starts_with(
       "albums.txt, line 3: a tag can't be empty\nalbums.txt, line 4: `and` or `or` is missing"
     )
+  })
+}
+
+test "an album keeps a definition that only an earlier version allowed, and photos still expire"
+    with scenarios {
+  board.in_mode(:once, () => {
+    definition = "beach and not {each("''", "“crowd", "big\u{a0}crowd", `"a “big” crowd"`)}"
+    staff.write("albums.txt", "Beaches = {definition}\nForts = fort")
+    ledger = text_of("albums/Beaches/.ledger")
+    staff.write("albums/Beaches/.ledger", ledger.replace(`"beach"`, json.encode(definition)))
+    staff.write("photos/cove.jpg.txt", "tags: beach\nuntil: 2027-02-28\n")
+    expect staff.run_once().exit_code == 1 and text_of("problems.txt").contains("line 1")
+    expect album("Beaches") == "bay.jpg crowd.jpg reef.jpg"
   })
 }
