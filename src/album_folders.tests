@@ -410,3 +410,39 @@ test "whatever fails, a link that's put back or rewritten keeps its name" with s
     expect album("Beaches") == links.sorted().join(" ")
   })
 }
+
+test "whatever fails, a link that was moved into another album's folder comes back" with scenarios {
+  set_time_limit(120s)
+  with_work_to_do(() => {
+    make_removals_clear()
+    sync()
+
+    // Beaches is updated first, so the folder goes before the link is back.
+    staff.make_folder("albums/Beaches/best")
+    staff.move("albums/Print/bay.jpg", "albums/Beaches/best/bay.jpg")
+    run_with_faults()
+    recover()
+    expect_work_done_and_no_tags_changed()
+
+    staff.remove("albums/Print/bay.jpg")
+    sync()
+    expect text_of("photos/bay.jpg.txt") == "tags: beach\n"
+  })
+}
+
+test "a link that's moved into another album's folder at any moment comes back" with scenarios {
+  set_time_limit(120s)
+  with_work_to_do(() => {
+    staff.make_folder("albums/Print/best")
+    if each(false, true) { staff.add_link("Print/best", "dunes.jpg") }
+    _ = meddle(() => {
+      if staff.exists("albums/Print/best") {
+        staff.move("albums/Beaches/dunes.jpg", "albums/Print/best/cover.jpg")
+      }
+    })
+
+    expect_work_done_and_no_tags_changed()
+    expect note("Beaches").contains("The link to dunes.jpg")
+      == staff.exists("albums/Print.set-aside/best/cover.jpg")
+  })
+}

@@ -1,5 +1,5 @@
 // The staff drag links into folders inside other albums.
-import server/scenarios { wait }
+import server/scenarios { main_host, wait }
 import ./board { all_beaches, changed_files, in_each_mode, in_mode }
 import ./staff { album, note, text_of }
 
@@ -43,5 +43,68 @@ test "it's undone even if the folder is set aside long before the album settles"
     expect staff.exists("albums/Forts.set-aside/best")
     wait(12s)
     expect_bay_to_be_back()
+  })
+}
+
+test "it's undone whichever album is busy, and the link can then be removed" with scenarios {
+  in_mode(:watching, () => {
+    drag("Beaches/bay.jpg", each("Forts/best/bay.jpg", "Forts/best/old/.cover.jpg"))
+    if each(true, false) { staff.remove("albums/Forts/.ledger") }
+    (busy, link) = each(("Beaches", "reef.jpg"), ("Forts", "fort.jpg"))
+
+    // While another link has its name, the missing one looks overwritten and not removed.
+    keep_busy(busy, link, "bay.jpg")
+    wait(12s)
+    expect_bay_to_be_back()
+
+    staff.remove("albums/Beaches/bay.jpg")
+    wait(12s)
+    expect text_of("photos/bay.jpg.txt") == "tags: print\n"
+  })
+}
+
+test "such a move adds no tag, and nor does a link that's added along with it" with scenarios {
+  in_each_mode(mode => {
+    board.add_albums("Quiet = not people")
+    mode.settle()
+    drag("Quiet/bay.jpg", "Beaches/best/bay.jpg")
+    is_added = each(false, true)
+    if is_added { staff.add_link("Forts", "bay.jpg") }
+    mode.settle()
+    expect changed_files().is_empty() and album("Quiet") == "bay.jpg cove.jpg fort.jpg reef.jpg"
+    expect note("Quiet").contains("bay.jpg") and note("Forts").contains("bay.jpg") == is_added
+  })
+}
+
+test "if all of an album's links go into another's folder, its note names each" with scenarios {
+  in_each_mode(mode => {
+    for link in all_beaches.words() { drag("Beaches/{link}", "Forts/best/{link}") }
+    mode.settle()
+    expect_bay_to_be_back()
+    expect all_beaches.words().all(link => note("Beaches").contains(link))
+  })
+}
+
+test "a link that may be in another album's unreadable folder comes back" with scenarios {
+  in_mode(:watching, () => {
+    drag("Beaches/bay.jpg", "Forts/best/private/bay.jpg")
+    main_host().edit_disk(disk => {
+      disk.denied = ["L/albums/Forts/best/private", "L/albums/Forts.set-aside/best/private"]
+    })
+
+    if each(false, true) { keep_busy("Beaches", "reef.jpg", "cover.jpg") }
+    wait(12s)
+    expect_bay_to_be_back()
+  })
+}
+
+test "a link that ends up in a hidden folder, or in no album, has been removed" with scenarios {
+  in_each_mode(mode => {
+    drag("Beaches/bay.jpg", "Forts/best/bay.jpg")
+    wait(2s)
+    folder = each("Forts/.trash", "Forts/best/.trash", "Forts.set-aside/old", "Other/best")
+    drag("Forts/best/bay.jpg", "{folder}/bay.jpg")
+    if mode is :watching { wait(12s) } else { _ = staff.run_once() }
+    expect text_of("photos/bay.jpg.txt") == "tags: print\n"
   })
 }

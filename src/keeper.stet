@@ -311,6 +311,12 @@ fn grant_requests(
     }
   }
 
+  // No removal changes a photo's tags while any album has a folder that may have its link.
+  claim before retagging.grant(_, _, photo, asked, _) {
+    (every request in asked { request.is_added })
+      or every album in old albums { not album.seen.nested.may_have(photo) }
+  }
+
   // If the record is damaged, any change by hand may be what's left of a refused move.
   earlier = undoing.load(library.top)
   half_undone = earlier?.photos else changed_photos(albums, _ => true)

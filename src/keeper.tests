@@ -34,7 +34,7 @@ type Step =
   | describe(Photo, Bits, Day, Day)
   | add_or_remove(Collection, Photo)
   | move(Collection, Collection, Photo)
-  | sort_into_folder(Collection, Photo)
+  | sort_into_folder(Collection, Collection, Photo)
   | delete(Collection)
   | next_day
   | kill
@@ -93,10 +93,10 @@ fn Model.take(edit self, step: Step) -> List<Collection> {
       staff.move("albums/{from.name}/{photo.name}", "albums/{to.name}/{photo.name}")
       if not @ask(photo, [(from, false), (to, true)]) { return [from, to] }
     }
-    :sort_into_folder(album, photo) => if @holds(album, photo) {
-      staff.make_folder("albums/{album.name}/best")
-      staff.move("albums/{album.name}/{photo.name}", "albums/{album.name}/best/{photo.name}")
-      return [album]
+    :sort_into_folder(from, to, photo) => if @holds(from, photo) {
+      staff.make_folder("albums/{to.name}/best")
+      staff.move("albums/{from.name}/{photo.name}", "albums/{to.name}/best/{photo.name}")
+      return [from]
     }
     :delete(album) => {
       staff.remove("albums/{album.name}")
