@@ -21,7 +21,8 @@
 5. A link that's added or removed by hand changes tags only if there's one clear way to do it.
    Otherwise the album is restored, and a note explains the choices.
 6. A tag edit changes only those tags. It never changes a usage date, or anything else in the file.
-7. A photo never loses or gains a tag because its link was moved about inside its own album.
+7. A photo never loses or gains a tag because its link was moved about inside its own album, or into a
+   visible folder inside any album.
 8. The watcher gives a new link a numbered name only if the plain name is in use in the settled album.
 9. Moving or renaming photos never changes a tag, even if the watcher is killed while it replaces
    their links.
@@ -56,8 +57,13 @@ Changes by hand:
 - A link that's moved into a folder inside its album, at any depth and under any name, comes back at
   the top under the name that it had, if its photo still belongs. The folder is set aside, and the
   note names the photo. A link in such a folder never adds a tag.
-- If such a folder can't be read, or is nested too deep for the system's paths (over 3,072 bytes in
-  the library), every link that's missing from the album is taken to be in it.
+- If a removal is undone because the photo has a link in a folder inside another album, so are the
+  other changes to that photo's links. The link still counts once its folder has been set aside, for
+  as long as some album is missing the photo's link.
+- If a folder in an album can't be read, or is nested too deep for the system's paths (over 3,072
+  bytes in the library), every link that's missing from any album is taken to be in it.
+- The same goes while the watcher's file albums/.moved-folders is damaged or can't be read. While it
+  can't be read, no folder is set aside, and problems.txt says so.
 - A link that's moved over a real file just before that's set aside is moved back. If the watcher is
   killed or the disk fails in between, it counts as removed.
 - A link to anything but a photo is removed, with a note. So is a link to an album's link that has

@@ -62,9 +62,13 @@ includes it. Adding a photo to `beach and print` is clear, and so is removing on
 Removing one from `beach and print` isn't.
 
 A link that's moved into a folder inside its own album hasn't been removed. It comes back, the folder
-is set aside, and the note names the photo. One that's given a hidden name comes back too. A new link
-gets its photo's file name, or the lowest free number if another link has that, as in `bay (2).jpg`.
-NOTES.md has the finer rules.
+is set aside, and the note names the photo. One that's given a hidden name comes back too. A removal is
+also undone whenever a link to that photo is in a folder inside another album, and the note of the
+album that it left names it. A link that's moved into a hidden folder, or to somewhere that's in no
+album, has been removed.
+
+A new link gets its photo's file name, or the lowest free number if another link has that, as in
+`bay (2).jpg`. NOTES.md has the finer rules.
 
 ## What's proved
 

@@ -6,6 +6,7 @@ import system
 import ./layout
 import ./ledgers { Contents, FolderId, Ledger, Nested }
 import ./library { Library, may_pass }
+import ./moved_folders
 import ./plans { Entry, Item, Links, Plan }
 
 pub const ledger_name = ".ledger"
@@ -87,17 +88,23 @@ fn find_hidden(
   }
 }
 
-// Adds the links that are in a folder, and in those below it that aren't hidden.
-fn find_nested(library: Library, path: Str, edit nested: Nested) {
+// Adds the links that are in a folder, and in those below it that aren't hidden. It skips the names
+// in `except`.
+pub fn find_nested(library: Library, path: Str, edit nested: Nested, except: Set<Text> = Set()) {
   folder = library.top.subfolder(path) catch e { return pass_over(e, edit nested) }
   found = folder.walk(
-    enter: below => not layout.is_hidden(layout.file_name(below)) and not is_too_deep(path, below),
+    enter: below => {
+      not (layout.is_hidden(layout.file_name(below))
+        or is_too_deep(path, below)
+        or except.has(below))
+    },
     on_failure: (_, e) => pass_over(e, edit nested),
   ) catch e {
     return pass_over(e, edit nested)
   }
 
   for entry in found {
+    if except.has(entry.name) { continue }
     if is_too_deep(path, entry.name) { nested.is_partial = true }
     item = item_of(library, folder, path, entry) catch e {
       pass_over(e, edit nested)
@@ -334,9 +341,21 @@ fn replace_ledger(top: io.Folder, ledger: Ledger) {
 
 // Returns the photos whose links couldn't be changed, and the first failure.
 fn change_links(library: Library, album: Str, plan: Plan) -> (Set<Text>, io.Error?) {
-  var failed = Set<Text>(), failure: io.Error? = none
+  // A folder may have another album's link, so it isn't set aside until that's on record.
+  claim before take_out(_, name, entry, _) {
+    name == album and (entry.item is not :folder or moved_folders.begin(_, album) returned _)
+  }
+
+  var failed = Set<Text>(), failure: io.Error? = none, may_move_folders = false
   for entry in plan.taken_out {
-    take_out(library, album, entry, plan.kept) catch e {
+    {
+      if entry.item is :folder and not may_move_folders {
+        moved_folders.begin(library.top, album)
+        may_move_folders = true
+      }
+
+      take_out(library, album, entry, plan.kept)
+    } catch e {
       if entry.photo() is some(photo) { failed.add(photo) }
       if failure is none { failure = e }
     }

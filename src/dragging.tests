@@ -108,3 +108,27 @@ test "a link that ends up in a hidden folder, or in no album, has been removed" 
     expect text_of("photos/bay.jpg.txt") == "tags: print\n"
   })
 }
+
+test "a link that was set aside earlier doesn't stop a later removal" with scenarios {
+  in_mode(:watching, () => {
+    drag("Beaches/bay.jpg", "Forts/best/bay.jpg")
+    wait(12s)
+    drag("Beaches/cove.jpg", "Forts/best/cove.jpg")
+    staff.remove("albums/Beaches/bay.jpg")
+    keep_busy("Beaches", "reef.jpg", "cover.jpg")
+    wait(12s)
+    expect changed_files() == ["bay.jpg.txt"] and not staff.exists("albums/.moved-folders")
+  })
+}
+
+test "the link comes back even if the record of its folder is spoiled" with scenarios {
+  in_mode(:watching, () => {
+    drag("Beaches/bay.jpg", "Forts/best/bay.jpg")
+    keep_busy("Beaches", "reef.jpg", "cover.jpg")
+    record = "albums/.moved-folders"
+    staff.remove(record)
+    if each(true, false) { staff.write(record, "\{") } else { staff.make_folder(record) }
+    wait(12s)
+    expect_bay_to_be_back()
+  })
+}

@@ -6,8 +6,9 @@ import ./album_folders
 import ./album_list { AlbumList }
 import ./definitions { Definition }
 import ./layout
-import ./ledgers { Contents, HandChange }
+import ./ledgers { Contents, HandChange, Nested }
 import ./library { Library, may_pass }
+import ./moved_folders
 import ./notes
 import ./photos { Catalog }
 import ./plans { Plan }
@@ -94,7 +95,7 @@ pub fn Keeper.pass(edit self, library: Library, today: Date) -> Outcome {
   }
 
   // Updating an album forgets its changes by hand, so that waits until they've been decided.
-  claim before Keeper.update(_, _, album, _, _, day, _) {
+  claim before Keeper.update(_, _, album, _, _, _, day, _) {
     day == today
       and album.is_settled
       and (album.hand_changes.is_empty() or grant_requests returned _)
@@ -102,8 +103,15 @@ pub fn Keeper.pass(edit self, library: Library, today: Date) -> Outcome {
 
   list = library.read_album_list()
   var outcome = Outcome { problems: list.mistakes, has_failed: list.has_failed }
-  (found, saw_all) = @look_at_albums(library, list, edit outcome)
-  var albums = found
+  (found, saw_all_albums) = @look_at_albums(library, list, edit outcome)
+  var albums = found, saw_all = saw_all_albums
+  set_aside = moved_folders.links(library) catch e {
+    outcome.add_failure(e)
+    saw_all = false
+    Nested {}
+  }
+
+  in_folders = links_in_folders(albums, set_aside)
   hold_back_related(edit albums)
   var catalog = photos.read_catalog(library.top)
   outcome.problems += catalog.problems()
@@ -113,7 +121,7 @@ pub fn Keeper.pass(edit self, library: Library, today: Date) -> Outcome {
   // again, and has nothing left to edit.
   var refused: Undoing? = none
   if saw_all {
-    refused = grant_requests(library, edit albums, edit catalog, today) catch e {
+    refused = grant_requests(library, edit albums, edit catalog, in_folders, today) catch e {
       outcome.add_failure(e)
       none
     }
@@ -125,7 +133,8 @@ pub fn Keeper.pass(edit self, library: Library, today: Date) -> Outcome {
     is_decided =
       refused is not none or (album.hand_changes.is_empty() and album.doubted_additions.is_empty())
     if album.is_settled and is_decided {
-      album.is_updated = @update(library, album, catalog, undecided, today, edit outcome)
+      album.is_updated =
+        @update(library, album, catalog, undecided, in_folders, today, edit outcome)
     }
   }
 
@@ -133,6 +142,7 @@ pub fn Keeper.pass(edit self, library: Library, today: Date) -> Outcome {
     forget_undone(library, moves, albums) catch e { outcome.add_failure(e) }
   }
 
+  moved_folders.forget_restored(library) catch e { outcome.add_failure(e) }
   library.publish_problems(outcome.problems) catch e { outcome.add_failure(e) }
   for problem in outcome.problems {
     if not @logged.has(problem) { log(problem) }
@@ -206,6 +216,23 @@ fn definition_of(name: Str, list: AlbumList, seen: Contents) -> Definition? {
   ledger = try seen.ledger
   if list.mistakes.is_empty() or ledger.definition == retired.text { return retired }
   definitions.parse_saved(ledger.definition) catch _ { return none }
+}
+
+spec fn has_nested_links_of(links: Nested, albums: [Album]) -> Bool {
+  every album in albums {
+    every photo: Text {
+      links.may_have(photo) or not album.seen.nested.may_have(photo)
+    }
+  }
+}
+
+fn links_in_folders(albums: [Album], set_aside: Nested) -> Nested {
+  claim has_nested_links_of(result, albums)
+  claim every photo: Text { result.may_have(photo) or not set_aside.may_have(photo) }
+
+  var links = set_aside
+  for album in albums { links.add_all(album.seen.nested) }
+  links
 }
 
 // They're the same albums, except that some are no longer settled.
@@ -294,9 +321,11 @@ fn grant_requests(
   library: Library,
   edit albums: List<Album>,
   edit catalog: Catalog,
+  in_folders: Nested,
   today: Date,
 ) -> Undoing {
   proved require splits_no_move(albums)
+  proved require has_nested_links_of(in_folders, albums)
 
   // A photo's changes are decided together, whichever albums they're in.
   claim before retagging.grant(_, _, photo, asked, _) {
@@ -329,8 +358,12 @@ fn grant_requests(
   }
 
   for photo, asked in by_photo {
+    // Such a link is explained as it's put back, so only an addition along with it needs a refusal.
+    is_in_folder = in_folders.may_have(photo) and asked.any(request => not request.is_added)
+    if is_in_folder and not asked.any(request => request.is_added) { continue }
+
     changes = {
-      if moves.photos.has(photo) { fail Refusal.half_undone }
+      if is_in_folder or moves.photos.has(photo) { fail Refusal.half_undone }
       retagging.grant(library, edit catalog, photo, asked, today)
     } catch refusal {
       if asked.size > 1 { moves.photos.add(photo) }
@@ -379,6 +412,7 @@ fn Keeper.update(
   album: Album,
   catalog: Catalog,
   undecided: Set<Text>,
+  in_folders: Nested,
   today: Date,
   edit outcome: Outcome,
 ) -> Bool {
@@ -409,7 +443,7 @@ fn Keeper.update(
     return false
   }
 
-  var reasons = album.refusals + notes.for_plan(name, definition.text, seen, plan)
+  var reasons = album.refusals + notes.for_plan(name, definition.text, seen, plan, in_folders)
   if seen.folder is none and @filled.has(name) { reasons.push(notes.deleted) }
 
   // The note comes first, so that no failure leaves an album restored with no explanation. But one

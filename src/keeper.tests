@@ -96,7 +96,7 @@ fn Model.take(edit self, step: Step) -> List<Collection> {
     :sort_into_folder(from, to, photo) => if @holds(from, photo) {
       staff.make_folder("albums/{to.name}/best")
       staff.move("albums/{from.name}/{photo.name}", "albums/{to.name}/best/{photo.name}")
-      return [from]
+      return [from, to]
     }
     :delete(album) => {
       staff.remove("albums/{album.name}")

@@ -33,6 +33,7 @@ pub fn file_name(path: Str) -> Str {
 pub spec fn is_own_file(path: Str) -> Bool {
   path == "problems.txt"
     or path == "albums/.undoing"
+    or path == "albums/.moved-folders"
     or path == "albums/.ledger-draft"
     or (path.starts_with("albums/") and (path.ends_with("/.ledger") or path.ends_with("/.stamp")))
 }

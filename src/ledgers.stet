@@ -63,6 +63,15 @@ pub data Nested {
 
 pub fn Nested.may_have(self, photo: Str) -> Bool { @is_partial or @photos.has(photo) }
 
+pub fn Nested.add_all(edit self, other: Nested) {
+  claim every photo: Text {
+    @may_have(photo) == ((old self).may_have(photo) or other.may_have(photo))
+  }
+
+  @photos.add_all(other.photos)
+  if other.is_partial { @is_partial = true }
+}
+
 // Someone has added a link to this photo, or removed its link.
 pub data HandChange { photo: Text, is_added: Bool }
 
@@ -231,6 +240,13 @@ pub fn Contents.doubted_additions(self, definition: Str) -> Set<Text> {
   linked = linked_photos(@entries)
   ledger = @ledger else return linked
   linked.filter(photo => not ledger.links.has(photo) and not ledger.changing.has(photo))
+}
+
+// The photos whose links have left the album's top, whether or not that asks for an edit just now.
+pub fn Contents.missing_photos(self) -> List<Text> {
+  ledger = @ledger else return []
+  linked = linked_photos(@entries)
+  ledger.links.keys().filter(photo => not linked.has(photo))
 }
 
 // Whether the folder is exactly as the watcher left it.

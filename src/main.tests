@@ -150,7 +150,14 @@ test "whichever of the watcher's files is damaged, the library mends itself" (ju
     with scenarios {
   set_time_limit(120s)
   in_library(() => {
-    file = each(".undoing", ".ledger-draft", "Print/.ledger", "Print/.stamp", "Print/.leaving")
+    file = each(
+      ".undoing",
+      ".moved-folders",
+      ".ledger-draft",
+      "Print/.ledger",
+      "Print/.stamp",
+      "Print/.leaving",
+    )
     staff.write("albums/{file}", junk)
     staff.move("albums/Beaches/dunes.jpg", "albums/Print/dunes.jpg")
     move_clock(24h)

@@ -2,7 +2,7 @@
 import io
 import time { Date }
 import ./layout
-import ./ledgers { Contents, Doubt }
+import ./ledgers { Contents, Doubt, Nested }
 import ./library { Library }
 import ./plans { Entry, Plan }
 import ./requests { Refusal, Request }
@@ -20,8 +20,14 @@ table doubted(doubt: Doubt) -> Text {
 }
 
 // Explains the parts of a plan that undo what someone did to a folder, apart from changes that
-// asked for a tag edit.
-pub fn for_plan(album: Str, definition: Str, seen: Contents, plan: Plan) -> List<Text> {
+// were refused a tag edit. `in_folders` has the links in the folders inside every album.
+pub fn for_plan(
+  album: Str,
+  definition: Str,
+  seen: Contents,
+  plan: Plan,
+  in_folders: Nested,
+) -> List<Text> {
   var notes = plan.taken_out.filter_map(entry => for_unwanted(album, entry))
   if seen.folder is none or seen.is_undisturbed() or plan.is_empty() { return notes }
   doubt = seen.doubt(definition)
@@ -48,6 +54,8 @@ pub fn for_plan(album: Str, definition: Str, seen: Contents, plan: Plan) -> List
       notes.push(put_back(photo, "was overwritten"))
     } else if seen.nested.is_partial or ledger.changing.has(photo) {
       notes.push(put_back(photo, "may have been moved into a folder"))
+    } else if in_folders.may_have(photo) {
+      notes.push(put_back(photo, "may have been moved into a folder in another album"))
     }
   }
 
