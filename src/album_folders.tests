@@ -446,3 +446,31 @@ test "a link that's moved into another album's folder at any moment comes back" 
       == staff.exists("albums/Print.set-aside/best/cover.jpg")
   })
 }
+
+test "a folder that has another album's link can be moved at any moment" with scenarios {
+  set_time_limit(120s)
+  with_work_to_do(() => {
+    staff.make_folder("albums/Print/best")
+    staff.move("albums/Beaches/dunes.jpg", "albums/Print/best/dunes.jpg")
+    to = each("Print/better", "Beaches/best")
+    _ = meddle(() => {
+      if staff.exists("albums/Print/best") { staff.move("albums/Print/best", "albums/{to}") }
+    })
+
+    expect_work_done_and_no_tags_changed()
+  })
+}
+
+test "whatever fails, a folder counts in an album whose line has a mistake" with scenarios {
+  set_time_limit(120s)
+  with_work_to_do(() => {
+    list = text_of("albums.txt")
+    staff.write("albums.txt", "{list} and")
+    staff.make_folder("albums/Print/best")
+    staff.move("albums/Beaches/dunes.jpg", "albums/Print/best/dunes.jpg")
+    run_with_faults()
+    staff.write("albums.txt", list)
+    recover()
+    expect_work_done_and_no_tags_changed()
+  })
+}
