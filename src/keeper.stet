@@ -21,6 +21,7 @@ pub type Keeper {
   settler: Settler,
   filled: Set<Text> = Set(),  // the albums that this run has had in step
   logged: Set<Text> = Set(),  // the problems that have been logged, and that haven't gone since
+  in_folders: Nested = Nested {},  // the links that the last pass found in albums' folders
 }
 
 pub fn Keeper.new(settling_time: Duration) -> Keeper {
@@ -112,7 +113,8 @@ pub fn Keeper.pass(edit self, library: Library, today: Date) -> Outcome {
   }
 
   in_folders = links_in_folders(albums, set_aside)
-  hold_back_related(edit albums)
+  hold_back_related(edit albums, lost_from_folders(albums, @in_folders, in_folders))
+  @in_folders = in_folders
   var catalog = photos.read_catalog(library.top)
   outcome.problems += catalog.problems()
   if catalog.has_failed { outcome.has_failed = true }
@@ -170,11 +172,15 @@ fn Keeper.look_at_albums(
       and now == ended
   }
 
-  var names = Set.of(list.albums.keys())
-  names.extend(library.album_folder_names()) catch e { outcome.add_failure(e) }
+  var names = Set.of(list.albums.keys()), saw_all = true
+  names.extend(library.album_folder_names()) catch e {
+    outcome.add_failure(e)
+    if may_pass(e) { saw_all = false }
+  }
+
   @filled.retain_all(names)
 
-  var albums = List<Album>(), saw_all = true
+  var albums = List<Album>()
   for name in names {
     started = Clock.monotonic()
     seen = album_folders.look(library, name) catch e {
@@ -184,6 +190,7 @@ fn Keeper.look_at_albums(
     }
 
     definition = definition_of(name, list, seen) else {
+      if list.has_failed { saw_all = false }  // It may be a listed album that has no ledger.
       if not seen.entries.is_empty() {
         outcome.problems.push(
           "{layout.album_folder(name)}: it isn't an album, so it isn't kept up to date"
@@ -235,6 +242,13 @@ fn links_in_folders(albums: [Album], set_aside: Nested) -> Nested {
   links
 }
 
+// The changed photos whose links were in folders, and now seem not to be. A look can miss a folder
+// that's being moved, so it takes another pass to be sure.
+fn lost_from_folders(albums: [Album], before: Nested, now: Nested) -> Set<Text> {
+  changed_photos(albums, _ => true)
+    .filter(photo => before.may_have(photo) and not now.may_have(photo))
+}
+
 // They're the same albums, except that some are no longer settled.
 spec fn are_held_back(before: [Album], after: [Album]) -> Bool {
   after.size == before.size and every at in 0..after.size {
@@ -258,13 +272,13 @@ spec fn Album.has_changed(self, photo: Text) -> Bool {
 }
 
 // The two halves of a move have to be decided together, so an album waits for any other in which
-// the same photo has been added or removed.
-fn hold_back_related(edit albums: List<Album>) {
+// the same photo has been added or removed. It also waits if it has changed an `unsure` photo.
+fn hold_back_related(edit albums: List<Album>, unsure: Set<Text>) {
   claim are_held_back(old albums, albums)
   claim splits_no_move(albums)
 
   loop {
-    held = changed_photos(albums, album => not album.is_settled)
+    held = changed_photos(albums, album => not album.is_settled).union(unsure)
     at = albums.find_where(album => {
       album.is_settled and album.hand_changes.any(change => held.has(change.photo))
     }) else return
