@@ -20,3 +20,49 @@ test "a note doesn't say that a file has been moved until it has" with scenarios
     expect note("Beaches").contains("has been moved to albums/Beaches.set-aside")
   })
 }
+
+// What someone does to Beaches, what its note then names, and how that says it has been dealt with.
+table Mishap   | subject: Str  | report: Str {
+  real_file    | "real.jpg"    | "has been moved"
+  stray_link   | "odd.jpg"     | "was removed"
+  overwritten  | "bay.jpg"     | "has been put back"
+  refused_link | "gone.jpg"    | "has been undone"
+  doubted_link | "fort.jpg"    | "Took out"
+  emptied      | "deleting it" | "has been restored"
+}
+
+fn Mishap.happen(self) {
+  match self {
+    :real_file | :overwritten => {
+      staff.write("mine", "pixels")
+      staff.move("mine", "albums/Beaches/{@subject}")
+    }
+    :stray_link => staff.make_link("albums/Beaches/{@subject}", "nowhere")
+    :refused_link | :doubted_link => staff.add_link("Beaches", @subject)
+    :emptied => for link in all_beaches.words() { staff.remove("albums/Beaches/{link}") }
+  }
+
+  if self is :doubted_link { staff.remove("albums/Beaches/.ledger") }
+  staff.flush("albums/Beaches")
+}
+
+fn Mishap.is_over(self) -> Bool {
+  match self {
+    :overwritten => album("Beaches").words().has(@subject)
+    :emptied => not album("Beaches").is_empty()
+    else => not album("Beaches").contains(@subject)
+  }
+}
+
+test "whatever fails, a note only reports what has been done" with scenarios {
+  set_time_limit(120s)
+  board.in_mode(:once, () => {
+    mishap = each(Mishap.all)
+    mishap.happen()
+    simulate(() => { _ = staff.run_once() })
+    expect mishap.is_over() or not note("Beaches").contains(mishap.report)
+
+    staff.sync()
+    expect album("Beaches") == all_beaches and note("Beaches").contains(mishap.subject)
+  })
+}
