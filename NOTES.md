@@ -89,6 +89,9 @@ Albums:
   keeps its last definition, even one that only an earlier version allowed, such as `not ''`.
 - Any other folder in albums/ is left alone, and is listed in problems.txt unless it's empty.
 - A definition has at most 1,000 words, and a name at most 200 bytes. A note lists at most ten choices.
+- A note says what is to be done until all of that pass's changes to its album have worked, and is
+  then reworded as done. If one fails, it keeps the first wording, which points to problems.txt. The
+  log has the first wording.
 - If a note's file can never be written, as when it's read-only, the album is still restored, and the
   explanation is only in the log.
 

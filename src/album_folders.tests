@@ -4,7 +4,7 @@ import sim
 import server/scenarios { main_host, move_clock, power_loss, start_command, wait }
 import ./ledgers { Doubt }
 import ./main as program
-import ./staff { album, changed_files, note, sync, text_of }
+import ./staff { album, changed_files, note, recover, sync, text_of }
 
 const fort_tags = "tags: beach, print\n"
 
@@ -30,13 +30,6 @@ fn expect_work_done_and_no_tags_changed() {
 // A jump in the date is left out, since it rightly changes what the albums should hold.
 fn run_with_faults() {
   simulate(except: [:clock_jump], () => { _ = staff.run_once() })
-}
-
-// The power cut loses whatever a failed run left unsynced, even though a later run has built on it.
-fn recover() {
-  sync()
-  power_loss()
-  sync()
 }
 
 test "whatever fails, the watcher's own changes alter no tags" with scenarios {

@@ -9,7 +9,7 @@ import ./layout
 import ./ledgers { Contents, HandChange, Nested }
 import ./library { Library, may_pass }
 import ./moved_folders
-import ./notes
+import ./notes { Note }
 import ./photos { Catalog }
 import ./plans { Plan }
 import ./requests { Refusal, Request }
@@ -50,7 +50,7 @@ type Album {
   hand_changes: List<HandChange>,
   doubted_additions: Set<Text>,
   is_settled: Bool,
-  refusals: List<Text> = [],  // the notes about hand changes that have to be undone
+  refusals: List<Note> = [],  // the notes about hand changes that have to be undone
   is_updated: Bool = false,
 }
   claim every change: HandChange {
@@ -451,6 +451,11 @@ fn Keeper.update(
     album_folders.carry_out returned _ and Settler.forget(_, album.name) called
   }
 
+  // Its note is only worded as done once the whole plan has been carried out.
+  claim before notes.add(_, _, _, stage, _) {
+    stage is :planned or album_folders.carry_out returned _
+  }
+
   Album { name, definition, seen, .. } = album
   plan = plan_for(library, seen, catalog.members(definition.rule, today), undecided) catch e {
     outcome.add_failure(e)
@@ -463,10 +468,12 @@ fn Keeper.update(
   // The note comes first, so that no failure leaves an album restored with no explanation. But one
   // that can never be written mustn't keep an expired photo in the album, and then the log has to
   // do.
-  for reason in reasons { log("{name}: {reason.replace("\n ", "")}") }
-  notes.add(library, name, reasons, today) catch e {
+  for reason in reasons { log("{name}: {reason.planned.replace("\n ", "")}") }
+  var has_note = true
+  notes.add(library, name, reasons, :planned, today) catch e {
     outcome.add_failure(e)
     if e.reason is not :denied | :is_folder | :link | :not_file { return false }
+    has_note = false
   }
 
   {
@@ -475,6 +482,10 @@ fn Keeper.update(
   } catch e {
     outcome.add_failure(e)
     return false
+  }
+
+  if has_note {
+    notes.add(library, name, reasons, :done, today) catch e { outcome.add_failure(e) }
   }
 
   if not plan.is_empty() {

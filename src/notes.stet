@@ -8,10 +8,24 @@ import ./plans { Entry, Plan }
 import ./requests { Refusal, Request }
 import ./rules { Change }
 
+// A note is written before its album is changed, and that may fail. So it only says that something
+// has been done once the whole album is in step.
+pub table Stage | has_been: Str | was: Str   | took: Str | moved_to: Str {
+  planned       | "is to be"    | "is to be" | "To take" | "set aside in"
+  done          | "has been"    | "was"      | "Took"    | "moved to"
+}
+
+pub data Note { planned: Text, done: Text }
+
+fn Note.new(words: fn(Stage) -> Text) -> Note {
+  Note { planned: words(:planned), done: words(:done) }
+}
+
 const for_good = "To be rid of an album, take its line out of {layout.album_list}."
 
-pub const deleted =
-  "The album was deleted, so it has been made again. No tags were changed. {for_good}"
+pub const deleted = Note(stage => {
+  "The album was deleted, so it {stage.has_been} made again. No tags were changed. {for_good}"
+})
 
 table doubted(doubt: Doubt) -> Text {
   :no_ledger => "The album's hidden ledger was missing, or was another folder's, so there's no telling which links were changed by hand."
@@ -27,18 +41,11 @@ pub fn for_plan(
   seen: Contents,
   plan: Plan,
   in_folders: Nested,
-) -> List<Text> {
+) -> List<Note> {
   var notes = plan.taken_out.filter_map(entry => for_unwanted(album, entry))
   if seen.folder is none or seen.is_undisturbed() or plan.is_empty() { return notes }
   doubt = seen.doubt(definition)
-  if doubt is some(reason) {
-    var note = "{doubted(reason)} Links that were moved to another album still count as added there. Apart from that, the album has been restored, and no tags were changed."
-    for entry in plan.taken_out {
-      if entry.photo() is some(photo) { note.add("\n  Took out the link to {photo}") }
-    }
-
-    notes.push(note)
-  }
+  if doubt is some(reason) { notes.push(for_doubt(reason, plan)) }
 
   ledger = seen.ledger else return notes
   names = Set.of(seen.entries.map(entry => entry.name))
@@ -62,21 +69,37 @@ pub fn for_plan(
   notes
 }
 
-fn put_back(photo: Str, what_happened: Str) -> Text {
-  "The link to {photo} {what_happened}, so it has been put back. Its tags weren't changed."
+fn for_doubt(doubt: Doubt, plan: Plan) -> Note {
+  Note(stage => {
+    var text = "{doubted(doubt)} Links that were moved to another album still count as added there. Apart from that, the album {stage.has_been} restored, and no tags were changed."
+    for entry in plan.taken_out {
+      if entry.photo() is some(photo) { text.add("\n  {stage.took} out the link to {photo}") }
+    }
+
+    text
+  })
 }
 
-fn for_unwanted(album: Str, entry: Entry) -> Text? {
+fn put_back(photo: Str, what_happened: Str) -> Note {
+  Note(stage => {
+    "The link to {photo} {what_happened}, so it {stage.has_been} put back. Its tags weren't changed."
+  })
+}
+
+fn for_unwanted(album: Str, entry: Entry) -> Note? {
   match entry.item {
     :link(_, _) | :hidden_link(_) => none
-    :stray_link(target) =>
-      "The link {entry.name} was removed, because {target} isn't one of the library's photos."
-    :folder | :not_a_link => "{entry.name} isn't a link, so it has been moved to {layout.set_aside_folder(album)}. Keep photos in {layout.photos}/, and put links to them in albums."
+    :stray_link(target) => Note(stage => {
+      "The link {entry.name} {stage.was} removed, because {target} isn't one of the library's photos."
+    })
+    :folder | :not_a_link => Note(stage => {
+      "{entry.name} isn't a link, so it {stage.has_been} {stage.moved_to} {layout.set_aside_folder(album)}. Keep photos in {layout.photos}/, and put links to them in albums."
+    })
   }
 }
 
 // Explains why a photo's links were put back, and what the person can do instead.
-pub fn for_refusal(photo: Str, asked: [Request], refusal: Refusal) -> Text {
+pub fn for_refusal(photo: Str, asked: [Request], refusal: Refusal) -> Note {
   tag_file = layout.tag_file(photo)
   why = match refusal {
     :several_ways(listed, has_more) => {
@@ -99,7 +122,8 @@ pub fn for_refusal(photo: Str, asked: [Request], refusal: Refusal) -> Text {
     :not_saved(reason) => "{tag_file} couldn't be saved: {reason}. If the disk took the edit after all, the albums will follow it."
   }
 
-  "{photo} was {describe_requests(asked)}, and that has been undone.\n  {why}"
+  what_happened = "{photo} was {describe_requests(asked)}"
+  Note(stage => "{what_happened}, and that {stage.has_been} undone.\n  {why}")
 }
 
 pub fn describe_requests(asked: [Request]) -> Text {
@@ -120,14 +144,33 @@ pub fn describe_changes(changes: [Change], spellings: Map<Text, Text>) -> Text {
   phrases.join(" and ")
 }
 
-// Adds to the end of an album's note. Trying a change again doesn't repeat what it said that day.
-pub fn add(library: Library, album: Str, notes: [Text], today: Date) {
+// Adds to the end of an album's note, where what's done takes the place of what was planned. Trying
+// a change again doesn't repeat what it said that day.
+pub fn add(library: Library, album: Str, notes: [Note], stage: Stage, today: Date) {
   if notes.is_empty() { return }
   path = "{layout.album_folder(album)}{layout.note_suffix}"
   earlier = library.top.read(path) catch io.Error { reason: :missing, .. } { [] }
-  written = Set.of(earlier.utf8_lossy().split_text("\n\n").map(paragraph => Text(paragraph)))
-  fresh = notes.map(note => "{today}: {note}").filter(paragraph => not written.has(paragraph))
-  if fresh.is_empty() { return }
+  var kept = earlier.split_bytes("\n\n")
+  if stage is :done {
+    planned = Set.of(notes.map(note => note.paragraph(:planned, today)))
+    kept.retain(paragraph => not planned.has(paragraph.utf8_lossy()))
+  }
+
+  written = Set.of(kept.map(paragraph => paragraph.utf8_lossy()))
+  var text = kept.join("\n\n")
+  for note in notes {
+    paragraph = note.paragraph(stage, today)
+    if not written.has(paragraph) { text.extend("{paragraph}\n\n") }
+  }
+
+  if text == earlier { return }
   library.top.make_folders(layout.albums)
-  library.top.save(path, concat([earlier, fresh.join("\n\n"), "\n\n"]))
+  library.top.save(path, text)
+}
+
+fn Note.paragraph(self, stage: Stage, today: Date) -> Text {
+  match stage {
+    :planned => "{today}: {@planned}\n  If that doesn't happen, see {layout.problems}."
+    :done => "{today}: {@done}"
+  }
 }

@@ -62,7 +62,10 @@ test "whatever fails, a note only reports what has been done" with scenarios {
     simulate(() => { _ = staff.run_once() })
     expect mishap.is_over() or not note("Beaches").contains(mishap.report)
 
-    staff.sync()
-    expect album("Beaches") == all_beaches and note("Beaches").contains(mishap.subject)
+    // While photos/ can't be read, an empty album is in step, so there's nothing to explain.
+    was_in_step = mishap is :emptied and not text_of("albums/Beaches/.ledger").contains(".jpg")
+    staff.recover()
+    expect album("Beaches") == all_beaches
+    expect note("Beaches").contains(mishap.subject) != was_in_step
   })
 }

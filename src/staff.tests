@@ -4,7 +4,8 @@ import file_details
 import io
 import system
 import server/scenarios {
-  CommandResult, HostProcess, main_host, read_file, run_command, start_command, wait, write_file,
+  CommandResult, HostProcess, main_host, power_loss, read_file, run_command, start_command, wait,
+  write_file,
 }
 
 pub const files: [(Str, [u8])] = [
@@ -32,6 +33,13 @@ pub fn run_once() -> CommandResult { run_command("L --once") }
 pub fn sync() {
   result = run_once()
   if result.exit_code != 0 { panic("{result.stderr}") }
+}
+
+// The power cut loses whatever a failed run left unsynced, even though a later run has built on it.
+pub fn recover() {
+  sync()
+  power_loss()
+  sync()
 }
 
 pub type Mode = watching | once
