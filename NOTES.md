@@ -1,14 +1,10 @@
 # Notes
 
 ## Open questions
-- Someone selects all of an album's links, the watcher then adds one, and only after that do they
-  delete their selection. Is that deleting the album? It looks just like removing all but one link on
-  purpose, so today it counts as that, and those photos can lose a tag.
-- Should moving all of an album's links to another album be granted, or undone, as a whole? Today it's
-  deleting the first album and adding to the second, so the photos gain tags, and keep the ones that
-  put them in the first. A move out of an album that's redefined or has no ledger goes the same way.
-- Several links are removed while a pass makes new ones, and only the new ones are left. Is that
-  deleting the album? Today it is, so they come back with a note, even if their removal was meant.
+- A folder in an album can't be read. Should that undo removals in every album? Today it does, with a
+  note, until the folder has been set aside, since any of those links may be in it (rule 7).
+- A whole album can't be read, as after `chmod 000`. Should that undo them too? Today it doesn't, since
+  it could go on for good. So a link that was moved anywhere into it counts as removed.
 
 ## Rules that must always hold
 1. Once things settle, each album holds exactly the photos that match its definition and are within
@@ -38,6 +34,8 @@ Changes by hand:
   While it's setting a folder aside, that's all of the album's links.
 - All the changes to one photo's links are decided together, so a move between albums is granted or
   undone as a whole. An edit may also put the photo in other albums, or take it out of them.
+  But links that are moved out of an album that's emptied or redefined, or has no ledger, count only as
+  additions where they arrive.
 - A removal is undone, with a note, if the link may have been moved to an album whose changes are being
   undone because it's redefined, emptied or has no ledger.
 - An edit writes the `tags:` line with a comma and a space between tags, and puts new ones last.
@@ -85,6 +83,8 @@ Albums:
 - A deleted album comes back as long as it's in albums.txt. Taking its line out removes its folder.
 - Removing all the links of an album that had several counts as deleting it. That's so even if the
   watcher makes new links as they go, and the links that it was changing count among the several.
+  So removing all but the links that a pass is just making counts as deleting the album.
+- Deleting a selection after the watcher has added a link counts as removing those links.
 - While albums.txt has a mistake or is missing, no album is removed, and one whose line can't be read
   keeps its last definition, even one that only an earlier version allowed, such as `not ''`.
 - Any other folder in albums/ is left alone, and is listed in problems.txt unless it's empty.

@@ -61,6 +61,17 @@ There's **one clear way** when some set of tag changes does the job, and every o
 includes it. Adding a photo to `beach and print` is clear, and so is removing one from `beach or reef`.
 Removing one from `beach and print` isn't.
 
+A move from one album to another is granted or undone as a whole. That has a limit: links that are
+moved out of an album which is emptied or redefined, or has no ledger, count only as additions where
+they arrive.
+
+Removing all the links of an album that had several counts as deleting it, so they come back and no tag
+changes. That has two limits:
+
+- Deleting a selection after the watcher has added a link counts as removing those links, even if they
+  were the whole album when they were selected.
+- Removing all but the links that a pass is just making counts as deleting the album.
+
 A link that's moved into a folder inside its own album hasn't been removed. It comes back, the folder
 is set aside, and the note names the photo. One that's given a hidden name comes back too. A removal is
 also undone whenever a link to that photo is in a folder inside another album, and the note of the

@@ -367,6 +367,34 @@ test "moving all of an album's links adds them elsewhere, and its note says so" 
   })
 }
 
+test "a move out of an album that's redefined or has no ledger is only an addition" with scenarios {
+  in_library(() => {
+    staff.write("albums.txt", "Beaches = beach\nSand = sand")
+    sync()
+    staff.move("albums/Beaches/dunes.jpg", "albums/Sand/dunes.jpg")
+    if each(true, false) {
+      staff.write("albums.txt", "Beaches = beach or reef\nSand = sand")
+    } else {
+      staff.remove("albums/Beaches/.ledger")
+    }
+
+    sync()
+    expect text_of("photos/dunes.jpg.txt") == "tags: beach, sand\n"
+  })
+}
+
+test "deleting a selection after the watcher has added a link removes those links" with scenarios {
+  in_library(() => {
+    selection = staff.links_in("Beaches")
+    staff.write("photos/town/fort.jpg.txt", "tags: beach")
+    sync()
+    for name in selection { staff.remove("albums/Beaches/{name}") }
+    sync()
+    expect album("Beaches") == "fort.jpg>town/fort.jpg"
+    expect text_of("photos/bay.jpg.txt") == "tags: print\n"
+  })
+}
+
 test "a change is undone if its tag file is read-only" with scenarios {
   in_library(() => {
     staff.make_read_only("photos/dunes.jpg.txt")
