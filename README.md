@@ -119,8 +119,10 @@ end at what it asks the system to do.
 - **Tag edits (6).** Every line of the file but its `tags:` line stays the same, byte for byte, so no
   date is ever changed.
 - **Folders in an album (7).** A photo never counts as removed from an album if a link to it was found
-  at the top or in a folder there, and it only counts as added for a link at the top. Finding those
-  links is only tested.
+  at the top or in a folder there, and it only counts as added for a link at the top. No removal leads
+  to an edit if the pass found a link to that photo in a folder in any album, or by its record of
+  folders that were set aside. Finding those links, what that record holds, and that the link comes
+  back with a note, are only tested.
 - **Names (8).** In the plan that's carried out, no two links have one name. A link that's there keeps
   its name. One that's put back gets the name in the ledger, unless another link that had that name
   keeps it. Any other gets its photo's file name, unless another link in that plan has it. This takes
@@ -138,10 +140,9 @@ Before each pass, it checks that the library's path still leads to the folder th
 ## What's only tested
 
 Reading definitions and tag files, which spellings are one tag (10), that spellings are kept (11), the
-notes, when passes are made, and all other work with the
-system, such as listing a folder and making the links in a plan. The tests compare the running watcher
-with a model, kill it, cut the power and fail the disk as it works, and delete or empty albums, move
-photos and move or remove links before each of its file operations. The scripts in test/ use a real
-disk, with up to 30,000 photos.
+notes, when passes are made, and all other work with the system, such as listing a folder and making
+the links in a plan. The tests compare the running watcher with a model, kill it, cut the power and
+fail the disk as it works, and delete or empty albums, move photos and move or remove links before each
+of its file operations. The scripts in test/ use a real disk, with up to 30,000 photos.
 
 Each pass reads the whole library, which took about 2 seconds for 100,000 photos and 200,000 links.

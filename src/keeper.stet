@@ -95,6 +95,12 @@ pub fn Keeper.pass(edit self, library: Library, today: Date) -> Outcome {
     }
   }
 
+  // No removal changes a photo's tags while its link may be in a folder that has been set aside.
+  claim before retagging.grant(_, _, photo, asked, _) {
+    (every request in asked { request.is_added })
+      or (last moved_folders.links returned links and not links.may_have(photo))
+  }
+
   // Updating an album forgets its changes by hand, so that waits until they've been decided.
   claim before Keeper.update(_, _, album, _, _, _, day, _) {
     day == today
@@ -357,7 +363,8 @@ fn grant_requests(
   // No removal changes a photo's tags while any album has a folder that may have its link.
   claim before retagging.grant(_, _, photo, asked, _) {
     (every request in asked { request.is_added })
-      or every album in old albums { not album.seen.nested.may_have(photo) }
+      or (not in_folders.may_have(photo)
+        and every album in old albums { not album.seen.nested.may_have(photo) })
   }
 
   // If the record is damaged, any change by hand may be what's left of a refused move.
