@@ -78,3 +78,11 @@ mv L/albums/All/2* L/albums/All/best/print/
 test "$(names)" = "$names_before"
 test "$(tag_files)" = "$before"
 test "$(grep -c 'was moved into a folder' L/albums/All.note.txt)" -eq 3330
+
+# Move thousands into a folder in another album.
+mkdir L/albums/Odd/best
+mv L/albums/All/3* L/albums/Odd/best/
+"$PROGRAM" L --once --settle 100ms 2> log
+test "$(names)" = "$names_before"
+test "$(tag_files)" = "$before"
+test "$(grep -c 'in another album, so it has been put back' L/albums/All.note.txt)" -eq 3330
