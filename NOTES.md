@@ -1,14 +1,14 @@
 # Notes
 
 ## Open questions
-- A folder in an album can't be read. Should that undo removals in every album? Today it does, with a
-  note, until the folder has been set aside, since any of those links may be in it (rule 7).
-- A whole album can't be read, as after `chmod 000`. Should that undo them too? Today it doesn't, since
-  it could go on for good. So a link that was moved anywhere into it counts as removed.
+- Are two clearance terms different if they mean the same days? Today they aren't: `print for 0 days`
+  and a `print through` whose date has passed are both just `print` when what's clear is worked out.
+- Does a faulty `clearances:` line name anything? Today its tags without a colon count, and so do those
+  on a second such line, so that no link can grant one while the mistake lasts.
 
 ## Rules that must always hold
-1. Once things settle, each album holds exactly the photos that match its definition and are within
-   their usage dates.
+1. Once things settle, each album holds exactly the photos that match its definition that day, going
+   by the clearances in force, and are within their own dates.
 2. Removing a link never removes a photo, and nor does anything else that the watcher does. That
    includes a photo that someone has dropped into an album.
 3. The watcher's own link changes never alter tags, even if it's killed or the power fails halfway.
@@ -26,8 +26,27 @@
     tabs and no-break spaces are one tag, both for filling albums and for deciding what's clear.
 11. No tag file is rewritten just to change a spelling, and an edit leaves the spelling of its other
     tags alone.
+12. No change to links ever gives a photo a clearance, takes one away or changes its dates.
+13. A clearance starting or lapsing never changes a tag file, even if the watcher is stopped or killed
+    then.
+14. While albums.txt is missing, unreadable or has any mistake, every tag that was a clearance stays
+    one, even after a restart.
 
 ## Other rules
+Clearances:
+- A tag is a clearance as soon as it's named. It stops being one once albums.txt has been without it,
+  and without mistakes, for the settling time, since the file may be in the middle of being saved.
+- The `clearances:` line is read as a `tags:` line is: its label may be in any case, and an empty tag
+  is skipped.
+- `through` and `for` go by the line as it stands. So while it's misspelled, each album that uses them
+  is a mistake too, and keeps its last definition. Taking `print` off the line while an album looks
+  ahead on it is a mistake, so `print` stays a clearance.
+- The watcher's file .clearances is beside albums.txt, so that it outlasts deleting albums/. If a
+  watcher starts when that's damaged or can't be read, and albums.txt has a mistake, no link changes
+  any tag until albums.txt is mended. Until then, only the clearances that it names may have dates.
+- A change by hand is decided by the clearances in force on the day that it settles.
+- A clearance that begins with `#` needs quote marks on its date lines, or they're comments.
+
 Changes by hand:
 - Those that are made while the watcher is stopped count when it next starts. After a crash, the links
   that it was in the middle of changing are just put right, even if someone has changed them since.
@@ -59,9 +78,12 @@ Changes by hand:
   other changes to that photo's links. The link still counts once its folder has been set aside, for
   as long as some album is missing the photo's link.
 - If a folder in an album can't be read, or is nested too deep for the system's paths (over 3,072
-  bytes in the library), every link that's missing from any album is taken to be in it.
+  bytes in the library), every link that's missing from any album is taken to be in it. So removals
+  are undone everywhere, with a note, until that folder has been set aside.
 - The same goes while the watcher's file albums/.moved-folders is damaged or can't be read. While it
   can't be read, no folder is set aside, and problems.txt says so.
+- A link that's moved into an album that can't be read at all, as after `chmod 000`, has been removed.
+  That's the one exception to rule 7.
 - A link that's moved over a real file just before that's set aside is moved back. If the watcher is
   killed or the disk fails in between, it counts as removed.
 - A link to anything but a photo is removed, with a note. So is a link to an album's link that has
