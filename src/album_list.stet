@@ -1,7 +1,9 @@
-// Reads albums.txt, which has a line such as `Beaches for print = beach and print` for each album.
+// Reads albums.txt, which has a line such as `Beaches for print = beach and print` for each album,
+// and may have one such as `clearances: print, web`.
 import unicode
 import ./definitions { Definition, Mistake }
 import ./layout
+import ./rules { Tags }
 import ./tag_files
 
 // A file's name can have 255 bytes, and this leaves room for the suffixes.
@@ -9,15 +11,20 @@ const max_name_bytes = 200
 
 pub data AlbumList {
   albums: Map<Text, Definition> = Map(),
+  clearances: Tags = Set(),
   mistakes: List<Text> = [],
   has_failed: Bool = false,  // the file couldn't be read, and may be readable in a moment
 }
 
+// What the earlier lines had.
+type Seen { names: Set<Text> = Set(), has_clearances: Bool = false }
+
 // A mistake in one line doesn't stop the others from being read.
 pub fn parse(text: Str) -> AlbumList {
-  var list = AlbumList {}, names = Set<Text>()
-  for index, line in text.trim_prefix(tag_files.byte_order_mark).lines() {
-    list.add_line(line, edit names) catch Mistake(mistake) {
+  lines = text.trim_prefix(tag_files.byte_order_mark).lines()
+  var list = AlbumList { clearances: named_clearances(lines) }, seen = Seen {}
+  for index, line in lines {
+    list.add_line(line, edit seen) catch Mistake(mistake) {
       list.mistakes.push("{layout.album_list}, line {index + 1}: {mistake.message}")
     }
   }
@@ -25,19 +32,46 @@ pub fn parse(text: Str) -> AlbumList {
   list
 }
 
-fn AlbumList.add_line(edit self, line: Str, edit names: Set<Text>) {
+// Those on a faulty line count too, so that a slip doesn't let a link grant one.
+fn named_clearances(lines: [Str]) -> Tags {
+  var named = Tags()
+  for line in lines {
+    if clearances_on(line) is some(keys) { named.add_all(keys.filter(key => not key.has(':'))) }
+  }
+
+  named
+}
+
+// Returns none unless it's a clearances: line.
+fn clearances_on(line: Str) -> Tags? {
+  (label, listed) = line.cut(':')
+  if line.has('=') or unicode.trim(label).lower_ascii() != "clearances" { return none }
+  tag_files.parse_tags(try listed)
+}
+
+fn AlbumList.add_line(edit self, line: Str, edit seen: Seen) {
   // The albums after it would pass for part of a comment, and so be retired.
   if tag_files.has_unusual_ending(unicode.trim(line)) {
     fail Mistake { message: "it has an unusual line ending" }
   }
 
   if tag_files.is_blank_or_comment(line) { return }
+  if clearances_on(line) is some(keys) {
+    if seen.has_clearances {
+      fail Mistake { message: "there's already a clearances: line" }
+    }
+
+    seen.has_clearances = true
+    if keys.any(key => key.has(':')) { fail Mistake { message: "a clearance can't have a colon" } }
+    return
+  }
+
   (before, some(definition)) = line.cut('=')
     else fail Mistake { message: "it should look like NAME = DEFINITION" }
 
   name = unicode.trim(before)
   if name_problem(name) is some(problem) { fail Mistake { message: "an album's name {problem}" } }
-  if not names.add(name) {
+  if not seen.names.add(name) {
     @albums.retain((other, _) => other != name)  // There's no telling which line was meant.
     fail Mistake { message: "there's already an album named {name}" }
   }

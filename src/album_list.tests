@@ -25,3 +25,23 @@ test "whatever ends the line before it, an album is either read or reported" {
   list = parse("{each("", "# Ours", "A = a")}{ending}B = b{ending}")
   expect list.albums.has("B") == list.mistakes.is_empty()
 }
+
+test "clearances are named anywhere, and are compared as tags are" {
+  list = parse("A = a\n Clearances : “Print”, paid\u{a0} Social,, ''\r\n# clearances: web\nB = b")
+  expect list.clearances.keys() == ["print", "paid social"]
+  expect list.albums.keys() == ["A", "B"] and list.mistakes.is_empty()
+}
+
+test "a line with an equals sign is an album, whatever it begins with" {
+  list = parse("clearances: print = print")
+  expect list.albums.keys() == ["clearances: print"] and list.clearances.is_empty()
+}
+
+test "a colon or a second line is a mistake, and the other tags there are still clearances" {
+  list = parse("clearances: print, web: 2027\nclearances: social")
+  expect list.clearances.keys() == ["print", "social"]
+  expect list.mistakes == [
+    "albums.txt, line 1: a clearance can't have a colon",
+    "albums.txt, line 2: there's already a clearances: line",
+  ]
+}

@@ -58,9 +58,14 @@ pub fn parse(text: Str) -> TagFile {
     fail Mistake { message: "its until: date is before its from: date" }
   }
 
+  TagFile { tags: parse_tags(listed), from, until }
+}
+
+// Reads tags that have commas between them.
+pub fn parse_tags(listed: Str) -> Tags {
   var tags = Set.of(split_tags(listed).map(tag => rules.key_of(tag)))
   tags.swap_remove("")
-  TagFile { tags, from, until }
+  tags
 }
 
 pub fn reads_as(text: [u8], expected: TagFile) -> Bool {
