@@ -121,7 +121,7 @@ pub fn Keeper.pass(edit self, library: Library, today: Date) -> Outcome {
   in_folders = links_in_folders(albums, set_aside)
   hold_back_related(edit albums, lost_from_folders(albums, @in_folders, in_folders))
   @in_folders = in_folders
-  var catalog = photos.read_catalog(library.top)
+  var catalog = photos.read_catalog(library.top, list.clearances)
   outcome.problems += catalog.problems()
   if catalog.has_failed { outcome.has_failed = true }
 

@@ -1,6 +1,7 @@
 // The notes that tell the staff why an album was put back as it was.
 import io
 import time { Date }
+import ./choices { Choice, Step }
 import ./layout
 import ./ledgers { Contents, Doubt, Nested }
 import ./library { Library }
@@ -105,9 +106,13 @@ pub fn for_refusal(photo: Str, asked: [Request], refusal: Refusal) -> Note {
     :several_ways(listed, has_more) => {
       spellings = requests.spellings(asked)
       var text = "There's more than one way to do it. Choose one, and make it in {tag_file}:"
-      for way in listed { text.add("\n  - {describe_changes(way, spellings)}") }
+      for choice in listed { text.add("\n  - {describe_choice(choice, spellings)}") }
       if has_more { text.add("\n  There are other ways too.") }
       text
+    }
+    :changes_clearance(choice) => {
+      steps = describe_choice(choice, requests.spellings(asked))
+      "A link can't change a clearance. If its licence says so, edit {tag_file} to {steps}."
     }
     :outside_dates(from, until) => {
       first = if from is some(day) { " from {day}" } else { "" }
@@ -136,12 +141,20 @@ pub fn describe_requests(asked: [Request]) -> Text {
 }
 
 pub fn describe_changes(changes: [Change], spellings: Map<Text, Text>) -> Text {
-  phrases = changes.map(change => {
-    tag = spellings.get(change.key) else panic("only a definition's tags are changed")
-    "{if change.is_added { "add" } else { "remove" }} the tag \"{tag}\""
-  })
+  describe_choice(changes.map(change => Step.tag(change)), spellings)
+}
 
-  phrases.join(" and ")
+fn describe_choice(choice: Choice, spellings: Map<Text, Text>) -> Text {
+  choice.map(step => describe_step(step, spellings)).join(" and ")
+}
+
+fn describe_step(step: Step, spellings: Map<Text, Text>) -> Text {
+  tag = spellings.get(step.key()) else panic("only a definition's tags are changed")
+  match step {
+    :tag(change) => "{if change.is_added { "add" } else { "remove" }} the tag \"{tag}\""
+    :obtain(_) => "clear it for {tag} (it lacks the clearance {tag})"
+    :withdraw(_) => "end the clearance {tag}"
+  }
 }
 
 // Adds to the end of an album's note, where what's done takes the place of what was planned. Trying

@@ -4,10 +4,11 @@ import time { Date }
 import ./definitions { Mistake }
 import ./layout
 import ./library { may_pass }
-import ./rules { Rule }
+import ./rules { Rule, Tags }
 import ./tag_files { TagFile }
 
 pub data Catalog {
+  clearances: Tags,
   tag_files: Map<Text, TagFile> = Map(),
   unusable: Map<Text, Text> = Map(),  // why each of the other files or folders is in no album
   has_failed: Bool = false,           // something couldn't be read, and may be readable in a moment
@@ -44,8 +45,8 @@ pub fn Catalog.problems(self) -> List<Text> {
 }
 
 // A photo that can't be read about is left out, since nobody knows whether it may be used.
-pub fn read_catalog(library: io.Folder) -> Catalog {
-  var catalog = Catalog {}
+pub fn read_catalog(library: io.Folder, clearances: Tags) -> Catalog {
+  var catalog = Catalog { clearances }
   catalog.add_folder(library, layout.photos, "")
   catalog
 }

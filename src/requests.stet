@@ -1,10 +1,11 @@
 // Decides what to do about the links to one photo that were added and removed by hand. They're
 // taken together, so that moving a link from one album to another is a single request.
 import time { Date }
+import ./choices { Choice }
 import ./definitions { Definition }
 import ./rules { Rule, Tags, holds }
 import ./tag_files { TagFile }
-import ./ways { Way, is_between }
+import ./ways { is_between }
 
 // Someone wants the photo in this album, or out of it.
 pub data Request { album: Text, definition: Frozen<Definition>, is_added: Bool }
@@ -14,7 +15,8 @@ pub type Verdict = nothing_to_do | retag(after: Tags) | refuse(Refusal)
 pub type Refusal =
   | outside_dates(from: Date?, until: Date?)
   | impossible
-  | several_ways(listed: List<Way>, has_more: Bool)
+  | several_ways(listed: List<Choice>, has_more: Bool)
+  | changes_clearance(Choice)
   | too_intricate
   | unusable(reason: Text)
   | edited_meanwhile
@@ -34,7 +36,7 @@ pub spec fn is_clear_way(requests: [Request], tags: Tags, after: Tags) -> Bool {
   }
 }
 
-pub fn decide(requests: [Request], file: TagFile, today: Date) -> Verdict {
+pub fn decide(requests: [Request], file: TagFile, clearances: Tags, today: Date) -> Verdict {
   // Tags change if there's one clear way, and only then.
   claim if result is :retag(after) { is_clear_way(requests, file.tags, after) }
   claim every after: Tags {
@@ -63,9 +65,17 @@ pub fn decide(requests: [Request], file: TagFile, today: Date) -> Verdict {
   wish = combined(requests)
   if wish.matches(file.tags) { return :nothing_to_do }
   match ways.find(wish, file.tags) {
-    :clear(after) => :retag(after)
+    :clear(after) => {
+      choice = choices.of(ways.changes_between(file.tags, after), clearances)
+      if choice.all(step => step is :tag(_)) {
+        :retag(after)
+      } else {
+        :refuse(:changes_clearance(choice))
+      }
+    }
     :impossible => :refuse(:impossible)
-    :several(listed, has_more) => :refuse(:several_ways(listed, has_more))
+    :several(listed, has_more) =>
+      :refuse(:several_ways(listed.map(way => choices.of(way, clearances)), has_more))
   }
 }
 

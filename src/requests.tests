@@ -5,7 +5,7 @@ fn request(definition: Str, is_added: Bool) -> Request {
 }
 
 fn verdict(requests: [Request], tag_file: Str) -> Verdict {
-  decide(requests, tag_files.parse(tag_file), today)
+  decide(requests, tag_files.parse(tag_file), Set(), today)
 }
 
 test "a move can be clear where its removal alone isn't" {

@@ -49,10 +49,11 @@ pub fn grant(
 
   // A photo that's in the catalog gets a decision, on these requests and its own tags and dates.
   claim not (old catalog).tag_files.has(photo) or decide_in_time called
-  claim before decide_in_time(wishes, file, day) {
+  claim before decide_in_time(wishes, file, clearances, day) {
     identical(wishes, asked)
       and (old catalog).tag_files.get(photo) is some(own)
       and identical(file, own)
+      and identical(clearances, (old catalog).clearances)
       and day == today
   }
 
@@ -83,7 +84,7 @@ pub fn grant(
     return []
   }
 
-  match decide_in_time(asked, file, today) {
+  match decide_in_time(asked, file, catalog.clearances, today) {
     :nothing_to_do => {
       // A run that was killed may have made this edit, and not have got as far as syncing it.
       io.sync_parent(tag_file_path(library, photo)) catch e { fail Refusal.not_saved("{e.reason}") }
@@ -106,15 +107,16 @@ pub fn grant(
   }
 }
 
-fn decide_in_time(asked: [Request], file: TagFile, today: Date) -> Verdict {
-  claim result is :refuse(:too_intricate) or identical(result, requests.decide(asked, file, today))
+fn decide_in_time(asked: [Request], file: TagFile, clearances: Tags, today: Date) -> Verdict {
+  claim result is :refuse(:too_intricate)
+    or identical(result, requests.decide(asked, file, clearances, today))
   claim if result is :retag(after) {
     requests.is_clear_way(asked, file.tags, after) and not asked.is_empty()
   }
 
   tasks.isolated(
     limits: search_limits,
-    () => requests.decide(asked, file, today),
+    () => requests.decide(asked, file, clearances, today),
   ) catch tasks.StopReport(report) {
     if report.reason is not :cpu { panic("the search for tags was stopped: {report}") }
     :refuse(:too_intricate)
