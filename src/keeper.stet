@@ -4,6 +4,7 @@ import system
 import time { Date }
 import ./album_folders
 import ./album_list { AlbumList }
+import ./clearances { Register }
 import ./definitions { Definition }
 import ./layout
 import ./ledgers { Contents, HandChange, Nested }
@@ -19,17 +20,18 @@ import ./undoing { Undoing }
 
 pub type Keeper {
   settler: Settler,
+  register: Register,
   filled: Set<Text> = Set(),  // the albums that this run has had in step
   logged: Set<Text> = Set(),  // the problems that have been logged, and that haven't gone since
   in_folders: Nested = Nested {},  // the links that the last pass found in albums' folders
 }
 
 pub fn Keeper.new(settling_time: Duration) -> Keeper {
-  Keeper { settler: Settler.new(settling_time) }
+  Keeper { settler: Settler.new(settling_time), register: Register.new(settling_time) }
 }
 
 pub data Outcome {
-  is_waiting: Bool = false,   // some album has yet to settle
+  is_waiting: Bool = false,   // some album, or the list of clearances, has yet to settle
   problems: List<Text> = [],  // what needs a person's attention
   has_failed: Bool = false,   // the system refused something, which may be worth trying again
 }
@@ -110,6 +112,7 @@ pub fn Keeper.pass(edit self, library: Library, today: Date) -> Outcome {
 
   list = library.read_album_list()
   var outcome = Outcome { problems: list.mistakes, has_failed: list.has_failed }
+  @register.update(library.top, list) catch e { outcome.add_failure(e) }
   (found, saw_all_albums) = @look_at_albums(library, list, edit outcome)
   var albums = found, saw_all = saw_all_albums
   set_aside = moved_folders.links(library) catch e {
@@ -121,7 +124,7 @@ pub fn Keeper.pass(edit self, library: Library, today: Date) -> Outcome {
   in_folders = links_in_folders(albums, set_aside)
   hold_back_related(edit albums, lost_from_folders(albums, @in_folders, in_folders))
   @in_folders = in_folders
-  var catalog = photos.read_catalog(library.top, list.clearances)
+  var catalog = photos.read_catalog(library.top, @register.known)
   outcome.problems += catalog.problems()
   if catalog.has_failed { outcome.has_failed = true }
 
@@ -135,7 +138,7 @@ pub fn Keeper.pass(edit self, library: Library, today: Date) -> Outcome {
     }
   }
 
-  outcome.is_waiting = albums.any(album => not album.is_settled)
+  outcome.is_waiting = @register.is_waiting() or albums.any(album => not album.is_settled)
   undecided = changed_photos(albums, album => not album.is_settled or refused is none)
   for edit album in albums {
     is_decided =

@@ -2,6 +2,7 @@
 //
 //     albums.txt               the definitions
 //     problems.txt             what needs a person's attention, if anything does
+//     .clearances              the watcher's record of which tags are clearances
 //     photos/                  the photos, in any folders, each beside its tag file
 //     albums/NAME/             an album's links, and its hidden ledger
 //     albums/NAME.note.txt     why changes to that album were undone
@@ -32,6 +33,7 @@ pub fn file_name(path: Str) -> Str {
 // These two spell the names out, so that a slip in a constant can't change what's claimed.
 pub spec fn is_own_file(path: Str) -> Bool {
   path == "problems.txt"
+    or path == ".clearances"
     or path == "albums/.undoing"
     or path == "albums/.moved-folders"
     or path == "albums/.ledger-draft"

@@ -1,5 +1,5 @@
 // A library with clearances, in scenes that run the real main.
-import server/scenarios { move_clock }
+import server/scenarios { move_clock, start_command, wait }
 import ./board { add_albums }
 import ./main as program
 import ./staff { Mode, album, note, text_of }
@@ -25,10 +25,17 @@ const files: [(Str, [u8])] = [
   ("L/photos/reef.jpg.txt", "tags: beach, print\n"),
 ]
 
-// Runs a scene once the library has settled on 2027-03-10.
-fn in_mode(mode: Mode, scene: fn()) {
+// Runs a scene on 2027-03-10, before the program's first run.
+fn in_library(scene: fn()) {
   scenarios.run(program.main, autostart: false, settings: ["TZ=UTC"], files: files, () => {
     move_clock(24h * 9)
+    scene()
+  })
+}
+
+// Runs a scene once the library has settled.
+fn in_mode(mode: Mode, scene: fn()) {
+  in_library(() => {
     _watcher = mode.start()
     scene()
   })
@@ -37,6 +44,14 @@ fn in_mode(mode: Mode, scene: fn()) {
 fn in_each_mode(scene: fn(Mode)) {
   mode = each(Mode.all)
   in_mode(mode, () => scene(mode))
+}
+
+fn settle_with_problems(mode: Mode) {
+  if mode is :watching { wait(12s) } else { expect staff.run_once().exit_code == 1 }
+}
+
+fn edit_list(was: Str, now: Str) {
+  staff.write("albums.txt", text_of("albums.txt").replace(was, now))
 }
 
 fn changed_files() -> List<Text> { staff.changed_files(files) }
@@ -108,4 +123,130 @@ test "a move that needs a clearance is undone whole, and a clearance is still a 
     expect choices_in("Either")
       == ["clear it for web (it lacks the clearance web)", `add the tag "fort"`]
   })
+}
+
+test "clearances outlast a misspelled line and a restart, and end when a sound list drops them"
+    with scenarios {
+  in_library(() => {
+    mode = each(Mode.all)
+    first = mode.start()
+    edit_list("clearances:", "clearence:")
+    if first is some(watcher) {
+      watcher.signal(:kill)
+      _ = watcher.wait_for_exit(1s)
+    }
+
+    _second = if mode is :watching { some(start_command("L")) } else { none }
+    settle_with_problems(mode)
+    expect text_of("problems.txt") == "albums.txt, line 1: it should look like NAME = DEFINITION\n"
+    expect_all_as_at_first()
+
+    staff.add_link("Print", "cove.jpg")
+    settle_with_problems(mode)
+    expect_all_as_at_first()
+
+    edit_list("clearence: print, web", "clearances: print")
+    if each(true, false) { mode.settle() }
+    staff.add_link("Online", "reef.jpg")
+    mode.settle()
+    expect text_of("photos/reef.jpg.txt") == "tags: beach, print, web\n"
+  })
+}
+
+type Spoiling =
+  | missing
+  | unreadable
+  | other_mistake
+  | albums_deleted
+  | record_deleted
+  | saved_slowly
+
+fn Spoiling.happen(self) {
+  match self {
+    :missing => return staff.remove("albums.txt")
+    :unreadable => return staff.make_unreadable("albums.txt")
+    :other_mistake => {}
+    :albums_deleted => staff.remove("albums")
+    :record_deleted => staff.remove(".clearances")
+    :saved_slowly => {
+      staff.write("albums.txt", "")
+      wait(4s)
+    }
+  }
+
+  staff.write("albums.txt", album_list.replace("clearances: print, web", "Odd = and"))
+}
+
+test "however the list is spoiled, no link grants a clearance after a restart" with scenarios {
+  in_library(() => {
+    first = start_command("L")
+    wait(12s)
+    spoiling = each(Spoiling.all)
+    spoiling.happen()
+    wait(1m)
+
+    // The program doesn't start without albums.txt.
+    if spoiling is not :missing {
+      first.signal(:kill)
+      _ = first.wait_for_exit(1s)
+    }
+
+    staff.add_link("Print", "cove.jpg")
+    settle_with_problems(if spoiling is :missing { :watching } else { :once })
+    expect_all_as_at_first()
+    expect note("Print").contains("lacks the clearance print")
+  })
+}
+
+test "a link that settles while the list is half saved grants no clearance" with scenarios {
+  in_mode(:watching, () => {
+    staff.add_link("Print", "cove.jpg")
+    wait(3s)
+    for _ in 0..4 {
+      edit_list("clearances: print, web\n", "")
+      wait(1s)
+    }
+
+    expect_all_as_at_first()
+    expect note("Print").contains("lacks the clearance print")
+  })
+}
+
+test "with a mistake and no record to go by, no link changes a tag until it's mended"
+    with scenarios {
+  in_mode(:once, () => {
+    is_damaged = each(true, false)
+    if is_damaged { staff.write(".clearances", "\{") } else { staff.make_unreadable(".clearances") }
+    edit_list("clearances:", "clearence:")
+    for _ in 0..2 {
+      staff.add_link("Print", "cove.jpg")
+      settle_with_problems(:once)
+      expect changed_files().is_empty() and note("Print").contains("which tags are clearances")
+    }
+
+    edit_list("clearence:", "clearances:")
+    staff.add_link("Beaches", "fort.jpg")
+    expect staff.run_once().exit_code == if is_damaged { 0 } else { 1 }
+    expect changed_files() == ["fort.jpg.txt"]
+  })
+}
+
+test "whatever fails, a clearance that has been named is remembered" with scenarios {
+  set_time_limit(120s)
+  in_mode(:once, () => {
+    edit_list("print, web", "print, web, beach")
+    simulate(() => { _ = staff.run_once() })
+    staff.sync()
+    scenarios.power_loss()
+
+    edit_list("clearances:", "clearence:")
+    staff.add_link("Beaches", "fort.jpg")
+    staff.add_link("Print", "cove.jpg")
+    settle_with_problems(:once)
+    expect changed_files().is_empty()
+  })
+}
+
+test "a library with no clearances has no record of them" with scenarios {
+  board.in_each_mode(_ => { expect not staff.exists(".clearances") })
 }

@@ -120,6 +120,7 @@ pub fn for_refusal(photo: Str, asked: [Request], refusal: Refusal) -> Note {
       "It may only be used{first}{last}. If that has changed, change the dates in {tag_file}."
     }
     :impossible => "No tags could do it. Check the definitions in {layout.album_list}."
+    :unknown_clearances => "There's no telling which tags are clearances just now. Mend what's in {layout.problems}, and try again."
     :too_intricate => "The definitions were too intricate to work out. Edit the tags in {tag_file}."
     :unusable(reason) => "The photo can't be used, because {reason}."
     :edited_meanwhile => "Someone was editing {tag_file} at the same time. Try again."

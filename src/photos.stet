@@ -1,14 +1,15 @@
 // The photos folder. A photo is known by its path in there, such as 2026/grace-bay.jpg.
 import io
 import time { Date }
+import ./clearances { Clearances }
 import ./definitions { Mistake }
 import ./layout
 import ./library { may_pass }
-import ./rules { Rule, Tags }
+import ./rules { Rule }
 import ./tag_files { TagFile }
 
 pub data Catalog {
-  clearances: Tags,
+  clearances: Clearances,
   tag_files: Map<Text, TagFile> = Map(),
   unusable: Map<Text, Text> = Map(),  // why each of the other files or folders is in no album
   has_failed: Bool = false,           // something couldn't be read, and may be readable in a moment
@@ -45,7 +46,7 @@ pub fn Catalog.problems(self) -> List<Text> {
 }
 
 // A photo that can't be read about is left out, since nobody knows whether it may be used.
-pub fn read_catalog(library: io.Folder, clearances: Tags) -> Catalog {
+pub fn read_catalog(library: io.Folder, clearances: Clearances) -> Catalog {
   var catalog = Catalog { clearances }
   catalog.add_folder(library, layout.photos, "")
   catalog

@@ -8,7 +8,9 @@ fn add_photo(photo: Str, tag_file: Str) {
   Fs.files["library/photos/{photo}.txt"] = tag_file.bytes
 }
 
-fn catalog() -> Catalog { read_catalog(io.Folder.open_to_read("library"), Set()) }
+fn catalog() -> Catalog {
+  read_catalog(io.Folder.open_to_read("library"), Clearances {})
+}
 
 test "an album's members match its rule and are within their dates" {
   add_photo("a.jpg", "tags: beach")

@@ -17,6 +17,7 @@ pub type Refusal =
   | impossible
   | several_ways(listed: List<Choice>, has_more: Bool)
   | changes_clearance(Choice)
+  | unknown_clearances
   | too_intricate
   | unusable(reason: Text)
   | edited_meanwhile

@@ -53,7 +53,7 @@ pub fn grant(
     identical(wishes, asked)
       and (old catalog).tag_files.get(photo) is some(own)
       and identical(file, own)
-      and identical(clearances, (old catalog).clearances)
+      and identical(clearances, (old catalog).clearances.keys)
       and day == today
   }
 
@@ -84,7 +84,7 @@ pub fn grant(
     return []
   }
 
-  match decide_in_time(asked, file, catalog.clearances, today) {
+  match decide_in_time(asked, file, catalog.clearances.keys, today) {
     :nothing_to_do => {
       // A run that was killed may have made this edit, and not have got as far as syncing it.
       io.sync_parent(tag_file_path(library, photo)) catch e { fail Refusal.not_saved("{e.reason}") }
@@ -92,6 +92,7 @@ pub fn grant(
     }
     :refuse(refusal) => fail refusal
     :retag(after) => {
+      if catalog.clearances.is_partial { fail Refusal.unknown_clearances }
       changes = ways.changes_between(file.tags, after)
       save(library, photo, file, after, requests.spellings(asked)) catch io.Error(e) {
         fail if e.reason is :changed {

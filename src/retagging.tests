@@ -1,5 +1,6 @@
 import system { FakeDisk }
 import unicode
+import ./clearances { Clearances }
 import ./definitions { Definition }
 
 with Fs, Disk, FileInfo, FileControl = FakeDisk.new()
@@ -11,7 +12,7 @@ const today = Date { year: 2027, month: 1, day: 7 }
 fn library_with(text: Str) -> (Library, Catalog) {
   for name in ["L/albums.txt", "L/photos/bay.jpg", tag_file] { Fs.files[name] = text.bytes }
   opened = Library.open("L")
-  catalog = photos.read_catalog(opened.top, Set())
+  catalog = photos.read_catalog(opened.top, Clearances {})
   (opened, catalog)
 }
 
@@ -85,7 +86,9 @@ test "any tag that a definition may have can be added and taken off again" (piec
   (opened, found) = library_with(original)
   var catalog = found
   expect grant(opened, edit catalog, "bay.jpg", [request(definition)], today).size == 1
-  expect photos.read_catalog(opened.top, Set()).members(definition.rule, today).has("bay.jpg")
+  expect photos.read_catalog(opened.top, Clearances {})
+    .members(definition.rule, today)
+    .has("bay.jpg")
   expect grant(opened, edit catalog, "bay.jpg", [request(definition, false)], today).size == 1
   expect Fs.files[tag_file] == original
 }

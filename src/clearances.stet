@@ -1,0 +1,76 @@
+// Which tags are clearances. They're remembered, since a slip in albums.txt would otherwise make
+// them ordinary tags, which any link can grant.
+import io
+import json { Json }
+import ./album_list { AlbumList }
+import ./rules { Tags }
+
+// It isn't in albums/, which the staff may delete.
+const path = ".clearances"
+
+pub data Clearances {
+  keys: Set<Text> = Set(),
+  is_partial: Bool = false,  // their record has been lost, so any other tag may be one too
+}
+
+pub Clearances is Json { is_saved = true }
+
+const unknown = Clearances { is_partial: true }
+
+pub type Register {
+  settling_time: Duration,
+  pub readonly known: Clearances = unknown,
+  sighting: Sighting? = none,
+}
+
+// The list has named just these, and has had no mistakes, since then.
+type Sighting { named: Tags, since: MonotonicTime }
+
+pub fn Register.new(settling_time: Duration) -> Register { Register { settling_time } }
+
+// Whether some tag will stop being a clearance if the list stays as it is.
+pub fn Register.is_waiting(self) -> Bool {
+  @sighting is some(sighting) and @known != Clearances { keys: sighting.named }
+}
+
+// Brings `known` up to date with a list that has just been read, even if the record fails.
+pub fn Register.update(edit self, top: io.Folder, list: AlbumList) {
+  now = Clock.monotonic()
+  saved = load(top) catch e {
+    @follow(list, unknown, now)
+    fail e
+  }
+
+  @follow(list, saved, now)
+  if @known != saved {
+    @known.save(top)
+  } else if saved != Clearances {} {
+    top.sync("")  // A run that was killed may have saved it, and not have got as far as syncing it.
+  }
+}
+
+// Dropping a clearance waits, since the list may be in the middle of being saved.
+fn Register.follow(edit self, list: AlbumList, saved: Clearances, now: MonotonicTime) {
+  @known = Clearances {
+    keys: @known.keys.union(saved.keys).union(list.clearances),
+    is_partial: @known.is_partial and saved.is_partial,
+  }
+
+  if not list.mistakes.is_empty() {
+    @sighting = none
+  } else if @sighting is some(first) and first.named == list.clearances {
+    if now - first.since >= @settling_time { @known = Clearances { keys: list.clearances } }
+  } else {
+    @sighting = Sighting { named: list.clearances, since: now }
+  }
+}
+
+fn load(top: io.Folder) -> Clearances {
+  text = top.read(path) catch io.Error { reason: :missing, .. } { return Clearances {} }
+  json.decode<Clearances>(text) catch _ { unknown }
+}
+
+// The file is only there while it has something to say.
+fn Clearances.save(self, top: io.Folder) {
+  if self == Clearances {} { top.remove(path) } else { top.save(path, json.encode(self)) }
+}
