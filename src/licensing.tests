@@ -16,7 +16,7 @@ const album_list = """
 const files: [(Str, [u8])] = [
   ("L/albums.txt", album_list),
   ("L/photos/bay.jpg", "bay pixels"),
-  ("L/photos/bay.jpg.txt", "tags: beach, print, web\n"),
+  ("L/photos/bay.jpg.txt", "tags: beach, print, web\nprint until: 2027-03-31\n"),
   ("L/photos/cove.jpg", "cove pixels"),
   ("L/photos/cove.jpg.txt", "tags: beach, web\n"),
   ("L/photos/fort.jpg", "fort pixels"),
@@ -44,6 +44,12 @@ fn in_mode(mode: Mode, scene: fn()) {
 fn in_each_mode(scene: fn(Mode)) {
   mode = each(Mode.all)
   in_mode(mode, () => scene(mode))
+}
+
+fn pass_days(mode: Mode, days: Int) {
+  move_clock(24h * days)
+  wait(1m)
+  mode.settle()
 }
 
 fn settle_with_problems(mode: Mode) {
@@ -98,7 +104,7 @@ test "a removal takes off no clearance, and no other tag on a guess" with scenar
 
     staff.remove("albums/Beaches/bay.jpg")
     mode.settle()
-    expect text_of("photos/bay.jpg.txt") == "tags: print, web\n"
+    expect text_of("photos/bay.jpg.txt") == "tags: print, web\nprint until: 2027-03-31\n"
     for name in ["Beaches", "Print", "Beaches for print", "Online"] {
       expect album(name).contains("bay.jpg") == (name == "Print")
     }
@@ -249,4 +255,89 @@ test "whatever fails, a clearance that has been named is remembered" with scenar
 
 test "a library with no clearances has no record of them" with scenarios {
   board.in_each_mode(_ => { expect not staff.exists(".clearances") })
+}
+
+test "a clearance lapses after its last day, and a link doesn't renew it" with scenarios {
+  in_each_mode(mode => {
+    add_albums("To clear = beach and not print")
+    for days in [0, 21] {
+      pass_days(mode, days)
+      expect_all_as_at_first()
+      expect album("To clear") == "cove.jpg"
+    }
+
+    pass_days(mode, 1)
+    for name in ["Beaches", "Print", "Beaches for print", "Online", "To clear"] {
+      expect album(name).contains("bay.jpg") == (name is not "Print" | "Beaches for print")
+      expect note(name) == "(missing)"
+    }
+
+    staff.add_link("Print", "bay.jpg")
+    mode.settle()
+    expect changed_files().is_empty() and album("Print") == "fort.jpg reef.jpg"
+    expect note("Print").contains(
+      "bay.jpg.txt to clear it for print (it only has the clearance print until 2027-03-31)"
+    )
+  })
+}
+
+test "a lapsed clearance outlasts an edit, and no choice says to add it" with scenarios {
+  in_each_mode(mode => {
+    add_albums("Either = fort or print")
+    pass_days(mode, 22)
+    staff.add_link("Either", "bay.jpg")
+    mode.settle()
+    expect choices_in("Either") == [
+      "clear it for print (it only has the clearance print until 2027-03-31)",
+      `add the tag "fort"`,
+    ]
+
+    staff.remove("albums/Beaches/bay.jpg")
+    mode.settle()
+    expect text_of("photos/bay.jpg.txt") == "tags: print, web\nprint until: 2027-03-31\n"
+  })
+}
+
+test "a clearance starts on its first day, and only a clearance may have dates" with scenarios {
+  in_each_mode(mode => {
+    staff.write("photos/cove.jpg.txt", "tags: beach, web, “Print”\nPRINT from: 2027-03-11\n")
+    mode.settle()
+    expect album("Print") == "bay.jpg fort.jpg reef.jpg"
+    staff.add_link("Print", "cove.jpg")
+    mode.settle()
+    expect note("Print").contains("it only has the clearance print from 2027-03-11")
+    pass_days(mode, 1)
+    expect album("Print") == "bay.jpg cove.jpg fort.jpg reef.jpg"
+
+    staff.write("photos/reef.jpg.txt", "tags: beach, print\nweb until: 2027-12-31\n")
+    mode.settle()
+    expect album("Online") == "bay.jpg cove.jpg" and not staff.exists("problems.txt")
+
+    staff.write("photos/reef.jpg.txt", "tags: beach, print\nprnt until: 2027-12-31\n")
+    settle_with_problems(mode)
+    for name in ["Beaches", "Print", "Beaches for print", "Online"] {
+      expect not album(name).contains("reef.jpg")
+    }
+
+    expect text_of("problems.txt")
+      == "photos/reef.jpg: its tag file has a mistake: reef.jpg.txt has a date for prnt, which isn't a clearance\n"
+  })
+}
+
+test "whatever fails as clearances start and lapse, no tag file changes" with scenarios {
+  set_time_limit(120s)
+  in_library(() => {
+    staff.write("albums.txt", "clearances: print\nPrint = print\nTo clear = beach and not print")
+    starting = "tags: beach, print\nprint from: 2027-04-01\n"
+    staff.write("photos/cove.jpg.txt", starting)
+    staff.sync()
+    move_clock(24h * 22)
+
+    // A jump in the date is left out, since it rightly changes what the albums should hold.
+    simulate(except: [:clock_jump], () => { _ = staff.run_once() })
+    staff.recover()
+    expect changed_files() == ["cove.jpg.txt"] and text_of("photos/cove.jpg.txt") == starting
+    expect album("Print") == "cove.jpg fort.jpg reef.jpg" and album("To clear") == "bay.jpg"
+    expect note("Print") == "(missing)" and note("To clear") == "(missing)"
+  })
 }

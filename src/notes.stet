@@ -1,7 +1,7 @@
 // The notes that tell the staff why an album was put back as it was.
 import io
 import time { Date }
-import ./choices { Choice, Step }
+import ./choices { Choice, Obstacle, Step }
 import ./layout
 import ./ledgers { Contents, Doubt, Nested }
 import ./library { Library }
@@ -114,9 +114,9 @@ pub fn for_refusal(photo: Str, asked: [Request], refusal: Refusal) -> Note {
       steps = describe_choice(choice, requests.spellings(asked))
       "A link can't change a clearance. If its licence says so, edit {tag_file} to {steps}."
     }
-    :outside_dates(from, until) => {
-      first = if from is some(day) { " from {day}" } else { "" }
-      last = if until is some(day) { " until {day}" } else { "" }
+    :outside_dates(dates) => {
+      first = if dates.from is some(day) { " from {day}" } else { "" }
+      last = if dates.until is some(day) { " until {day}" } else { "" }
       "It may only be used{first}{last}. If that has changed, change the dates in {tag_file}."
     }
     :impossible => "No tags could do it. Check the definitions in {layout.album_list}."
@@ -153,8 +153,19 @@ fn describe_step(step: Step, spellings: Map<Text, Text>) -> Text {
   tag = spellings.get(step.key()) else panic("only a definition's tags are changed")
   match step {
     :tag(change) => "{if change.is_added { "add" } else { "remove" }} the tag \"{tag}\""
-    :obtain(_) => "clear it for {tag} (it lacks the clearance {tag})"
+    :obtain(_, obstacles) => {
+      reasons = obstacles.map(obstacle => describe_obstacle(obstacle, tag))
+      "clear it for {tag} ({reasons.join(", and ")})"
+    }
     :withdraw(_) => "end the clearance {tag}"
+  }
+}
+
+fn describe_obstacle(obstacle: Obstacle, clearance: Str) -> Text {
+  match obstacle {
+    :lacking => "it lacks the clearance {clearance}"
+    :starts(first) => "it only has the clearance {clearance} from {first}"
+    :ends(last) => "it only has the clearance {clearance} until {last}"
   }
 }
 

@@ -26,7 +26,7 @@ pub fn Catalog.why_unusable(self, photo: Str) -> Text? {
 }
 
 pub spec fn Catalog.belongs(self, photo: Text, rule: Rule, today: Date) -> Bool {
-  @tag_files.get(photo) is some(file) and rules.holds(rule, file.tags) and file.is_usable_on(today)
+  @tag_files.get(photo) is some(file) and file.satisfies(rule, today) and file.is_usable_on(today)
 }
 
 // The photos that an album with this rule should hold.
@@ -79,7 +79,7 @@ fn Catalog.add_photo(edit self, folder: io.Folder, entry: io.Entry, photo: Str) 
   }
 
   name = "{entry.name}{layout.tag_file_suffix}"
-  @tag_files[photo] = tag_files.parse(folder.read_text(name)) catch e {
+  @tag_files[photo] = read_tag_file(folder, name, @clearances) catch e {
     if e is io.Error(failure) and may_pass(failure) { @has_failed = true }
     @unusable[photo] = match e {
       Mistake(mistake) => "its tag file has a mistake: {mistake.message}"
@@ -89,4 +89,16 @@ fn Catalog.add_photo(edit self, folder: io.Folder, entry: io.Entry, photo: Str) 
 
     return
   }
+}
+
+// Dates for a misspelled clearance would leave the real one in force for ever.
+fn read_tag_file(folder: io.Folder, name: Str, clearances: Clearances) -> TagFile {
+  file = tag_files.parse(folder.read_text(name))
+  for key, _ in file.clearance_dates {
+    if not clearances.keys.has(key) {
+      fail Mistake { message: "{name} has a date for {key}, which isn't a clearance" }
+    }
+  }
+
+  file
 }

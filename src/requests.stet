@@ -4,8 +4,8 @@ import time { Date }
 import ./choices { Choice }
 import ./definitions { Definition }
 import ./rules { Rule, Tags, holds }
-import ./tag_files { TagFile }
-import ./ways { is_between }
+import ./tag_files { Dates, TagFile }
+import ./ways { Way, is_between }
 
 // Someone wants the photo in this album, or out of it.
 pub data Request { album: Text, definition: Frozen<Definition>, is_added: Bool }
@@ -13,7 +13,7 @@ pub data Request { album: Text, definition: Frozen<Definition>, is_added: Bool }
 pub type Verdict = nothing_to_do | retag(after: Tags) | refuse(Refusal)
 
 pub type Refusal =
-  | outside_dates(from: Date?, until: Date?)
+  | outside_dates(Dates)
   | impossible
   | several_ways(listed: List<Choice>, has_more: Bool)
   | changes_clearance(Choice)
@@ -60,24 +60,33 @@ pub fn decide(requests: [Request], file: TagFile, clearances: Tags, today: Date)
 
   if not file.is_usable_on(today) {
     is_wanted = requests.any(request => request.is_added)
-    return if is_wanted { :refuse(:outside_dates(file.from, file.until)) } else { :nothing_to_do }
+    return if is_wanted { :refuse(:outside_dates(file.dates)) } else { :nothing_to_do }
   }
 
   wish = combined(requests)
-  if wish.matches(file.tags) { return :nothing_to_do }
-  match ways.find(wish, file.tags) {
-    :clear(after) => {
-      choice = choices.of(ways.changes_between(file.tags, after), clearances)
-      if choice.all(step => step is :tag(_)) {
-        :retag(after)
-      } else {
-        :refuse(:changes_clearance(choice))
+  had = file.tags.filter(key => file.is_in_force(key, today))
+  if wish.matches(had) { return :nothing_to_do }
+  match ways.find(wish, had) {
+    :clear(wanted) => {
+      way = ways.changes_between(had, wanted)
+      if way.any(change => clearances.has(change.key)) {
+        return :refuse(:changes_clearance(choices.of(way, file, clearances, today)))
       }
+
+      :retag(changed(file.tags, way))
     }
     :impossible => :refuse(:impossible)
     :several(listed, has_more) =>
-      :refuse(:several_ways(listed.map(way => choices.of(way, clearances)), has_more))
+      :refuse(:several_ways(listed.map(way => choices.of(way, file, clearances, today)), has_more))
   }
+}
+
+fn changed(take tags: Tags, way: Way) -> Tags {
+  for change in way {
+    if change.is_added { tags.add(change.key) } else { tags.retain(key => key != change.key) }
+  }
+
+  tags
 }
 
 fn combined(requests: [Request]) -> Rule {

@@ -22,6 +22,6 @@ test "a move into part of the same album is impossible" {
 
 test "a photo outside its dates can't be added, and removing it isn't about its tags" {
   file = "tags: beach\n{each("until: 2027-01-06", "from: 9999-12-31")}"
-  expect verdict([request("beach", true)], file) is :refuse(:outside_dates(_, _))
+  expect verdict([request("beach", true)], file) is :refuse(:outside_dates(_))
   expect verdict([request("beach", false)], file) == :nothing_to_do
 }

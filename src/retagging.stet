@@ -18,7 +18,7 @@ const search_limits = tasks.Limits { cpu: :total(1s) }
 // The new text has these tags and the same dates, and its other lines are just as they were.
 spec fn is_edit(was: [u8], now: [u8], file: TagFile, after: Tags) -> Bool {
   tag_files.reads_as(was, file)
-    and tag_files.reads_as(now, TagFile { tags: after, from: file.from, until: file.until })
+    and tag_files.reads_as(now, TagFile { ..file, tags: after })
     and tag_files.differ_only_in_tags(was, now)
 }
 
@@ -69,8 +69,8 @@ pub fn grant(
 
   claim if (old catalog).tag_files.get(photo) is some(was) {
     catalog.tag_files.get(photo) is some(now)
-      and now.from == was.from
-      and now.until == was.until
+      and now.dates == was.dates
+      and identical(now.clearance_dates, was.clearance_dates)
       and if succeeds and last decide_in_time returned :retag(after) {
         identical(now.tags, after)
       } else {

@@ -4,6 +4,7 @@
 //     tags: beach, print, St Lucia
 //     from: 2027-01-01
 //     until: 2027-12-31
+//     print until: 2027-03-31
 //
 // It's read strictly, since skipping a misspelled `until` would clear the photo for ever.
 import time { Date }
@@ -11,29 +12,70 @@ import unicode
 import ./definitions { Mistake }
 import ./rules { Change, Rule, Tags }
 
-pub data TagFile { tags: Tags, from: Date? = none, until: Date? = none }
+pub data Dates { from: Date? = none, until: Date? = none }
 
-// Both dates are days on which the photo may be used.
-pub fn TagFile.is_usable_on(self, day: Date) -> Bool {
+// Both days count.
+pub fn Dates.include(self, day: Date) -> Bool {
   claim result
     == not ((@from is some(first) and day < first) or (@until is some(last) and last < day))
 
   (@from else day) <= day <= (@until else day)
 }
 
-pub fn TagFile.belongs(self, rule: Rule, today: Date) -> Bool {
-  claim result == (rules.holds(rule, @tags) and @is_usable_on(today))
+pub data TagFile { tags: Tags, dates: Dates = Dates {}, clearance_dates: Map<Text, Dates> = Map() }
 
-  @is_usable_on(today) and rule.matches(@tags)
+pub fn TagFile.is_usable_on(self, day: Date) -> Bool { @dates.include(day) }
+
+// An ordinary tag has no dates of its own, so it's in force whenever the photo may be used.
+pub fn TagFile.is_in_force(self, key: Str, day: Date) -> Bool {
+  @tags.has(key) and @is_usable_on(day) and @dates_of(key).include(day)
+}
+
+pub fn TagFile.dates_of(self, key: Str) -> Dates { @clearance_dates.get(key) else Dates {} }
+
+pub fn TagFile.belongs(self, rule: Rule, today: Date) -> Bool {
+  claim result == (@satisfies(rule, today) and @is_usable_on(today))
+
+  @is_usable_on(today) and @matches(rule, today)
+}
+
+// What a rule means for a photo. Claims use this, and the program uses `matches`.
+pub spec fn TagFile.satisfies(self, rule: Rule, today: Date) -> Bool {
+  match rule {
+    :constant(value) => value
+    :tagged(key) => @is_in_force(key, today)
+    :negated(inner) => not @satisfies(inner, today)
+    :both(left, right) => @satisfies(left, today) and @satisfies(right, today)
+    :either(left, right) => @satisfies(left, today) or @satisfies(right, today)
+  }
+}
+
+fn TagFile.matches(self, rule: Rule, today: Date) -> Bool {
+  claim result == @satisfies(rule, today)
+
+  match rule {
+    :constant(value) => value
+    :tagged(key) => @is_in_force(key, today)
+    :negated(inner) => not @matches(inner, today)
+    :both(left, right) => @matches(left, today) and @matches(right, today)
+    :either(left, right) => @matches(left, today) or @matches(right, today)
+  }
 }
 
 type Field = tags | from | until
+
+// What's before a line's colon. The photo's own lines name no clearance.
+data Label { clearance: Text? = none, field: Field }
+
+fn Label.name(self) -> Text {
+  if @clearance is some(key) { "{key} {@field.name}" } else { @field.name }
+}
 
 // Some Windows editors begin a file with this.
 pub const byte_order_mark = "\u{feff}"
 
 pub fn parse(text: Str) -> TagFile {
-  var values = Map<Field, Str>()
+  var values = Map<Label, Str>()
   for index, line in text.trim_prefix(byte_order_mark).lines() {
     // With another kind of line ending, the dates would pass for part of a tag or a comment.
     if has_unusual_ending(line) {
@@ -41,24 +83,24 @@ pub fn parse(text: Str) -> TagFile {
     }
 
     if is_blank_or_comment(line) { continue }
-    (field, value) = split_field(line)
+    (label, value) = split_label(line)
       else fail Mistake { message: "line {index + 1} should begin with tags:, from:, until: or #" }
 
-    if values.has(field) {
-      fail Mistake { message: "it has more than one {field.name}: line" }
+    if values.has(label) {
+      fail Mistake { message: "it has more than one {label.name()}: line" }
     }
 
-    values[field] = value
+    values[label] = value
   }
 
   // This also keeps a file that's empty, or that has only just been created, out of every album.
-  listed = values.get(:tags) else fail Mistake { message: "it has no tags: line" }
-  (from, until) = (parse_date(values, :from), parse_date(values, :until))
-  if from is some(first) and until is some(last) and last < first {
-    fail Mistake { message: "its until: date is before its from: date" }
+  listed = values.get(Label { field: :tags }) else fail Mistake { message: "it has no tags: line" }
+  var file = TagFile { tags: parse_tags(listed), dates: parse_dates(values, none) }
+  for label, _ in values {
+    if label.clearance is some(key) { file.clearance_dates[key] = parse_dates(values, key) }
   }
 
-  TagFile { tags: parse_tags(listed), from, until }
+  file
 }
 
 // Reads tags that have commas between them.
@@ -83,9 +125,17 @@ pub fn has_unusual_ending(line: Str) -> Bool {
 
 pub fn is_blank_or_comment(line: Str) -> Bool { line.is_blank() or line.trim().starts_with("#") }
 
-fn split_field(line: Str) -> (Field, Str)? {
+fn split_label(line: Str) -> (Label, Str)? {
   (name, value) = line.cut(':')
-  (try Field.from_name(name.trim().lower_ascii()), try value)
+  (try parse_label(name), try value)
+}
+
+fn parse_label(name: Str) -> Label? {
+  if Field.from_name(name.trim().lower_ascii()) is some(field) { return Label { field } }
+  words = rules.key_of(name)
+  (clearance, last_word) = words.cut_last(' ')
+  field = try Field.from_name(try last_word)
+  if field is :tags { none } else { Label { clearance, field } }
 }
 
 fn split_tags(listed: Str) -> List<Text> {
@@ -95,10 +145,20 @@ fn split_tags(listed: Str) -> List<Text> {
   listed.split(',').map(tag => Text(unicode.trim(tag))).filter(tag => not tag.is_empty())
 }
 
-fn parse_date(values: Map<Field, Str>, field: Field) -> Date? {
-  value = try values.get(field)
+fn parse_dates(values: Map<Label, Str>, clearance: Text?) -> Dates {
+  (from, until) = (Label { clearance, field: :from }, Label { clearance, field: :until })
+  dates = Dates { from: parse_date(values, from), until: parse_date(values, until) }
+  if dates.from is some(first) and dates.until is some(last) and last < first {
+    fail Mistake { message: "its {until.name()}: date is before its {from.name()}: date" }
+  }
+
+  dates
+}
+
+fn parse_date(values: Map<Label, Str>, label: Label) -> Date? {
+  value = try values.get(label)
   Date.parse(value.trim())
-    else fail Mistake { message: "{field.name}: needs a date such as 2027-12-31" }
+    else fail Mistake { message: "{label.name()}: needs a date such as 2027-12-31" }
 }
 
 // The two texts have the same lines, except for what follows the colon of a tags: line.

@@ -6,7 +6,11 @@ fn mistake_in(text: Str) -> Text {
 }
 
 test "tags and dates are read, whichever editor wrote them" {
-  expected = TagFile { tags: Set.of<Text>(["beach", "st lucia"]), until: date("2027-12-31") }
+  expected = TagFile {
+    tags: Set.of<Text>(["beach", "st lucia"]),
+    dates: Dates { until: date("2027-12-31") },
+  }
+
   expect parse("# A. Joseph\n\ntags: beach, St Lucia\nuntil: 2027-12-31\n") == expected
   expect parse("\u{feff}Until : 2027-12-31 \r\nTAGS:Beach,,st lucia,beach,\r\n") == expected
   expect parse("tags:") == TagFile { tags: Set() }
@@ -30,6 +34,32 @@ test "a mistake never reads as having no limit" {
   expect mistake_in("tags:\nfrom: 2027-01-02\nuntil: 2027-01-01").contains("is before")
   expect mistake_in("") == "it has no tags: line"
   expect mistake_in("tags: a\runtil: 2020-01-01\r") == "line 1 has an unusual line ending"
+}
+
+test "a clearance is in force within both its own dates and the photo's" {
+  file = parse("""
+    “Paid”\u{a0} SOCIAL From : 2027-01-02
+    tags: paid social, print
+    until: 2027-01-04
+    paid social until: 2027-01-03
+    print until: 9999-12-31
+    web from: 2027-01-01
+    """)
+  days = date("2027-01-01").through(date("2027-01-05"))
+  (key, expected) = each(("paid social", "23"), ("print", "1234"), ("web", ""))
+  expect days.filter(day => file.is_in_force(key, day)).map(day => "{day.day}").join("") == expected
+}
+
+test "a mistake in a clearance's dates never reads as having no limit" {
+  expect mistake_in("tags:\nprint until: 2027-02-29")
+    == "print until: needs a date such as 2027-12-31"
+  expect mistake_in("tags:\nprint from: 2027-01-01\n'Print' from: 2027-01-01")
+    == "it has more than one print from: line"
+  expect mistake_in("tags:\nprint until: 2027-01-01\nprint from: 2027-01-02")
+    == "its print until: date is before its print from: date"
+  for label in ["print untill", "print", "print tags", "'' until"] {
+    expect mistake_in("tags:\n{label}: 2027-01-01").starts_with("line 2 should begin")
+  }
 }
 
 test "any text is read or refused without a panic" (text: Text) { _ = mistake_in(text) }
