@@ -1,21 +1,21 @@
 // A way to grant a request, as the steps that a person would take in the tag file.
 import time { Date }
-import ./rules { Change, Tags }
+import ./rules { Change, Tags, Term }
 import ./tag_files { TagFile }
 import ./ways { Way }
 
 pub type Choice = List<Step>
 
 // A link may only lead to a `tag` step. The others change a clearance.
-pub type Step = tag(Change) | obtain(clearance: Text, List<Obstacle>) | withdraw(clearance: Text)
+pub type Step = tag(Change<Text>) | obtain(Term, List<Obstacle>) | withdraw(Term)
 
-// Why a clearance isn't in force.
-pub type Obstacle = lacking | starts(Date) | ends(Date)
+// Why a photo doesn't match a clearance term.
+pub type Obstacle = lacking | starts(Date) | ends(Date) | photo_ends(Date)
 
 pub fn Step.key(self) -> Text {
   match self {
     :tag(change) => change.key
-    :obtain(clearance, _) | :withdraw(clearance) => clearance
+    :obtain(term, _) | :withdraw(term) => term.key
   }
 }
 
@@ -23,17 +23,18 @@ pub fn of(way: Way, file: TagFile, clearances: Tags, today: Date) -> Choice {
   way.map(change => step_for(change, file, clearances, today))
 }
 
-fn step_for(change: Change, file: TagFile, clearances: Tags, today: Date) -> Step {
-  Change { key, is_added } = change
-  if not clearances.has(key) { return :tag(change) }
-  if is_added { :obtain(key, obstacles(key, file, today)) } else { :withdraw(key) }
+fn step_for(change: Change<Term>, file: TagFile, clearances: Tags, today: Date) -> Step {
+  Change { key: term, is_added } = change
+  if not clearances.has(term.key) { return :tag(Change { key: term.key, is_added }) }
+  if is_added { :obtain(term, obstacles(term, file, today)) } else { :withdraw(term) }
 }
 
-fn obstacles(key: Str, file: TagFile, today: Date) -> List<Obstacle> {
-  if not file.tags.has(key) { return [:lacking] }
-  dates = file.dates_of(key)
+fn obstacles(term: Term, file: TagFile, today: Date) -> List<Obstacle> {
+  if not file.tags.has(term.key) { return [:lacking] }
+  (dates, needed) = (file.dates_of(term.key), term.last_day(today))
   var found = List<Obstacle>()
   if dates.from is some(first) and today < first { found.push(:starts(first)) }
-  if dates.until is some(last) and last < today { found.push(:ends(last)) }
+  if dates.until is some(last) and last < needed { found.push(:ends(last)) }
+  if file.dates.until is some(last) and last < needed { found.push(:photo_ends(last)) }
   found
 }

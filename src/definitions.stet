@@ -1,7 +1,7 @@
 // Reads an album's definition, such as `beach and (print or web) and not "Trinidad and Tobago"`.
 // `not` binds most tightly, and then `and`, and then `or`.
 import unicode
-import ./rules { Rule }
+import ./rules { Rule, Term }
 
 // This bounds the depth of a rule, and so of each recursion over one.
 const max_words = 1000
@@ -134,7 +134,7 @@ fn Parser.term(edit self) -> Rule {
   key = rules.key_of(tag)
   if not @spellings.has(key) { @spellings[key] = tag }
   @at += 1
-  :tagged(key)
+  :tagged(Term { key })
 }
 
 // Steps over what has to follow a whole rule: a closing parenthesis, or none for the end.

@@ -1,5 +1,5 @@
 fn matches(text: Str, tags: [Str]) -> Bool {
-  parse(text).rule.matches(Set.of(tags.map(tag => rules.key_of(tag))))
+  parse(text).rule.matches(Set.of(tags.map(tag => Term { key: rules.key_of(tag) })))
 }
 
 fn mistake_in(text: Str) -> Text {

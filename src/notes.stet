@@ -141,7 +141,7 @@ pub fn describe_requests(asked: [Request]) -> Text {
   phrases.join(" and ")
 }
 
-pub fn describe_changes(changes: [Change], spellings: Map<Text, Text>) -> Text {
+pub fn describe_changes(changes: [Change<Text>], spellings: Map<Text, Text>) -> Text {
   describe_choice(changes.map(change => Step.tag(change)), spellings)
 }
 
@@ -153,11 +153,15 @@ fn describe_step(step: Step, spellings: Map<Text, Text>) -> Text {
   tag = spellings.get(step.key()) else panic("only a definition's tags are changed")
   match step {
     :tag(change) => "{if change.is_added { "add" } else { "remove" }} the tag \"{tag}\""
-    :obtain(_, obstacles) => {
+    :obtain(term, obstacles) => {
+      run = if term.through is some(last) { " through {last}" } else { "" }
       reasons = obstacles.map(obstacle => describe_obstacle(obstacle, tag))
-      "clear it for {tag} ({reasons.join(", and ")})"
+      "clear it for {tag}{run} ({reasons.join(", and ")})"
     }
-    :withdraw(_) => "end the clearance {tag}"
+    :withdraw(term) => {
+      when = if term.through is some(last) { " before {last}" } else { "" }
+      "end the clearance {tag}{when}"
+    }
   }
 }
 
@@ -166,6 +170,7 @@ fn describe_obstacle(obstacle: Obstacle, clearance: Str) -> Text {
     :lacking => "it lacks the clearance {clearance}"
     :starts(first) => "it only has the clearance {clearance} from {first}"
     :ends(last) => "it only has the clearance {clearance} until {last}"
+    :photo_ends(last) => "the photo may only be used until {last}"
   }
 }
 

@@ -1,5 +1,6 @@
 import file_details
 import system { FakeDisk }
+import ./rules { Term }
 
 with Fs, Disk, FileInfo, FileControl = FakeDisk.new()
 
@@ -19,7 +20,7 @@ test "an album's members match its rule and are within their dates" {
   add_photo("embargoed.jpg", "tags: beach\nfrom: 2027-01-08")
   add_photo("reef.jpg", "tags: reef")
   for hidden in [".thumbnails/a.jpg", ".b.jpg", "c.jpg~"] { add_photo(hidden, "tags: beach") }
-  members = catalog().members(:tagged("beach"), Date { year: 2027, month: 1, day: 7 })
+  members = catalog().members(:tagged(Term { key: "beach" }), Date { year: 2027, month: 1, day: 7 })
   expect members.keys() == ["2026/may/b.jpg", "a.jpg"] and catalog().problems().is_empty()
 }
 

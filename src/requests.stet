@@ -3,9 +3,9 @@
 import time { Date }
 import ./choices { Choice }
 import ./definitions { Definition }
-import ./rules { Rule, Tags, holds }
+import ./rules { Change, Rule, Tags, Term, Terms, holds, mentions }
 import ./tag_files { Dates, TagFile }
-import ./ways { Way, is_between }
+import ./ways { Way }
 
 // Someone wants the photo in this album, or out of it.
 pub data Request { album: Text, definition: Frozen<Definition>, is_added: Bool }
@@ -24,26 +24,43 @@ pub type Refusal =
   | half_undone
   | not_saved(reason: Text)
 
-// With these tags, the photo matches each album that it was added to and none that it was removed
+// With these terms, the photo matches each album that it was added to and none that it was removed
 // from.
-pub spec fn grants(requests: [Request], tags: Tags) -> Bool {
-  every request in requests { holds(request.definition.rule, tags) == request.is_added }
+pub spec fn grants(requests: [Request], terms: Terms) -> Bool {
+  every request in requests { holds(request.definition.rule, terms) == request.is_added }
 }
 
-// Any tags that grant the requests have to make every change that `after` makes.
-pub spec fn is_clear_way(requests: [Request], tags: Tags, after: Tags) -> Bool {
-  grants(requests, after) and every other: Tags {
-    if grants(requests, other) { is_between(tags, after, other) }
+spec fn are_met(requests: [Request], file: TagFile, today: Date) -> Bool {
+  every request in requests {
+    file.satisfies(request.definition.rule, today) == request.is_added
   }
 }
 
+// These tags meet the requests, and any way to grant them has to make every change that these make.
+// That includes the ways that change a clearance term.
+pub spec fn is_clear_way(requests: [Request], file: TagFile, today: Date, after: Tags) -> Bool {
+  are_met(requests, TagFile { ..file, tags: after }, today) and every other: Terms, key: Text {
+    if grants(requests, other) and after.has(key) != file.tags.has(key) {
+      other.has(Term { key }) == after.has(key)
+    }
+  }
+}
+
+pub spec fn keeps(clearances: Tags, before: Tags, after: Tags) -> Bool {
+  every key in clearances { after.has(key) == before.has(key) }
+}
+
 pub fn decide(requests: [Request], file: TagFile, clearances: Tags, today: Date) -> Verdict {
-  // Tags change if there's one clear way, and only then.
-  claim if result is :retag(after) { is_clear_way(requests, file.tags, after) }
+  // Tags change if there's one clear way that leaves the clearances alone, and only then.
+  claim if result is :retag(after) {
+    is_clear_way(requests, file, today, after) and keeps(clearances, file.tags, after)
+  }
+
   claim every after: Tags {
     if file.is_usable_on(today)
-        and not grants(requests, file.tags)
-        and is_clear_way(requests, file.tags, after) {
+        and not are_met(requests, file, today)
+        and is_clear_way(requests, file, today, after)
+        and keeps(clearances, file.tags, after) {
       result is :retag(_)
     }
   }
@@ -64,12 +81,12 @@ pub fn decide(requests: [Request], file: TagFile, clearances: Tags, today: Date)
   }
 
   wish = combined(requests)
-  had = file.tags.filter(key => file.is_in_force(key, today))
+  had = matched_terms(wish, file, today)
   if wish.matches(had) { return :nothing_to_do }
   match ways.find(wish, had) {
     :clear(wanted) => {
       way = ways.changes_between(had, wanted)
-      if way.any(change => clearances.has(change.key)) {
+      if way.any(change => clearances.has(change.key.key)) {
         return :refuse(:changes_clearance(choices.of(way, file, clearances, today)))
       }
 
@@ -81,16 +98,23 @@ pub fn decide(requests: [Request], file: TagFile, clearances: Tags, today: Date)
   }
 }
 
+// The photo's tags that are in force, and the rule's other terms that it matches.
+fn matched_terms(rule: Rule, file: TagFile, today: Date) -> Terms {
+  var terms = Set.of(file.tags.keys().map(key => Term { key }))
+  rule.add_terms_to(edit terms)
+  terms.filter(term => file.has(term, today))
+}
+
 fn changed(take tags: Tags, way: Way) -> Tags {
-  for change in way {
-    if change.is_added { tags.add(change.key) } else { tags.retain(key => key != change.key) }
+  for Change { key: term, is_added } in way {
+    if is_added { tags.add(term.key) } else { tags.retain(key => key != term.key) }
   }
 
   tags
 }
 
 fn combined(requests: [Request]) -> Rule {
-  claim every tags: Tags { holds(result, tags) == grants(requests, tags) }
+  claim every terms: Terms { holds(result, terms) == grants(requests, terms) }
 
   first = requests.first() else return :constant(true)
   rule = first.definition.rule

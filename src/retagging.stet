@@ -8,9 +8,9 @@ import ./layout
 import ./library { Library }
 import ./photos { Catalog }
 import ./requests { Refusal, Request, Verdict }
-import ./rules { Tags }
+import ./rules { Change, Tags }
 import ./tag_files { TagFile }
-import ./ways { Way }
+import ./ways
 
 // A search takes microseconds, but definitions can be written for which it would take years.
 const search_limits = tasks.Limits { cpu: :total(1s) }
@@ -30,7 +30,7 @@ pub fn grant(
   photo: Str,
   asked: [Request],
   today: Date,
-) -> Way {
+) -> List<Change<Text>> {
   // The only file that it writes is this photo's tag file, and it writes that at most once.
   claim file_changes.Snapshot.replace_if_unchanged.calls.size <= 1
   claim before file_changes.Snapshot.replace_if_unchanged(_, path, _, _) {
@@ -42,7 +42,7 @@ pub fn grant(
     snapshot.bytes is some(was)
       and (old catalog).tag_files.get(photo) is some(file)
       and last decide_in_time returned :retag(after)
-      and requests.is_clear_way(asked, file.tags, after)
+      and requests.is_clear_way(asked, file, today, after)
       and not asked.is_empty()
       and is_edit(was, now, file, after)
   }
@@ -112,7 +112,7 @@ fn decide_in_time(asked: [Request], file: TagFile, clearances: Tags, today: Date
   claim result is :refuse(:too_intricate)
     or identical(result, requests.decide(asked, file, clearances, today))
   claim if result is :retag(after) {
-    requests.is_clear_way(asked, file.tags, after) and not asked.is_empty()
+    requests.is_clear_way(asked, file, today, after) and not asked.is_empty()
   }
 
   tasks.isolated(

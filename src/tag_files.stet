@@ -10,7 +10,7 @@
 import time { Date }
 import unicode
 import ./definitions { Mistake }
-import ./rules { Change, Rule, Tags }
+import ./rules { Change, Rule, Tags, Term }
 
 pub data Dates { from: Date? = none, until: Date? = none }
 
@@ -27,8 +27,22 @@ pub data TagFile { tags: Tags, dates: Dates = Dates {}, clearance_dates: Map<Tex
 pub fn TagFile.is_usable_on(self, day: Date) -> Bool { @dates.include(day) }
 
 // An ordinary tag has no dates of its own, so it's in force whenever the photo may be used.
-pub fn TagFile.is_in_force(self, key: Str, day: Date) -> Bool {
-  @tags.has(key) and @is_usable_on(day) and @dates_of(key).include(day)
+pub spec fn TagFile.is_in_force(self, key: Text, day: Date) -> Bool {
+  @tags.has(key)
+    and @dates.include(day)
+    and not (@clearance_dates.get(key) is some(own) and not own.include(day))
+}
+
+pub fn TagFile.has(self, term: Term, today: Date) -> Bool {
+  claim result == every day: Date {
+    if day == today or (term.through is some(last) and today < day <= last) {
+      @is_in_force(term.key, day)
+    }
+  }
+
+  if not @tags.has(term.key) { return false }
+  own = @dates_of(term.key)
+  [today, term.last_day(today)].all(day => @dates.include(day) and own.include(day))
 }
 
 pub fn TagFile.dates_of(self, key: Str) -> Dates { @clearance_dates.get(key) else Dates {} }
@@ -43,7 +57,7 @@ pub fn TagFile.belongs(self, rule: Rule, today: Date) -> Bool {
 pub spec fn TagFile.satisfies(self, rule: Rule, today: Date) -> Bool {
   match rule {
     :constant(value) => value
-    :tagged(key) => @is_in_force(key, today)
+    :tagged(term) => @has(term, today)
     :negated(inner) => not @satisfies(inner, today)
     :both(left, right) => @satisfies(left, today) and @satisfies(right, today)
     :either(left, right) => @satisfies(left, today) or @satisfies(right, today)
@@ -55,7 +69,7 @@ fn TagFile.matches(self, rule: Rule, today: Date) -> Bool {
 
   match rule {
     :constant(value) => value
-    :tagged(key) => @is_in_force(key, today)
+    :tagged(term) => @has(term, today)
     :negated(inner) => not @matches(inner, today)
     :both(left, right) => @matches(left, today) and @matches(right, today)
     :either(left, right) => @matches(left, today) or @matches(right, today)
@@ -176,7 +190,7 @@ spec fn is_same_but_for_tags(was: [u8], now: [u8]) -> Bool {
 
 // Returns the text of a valid tag file with the changes made. `spellings` says how to write each
 // tag that's added.
-pub fn edited(text: Str, changes: [Change], spellings: Map<Text, Text>) -> Text {
+pub fn edited(text: Str, changes: [Change<Text>], spellings: Map<Text, Text>) -> Text {
   require every _, spelling in spellings { not spelling.has('\n') }
   claim differ_only_in_tags(text, result)
 
@@ -185,7 +199,7 @@ pub fn edited(text: Str, changes: [Change], spellings: Map<Text, Text>) -> Text 
   lines.join("\n")
 }
 
-fn edited_line(line: Str, changes: [Change], spellings: Map<Text, Text>) -> Text {
+fn edited_line(line: Str, changes: [Change<Text>], spellings: Map<Text, Text>) -> Text {
   claim is_same_but_for_tags(line, result)
   claim if not line.has('\n') and every _, spelling in spellings { not spelling.has('\n') } {
     not result.has('\n')
@@ -202,7 +216,7 @@ fn edited_line(line: Str, changes: [Change], spellings: Map<Text, Text>) -> Text
 
 fn changed_tags(
   take tags: List<Text>,
-  changes: [Change],
+  changes: [Change<Text>],
   spellings: Map<Text, Text>,
 ) -> List<Text> {
   // A tag stays, as it's spelled, unless there's a change to it. The only others are those added.

@@ -47,7 +47,15 @@ test "a clearance is in force within both its own dates and the photo's" {
     """)
   days = date("2027-01-01").through(date("2027-01-05"))
   (key, expected) = each(("paid social", "23"), ("print", "1234"), ("web", ""))
-  expect days.filter(day => file.is_in_force(key, day)).map(day => "{day.day}").join("") == expected
+  expect days.filter(day => file.has(Term { key }, day)).map(day => "{day.day}").join("")
+    == expected
+}
+
+test "a term that looks ahead needs each day from today, and no earlier one" {
+  file = parse("tags: print\nprint from: 2027-01-02\n{each("", "print ")}until: 2027-01-04")
+  (today, last) = (each(1..=5), each(1..=5))
+  term = Term { key: "print", through: date("2027-01-0{last}") }
+  expect file.has(term, date("2027-01-0{today}")) == (2 <= today <= 4 and last <= 4)
 }
 
 test "a mistake in a clearance's dates never reads as having no limit" {
@@ -65,7 +73,10 @@ test "a mistake in a clearance's dates never reads as having no limit" {
 test "any text is read or refused without a panic" (text: Text) { _ = mistake_in(text) }
 
 test "an edit keeps the spelling of other tags, and removes every copy of one" {
-  changes = [Change { key: "print", is_added: false }, Change { key: "web", is_added: true }]
+  changes: List<Change<Text>> = [
+    Change { key: "print", is_added: false },
+    Change { key: "web", is_added: true },
+  ]
   expect edited("Tags: Print,St Lucia , print\n", changes, Map.of_pairs([("web", "Web")]))
     == "Tags: St Lucia, Web\n"
 }

@@ -1,14 +1,15 @@
 import ./definitions
 
-fn describe(way: [Change]) -> Text {
-  way.map(change => "{if change.is_added { "+" } else { "-" }}{change.key}").sorted().join(" ")
+fn describe(way: [Change<Term>]) -> Text {
+  way.map(change => "{if change.is_added { "+" } else { "-" }}{change.key.key}").sorted().join(" ")
 }
 
 // Lists the ways as in ["+a -b", "+c"], which ends with "more" if some were left out.
-fn ways_for(rule: Rule, tags: Tags) -> List<Text> {
-  match find(rule, tags) {
+fn ways_for(rule: Rule, tags: [Text]) -> List<Text> {
+  terms = Set.of(tags.map(key => Term { key }))
+  match find(rule, terms) {
     :impossible => []
-    :clear(after) => [describe(changes_between(tags, after))]
+    :clear(after) => [describe(changes_between(terms, after))]
     :several(listed, has_more) => {
       var described = listed.map(way => describe(way)).sorted()
       if has_more { described.push("more") }
@@ -18,7 +19,7 @@ fn ways_for(rule: Rule, tags: Tags) -> List<Text> {
 }
 
 fn ways(definition: Str, tags: [Text]) -> List<Text> {
-  ways_for(definitions.parse(definition).rule, Set.of(tags))
+  ways_for(definitions.parse(definition).rule, tags)
 }
 
 test "some rules have one way, some have several and some have none" {
@@ -57,8 +58,8 @@ fn Formula.is_true(self, bits: Int) -> Bool {
 
 fn Formula.rule(self) -> Rule {
   match self {
-    :has(name) => :tagged(name.name)
-    :lacks(name) => :negated(:tagged(name.name))
+    :has(name) => :tagged(Term { key: name.name })
+    :lacks(name) => :negated(:tagged(Term { key: name.name }))
     :all_of(left, right) => :both(left.rule(), right.rule())
     :none_of(left, right) => :negated(:either(left.rule(), right.rule()))
   }
@@ -78,6 +79,6 @@ test "the ways are those that trying every change would find" (formula: Formula)
       (added + names_in(flips & had).map(name => "-{name}")).join(" ")
     })
 
-    expect ways_for(formula.rule(), Set.of(names_in(had))) == expected.sorted()
+    expect ways_for(formula.rule(), names_in(had)) == expected.sorted()
   }
 }
