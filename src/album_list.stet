@@ -1,5 +1,6 @@
 // Reads albums.txt, which has a line such as `Beaches for print = beach and print` for each album,
 // and may have one such as `clearances: print, web`.
+import time { Date }
 import unicode
 import ./definitions { Definition, Mistake }
 import ./layout
@@ -20,11 +21,11 @@ pub data AlbumList {
 type Seen { names: Set<Text> = Set(), has_clearances: Bool = false }
 
 // A mistake in one line doesn't stop the others from being read.
-pub fn parse(text: Str) -> AlbumList {
+pub fn parse(text: Str, today: Date) -> AlbumList {
   lines = text.trim_prefix(tag_files.byte_order_mark).lines()
   var list = AlbumList { clearances: named_clearances(lines) }, seen = Seen {}
   for index, line in lines {
-    list.add_line(line, edit seen) catch Mistake(mistake) {
+    list.add_line(line, today, edit seen) catch Mistake(mistake) {
       list.mistakes.push("{layout.album_list}, line {index + 1}: {mistake.message}")
     }
   }
@@ -49,7 +50,7 @@ fn clearances_on(line: Str) -> Tags? {
   tag_files.parse_tags(try listed)
 }
 
-fn AlbumList.add_line(edit self, line: Str, edit seen: Seen) {
+fn AlbumList.add_line(edit self, line: Str, today: Date, edit seen: Seen) {
   // The albums after it would pass for part of a comment, and so be retired.
   if tag_files.has_unusual_ending(unicode.trim(line)) {
     fail Mistake { message: "it has an unusual line ending" }
@@ -76,7 +77,7 @@ fn AlbumList.add_line(edit self, line: Str, edit seen: Seen) {
     fail Mistake { message: "there's already an album named {name}" }
   }
 
-  @albums[name] = definitions.parse(definition)
+  @albums[name] = definitions.parse(definition, today, @clearances)
 }
 
 fn name_problem(name: Str) -> Text? {

@@ -1,11 +1,13 @@
+const today = Date { year: 2027, month: 3, day: 10 }
+
 test "albums are read, and comments and blank lines aren't" {
-  list = parse("\u{feff}# Ours\r\n\r\nSt. Lucia = \"St Lucia\" \r\n  Print=print\r\n")
+  list = parse("\u{feff}# Ours\r\n\r\nSt. Lucia = \"St Lucia\" \r\n  Print=print\r\n", today)
   expect list.albums.keys() == ["St. Lucia", "Print"] and list.mistakes.is_empty()
   expect list.albums["St. Lucia"].text == `"St Lucia"`
 }
 
 test "a mistake is reported by its line, and spoils only that album" {
-  list = parse("A = a\nB = b and\nC: c\nD = d\nD = e\nE = e")
+  list = parse("A = a\nB = b and\nC: c\nD = d\nD = e\nE = e", today)
   expect list.albums.keys() == ["A", "E"]
   expect list.mistakes == [
     "albums.txt, line 2: a tag is missing",
@@ -16,32 +18,39 @@ test "a mistake is reported by its line, and spoils only that album" {
 
 test "a name can't lead to another folder, or to another album's files" {
   name = each("", "..", "../photos", "a/b", "a\u{0}", "A.note.txt", "A.set-aside", "x".repeat(201))
-  list = parse("{name} = a")
+  list = parse("{name} = a", today)
   expect list.albums.is_empty() and list.mistakes[0].contains("an album's name can't")
 }
 
 test "whatever ends the line before it, an album is either read or reported" {
   ending = each("\n", "\r\n", "\r", "\u{85}", "\u{2028}", "\u{2029}")
-  list = parse("{each("", "# Ours", "A = a")}{ending}B = b{ending}")
+  list = parse("{each("", "# Ours", "A = a")}{ending}B = b{ending}", today)
   expect list.albums.has("B") == list.mistakes.is_empty()
 }
 
 test "clearances are named anywhere, and are compared as tags are" {
-  list = parse("A = a\n Clearances : “Print”, paid\u{a0} Social,, ''\r\n# clearances: web\nB = b")
+  list =
+    parse("A = a\n Clearances : “Print”, paid\u{a0} Social,, ''\r\n# clearances: web\nB = b", today)
   expect list.clearances.keys() == ["print", "paid social"]
   expect list.albums.keys() == ["A", "B"] and list.mistakes.is_empty()
 }
 
 test "a line with an equals sign is an album, whatever it begins with" {
-  list = parse("clearances: print = print")
+  list = parse("clearances: print = print", today)
   expect list.albums.keys() == ["clearances: print"] and list.clearances.is_empty()
 }
 
 test "a colon or a second line is a mistake, and the other tags there are still clearances" {
-  list = parse("clearances: print, web: 2027\nclearances: social")
+  list = parse("clearances: print, web: 2027\nclearances: social", today)
   expect list.clearances.keys() == ["print", "social"]
   expect list.mistakes == [
     "albums.txt, line 1: a clearance can't have a colon",
     "albums.txt, line 2: there's already a clearances: line",
   ]
+}
+
+test "only a tag on the clearances: line may look ahead, wherever that line is" {
+  list = parse("A = print for 1 day\nB = web through 2020-01-01\nclearances: print", today)
+  expect list.albums.keys() == ["A"] and list.mistakes.size == 1
+  expect list.mistakes[0].contains("line 2: `through` needs web to be on the clearances: line")
 }

@@ -1,11 +1,16 @@
 // Reads an album's definition, such as `beach and (print or web) and not "Trinidad and Tobago"`.
-// `not` binds most tightly, and then `and`, and then `or`.
+// `through` and `for` bind most tightly, and then `not`, and then `and`, and then `or`.
+import time { Date }
 import unicode
-import ./rules { Rule, Term }
+import ./rules { Rule, Tags, Term }
 
 // This bounds the depth of a rule, and so of each recursion over one.
 const max_words = 1000
 
+const max_days_ahead = 3650
+const end_of_calendar = Date { year: 9999, month: 12, day: 31 }
+
+// A definition is read afresh for each pass, so its rule has `print for 30 days` as a date.
 pub data Definition {
   text: Text,
   rule: Rule,
@@ -15,25 +20,28 @@ pub data Definition {
 // What's wrong with something that a person wrote, in words for that person.
 pub data Mistake { message: Text }
 
-type Word = tag(Text) | and_word | or_word | not_word | open | close
+type Word = bare(Text) | quoted(Text) | and_word | or_word | not_word | open | close
 
 // In the earlier one, curly quotes and no-break spaces are part of a word, and `''` is a tag.
 type Syntax = current | earlier
 
-pub fn parse(text: Str) -> Definition { parse_as(text, :current) }
-
-// An album's ledger may have a definition that only an earlier version of the program allowed.
-pub fn parse_saved(text: Str) -> Definition {
-  parse(text) catch _ { parse_as(text, :earlier) }
+pub fn parse(text: Str, today: Date, clearances: Tags = Set()) -> Definition {
+  parse_as(text, :current, today, clearances)
 }
 
-fn parse_as(text: Str, syntax: Syntax) -> Definition {
+// An album's ledger may have a definition that only an earlier version of the program allowed, or
+// an earlier clearances: line.
+pub fn parse_saved(text: Str, today: Date) -> Definition {
+  parse_as(text, :current, today, none) catch _ { parse_as(text, :earlier, today, none) }
+}
+
+fn parse_as(text: Str, syntax: Syntax, today: Date, clearances: Tags?) -> Definition {
   words = split_words(text, syntax)
   if words.size > max_words {
     fail Mistake { message: "it has more than {max_words} words" }
   }
 
-  var parser = Parser { words }
+  var parser = Parser { words, today, clearances }
   rule = parser.alternatives()
   parser.end_group(none)
   Definition { text: unicode.trim(text), rule, spellings: parser.spellings }
@@ -57,7 +65,7 @@ fn first_word(text: Str, syntax: Syntax) -> (Word, Str) {
   if after_quote(text, syntax) is some(quoted) {
     (name, closing) = unicode.split_prefix_where(quoted, c => not is_quote(c, syntax))
     rest = after_quote(closing, syntax) else fail Mistake { message: "a quote isn't closed" }
-    return (tag_named(name, syntax), rest)
+    return (:quoted(tag_named(name, syntax)), rest)
   }
 
   (name, rest) = unicode.split_prefix_where(text, c => not ends_word(c, syntax))
@@ -65,7 +73,7 @@ fn first_word(text: Str, syntax: Syntax) -> (Word, Str) {
     "and" => :and_word
     "or" => :or_word
     "not" => :not_word
-    else => tag_named(name, syntax)
+    else => :bare(tag_named(name, syntax))
   }
 
   (word, rest)
@@ -85,7 +93,7 @@ fn is_quote(c: Char, syntax: Syntax) -> Bool {
 }
 
 // Any of these tags may be written to a tag file, so each has to read back from there as one tag.
-fn tag_named(name: Str, syntax: Syntax) -> Word {
+fn tag_named(name: Str, syntax: Syntax) -> Text {
   tag = unicode.trim(name)
   if rules.key_of(tag).is_empty() and syntax is :current {
     fail Mistake { message: "a tag can't be empty" }
@@ -99,10 +107,16 @@ fn tag_named(name: Str, syntax: Syntax) -> Word {
     fail Mistake { message: "a tag can't have a control character" }
   }
 
-  :tag(tag)
+  tag
 }
 
-type Parser { words: List<Word>, at: Int = 0, spellings: Map<Text, Text> = Map() }
+type Parser {
+  words: List<Word>,
+  today: Date,
+  clearances: Tags?,  // with none, any tag may look ahead
+  at: Int = 0,
+  spellings: Map<Text, Text> = Map(),
+}
 
 fn Parser.eat(edit self, word: Word) -> Bool {
   if @words.get(@at) != word { return false }
@@ -130,11 +144,53 @@ fn Parser.term(edit self) -> Rule {
     return rule
   }
 
-  some(:tag(tag)) = @words.get(@at) else fail Mistake { message: "a tag is missing" }
+  some(:bare(tag) | :quoted(tag)) = @words.get(@at)
+    else fail Mistake { message: "a tag is missing" }
   key = rules.key_of(tag)
   if not @spellings.has(key) { @spellings[key] = tag }
   @at += 1
-  :tagged(Term { key })
+  last = @last_day(tag)
+
+  // A term that looks no further than today is the tag itself, and not a second one.
+  :tagged(Term { key, through: if @today < last { last } else { none } })
+}
+
+// Reads any `through DATE` or `for N days` after a tag, and returns the day that it looks ahead to.
+fn Parser.last_day(edit self, tag: Str) -> Date {
+  some(:bare(word)) = @words.get(@at) else return @today
+  keyword = word.lower_ascii()
+  if keyword is not "through" | "for" { return @today }
+  @at += 1
+  if @clearances is some(named) and not named.has(rules.key_of(tag)) {
+    fail Mistake {
+      message: "`{keyword}` needs {tag} to be on the clearances: line, or a tag of several words needs quotes",
+    }
+  }
+
+  if keyword == "through" {
+    return @date() else fail Mistake { message: "`through` needs a date such as 2027-12-31" }
+  }
+
+  days = @days() else fail Mistake {
+    message: "`for` needs from 0 to {max_days_ahead} days, as in `for 30 days`",
+  }
+
+  // No date can be later than that, so what's in force then has no end.
+  @today.plus_days(days) else end_of_calendar
+}
+
+fn Parser.date(edit self) -> Date? { Date.parse(try @bare_word()) }
+
+fn Parser.days(edit self) -> Int? {
+  (digits, unit) = (try @bare_word(), try @bare_word())
+  days = try digits.parse_digits(10)
+  if days <= max_days_ahead and unit.lower_ascii() is "day" | "days" { Int(days) } else { none }
+}
+
+fn Parser.bare_word(edit self) -> Text? {
+  some(:bare(word)) = @words.get(@at) else return none
+  @at += 1
+  word
 }
 
 // Steps over what has to follow a whole rule: a closing parenthesis, or none for the end.

@@ -110,10 +110,10 @@ pub fn Keeper.pass(edit self, library: Library, today: Date) -> Outcome {
       and (album.hand_changes.is_empty() or grant_requests returned _)
   }
 
-  list = library.read_album_list()
+  list = library.read_album_list(today)
   var outcome = Outcome { problems: list.mistakes, has_failed: list.has_failed }
   @register.update(library.top, list) catch e { outcome.add_failure(e) }
-  (found, saw_all_albums) = @look_at_albums(library, list, edit outcome)
+  (found, saw_all_albums) = @look_at_albums(library, list, today, edit outcome)
   var albums = found, saw_all = saw_all_albums
   set_aside = moved_folders.links(library) catch e {
     outcome.add_failure(e)
@@ -168,6 +168,7 @@ fn Keeper.look_at_albums(
   edit self,
   library: Library,
   list: AlbumList,
+  today: Date,
   edit outcome: Outcome,
 ) -> (List<Album>, Bool) {
   claim every album in result.0 { album.has_waited() }
@@ -198,7 +199,7 @@ fn Keeper.look_at_albums(
       continue
     }
 
-    definition = definition_of(name, list, seen) else {
+    definition = definition_of(name, list, seen, today) else {
       if list.has_failed { saw_all = false }  // It may be a listed album that has no ledger.
       if not seen.entries.is_empty() {
         outcome.problems.push(
@@ -227,11 +228,11 @@ fn Keeper.look_at_albums(
 
 // Returns none for a folder that isn't the watcher's. While the list has a mistake, an album that
 // seems to be missing from it keeps its last definition, so that its photos still expire.
-fn definition_of(name: Str, list: AlbumList, seen: Contents) -> Definition? {
+fn definition_of(name: Str, list: AlbumList, seen: Contents, today: Date) -> Definition? {
   if list.albums.get(name) is some(definition) { return definition }
   ledger = try seen.ledger
   if list.mistakes.is_empty() or ledger.definition == retired.text { return retired }
-  definitions.parse_saved(ledger.definition) catch _ { return none }
+  definitions.parse_saved(ledger.definition, today) catch _ { return none }
 }
 
 spec fn has_nested_links_of(links: Nested, albums: [Album]) -> Bool {

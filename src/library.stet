@@ -1,5 +1,6 @@
 // The folder that has the photos and the albums.
 import io
+import time { Date }
 import ./album_list { AlbumList }
 import ./layout
 
@@ -25,7 +26,7 @@ pub fn Library.has_left_its_path(self) -> Bool {
   }
 }
 
-pub fn Library.read_album_list(self) -> AlbumList {
+pub fn Library.read_album_list(self, today: Date) -> AlbumList {
   text = @top.read_text(layout.album_list) catch e {
     return AlbumList {
       mistakes: ["{layout.album_list}: it can't be read: {e.reason}"],
@@ -33,7 +34,7 @@ pub fn Library.read_album_list(self) -> AlbumList {
     }
   }
 
-  album_list.parse(text)
+  album_list.parse(text, today)
 }
 
 // The folders in albums/ that are albums, or that look as if they were.

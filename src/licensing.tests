@@ -341,3 +341,62 @@ test "whatever fails as clearances start and lapse, no tag file changes" with sc
     expect note("Print") == "(missing)" and note("To clear") == "(missing)"
   })
 }
+
+const looking_ahead = """
+  Brochure = print through 2027-06-30
+  Summer = print THROUGH 2027-07-01
+  Past = print through 2027-01-01
+  Renew = print and not print for 22 days
+  Urgent = print and not print for 21 days
+  """
+
+test "albums look ahead, by the clearance's dates and the photo's" with scenarios {
+  in_each_mode(mode => {
+    add_albums(looking_ahead)
+    mode.settle()
+    expect album("Brochure") == "fort.jpg reef.jpg" and album("Summer") == "reef.jpg"
+    expect album("Past") == album("Print") and album("Renew") == "bay.jpg" and album("Urgent") == ""
+
+    staff.add_link("Summer", "fort.jpg")
+    staff.remove("albums/Brochure/reef.jpg")
+    mode.settle()
+    expect_all_as_at_first()
+    expect album("Brochure") == "fort.jpg reef.jpg" and album("Summer") == "reef.jpg"
+    expect note("Summer")
+      .contains("through 2027-07-01 (the photo may only be used until 2027-06-30)")
+    expect note("Brochure").contains("end the clearance print before 2027-06-30")
+
+    pass_days(mode, 1)
+    expect album("Urgent") == "bay.jpg"
+  })
+}
+
+test "albums go on looking ahead while their clearance is off the line" with scenarios {
+  in_each_mode(mode => {
+    add_albums(looking_ahead)
+    mode.settle()
+    edit_list("clearances: print,", each("clearence: print,", "clearances:"))
+    move_clock(24h)
+    wait(1m)
+    staff.add_link("Print", "cove.jpg")
+    settle_with_problems(mode)
+    expect_all_as_at_first()
+    expect album("Brochure") == "fort.jpg reef.jpg" and album("Urgent") == "bay.jpg"
+  })
+}
+
+test "an album that looks ahead wrongly isn't made, and those words are still tags" with scenarios {
+  in_each_mode(mode => {
+    add_albums("Odd = beach through 2027-06-30\nLong = print for 3651 days")
+    add_albums("Leap = print through 2027-02-29\nWords = for or through or days")
+    settle_with_problems(mode)
+    for name in ["Odd", "Long", "Leap"] { expect album(name) == "(missing)" }
+    expect album("Words") == ""
+    expect text_of("problems.txt") == """
+      albums.txt, line 6: `through` needs beach to be on the clearances: line, or a tag of several words needs quotes
+      albums.txt, line 7: `for` needs from 0 to 3650 days, as in `for 30 days`
+      albums.txt, line 8: `through` needs a date such as 2027-12-31
+
+      """
+  })
+}

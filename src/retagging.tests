@@ -34,7 +34,7 @@ test "a tag file that someone else has just edited, or is still writing, is left
   Fs.files[tag_file] = text.bytes
   _writer = if is_still_writing { some(io.open_to_write("L/photos/bay.jpg.txt")) } else { none }
 
-  asked = [request(definitions.parse("print"))]
+  asked = [request(definitions.parse("print", today))]
   expect grant(opened, edit catalog, "bay.jpg", asked, today) fails Refusal.edited_meanwhile
   expect Fs.files[tag_file] == text
 }
@@ -43,14 +43,14 @@ test "a tag file that has just been moved away isn't made again" {
   (opened, found) = library_with("tags: beach")
   var catalog = found
   io.remove("L/photos/bay.jpg.txt")
-  asked = [request(definitions.parse("print"))]
+  asked = [request(definitions.parse("print", today))]
   expect grant(opened, edit catalog, "bay.jpg", asked, today) fails Refusal.edited_meanwhile
   expect not Fs.files.has(tag_file)
 }
 
 test "an edit that would read back as other tags isn't saved" {
   (opened, found) = library_with("tags: beach")
-  var catalog = found, definition = definitions.parse("print")
+  var catalog = found, definition = definitions.parse("print", today)
   definition.spellings["print"] = "print, web"
   expect grant(
     opened,
@@ -81,7 +81,7 @@ table Piece  | text: Str {
 
 test "any tag that a definition may have can be added and taken off again" (pieces: List<Piece>) {
   name = pieces.map(piece => piece.text).join("")
-  definition = definitions.parse("\"{name}\"") catch _ { return }
+  definition = definitions.parse("\"{name}\"", today) catch _ { return }
   original = "# Ours\r\nTags: beach\r\nuntil: 2027-12-31\r\n"
   (opened, found) = library_with(original)
   var catalog = found
@@ -131,7 +131,8 @@ test "however a tag is spelled, it's one tag, and other tags keep their spelling
   (open, close) = (each("\"", "“", "”"), each("\"", "“", "”"))
   gap = each(Gap.all).text
   wanted = in_definition.map(spelling => spelling.for_definition())
-  definition = definitions.parse(wanted.map(tag => "{open}{tag}{close}").join("{gap}or{gap}"))
+  definition =
+    definitions.parse(wanted.map(tag => "{open}{tag}{close}").join("{gap}or{gap}"), today)
   others = "“St. John’s”, '', StJohns, \"St  Kitts\""
   original = "tags: {in_file[0].text()}, {others}, {in_file[1].text()}\n"
   (opened, found) = library_with(original)

@@ -1,4 +1,7 @@
+import time { Date }
 import ./definitions
+
+const today = Date { year: 2027, month: 3, day: 10 }
 
 fn describe(way: [Change<Term>]) -> Text {
   way.map(change => "{if change.is_added { "+" } else { "-" }}{change.key.key}").sorted().join(" ")
@@ -19,7 +22,7 @@ fn ways_for(rule: Rule, tags: [Text]) -> List<Text> {
 }
 
 fn ways(definition: Str, tags: [Text]) -> List<Text> {
-  ways_for(definitions.parse(definition).rule, tags)
+  ways_for(definitions.parse(definition, today).rule, tags)
 }
 
 test "some rules have one way, some have several and some have none" {
