@@ -12,26 +12,34 @@ table Collection | definition: Str {
   both           | "beach and print"
   either         | "print or web"
   except         | "web and not beach"
+  brochure       | "beach and print through 2027-03-02"
+  renewal        | "web and print and not print for 1 day"
 }
 
 // In the model, each bit of a number is one tag.
 type Bits = Int where 0 <= it < 8
 
+// A fourth bit is the term for print being in force both today and tomorrow.
+const lasting = 8
+
 fn has(bits: Int, tag: Tag) -> Bool { ((bits >> Int(tag)) & 1) == 1 }
 
-fn Collection.accepts(self, bits: Int) -> Bool {
+fn Collection.accepts(self, bits: Int, today: Int) -> Bool {
+  lasts = (bits & lasting) != 0
   match self {
     :single => has(bits, :beach)
     :both => has(bits, :beach) and has(bits, :print)
     :either => has(bits, :print) or has(bits, :web)
     :except => has(bits, :web) and not has(bits, :beach)
+    :brochure => has(bits, :beach) and if today == 1 { lasts } else { has(bits, :print) }
+    :renewal => has(bits, :web) and has(bits, :print) and not lasts
   }
 }
 
 type Day = Int where 1 <= it <= 3  // of March 2027
 
 type Step =
-  | describe(Photo, Bits, Day, Day)
+  | describe(Photo, Bits, [Day; 2], print: [Day; 2])
   | add_or_remove(Collection, Photo)
   | move(Collection, Collection, Photo)
   | sort_into_folder(Collection, Collection, Photo)
@@ -39,46 +47,75 @@ type Step =
   | next_day
   | kill
 
-data Facts { bits: Int, from: Int, until: Int }
+data Span { from: Int, until: Int }
 
-type Model { photos: Map<Photo, Facts> = Map(), today: Int = 1 }
+fn span(days: [Day; 2]) -> Span {
+  Span { from: min(days[0], days[1]), until: max(days[0], days[1]) }
+}
+
+data Facts { bits: Int, own: Span, print: Span }
+
+// In a library that's licensed, print is a clearance.
+type Model { is_licensed: Bool, photos: Map<Photo, Facts> = Map(), today: Int = 1 }
+
+// Without a clearance, the albums that would look ahead are defined as another is.
+fn Model.defined_as(self, album: Collection) -> Collection {
+  if not @is_licensed and album is :brochure | :renewal { :both } else { album }
+}
 
 fn Model.is_usable(self, photo: Photo) -> Bool {
-  @photos[photo].from <= @today <= @photos[photo].until
+  @photos[photo].own.from <= @today <= @photos[photo].own.until
+}
+
+// The terms that a photo matches today.
+fn Model.terms(self, photo: Photo) -> Int {
+  Facts { bits, own, print } = @photos[photo]
+  if not @is_licensed or not has(bits, :print) { return bits }
+  in_force = [@today, @today + 1].map(
+    day => own.from <= day <= own.until and print.from <= day <= print.until
+  )
+  if not in_force[0] { return bits ^ (1 << Int(Tag.print)) }
+  if in_force[1] { bits | lasting } else { bits }
 }
 
 fn Model.holds(self, album: Collection, photo: Photo) -> Bool {
-  @is_usable(photo) and album.accepts(@photos[photo].bits)
+  @is_usable(photo) and @defined_as(album).accepts(@terms(photo), @today)
 }
 
-fn dates(facts: Facts) -> Text {
-  "from: 2027-03-0{facts.from}\nuntil: 2027-03-0{facts.until}\n"
+fn Span.lines(self, prefix: Str) -> Text {
+  "{prefix}from: 2027-03-0{@from}\n{prefix}until: 2027-03-0{@until}\n"
+}
+
+fn Model.dates(self, facts: Facts) -> Text {
+  facts.own.lines("") + if @is_licensed { facts.print.lines("print ") } else { "" }
 }
 
 fn Model.describe(edit self, photo: Photo, facts: Facts) {
   @photos[photo] = facts
   tags = Tag.all.filter(tag => has(facts.bits, tag)).map(tag => tag.name).join(", ")
-  staff.write("photos/{photo.name}.txt", "{dates(facts)}tags: {tags}")
+  staff.write("photos/{photo.name}.txt", "{@dates(facts)}tags: {tags}")
 }
 
-// Each album is to gain the photo or lose it. Returns whether there's one clear way.
+// Each album is to gain the photo or lose it. Returns whether that's granted.
 fn Model.ask(edit self, photo: Photo, wishes: [(Collection, Bool)]) -> Bool {
-  bits = @photos[photo].bits
-  working = List.filled_by(8, flips => flips).filter(flips => {
-    @is_usable(photo) and wishes.all(((album, gains)) => album.accepts(bits ^ flips) == gains)
+  bits = @terms(photo)
+  working = List.filled_by(16, flips => flips).filter(flips => {
+    @is_usable(photo)
+      and wishes.all(((album, gains)) => @defined_as(album).accepts(bits ^ flips, @today) == gains)
   })
 
   [flips] = working.filter(all => not working.any(part => part != all and (part & all) == part))
     else return false
-  @photos[photo].bits = bits ^ flips
+  if @is_licensed and (has(flips, :print) or (flips & lasting) != 0) { return false }
+  @photos[photo].bits ^= flips
   true
 }
 
 // Takes the step in the library and in the model, and returns the albums that should get a note.
 fn Model.take(edit self, step: Step) -> List<Collection> {
   match step {
-    :describe(photo, bits, one, other) =>
-      @describe(photo, Facts { bits, from: min(one, other), until: max(one, other) })
+    :describe(photo, bits, own, print) =>
+      @describe(photo, Facts { bits, own: span(own), print: span(print) })
     :add_or_remove(album, photo) => {
       gains = not @holds(album, photo)
       if gains {
@@ -124,25 +161,25 @@ fn Model.expect_library_to_match(self, noted: [Collection]) {
     expect staff.text_of("photos/{photo.name}") == "pixels"
     (before, some(tags)) =
       staff.text_of("photos/{photo.name}.txt").cut_text("tags:") else panic("no tags")
-    expect before == dates(facts)
+    expect before == @dates(facts)
       and Tag.all.all(tag => tags.contains(tag.name) == has(facts.bits, tag))
   }
 }
 
-test "the library follows the model" (at_first: [Bits; 3], steps: [Step; 8]) with scenarios {
-  set_time_limit(120s)
-  list = Collection.all.map(album => "{album.name} = {album.definition}\n").join("")
+fn follow_model(take model: Model, at_first: [Facts], steps: [Step]) {
+  var list =
+    Collection.all.map(album => "{album.name} = {model.defined_as(album).definition}\n").join("")
+  if model.is_licensed { list.add("clearances: print\n") }
   scenarios.run(
     program.main,
     autostart: false,
     settings: ["TZ=UTC"],
     files: [("L/albums.txt", list.bytes)],
     () => {
-      var model = Model {}
       staff.make_folder("photos")
       for photo in Photo.all {
         staff.write("photos/{photo.name}", "pixels")
-        model.describe(photo, Facts { bits: at_first[Int(photo)], from: 1, until: 3 })
+        model.describe(photo, at_first[Int(photo)])
       }
 
       var watcher = start_command("L")
@@ -160,4 +197,21 @@ test "the library follows the model" (at_first: [Bits; 3], steps: [Step; 8]) wit
       }
     },
   )
+}
+
+const all_days = Span { from: 1, until: 3 }
+
+test "the library follows the model" (at_first: [Bits; 3], steps: [Step; 8]) with scenarios {
+  set_time_limit(120s)
+  facts = at_first.map(bits => Facts { bits, own: all_days, print: all_days })
+  follow_model(Model { is_licensed: false }, facts, steps)
+}
+
+test "a library with a clearance follows the model" (
+  at_first: [(Bits, [Day; 2]); 3],
+  steps: [Step; 8],
+) with scenarios {
+  set_time_limit(120s)
+  facts = at_first.map(((bits, print)) => Facts { bits, own: all_days, print: span(print) })
+  follow_model(Model { is_licensed: true }, facts, steps)
 }
