@@ -400,3 +400,16 @@ test "an album that looks ahead wrongly isn't made, and those words are still ta
       """
   })
 }
+
+test "an album that looks ahead grants no clearance, even if the record has been deleted"
+    with scenarios {
+  in_mode(:once, () => {
+    add_albums(looking_ahead)
+    staff.sync()
+    staff.remove(".clearances")
+    edit_list("clearances:", "clearence:")
+    staff.add_link("Brochure", "cove.jpg")
+    settle_with_problems(:once)
+    expect changed_files().is_empty() and note("Brochure").contains("lacks the clearance print")
+  })
+}

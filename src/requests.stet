@@ -46,21 +46,34 @@ pub spec fn is_clear_way(requests: [Request], file: TagFile, today: Date, after:
   }
 }
 
-pub spec fn keeps(clearances: Tags, before: Tags, after: Tags) -> Bool {
-  every key in clearances { after.has(key) == before.has(key) }
+// A tag that has dates or looks ahead was a clearance, even if the record of them has been deleted.
+spec fn is_clearance(key: Text, named: Tags, requests: [Request], file: TagFile) -> Bool {
+  named.has(key) or file.clearance_dates.has(key) or any term: Term {
+    term.key == key and term.through is not none and are_about(requests, term)
+  }
 }
 
-pub fn decide(requests: [Request], file: TagFile, clearances: Tags, today: Date) -> Verdict {
+spec fn are_about(requests: [Request], term: Term) -> Bool {
+  any request in requests { mentions(request.definition.rule, term) }
+}
+
+spec fn keeps_clearances(named: Tags, requests: [Request], file: TagFile, after: Tags) -> Bool {
+  every key: Text {
+    after.has(key) == file.tags.has(key) or not is_clearance(key, named, requests, file)
+  }
+}
+
+pub fn decide(requests: [Request], file: TagFile, named: Tags, today: Date) -> Verdict {
   // Tags change if there's one clear way that leaves the clearances alone, and only then.
   claim if result is :retag(after) {
-    is_clear_way(requests, file, today, after) and keeps(clearances, file.tags, after)
+    is_clear_way(requests, file, today, after) and keeps_clearances(named, requests, file, after)
   }
 
   claim every after: Tags {
     if file.is_usable_on(today)
         and not are_met(requests, file, today)
         and is_clear_way(requests, file, today, after)
-        and keeps(clearances, file.tags, after) {
+        and keeps_clearances(named, requests, file, after) {
       result is :retag(_)
     }
   }
@@ -81,8 +94,12 @@ pub fn decide(requests: [Request], file: TagFile, clearances: Tags, today: Date)
   }
 
   wish = combined(requests)
-  had = matched_terms(wish, file, today)
+  var terms = Set.of(file.tags.keys().map(key => Term { key }))
+  wish.add_terms_to(edit terms)
+  had = terms.filter(term => file.has(term, today))
   if wish.matches(had) { return :nothing_to_do }
+
+  clearances = clearances_among(terms, named, file)
   match ways.find(wish, had) {
     :clear(wanted) => {
       way = ways.changes_between(had, wanted)
@@ -98,11 +115,13 @@ pub fn decide(requests: [Request], file: TagFile, clearances: Tags, today: Date)
   }
 }
 
-// The photo's tags that are in force, and the rule's other terms that it matches.
-fn matched_terms(rule: Rule, file: TagFile, today: Date) -> Terms {
-  var terms = Set.of(file.tags.keys().map(key => Term { key }))
-  rule.add_terms_to(edit terms)
-  terms.filter(term => file.has(term, today))
+fn clearances_among(terms: Terms, named: Tags, file: TagFile) -> Tags {
+  var keys = named.union(Set.of(file.clearance_dates.keys()))
+  for term in terms {
+    if term.through is not none { keys.add(term.key) }
+  }
+
+  keys
 }
 
 fn changed(take tags: Tags, way: Way) -> Tags {
@@ -115,6 +134,7 @@ fn changed(take tags: Tags, way: Way) -> Tags {
 
 fn combined(requests: [Request]) -> Rule {
   claim every terms: Terms { holds(result, terms) == grants(requests, terms) }
+  claim every term: Term { mentions(result, term) == are_about(requests, term) }
 
   first = requests.first() else return :constant(true)
   rule = first.definition.rule
