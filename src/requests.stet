@@ -3,9 +3,9 @@
 import time { Date }
 import ./choices { Choice }
 import ./definitions { Definition }
-import ./rules { Change, Rule, Tags, Term, Terms, holds, mentions }
+import ./rules { Rule, Tags, Term, Terms, holds, mentions }
 import ./tag_files { Dates, TagFile }
-import ./ways { Way }
+import ./ways
 
 // Someone wants the photo in this album, or out of it.
 pub data Request { album: Text, definition: Frozen<Definition>, is_added: Bool }
@@ -94,20 +94,37 @@ pub fn decide(requests: [Request], file: TagFile, named: Tags, today: Date) -> V
   }
 
   wish = combined(requests)
-  var terms = Set.of(file.tags.keys().map(key => Term { key }))
-  wish.add_terms_to(edit terms)
-  had = terms.filter(term => file.has(term, today))
+  terms = terms_in_play(wish, file)
+  (had, clearances) = (matched(terms, file, today), clearances_among(terms, named, file))
+  prove every key: Text {
+    clearances.has(key) == is_clearance(key, named, requests, file)
+  }
+
+  proof terms_tell_all(requests, had, file, today)
   if wish.matches(had) { return :nothing_to_do }
 
-  clearances = clearances_among(terms, named, file)
-  match ways.find(wish, had) {
+  found = ways.find(wish, had)
+  prove every after: Tags {
+    if is_clear_way(requests, file, today, after)
+        and keeps_clearances(named, requests, file, after) {
+      found is :clear(wanted) and spares(clearances, had, wanted)
+    }
+  } by {
+    clear_tags_give_clear_terms(requests, terms, clearances, file, today, after)
+  }
+
+  match found {
     :clear(wanted) => {
       way = ways.changes_between(had, wanted)
       if way.any(change => clearances.has(change.key.key)) {
+        prove not spares(clearances, had, wanted)
         return :refuse(:changes_clearance(choices.of(way, file, clearances, today)))
       }
 
-      :retag(changed(file.tags, way))
+      prove spares(clearances, had, wanted)
+      after = retagged(file.tags, had, wanted)
+      proof clear_terms_give_clear_tags(requests, terms, clearances, file, today, wanted)
+      :retag(after)
     }
     :impossible => :refuse(:impossible)
     :several(listed, has_more) =>
@@ -115,7 +132,38 @@ pub fn decide(requests: [Request], file: TagFile, named: Tags, today: Date) -> V
   }
 }
 
+// The photo's tags come first, so that a note lists them in the tag file's order.
+fn terms_in_play(wish: Rule, file: TagFile) -> Terms {
+  claim every term: Term {
+    if mentions(wish, term) {
+      result.has(term)
+    } else {
+      term.through is none or not result.has(term)
+    }
+  }
+
+  var terms = Terms()
+  for key in file.tags { terms.add(Term { key }) }
+  wish.add_terms_to(edit terms)
+  terms
+}
+
+fn matched(terms: Terms, file: TagFile, today: Date) -> Terms {
+  claim every term: Term {
+    result.has(term) == (terms.has(term) and file.has(term, today))
+  }
+
+  terms.filter(term => file.has(term, today))
+}
+
 fn clearances_among(terms: Terms, named: Tags, file: TagFile) -> Tags {
+  claim every key: Text {
+    result.has(key)
+      == (named.has(key)
+        or file.clearance_dates.has(key)
+        or any term in terms { term.key == key and term.through is not none })
+  }
+
   var keys = named.union(Set.of(file.clearance_dates.keys()))
   for term in terms {
     if term.through is not none { keys.add(term.key) }
@@ -124,12 +172,29 @@ fn clearances_among(terms: Terms, named: Tags, file: TagFile) -> Tags {
   keys
 }
 
-fn changed(take tags: Tags, way: Way) -> Tags {
-  for Change { key: term, is_added } in way {
-    if is_added { tags.add(term.key) } else { tags.retain(key => key != term.key) }
+// A clearance that isn't in force is in neither set of terms, and so it stays.
+fn retagged(take tags: Tags, had: Terms, wanted: Terms) -> Tags {
+  claim every key: Text {
+    result.has(key)
+      == if had.has(Term { key }) == wanted.has(Term { key }) {
+        (old tags).has(key)
+      } else {
+        wanted.has(Term { key })
+      }
   }
 
-  tags
+  tags.retain(key => wanted.has(Term { key }) or not had.has(Term { key }))
+  var added = Tags()
+  for term in wanted {
+    invariant every key: Text {
+      added.has(key)
+        == (wanted.has(Term { key }) and not had.has(Term { key }) and not _rest.has(Term { key }))
+    }
+
+    if term.through is none and not had.has(term) { added.add(term.key) }
+  }
+
+  tags.union(added)
 }
 
 fn combined(requests: [Request]) -> Rule {
@@ -149,4 +214,79 @@ pub fn spellings(requests: [Request]) -> Map<Text, Text> {
   }
 
   all
+}
+
+// The rest shows that searching among terms finds the clear way among tags.
+proof fn terms_tell(rule: Rule, terms: Terms, file: TagFile, today: Date) {
+  require every term: Term {
+    not mentions(rule, term) or terms.has(term) == file.has(term, today)
+  }
+
+  claim holds(rule, terms) == file.satisfies(rule, today)
+}
+
+proof fn terms_tell_all(requests: [Request], terms: Terms, file: TagFile, today: Date) {
+  require every term: Term {
+    not are_about(requests, term) or terms.has(term) == file.has(term, today)
+  }
+
+  claim every request in requests {
+    holds(request.definition.rule, terms) == file.satisfies(request.definition.rule, today)
+  } by {
+    terms_tell(request.definition.rule, terms, file, today)
+  }
+}
+
+// These are all of the requests' terms, and any that isn't a clearance's is a plain tag.
+spec fn are_complete(requests: [Request], terms: Terms, clearances: Tags, file: TagFile) -> Bool {
+  (every term: Term { terms.has(term) or not are_about(requests, term) })
+    and (every term in terms {
+      clearances.has(term.key) or (term.through is none and not file.clearance_dates.has(term.key))
+    })
+}
+
+spec fn spares(clearances: Tags, had: Terms, wanted: Terms) -> Bool {
+  every term: Term {
+    wanted.has(term) == had.has(term) or not clearances.has(term.key)
+  }
+}
+
+proof fn clear_tags_give_clear_terms(
+  requests: [Request],
+  terms: Terms,
+  clearances: Tags,
+  file: TagFile,
+  today: Date,
+  after: Tags,
+) {
+  require are_complete(requests, terms, clearances, file), file.is_usable_on(today)
+  require is_clear_way(requests, file, today, after)
+  require every key in clearances { after.has(key) == file.tags.has(key) }
+
+  spec edited = TagFile { ..file, tags: after }
+  spec had = matched(terms, file, today)
+  spec wanted = matched(terms, edited, today)
+  claim ways.is_clear_way(combined(requests), had, wanted) and spares(clearances, had, wanted)
+
+  terms_tell_all(requests, wanted, edited, today)
+}
+
+proof fn clear_terms_give_clear_tags(
+  requests: [Request],
+  terms: Terms,
+  clearances: Tags,
+  file: TagFile,
+  today: Date,
+  wanted: Terms,
+) {
+  spec had = matched(terms, file, today)
+  spec after = retagged(file.tags, had, wanted)
+
+  require are_complete(requests, terms, clearances, file), file.is_usable_on(today)
+  require ways.is_clear_way(combined(requests), had, wanted), spares(clearances, had, wanted)
+
+  claim is_clear_way(requests, file, today, after)
+  claim every key in clearances { after.has(key) == file.tags.has(key) }
+
+  terms_tell_all(requests, wanted, TagFile { ..file, tags: after }, today)
 }
