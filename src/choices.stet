@@ -30,6 +30,10 @@ fn step_for(change: Change<Term>, file: TagFile, clearances: Tags, today: Date) 
 }
 
 fn obstacles(term: Term, file: TagFile, today: Date) -> List<Obstacle> {
+  // There's always a reason to give, and it's never that the photo lacks a tag which it has.
+  claim result.is_empty() == file.has(term, today) or not file.is_usable_on(today)
+  claim result.has(:lacking) != file.tags.has(term.key)
+
   if not file.tags.has(term.key) { return [:lacking] }
   (dates, needed) = (file.dates_of(term.key), term.last_day(today))
   var found = List<Obstacle>()

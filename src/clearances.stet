@@ -15,6 +15,8 @@ pub data Clearances {
 
 pub Clearances is Json { is_saved = true }
 
+pub spec fn Clearances.may_have(self, key: Text) -> Bool { @is_partial or @keys.has(key) }
+
 const unknown = Clearances { is_partial: true }
 
 pub type Register {
@@ -35,6 +37,23 @@ pub fn Register.is_waiting(self) -> Bool {
 
 // Brings `known` up to date with a list that has just been read, even if the record fails.
 pub fn Register.update(edit self, top: io.Folder, list: AlbumList) {
+  claim @known.keys.has_all(list.clearances)
+
+  // While the list has a mistake, none is lost that this run knew of, or that an earlier one saved.
+  claim list.mistakes.is_empty() or @known.keys.has_all((old @known).keys)
+  claim list.mistakes.is_empty()
+    or if last load returned saved {
+      @known.keys.has_all(saved.keys)
+        and @known.is_partial == ((old @known).is_partial and saved.is_partial)
+    } else {
+      @known.is_partial == (old @known).is_partial
+    }
+
+  claim if succeeds {
+    (last load returned saved and saved == @known)
+      or (last Clearances.save(saved, _) returned _ and saved == @known)
+  }
+
   now = Clock.monotonic()
   saved = load(top) catch e {
     @follow(list, unknown, now)

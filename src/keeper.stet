@@ -103,6 +103,13 @@ pub fn Keeper.pass(edit self, library: Library, today: Date) -> Outcome {
       or (last moved_folders.links returned links and not links.may_have(photo))
   }
 
+  // Each edit goes by the clearances that are known once the list has been read.
+  claim before retagging.grant(_, catalog, _, _, _) {
+    last Library.read_album_list returned list
+      and catalog.clearances.keys.has_all(list.clearances)
+      and (list.mistakes.is_empty() or catalog.clearances.keys.has_all((old @register).known.keys))
+  }
+
   // Updating an album forgets its changes by hand, so that waits until they've been decided.
   claim before Keeper.update(_, _, album, _, _, _, day, _) {
     day == today
@@ -369,6 +376,10 @@ fn grant_requests(
     (every request in asked { request.is_added })
       or (not in_folders.may_have(photo)
         and every album in old albums { not album.seen.nested.may_have(photo) })
+  }
+
+  claim before retagging.grant(_, current, _, _, _) {
+    identical(current.clearances, (old catalog).clearances)
   }
 
   // If the record is damaged, any change by hand may be what's left of a refused move.

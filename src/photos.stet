@@ -47,6 +47,8 @@ pub fn Catalog.problems(self) -> List<Text> {
 
 // A photo that can't be read about is left out, since nobody knows whether it may be used.
 pub fn read_catalog(library: io.Folder, clearances: Clearances) -> Catalog {
+  claim identical(result.clearances, clearances)
+
   var catalog = Catalog { clearances }
   catalog.add_folder(library, layout.photos, "")
   catalog

@@ -22,6 +22,15 @@ spec fn is_edit(was: [u8], now: [u8], file: TagFile, after: Tags) -> Bool {
     and tag_files.differ_only_in_tags(was, now)
 }
 
+spec fn is_cleared_alike(was: [u8], now: [u8], key: Text) -> Bool {
+  any before: TagFile, after: TagFile {
+    tag_files.reads_as(was, before)
+      and tag_files.reads_as(now, after)
+      and after.tags.has(key) == before.tags.has(key)
+      and every day: Date { after.is_in_force(key, day) == before.is_in_force(key, day) }
+  }
+}
+
 // Edits the photo's tags as its requests ask, and keeps the catalog up to date. Returns the changes
 // that it made, or fails with a Refusal.
 pub fn grant(
@@ -47,6 +56,13 @@ pub fn grant(
       and is_edit(was, now, file, after)
   }
 
+  // No edit changes the days on which any clearance is in force, or whether it's among the tags.
+  claim before file_changes.Snapshot.replace_if_unchanged(snapshot, _, now, _) {
+    snapshot.bytes is some(was) and every key: Text {
+      not (old catalog).clearances.may_have(key) or is_cleared_alike(was, now, key)
+    }
+  }
+
   // A photo that's in the catalog gets a decision, on these requests and its own tags and dates.
   claim not (old catalog).tag_files.has(photo) or decide_in_time called
   claim before decide_in_time(wishes, file, clearances, day) {
@@ -63,6 +79,7 @@ pub fn grant(
   }
 
   // The albums follow the catalog, in which only this photo's tags change, and only once saved.
+  claim identical(catalog.clearances, (old catalog).clearances)
   claim every other: Text {
     other == photo or identical(catalog.tag_files.get(other), (old catalog).tag_files.get(other))
   }
@@ -113,6 +130,10 @@ fn decide_in_time(asked: [Request], file: TagFile, clearances: Tags, today: Date
     or identical(result, requests.decide(asked, file, clearances, today))
   claim if result is :retag(after) {
     requests.is_clear_way(asked, file, today, after) and not asked.is_empty()
+  }
+
+  claim if result is :retag(after) {
+    every key in clearances { after.has(key) == file.tags.has(key) }
   }
 
   tasks.isolated(
