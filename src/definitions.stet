@@ -160,13 +160,14 @@ fn Parser.last_day(edit self, tag: Str) -> Date {
   some(:bare(word)) = @words.get(@at) else return @today
   keyword = word.lower_ascii()
   if keyword is not "through" | "for" { return @today }
-  @at += 1
   if @clearances is some(named) and not named.has(rules.key_of(tag)) {
+    if named.is_empty() { return @today }  // It's then a stray word, like any other.
     fail Mistake {
       message: "`{keyword}` needs {tag} to be on the clearances: line, or a tag of several words needs quotes",
     }
   }
 
+  @at += 1
   if keyword == "through" {
     return @date() else fail Mistake { message: "`through` needs a date such as 2027-12-31" }
   }

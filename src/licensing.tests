@@ -253,8 +253,19 @@ test "whatever fails, a clearance that has been named is remembered" with scenar
   })
 }
 
-test "a library with no clearances has no record of them" with scenarios {
-  board.in_each_mode(_ => { expect not staff.exists(".clearances") })
+test "a library with no clearances has no record of them, and its mistakes don't mention them"
+    with scenarios {
+  board.in_each_mode(mode => {
+    add_albums("Odd = {each("made for print", "print for 30 days")}")
+    staff.write("photos/bay.jpg.txt", "tags: beach, print\nprint until: 2027-03-31\n")
+    settle_with_problems(mode)
+    expect not staff.exists(".clearances")
+    expect text_of("problems.txt") == """
+      albums.txt, line 3: `and` or `or` is missing, or a tag of several words needs quotes
+      photos/bay.jpg: its tag file has a mistake: line 2 should begin with tags:, from:, until: or #
+
+      """
+  })
 }
 
 test "a clearance lapses after its last day, and a link doesn't renew it" with scenarios {

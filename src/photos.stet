@@ -95,7 +95,7 @@ fn Catalog.add_photo(edit self, folder: io.Folder, entry: io.Entry, photo: Str) 
 
 // Dates for a misspelled clearance would leave the real one in force for ever.
 fn read_tag_file(folder: io.Folder, name: Str, clearances: Clearances) -> TagFile {
-  file = tag_files.parse(folder.read_text(name))
+  file = tag_files.parse(folder.read_text(name), has_clearances: not clearances.keys.is_empty())
   for key, _ in file.clearance_dates {
     if not clearances.keys.has(key) {
       fail Mistake { message: "{name} has a date for {key}, which isn't a clearance" }

@@ -88,7 +88,7 @@ fn Label.name(self) -> Text {
 // Some Windows editors begin a file with this.
 pub const byte_order_mark = "\u{feff}"
 
-pub fn parse(text: Str) -> TagFile {
+pub fn parse(text: Str, has_clearances: Bool = true) -> TagFile {
   var values = Map<Label, Str>()
   for index, line in text.trim_prefix(byte_order_mark).lines() {
     // With another kind of line ending, the dates would pass for part of a tag or a comment.
@@ -97,7 +97,7 @@ pub fn parse(text: Str) -> TagFile {
     }
 
     if is_blank_or_comment(line) { continue }
-    (label, value) = split_label(line)
+    (label, value) = split_label(line, has_clearances)
       else fail Mistake { message: "line {index + 1} should begin with tags:, from:, until: or #" }
 
     if values.has(label) {
@@ -139,9 +139,11 @@ pub fn has_unusual_ending(line: Str) -> Bool {
 
 pub fn is_blank_or_comment(line: Str) -> Bool { line.is_blank() or line.trim().starts_with("#") }
 
-fn split_label(line: Str) -> (Label, Str)? {
+fn split_label(line: Str, has_clearances: Bool) -> (Label, Str)? {
   (name, value) = line.cut(':')
-  (try parse_label(name), try value)
+  label = try parse_label(name)
+  if label.clearance is not none and not has_clearances { return none }
+  (label, try value)
 }
 
 fn parse_label(name: Str) -> Label? {
