@@ -110,6 +110,9 @@ pub fn Keeper.pass(edit self, library: Library, today: Date) -> Outcome {
       and (list.mistakes.is_empty() or catalog.clearances.keys.has_all((old @register).known.keys))
   }
 
+  // The next pass starts from those.
+  claim last photos.read_catalog returned read and identical(read.clearances, @register.known)
+
   // Updating an album forgets its changes by hand, so that waits until they've been decided.
   claim before Keeper.update(_, _, album, _, _, _, day, _) {
     day == today
