@@ -86,3 +86,12 @@ mv L/albums/All/3* L/albums/Odd/best/
 test "$(names)" = "$names_before"
 test "$(tag_files)" = "$before"
 test "$(grep -c 'in another album, so it has been put back' L/albums/All.note.txt)" -eq 3330
+
+# Make t1 a clearance, and remove thousands of links that need it.
+printf 'clearances: t1\nAll = all\nOdd = t1 for 3650 days\n' > L/albums.txt
+"$PROGRAM" L --once --settle 100ms
+rm L/albums/Odd/[45]*
+"$PROGRAM" L --once --settle 100ms 2> log
+test "$(names)" = "$names_before"
+test "$(tag_files)" = "$before"
+test "$(grep -c 'to end the clearance t1 before' L/albums/Odd.note.txt)" -eq 3330
