@@ -29,12 +29,13 @@ exits with 2 if it can't start or its library goes, and `--once` exits with 1 if
 
 | Path | What it has |
 |-|-|
-| albums.txt | A line for each album: `NAME = DEFINITION` |
+| albums.txt | A line for each album, `NAME = DEFINITION`, and at most one that names the clearances |
 | photos/ | The photos, in any folders. bay.jpg's tags and dates are in bay.jpg.txt |
 | albums/NAME/ | The album's links, and two hidden files of the watcher's |
 | albums/NAME.note.txt | Why changes to that album were undone. Delete it once it's read |
 | albums/NAME.set-aside/ | Any real files and folders that were put in that album |
 | problems.txt | Mistakes in those files, and failures. It goes when they do |
+| .clearances | The watcher's record of which tags are clearances, if any are |
 
 A definition joins tags with `and`, `or`, `not` and parentheses. A tag of several words goes in
 double quotes, straight or curly, and not in single ones. A no-break space separates words as a space
@@ -76,10 +77,55 @@ A link that's moved into a folder inside its own album hasn't been removed. It c
 is set aside, and the note names the photo. One that's given a hidden name comes back too. A removal is
 also undone whenever a link to that photo is in a folder inside another album, and the note of the
 album that it left names it. A link that's moved into a hidden folder, or to somewhere that's in no
-album, has been removed.
+album, has been removed. There are two more limits:
+
+- A folder in an album that can't be read undoes removals in every album, until it has been set aside.
+- A link that's moved into an album that can't be read at all has been removed.
 
 A new link gets its photo's file name, or the lowest free number if another link has that, as in
 `bay (2).jpg`. NOTES.md has the finer rules.
+
+## Clearances
+
+A clearance is a tag that stands for a licence. It can have its own dates, and no link can grant it.
+Here's an album for a brochure's whole run, and one of what needs renewing:
+
+    mkdir -p /tmp/rights/photos
+    touch /tmp/rights/photos/bay.jpg /tmp/rights/photos/reef.jpg
+    soon=$(date -d '10 days' +%F)
+    printf 'tags: beach, print\nprint until: %s\n' "$soon" > /tmp/rights/photos/bay.jpg.txt
+    printf 'tags: beach, print\nprint until: 2099-12-31\n' > /tmp/rights/photos/reef.jpg.txt
+    echo 'clearances: print, web, paid social' > /tmp/rights/albums.txt
+    echo 'Brochure = beach and print through 2099-09-30' >> /tmp/rights/albums.txt
+    echo 'Renew = print and not print for 30 days' >> /tmp/rights/albums.txt
+    tmp/main /tmp/rights --once
+    ls /tmp/rights/albums/Brochure                         # reef.jpg
+    ls /tmp/rights/albums/Renew                            # bay.jpg
+
+    ln -s ../../photos/bay.jpg /tmp/rights/albums/Brochure/
+    tmp/main /tmp/rights --once
+    cat /tmp/rights/albums/Brochure.note.txt               # it's undone, with the date in the way
+
+A tag file may have lines such as `print from:` and `print until:`, one of each for each clearance, and
+both days count. A clearance is **in force** on a day if it's on the `tags:` line, and that day is
+within both its dates and the photo's own. A tag file is faulty if it dates a tag that isn't a
+clearance, or ends one before it starts. A clearance can't have a colon.
+
+| In a definition | Matches if print is in force |
+|-|-|
+| `print` | today |
+| `print through 2027-09-30` | today, and every later day up to and including that one |
+| `print for 30 days` | today, and the next 30 days. The number is from 0 to 3650, and `day` will do |
+
+These bind more tightly than `not`, and only a tag on the `clearances:` line can look ahead. Elsewhere,
+`through`, `for` and `days` are ordinary tags.
+
+Each different clearance term counts as a tag of its own when what's clear is worked out, so removing a
+link from `beach and print` still isn't clear. If the one clear way would change a clearance term, all
+the changes to that photo's links are undone, and the note says what to edit.
+
+While albums.txt is missing, unreadable or has a mistake, every tag that was a clearance stays one.
+After a restart, that relies on .clearances, so keep it with the library.
 
 ## What's proved
 
@@ -87,11 +133,12 @@ The numbers are those of the rules in NOTES.md. The proofs start from what the w
 end at what it asks the system to do.
 
 - **Albums (1).** Of the tag files that were read, the photos chosen for an album are exactly those
-  that match its definition and are within their dates. The plan that the watcher carries out leaves
-  one link to each of them, and takes out everything else that was listed there. It leaves out only a
-  photo that it has just found to be missing, or a new link while changes by hand are undecided. That
-  such a link is made later is only tested, and so is that a pass updates every settled album, by the
-  definition that albums.txt gives it.
+  that match its definition and are within their dates. A clearance term matches exactly when the
+  clearance is in force on each of its days. Which date `for 30 days` ends on is only tested. The plan
+  that the watcher carries out leaves one link to each of them, and takes out everything else that was
+  listed there. It leaves out only a photo that it has just found to be missing, or a new link while
+  changes by hand are undecided. That such a link is made later is only tested, and so is that a pass
+  updates every settled album, by the definition that albums.txt gives it.
 - **Photos (2).** The program removes only what it has just seen to be a link, its own files and empty
   folders. It only moves things within albums/. Apart from its own files and notes, the only file that
   it writes over is the tag file of the photo whose links were changed, going by its path.
@@ -113,9 +160,9 @@ end at what it asks the system to do.
   That each one goes on to be decided, and is undone with a note if it's refused, is only tested. So is
   which photo a link stands for, and that a move into a deleted or redefined album is undone as a whole.
 - **One clear way (5).** A photo's tags are only edited if there's one clear way to grant all that was
-  asked. For a photo within its dates that needs an edit, that's always the decision if there is one,
-  unless the search is stopped. The edit is then saved, or else refused. That a search is only stopped
-  after a second's work is only tested.
+  asked. For a photo within its dates that needs an edit, that's always the decision if there is one
+  and it changes no clearance term, unless the search is stopped. The edit is then saved, or else
+  refused. That a search is only stopped after a second's work is only tested.
 - **Tag edits (6).** Every line of the file but its `tags:` line stays the same, byte for byte, so no
   date is ever changed.
 - **Folders in an album (7).** A photo never counts as removed from an album if a link to it was found
@@ -128,12 +175,17 @@ end at what it asks the system to do.
   keeps it. Any other gets its photo's file name, unless another link in that plan has it. This takes
   it that a folder never lists a name twice. Which number a link gets, and that the plain name is
   still in use once everything has settled, is only tested.
+- **Clearances (12, 14).** No tag edit adds or removes a clearance that the pass knows of, or changes
+  the days on which it's in force. A pass knows of each one that was read from albums.txt. While that
+  has a mistake, it also knows of each one that the pass before did. That they're still known after a
+  restart is only tested.
 
 ## What's checked as it runs
 
 Before each tag edit is saved, the new text is read back. Unless it has exactly the decided tags and
-the same dates, the change is undone with a note. That the check comes before every save is proved.
-That a fair edit passes it is only tested, and so is that the other tags keep their spelling.
+the same dates, the change is undone with a note. The proof about clearances relies on that. That the
+check comes before every save is proved. That a fair edit passes it is only tested, and so is that the
+other tags keep their spelling.
 
 Before each pass, it checks that the library's path still leads to the folder that it opened.
 
@@ -141,8 +193,10 @@ Before each pass, it checks that the library's path still leads to the folder th
 
 Reading definitions and tag files, which spellings are one tag (10), that spellings are kept (11), the
 notes, when passes are made, and all other work with the system, such as listing a folder and making
-the links in a plan. The tests compare the running watcher with a model, kill it, cut the power and
-fail the disk as it works, and delete or empty albums, move photos and move or remove links before each
-of its file operations. The scripts in test/ use a real disk, with up to 30,000 photos.
+the links in a plan. So is that a clearance starting or lapsing changes no tag file (13), beyond what's
+proved of all the watcher's own changes. The tests compare the running watcher with a model, kill it,
+cut the power and fail the disk as it works, and delete or empty albums, move photos and move or remove
+links before each of its file operations. The scripts in test/ use a real disk, with up to 30,000
+photos.
 
 Each pass reads the whole library, which took about 2 seconds for 100,000 photos and 200,000 links.
