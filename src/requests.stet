@@ -117,7 +117,6 @@ pub fn decide(requests: [Request], file: TagFile, named: Tags, today: Date) -> V
     :clear(wanted) => {
       way = ways.changes_between(had, wanted)
       if way.any(change => clearances.has(change.key.key)) {
-        prove not spares(clearances, had, wanted)
         return :refuse(:changes_clearance(choices.of(way, file, clearances, today)))
       }
 
