@@ -1,10 +1,10 @@
 # Notes
 
 ## Open questions
-- Are two clearance terms different if they mean the same days? Today they aren't: `print for 0 days`
-  and a `print through` whose date has passed are both just `print` when what's clear is worked out.
-- Does a faulty `clearances:` line name anything? Today its tags without a colon count, and so do those
-  on a second such line, so that no link can grant one while the mistake lasts.
+- Should a finished album's set-aside folder go even if it has real files? The ticket says that it
+  goes at any depth, but rule 2 says that no photo is ever removed, and one that was dropped into an
+  album may be the only copy. Today rule 2 wins. A name doesn't show what's a photo, so every real file
+  but a file manager's stays where it is, and problems.txt names it until someone moves or deletes it.
 
 ## Rules that must always hold
 1. Once things settle, each album holds exactly the photos that match its definition that day, going
@@ -31,6 +31,10 @@
     then.
 14. While albums.txt is missing, unreadable or has any mistake, every tag that was a clearance stays
     one, even after a restart.
+15. Clearing one album away never changes another album's note or set-aside folder.
+16. If the watcher is killed while it's clearing an album away, the next run finishes the job.
+17. An album that's in albums.txt keeps its note and its set-aside folder. While albums.txt is missing,
+    unreadable or has a mistake, nothing is cleared away.
 
 ## Other rules
 Clearances:
@@ -38,6 +42,10 @@ Clearances:
   and without mistakes, for the settling time, since the file may be in the middle of being saved.
 - The `clearances:` line is read as a `tags:` line is: its label may be in any case, and an empty tag
   is skipped.
+- The tags on a faulty or second `clearances:` line count as clearances while the mistake lasts, apart
+  from any that has a colon.
+- Clearance terms that mean the same days are one term. So `print for 0 days`, and a `print through`
+  whose date has passed, are both just `print` when what's clear is worked out.
 - `through` and `for` go by the line as it stands. So while it's misspelled, each album that uses them
   is a mistake too, and keeps its last definition. Taking `print` off the line while an album looks
   ahead on it is a mistake, so `print` stays a clearance.
@@ -102,13 +110,13 @@ Albums:
 - A link that stays keeps its name, even a numbered one. One that's put back gets its old name, unless
   another link has taken it, and one that's added by hand keeps the name that it was given.
 - Links are made relative, so the library can be moved.
-- A deleted album comes back as long as it's in albums.txt. Taking its line out removes its folder.
+- A deleted album comes back as long as it's in albums.txt.
 - Removing all the links of an album that had several counts as deleting it. That's so even if the
   watcher makes new links as they go, and the links that it was changing count among the several.
   So removing all but the links that a pass is just making counts as deleting the album.
 - Deleting a selection after the watcher has added a link counts as removing those links.
-- While albums.txt has a mistake or is missing, no album is removed, and one whose line can't be read
-  keeps its last definition, even one that only an earlier version allowed, such as `not ''`.
+- While albums.txt has a mistake or is missing, an album whose line can't be read keeps its last
+  definition, even one that only an earlier version allowed, such as `not ''`.
 - Any other folder in albums/ is left alone, and is listed in problems.txt unless it's empty.
 - A definition has at most 1,000 words, and a name at most 200 bytes. A note lists at most ten choices.
 - A note says what is to be done until all of that pass's changes to its album have worked, and is
@@ -116,6 +124,22 @@ Albums:
   log has the first wording.
 - If a note's file can never be written, as when it's read-only, the album is still restored, and the
   explanation is only in the log.
+
+Clearing away:
+- An album's folder, note and set-aside folder go once albums.txt has been without its line, and
+  without mistakes, for the settling time. A note or set-aside folder that was left earlier waits as
+  long from when it's first seen. If the album's folder is still being changed, all three wait for it.
+- What goes from those folders is links, empty folders, and files named `.DS_Store`, `.directory` or
+  `Thumbs.db`. So does a `Thumbs (2).db`, with any number, which is how a second one is set aside.
+- A real file or folder that's in the album is first set aside as usual, unless it's hidden. Why that
+  or any other change was undone is only in the log, since the note is going.
+- A folder only goes if it has its ledger. One that an earlier version left without it is left alone.
+- A link or a file that's named like a set-aside folder stays, and so does a link that's named like a
+  note. problems.txt names them. A folder that's named like a note is like any other folder.
+- A set-aside folder stays as it is while albums/.moved-folders can't be read or saved. It's emptied,
+  but stays, while something in its album can't be set aside.
+- An emptied album's folder is named albums/.NAME.leaving for its last moment. A file that's dropped
+  into it just then stays there, and problems.txt names it.
 
 Photos:
 - Any regular file in photos/ is a photo, unless it's hidden or its name ends in `.txt` or `~`. Links
