@@ -2,6 +2,7 @@
 import io
 import system
 import time { Date }
+import ./absences { Absences }
 import ./album_folders
 import ./album_list { AlbumList }
 import ./clearances { Register }
@@ -21,13 +22,18 @@ import ./undoing { Undoing }
 pub type Keeper {
   settler: Settler,
   register: Register,
+  absences: Absences,
   filled: Set<Text> = Set(),  // the albums that this run has had in step
   logged: Set<Text> = Set(),  // the problems that have been logged, and that haven't gone since
   in_folders: Nested = Nested {},  // the links that the last pass found in albums' folders
 }
 
 pub fn Keeper.new(settling_time: Duration) -> Keeper {
-  Keeper { settler: Settler.new(settling_time), register: Register.new(settling_time) }
+  Keeper {
+    settler: Settler.new(settling_time),
+    register: Register.new(settling_time),
+    absences: Absences.new(settling_time),
+  }
 }
 
 pub data Outcome {
@@ -120,7 +126,9 @@ pub fn Keeper.pass(edit self, library: Library, today: Date) -> Outcome {
       and (album.hand_changes.is_empty() or grant_requests returned _)
   }
 
+  read_at = Clock.monotonic()
   list = library.read_album_list(today)
+  @absences.follow(list, read_at)
   var outcome = Outcome { problems: list.mistakes, has_failed: list.has_failed }
   @register.update(library.top, list) catch e { outcome.add_failure(e) }
   (found, saw_all_albums) = @look_at_albums(library, list, today, edit outcome)
@@ -153,7 +161,10 @@ pub fn Keeper.pass(edit self, library: Library, today: Date) -> Outcome {
   for edit album in albums {
     is_decided =
       refused is not none or (album.hand_changes.is_empty() and album.doubted_additions.is_empty())
-    if album.is_settled and is_decided {
+
+    // One that had begun to go stays as it is while the list has a mistake.
+    is_paused = album.definition == retired and not list.mistakes.is_empty()
+    if album.is_settled and is_decided and not is_paused {
       album.is_updated =
         @update(library, album, catalog, undecided, in_folders, today, edit outcome)
     }
@@ -220,15 +231,17 @@ fn Keeper.look_at_albums(
       continue
     }
 
-    // Retiring waits too, since the list may be in the middle of being saved.
     is_new = seen.folder is none and not @filled.has(name)
     hand_changes = seen.hand_changes(definition.text)
-    needs_no_wait =
-      (is_new or seen.is_undisturbed()) and hand_changes.is_empty() and definition != retired
+    needs_no_wait = (is_new or seen.is_undisturbed()) and hand_changes.is_empty()
 
     // The Settler isn't shown this look, so it mustn't count across it from an earlier one.
     if needs_no_wait { @settler.forget(name) }
-    is_settled = needs_no_wait or @settler.has_settled(name, seen, started, Clock.monotonic())
+    ended = Clock.monotonic()
+    is_still = needs_no_wait or @settler.has_settled(name, seen, started, ended)
+    may_return =
+      definition == retired and list.mistakes.is_empty() and not @absences.is_finished(name, ended)
+    is_settled = is_still and not may_return
     doubted_additions = seen.doubted_additions(definition.text)
     albums.push(Album { name, definition, seen, hand_changes, doubted_additions, is_settled })
   }

@@ -1,0 +1,60 @@
+import server/scenarios { start_command, wait }
+import ./campaigns { expect_whole, in_mode, put_summer_back, take_out_summer }
+import ./staff { album }
+
+test "an album is finished once a sound list has been without it for long enough" {
+  var absences = Absences.new(5s)
+  start = Clock.monotonic()
+  absences.follow(AlbumList {}, start)
+  expect not absences.is_finished("A", start + 1s)
+  absences.follow(AlbumList {}, start + 5s)
+  expect not absences.is_finished("A", start + 9s)
+  absences.follow(AlbumList {}, start + 6s)
+  expect absences.is_finished("A", start + 9s) and not absences.is_finished("B", start + 9s)
+
+  absences.follow(AlbumList { mistakes: ["oops"] }, start + 20s)
+  expect not absences.is_finished("A", start + 20s)
+  absences.follow(AlbumList {}, start + 30s)
+  expect not absences.is_finished("A", start + 30s)
+}
+
+test "nothing goes if the line is put back in time, however often" with scenarios {
+  in_mode(:watching, () => {
+    for _ in 0..3 {
+      take_out_summer()
+      wait(4s)
+      put_summer_back()
+      wait(1s)
+    }
+
+    wait(1m)
+    expect_whole("Summer")
+  })
+}
+
+test "the wait starts when the line goes, even if the album was already settling" with scenarios {
+  in_mode(:watching, () => {
+    staff.move("albums/Summer/bay.jpg", "albums/Summer/cover.jpg")
+    wait(3s)
+    take_out_summer()
+    wait(4s)
+    expect album("Summer") == "cove.jpg cover.jpg>bay.jpg"
+    wait(8s)
+    expect album("Summer") == "(missing)"
+  })
+}
+
+test "an album that had begun to go stays as it is while the list has a mistake" with scenarios {
+  in_mode(:once, () => {
+    // This is how a run that's killed before it takes any link out leaves the ledger.
+    ledger = staff.text_of("albums/Summer/.ledger")
+    staff.write("albums/Summer/.ledger", ledger.replace(`"definition":"summer"`, `"definition":""`))
+    take_out_summer("oops")
+    expect staff.run_once().exit_code == 1
+    expect_whole("Summer")
+
+    take_out_summer()
+    staff.sync()
+    expect album("Summer") == "(missing)"
+  })
+}
