@@ -80,7 +80,7 @@ fn AlbumList.add_line(edit self, line: Str, today: Date, edit seen: Seen) {
   @albums[name] = definitions.parse(definition, today, @clearances)
 }
 
-fn name_problem(name: Str) -> Text? {
+pub fn name_problem(name: Str) -> Text? {
   if name.is_empty() { return "can't be empty" }
   if name.size > max_name_bytes { return "can't be longer than {max_name_bytes} bytes" }
   if layout.is_hidden(name) { return "can't begin with a dot" }

@@ -1,5 +1,5 @@
 // The library of a campaign that's about to end, for scenes that run the real main.
-import server/scenarios { wait }
+import server/scenarios { HostProcess, wait }
 import ./main as program
 import ./staff { Mode, album, note, text_of }
 
@@ -13,11 +13,29 @@ const files: [(Str, [u8])] = [
   ("L/photos/cove.jpg.txt", "tags: beach, summer\n"),
 ]
 
+pub data Scene { mode: Mode, watcher: HostProcess? }
+
+// Lets the library settle, and returns what was logged meanwhile.
+pub fn Scene.settle(self, has_problems: Bool = false) -> Text {
+  log = if @watcher is some(watcher) {
+    before = watcher.stderr()
+    wait(12s)
+    Text(watcher.stderr().trim_prefix(before))
+  } else {
+    result = staff.run_once()
+    expect result.exit_code == if has_problems { 1 } else { 0 }
+    result.stderr
+  }
+
+  expect staff.exists("problems.txt") == has_problems
+  log
+}
+
 // Runs a scene once both Summer albums have a note and a set-aside folder. It mustn't change any
 // tag file, or anything of Summer 2's.
-pub fn in_mode(mode: Mode, scene: fn()) {
+pub fn in_mode(mode: Mode, scene: fn(Scene)) {
   scenarios.run(program.main, autostart: false, settings: ["TZ=UTC"], files: files, () => {
-    _watcher = mode.start()
+    watcher = mode.start()
     for name in ["Summer", "Summer 2"] {
       staff.make_folder("albums/{name}/best/old")
       staff.move("albums/{name}/bay.jpg", "albums/{name}/best/old/bay.jpg")
@@ -25,11 +43,13 @@ pub fn in_mode(mode: Mode, scene: fn()) {
 
     mode.settle()
     other_note = note("Summer 2")
-    scene()
+    scene(Scene { mode, watcher })
     expect_whole("Summer 2")
     expect note("Summer 2") == other_note and staff.changed_files(files).is_empty()
   })
 }
+
+pub fn in_each_mode(scene: fn(Scene)) { in_mode(each(Mode.all), scene) }
 
 pub fn take_out_summer(added_lines: Str = "") {
   staff.write("albums.txt", "{album_list.replace("Summer = summer\n", "")}{added_lines}")
@@ -41,4 +61,10 @@ pub fn expect_whole(name: Str) {
   expect album(name) == "bay.jpg cove.jpg"
   expect note(name).contains("The link to bay.jpg was moved into a folder")
   expect album("{name}.set-aside/best/old") == "bay.jpg"
+}
+
+// Nothing at all is left of Summer, even under a hidden name.
+pub fn expect_summer_gone() {
+  expect staff.names_in("albums")
+    == ["Beaches", "Summer 2", "Summer 2.note.txt", "Summer 2.set-aside"]
 }

@@ -6,6 +6,7 @@ import ./absences { Absences }
 import ./album_folders
 import ./album_list { AlbumList }
 import ./clearances { Register }
+import ./clearing { Remnant }
 import ./definitions { Definition }
 import ./layout
 import ./ledgers { Contents, HandChange, Nested }
@@ -37,7 +38,7 @@ pub fn Keeper.new(settling_time: Duration) -> Keeper {
 }
 
 pub data Outcome {
-  is_waiting: Bool = false,   // some album, or the list of clearances, has yet to settle
+  is_waiting: Bool = false,   // some album, or a change to albums.txt, has yet to settle
   problems: List<Text> = [],  // what needs a person's attention
   has_failed: Bool = false,   // the system refused something, which may be worth trying again
 }
@@ -45,6 +46,11 @@ pub data Outcome {
 fn Outcome.add_failure(edit self, failure: io.Error) {
   @problems.push(failure.unquoted())
   @has_failed = true
+}
+
+fn Outcome.add_remnant(edit self, remnant: Remnant) {
+  @problems.push(remnant.problem())
+  if remnant.reason is :failed(_) { @has_failed = true }
 }
 
 // Stands for the definition of an album that's no longer listed.
@@ -175,6 +181,7 @@ pub fn Keeper.pass(edit self, library: Library, today: Date) -> Outcome {
   }
 
   moved_folders.forget_restored(library) catch e { outcome.add_failure(e) }
+  @clear_away(library, list, albums, edit outcome) catch e { outcome.add_failure(e) }
   library.publish_problems(outcome.problems) catch e { outcome.add_failure(e) }
   for problem in outcome.problems {
     if not @logged.has(problem) { log(problem) }
@@ -507,11 +514,13 @@ fn Keeper.update(
   // that can never be written mustn't keep an expired photo in the album, and then the log has to
   // do.
   for reason in reasons { log("{name}: {reason.planned.replace("\n ", "")}") }
-  var has_note = true
-  notes.add(library, name, reasons, :planned, today) catch e {
-    outcome.add_failure(e)
-    if e.reason is not :denied | :is_folder | :link | :not_file { return false }
-    has_note = false
+  var has_note = definition != retired  // A finished album's would only be cleared away.
+  if has_note {
+    notes.add(library, name, reasons, :planned, today) catch e {
+      outcome.add_failure(e)
+      if e.reason is not :denied | :is_folder | :link | :not_file { return false }
+      has_note = false
+    }
   }
 
   {
@@ -533,6 +542,45 @@ fn Keeper.update(
   if definition == retired { @filled.swap_remove(name) } else { @filled.add(name) }
   @settler.forget(name)
   true
+}
+
+// Clears away what finished albums have left, whether in this pass or long ago.
+fn Keeper.clear_away(
+  edit self,
+  library: Library,
+  list: AlbumList,
+  albums: [Album],
+  edit outcome: Outcome,
+) {
+  if not list.mistakes.is_empty() { return }
+  var left = List<Remnant>(), busy = Set<Text>(), setting_aside = Set<Text>()
+  for album in albums {
+    if album.definition != retired or album.is_updated { continue }
+    if not album.is_settled {
+      busy.add(album.name)
+      continue
+    }
+
+    left.push(Remnant { path: layout.album_folder(album.name), reason: :not_emptied })
+    if album.seen.entries.any(entry => entry.item is :folder | :not_a_link) {
+      setting_aside.add(album.name)
+    }
+  }
+
+  for leftover in clearing.leftovers(library.top) {
+    name = leftover.album
+    if list.albums.has(name) { continue }
+    if not @absences.is_finished(name, Clock.monotonic()) or busy.has(name) {
+      outcome.is_waiting = true
+      continue
+    }
+
+    if clearing.clear(library.top, leftover, setting_aside.has(name), edit left) {
+      log("cleared away {leftover.path()}")
+    }
+  }
+
+  for remnant in left { outcome.add_remnant(remnant) }
 }
 
 spec fn was_found_missing(photo: Text) -> Bool {

@@ -30,6 +30,20 @@ pub fn file_name(path: Str) -> Str {
   after else before
 }
 
+// A hidden name in the same folder, for something that's about to be removed.
+pub fn leaving_name_for(path: Str) -> Text {
+  if path.cut_last('/') is (folder, some(_)) { "{folder}/.leaving" } else { ".leaving" }
+}
+
+// Whether it's named as file managers name their own files. Thumbs.db isn't hidden, so it's set
+// aside each time that it's made, and all but the first are numbered.
+pub fn is_litter(path: Str) -> Bool {
+  name = file_name(path)
+  if name is ".DS_Store" | ".directory" | "Thumbs.db" { return true }
+  number = name.strip_prefix("Thumbs (")?.strip_suffix(").db") else return false
+  number.parse_digits(10) is not none
+}
+
 // These two spell the names out, so that a slip in a constant can't change what's claimed.
 pub spec fn is_own_file(path: Str) -> Bool {
   path == "problems.txt"

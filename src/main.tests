@@ -420,7 +420,8 @@ test "an album that's taken off the list goes, and no tag or photo does" with sc
     staff.write("albums/Water/mine.jpg", "mine")
     staff.remove("albums/Water/bay.jpg")
     staff.write("albums.txt", "Print = beach and print")
-    sync()
+    expect staff.run_once().exit_code == 1
+    expect text_of("problems.txt").starts_with("albums/Water.set-aside/mine.jpg: it hasn't been")
     expect album("Beaches") == "(missing)" and album("Water") == "(missing)"
     expect changed_files().is_empty() and text_of("albums/Water.set-aside/mine.jpg") == "mine"
   })

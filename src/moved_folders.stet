@@ -7,7 +7,7 @@ import ./layout
 import ./ledgers { Nested }
 import ./library { Library, may_pass }
 
-const path = "{layout.albums}/.moved-folders"
+pub const path = "{layout.albums}/.moved-folders"
 
 data MovedFolders {
   // Each album whose folders are being set aside, with the names that were set aside before them.
@@ -52,6 +52,16 @@ pub fn forget_restored(library: Library) {
   }
 
   if left != record { left.save(library.top) }
+}
+
+// Whether an album's set-aside folder can go, without the loss of a link that still counts.
+pub fn is_done_with(top: io.Folder, album: Str) -> Bool {
+  record = load(top) catch e {
+    if may_pass(e) { fail e } else { return false }
+  }
+
+  top.sync(layout.albums)  // A run that was killed may have saved the record, and not synced it.
+  not record.names_before.has(album)
 }
 
 fn MovedFolders.find_links(self, library: Library) -> Nested {

@@ -62,13 +62,14 @@ pub fn write(path: Str, text: Str) { on_machine(() => top().save(path, text)) }
 pub fn flush(path: Str) { on_machine(() => top().sync(path)) }
 pub fn make_folder(path: Str) { on_machine(() => top().make_folders(path)) }
 
-pub fn make_read_only(path: Str) {
-  on_machine(() => file_details.set_metadata(top(), path, mode: 0o444))
+pub fn names_in(path: Str) -> List<Text> { on_machine(() => top().list_names(path)) }
+
+pub fn set_mode(path: Str, mode: Int) {
+  on_machine(() => file_details.set_metadata(top(), path, mode: mode))
 }
 
-pub fn make_unreadable(path: Str) {
-  on_machine(() => file_details.set_metadata(top(), path, mode: 0o200))
-}
+pub fn make_read_only(path: Str) { set_mode(path, 0o444) }
+pub fn make_unreadable(path: Str) { set_mode(path, 0o200) }
 
 pub fn text_of(path: Str) -> Text { read_file("L/{path}") else "(missing)" }
 

@@ -1,0 +1,194 @@
+// Campaigns end, both while the real main is watching and between runs with --once.
+import server/scenarios { wait }
+import ./campaigns {
+  Scene, expect_summer_gone, expect_whole, in_each_mode, in_mode, put_summer_back, take_out_summer,
+}
+import ./staff { album, note, text_of }
+
+fn expect_summer_to_go(scene: Scene) {
+  take_out_summer()
+  log = scene.settle()
+  expect_summer_gone()
+  expect log.count("Summer.note.txt") == 1 and log.count("Summer.set-aside") == 1
+}
+
+test "a finished album's folder, note and set-aside folder go" with scenarios {
+  in_each_mode(scene => expect_summer_to_go(scene))
+}
+
+test "an album that's deleted by hand keeps its note and its set-aside folder" with scenarios {
+  in_each_mode(scene => {
+    had = note("Summer")
+    staff.remove("albums/Summer")
+    _ = scene.settle()
+    expect_whole("Summer")
+    expect note("Summer").starts_with(had)
+  })
+}
+
+test "nothing goes while the list has a mistake" with scenarios {
+  in_each_mode(scene => {
+    take_out_summer("oops")
+    _ = scene.settle(has_problems: true)
+    expect_whole("Summer")
+    expect_summer_to_go(scene)
+  })
+}
+
+test "nothing goes while the list is missing or can't be read" with scenarios {
+  in_mode(:watching, scene => {
+    take_out_summer()
+    wait(3s)
+    if each(true, false) { staff.remove("albums.txt") } else { staff.make_unreadable("albums.txt") }
+    _ = scene.settle(has_problems: true)
+    expect_whole("Summer")
+    staff.remove("albums.txt")
+    expect_summer_to_go(scene)
+  })
+}
+
+test "a note and a set-aside folder that were left earlier go, and another folder stays"
+    with scenarios {
+  in_each_mode(scene => {
+    staff.write("albums/Easter.note.txt", "")
+    for folder in ["Easter.set-aside/old", "Drafts"] { staff.make_folder("albums/{folder}") }
+    log = scene.settle()
+    expect not staff.exists("albums/Easter.note.txt")
+      and not staff.exists("albums/Easter.set-aside")
+    expect log.lines().size == 2
+      and log.contains("Easter.note.txt")
+      and log.contains("Easter.set-aside")
+    expect staff.exists("albums/Drafts")
+    expect_whole("Summer")
+  })
+}
+
+test "what only looks like a finished album's is left alone" with scenarios {
+  in_each_mode(scene => {
+    folders = ["Easter", "Easter.note.txt", ".old.set-aside", ".set-aside"]
+    files = ["Easter/.DS_Store", ".note.txt", "Summer.set-aside.note.txt", "note.txt"]
+    for folder in folders[..] + ["Easter.set-aside"] { staff.make_folder("albums/{folder}") }
+    for file in files { staff.write("albums/{file}", "") }
+    _ = scene.settle()
+    expect not staff.exists("albums/Easter.set-aside")
+    for name in folders[..] + files { expect staff.exists("albums/{name}") }
+  })
+}
+
+test "an album that comes back after it has gone starts afresh" with scenarios {
+  in_each_mode(scene => {
+    expect_summer_to_go(scene)
+    put_summer_back()
+    _ = scene.settle()
+    expect album("Summer") == "bay.jpg cove.jpg"
+    expect note("Summer") == "(missing)" and not staff.exists("albums/Summer.set-aside")
+  })
+}
+
+test "real files stay and are named, and the rest goes" with scenarios {
+  in_each_mode(scene => {
+    staff.make_folder("albums/Summer.set-aside/Thumbs.db")
+    kept = [
+      "best/mine.jpg", "best/.leaving", "best/mine.jpg.txt", "Thumbs.db/a.jpg", "Thumbs (x).db",
+    ]
+    for name in kept { staff.write("albums/Summer.set-aside/{name}", "mine") }
+    staff.add_link("Summer.set-aside/best", "cove.jpg")
+    staff.write("albums/Summer/new.jpg", "mine")
+    take_out_summer()
+    log = scene.settle(has_problems: true)
+    expect album("Summer") == "(missing)" and note("Summer") == "(missing)"
+    expect not log.contains("cleared away albums/Summer.set-aside")
+    expect staff.names_in("albums/Summer.set-aside/best")
+      == [".leaving", "mine.jpg", "mine.jpg.txt"]
+    expect text_of("problems.txt").lines().size == 6
+    for name in kept[..] + ["new.jpg"] {
+      path = "albums/Summer.set-aside/{name}"
+      expect text_of(path) == "mine"
+      expect text_of("problems.txt")
+        .contains("{path}: it hasn't been cleared away: it's a real file")
+      staff.remove(path)
+    }
+
+    expect scene.settle().count("Summer.set-aside") == 1
+    expect_summer_gone()
+  })
+}
+
+test "no link is followed" with scenarios {
+  in_each_mode(scene => {
+    staff.make_link("albums/Summer.set-aside/all", "../../photos")
+    staff.make_link("albums/Summer.set-aside/other", "../Summer 2.set-aside")
+    expect_summer_to_go(scene)
+
+    staff.make_link("albums/Easter.set-aside", "Summer 2.set-aside")
+    staff.make_link("albums/Easter.note.txt", "Summer 2.note.txt")
+    staff.write("albums/Carnival.set-aside", "mine")
+    _ = scene.settle(has_problems: true)
+    for name in ["Easter.set-aside", "Easter.note.txt", "Carnival.set-aside"] {
+      expect staff.exists("albums/{name}") and text_of("problems.txt").contains("albums/{name}: ")
+    }
+  })
+}
+
+test "a folder that can't be cleared is named, and the rest goes" with scenarios {
+  in_each_mode(scene => {
+    staff.make_folder("albums/Summer.set-aside/locked")
+    for folder in ["", "/locked"] { staff.add_link("Summer.set-aside{folder}", "cove.jpg") }
+    staff.set_mode("albums/Summer.set-aside/locked", each(0o000, 0o400, 0o500))
+    take_out_summer()
+    _ = scene.settle(has_problems: true)
+    expect album("Summer") == "(missing)" and note("Summer") == "(missing)"
+    expect staff.names_in("albums/Summer.set-aside") == ["locked"]
+    expect text_of("problems.txt").starts_with("albums/Summer.set-aside/locked")
+    expect text_of("problems.txt").ends_with("it hasn't been cleared away: access is denied\n")
+
+    staff.set_mode("albums/Summer.set-aside/locked", 0o700)
+    _ = scene.settle()
+    expect_summer_gone()
+  })
+}
+
+test "if the album's own folder is stuck, the rest goes, and only once" with scenarios {
+  in_each_mode(scene => {
+    staff.write("albums/Summer/mine.jpg", "mine")
+    staff.set_mode("albums/Summer", 0o500)
+    take_out_summer()
+    _ = scene.settle(has_problems: true)
+    expect note("Summer") == "(missing)" and staff.names_in("albums/Summer.set-aside").is_empty()
+    expect text_of("problems.txt").contains("albums/Summer: ")
+    expect text_of("problems.txt").contains("albums/Summer.set-aside: ")
+    expect not scene.settle(has_problems: true).contains("cleared away albums")
+  })
+}
+
+test "a link that was moved into a finished album's folder still comes back" with scenarios {
+  in_mode(:watching, scene => {
+    staff.make_folder("albums/Summer/best")
+    staff.move("albums/Beaches/cove.jpg", "albums/Summer/best/cove.jpg")
+    take_out_summer()
+
+    // Beaches doesn't settle until the folder has gone.
+    for number in 0..6 {
+      staff.write("albums/Beaches/.{number}", "")
+      wait(3s)
+    }
+
+    expect not staff.exists("albums/Summer.set-aside") and album("Beaches") == "bay.jpg"
+    _ = scene.settle()
+    expect album("Beaches") == "bay.jpg cove.jpg" and note("Beaches").contains("cove.jpg")
+  })
+}
+
+test "a set-aside folder stays while the record of moved folders can't be read" with scenarios {
+  in_each_mode(scene => {
+    staff.make_folder("albums/.moved-folders")
+    take_out_summer()
+    _ = scene.settle(has_problems: true)
+    expect note("Summer") == "(missing)" and album("Summer.set-aside/best/old") == "bay.jpg"
+    expect text_of("problems.txt").contains("albums/Summer.set-aside: ")
+
+    staff.remove("albums/.moved-folders")
+    _ = scene.settle()
+    expect_summer_gone()
+  })
+}
