@@ -14,7 +14,7 @@ pub const ledger_draft = "{layout.albums}/.ledger-draft"
 
 // An empty file that's never touched again. No copy can have its time of last change, so that
 // stands for the time when the folder was made, which not every disk records.
-const stamp_name = ".stamp"
+pub const stamp_name = ".stamp"
 
 // Whatever is being taken out of an album has this name for a moment.
 const leaving_name = ".leaving"
@@ -270,13 +270,6 @@ fn links_set_aside(library: Library, album: Str, plan: Plan) -> Nested {
   }
 
   nested
-}
-
-// Removes the folder of an album that has been emptied, unless other programs have files in it.
-pub fn remove(library: Library, album: Str) {
-  library.top.remove(layout.in_album(album, ledger_name))
-  library.top.remove(layout.in_album(album, stamp_name))
-  _ = library.top.remove_folder_if_empty(layout.album_folder(album))
 }
 
 fn stamp_folder(top: io.Folder, album: Str) -> FolderId {

@@ -2,19 +2,21 @@
 // photo, so only links, empty folders and files that are known by their names are removed.
 import io
 import system
+import ./album_folders { ledger_name, stamp_name }
 import ./album_list
 import ./layout
 import ./moved_folders
 
-pub table Part | suffix: Str             | kind: system.FileKind {
-  note         | layout.note_suffix      | :file
-  set_aside    | layout.set_aside_suffix | :folder
+pub table Part | prefix: Str | suffix: Str             | kind: system.FileKind {
+  note         | ""          | layout.note_suffix      | :file
+  set_aside    | ""          | layout.set_aside_suffix | :folder
+  leaving      | "."         | ".leaving"              | :folder
 }
 
 // Something in albums/ that's named for an album, which may or may not be finished.
 pub data Leftover { album: Text, part: Part }
 
-pub fn Leftover.path(self) -> Text { "{layout.albums}/{@album}{@part.suffix}" }
+pub fn Leftover.path(self) -> Text { "{layout.albums}/{@part.prefix}{@album}{@part.suffix}" }
 
 // Something that couldn't be cleared away.
 pub data Remnant { path: Text, reason: Reason }
@@ -42,60 +44,103 @@ pub fn leftovers(top: io.Folder) -> List<Leftover> {
   names = top.list_names(layout.albums) catch io.Error { reason: :missing, .. } { [] }
   Part.all.flat_map(part => {
     names.filter_map(name => {
-      album = try name.strip_suffix(part.suffix)
+      album = try name.strip_prefix(part.prefix)?.strip_suffix(part.suffix)
       if album_list.name_problem(album) is none { Leftover { album, part } } else { none }
     })
   })
+}
+
+// Clears what's hidden from an album that has been emptied, and then renames its folder, which
+// makes it a leftover. Only the ledger shows that the folder is the watcher's, so if that were
+// removed first, a crash could leave the folder for good.
+pub fn release_folder(top: io.Folder, album: Str, edit left: List<Remnant>) {
+  path = layout.album_folder(album)
+  inside = empty(top, path, path, is_album: true)
+  {
+    if top.list_names(path).all(name => name == ledger_name or name == stamp_name) {
+      return top.rename_new(path, Leftover { album, part: :leaving }.path())
+    }
+
+    left += what_keeps(path, inside)
+  } catch e {
+    add_failure(path, e, edit left)
+  }
 }
 
 // Returns whether it has been removed. A set-aside folder that's `in_use` is only emptied, since
 // each pass would make it again.
 pub fn clear(top: io.Folder, leftover: Leftover, in_use: Bool, edit left: List<Remnant>) -> Bool {
   path = leftover.path()
-  reason: Reason = {
+  {
     stat = top.stat(path) else return false
     if stat.kind != leftover.part.kind {
-      if stat.kind is :folder { return false }  // It's like any other folder that isn't an album.
-      :wrong_kind
-    } else if leftover.part is :note {
-      top.remove(path)
-      return true
-    } else if not moved_folders.is_done_with(top, leftover.album) {
-      :on_record
-    } else {
-      var inside = List<Remnant>()
-      empty(top, path, path, edit inside)
-      if not in_use and top.remove_folder_if_empty(path) { return true }
-      if not inside.is_empty() {
-        left += inside
+      // A folder is treated like any other that isn't an album.
+      if stat.kind is not :folder { left.push(Remnant { path, reason: :wrong_kind }) }
+      return false
+    }
+
+    match leftover.part {
+      :note => {
+        top.remove(path)
+        return true
+      }
+      :set_aside => if not moved_folders.is_done_with(top, leftover.album) {
+        left.push(Remnant { path, reason: :on_record })
         return false
       }
+      :leaving => {
+        top.remove("{path}/{ledger_name}", durable: false)
+        top.remove("{path}/{stamp_name}", durable: false)
+      }
+    }
 
-      if in_use { :in_use } else { :failed(:not_empty) }
+    inside = empty(top, path, path)
+    if in_use {
+      left += inside + [Remnant { path, reason: :in_use }]
+    } else if top.remove_folder_if_empty(path) {
+      return true
+    } else {
+      left += what_keeps(path, inside)
     }
   } catch e {
-    :failed(e.reason)
+    add_failure(path, e, edit left)
   }
 
-  left.push(Remnant { path, reason })
   false
 }
 
+// If nothing was left inside a folder that isn't empty, then something has only just arrived.
+fn what_keeps(path: Str, take inside: List<Remnant>) -> List<Remnant> {
+  if inside.is_empty() { [Remnant { path, reason: :failed(:not_empty) }] } else { inside }
+}
+
 // Removes all that it may from the folder that's at `name` in `parent`, and at `path` in the
-// library.
-fn empty(parent: io.Folder, name: Str, path: Str, edit left: List<Remnant>) {
+// library. Returns the rest.
+fn empty(parent: io.Folder, name: Str, path: Str, is_album: Bool = false) -> List<Remnant> {
+  var left = List<Remnant>()
   {
     folder = parent.subfolder(name)
     found = folder.walk(
-      enter: below => below.size <= max_path_bytes,
+      enter: below => below.size <= max_path_bytes and not (is_album and belongs_to_album(below)),
       on_failure: (below, e) => add_failure("{path}/{below}", e, edit left),
     )
 
     // They're sorted by name, so this reaches a folder after all that's in it.
-    for entry in reverse found { remove(folder, entry, "{path}/{entry.name}", edit left) }
+    for entry in reverse found {
+      if is_album and belongs_to_album(entry.name) { continue }
+      remove(folder, entry, "{path}/{entry.name}", edit left)
+    }
   } catch e {
     add_failure(path, e, edit left)
   }
+
+  left
+}
+
+// Whatever is visible in an emptied album has only just arrived, and may be half of a move. It's
+// left for the next pass to look at.
+fn belongs_to_album(path: Str) -> Bool {
+  path == ledger_name or path == stamp_name or not layout.is_hidden(path)
 }
 
 fn add_failure(path: Str, failure: io.Error, edit left: List<Remnant>) {
@@ -106,7 +151,7 @@ fn add_failure(path: Str, failure: io.Error, edit left: List<Remnant>) {
 fn remove(folder: io.Folder, entry: io.Entry, path: Str, edit left: List<Remnant>) {
   {
     if entry.stat.kind is :folder {
-      if entry.name.size > max_path_bytes { empty(folder, entry.name, path, edit left) }
+      if entry.name.size > max_path_bytes { left += empty(folder, entry.name, path) }
       _ = folder.remove_folder_if_empty(entry.name, durable: false)
     } else if entry.stat.kind is :file and layout.is_litter(entry.name) {
       folder.remove(entry.name, durable: false)

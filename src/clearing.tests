@@ -16,6 +16,67 @@ test "a finished album's folder, note and set-aside folder go" with scenarios {
   in_each_mode(scene => expect_summer_to_go(scene))
 }
 
+test "file managers' files go with them, however often Thumbs.db was set aside" with scenarios {
+  in_each_mode(scene => {
+    for name in [".DS_Store", ".directory"] { staff.write("albums/Summer/{name}", "") }
+    staff.write("albums/Summer.set-aside/best/.DS_Store", "")
+    for _ in 0..each(1, 2) {
+      staff.write("albums/Summer/Thumbs.db", "")
+      _ = scene.settle()
+    }
+
+    expect staff.exists("albums/Summer.set-aside/Thumbs.db")
+    expect_summer_to_go(scene)
+  })
+}
+
+test "so does a Thumbs.db that's made as the line is taken out" with scenarios {
+  in_each_mode(scene => {
+    staff.write("albums/Summer.set-aside/Thumbs.db", "")
+    staff.write("albums/Summer/Thumbs.db", "")
+    take_out_summer()
+    _ = scene.settle()
+    expect_summer_gone()
+  })
+}
+
+test "hidden links go, and a hidden file keeps its folder until it's moved" with scenarios {
+  in_each_mode(scene => {
+    staff.make_folder("albums/Summer/.trash/old")
+    staff.add_link("Summer/.trash/old", "bay.jpg")
+    staff.make_link("albums/Summer/.cover.jpg", "../../photos/bay.jpg")
+    staff.write("albums/Summer/.DS_Store", "")
+    (file, top) = each((".mine.jpg", ".mine.jpg"), (".trash/mine.jpg", ".trash"))
+    staff.write("albums/Summer/{file}", "mine")
+    take_out_summer()
+    for _ in 0..2 {
+      _ = scene.settle(has_problems: true)
+      expect Set.of(staff.names_in("albums/Summer")) == Set<Text>.of([".ledger", ".stamp", top])
+      expect text_of("problems.txt").starts_with("albums/Summer/{file}: it hasn't been cleared")
+      expect note("Summer") == "(missing)" and not staff.exists("albums/Summer.set-aside")
+    }
+
+    staff.move("albums/Summer/{top}", "rescued")
+    _ = scene.settle()
+    expect_summer_gone()
+  })
+}
+
+test "nothing goes while someone is still busy in the album" with scenarios {
+  in_mode(:watching, scene => {
+    take_out_summer()
+    for (from, to) in [("bay", "a"), ("a", "b"), ("b", "c")] {
+      staff.move("albums/Summer/{from}.jpg", "albums/Summer/{to}.jpg")
+      wait(4s)
+    }
+
+    expect staff.exists("albums/Summer.note.txt")
+      and album("Summer.set-aside/best/old") == "bay.jpg"
+    _ = scene.settle()
+    expect_summer_gone()
+  })
+}
+
 test "an album that's deleted by hand keeps its note and its set-aside folder" with scenarios {
   in_each_mode(scene => {
     had = note("Summer")

@@ -38,9 +38,10 @@ pub fn Keeper.new(settling_time: Duration) -> Keeper {
 }
 
 pub data Outcome {
-  is_waiting: Bool = false,   // some album, or a change to albums.txt, has yet to settle
-  problems: List<Text> = [],  // what needs a person's attention
-  has_failed: Bool = false,   // the system refused something, which may be worth trying again
+  is_waiting: Bool = false,     // some album, or a change to albums.txt, has yet to settle
+  problems: List<Text> = [],    // what needs a person's attention
+  has_failed: Bool = false,     // the system refused something, which may be worth trying again
+  in_the_way: List<Text> = [],  // the real files that keep a finished album from going
 }
 
 fn Outcome.add_failure(edit self, failure: io.Error) {
@@ -51,6 +52,7 @@ fn Outcome.add_failure(edit self, failure: io.Error) {
 fn Outcome.add_remnant(edit self, remnant: Remnant) {
   @problems.push(remnant.problem())
   if remnant.reason is :failed(_) { @has_failed = true }
+  if remnant.reason is :real_file { @in_the_way.push(remnant.path) }
 }
 
 // Stands for the definition of an album that's no longer listed.
@@ -523,10 +525,7 @@ fn Keeper.update(
     }
   }
 
-  {
-    album_folders.carry_out(library, name, definition.text, seen, plan)
-    if definition == retired { album_folders.remove(library, name) }
-  } catch e {
+  album_folders.carry_out(library, name, definition.text, seen, plan) catch e {
     outcome.add_failure(e)
     return false
   }
@@ -555,19 +554,26 @@ fn Keeper.clear_away(
   if not list.mistakes.is_empty() { return }
   var left = List<Remnant>(), busy = Set<Text>(), setting_aside = Set<Text>()
   for album in albums {
-    if album.definition != retired or album.is_updated { continue }
+    if album.definition != retired { continue }
     if not album.is_settled {
       busy.add(album.name)
-      continue
-    }
-
-    left.push(Remnant { path: layout.album_folder(album.name), reason: :not_emptied })
-    if album.seen.entries.any(entry => entry.item is :folder | :not_a_link) {
-      setting_aside.add(album.name)
+    } else if album.is_updated {
+      clearing.release_folder(library.top, album.name, edit left)
+    } else {
+      left.push(Remnant { path: layout.album_folder(album.name), reason: :not_emptied })
+      if album.seen.entries.any(entry => entry.item is :folder | :not_a_link) {
+        setting_aside.add(album.name)
+      }
     }
   }
 
   for leftover in clearing.leftovers(library.top) {
+    // That's already on its way out, even if its album has come back since a crash.
+    if leftover.part is :leaving {
+      _ = clearing.clear(library.top, leftover, false, edit left)
+      continue
+    }
+
     name = leftover.album
     if list.albums.has(name) { continue }
     if not @absences.is_finished(name, Clock.monotonic()) or busy.has(name) {

@@ -7,6 +7,7 @@
 //     albums/NAME/             an album's links, and its hidden ledger
 //     albums/NAME.note.txt     why changes to that album were undone
 //     albums/NAME.set-aside/   the real files and folders that were put in that album
+//     albums/.NAME.leaving/    a finished album's folder, for its last moment
 
 pub const album_list = "albums.txt"
 pub const problems = "problems.txt"
