@@ -63,8 +63,10 @@ pub fn expect_whole(name: Str) {
   expect album("{name}.set-aside/best/old") == "bay.jpg"
 }
 
-// Nothing at all is left of Summer, even under a hidden name.
+// Nothing at all is left of Summer, even under a hidden name. A power cut may bring back the draft
+// of another album's ledger.
 pub fn expect_summer_gone() {
-  expect staff.names_in("albums")
+  expect not text_of("albums/.ledger-draft").contains(`"Summer"`)
+  expect staff.names_in("albums").filter(name => name != ".ledger-draft")
     == ["Beaches", "Summer 2", "Summer 2.note.txt", "Summer 2.set-aside"]
 }

@@ -2,8 +2,9 @@
 // photo, so only links, empty folders and files that are known by their names are removed.
 import io
 import system
-import ./album_folders { ledger_name, stamp_name }
-import ./album_list
+import unicode
+import ./album_folders { ledger_draft, ledger_name, stamp_name }
+import ./album_list { AlbumList }
 import ./layout
 import ./moved_folders
 
@@ -17,6 +18,19 @@ pub table Part | prefix: Str | suffix: Str             | kind: system.FileKind {
 pub data Leftover { album: Text, part: Part }
 
 pub fn Leftover.path(self) -> Text { "{layout.albums}/{@part.prefix}{@album}{@part.suffix}" }
+
+// Whether it belongs to an album in the list. On a disk that ignores case, it keeps the spelling
+// that it was made with, even if its album has been respelled since.
+pub fn Leftover.is_listed(self, top: io.Folder, list: AlbumList) -> Bool {
+  if list.albums.has(@album) { return true }
+  key = unicode.name_key(@album)
+  list.albums.any((album, _) => {
+    unicode.name_key(album) == key
+      and top.stat(Leftover { album, part: @part }.path()) is some(theirs)
+      and top.stat(@path()) is some(own)
+      and theirs.is_same_file(own)
+  })
+}
 
 // Something that couldn't be cleared away.
 pub data Remnant { path: Text, reason: Reason }
@@ -89,6 +103,8 @@ pub fn clear(top: io.Folder, leftover: Leftover, in_use: Bool, edit left: List<R
         return false
       }
       :leaving => {
+        top.remove(ledger_draft, durable: false)  // A crash may have left an old ledger there.
+        top.sync(layout.albums)  // A power cut mustn't give it its old name back, with no ledger.
         top.remove("{path}/{ledger_name}", durable: false)
         top.remove("{path}/{stamp_name}", durable: false)
       }
@@ -130,6 +146,8 @@ fn empty(parent: io.Folder, name: Str, path: Str, is_album: Bool = false) -> Lis
       if is_album and belongs_to_album(entry.name) { continue }
       remove(folder, entry, "{path}/{entry.name}", edit left)
     }
+
+    folder.sync()
   } catch e {
     add_failure(path, e, edit left)
   }
@@ -152,7 +170,7 @@ fn remove(folder: io.Folder, entry: io.Entry, path: Str, edit left: List<Remnant
   {
     if entry.stat.kind is :folder {
       if entry.name.size > max_path_bytes { left += empty(folder, entry.name, path) }
-      _ = folder.remove_folder_if_empty(entry.name, durable: false)
+      if not folder.remove_folder_if_empty(entry.name, durable: false) { folder.sync(entry.name) }
     } else if entry.stat.kind is :file and layout.is_litter(entry.name) {
       folder.remove(entry.name, durable: false)
     } else if entry.stat.kind is not :link or not remove_link(folder, entry.name) {

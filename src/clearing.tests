@@ -1,5 +1,5 @@
 // Campaigns end, both while the real main is watching and between runs with --once.
-import server/scenarios { wait }
+import server/scenarios { main_host, wait }
 import ./campaigns {
   Scene, expect_summer_gone, expect_whole, in_each_mode, in_mode, put_summer_back, take_out_summer,
 }
@@ -251,5 +251,20 @@ test "a set-aside folder stays while the record of moved folders can't be read" 
     staff.remove("albums/.moved-folders")
     _ = scene.settle()
     expect_summer_gone()
+  })
+}
+
+test "an album keeps a note and a set-aside folder that the disk spells differently"
+    with scenarios {
+  in_mode(:once, scene => {
+    for suffix in [".note.txt", ".set-aside"] {
+      staff.move("albums/Summer{suffix}", "albums/SUMMER{suffix}")
+    }
+
+    ignores_case = each(true, false)
+    main_host().edit_disk(disk => disk.ignores_case = ignores_case)
+    _ = scene.settle()
+    expect staff.exists("albums/SUMMER.set-aside/best/old/bay.jpg") == ignores_case
+    expect staff.exists("albums/SUMMER.note.txt") == ignores_case
   })
 }

@@ -574,8 +574,8 @@ fn Keeper.clear_away(
       continue
     }
 
+    if leftover.is_listed(library.top, list) { continue }
     name = leftover.album
-    if list.albums.has(name) { continue }
     if not @absences.is_finished(name, Clock.monotonic()) or busy.has(name) {
       outcome.is_waiting = true
       continue
@@ -586,7 +586,7 @@ fn Keeper.clear_away(
     }
   }
 
-  for remnant in left { outcome.add_remnant(remnant) }
+  for remnant in Set.of(left) { outcome.add_remnant(remnant) }
 }
 
 spec fn was_found_missing(photo: Text) -> Bool {

@@ -44,6 +44,7 @@ type Step =
   | move(Collection, Collection, Photo)
   | sort_into_folder(Collection, Collection, Photo)
   | delete(Collection)
+  | finish_or_revive(Collection)
   | next_day
   | kill
 
@@ -56,7 +57,19 @@ fn span(days: [Day; 2]) -> Span {
 data Facts { bits: Int, own: Span, print: Span }
 
 // In a library that's licensed, print is a clearance.
-type Model { is_licensed: Bool, photos: Map<Photo, Facts> = Map(), today: Int = 1 }
+type Model {
+  is_licensed: Bool,
+  photos: Map<Photo, Facts> = Map(),
+  today: Int = 1,
+  finished: Set<Collection> = Set(),   // the albums whose lines have been taken out
+  set_aside: Set<Collection> = Set(),  // those that have a set-aside folder
+}
+
+fn Model.album_list(self) -> Text {
+  listed = Collection.all.filter(album => not @finished.has(album))
+  lines = listed.map(album => "{album.name} = {@defined_as(album).definition}\n").join("")
+  if @is_licensed { "{lines}clearances: print\n" } else { lines }
+}
 
 // Without a clearance, the albums that would look ahead are defined as another is.
 fn Model.defined_as(self, album: Collection) -> Collection {
@@ -79,7 +92,9 @@ fn Model.terms(self, photo: Photo) -> Int {
 }
 
 fn Model.holds(self, album: Collection, photo: Photo) -> Bool {
-  @is_usable(photo) and @defined_as(album).accepts(@terms(photo), @today)
+  not @finished.has(album)
+    and @is_usable(photo)
+    and @defined_as(album).accepts(@terms(photo), @today)
 }
 
 fn Span.lines(self, prefix: Str) -> Text {
@@ -116,7 +131,7 @@ fn Model.take(edit self, step: Step) -> List<Collection> {
   match step {
     :describe(photo, bits, own, print) =>
       @describe(photo, Facts { bits, own: span(own), print: span(print) })
-    :add_or_remove(album, photo) => {
+    :add_or_remove(album, photo) => if not @finished.has(album) {
       gains = not @holds(album, photo)
       if gains {
         staff.add_link(album.name, photo.name)
@@ -126,18 +141,32 @@ fn Model.take(edit self, step: Step) -> List<Collection> {
 
       if not @ask(photo, [(album, gains)]) { return [album] }
     }
-    :move(from, to, photo) => if @holds(from, photo) and not @holds(to, photo) {
+    :move(from, to, photo) => if @holds(from, photo)
+        and not @holds(to, photo)
+        and not @finished.has(to) {
       staff.move("albums/{from.name}/{photo.name}", "albums/{to.name}/{photo.name}")
       if not @ask(photo, [(from, false), (to, true)]) { return [from, to] }
     }
-    :sort_into_folder(from, to, photo) => if @holds(from, photo) {
+    :sort_into_folder(from, to, photo) => if @holds(from, photo) and not @finished.has(to) {
+      @set_aside.add(to)
       staff.make_folder("albums/{to.name}/best")
       staff.move("albums/{from.name}/{photo.name}", "albums/{to.name}/best/{photo.name}")
       return [from, to]
     }
-    :delete(album) => {
+    :delete(album) => if not @finished.has(album) {
       staff.remove("albums/{album.name}")
       return [album]
+    }
+    :finish_or_revive(album) => {
+      if @finished.add(album) {
+        staff.write("albums/{album.name}/.DS_Store", "")
+        staff.write("albums/{album.name}.note.txt", "Nobody has read this.")
+        _ = @set_aside.swap_remove(album)
+      } else {
+        _ = @finished.swap_remove(album)
+      }
+
+      staff.write("albums.txt", @album_list())
     }
     :next_day => {
       move_clock(24h)
@@ -152,7 +181,14 @@ fn Model.take(edit self, step: Step) -> List<Collection> {
 fn Model.expect_library_to_match(self, noted: [Collection]) {
   for album in Collection.all {
     members = Photo.all.filter(photo => @holds(album, photo))
-    expect staff.album(album.name) == members.map(photo => photo.name).join(" ")
+    links = if @finished.has(album) {
+      "(missing)"
+    } else {
+      members.map(photo => photo.name).join(" ")
+    }
+
+    expect staff.album(album.name) == links
+    expect staff.exists("albums/{album.name}.set-aside") == @set_aside.has(album)
     expect staff.exists("albums/{album.name}.note.txt") == noted.has(album)
     staff.remove("albums/{album.name}.note.txt")
   }
@@ -167,9 +203,7 @@ fn Model.expect_library_to_match(self, noted: [Collection]) {
 }
 
 fn follow_model(take model: Model, at_first: [Facts], steps: [Step]) {
-  var list =
-    Collection.all.map(album => "{album.name} = {model.defined_as(album).definition}\n").join("")
-  if model.is_licensed { list.add("clearances: print\n") }
+  list = model.album_list()
   scenarios.run(
     program.main,
     autostart: false,
