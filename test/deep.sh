@@ -1,5 +1,6 @@
 #!/bin/sh
 # Links that are moved into folders too deep for any path to name come back, and in good time.
+# Those folders are then cleared away with their album.
 set -eu
 
 mkdir -p L/photos
@@ -27,4 +28,10 @@ timeout 60 "$PROGRAM" L --once --settle 100ms
 test "$(ls L/albums/Beaches | xargs)" = 'bay.jpg cove.jpg reef.jpg'
 test "$(sort -u L/photos/*.txt)" = 'tags: beach'
 grep -q 'cove.jpg may have been moved into a folder' L/albums/Beaches.note.txt
-rm -r L/albums/Beaches.set-aside
+
+# There are more levels than the program may have open files.
+ulimit -n 256
+: > L/albums.txt
+timeout 60 "$PROGRAM" L --once --settle 100ms
+test -z "$(ls -A L/albums)"
+test "$(sort -u L/photos/*.txt)" = 'tags: beach'

@@ -95,3 +95,26 @@ rm L/albums/Odd/[45]*
 test "$(names)" = "$names_before"
 test "$(tag_files)" = "$before"
 test "$(grep -c 'to end the clearance t1 before' L/albums/Odd.note.txt)" -eq 3330
+
+# End the campaign, and kill the watcher while it's clearing the set-aside folder away.
+odd_files() { { ls -R L/albums/Odd.set-aside; cat L/albums/Odd.note.txt; } | cksum; }
+odd_before=$(odd_files)
+touch L/albums/All/.DS_Store L/albums/All/Thumbs.db L/albums/All.set-aside/best/.directory
+echo mine > L/albums/All.set-aside/best/mine.jpg
+printf 'clearances: t1\nOdd = t1 for 3650 days\n' > L/albums.txt
+"$PROGRAM" L --settle 100ms 2> log &
+watcher=$!
+timeout 60 sh -c 'while test -L L/albums/All.set-aside/best/print/299.jpg; do :; done'
+kill -KILL $watcher
+wait $watcher || true
+status=0
+"$PROGRAM" L --once --settle 100ms 2> log || status=$?
+test $status = 1
+test "$(find L/albums/All* ! -type d)" = L/albums/All.set-aside/best/mine.jpg
+test "$(cut -d: -f1 L/problems.txt)" = albums/All.set-aside/best/mine.jpg
+
+rm L/albums/All.set-aside/best/mine.jpg
+"$PROGRAM" L --once --settle 100ms 2> log
+test "$(ls -A L/albums | grep -c All)" -eq 0
+test "$(odd_files)" = "$odd_before"
+test "$(tag_files)" = "$before"
