@@ -5,17 +5,19 @@ import ./staff { album }
 test "an album is finished once a sound list has been without it for long enough" {
   var absences = Absences.new(5s)
   start = Clock.monotonic()
-  absences.follow(AlbumList {}, start)
-  expect not absences.is_finished("A", start + 1s)
-  absences.follow(AlbumList {}, start + 5s)
-  expect not absences.is_finished("A", start + 9s)
-  absences.follow(AlbumList {}, start + 6s)
-  expect absences.is_finished("A", start + 9s) and not absences.is_finished("B", start + 9s)
+  (sound, faulty) = (AlbumList {}, AlbumList { mistakes: ["oops"] })
+  absences.start_pass(start)
+  expect not absences.is_finished("A", sound, start + 1s)
+  absences.start_pass(start + 5s)
+  expect not absences.is_finished("A", sound, start + 9s)
+  absences.start_pass(start + 6s)
+  expect absences.is_finished("A", sound, start + 9s)
+  expect not absences.is_finished("B", sound, start + 9s)
 
-  absences.follow(AlbumList { mistakes: ["oops"] }, start + 20s)
-  expect not absences.is_finished("A", start + 20s)
-  absences.follow(AlbumList {}, start + 30s)
-  expect not absences.is_finished("A", start + 30s)
+  absences.start_pass(start + 20s)
+  expect not absences.is_finished("A", faulty, start + 20s)
+  absences.start_pass(start + 30s)
+  expect not absences.is_finished("A", sound, start + 30s)
 }
 
 test "nothing goes if the line is put back in time, however often" with scenarios {

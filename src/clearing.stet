@@ -84,6 +84,16 @@ pub fn release_folder(top: io.Folder, album: Str, edit left: List<Remnant>) {
 // Returns whether it has been removed. A set-aside folder that's `in_use` is only emptied, since
 // each pass would make it again.
 pub fn clear(top: io.Folder, leftover: Leftover, in_use: Bool, edit left: List<Remnant>) -> Bool {
+  // Clearing a note away removes that album's note, and nothing else.
+  claim before io.Folder.remove(_, removed, _) {
+    leftover.part is not :note or removed == "albums/{leftover.album}.note.txt"
+  }
+
+  // A set-aside folder isn't touched while it may have a link that another album is missing.
+  claim before empty(_, _, _, _) {
+    leftover.part is :leaving or moved_folders.is_done_with(_, leftover.album) returned true
+  }
+
   path = leftover.path()
   {
     stat = top.stat(path) else return false

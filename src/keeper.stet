@@ -134,9 +134,21 @@ pub fn Keeper.pass(edit self, library: Library, today: Date) -> Outcome {
       and (album.hand_changes.is_empty() or grant_requests returned _)
   }
 
-  read_at = Clock.monotonic()
+  // Nothing is cleared away unless the list that was just read is sound, and is without its album.
+  claim before clearing.release_folder(_, album, _) {
+    last Library.read_album_list returned list
+      and list.mistakes.is_empty()
+      and not list.albums.has(album)
+  }
+
+  claim before clearing.clear(_, leftover, _, _) {
+    last Library.read_album_list returned list
+      and list.mistakes.is_empty()
+      and (leftover.part is :leaving or not list.albums.has(leftover.album))
+  }
+
+  @absences.start_pass(Clock.monotonic())
   list = library.read_album_list(today)
-  @absences.follow(list, read_at)
   var outcome = Outcome { problems: list.mistakes, has_failed: list.has_failed }
   @register.update(library.top, list) catch e { outcome.add_failure(e) }
   (found, saw_all_albums) = @look_at_albums(library, list, today, edit outcome)
@@ -248,8 +260,9 @@ fn Keeper.look_at_albums(
     if needs_no_wait { @settler.forget(name) }
     ended = Clock.monotonic()
     is_still = needs_no_wait or @settler.has_settled(name, seen, started, ended)
-    may_return =
-      definition == retired and list.mistakes.is_empty() and not @absences.is_finished(name, ended)
+    may_return = definition == retired
+      and list.mistakes.is_empty()
+      and not @absences.is_finished(name, list, ended)
     is_settled = is_still and not may_return
     doubted_additions = seen.doubted_additions(definition.text)
     albums.push(Album { name, definition, seen, hand_changes, doubted_additions, is_settled })
@@ -554,7 +567,7 @@ fn Keeper.clear_away(
   if not list.mistakes.is_empty() { return }
   var left = List<Remnant>(), busy = Set<Text>(), setting_aside = Set<Text>()
   for album in albums {
-    if album.definition != retired { continue }
+    if not @absences.is_finished(album.name, list, Clock.monotonic()) { continue }
     if not album.is_settled {
       busy.add(album.name)
     } else if album.is_updated {
@@ -576,7 +589,7 @@ fn Keeper.clear_away(
 
     if leftover.is_listed(library.top, list) { continue }
     name = leftover.album
-    if not @absences.is_finished(name, Clock.monotonic()) or busy.has(name) {
+    if not @absences.is_finished(name, list, Clock.monotonic()) or busy.has(name) {
       outcome.is_waiting = true
       continue
     }

@@ -45,7 +45,7 @@ pub fn is_litter(path: Str) -> Bool {
   number.parse_digits(10) is not none
 }
 
-// These two spell the names out, so that a slip in a constant can't change what's claimed.
+// These spell the names out, so that a slip in a constant can't change what's claimed.
 pub spec fn is_own_file(path: Str) -> Bool {
   path == "problems.txt"
     or path == ".clearances"
@@ -57,4 +57,12 @@ pub spec fn is_own_file(path: Str) -> Bool {
 
 pub spec fn is_note(path: Str) -> Bool {
   path.starts_with("albums/") and path.ends_with(".note.txt")
+}
+
+pub spec fn is_file_managers(path: Str) -> Bool {
+  name = file_name(path)
+  name == ".DS_Store"
+    or name == ".directory"
+    or name == "Thumbs.db"
+    or (name.starts_with("Thumbs (") and name.ends_with(").db"))
 }

@@ -6,6 +6,7 @@ import sockets
 import system
 import zone
 import ./album_folders
+import ./clearing
 import ./keeper
 import ./layout
 import ./library { Library }
@@ -36,7 +37,7 @@ claim never uses files except [
 claim before io.Folder.remove(_, path, _) {
   layout.is_own_file(path)
     or layout.is_note(path)
-    or layout.is_litter(path)
+    or layout.is_file_managers(path)
     or (last io.Folder.stat(_, seen) returned some(stat) and seen == path and stat.kind is :link)
 }
 
@@ -57,11 +58,17 @@ claim before io.Folder.rename_new(_, from, to, _, _) {
     or from.starts_with(layout.leaving_name_for(to))
 }
 
-// Links are only made and taken out by `carry_out`, whose claims say that the ledger comes first.
+// An album's links are only made and taken out by `carry_out`, whose claims say that the ledger
+// comes first.
 claim never uses file_details.make_symlink_below except [album_folders.change_links]
 claim never uses album_folders.take_out except [album_folders.change_links]
 claim never uses album_folders.change_links except [album_folders.carry_out]
 claim never uses album_folders.carry_out except [keeper.Keeper.update]
+
+// Nothing is cleared away except by a pass, whose claims say which albums it may clear.
+claim never uses clearing.empty except [clearing.clear, clearing.release_folder]
+claim never uses clearing.clear except [keeper.Keeper.pass]
+claim never uses clearing.release_folder except [keeper.Keeper.pass]
 
 // Tag files are only written by `grant`, whose claims say which file and what it's given.
 claim never uses file_changes.Snapshot.replace_if_unchanged except [retagging.grant]
