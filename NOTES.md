@@ -129,6 +129,7 @@ Clearing away:
 - An album's folder, note and set-aside folder go once albums.txt has been without its line, and
   without mistakes, for the settling time. A note or set-aside folder that was left earlier waits as
   long from when it's first seen. If the album's folder is still being changed, all three wait for it.
+- Each run waits afresh, so problems.txt only names what's left once the settling time is up.
 - What goes from those folders is links, empty folders, and files named `.DS_Store`, `.directory` or
   `Thumbs.db`. So does a `Thumbs (2).db`, with any number, which is how a second one is set aside.
 - A real file or folder that's in the album is first set aside as usual, unless it's hidden. Why that
@@ -136,6 +137,7 @@ Clearing away:
 - A folder only goes if it has its ledger. One that an earlier version left without it is left alone.
 - A link or a file that's named like a set-aside folder stays, and so does a link that's named like a
   note. problems.txt names them. A folder that's named like a note is like any other folder.
+- On a disk that ignores case, a listed album keeps its note and set-aside folder in any spelling.
 - A set-aside folder stays as it is while albums/.moved-folders can't be read or saved. It's emptied,
   but stays, while something in its album can't be set aside.
 - An emptied album's folder is named albums/.NAME.leaving for its last moment. A file that's dropped

@@ -85,6 +85,18 @@ album, has been removed. There are two more limits:
 A new link gets its photo's file name, or the lowest free number if another link has that, as in
 `bay (2).jpg`. NOTES.md has the finer rules.
 
+## Finishing an album
+
+Take its line out of albums.txt. Once that has settled, its folder, its note and its set-aside folder
+all go, along with any `.DS_Store`, `.directory` or `Thumbs.db` in them. So does a note or set-aside
+folder that was left earlier, if its album isn't in albums.txt. The log names each of those two as it
+goes. Any other folder in albums/ is left alone, and nothing is cleared away while albums.txt is
+missing, unreadable or has a mistake.
+
+**Any other real file stays,** with the folders that it's in, since it may be the only copy of a photo.
+problems.txt names it, and anything else that couldn't be removed. Once you've moved or deleted it,
+those folders go too.
+
 ## Clearances
 
 A clearance is a tag that stands for a licence. It can have its own dates, and no link can grant it.
@@ -121,11 +133,13 @@ These bind more tightly than `not`, and only a tag on the `clearances:` line can
 `through`, `for` and `days` are ordinary tags.
 
 Each different clearance term counts as a tag of its own when what's clear is worked out, so removing a
-link from `beach and print` still isn't clear. If the one clear way would change a clearance term, all
-the changes to that photo's links are undone, and the note says what to edit.
+link from `beach and print` still isn't clear. Terms that mean the same days are one term. If the one
+clear way would change a clearance term, all the changes to that photo's links are undone, and the note
+says what to edit.
 
 While albums.txt is missing, unreadable or has a mistake, every tag that was a clearance stays one.
-After a restart, that relies on .clearances, so keep it with the library.
+After a restart, that relies on .clearances, so keep it with the library. The tags on a faulty or second
+`clearances:` line count as clearances too, while the mistake lasts.
 
 ## What's proved
 
@@ -139,14 +153,17 @@ end at what it asks the system to do.
   listed there. It leaves out only a photo that it has just found to be missing, or a new link while
   changes by hand are undecided. That such a link is made later is only tested, and so is that a pass
   updates every settled album, by the definition that albums.txt gives it.
-- **Photos (2).** The program removes only what it has just seen to be a link, its own files and empty
-  folders. It only moves things within albums/. Apart from its own files and notes, the only file that
-  it writes over is the tag file of the photo whose links were changed, going by its path.
-- **Its own changes (3, 9).** No link is changed until the album has a ledger that marks it as
+- **Photos (2).** The program removes only what it has just seen to be a link, empty folders, and files
+  that are named as its own, as notes or as a file manager's. It only moves things within albums/, or
+  to and from the hidden name that a link has as it's cleared away. That clearing away stays inside
+  albums/ is only tested. Apart from its own files and notes, the only file that it writes over is the
+  tag file of the photo whose links were changed, going by its path.
+- **Its own changes (3, 9).** No plan changes a link until the album has a ledger that marks it as
   changing. With that ledger, no part of the change can be taken for a person's. Nor can the finished
   change, with the ledger that's saved afterward. That a ledger reads back after a crash or a power
-  cut, that moving a photo leaves its links looking the same, and that a link is spared if it's moved
-  over something that the watcher is taking out, is only tested.
+  cut, that moving a photo leaves its links looking the same, that clearing an album away changes no
+  tags, and that a link is spared if it's moved over something that the watcher is taking out, is only
+  tested.
 - **Deleting an album (4).** A folder asks for no tag edit if its ledger is gone, or if it had several
   links and all are gone, from its folders too. A change by hand only leads to an edit once the looks
   at its album have found the same for the whole settling time, so **a deletion that stalls for longer
@@ -179,6 +196,11 @@ end at what it asks the system to do.
   the days on which it's in force. A pass knows of each one that was read from albums.txt. While that
   has a mistake, it also knows of each one that the pass before did. That they're still known after a
   restart is only tested.
+- **Clearing away (15, 17).** A pass only starts on an album's folder, note or set-aside folder if the
+  albums.txt that it has just read has no mistakes and doesn't list that album. Clearing a note away
+  removes just that album's note. That clearing a folder stays inside it, that it waits for the settling
+  time, that all of it goes or is named in problems.txt, and that the next run finishes it after a
+  crash (16), is only tested.
 
 ## What's checked as it runs
 
@@ -197,6 +219,6 @@ the links in a plan. So is that a clearance starting or lapsing changes no tag f
 proved of all the watcher's own changes. The tests compare the running watcher with a model, kill it,
 cut the power and fail the disk as it works, and delete or empty albums, move photos and move or remove
 links before each of its file operations. The scripts in test/ use a real disk, with up to 30,000
-photos.
+photos, and folders that are 3,000 deep.
 
 Each pass reads the whole library, which took about 2 seconds for 100,000 photos and 200,000 links.
