@@ -143,64 +143,85 @@ After a restart, that relies on .clearances, so keep it with the library. The ta
 
 ## What's proved
 
-The numbers are those of the rules in NOTES.md. The proofs start from what the watcher has read, and
-end at what it asks the system to do.
+The watcher works in **passes**. Each one reads the library, edits tags, and carries out a **plan** of
+the links to make and take out in each album. An album's **ledger** is its hidden record of the links
+that the watcher left there. The numbers below are those of the rules in NOTES.md.
 
-- **Albums (1).** Of the tag files that were read, the photos chosen for an album are exactly those
-  that match its definition and are within their dates. A clearance term matches exactly when the
-  clearance is in force on each of its days. Which date `for 30 days` ends on is only tested. The plan
-  that the watcher carries out leaves one link to each of them, and takes out everything else that was
-  listed there. It leaves out only a photo that it has just found to be missing, or a new link while
-  changes by hand are undecided. That such a link is made later is only tested, and so is that a pass
-  updates every settled album, by the definition that albums.txt gives it.
-- **Photos (2).** The program removes only what it has just seen to be a link, empty folders, and files
+The proofs start from what a pass has read, and end at what it asks the system to do. So they don't
+cover which day it is, or finding the mistakes in albums.txt, including that it's missing or
+unreadable. REVIEWS.md has the bugs that have been found outside the proofs.
+
+- **Albums (1).** The photos chosen for an album are exactly those that match its definition and are
+  within their dates. A clearance term matches exactly when the clearance is in force on each of its
+  days. The plan leaves one link to each chosen photo, and takes out everything else that it saw there.
+  It may skip a photo that has just gone, or put off a new link while changes by hand are undecided.
+
+  *Only tested:* that such a link is made later, which date `for 30 days` ends on, and that a pass
+  updates every settled album, by the right definition.
+- **Photos (2).** The program removes only links that it has just checked, empty folders, and files
   that are named as its own, as notes or as a file manager's. It only moves things within albums/, or
-  to and from the hidden name that a link has as it's cleared away. That clearing away stays inside
-  albums/ is only tested. Apart from its own files and notes, the only file that it writes over is the
-  tag file of the photo whose links were changed, going by its path.
-- **Its own changes (3, 9).** No plan changes a link until the album has a ledger that marks it as
-  changing. With that ledger, no part of the change can be taken for a person's. Nor can the finished
-  change, with the ledger that's saved afterward. That a ledger reads back after a crash or a power
-  cut, that moving a photo leaves its links looking the same, that clearing an album away changes no
-  tags, and that a link is spared if it's moved over something that the watcher is taking out, is only
-  tested.
-- **Deleting an album (4).** A folder asks for no tag edit if its ledger is gone, or if it had several
-  links and all are gone, from its folders too. A change by hand only leads to an edit once the looks
-  at its album have found the same for the whole settling time, so **a deletion that stalls for longer
-  than that counts as removing links by hand.** How that time is set and measured, that a deletion
-  under way makes the looks differ, and that a link which the watcher makes during one is overlooked,
-  is only tested.
-- **Changes by hand (5).** An album asks for an edit for exactly the links that have been added or
-  removed since its ledger was saved. The exceptions are an album that has been deleted or redefined,
-  and a link that was overwritten or hidden, may be in a folder, or was being changed by the watcher.
-  Nothing else leads to an edit, and all that a pass is asked to do to one photo is decided together.
-  That each one goes on to be decided, and is undone with a note if it's refused, is only tested. So is
-  which photo a link stands for, and that a move into a deleted or redefined album is undone as a whole.
+  to and from a hidden name that's used for clearing them away. It only writes over its own files, its
+  notes, and the tag file of a photo whose links were changed. All of that goes by their paths.
+
+  *Only tested:* that clearing away stays inside albums/, and doesn't leave a real file under that
+  hidden name.
+- **Its own changes (3, 9).** No plan changes a link until the ledger marks it as changing. With that
+  ledger, or the one that's saved afterward, no part of the change can be taken for a person's.
+
+  *Only tested:* that a ledger reads back after a crash or a power cut, that moving a photo or clearing
+  an album away changes no tags, and that a link is spared if it's moved over something that the
+  watcher is taking out.
+- **Deleting an album (4).** An album leads to no tag edit if its ledger is gone, or if it had several
+  links and all are gone, from its folders too. A change by hand only leads to an edit once its album
+  has looked the same for the whole settling time. So **a deletion that stalls for longer than that
+  counts as removing links by hand.**
+
+  *Only tested:* how that time is set and measured, that an album keeps looking different while it's
+  being deleted, and that a link which the watcher makes meanwhile is overlooked.
+- **Changes by hand (5).** These are exactly the links that have been added or removed since the ledger
+  was saved, and nothing else leads to a tag edit. An album has none while it's deleted, redefined or
+  without a ledger that the watcher accepts. A link doesn't count if it was overwritten or hidden, may
+  be in a folder, or was being changed by the watcher. The changes to one photo that count in one pass
+  are decided together.
+
+  **It isn't proved that both halves of a move count in the same pass,** and so that a move is granted
+  or undone as a whole.
+
+  *Only tested:* which photo a link stands for, which ledgers are accepted, and that each change goes
+  on to be decided, and is undone with a note if it's refused.
 - **One clear way (5).** A photo's tags are only edited if there's one clear way to grant all that was
-  asked. For a photo within its dates that needs an edit, that's always the decision if there is one
-  and it changes no clearance term, unless the search is stopped. The edit is then saved, or else
-  refused. That a search is only stopped after a second's work is only tested.
+  asked. If there is one, it's chosen, as long as the photo is within its dates, no clearance term
+  would change, and the search for it finishes. The edit is then saved, or else refused.
+
+  *Only tested:* that a search is stopped after a second's work on one photo, and no sooner. **The
+  change is then undone, even if it was clear.**
 - **Tag edits (6).** Every line of the file but its `tags:` line stays the same, byte for byte, so no
   date is ever changed.
 - **Folders in an album (7).** A photo never counts as removed from an album if a link to it was found
-  at the top or in a folder there, and it only counts as added for a link at the top. No removal leads
-  to an edit if the pass found a link to that photo in a folder in any album, or by its record of
-  folders that were set aside. Finding those links, what that record holds, and that the link comes
-  back with a note, are only tested.
-- **Names (8).** In the plan that's carried out, no two links have one name. A link that's there keeps
-  its name. One that's put back gets the name in the ledger, unless another link that had that name
-  keeps it. Any other gets its photo's file name, unless another link in that plan has it. This takes
-  it that a folder never lists a name twice. Which number a link gets, and that the plain name is
-  still in use once everything has settled, is only tested.
+  there, at the top or in a folder. It only counts as added for a link at the top. No removal leads to
+  an edit if the pass found a link to that photo in a folder in any album, or in its record of the
+  folders that were set aside.
+
+  *Only tested:* finding those links, what that record holds, and that the link comes back with a note.
+- **Names (8).** No two links in a plan have one name, provided that the system never lists a name
+  twice in a folder. A link that's there keeps its name. One that's put back gets its old name, unless
+  another link that had that name keeps it. Any other gets its photo's file name, unless another link
+  in the plan has it.
+
+  *Only tested:* which number a link gets, and that the plain name is still in use once everything has
+  settled.
 - **Clearances (12, 14).** No tag edit adds or removes a clearance that the pass knows of, or changes
-  the days on which it's in force. A pass knows of each one that was read from albums.txt. While that
-  has a mistake, it also knows of each one that the pass before did. That they're still known after a
-  restart is only tested.
-- **Clearing away (15, 17).** A pass only starts on an album's folder, note or set-aside folder if the
-  albums.txt that it has just read has no mistakes and doesn't list that album. Clearing a note away
-  removes just that album's note. That clearing a folder stays inside it, that it waits for the settling
-  time, that all of it goes or is named in problems.txt, and that the next run finishes it after a
-  crash (16), is only tested.
+  the days on which it's in force. A pass knows of each one that it read from albums.txt. If it found a
+  mistake there, it also knows of each one that the pass before did.
+
+  *Only tested:* that they're still known after a restart.
+- **Clearing away (parts of 15 and 17).** A pass only starts to clear away an album's folder, note or
+  set-aside folder if it has just found no mistake in albums.txt, and no album of exactly that name.
+  Clearing a note away removes just that album's note.
+
+  *Only tested:* that nothing else removes a note or what's been set aside, and that an album keeps
+  them on a disk that ignores case. Also that clearing waits for the settling time, stays inside its
+  folder, removes everything or names it in problems.txt, and is finished after a crash (16).
 
 ## What's checked as it runs
 
