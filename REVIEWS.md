@@ -91,3 +91,100 @@ I saw each of these. They follow the rules as written, but could hurt.
   a link can grant `print`. A copy of the library that leaves out hidden files would lose that file.
 - **Two ways of emptying an album take tags off:** `rm albums/Summer/*` when it has just one link, and
   a deletion that stalls for longer than the settling time. Both follow rules that you've settled.
+
+## 2027-01-08, a second review, of a648686
+
+The code is the same as in the review above, so its four bugs still stand. I tried the built program
+where that review didn't, and these went right:
+
+- A full or failing disk, or no free handles, at each of 367 system calls, during one move that's
+  granted and one that's refused. No move was split, and the next run put the albums right.
+- Four people making 600 changes to links and tag files at once, each to different photos.
+- Photos whose names have line breaks, aren't UTF-8 or are as long as they can be. Links that loop, or
+  that reach a photo by way of a link outside the library. Tag files that are hard-linked, pipes or
+  someone else's. An edit kept the file's owner, mode and attributes.
+- Midnight passing, and photos/ being replaced, while it's watching. A log that's closed or full.
+- 1,000 albums with 200,000 links, and 20,000 photos of one name. No run took over 6 seconds.
+
+I also tried folders that can't be read or written, as root with its capabilities dropped, which found
+bug 4. I didn't try a second user, nor a disk that ignores case.
+
+### Bugs, worst first
+
+**1. Moving a link into an album that already has the photo can take the photo out of both.** bay.jpg
+and cove.jpg have `tags: beach, print`, and README.md's first two albums have settled:
+
+    Beaches = beach
+    Beaches for print = beach and print
+
+Run `mv albums/Beaches/bay.jpg 'albums/Beaches for print/'`, and let it settle. Or move it in as
+`bay (copy).jpg`, as a file manager's "keep both" does.
+
+- *Right:* bay.jpg keeps its tags and is back in Beaches, with a note. No tags can put it in the one
+  album and not the other, and a move "is granted or undone as a whole". That's what happens to a photo
+  that the second album didn't have yet.
+- *Seen:* only the removal counts. bay.jpg has `tags: print`, and is gone even from the album that it
+  was moved to. There's no note and no problems.txt.
+
+**2. A move is only half granted if another photo of the same name follows it.** a/IMG_1.jpg has
+`tags: draft`, b/IMG_1.jpg has `tags: inbox`, and cove.jpg has both tags. `Inbox = inbox`,
+`Draft = draft` and `Final = final` have settled. Then, within the settling time or between two runs of
+`--once`:
+
+    mv albums/Draft/IMG_1.jpg albums/Final/
+    mv albums/Inbox/IMG_1.jpg albums/Draft/
+
+- *Right:* a/IMG_1.jpg has `tags: final`. If its link has to count as overwritten, then the whole move
+  is undone, and it has `tags: draft`. No album was emptied or redefined, so that limit doesn't apply.
+- *Seen:* it has `tags: draft, final`, and is in both albums. Draft's note says that its link "was
+  overwritten" and that "its tags weren't changed", and neither is so.
+
+**3. Going back to an earlier copy of the library turns the watcher's own link into a tag edit.**
+bay.jpg and cove.jpg have `tags: beach`, town.jpg has `tags: town`, and `Beaches = beach` has settled.
+Commit the whole library with git. Add `beach` to town.jpg's tag file by mistake, and let the watcher
+make its link. Then take the mistake back, with `git restore .` between two runs of `--once`, or with
+`git stash` while it's watching.
+
+- *Right:* town.jpg has `tags: town`, and its link goes. Nobody touched a link, and SPEC.md says that
+  the watcher's own link changes never alter tags. NOTES.md says that changes are undone if the album's
+  hidden files were copied from elsewhere, and unpacking a tar backup over the library does work so.
+- *Seen:* the log says that town.jpg "was added to Beaches", and `beach` is written back into its tag
+  file. There's no note.
+- *Likewise,* a tag can be lost. Save a copy of Beaches/.ledger, and let bay.jpg expire and leave the
+  album. Take its `until:` line out again, and copy the ledger back, as restoring just the changed
+  files would. bay.jpg loses `beach`.
+
+**4. While an album can't be written, one removal keeps undoing later edits of the tag file.** bay.jpg
+and cove.jpg have `tags: beach`, and `Beaches = beach` has settled. It's watching, without root's
+powers (`setpriv --bounding-set=-all --inh-caps=-all tmp/main LIBRARY`). Trim the album and lock it:
+
+    rm albums/Beaches/bay.jpg; chmod a-w albums/Beaches
+
+That settles, and bay.jpg rightly loses `beach`. Later, write `tags: beach, sunset` in its tag file.
+
+- *Right:* the file stays as it was written. The removal was granted already, and no link has changed
+  since.
+- *Seen:* within a second it has `tags: sunset`, and the same happens each time that it's written.
+  There's no note. problems.txt has only `albums/.ledger-draft: access is denied`, which names neither
+  the album nor the photo.
+- *Likewise,* if the removal was refused as unclear, a later clear addition of that photo to another
+  album is refused along with it.
+
+### For the owner to decide
+
+I saw each of these. They follow the rules as written, but could hurt.
+
+- **An `=` on the clearances line turns the clearances off, with no warning.** `clearances = print` is
+  read as an album, and so is `clearances: print, web, OOH = billboards`. A link then grants `print`,
+  and `--once` exits with 0.
+- **A waiting link wins over a later edit of the tag file.** Add a photo to `beach and not people`, and
+  then tag it `people` before that settles. The watcher takes `people` off. With `--once`, that's any
+  time between two runs.
+- **A waiting move goes to whichever photo has the path by then.** Move IMG_1.jpg's link from Draft to
+  Final, file the photo away in photos/old, and import a new draft IMG_1.jpg. The new one gets `final`.
+- **A move loses the photo's tag if what arrives isn't a link in an album.** That's so if the photo
+  itself is copied across and its link is then deleted. It's also so if the link is moved into a new
+  folder in albums/, and that settles before the folder's line is added to albums.txt. The photo ends
+  up in neither album, and no note mentions the lost tag.
+- **An album that's begun with `cp -rs` of another is never kept up to date,** since its .ledger is a
+  link. It keeps the other album's photos, though problems.txt does name that file.
