@@ -1,6 +1,7 @@
 // A library with clearances, in scenes that run the real main.
 import server/scenarios { move_clock, start_command, wait }
 import ./board { add_albums }
+import ./coast
 import ./main as program
 import ./staff { Mode, album, note, text_of }
 
@@ -422,5 +423,28 @@ test "an album that looks ahead grants no clearance, even if the record has been
     staff.add_link("Brochure", "cove.jpg")
     settle_with_problems(:once)
     expect changed_files().is_empty() and note("Brochure").contains("lacks the clearance print")
+  })
+}
+
+test "an equals sign on the clearances line is reported, and lets no link grant one"
+    with scenarios {
+  coast.in_each_mode(mode => {
+    add_albums("{each("clearances = print", "Clearances: print, OOH = billboards")}\nPrint = print")
+    settle_with_problems(mode)
+    expect text_of("problems.txt").starts_with("albums.txt, line 4: ")
+    expect staff.names_in("albums") == ["Beaches", "Beaches for print", "Forts", "Print"]
+
+    staff.add_link("Print", "fort.jpg")
+    settle_with_problems(mode)
+    coast.expect_all_as_at_first()
+    expect album("Print") == "bay.jpg cove.jpg" and note("Print").contains("fort.jpg")
+  })
+}
+
+test "an album's name may begin with the word clearances" with scenarios {
+  coast.in_each_mode(mode => {
+    add_albums("Clearances due = print")
+    mode.settle()
+    expect album("Clearances due") == "bay.jpg cove.jpg" and not staff.exists("problems.txt")
   })
 }
