@@ -35,9 +35,19 @@ test "clearances are named anywhere, and are compared as tags are" {
   expect list.albums.keys() == ["A", "B"] and list.mistakes.is_empty()
 }
 
-test "a line with an equals sign is an album, whatever it begins with" {
-  list = parse("clearances: print = print", today)
-  expect list.albums.keys() == ["clearances: print"] and list.clearances.is_empty()
+test "however the clearances line is typed, it's no album, and its tags are clearances" {
+  label = "{each("", " ")}{each("clearances", "CLEARances")}{each("", " \t", "\u{a0}")}"
+  line = "{label}{each(":", "=", ":=", "==")} print{each(",", " =", ", a = b,")} web{each("", "=")}"
+  list = parse("A = a\n{line}", today)
+  expect list.albums.keys() == ["A"]
+  expect list.clearances.has("print") and list.clearances.has("web")
+  expect list.mistakes.size == if line.has('=') { 1 } else { 0 }
+}
+
+test "any other line that has the word clearances is an album" {
+  name = each("Clearances due", "clearances2", "clearances, old", "Old clearances", "A: clearances")
+  list = parse("{name} = clearances", today)
+  expect list.albums.keys() == [name] and list.clearances.is_empty() and list.mistakes.is_empty()
 }
 
 test "a colon or a second line is a mistake, and the other tags there are still clearances" {
