@@ -43,7 +43,7 @@ Clearances:
 - The `clearances:` line is read as a `tags:` line is: its label may be in any case, and an empty tag
   is skipped.
 - The tags on a faulty or second `clearances:` line count as clearances while the mistake lasts, apart
-  from any that has a colon.
+  from any that has a colon. One that has an `=` counts, and so does each side of it.
 - Clearance terms that mean the same days are one term. So `print for 0 days`, and a `print through`
   whose date has passed, are both just `print` when what's clear is worked out.
 - `through` and `for` go by the line as it stands. So while it's misspelled, each album that uses them

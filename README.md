@@ -123,6 +123,9 @@ both days count. A clearance is **in force** on a day if it's on the `tags:` lin
 within both its dates and the photo's own. A tag file is faulty if it dates a tag that isn't a
 clearance, or ends one before it starts. A clearance can't have a colon.
 
+A line that begins with `clearances`, in any case, and then any spaces and `:` or `=`, is never an
+album. If it has an `=` anywhere, it's a faulty `clearances:` line.
+
 | In a definition | Matches if print is in force |
 |-|-|
 | `print` | today |

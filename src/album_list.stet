@@ -43,11 +43,15 @@ fn named_clearances(lines: [Str]) -> Tags {
   named
 }
 
-// Returns none unless it's a clearances: line.
+const label_endings = ascii_set(":=")
+
+// Returns none unless it's a clearances: line, even a faulty one. An = among its tags may be part
+// of one, or a slip for a comma, so it's read both ways.
 fn clearances_on(line: Str) -> Tags? {
-  (label, listed) = line.cut(':')
-  if line.has('=') or unicode.trim(label).lower_ascii() != "clearances" { return none }
-  tag_files.parse_tags(try listed)
+  end = try line.bytes.find_in(label_endings)
+  if unicode.trim(line[..end]).lower_ascii() != "clearances" { return none }
+  listed = line[end + 1..]
+  tag_files.parse_tags(listed).union(tag_files.parse_tags(listed.replace("=", ",")))
 }
 
 fn AlbumList.add_line(edit self, line: Str, today: Date, edit seen: Seen) {
@@ -63,6 +67,10 @@ fn AlbumList.add_line(edit self, line: Str, today: Date, edit seen: Seen) {
     }
 
     seen.has_clearances = true
+    if line.has('=') {
+      fail Mistake { message: "a clearances: line can't have an equals sign" }
+    }
+
     if keys.any(key => key.has(':')) { fail Mistake { message: "a clearance can't have a colon" } }
     return
   }
