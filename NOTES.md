@@ -1,10 +1,7 @@
 # Notes
 
 ## Open questions
-- Should a finished album's set-aside folder go even if it has real files? The ticket says that it
-  goes at any depth, but rule 2 says that no photo is ever removed, and one that was dropped into an
-  album may be the only copy. Today rule 2 wins. A name doesn't show what's a photo, so every real file
-  but a file manager's stays where it is, and problems.txt names it until someone moves or deletes it.
+None.
 
 ## Rules that must always hold
 1. Once things settle, each album holds exactly the photos that match its definition that day, going
@@ -35,6 +32,7 @@
 16. If the watcher is killed while it's clearing an album away, the next run finishes the job.
 17. An album that's in albums.txt keeps its note and its set-aside folder. While albums.txt is missing,
     unreadable or has a mistake, nothing is cleared away.
+18. A finished album's real files stay, apart from a file manager's, and problems.txt names them.
 
 ## Other rules
 Clearances:
