@@ -41,8 +41,7 @@ claim before io.Folder.remove(_, path, _) {
     or (last io.Folder.stat(_, seen) returned some(stat) and seen == path and stat.kind is :link)
 }
 
-// It only writes over its own files and notes, and only moves what's in albums/. The paths
-// of links that are being cleared away start further down, and those stay in their folders.
+// It only writes over its own files and notes, and only moves what's in albums/.
 claim before io.Folder.save(_, path, _, _, _) { layout.is_own_file(path) or layout.is_note(path) }
 claim before io.Folder.stage(_, _, _, at, _, _, _) { layout.is_own_file(at) }
 
@@ -53,9 +52,7 @@ claim before io.Folder.rename(_, from, to, _, _) {
 claim before io.Folder.swap(_, from, to, _) { layout.is_own_file(from) and layout.is_own_file(to) }
 
 claim before io.Folder.rename_new(_, from, to, _, _) {
-  (from.starts_with("albums/") and to.starts_with("albums/"))
-    or to.starts_with(layout.leaving_name_for(from))
-    or from.starts_with(layout.leaving_name_for(to))
+  from.starts_with("albums/") and to.starts_with("albums/")
 }
 
 // An album's links are only made and taken out by `carry_out`, whose claims say that the ledger
