@@ -33,6 +33,7 @@ None.
 17. An album that's in albums.txt keeps its note and its set-aside folder. While albums.txt is missing,
     unreadable or has a mistake, nothing is cleared away.
 18. A finished album's real files stay, apart from a file manager's, and problems.txt names them.
+19. Nothing outside albums/ is moved to clear an album away.
 
 ## Other rules
 Clearances:

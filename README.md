@@ -162,12 +162,11 @@ unreadable. REVIEWS.md has the bugs that have been found outside the proofs.
   *Only tested:* that such a link is made later, which date `for 30 days` ends on, and that a pass
   updates every settled album, by the right definition.
 - **Photos (2).** The program removes only links that it has just checked, empty folders, and files
-  that are named as its own, as notes or as a file manager's. It only moves things within albums/, or
-  to and from a hidden name that's used for clearing them away. It only writes over its own files, its
-  notes, and the tag file of a photo whose links were changed. All of that goes by their paths.
+  that are named as its own, as notes or as a file manager's. It only moves things within albums/, even
+  to clear an album away. It only writes over its own files, its notes, and the tag file of a photo
+  whose links were changed. All of that goes by their paths.
 
-  *Only tested:* that clearing away stays inside albums/, and doesn't leave a real file under that
-  hidden name.
+  *Only tested:* that clearing away doesn't leave a real file under a hidden name.
 - **Its own changes (3, 9).** No plan changes a link until the ledger marks it as changing. With that
   ledger, or the one that's saved afterward, no part of the change can be taken for a person's.
 

@@ -69,7 +69,7 @@ pub fn leftovers(top: io.Folder) -> List<Leftover> {
 // removed first, a crash could leave the folder for good.
 pub fn release_folder(top: io.Folder, album: Str, edit left: List<Remnant>) {
   path = layout.album_folder(album)
-  inside = empty(top, path, path, is_album: true)
+  inside = empty(top, top, path, path, is_album: true)
   {
     if top.list_names(path).all(name => name == ledger_name or name == stamp_name) {
       return top.rename_new(path, Leftover { album, part: :leaving }.path())
@@ -90,7 +90,7 @@ pub fn clear(top: io.Folder, leftover: Leftover, in_use: Bool, edit left: List<R
   }
 
   // A set-aside folder isn't touched while it may have a link that another album is missing.
-  claim before empty(_, _, _, _) {
+  claim before empty(_, _, _, _, _) {
     leftover.part is :leaving or moved_folders.is_done_with(_, leftover.album) returned true
   }
 
@@ -120,7 +120,7 @@ pub fn clear(top: io.Folder, leftover: Leftover, in_use: Bool, edit left: List<R
       }
     }
 
-    inside = empty(top, path, path)
+    inside = empty(top, top, path, path)
     if in_use {
       left += inside + [Remnant { path, reason: :in_use }]
     } else if top.remove_folder_if_empty(path) {
@@ -142,10 +142,18 @@ fn what_keeps(path: Str, take inside: List<Remnant>) -> List<Remnant> {
 
 // Removes all that it may from the folder that's at `name` in `parent`, and at `path` in the
 // library. Returns the rest.
-fn empty(parent: io.Folder, name: Str, path: Str, is_album: Bool = false) -> List<Remnant> {
+fn empty(
+  top: io.Folder,
+  parent: io.Folder,
+  name: Str,
+  path: Str,
+  is_album: Bool = false,
+) -> List<Remnant> {
+  proved require is_in_albums(top, parent, name)
+
   var left = List<Remnant>()
   {
-    folder = parent.subfolder(name)
+    folder = open_in_albums(top, parent, name)
     found = folder.walk(
       enter: below => below.size <= max_path_bytes and not (is_album and belongs_to_album(below)),
       on_failure: (below, e) => add_failure("{path}/{below}", e, edit left),
@@ -154,7 +162,7 @@ fn empty(parent: io.Folder, name: Str, path: Str, is_album: Bool = false) -> Lis
     // They're sorted by name, so this reaches a folder after all that's in it.
     for entry in reverse found {
       if is_album and belongs_to_album(entry.name) { continue }
-      remove(folder, entry, "{path}/{entry.name}", edit left)
+      remove(top, folder, entry, "{path}/{entry.name}", edit left)
     }
 
     folder.sync()
@@ -176,10 +184,12 @@ fn add_failure(path: Str, failure: io.Error, edit left: List<Remnant>) {
 }
 
 // `path` is the entry's.
-fn remove(folder: io.Folder, entry: io.Entry, path: Str, edit left: List<Remnant>) {
+fn remove(top: io.Folder, folder: io.Folder, entry: io.Entry, path: Str, edit left: List<Remnant>) {
+  proved require is_below_albums(top, folder)
+
   {
     if entry.stat.kind is :folder {
-      if entry.name.size > max_path_bytes { left += empty(folder, entry.name, path) }
+      if entry.name.size > max_path_bytes { left += empty(top, folder, entry.name, path) }
       if not folder.remove_folder_if_empty(entry.name, durable: false) { folder.sync(entry.name) }
     } else if entry.stat.kind is :file and layout.is_litter(entry.name) {
       folder.remove(entry.name, durable: false)
@@ -205,4 +215,29 @@ fn remove_link(folder: io.Folder, name: Str) -> Bool {
   }
 
   stat.kind is :link
+}
+
+// A folder is named by the path that it was opened by, which follows no link from `top` on.
+spec fn is_below_albums(top: io.Folder, folder: io.Folder) -> Bool {
+  opaque
+  if top.name_of("albums/") returns prefix { folder.name.starts_with(prefix) }
+}
+
+// No path can lead out of the folder that it starts from.
+spec fn is_in_albums(top: io.Folder, folder: io.Folder, path: Str) -> Bool {
+  (folder.name == top.name and path.starts_with("albums/")) or is_below_albums(top, folder)
+}
+
+// Main's claim only allows a rename inside such a folder, or between paths that begin with albums/.
+fn open_in_albums(top: io.Folder, parent: io.Folder, path: Str) -> io.Folder {
+  proved require is_in_albums(top, parent, path)
+  claim if succeeds { is_below_albums(top, result) }
+
+  folder = parent.subfolder(path)
+  prove is_below_albums(top, folder) by {
+    unfold is_below_albums(top, parent)
+    unfold is_below_albums(top, folder)
+  }
+
+  folder
 }

@@ -51,8 +51,10 @@ claim before io.Folder.rename(_, from, to, _, _) {
 
 claim before io.Folder.swap(_, from, to, _) { layout.is_own_file(from) and layout.is_own_file(to) }
 
-claim before io.Folder.rename_new(_, from, to, _, _) {
-  from.starts_with("albums/") and to.starts_with("albums/")
+claim before io.Folder.rename_new(folder, from, to, _, into) {
+  into is none
+    and ((from.starts_with("albums/") and to.starts_with("albums/"))
+      or any clearing.open_in_albums returned opened { opened.name == folder.name })
 }
 
 // An album's links are only made and taken out by `carry_out`, whose claims say that the ledger
