@@ -53,10 +53,6 @@ fn pass_days(mode: Mode, days: Int) {
   mode.settle()
 }
 
-fn settle_with_problems(mode: Mode) {
-  if mode is :watching { wait(12s) } else { expect staff.run_once().exit_code == 1 }
-}
-
 fn edit_list(was: Str, now: Str) {
   staff.write("albums.txt", text_of("albums.txt").replace(was, now))
 }
@@ -144,12 +140,12 @@ test "clearances outlast a misspelled line and a restart, and end when a sound l
     }
 
     _second = if mode is :watching { some(start_command("L")) } else { none }
-    settle_with_problems(mode)
+    mode.settle_with_problems()
     expect text_of("problems.txt") == "albums.txt, line 1: it should look like NAME = DEFINITION\n"
     expect_all_as_at_first()
 
     staff.add_link("Print", "cove.jpg")
-    settle_with_problems(mode)
+    mode.settle_with_problems()
     expect_all_as_at_first()
 
     edit_list("clearence: print, web", "clearances: print")
@@ -199,7 +195,8 @@ test "however the list is spoiled, no link grants a clearance after a restart" w
     }
 
     staff.add_link("Print", "cove.jpg")
-    settle_with_problems(if spoiling is :missing { :watching } else { :once })
+    mode: Mode = if spoiling is :missing { :watching } else { :once }
+    mode.settle_with_problems()
     expect_all_as_at_first()
     expect note("Print").contains("lacks the clearance print")
   })
@@ -227,7 +224,7 @@ test "with a mistake and no record to go by, no link changes a tag until it's me
     edit_list("clearances:", "clearence:")
     for _ in 0..2 {
       staff.add_link("Print", "cove.jpg")
-      settle_with_problems(:once)
+      Mode.once.settle_with_problems()
       expect changed_files().is_empty() and note("Print").contains("which tags are clearances")
     }
 
@@ -249,7 +246,7 @@ test "whatever fails, a clearance that has been named is remembered" with scenar
     edit_list("clearances:", "clearence:")
     staff.add_link("Beaches", "fort.jpg")
     staff.add_link("Print", "cove.jpg")
-    settle_with_problems(:once)
+    Mode.once.settle_with_problems()
     expect changed_files().is_empty()
   })
 }
@@ -259,7 +256,7 @@ test "a library with no clearances has no record of them, and its mistakes don't
   board.in_each_mode(mode => {
     add_albums("Odd = {each("made for print", "print for 30 days")}")
     staff.write("photos/bay.jpg.txt", "tags: beach, print\nprint until: 2027-03-31\n")
-    settle_with_problems(mode)
+    mode.settle_with_problems()
     expect not staff.exists(".clearances")
     expect text_of("problems.txt") == """
       albums.txt, line 3: `and` or `or` is missing, or a tag of several words needs quotes
@@ -326,7 +323,7 @@ test "a clearance starts on its first day, and only a clearance may have dates" 
     expect album("Online") == "bay.jpg cove.jpg" and not staff.exists("problems.txt")
 
     staff.write("photos/reef.jpg.txt", "tags: beach, print\nprnt until: 2027-12-31\n")
-    settle_with_problems(mode)
+    mode.settle_with_problems()
     for name in ["Beaches", "Print", "Beaches for print", "Online"] {
       expect not album(name).contains("reef.jpg")
     }
@@ -391,7 +388,7 @@ test "albums go on looking ahead while their clearance is off the line" with sce
     move_clock(24h)
     wait(1m)
     staff.add_link("Print", "cove.jpg")
-    settle_with_problems(mode)
+    mode.settle_with_problems()
     expect_all_as_at_first()
     expect album("Brochure") == "fort.jpg reef.jpg" and album("Urgent") == "bay.jpg"
   })
@@ -401,7 +398,7 @@ test "an album that looks ahead wrongly isn't made, and those words are still ta
   in_each_mode(mode => {
     add_albums("Odd = beach through 2027-06-30\nLong = print for 3651 days")
     add_albums("Leap = print through 2027-02-29\nWords = for or through or days")
-    settle_with_problems(mode)
+    mode.settle_with_problems()
     for name in ["Odd", "Long", "Leap"] { expect album(name) == "(missing)" }
     expect album("Words") == ""
     expect text_of("problems.txt") == """
@@ -421,7 +418,7 @@ test "an album that looks ahead grants no clearance, even if the record has been
     staff.remove(".clearances")
     edit_list("clearances:", "clearence:")
     staff.add_link("Brochure", "cove.jpg")
-    settle_with_problems(:once)
+    Mode.once.settle_with_problems()
     expect changed_files().is_empty() and note("Brochure").contains("lacks the clearance print")
   })
 }
@@ -430,12 +427,12 @@ test "an equals sign on the clearances line is reported, and lets no link grant 
     with scenarios {
   coast.in_each_mode(mode => {
     add_albums("{each("clearances = print", "Clearances: print, OOH = billboards")}\nPrint = print")
-    settle_with_problems(mode)
+    mode.settle_with_problems()
     expect text_of("problems.txt").starts_with("albums.txt, line 4: ")
     expect staff.names_in("albums") == ["Beaches", "Beaches for print", "Forts", "Print"]
 
     staff.add_link("Print", "fort.jpg")
-    settle_with_problems(mode)
+    mode.settle_with_problems()
     coast.expect_all_as_at_first()
     expect album("Print") == "bay.jpg cove.jpg" and note("Print").contains("fort.jpg")
   })

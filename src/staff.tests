@@ -48,6 +48,10 @@ pub fn Mode.settle(self) {
   if self is :watching { wait(12s) } else { sync() }
 }
 
+pub fn Mode.settle_with_problems(self) {
+  if self is :watching { wait(12s) } else { expect run_once().exit_code == 1 }
+}
+
 // Lets the library settle, and returns the watcher if it's still running.
 pub fn Mode.start(self) -> HostProcess? {
   watcher = if self is :watching { some(start_command("L")) } else { none }
@@ -70,6 +74,24 @@ pub fn set_mode(path: Str, mode: Int) {
 
 pub fn make_read_only(path: Str) { set_mode(path, 0o444) }
 pub fn make_unreadable(path: Str) { set_mode(path, 0o200) }
+
+// The ways to go over a whole library that leave its files' contents as they were.
+pub type Chore = chmod | back_up_by_hard_links | restore_from_copy
+
+pub fn Chore.run(self) {
+  on_machine(() => {
+    backup = "backup {top().list_names().size}"
+    if self is :back_up_by_hard_links { top().make_folders(backup) }
+    for at, entry in top().walk(enter: path => not path.starts_with("backup")) {
+      if entry.stat.kind is not :file { continue }
+      match self {
+        :chmod => file_details.set_metadata(top(), entry.name, mode: 0o664)
+        :back_up_by_hard_links => file_details.make_hard_link_in(top(), entry.name, "{backup}/{at}")
+        :restore_from_copy => top().save(entry.name, top().read(entry.name))
+      }
+    }
+  })
+}
 
 pub fn text_of(path: Str) -> Text { read_file("L/{path}") else "(missing)" }
 
