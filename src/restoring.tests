@@ -27,3 +27,77 @@ test "after a chore, a finished album goes, and a faulty one drops expired photo
     expect changed_files() == ["bay.jpg.txt"] and text_of("photos/bay.jpg.txt") == expired
   })
 }
+
+// Something that leaves Beaches with its own ledger, which can no longer show who changed a link.
+type Upset = chore(Chore) | stamp_lost | folder_copied
+
+fn copy_beaches(to: Str) {
+  staff.make_folder("albums/{to}")
+  for name in [".ledger", ".stamp"] {
+    staff.write("albums/{to}/{name}", text_of("albums/Beaches/{name}"))
+  }
+
+  for photo in staff.links_in("Beaches") { staff.add_link(to, photo) }
+}
+
+fn Upset.happen(self) {
+  match self {
+    :chore(chore) => chore.run()
+    :stamp_lost => staff.remove("albums/Beaches/.stamp")
+    :folder_copied => {
+      copy_beaches(".copy")
+      staff.remove("albums/Beaches")
+      staff.move("albums/.copy", "albums/Beaches")
+    }
+  }
+}
+
+fn each_upset() -> Upset {
+  each(Chore.all.map(chore => Upset.chore(chore)) + [:stamp_lost, :folder_copied])
+}
+
+type Line = sound | faulty | doubled | taken_out
+
+test "whatever has upset an album, and whatever its line is, it keeps no expired photo"
+    with scenarios {
+  in_each_mode(mode => {
+    each_upset().happen()
+    line = each(Line.all)
+    edit_list("Beaches = beach\n", match line {
+      :sound => "Beaches = beach\n"
+      :faulty => "Beaches: beach\n"
+      :doubled => "Beaches = beach\nBeaches = fort\n"
+      :taken_out => ""
+    })
+
+    staff.write("photos/bay.jpg.txt", expired)
+    if line is :faulty | :doubled { mode.settle_with_problems() } else { mode.settle() }
+    expect album("Beaches") == if line is :taken_out { "(missing)" } else { "cove.jpg" }
+    expect not text_of("problems.txt").contains("albums/")
+    expect changed_files() == ["bay.jpg.txt"] and text_of("photos/bay.jpg.txt") == expired
+  })
+}
+
+test "whatever fails, an album that was upset is cleared away" with scenarios {
+  set_time_limit(120s)
+  coast.in_mode(:once, () => {
+    Upset.stamp_lost.happen()
+    edit_list("Beaches = beach\n", "")
+    simulate(() => { _ = staff.run_once() })
+    staff.recover()
+    expect album("Beaches") == "(missing)" and album(".Beaches.leaving") == "(missing)"
+    expect changed_files().is_empty()
+  })
+}
+
+test "a folder that's renamed, or copied under another name, is left alone" with scenarios {
+  in_each_mode(mode => {
+    if each(true, false) { copy_beaches("Old") } else { staff.move("albums/Beaches", "albums/Old") }
+    each(Chore.all).run()
+    edit_list("Beaches = beach\n", each("", "Old = beach and\n"))
+    staff.write("photos/bay.jpg.txt", expired)
+    mode.settle_with_problems()
+    expect album("Old") == "bay.jpg cove.jpg"
+    expect text_of("problems.txt").contains("albums/Old: it isn't an album")
+  })
+}
