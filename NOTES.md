@@ -115,7 +115,8 @@ Albums:
   So removing all but the links that a pass is just making counts as deleting the album.
 - Deleting a selection after the watcher has added a link counts as removing those links.
 - While albums.txt has a mistake or is missing, an album whose line can't be read keeps its last
-  definition, even one that only an earlier version allowed, such as `not ''`.
+  definition, even one that only an earlier version allowed, such as `not ''`. That's the one in its
+  ledger, even if the ledger has been copied or restored.
 - Any other folder in albums/ is left alone, and is listed in problems.txt unless it's empty.
 - A definition has at most 1,000 words, and a name at most 200 bytes. A note lists at most ten choices.
 - A note says what is to be done until all of that pass's changes to its album have worked, and is
@@ -133,7 +134,8 @@ Clearing away:
   `Thumbs.db`. So does a `Thumbs (2).db`, with any number, which is how a second one is set aside.
 - A real file or folder that's in the album is first set aside as usual, unless it's hidden. Why that
   or any other change was undone is only in the log, since the note is going.
-- A folder only goes if it has its ledger. One that an earlier version left without it is left alone.
+- A folder only goes if it has a ledger that was written for an album of its name, though that may
+  have been copied or restored. One that an earlier version left without a ledger is left alone.
 - A link or a file that's named like a set-aside folder stays, and so does a link that's named like a
   note. problems.txt names them. A folder that's named like a note is like any other folder.
 - On a disk that ignores case, a listed album keeps its note and set-aside folder in any spelling.

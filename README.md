@@ -90,8 +90,10 @@ A new link gets its photo's file name, or the lowest free number if another link
 Take its line out of albums.txt. Once that has settled, its folder, its note and its set-aside folder
 all go, along with any `.DS_Store`, `.directory` or `Thumbs.db` in them. So does a note or set-aside
 folder that was left earlier, if its album isn't in albums.txt. The log names each of those two as it
-goes. Any other folder in albums/ is left alone, and nothing is cleared away while albums.txt is
-missing, unreadable or has a mistake.
+goes. All that still holds after a `chmod -R`, or once the library has been copied or restored.
+
+Any other folder in albums/ is left alone, including an album's that has been renamed, or copied under
+another name. Nothing is cleared away while albums.txt is missing, unreadable or has a mistake.
 
 **Any other real file stays,** with the folders that it's in, since it may be the only copy of a photo.
 problems.txt names it, and anything else that couldn't be removed. Once you've moved or deleted it,

@@ -36,7 +36,12 @@ pub fn look(library: Library, album: Str) -> Contents {
   }
 
   id = id_of(folder)
-  var contents = Contents { folder: id, ledger: read_ledger(folder, album, id) }
+  var contents = Contents { folder: id }
+  if read_ledger(folder, album) is some(ledger) {
+    contents.last_definition = ledger.definition
+    if ledger.folder == id { contents.ledger = ledger }
+  }
+
   listed = folder.list()
   for entry in listed {
     if layout.is_hidden(entry.name) { continue }
@@ -130,12 +135,12 @@ fn id_of(folder: io.Folder) -> FolderId {
   FolderId { inode: file_details.metadata_of(folder).inode, created }
 }
 
-// A ledger that's damaged, or that came from another folder, is as good as none.
-fn read_ledger(folder: io.Folder, album: Str, id: FolderId) -> Ledger? {
+// A ledger that's damaged, or that's another album's, is as good as none.
+fn read_ledger(folder: io.Folder, album: Str) -> Ledger? {
   text = folder.read(ledger_name) catch io.Error { reason: :missing, .. } { return none }
   ledger = json.decode<Ledger>(text) catch _ { return none }
   is_damaged = has_bad_name(ledger.links) or has_bad_name(ledger.restoring)
-  if ledger.album != album or ledger.folder != id or is_damaged { none } else { ledger }
+  if ledger.album != album or is_damaged { none } else { ledger }
 }
 
 fn has_bad_name(links: Links) -> Bool {

@@ -275,9 +275,9 @@ fn Keeper.look_at_albums(
 // seems to be missing from it keeps its last definition, so that its photos still expire.
 fn definition_of(name: Str, list: AlbumList, seen: Contents, today: Date) -> Definition? {
   if list.albums.get(name) is some(definition) { return definition }
-  ledger = try seen.ledger
-  if list.mistakes.is_empty() or ledger.definition == retired.text { return retired }
-  definitions.parse_saved(ledger.definition, today) catch _ { return none }
+  last = try seen.last_definition
+  if list.mistakes.is_empty() or last == retired.text { return retired }
+  definitions.parse_saved(last, today) catch _ { return none }
 }
 
 spec fn has_nested_links_of(links: Nested, albums: [Album]) -> Bool {

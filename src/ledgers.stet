@@ -30,6 +30,10 @@ pub Ledger is Json { is_saved = true }
 pub data Contents {
   folder: FolderId? = none,
   ledger: Ledger? = none,
+
+  // Even a ledger that doesn't count shows that the folder is this album's, and how it was defined.
+  last_definition: Text? = none,
+
   entries: List<Entry> = [],
   nested: Nested = Nested {},
   hidden: Set<Text> = Set(),  // the photos whose links have been given hidden names
