@@ -1,7 +1,7 @@
 // The library is backed up and restored, while the real main is watching and between its runs.
 import server/scenarios
-import ./coast { changed_files, in_each_mode }
-import ./staff { Chore, album, text_of }
+import ./coast { changed_files, expect_all_as_at_first, in_each_mode, tags }
+import ./staff { Chore, album, note, text_of }
 
 fn edit_list(was: Str, now: Str) {
   staff.write("albums.txt", text_of("albums.txt").replace(was, now))
@@ -99,5 +99,39 @@ test "a folder that's renamed, or copied under another name, is left alone" with
     mode.settle_with_problems()
     expect album("Old") == "bay.jpg cove.jpg"
     expect text_of("problems.txt").contains("albums/Old: it isn't an album")
+  })
+}
+
+const ledger = "albums/Beaches/.ledger"
+
+test "a mistake that's taken back from a backup stays taken back" with scenarios {
+  in_each_mode(mode => {
+    copies = [ledger, "photos/fort.jpg.txt"].map(path => (path, text_of(path)))
+    staff.write("photos/fort.jpg.txt", "tags: fort, beach\n")
+    mode.settle()
+    is_replaced = each(false, true)
+    for (path, text) in copies {
+      if is_replaced { staff.write(path, text) } else { staff.write_over(path, text) }
+    }
+
+    mode.settle()
+    expect_all_as_at_first()
+    expect note("Beaches").contains("Took out the link to fort.jpg")
+
+    staff.remove("albums/Beaches/cove.jpg")
+    mode.settle()
+    expect tags("cove.jpg") == "print"
+  })
+}
+
+test "an earlier ledger doesn't untag a photo that had expired" with scenarios {
+  coast.in_mode(:once, () => {
+    earlier = text_of(ledger)
+    staff.write("photos/bay.jpg.txt", expired)
+    staff.sync()
+    staff.write("photos/bay.jpg.txt", "tags: beach, print\n")
+    staff.write_over(ledger, earlier)
+    staff.sync()
+    expect_all_as_at_first()
   })
 }

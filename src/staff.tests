@@ -66,6 +66,15 @@ pub fn write(path: Str, text: Str) { on_machine(() => top().save(path, text)) }
 pub fn flush(path: Str) { on_machine(() => top().sync(path)) }
 pub fn make_folder(path: Str) { on_machine(() => top().make_folders(path)) }
 
+// Unlike `write`, this doesn't replace the file.
+pub fn write_over(path: Str, text: Str) {
+  on_machine(() => {
+    file = top().open_to_write(path)
+    file.resize(0)
+    file.write_at(0, text)
+  })
+}
+
 pub fn names_in(path: Str) -> List<Text> { on_machine(() => top().list_names(path)) }
 
 pub fn set_mode(path: Str, mode: Int) {
