@@ -1,7 +1,8 @@
 // The library is backed up and restored, while the real main is watching and between its runs.
+import sim
 import server/scenarios
 import ./coast { changed_files, expect_all_as_at_first, in_each_mode, tags }
-import ./staff { Chore, album, note, text_of }
+import ./staff { Chore, Mode, album, note, text_of }
 
 fn edit_list(was: Str, now: Str) {
   staff.write("albums.txt", text_of("albums.txt").replace(was, now))
@@ -133,5 +134,82 @@ test "an earlier ledger doesn't untag a photo that had expired" with scenarios {
     staff.write_over(ledger, earlier)
     staff.sync()
     expect_all_as_at_first()
+  })
+}
+
+// cove.jpg stays in Beaches, so that it's never emptied.
+type Photo = bay | fort
+
+fn set_beach(photo: Photo, is_beach: Bool) {
+  staff.write("photos/{photo.name}.jpg.txt", if is_beach { "tags: beach" } else { "tags:" })
+}
+
+// Puts an earlier ledger back, along with tag files that have just these beaches.
+fn expect_restore_to_change_no_tags(mode: Mode, earlier: Str, beaches: [Photo]) {
+  for photo in Photo.all { set_beach(photo, beaches.has(photo)) }
+  staff.write_over(ledger, earlier)
+  mode.settle()
+  for photo in Photo.all {
+    expect (tags("{photo.name}.jpg") == "beach") == beaches.has(photo)
+    expect album("Beaches").contains(photo.name) == beaches.has(photo)
+  }
+}
+
+// The photo enters Beaches or leaves it.
+data Turn { photo: Photo, is_by_link: Bool }
+
+type TurnNumber = Int where 0 <= it < 4
+
+test "whichever earlier ledger is put back, no tag changes" (
+  turns: [Turn; 4],
+  copied_before: TurnNumber,
+  beaches: List<Photo>,
+) with scenarios {
+  set_time_limit(120s)
+  in_each_mode(mode => {
+    var copies = List<Text>()
+    for Turn { photo, is_by_link } in turns {
+      copies.push(text_of(ledger))
+      link = "albums/Beaches/{photo.name}.jpg"
+      match (is_by_link, staff.exists(link)) {
+        (false, is_in) => set_beach(photo, not is_in)
+        (true, true) => staff.remove(link)
+        (true, false) => staff.add_link("Beaches", "{photo.name}.jpg")
+      }
+
+      mode.settle()
+    }
+
+    expect_restore_to_change_no_tags(mode, copies[copied_before], beaches)
+  })
+}
+
+const max_operations = 500
+
+test "a ledger that was copied at any moment can be put back" with scenarios {
+  set_time_limit(120s)
+  coast.in_mode(:once, () => {
+    set_beach(:fort, true)
+    operation = each(1..=max_operations)
+    (_, copied) =
+      sim.pause_at_file_operation(operation, 1m, () => staff.run_once(), _ => text_of(ledger))
+    earlier = copied else return
+    expect operation < max_operations  // So no operation was left out.
+    if each(false, true) {
+      set_beach(:bay, false)
+      staff.sync()
+    }
+
+    expect_restore_to_change_no_tags(:once, earlier, [:bay])
+  })
+}
+
+test "whatever fails, the ledger from before that run can be put back" with scenarios {
+  set_time_limit(120s)
+  coast.in_mode(:once, () => {
+    earlier = text_of(ledger)
+    for photo in Photo.all { set_beach(photo, photo is :fort) }
+    simulate(() => { _ = staff.run_once() })
+    expect_restore_to_change_no_tags(:once, earlier, [:bay])
   })
 }
