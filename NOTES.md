@@ -8,7 +8,8 @@ None.
    by the clearances in force, and are within their own dates.
 2. Removing a link never removes a photo, and nor does anything else that the watcher does. That
    includes a photo that someone has dropped into an album.
-3. The watcher's own link changes never alter tags, even if it's killed or the power fails halfway.
+3. The watcher's own link changes never alter tags, even if it's killed or the power fails halfway, or
+   an earlier ledger is put back.
 4. Deleting an entire album never alters tags. A deletion that stalls for longer than the settling
    time counts as removing the links that it has reached.
 5. A link that's added or removed by hand changes tags only if there's one clear way to do it.
@@ -70,8 +71,9 @@ Changes by hand:
 - They're undone, with a note, if the album's definition changed at the same time, if someone was
   editing the tag file, or if that file can't be read or saved. An edit that another program saves in
   the instant between the watcher's last check and its own save can still be lost.
-- They're undone in the same way if the album's hidden files are missing, or were copied from
-  elsewhere. A `chmod -R` or `chown -R` looks like that too, until the watcher's next pass.
+- They're undone in the same way if the album's hidden files are missing, were copied from elsewhere,
+  or were put back from an earlier copy. A `chmod -R`, a `chown -R` or a backup by hard links looks
+  like that too, until the watcher's next pass.
 - If the watcher's file albums/.undoing is damaged, those that are waiting are undone, with a note.
   While the system won't let it be read, their albums are left as they are, and problems.txt says so.
 - An album that's still being changed is left alone until it settles, even by a date that passes.

@@ -85,6 +85,20 @@ album, has been removed. There are two more limits:
 A new link gets its photo's file name, or the lowest free number if another link has that, as in
 `bay (2).jpg`. NOTES.md has the finer rules.
 
+## Restoring from a backup
+
+An album's **ledger**, .ledger, is its hidden record of the links that the watcher left there. If that
+has come from elsewhere, or has been put back from an earlier copy, the album is restored to match the
+tag files, and no tag changes. It gets a note if any link had to change.
+
+Some restores can't be told from changes by hand, and count as those:
+
+- Links are put back or taken away, and the album keeps its latest ledger. So restore .ledger along
+  with them, and stop the watcher first if that could take longer than the settling time, or if it may
+  be updating that album.
+- The copy was taken between two updates of the album that came within one tick of the disk's clock.
+  That's a few milliseconds on most disks.
+
 ## Finishing an album
 
 Take its line out of albums.txt. Once that has settled, its folder, its note and its set-aside folder
@@ -149,8 +163,7 @@ After a restart, that relies on .clearances, so keep it with the library. The ta
 ## What's proved
 
 The watcher works in **passes**. Each one reads the library, edits tags, and carries out a **plan** of
-the links to make and take out in each album. An album's **ledger** is its hidden record of the links
-that the watcher left there. The numbers below are those of the rules in NOTES.md.
+the links to make and take out in each album. The numbers below are those of the rules in NOTES.md.
 
 The proofs start from what a pass has read, and end at what it asks the system to do. So they don't
 cover which day it is, or finding the mistakes in albums.txt, including that it's missing or

@@ -12,9 +12,12 @@ import ./plans { Entry, Item, Links, Plan }
 pub const ledger_name = ".ledger"
 pub const ledger_draft = "{layout.albums}/.ledger-draft"
 
-// An empty file that's never touched again. No copy can have its time of last change, so that
-// stands for the time when the folder was made, which not every disk records.
+// An empty file, whose time of last change is in the ledger. No copy can have that time, and the
+// file is made again whenever the ledger changes, so neither a copy nor an earlier ledger counts.
 pub const stamp_name = ".stamp"
+
+// The ledger rests on this while the stamp is being made again, so that it counts after a crash.
+const spare_stamp_name = ".spare-stamp"
 
 // Whatever is being taken out of an album has this name for a moment.
 const leaving_name = ".leaving"
@@ -35,11 +38,13 @@ pub fn look(library: Library, album: Str) -> Contents {
     return Contents {}
   }
 
-  id = id_of(folder)
-  var contents = Contents { folder: id }
+  (id, spare) = (id_of(folder, stamp_name), id_of(folder, spare_stamp_name))
+  var contents = Contents { folder: id, has_spare_stamp: spare.created is not none }
   if read_ledger(folder, album) is some(ledger) {
     contents.last_definition = ledger.definition
-    if ledger.folder == id { contents.ledger = ledger }
+    if ledger.folder == id or (contents.has_spare_stamp and ledger.folder == spare) {
+      contents.ledger = ledger
+    }
   }
 
   listed = folder.list()
@@ -130,8 +135,8 @@ fn pass_over(failure: io.Error, edit nested: Nested) {
   if failure.reason is not :missing { nested.is_partial = true }
 }
 
-fn id_of(folder: io.Folder) -> FolderId {
-  created = file_details.metadata_in(folder, stamp_name)?.changed.to_nanos()
+fn id_of(folder: io.Folder, stamp: Str) -> FolderId {
+  created = file_details.metadata_in(folder, stamp)?.changed.to_nanos()
   FolderId { inode: file_details.metadata_of(folder).inode, created }
 }
 
@@ -218,8 +223,11 @@ pub fn carry_out(library: Library, album: Str, definition: Str, seen: Contents, 
       and last ledgers.before_plan returned ledger
       and ledger.is_ready_for(plan)
       and ledger.album == album
-      and (seen.ledger == ledger or has_saved(ledger))
+      and has_saved(ledger)
   }
+
+  // Nor until it has a new stamp, which no earlier ledger matches.
+  claim before change_links(_, _, _) { make_stamp(_, album, stamp_name) returned _ }
 
   // The ledger only says that the plan is done once it is, and then not for the links that failed.
   claim before replace_ledger(_, ledger) {
@@ -233,16 +241,23 @@ pub fn carry_out(library: Library, album: Str, definition: Str, seen: Contents, 
   }
 
   top = library.top
-  folder = seen.ledger?.folder else stamp_folder(top, album)
-  ledger = ledgers.before_plan(album, folder, definition, plan)
+  if plan.is_empty()
+      and not seen.has_spare_stamp
+      and seen.ledger is some(saved)
+      and saved == ledgers.before_plan(album, saved.folder, definition, plan) {
+    return finish_leaving(top, album)
+  }
+
+  var ledger = ledgers.before_plan(album, id_while_changing(top, album, seen), definition, plan)
   if seen.ledger is none {
     start_ledger(top, ledger)
-  } else if seen.ledger != ledger {
+  } else {
     replace_ledger(top, ledger)
+    ledger.folder = make_stamp(top, album, stamp_name)
+    top.sync(layout.album_folder(album))
   }
 
   finish_leaving(top, album)
-  if plan.is_empty() { return }
   aside_before = links_set_aside(library, album, plan)
   (failed, failure) = change_links(library, album, plan)
   lost = lost_links(top, album, plan).filter(photo => not failed.has(photo))
@@ -254,6 +269,7 @@ pub fn carry_out(library: Library, album: Str, definition: Str, seen: Contents, 
   arrived = aside.photos.difference(aside_before.photos.union(seen.nested.photos))
   may_be_emptying = not lost.is_empty() and not moved.has_any(arrived)
   replace_ledger(top, ledger.after_plan(plan, failed.union(moved), may_be_emptying))
+  top.remove(layout.in_album(album, spare_stamp_name), durable: false)
   if failure is some(e) { fail e }
 }
 
@@ -277,13 +293,23 @@ fn links_set_aside(library: Library, album: Str, plan: Plan) -> Nested {
   nested
 }
 
-fn stamp_folder(top: io.Folder, album: Str) -> FolderId {
-  top.make_folders(layout.album_folder(album))
-  folder = top.subfolder(layout.album_folder(album))
-  top.save(layout.in_album(album, stamp_name), [])
-  folder.sync(stamp_name)  // Giving it its name changed its time, after the save had synced it.
-  id = id_of(folder)
-  if id.created is none { fail folder.error(stamp_name, :missing) }
+// The id for the ledger that's saved first. A crash may have left the old one on the spare stamp.
+fn id_while_changing(top: io.Folder, album: Str, seen: Contents) -> FolderId {
+  id = seen.ledger?.folder else {
+    top.make_folders(layout.album_folder(album))
+    return make_stamp(top, album, stamp_name)
+  }
+
+  if id == seen.folder { make_stamp(top, album, spare_stamp_name) } else { id }
+}
+
+// Its name isn't durable until the album's folder is synced.
+fn make_stamp(top: io.Folder, album: Str, name: Str) -> FolderId {
+  path = layout.in_album(album, name)
+  top.remove(path, durable: false)
+  top.stage(path, [], path)
+  id = id_of(top.subfolder(layout.album_folder(album)), name)
+  if id.created is none { fail top.error(path, :missing) }
   id
 }
 

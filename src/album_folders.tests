@@ -136,7 +136,7 @@ test "a link that was removed before a power cut still counts" with scenarios {
   })
 }
 
-const max_operations = 400
+const max_operations = 500
 
 // Runs the program, has the staff act before one of its file operations, and runs it again. Returns
 // false if the run had fewer operations than that.

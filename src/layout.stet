@@ -52,7 +52,10 @@ pub spec fn is_own_file(path: Str) -> Bool {
     or path == "albums/.undoing"
     or path == "albums/.moved-folders"
     or path == "albums/.ledger-draft"
-    or (path.starts_with("albums/") and (path.ends_with("/.ledger") or path.ends_with("/.stamp")))
+    or (path.starts_with("albums/")
+      and (path.ends_with("/.ledger")
+        or path.ends_with("/.stamp")
+        or path.ends_with("/.spare-stamp")))
 }
 
 pub spec fn is_note(path: Str) -> Bool {

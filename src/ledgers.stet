@@ -11,7 +11,7 @@ import ./plans { Entry, Links, Plan, has_link }
 pub data FolderId { inode: Int, created: Int? }
 
 pub data Ledger {
-  // A ledger only counts in the folder that it was written for, and not in a copy.
+  // A ledger only counts beside the stamp that it was written for, and not in a copy.
   album: Text,
   folder: FolderId,
   definition: Text,
@@ -29,6 +29,7 @@ pub Ledger is Json { is_saved = true }
 // What one look at an album found. A missing folder has no id.
 pub data Contents {
   folder: FolderId? = none,
+  has_spare_stamp: Bool = false,  // a change to the ledger was cut short
   ledger: Ledger? = none,
 
   // Even a ledger that doesn't count shows that the folder is this album's, and how it was defined.
