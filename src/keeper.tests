@@ -38,10 +38,13 @@ fn Collection.accepts(self, bits: Int, today: Int) -> Bool {
 
 type Day = Int where 1 <= it <= 3  // of March 2027
 
+// Where a link goes in an album that already has its photo.
+type Landing = over | beside
+
 type Step =
   | describe(Photo, Bits, [Day; 2], print: [Day; 2])
   | add_or_remove(Collection, Photo)
-  | move(Collection, Collection, Photo)
+  | move(Collection, Collection, Photo, Landing)
   | sort_into_folder(Collection, Collection, Photo)
   | delete(Collection)
   | finish_or_revive(Collection)
@@ -141,11 +144,13 @@ fn Model.take(edit self, step: Step) -> List<Collection> {
 
       if not @ask(photo, [(album, gains)]) { return [album] }
     }
-    :move(from, to, photo) => if @holds(from, photo)
-        and not @holds(to, photo)
+    :move(from, to, photo, landing) => if @holds(from, photo)
+        and from != to
         and not @finished.has(to) {
-      staff.move("albums/{from.name}/{photo.name}", "albums/{to.name}/{photo.name}")
+      name = if landing is :beside and @holds(to, photo) { "a copy" } else { photo.name }
+      staff.move("albums/{from.name}/{photo.name}", "albums/{to.name}/{name}")
       if not @ask(photo, [(from, false), (to, true)]) { return [from, to] }
+      expect @holds(to, photo) and not @holds(from, photo)
     }
     :sort_into_folder(from, to, photo) => if @holds(from, photo) and not @finished.has(to) {
       @set_aside.add(to)
@@ -248,4 +253,13 @@ test "a library with a clearance follows the model" (
   set_time_limit(120s)
   facts = at_first.map(((bits, print)) => Facts { bits, own: all_days, print: span(print) })
   follow_model(Model { is_licensed: true }, facts, steps)
+}
+
+// Few drawn steps are moves that can be made, so this tries each of those.
+test "every move follows the model" with scenarios {
+  set_time_limit(120s)
+  albums = Collection.all[..4]
+  step = Step.move(each(albums), each(albums), :bay, each(Landing.all))
+  facts = [each(1..8), 7, 6].map(bits => Facts { bits, own: all_days, print: all_days })
+  follow_model(Model { is_licensed: false }, facts, [step])
 }
