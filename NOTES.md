@@ -35,6 +35,8 @@ None.
     unreadable or has a mistake, nothing is cleared away.
 18. A finished album's real files stay, apart from a file manager's, and problems.txt names them.
 19. Nothing outside albums/ is moved to clear an album away.
+20. A move between albums is granted or undone as a whole, within the limits that README.md gives. A
+    move that's granted leaves the photo in the album that it was moved to.
 
 ## Other rules
 Clearances:
@@ -79,6 +81,7 @@ Changes by hand:
 - An album that's still being changed is left alone until it settles, even by a date that passes.
   Adding or removing anything inside it, even something hidden, starts that wait again.
 - Renaming a link changes no tags, and the new name stays. A second link to the same photo is removed.
+  That, or a link that's been made afresh, asks that the photo stay, but one that's only renamed doesn't.
 - A link that's overwritten comes back, and its photo's tags don't change.
 - A link that's moved into a folder inside its album, at any depth and under any name, comes back at
   the top under the name that it had, if its photo still belongs. The folder is set aside, and the

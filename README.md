@@ -62,9 +62,14 @@ There's **one clear way** when some set of tag changes does the job, and every o
 includes it. Adding a photo to `beach and print` is clear, and so is removing one from `beach or reef`.
 Removing one from `beach and print` isn't.
 
-A move from one album to another is granted or undone as a whole. That has a limit: links that are
-moved out of an album which is emptied or redefined, or has no ledger, count only as additions where
-they arrive.
+A move from one album to another is granted or undone as a whole, and one that's granted leaves the
+photo in the album that it was moved to.
+
+- Putting a link in an album that already has the photo, over the old link or beside it, asks that the
+  photo stay there. That's decided together with the photo's other changes. By itself it changes no tag.
+
+That has a limit: links that are moved out of an album which is emptied or redefined, or has no ledger,
+count only as additions where they arrive.
 
 Removing all the links of an album that had several counts as deleting it, so they come back and no tag
 changes. That has two limits:

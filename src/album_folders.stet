@@ -7,7 +7,7 @@ import ./layout
 import ./ledgers { Contents, FolderId, Ledger, Nested }
 import ./library { Library, may_pass }
 import ./moved_folders
-import ./plans { Entry, Item, Links, Plan }
+import ./plans { Entry, Item, LinkId, Links, Plan }
 
 pub const ledger_name = ".ledger"
 pub const ledger_draft = "{layout.albums}/.ledger-draft"
@@ -39,22 +39,28 @@ pub fn look(library: Library, album: Str) -> Contents {
   }
 
   (id, spare) = (id_of(folder, stamp_name), id_of(folder, spare_stamp_name))
-  var contents = Contents { folder: id, has_spare_stamp: spare.created is not none }
+  has_spare = spare.created is not none
+  var contents = Contents { folder: id, needs_saving: has_spare }
   if read_ledger(folder, album) is some(ledger) {
     contents.last_definition = ledger.definition
-    if ledger.folder == id or (contents.has_spare_stamp and ledger.folder == spare) {
-      contents.ledger = ledger
-    }
+    if ledger.folder == id or (has_spare and ledger.folder == spare) { contents.ledger = ledger }
   }
 
   listed = folder.list()
+  if edit contents.ledger is some(ledger)
+      and ledger.ids.is_empty()
+      and not ledger.links.is_empty() {
+    ledger.ids = links_older_than_ledger(folder, listed)
+    contents.needs_saving = true
+  }
+
   for entry in listed {
     if layout.is_hidden(entry.name) { continue }
     item = item_of(library, folder, path, entry) catch io.Error { reason: :missing, .. } {
       continue
     }
 
-    contents.entries.push(Entry { name: entry.name, item })
+    contents.entries.push(Entry { name: entry.name, item, id: link_id(entry.stat) })
     if item is :folder {
       find_nested(library, layout.in_album(album, entry.name), edit contents.nested)
     }
@@ -65,6 +71,23 @@ pub fn look(library: Library, album: Str) -> Contents {
   find_hidden(library, folder, path, hidden, edit contents)
   contents.count = count_everything(folder, path)
   contents
+}
+
+// It's a hash of the inode and the time when the link was made, since inodes are soon used again.
+fn link_id(stat: system.Stat) -> LinkId? {
+  if stat.kind is not :link { return none }
+  made = stat.modified.seconds *% 1_000_000_000 +% stat.modified.subsecond_nanos
+  stat.inode *% 0x5851_f42d_4c95_7f2d +% made
+}
+
+// An earlier version saved no ids. The links that it left haven't been made or moved since then.
+fn links_older_than_ledger(folder: io.Folder, listed: [io.Entry]) -> Set<LinkId> {
+  ledger =
+    file_details.metadata_in(folder, ledger_name) else fail folder.error(ledger_name, :changed)
+  Set.of(listed.filter_map(entry => {
+    link = try file_details.metadata_in(folder, entry.name)
+    if link.changed <= ledger.changed { link_id(entry.stat) } else { none }
+  }))
 }
 
 fn count_everything(folder: io.Folder, path: Str) -> Int {
@@ -222,6 +245,7 @@ pub fn carry_out(library: Library, album: Str, definition: Str, seen: Contents, 
       and identical(changes, plan)
       and last ledgers.before_plan returned ledger
       and ledger.is_ready_for(plan)
+      and ledger.knows_kept(seen.entries, plan)
       and ledger.album == album
       and has_saved(ledger)
   }
@@ -232,8 +256,10 @@ pub fn carry_out(library: Library, album: Str, definition: Str, seen: Contents, 
   // The ledger only says that the plan is done once it is, and then not for the links that failed.
   claim before replace_ledger(_, ledger) {
     if change_links called {
-      last change_links returned (failed, _)
+      last change_links returned (made, failed, _)
         and ledger.is_done_with(plan)
+        and ledger.knows_kept(seen.entries, plan)
+        and ledger.ids.has_all(made)
         and ledger.changing.has_all(failed)
     } else {
       ledger.is_ready_for(plan)
@@ -242,13 +268,14 @@ pub fn carry_out(library: Library, album: Str, definition: Str, seen: Contents, 
 
   top = library.top
   if plan.is_empty()
-      and not seen.has_spare_stamp
+      and not seen.needs_saving
       and seen.ledger is some(saved)
-      and saved == ledgers.before_plan(album, saved.folder, definition, plan) {
+      and saved == ledgers.before_plan(album, saved.folder, definition, seen, plan) {
     return finish_leaving(top, album)
   }
 
-  var ledger = ledgers.before_plan(album, id_while_changing(top, album, seen), definition, plan)
+  var ledger =
+    ledgers.before_plan(album, id_while_changing(top, album, seen), definition, seen, plan)
   if seen.ledger is none {
     start_ledger(top, ledger)
   } else {
@@ -259,7 +286,7 @@ pub fn carry_out(library: Library, album: Str, definition: Str, seen: Contents, 
 
   finish_leaving(top, album)
   aside_before = links_set_aside(library, album, plan)
-  (failed, failure) = change_links(library, album, plan)
+  (made, failed, failure) = change_links(library, album, plan)
   lost = lost_links(top, album, plan).filter(photo => not failed.has(photo))
 
   // A link may have been moved into a folder after the look, and set aside with it. The next pass
@@ -268,7 +295,7 @@ pub fn carry_out(library: Library, album: Str, definition: Str, seen: Contents, 
   moved = Set.of(lost.filter(photo => plan.kept.has(photo) and aside.may_have(photo)))
   arrived = aside.photos.difference(aside_before.photos.union(seen.nested.photos))
   may_be_emptying = not lost.is_empty() and not moved.has_any(arrived)
-  replace_ledger(top, ledger.after_plan(plan, failed.union(moved), may_be_emptying))
+  replace_ledger(top, ledger.after_plan(plan, made, failed.union(moved), may_be_emptying))
   top.remove(layout.in_album(album, spare_stamp_name), durable: false)
   if failure is some(e) { fail e }
 }
@@ -363,8 +390,9 @@ fn replace_ledger(top: io.Folder, ledger: Ledger) {
   top.rename(ledger_draft, path)
 }
 
-// Returns the photos whose links couldn't be changed, and the first failure.
-fn change_links(library: Library, album: Str, plan: Plan) -> (Set<Text>, io.Error?) {
+// Returns the links that it made, the photos whose links couldn't be changed, and the first
+// failure.
+fn change_links(library: Library, album: Str, plan: Plan) -> (Set<LinkId>, Set<Text>, io.Error?) {
   // A folder may have another album's link, so it isn't set aside until that's on record.
   claim before take_out(_, name, entry, _) {
     name == album and (entry.item is not :folder or moved_folders.begin(_, album) returned _)
@@ -385,15 +413,19 @@ fn change_links(library: Library, album: Str, plan: Plan) -> (Set<Text>, io.Erro
     }
   }
 
+  var made = Set<LinkId>()
   for photo, name in plan.made {
-    target = "{way_to_photos}{photo}"
-    file_details.make_symlink_below(library.top, layout.in_album(album, name), target) catch e {
+    path = layout.in_album(album, name)
+    {
+      file_details.make_symlink_below(library.top, path, "{way_to_photos}{photo}")
+      if library.top.stat(path) is some(stat) and link_id(stat) is some(id) { made.add(id) }
+    } catch e {
       failed.add(photo)
       if failure is none { failure = e }
     }
   }
 
-  (failed, failure)
+  (made, failed, failure)
 }
 
 // Someone may have moved something else over the entry since we looked. So it's first moved to a

@@ -1,10 +1,9 @@
 // These tests stop the real main at each of its file operations in turn, to crash it or to have the
 // staff act just then.
-import sim
 import server/scenarios { main_host, move_clock, power_loss, start_command, wait }
 import ./ledgers { Doubt }
 import ./main as program
-import ./staff { album, changed_files, note, recover, sync, text_of }
+import ./staff { album, changed_files, meddle, note, recover, sync, text_of }
 
 const fort_tags = "tags: beach, print\n"
 
@@ -134,18 +133,6 @@ test "a link that was removed before a power cut still counts" with scenarios {
     sync()
     expect text_of("photos/dunes.jpg.txt") == "tags:\n"
   })
-}
-
-const max_operations = 500
-
-// Runs the program, has the staff act before one of its file operations, and runs it again. Returns
-// false if the run had fewer operations than that.
-fn meddle(act: concurrent fn()) -> Bool {
-  operation = each(1..=max_operations)
-  (_, acted) = sim.pause_at_file_operation(operation, 1m, () => staff.run_once(), _ => act())
-  if operation == max_operations { expect acted is none }  // So no operation was left out.
-  sync()
-  acted is not none
 }
 
 test "an album can be deleted at any moment" with scenarios {

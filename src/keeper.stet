@@ -88,13 +88,11 @@ spec fn Album.has_waited(self) -> Bool {
 spec fn Album.makes(self, request: Request, photo: Text) -> Bool {
   request.album == @name
     and identical(request.definition, Frozen.of(@definition))
-    and @hand_changes.has(HandChange { photo, is_added: request.is_added })
+    and @hand_changes.has(HandChange { photo, act: request.act })
 }
 
 spec fn Album.has_asked(self, asked: [Request], change: HandChange) -> Bool {
-  any request in asked {
-    @makes(request, change.photo) and request.is_added == change.is_added
-  }
+  any request in asked { @makes(request, change.photo) and request.act == change.act }
 }
 
 pub fn Keeper.pass(edit self, library: Library, today: Date) -> Outcome {
@@ -103,17 +101,19 @@ pub fn Keeper.pass(edit self, library: Library, today: Date) -> Outcome {
     every request in asked {
       any Settler.has_settled(_, album, seen, _, _) returned true {
         album == request.album
-          and seen.asks_for(
-            HandChange { photo, is_added: request.is_added },
-            request.definition.text,
-          )
+          and seen.asks_for(HandChange { photo, act: request.act }, request.definition.text)
       }
     }
   }
 
+  // Putting a link where its photo already is changes no tag by itself.
+  claim before retagging.grant(_, _, _, asked, _) {
+    any request in asked { request.act is not :repeated }
+  }
+
   // No removal changes a photo's tags while its link may be in a folder that has been set aside.
   claim before retagging.grant(_, _, photo, asked, _) {
-    (every request in asked { request.is_added })
+    (every request in asked { request.act.is_added })
       or (last moved_folders.links returned links and not links.may_have(photo))
   }
 
@@ -376,8 +376,8 @@ fn requests_by_photo(albums: [Album]) -> Map<Text, List<Request>> {
   for album in albums {
     if not album.is_settled { continue }
     definition = Frozen.of(album.definition)
-    for HandChange { photo, is_added } in album.hand_changes {
-      by_photo.get_or_insert(photo, []).push(Request { album: album.name, definition, is_added })
+    for HandChange { photo, act } in album.hand_changes {
+      by_photo.get_or_insert(photo, []).push(Request { album: album.name, definition, act })
     }
   }
 
@@ -411,7 +411,7 @@ fn grant_requests(
 
   // No removal changes a photo's tags while any album has a folder that may have its link.
   claim before retagging.grant(_, _, photo, asked, _) {
-    (every request in asked { request.is_added })
+    (every request in asked { request.act.is_added })
       or (not in_folders.may_have(photo)
         and every album in old albums { not album.seen.nested.may_have(photo) })
   }
@@ -432,9 +432,11 @@ fn grant_requests(
   }
 
   for photo, asked in by_photo {
+    if asked.all(request => request.act is :repeated) { continue }
+
     // Such a link is explained as it's put back, so only an addition along with it needs a refusal.
-    is_in_folder = in_folders.may_have(photo) and asked.any(request => not request.is_added)
-    if is_in_folder and not asked.any(request => request.is_added) { continue }
+    is_in_folder = in_folders.may_have(photo) and asked.any(request => not request.act.is_added)
+    if is_in_folder and not asked.any(request => request.act.is_added) { continue }
 
     changes = {
       if is_in_folder or moves.photos.has(photo) { fail Refusal.half_undone }
@@ -465,7 +467,7 @@ fn moved_into_doubt(albums: [Album]) -> Set<Text> {
   for album in albums {
     arrived.add_all(album.doubted_additions)
     for change in album.hand_changes {
-      if not change.is_added { removed.add(change.photo) }
+      if not change.act.is_added { removed.add(change.photo) }
     }
   }
 

@@ -4,7 +4,7 @@
 // The ledger is inside the folder so that deleting the album deletes it too, and with no ledger
 // there's nothing to differ from.
 import json { Json }
-import ./plans { Entry, Links, Plan, has_link }
+import ./plans { Entry, LinkId, Links, Plan, has_link }
 
 // A folder that's made again often gets the same inode, so `created` has the time of its stamp
 // file, or none if that's missing.
@@ -22,15 +22,20 @@ pub data Ledger {
   // The links that the watcher made while someone was removing others. Whoever was removing them
   // all may never have seen these.
   made_meanwhile: Set<Text> = Set(),
+
+  ids: Set<LinkId> = Set(),  // of the links that the watcher left there
 }
 
 pub Ledger is Json { is_saved = true }
 
+// Whether this very link was there, under any name.
+pub fn Ledger.knows(self, entry: Entry) -> Bool { entry.id is some(id) and @ids.has(id) }
+
 // What one look at an album found. A missing folder has no id.
 pub data Contents {
   folder: FolderId? = none,
-  has_spare_stamp: Bool = false,  // a change to the ledger was cut short
   ledger: Ledger? = none,
+  needs_saving: Bool = false,  // saving the ledger was cut short, or an earlier version did it
 
   // Even a ledger that doesn't count shows that the folder is this album's, and how it was defined.
   last_definition: Text? = none,
@@ -77,8 +82,14 @@ pub fn Nested.add_all(edit self, other: Nested) {
   if other.is_partial { @is_partial = true }
 }
 
-// Someone has added a link to this photo, or removed its link.
-pub data HandChange { photo: Text, is_added: Bool }
+// What someone has done with a photo's link, and whether that's to have the photo in the album.
+pub table Act | is_added: Bool {
+  added       | true
+  repeated    | true  // put over the link that the album had, or beside it
+  removed     | false
+}
+
+pub data HandChange { photo: Text, act: Act }
 
 // Why none of an album's changes may alter tags.
 pub type Doubt =
@@ -151,16 +162,34 @@ spec fn is_added(ledger: Ledger, seen: Contents, photo: Text) -> Bool {
   has_link(seen.entries, photo) and not ledger.links.has(photo)
 }
 
+// The photo has a link that the watcher didn't leave there.
+spec fn has_new_link(ledger: Ledger, entries: [Entry], photo: Text) -> Bool {
+  any entry in entries {
+    entry.item is :link(target, _) and target == photo and not ledger.knows(entry)
+  }
+}
+
+fn Ledger.newly_linked(self, entries: [Entry]) -> Set<Text> {
+  claim every photo: Text { result.has(photo) == has_new_link(self, entries, photo) }
+
+  var photos = Set<Text>()
+  for entry in entries {
+    if entry.item is :link(photo, _) and not @knows(entry) { photos.add(photo) }
+  }
+
+  photos
+}
+
 // Someone has made this change to an album that they haven't deleted or redefined.
 pub spec fn Contents.asks_for(self, change: HandChange, definition: Str) -> Bool {
   @ledger is some(ledger)
     and ledger.definition == definition
     and not is_emptied(ledger, self)
     and not ledger.changing.has(change.photo)
-    and if change.is_added {
-      is_added(ledger, self, change.photo)
-    } else {
-      is_removed(ledger, self, change.photo)
+    and match change.act {
+      :added => is_added(ledger, self, change.photo)
+      :repeated => ledger.links.has(change.photo) and has_new_link(ledger, @entries, change.photo)
+      :removed => is_removed(ledger, self, change.photo)
     }
 }
 
@@ -185,17 +214,18 @@ pub fn Contents.hand_changes(self, definition: Str) -> List<HandChange> {
   claim every change in result {
     @ledger is some(ledger)
       and not ledger.changing.has(change.photo)
-      and has_link(@entries, change.photo) == change.is_added
-      and ledger.links.has(change.photo) != change.is_added
+      and has_link(@entries, change.photo) == change.act.is_added
+      and (ledger.links.has(change.photo) != change.act.is_added
+        or has_new_link(ledger, @entries, change.photo))
   }
 
   // No photo counts as removed while its link is, or may be, in a folder inside the album.
   claim every change in result {
-    change.is_added or not (@nested.photos.has(change.photo) or @nested.is_partial)
+    change.act.is_added or not (@nested.photos.has(change.photo) or @nested.is_partial)
   }
 
   // Nor while its link is there under a hidden name.
-  claim every change in result { change.is_added or not @hidden.has(change.photo) }
+  claim every change in result { change.act.is_added or not @hidden.has(change.photo) }
 
   if @doubt(definition) is not none { return [] }
   ledger = @ledger else panic("a missing ledger is a doubt")
@@ -205,7 +235,7 @@ pub fn Contents.hand_changes(self, definition: Str) -> List<HandChange> {
   for photo, name in ledger.links {
     invariant every change in changes { @asks_for(change, definition) }
     invariant every change: HandChange {
-      if @asks_for(change, definition) and not change.is_added {
+      if @asks_for(change, definition) and not change.act.is_added {
         _rest.has(change.photo) or changes.has(change)
       }
     }
@@ -213,19 +243,24 @@ pub fn Contents.hand_changes(self, definition: Str) -> List<HandChange> {
     // A link that was overwritten, as by saving a file over it, wasn't meant to be removed.
     if linked.has(photo) or names.has(name) or ledger.changing.has(photo) { continue }
     if @nested.may_have(photo) or @hidden.has(photo) { continue }
-    changes.push(HandChange { photo, is_added: false })
+    changes.push(HandChange { photo, act: :removed })
   }
 
+  newly_linked = ledger.newly_linked(@entries)
   for photo in linked {
     invariant every change in changes { @asks_for(change, definition) }
     invariant every change: HandChange {
       if @asks_for(change, definition) {
-        (change.is_added and _rest.has(change.photo)) or changes.has(change)
+        (change.act.is_added and _rest.has(change.photo)) or changes.has(change)
       }
     }
 
-    if ledger.links.has(photo) or ledger.changing.has(photo) { continue }
-    changes.push(HandChange { photo, is_added: true })
+    if ledger.changing.has(photo) { continue }
+    if not ledger.links.has(photo) {
+      changes.push(HandChange { photo, act: :added })
+    } else if newly_linked.has(photo) {
+      changes.push(HandChange { photo, act: :repeated })
+    }
   }
 
   changes
@@ -236,15 +271,22 @@ pub fn Contents.doubted_additions(self, definition: Str) -> Set<Text> {
   // A link that isn't the watcher's either asks for an edit, or is one of these.
   claim every photo: Text {
     if has_link(@entries, photo) {
-      (@ledger is some(ledger) and (ledger.links.has(photo) or ledger.changing.has(photo)))
-        or @asks_for(HandChange { photo, is_added: true }, definition) != result.has(photo)
+      (@ledger is some(ledger)
+          and (ledger.changing.has(photo)
+            or (ledger.links.has(photo) and not has_new_link(ledger, @entries, photo))))
+        or (@asks_for(HandChange { photo, act: :added }, definition)
+            or @asks_for(HandChange { photo, act: :repeated }, definition))
+          != result.has(photo)
     }
   }
 
   if @doubt(definition) is none { return Set() }
   linked = linked_photos(@entries)
   ledger = @ledger else return linked
-  linked.filter(photo => not ledger.links.has(photo) and not ledger.changing.has(photo))
+  newly_linked = ledger.newly_linked(@entries)
+  linked.filter(photo => {
+    (newly_linked.has(photo) or not ledger.links.has(photo)) and not ledger.changing.has(photo)
+  })
 }
 
 // The photos whose links have left the album's top, whether or not that asks for an edit just now.
@@ -257,7 +299,8 @@ pub fn Contents.missing_photos(self) -> List<Text> {
 // Whether the folder is exactly as the watcher left it.
 pub fn Contents.is_undisturbed(self) -> Bool {
   ledger = @ledger else return false
-  @entries.size == ledger.links.size and @entries.all(entry => plans.is_kept(entry, ledger.links))
+  @entries.size == ledger.links.size
+    and @entries.all(entry => plans.is_kept(entry, ledger.links) and ledger.knows(entry))
 }
 
 // Whether carrying out the plan may make or take out a link to this photo. Someone may move any
@@ -275,6 +318,13 @@ pub spec fn Ledger.is_ready_for(self, plan: Plan) -> Bool {
   }
 }
 
+// The ledger will know each of these links again, if the plan keeps it.
+pub spec fn Ledger.knows_kept(self, entries: [Entry], plan: Plan) -> Bool {
+  every entry in entries {
+    entry.id is none or not plans.is_kept(entry, plan.kept) or @knows(entry)
+  }
+}
+
 // The ledger has the links that the plan leaves, apart from those that it still marks.
 pub spec fn Ledger.is_done_with(self, plan: Plan) -> Bool {
   every photo: Text {
@@ -283,7 +333,14 @@ pub spec fn Ledger.is_done_with(self, plan: Plan) -> Bool {
 }
 
 // The ledger to save before any of a plan is carried out.
-pub fn before_plan(album: Str, folder: FolderId, definition: Str, plan: Plan) -> Ledger {
+pub fn before_plan(
+  album: Str,
+  folder: FolderId,
+  definition: Str,
+  seen: Contents,
+  plan: Plan,
+) -> Ledger {
+  claim result.knows_kept(seen.entries, plan)
   claim every photo: Text { result.changing.has(photo) == touches(plan, photo) }
   claim result.album == album and result.definition == definition
   claim identical(result.links, plan.kept) and identical(result.restoring, plan.restored)
@@ -294,7 +351,21 @@ pub fn before_plan(album: Str, folder: FolderId, definition: Str, plan: Plan) ->
     for photo, _ in plan.kept { changing.add(photo) }
   }
 
-  Ledger { album, folder, definition, links: plan.kept, changing, restoring: plan.restored }
+  ids = seen.ids_kept_by(plan)
+  Ledger { album, folder, definition, links: plan.kept, changing, restoring: plan.restored, ids }
+}
+
+fn Contents.ids_kept_by(self, plan: Plan) -> Set<LinkId> {
+  claim every entry in @entries {
+    if entry.id is some(id) and plans.is_kept(entry, plan.kept) { result.has(id) }
+  }
+
+  var ids = Set<LinkId>()
+  for entry in @entries {
+    if entry.id is some(id) and plans.is_kept(entry, plan.kept) { ids.add(id) }
+  }
+
+  ids
 }
 
 // The ledger to save afterward. It has what the watcher did, and not what a new look would find,
@@ -303,11 +374,13 @@ pub fn before_plan(album: Str, folder: FolderId, definition: Str, plan: Plan) ->
 pub fn Ledger.after_plan(
   take self,
   plan: Plan,
+  made: Set<LinkId>,
   failed: Set<Text>,
   may_be_emptying: Bool,
 ) -> Ledger {
   claim if (old self).is_ready_for(plan) { result.is_done_with(plan) }
   claim identical(result.changing, failed)
+  claim result.ids.has_all((old self).ids) and result.ids.has_all(made)
   claim every photo: Text {
     result.links.has(photo)
       == ((old self).links.has(photo) or (plan.made.has(photo) and not failed.has(photo)))
@@ -323,6 +396,7 @@ pub fn Ledger.after_plan(
     if not failed.has(photo) { @links[photo] = name }
   }
 
+  @ids.add_all(made)
   @restoring.retain((photo, _) => failed.has(photo))
   @changing = failed
   if may_be_emptying { @made_meanwhile = Set.of(plan.made.keys()) }
@@ -337,9 +411,18 @@ pub proof fn own_changes_ask_for_nothing(
   later: Contents,
   definition: Text,
 ) {
-  require plan.fits(entries), later.ledger is some(ledger) and ledger.is_ready_for(plan)
+  require plan.fits(entries)
+  require later.ledger is some(ledger)
+    and ledger.is_ready_for(plan)
+    and ledger.knows_kept(entries, plan)
   require every photo: Text {
     touches(plan, photo) or has_link(later.entries, photo) == has_link(entries, photo)
+  }
+
+  require every entry in later.entries {
+    if entry.item is :link(photo, _) and not touches(plan, photo) {
+      entry.id is not none and any was in entries { was.id == entry.id and was.item == entry.item }
+    }
   }
 
   claim later.hand_changes(definition).is_empty()
@@ -348,7 +431,9 @@ pub proof fn own_changes_ask_for_nothing(
 // Nor is a plan that has been carried out, apart from the photos for which that failed.
 pub proof fn finished_changes_ask_for_nothing(plan: Plan, later: Contents, definition: Text) {
   claim if later.ledger is some(ledger) and ledger.is_done_with(plan) and every photo: Text {
-    ledger.changing.has(photo) or has_link(later.entries, photo) == plan.links_to(photo)
+    ledger.changing.has(photo)
+      or (has_link(later.entries, photo) == plan.links_to(photo)
+        and not has_new_link(ledger, later.entries, photo))
   } {
     later.hand_changes(definition).is_empty()
   }

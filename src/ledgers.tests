@@ -1,12 +1,26 @@
-fn link(photo: Str) -> Entry { Entry { name: photo, item: :link(photo, true) } }
-fn added(photo: Str) -> HandChange { HandChange { photo, is_added: true } }
-fn removed(photo: Str) -> HandChange { HandChange { photo, is_added: false } }
+fn id_of(photo: Str) -> LinkId { photo[0] }
+
+fn link(photo: Str) -> Entry {
+  Entry { name: photo, item: :link(photo, true), id: id_of(photo) }
+}
+
+fn added(photo: Str) -> HandChange { HandChange { photo, act: :added } }
+fn removed(photo: Str) -> HandChange { HandChange { photo, act: :removed } }
 
 // An album whose ledger has these photos, and whose folder now has these entries.
 fn album(recorded: [Text], entries: [Entry], changing: [Text] = []) -> Contents {
   folder = FolderId { inode: 1, created: none }
   links = Links.of(recorded, photo => (photo, photo))
-  ledger = Ledger { album: "A", folder, definition: "beach", links, changing: Set.of(changing) }
+  ids = Set.of(recorded.map(photo => id_of(photo)))
+  ledger = Ledger {
+    album: "A",
+    folder,
+    definition: "beach",
+    links,
+    changing: Set.of(changing),
+    ids,
+  }
+
   Contents { folder, ledger, entries: copy entries }
 }
 
@@ -17,12 +31,21 @@ test "links that differ from the ledger were added or removed by hand" {
   expect not changed.is_undisturbed()
 }
 
-test "renaming, duplicating or overwriting a link asks for nothing" {
-  renamed = Entry { name: "cover", item: :link("b", true) }
+test "renaming or overwriting a link asks for nothing" {
+  renamed = Entry { ..link("b"), name: "cover" }
   overwritten = Entry { name: "b", item: :not_a_link }
-  for rest in [List.filled(1, renamed), [renamed, link("b")], [overwritten]] {
+  for rest in [List.filled(1, renamed), [overwritten]] {
     contents = album(["a", "b"], [link("a")] + rest)
     expect contents.hand_changes("beach").is_empty() and not contents.is_undisturbed()
+  }
+}
+
+test "another link to a photo is noticed, whether it's over the first or beside it" {
+  other = Entry { ..link("b"), id: 1 }
+  for rest in [List.filled(1, other), [link("b"), Entry { ..other, name: "cover" }]] {
+    contents = album(["a", "b"], [link("a")] + rest)
+    expect contents.hand_changes("beach") == [HandChange { photo: "b", act: :repeated }]
+    expect contents.doubted_additions("print").keys() == ["b"] and not contents.is_undisturbed()
   }
 }
 

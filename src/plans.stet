@@ -10,7 +10,10 @@ pub type Item =
   | folder
   | not_a_link  // and not a folder either
 
-pub data Entry { name: Text, item: Item }
+// Tells a link from any other, even one with the same name and target. Renaming doesn't change it.
+pub type LinkId = Int
+
+pub data Entry { name: Text, item: Item, id: LinkId? = none }
 
 pub fn Entry.photo(self) -> Text? {
   if @item is :link(photo, _) { photo } else { none }
@@ -51,6 +54,10 @@ spec fn has_link_named(entries: [Entry], photo: Text, name: Text) -> Bool {
   }
 }
 
+spec fn has_standard_link(entries: [Entry], photo: Text, name: Text) -> Bool {
+  any entry in entries { entry.name == name and entry.item == :link(photo, true) }
+}
+
 spec fn has_name(links: Links, name: Str) -> Bool {
   any _, used in links { used == name }
 }
@@ -79,7 +86,7 @@ pub spec fn Plan.links_to(self, photo: Text) -> Bool { @kept.has(photo) or @made
 // In a folder with these entries, the plan leaves one link to each of its photos, and nothing else.
 pub spec fn Plan.fits(self, entries: [Entry]) -> Bool {
   (every photo, name in @kept {
-    not @made.has(photo) and entries.has(Entry { name, item: :link(photo, true) })
+    not @made.has(photo) and has_standard_link(entries, photo, name)
   }) and every entry in entries { @taken_out.has(entry) != is_kept(entry, @kept) }
 }
 
@@ -206,7 +213,7 @@ pub fn is_kept(entry: Entry, kept: Links) -> Bool {
 // If a photo has several links, the one that it had before stays.
 fn links_to_keep(entries: [Entry], members: Set<Text>, earlier: Links) -> Links {
   claim every photo, name in result {
-    members.has(photo) and entries.has(Entry { name, item: :link(photo, true) })
+    members.has(photo) and has_standard_link(entries, photo, name)
   }
 
   var kept = Links()

@@ -3,12 +3,13 @@
 import time { Date }
 import ./choices { Choice }
 import ./definitions { Definition }
+import ./ledgers { Act }
 import ./rules { Rule, Tags, Term, Terms, holds, mentions }
 import ./tag_files { Dates, TagFile }
 import ./ways
 
 // Someone wants the photo in this album, or out of it.
-pub data Request { album: Text, definition: Frozen<Definition>, is_added: Bool }
+pub data Request { album: Text, definition: Frozen<Definition>, act: Act }
 
 pub type Verdict = nothing_to_do | retag(after: Tags) | refuse(Refusal)
 
@@ -27,12 +28,14 @@ pub type Refusal =
 // With these terms, the photo matches each album that it was added to and none that it was removed
 // from.
 pub spec fn grants(requests: [Request], terms: Terms) -> Bool {
-  every request in requests { holds(request.definition.rule, terms) == request.is_added }
+  every request in requests {
+    holds(request.definition.rule, terms) == request.act.is_added
+  }
 }
 
 spec fn are_met(requests: [Request], file: TagFile, today: Date) -> Bool {
   every request in requests {
-    file.satisfies(request.definition.rule, today) == request.is_added
+    file.satisfies(request.definition.rule, today) == request.act.is_added
   }
 }
 
@@ -84,12 +87,12 @@ pub fn decide(requests: [Request], file: TagFile, named: Tags, today: Date) -> V
   // A request is only passed over in silence if the albums will be as it asked anyway.
   claim if result is :nothing_to_do {
     every request in requests {
-      file.belongs(request.definition.rule, today) == request.is_added
+      file.belongs(request.definition.rule, today) == request.act.is_added
     }
   }
 
   if not file.is_usable_on(today) {
-    is_wanted = requests.any(request => request.is_added)
+    is_wanted = requests.any(request => request.act.is_added)
     return if is_wanted { :refuse(:outside_dates(file.dates)) } else { :nothing_to_do }
   }
 
@@ -202,7 +205,7 @@ fn combined(requests: [Request]) -> Rule {
 
   first = requests.first() else return :constant(true)
   rule = first.definition.rule
-  :both(if first.is_added { rule } else { :negated(rule) }, combined(requests[1..]))
+  :both(if first.act.is_added { rule } else { :negated(rule) }, combined(requests[1..]))
 }
 
 // How the albums' definitions write each of their tags.

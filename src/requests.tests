@@ -5,7 +5,7 @@ fn request(definition: Str, is_added: Bool) -> Request {
   Request {
     album: "A",
     definition: Frozen.of(definitions.parse(definition, today, clearances)),
-    is_added,
+    act: if is_added { :added } else { :removed },
   }
 }
 

@@ -97,7 +97,7 @@ pub fn grant(
 
   edit file = catalog.tag_files.get(photo) else {
     if catalog.why_unusable(photo) is some(reason) { fail Refusal.unusable(reason) }
-    if asked.any(request => request.is_added) { fail Refusal.unusable("there's no such photo") }
+    if asked.any(request => request.act.is_added) { fail Refusal.unusable("there's no such photo") }
     return []
   }
 

@@ -17,7 +17,11 @@ fn library_with(text: Str) -> (Library, Catalog) {
 }
 
 fn request(definition: Definition, is_added: Bool = true) -> Request {
-  Request { album: "A", definition: Frozen.of(definition), is_added }
+  Request {
+    album: "A",
+    definition: Frozen.of(definition),
+    act: if is_added { :added } else { :removed },
+  }
 }
 
 test "a tag file that someone else has just edited, or is still writing, is left alone" {

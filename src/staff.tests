@@ -2,6 +2,7 @@
 // date there is 2027-03-01.
 import file_details
 import io
+import sim
 import system
 import server/scenarios {
   CommandResult, HostProcess, main_host, power_loss, read_file, run_command, start_command, wait,
@@ -152,4 +153,16 @@ pub fn note(name: Str) -> Text { text_of("albums/{name}.note.txt") }
 pub fn add_link(name: Str, photo: Str) {
   (_, file_name) = photo.cut_last('/')
   make_link("albums/{name}/{file_name else photo}", "../../photos/{photo}")
+}
+
+const max_operations = 500
+
+// Runs the program, has the staff act before one of its file operations, and runs it again. Returns
+// false if the run had fewer operations than that.
+pub fn meddle(act: concurrent fn()) -> Bool {
+  operation = each(1..=max_operations)
+  (_, acted) = sim.pause_at_file_operation(operation, 1m, () => run_once(), _ => act())
+  if operation == max_operations { expect acted is none }  // So no operation was left out.
+  sync()
+  acted is not none
 }
