@@ -1,5 +1,6 @@
 // The staff move links between albums, in ways that leave less to see than a plain move does.
 import server/scenarios { wait }
+import ./board
 import ./coast { changed_files, expect_all_as_at_first, in_each_mode, tags }
 import ./staff { Mode, album, note, text_of }
 
@@ -88,5 +89,28 @@ test "a link can be moved over its twin at any moment" with scenarios {
     staff.write("photos/fort.jpg.txt", "tags: beach, print, fort")
     _ = staff.meddle(() => move("Beaches/bay.jpg", "{for_print}/bay.jpg"))
     expect changed_files() == ["fort.jpg.txt"] and album("Beaches") == "bay.jpg cove.jpg fort.jpg"
+  })
+}
+
+fn add_photo(photo: Str, with_tags: Str) {
+  if photo.cut('/') is (folder, some(_)) { staff.make_folder("photos/{folder}") }
+  staff.write("photos/{photo}", "pixels")
+  staff.write("photos/{photo}.txt", "tags: {with_tags}\n")
+}
+
+const stages = "Inbox = inbox\nDraft = draft\nFinal = final"
+
+test "a move is granted even if another photo's link takes its old name" with scenarios {
+  in_each_mode(mode => {
+    board.add_albums(stages)
+    add_photo("a/IMG_1.jpg", "draft")
+    add_photo("b/IMG_1.jpg", "inbox")
+    add_photo("reef.jpg", "draft, inbox")
+    mode.settle()
+    move("Draft/IMG_1.jpg", "Final/IMG_1.jpg")
+    move("Inbox/IMG_1.jpg", "Draft/IMG_1.jpg")
+    mode.settle()
+    expect tags("a/IMG_1.jpg") == "final" and tags("b/IMG_1.jpg") == "draft"
+    expect album("Draft") == "IMG_1.jpg>b/IMG_1.jpg reef.jpg" and not has_notes()
   })
 }
