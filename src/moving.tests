@@ -12,6 +12,14 @@ fn has_notes() -> Bool {
   staff.names_in("albums").any(name => name.ends_with(".note.txt"))
 }
 
+// Keeps an album from settling for 18 seconds.
+fn keep_busy(name: Str) {
+  for number in 0..6 {
+    staff.write("albums/{name}/.{number}", "")
+    wait(3s)
+  }
+}
+
 // A plain removal still works afterward.
 fn expect_bay_to_come_back(mode: Mode) {
   mode.settle()
@@ -112,5 +120,109 @@ test "a move is granted even if another photo's link takes its old name" with sc
     mode.settle()
     expect tags("a/IMG_1.jpg") == "final" and tags("b/IMG_1.jpg") == "draft"
     expect album("Draft") == "IMG_1.jpg>b/IMG_1.jpg reef.jpg" and not has_notes()
+  })
+}
+
+table Stage | album: Str {
+  inbox     | "Inbox"
+  draft     | "Draft"
+  final     | "Final"
+}
+
+data Place { stage: Stage, is_renamed: Bool }
+
+fn Place.path(self) -> Text {
+  "{@stage.album}/{if @is_renamed { "other.jpg" } else { "IMG_1.jpg" }}"
+}
+
+type Step = move(Place, Place) | save_file(Place)
+
+// Takes the steps at once.
+fn expect_tags_to_follow_links(steps: [Step]) {
+  in_each_mode(mode => {
+    // Each photo is known by the stage that it starts in. reef.jpg keeps any from being emptied.
+    board.add_albums(stages)
+    add_photo("reef.jpg", "inbox, draft, final")
+    for photo in Stage.all { add_photo("{photo.name}/IMG_1.jpg", photo.name) }
+    mode.settle()
+
+    var held = Map.of(Stage.all, stage => (Place { stage, is_renamed: false }, some(stage)))
+    for step in steps {
+      match step {
+        :move(from, to) => if held.swap_remove(from) is some(moved) {
+          move(from.path(), to.path())
+          held[to] = moved
+        }
+        :save_file(place) => {
+          staff.write("albums/mine.jpg", "pixels")
+          move("mine.jpg", place.path())
+          held[place] = none
+        }
+      }
+    }
+
+    mode.settle()
+    for photo in Stage.all {
+      path = "{photo.name}/IMG_1.jpg"
+      end = held.keys().first_where(place => held[place] == photo)?.stage
+      is_overwritten = end is none and held.has(Place { stage: photo, is_renamed: false })
+      expected = if is_overwritten { some(photo) } else { end }
+      expect tags(path) == (expected?.name else "")
+      expect note(photo.album).contains(path) == is_overwritten
+      for stage in Stage.all {
+        expect album(stage.album).contains(path) == (stage == expected)
+      }
+    }
+  })
+}
+
+fn each_place() -> Place {
+  Place { stage: each(Stage.all), is_renamed: each(false, true) }
+}
+
+test "whatever follows a move, each photo is tagged for where its link ends up" with scenarios {
+  set_time_limit(120s)
+  next = if each(true, false) {
+    Step.move(each_place(), each_place())
+  } else {
+    Step.save_file(each_place())
+  }
+
+  expect_tags_to_follow_links([
+    Step.move(Place { stage: :draft, is_renamed: false }, each_place()),
+    next,
+  ])
+}
+
+test "the same goes for longer shuffles" (steps: [Step; 8]) with scenarios {
+  set_time_limit(120s)
+  expect_tags_to_follow_links(steps)
+}
+
+test "whatever fails, a move whose old name is taken isn't split" with scenarios {
+  set_time_limit(120s)
+  coast.in_mode(:once, () => {
+    to = each("Forts", for_print)
+    move("Beaches/bay.jpg", "{to}/bay.jpg")
+    staff.make_link("albums/Beaches/bay.jpg", "../../photos/cove.jpg")
+    for name in ["Beaches", to] { staff.flush("albums/{name}") }
+    simulate(() => { _ = staff.run_once() })
+    staff.recover()
+    if to == "Forts" and tags("bay.jpg") == "print, fort" { return }
+    expect_all_as_at_first()
+  })
+}
+
+test "a move whose old name is taken is undone in both albums, whichever is busy" with scenarios {
+  coast.in_mode(:watching, () => {
+    add_photo("reef.jpg", "beach")
+    wait(12s)
+    move("Beaches/reef.jpg", "{for_print}/reef.jpg")
+    move("Beaches/cove.jpg", "Beaches/reef.jpg")
+    keep_busy(each("Beaches", for_print))
+    wait(12s)
+    expect tags("reef.jpg") == "beach" and changed_files().is_empty()
+    for name in ["Beaches", for_print] { expect note(name).contains("reef.jpg was removed from") }
+    expect not note("Beaches").contains("overwritten")
   })
 }
