@@ -82,7 +82,8 @@ Changes by hand:
   Adding or removing anything inside it, even something hidden, starts that wait again.
 - Renaming a link changes no tags, and the new name stays. A second link to the same photo is removed.
   That, or a link that's been made afresh, asks that the photo stay, but one that's only renamed doesn't.
-- A link that's overwritten comes back, and its photo's tags don't change.
+- A link counts as overwritten whatever has taken its name, even a real file or a folder. It counts as
+  moved if its photo has been put in another album, even one that had it already.
 - A link that's moved into a folder inside its album, at any depth and under any name, comes back at
   the top under the name that it had, if its photo still belongs. The folder is set aside, and the
   note names the photo. A link in such a folder never adds a tag.

@@ -67,6 +67,8 @@ photo in the album that it was moved to.
 
 - Putting a link in an album that already has the photo, over the old link or beside it, asks that the
   photo stay there. That's decided together with the photo's other changes. By itself it changes no tag.
+- A link that has left one album, while its photo was put in another, has been moved, even if something
+  else has taken its name. One that's only overwritten comes back, and changes no tag.
 
 That has a limit: links that are moved out of an album which is emptied or redefined, or has no ledger,
 count only as additions where they arrive.

@@ -66,7 +66,7 @@ type Album {
   hand_changes: List<HandChange>,
   doubted_additions: Set<Text>,
   is_settled: Bool,
-  refusals: List<Note> = [],  // the notes about hand changes that have to be undone
+  refusals: Map<Text, Note> = Map(),  // why each of these photos' hand changes has to be undone
   is_updated: Bool = false,
 }
   claim every change: HandChange {
@@ -109,6 +109,12 @@ pub fn Keeper.pass(edit self, library: Library, today: Date) -> Outcome {
   // Putting a link where its photo already is changes no tag by itself.
   claim before retagging.grant(_, _, _, asked, _) {
     any request in asked { request.act is not :repeated }
+  }
+
+  // Nor does overwriting a link, unless its photo has been put in an album.
+  claim before retagging.grant(_, _, _, asked, _) {
+    (every request in asked { request.act is not :overwritten })
+      or any request in asked { request.act.is_added }
   }
 
   // No removal changes a photo's tags while its link may be in a folder that has been set aside.
@@ -396,10 +402,15 @@ fn grant_requests(
   proved require splits_no_move(albums)
   proved require has_nested_links_of(in_folders, albums)
 
-  // A photo's changes are decided together, whichever albums they're in.
+  // A photo's changes are decided together, whichever albums they're in. Only an overwritten link
+  // is left out, and only if the photo hasn't been put in any album.
   claim before retagging.grant(_, _, photo, asked, _) {
     every album in old albums {
-      every change in album.hand_changes { change.photo != photo or album.has_asked(asked, change) }
+      every change in album.hand_changes {
+        change.photo != photo
+          or album.has_asked(asked, change)
+          or (change.act is :overwritten and every request in asked { not request.act.is_added })
+      }
     }
   }
 
@@ -431,8 +442,9 @@ fn grant_requests(
     any album in albums { album.is_settled and album.has_changed(photo) }
   }
 
-  for photo, asked in by_photo {
-    if asked.all(request => request.act is :repeated) { continue }
+  for photo, made in by_photo {
+    asked = requests.that_count(made)
+    if asked.is_empty() { continue }
 
     // Such a link is explained as it's put back, so only an addition along with it needs a refusal.
     is_in_folder = in_folders.may_have(photo) and asked.any(request => not request.act.is_added)
@@ -445,7 +457,7 @@ fn grant_requests(
       if asked.size > 1 { moves.photos.add(photo) }
       note = notes.for_refusal(photo, asked, refusal)
       for edit album in albums {
-        if asked.any(request => request.album == album.name) { album.refusals.push(note) }
+        if asked.any(request => request.album == album.name) { album.refusals[photo] = note }
       }
 
       continue
@@ -524,7 +536,7 @@ fn Keeper.update(
     return false
   }
 
-  var reasons = album.refusals + notes.for_plan(name, definition.text, seen, plan, in_folders)
+  var reasons = notes.for_plan(name, definition.text, seen, plan, in_folders, album.refusals)
   if seen.folder is none and @filled.has(name) { reasons.push(notes.deleted) }
 
   // The note comes first, so that no failure leaves an album restored with no explanation. But one

@@ -87,6 +87,7 @@ pub table Act | is_added: Bool {
   added       | true
   repeated    | true  // put over the link that the album had, or beside it
   removed     | false
+  overwritten | false  // it has gone, and something else has its name
 }
 
 pub data HandChange { photo: Text, act: Act }
@@ -149,13 +150,13 @@ pub fn Contents.doubt(self, definition: Str) -> Doubt? {
   if ledger.definition != definition { :redefined } else { none }
 }
 
-// The photo's link has gone from the album, and wasn't overwritten, hidden or moved into a folder.
-spec fn is_removed(ledger: Ledger, seen: Contents, photo: Text) -> Bool {
+// The photo's link has gone from the album, and wasn't hidden or moved into a folder.
+spec fn has_left(ledger: Ledger, seen: Contents, photo: Text, is_name_taken: Bool) -> Bool {
   ledger.links.get(photo) is some(name)
     and not has_link(seen.entries, photo)
     and not (seen.nested.photos.has(photo) or seen.nested.is_partial)
     and not seen.hidden.has(photo)
-    and every entry in seen.entries { entry.name != name }
+    and is_name_taken == any entry in seen.entries { entry.name == name }
 }
 
 spec fn is_added(ledger: Ledger, seen: Contents, photo: Text) -> Bool {
@@ -189,11 +190,12 @@ pub spec fn Contents.asks_for(self, change: HandChange, definition: Str) -> Bool
     and match change.act {
       :added => is_added(ledger, self, change.photo)
       :repeated => ledger.links.has(change.photo) and has_new_link(ledger, @entries, change.photo)
-      :removed => is_removed(ledger, self, change.photo)
+      :removed => has_left(ledger, self, change.photo, false)
+      :overwritten => has_left(ledger, self, change.photo, true)
     }
 }
 
-// The changes that ask for a tag edit. Nothing else does.
+// The changes that may ask for a tag edit. Nothing else does.
 pub fn Contents.hand_changes(self, definition: Str) -> List<HandChange> {
   // Every change by hand is noticed, and nothing else is taken for one.
   claim every change: HandChange { result.has(change) == @asks_for(change, definition) }
@@ -240,10 +242,9 @@ pub fn Contents.hand_changes(self, definition: Str) -> List<HandChange> {
       }
     }
 
-    // A link that was overwritten, as by saving a file over it, wasn't meant to be removed.
-    if linked.has(photo) or names.has(name) or ledger.changing.has(photo) { continue }
+    if linked.has(photo) or ledger.changing.has(photo) { continue }
     if @nested.may_have(photo) or @hidden.has(photo) { continue }
-    changes.push(HandChange { photo, act: :removed })
+    changes.push(HandChange { photo, act: if names.has(name) { :overwritten } else { :removed } })
   }
 
   newly_linked = ledger.newly_linked(@entries)

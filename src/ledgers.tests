@@ -31,13 +31,15 @@ test "links that differ from the ledger were added or removed by hand" {
   expect not changed.is_undisturbed()
 }
 
-test "renaming or overwriting a link asks for nothing" {
-  renamed = Entry { ..link("b"), name: "cover" }
-  overwritten = Entry { name: "b", item: :not_a_link }
-  for rest in [List.filled(1, renamed), [overwritten]] {
-    contents = album(["a", "b"], [link("a")] + rest)
-    expect contents.hand_changes("beach").is_empty() and not contents.is_undisturbed()
-  }
+test "renaming a link asks for nothing" {
+  contents = album(["a", "b"], [link("a"), Entry { ..link("b"), name: "cover" }])
+  expect contents.hand_changes("beach").is_empty() and not contents.is_undisturbed()
+}
+
+test "a link whose name has been taken was overwritten, and not removed" {
+  contents = album(["a", "b"], [link("a"), Entry { name: "b", item: :not_a_link }])
+  expect contents.hand_changes("beach") == [HandChange { photo: "b", act: :overwritten }]
+  expect not contents.is_undisturbed()
 }
 
 test "another link to a photo is noticed, whether it's over the first or beside it" {

@@ -34,16 +34,17 @@ table doubted(doubt: Doubt) -> Text {
   :redefined => "The album's definition was changed at the same time as its links."
 }
 
-// Explains the parts of a plan that undo what someone did to a folder, apart from changes that
-// were refused a tag edit. `in_folders` has the links in the folders inside every album.
+// Explains the parts of a plan that undo what someone did to a folder, starting with the photos
+// that were refused a tag edit. `in_folders` has the links in the folders inside every album.
 pub fn for_plan(
   album: Str,
   definition: Str,
   seen: Contents,
   plan: Plan,
   in_folders: Nested,
+  refusals: Map<Text, Note>,
 ) -> List<Note> {
-  var notes = plan.taken_out.filter_map(entry => for_unwanted(album, entry))
+  var notes = refusals.values() + plan.taken_out.filter_map(entry => for_unwanted(album, entry))
   if seen.folder is none or seen.is_undisturbed() or plan.is_empty() { return notes }
   doubt = seen.doubt(definition)
   if doubt is some(reason) { notes.push(for_doubt(reason, plan)) }
@@ -58,7 +59,7 @@ pub fn for_plan(
       notes.push(put_back(photo, "was given a hidden name"))
     } else if seen.nested.photos.has(photo) {
       notes.push(put_back(photo, "was moved into a folder"))
-    } else if doubt is none and names.has(name) {
+    } else if doubt is none and names.has(name) and not refusals.has(photo) {
       notes.push(put_back(photo, "was overwritten"))
     } else if seen.nested.is_partial or ledger.changing.has(photo) {
       notes.push(put_back(photo, "may have been moved into a folder"))

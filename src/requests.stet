@@ -25,6 +25,14 @@ pub type Refusal =
   | half_undone
   | not_saved(reason: Text)
 
+// Which of the changes to one photo's links are to be decided. A link that was overwritten, as by
+// saving a file over it, wasn't meant to be removed, unless it has turned up in another album.
+pub fn that_count(changes: [Request]) -> List<Request> {
+  if changes.all(change => change.act is :repeated) { return [] }
+  if changes.any(change => change.act.is_added) { return copy changes }
+  changes.filter(change => change.act is :removed)
+}
+
 // With these terms, the photo matches each album that it was added to and none that it was removed
 // from.
 pub spec fn grants(requests: [Request], terms: Terms) -> Bool {
