@@ -226,3 +226,18 @@ test "a move whose old name is taken is undone in both albums, whichever is busy
     expect not note("Beaches").contains("overwritten")
   })
 }
+
+test "a move to a hidden name, or by a link to the old link, is undone" with scenarios {
+  in_each_mode(mode => {
+    if each(true, false) {
+      move("Beaches/bay.jpg", "Forts/.bay.jpg")
+    } else {
+      staff.make_link("albums/Forts/bay.jpg", "../Beaches/bay.jpg")
+      staff.remove("albums/Beaches/bay.jpg")
+    }
+
+    mode.settle()
+    expect staff.names_in("albums/Forts") == [".ledger", ".stamp", "fort.jpg"]
+    expect_bay_to_come_back(mode)
+  })
+}
