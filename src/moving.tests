@@ -241,3 +241,103 @@ test "a move to a hidden name, or by a link to the old link, is undone" with sce
     expect_bay_to_come_back(mode)
   })
 }
+
+// Takes bay.jpg's link out of Beaches, and puts one in another album that can't add a tag.
+fn move_astray(to: Str) {
+  (name, target) = each(
+    (".odd.jpg", "../../photos/bay.jpg"),
+    (".odd.jpg", "/here/L/photos/bay.jpg"),
+    (".odd.jpg", "../Beaches/bay.jpg"),
+    ("odd.jpg", "/here/L/albums/Beaches/./bay.jpg"),
+    ("odd/bay.jpg", "../../Beaches/bay.jpg"),
+  )
+
+  if name.has('/') { staff.make_folder("albums/{to}/odd") }
+  staff.make_link("albums/{to}/{name}", target)
+  if name.has('/') { staff.flush("albums/{to}/odd") }
+  staff.remove("albums/Beaches/bay.jpg")
+  for changed in [to, "Beaches"] { staff.flush("albums/{changed}") }
+}
+
+fn expect_no_stray_in(name: Str) {
+  expect staff.names_in("albums/{name}").filter(link => link.contains("odd")) == []
+}
+
+test "a move is undone wherever its link goes astray, and whichever album is busy" with scenarios {
+  set_time_limit(120s)
+  in_each_mode(mode => {
+    to = each("Forts", for_print)
+    move_astray(to)
+    if each(false, true) { staff.remove("albums/{to}/.ledger") }
+    if mode is :watching { keep_busy(each("Beaches", to)) }
+    mode.settle()
+    expect_no_stray_in(to)
+    expect_bay_to_come_back(mode)
+  })
+}
+
+test "whatever fails, a move that has gone astray is undone" with scenarios {
+  set_time_limit(120s)
+  coast.in_mode(:once, () => {
+    move_astray("Forts")
+    simulate(() => { _ = staff.run_once() })
+    staff.recover()
+    expect_all_as_at_first()
+    expect_no_stray_in("Forts")
+  })
+}
+
+test "a link can be moved to a hidden name at any moment" with scenarios {
+  set_time_limit(120s)
+  coast.in_mode(:once, () => {
+    add_photo("reef.jpg", "beach, fort")
+    (link, to) = each(("Beaches/bay.jpg", "Forts"), ("Forts/fort.jpg", "Beaches"))
+    _ = staff.meddle(() => move(link, "{to}/.odd.jpg"))
+    expect changed_files().is_empty() and staff.exists("albums/{link}")
+    expect_no_stray_in(to)
+  })
+}
+
+test "the photo's other changes are undone along with a move that has gone astray" with scenarios {
+  in_each_mode(mode => {
+    move("Beaches/bay.jpg", "{for_print}/.odd.jpg")
+    if each(true, false) {
+      staff.remove("albums/{for_print}/bay.jpg")
+    } else {
+      staff.add_link("Forts", "bay.jpg")
+    }
+
+    expect_bay_to_come_back(mode)
+    expect_no_stray_in(for_print)
+  })
+}
+
+test "if all of an album's links go astray, its note names each" with scenarios {
+  in_each_mode(mode => {
+    for link in ["bay.jpg", "cove.jpg"] { move("Beaches/{link}", "Forts/.odd {link}") }
+    expect_bay_to_come_back(mode)
+    expect note("Beaches").contains("cove.jpg")
+    expect_no_stray_in("Forts")
+  })
+}
+
+test "a hidden link that has settled is left alone, and doesn't stop a removal" with scenarios {
+  in_each_mode(mode => {
+    staff.make_link("albums/Forts/.cover.jpg", each("../../photos/bay.jpg", "../Beaches/bay.jpg"))
+    mode.settle()
+    staff.remove("albums/Beaches/bay.jpg")
+    mode.settle()
+    expect tags("bay.jpg") == "print" and not has_notes()
+    expect staff.names_in("albums/Forts").has(".cover.jpg")
+  })
+}
+
+test "a link that only has a hidden name for a moment is moved as usual" with scenarios {
+  in_each_mode(mode => {
+    move("Beaches/bay.jpg", "Forts/.bay.jpg")
+    wait(2s)
+    move("Forts/.bay.jpg", "Forts/bay.jpg")
+    mode.settle()
+    expect tags("bay.jpg") == "print, fort" and not has_notes()
+  })
+}
