@@ -69,6 +69,9 @@ photo in the album that it was moved to.
   photo stay there. That's decided together with the photo's other changes. By itself it changes no tag.
 - A link that has left one album, while its photo was put in another, has been moved, even if something
   else has taken its name. One that's only overwritten comes back, and changes no tag.
+- A move to a hidden name at the top of another album is undone. So is one that's made by linking to
+  the photo's link, and removing that before it settles. The stray link goes, the old one comes back,
+  and its album's note names the photo.
 
 That has a limit: links that are moved out of an album which is emptied or redefined, or has no ledger,
 count only as additions where they arrive.

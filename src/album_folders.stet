@@ -62,14 +62,17 @@ pub fn look(library: Library, album: Str) -> Contents {
 
     contents.entries.push(Entry { name: entry.name, item, id: link_id(entry.stat) })
     if item is :folder {
-      find_nested(library, layout.in_album(album, entry.name), edit contents.nested)
+      contents.nested_strays += find_nested(
+        library,
+        layout.in_album(album, entry.name),
+        edit contents.nested,
+      )
     }
   }
 
-  if contents.is_undisturbed() { return contents }
-  hidden = listed.filter(entry => layout.is_hidden(entry.name))
-  find_hidden(library, folder, path, hidden, edit contents)
-  contents.count = count_everything(folder, path)
+  hidden = listed.filter(entry => layout.is_hidden(entry.name) and entry.stat.kind is :link)
+  if not hidden.is_empty() { find_hidden(library, folder, path, hidden, edit contents) }
+  if not contents.is_undisturbed() { contents.count = count_everything(folder, path) }
   contents
 }
 
@@ -99,8 +102,8 @@ fn count_everything(folder: io.Folder, path: Str) -> Int {
   found.size
 }
 
-// Adds the album's missing links that are there under hidden names. Other hidden links are left to
-// whoever made them.
+// Adds the album's missing links that are there under hidden names to its entries, and lists the
+// other hidden links apart.
 fn find_hidden(
   library: Library,
   folder: io.Folder,
@@ -114,17 +117,36 @@ fn find_hidden(
       continue
     }
 
-    if item is :link(photo, _) and earlier.has(photo) and not linked.has(photo) {
-      contents.entries.push(Entry { name: entry.name, item: :hidden_link(photo) })
+    (name, id) = (entry.name, link_id(entry.stat))
+    :link(photo, _) = item else {
+      contents.hidden_links.push(Entry { name, item, id })
+      continue
+    }
+
+    link = Entry { name, item: :hidden_link(photo), id }
+    is_own = name == leaving_name and contents.ledger is some(ledger) and ledger.changing.has(photo)
+    if earlier.has(photo) and not linked.has(photo) {
+      contents.entries.push(link)
       contents.hidden.add(photo)
+    } else if not is_own {
+      contents.hidden_links.push(link)
     }
   }
 }
 
 // Adds the links that are in a folder, and in those below it that aren't hidden. It skips the names
-// in `except`.
-pub fn find_nested(library: Library, path: Str, edit nested: Nested, except: Set<Text> = Set()) {
-  folder = library.top.subfolder(path) catch e { return pass_over(e, edit nested) }
+// in `except`. Returns the links that lead to no photo.
+pub fn find_nested(
+  library: Library,
+  path: Str,
+  edit nested: Nested,
+  except: Set<Text> = Set(),
+) -> ignorable List<Item> {
+  folder = library.top.subfolder(path) catch e {
+    pass_over(e, edit nested)
+    return []
+  }
+
   found = folder.walk(
     enter: below => {
       not (layout.is_hidden(layout.file_name(below))
@@ -133,9 +155,11 @@ pub fn find_nested(library: Library, path: Str, edit nested: Nested, except: Set
     },
     on_failure: (_, e) => pass_over(e, edit nested),
   ) catch e {
-    return pass_over(e, edit nested)
+    pass_over(e, edit nested)
+    return []
   }
 
+  var strays = List<Item>()
   for entry in found {
     if except.has(entry.name) { continue }
     if is_too_deep(path, entry.name) { nested.is_partial = true }
@@ -145,7 +169,10 @@ pub fn find_nested(library: Library, path: Str, edit nested: Nested, except: Set
     }
 
     if item is :link(photo, _) { nested.photos.add(photo) }
+    if item is :stray_link(_) { strays.push(item) }
   }
+
+  strays
 }
 
 fn is_too_deep(path: Str, below: Str) -> Bool { path.size + below.size > max_path_bytes }
@@ -199,9 +226,8 @@ fn item_of(library: Library, folder: io.Folder, path: Str, entry: io.Entry) -> I
 fn passes_newer_link(top: io.Folder, path: Str, take target: Text, made: system.FileTime) -> Bool {
   var album = Text(layout.file_name(path))
   for _ in 0..max_links_in_chain {
-    var names = target.split('/').filter(name => name is not "" | ".").map(name => Text(name))
-    name = names.pop() else return false
-    if names.pop() is some(parent) { album = parent }
+    (parent, name) = album_link_at(target, album) else return false
+    album = parent
     next = layout.in_album(album, name)
     stat = top.stat(next) catch e {
       if may_pass(e) { fail e } else { none }
@@ -214,6 +240,14 @@ fn passes_newer_link(top: io.Folder, path: Str, take target: Text, made: system.
   }
 
   false
+}
+
+// The album and the name that a link in `album` leads to, supposing that it leads to an album's
+// link.
+pub fn album_link_at(target: Str, album: Str) -> (Text, Text)? {
+  var names = target.split('/').filter(name => name is not "" | ".").map(name => Text(name))
+  name = try names.pop()
+  (names.pop() else Text(album), name)
 }
 
 fn is_plain_path(path: Str) -> Bool { path.split('/').all(name => name is not "" | "." | "..") }

@@ -14,7 +14,7 @@ import ./library { Library, may_pass }
 import ./moved_folders
 import ./notes { Note }
 import ./photos { Catalog }
-import ./plans { Plan }
+import ./plans { Item, Plan }
 import ./requests { Refusal, Request }
 import ./retagging
 import ./settling { Settler }
@@ -65,13 +65,19 @@ type Album {
   seen: Contents,
   hand_changes: List<HandChange>,
   doubted_additions: Set<Text>,
+  missing: Set<Text>,  // the photos whose links have left it, even if that asks for nothing
   is_settled: Bool,
+  strays: Map<Item, Text> = Map(),    // the photo that each of its stray links was meant for
   refusals: Map<Text, Note> = Map(),  // why each of these photos' hand changes has to be undone
   is_updated: Bool = false,
 }
   claim every change: HandChange {
     @hand_changes.has(change) == @seen.asks_for(change, @definition.text)
   }
+
+fn Album.may_have_half_a_move(self) -> Bool {
+  not (@hand_changes.is_empty() and @doubted_additions.is_empty() and @seen.strays().is_empty())
+}
 
 // In this pass, the Settler has said that the album has had these contents for long enough.
 spec fn was_still(name: Text, seen: Contents) -> Bool {
@@ -165,6 +171,7 @@ pub fn Keeper.pass(edit self, library: Library, today: Date) -> Outcome {
     Nested {}
   }
 
+  trace_strays(edit albums)
   in_folders = links_in_folders(albums, set_aside)
   hold_back_related(edit albums, lost_from_folders(albums, @in_folders, in_folders))
   @in_folders = in_folders
@@ -185,8 +192,7 @@ pub fn Keeper.pass(edit self, library: Library, today: Date) -> Outcome {
   outcome.is_waiting = @register.is_waiting() or albums.any(album => not album.is_settled)
   undecided = changed_photos(albums, album => not album.is_settled or refused is none)
   for edit album in albums {
-    is_decided =
-      refused is not none or (album.hand_changes.is_empty() and album.doubted_additions.is_empty())
+    is_decided = refused is not none or not album.may_have_half_a_move()
 
     // One that had begun to go stays as it is while the list has a mistake.
     is_paused = album.definition == retired and not list.mistakes.is_empty()
@@ -271,7 +277,16 @@ fn Keeper.look_at_albums(
       and not @absences.is_finished(name, list, ended)
     is_settled = is_still and not may_return
     doubted_additions = seen.doubted_additions(definition.text)
-    albums.push(Album { name, definition, seen, hand_changes, doubted_additions, is_settled })
+    missing = if needs_no_wait { Set<Text>() } else { Set.of(seen.missing_photos()) }
+    albums.push(Album {
+      name,
+      definition,
+      seen,
+      hand_changes,
+      doubted_additions,
+      missing,
+      is_settled,
+    })
   }
 
   (albums, saw_all)
@@ -284,6 +299,26 @@ fn definition_of(name: Str, list: AlbumList, seen: Contents, today: Date) -> Def
   last = try seen.last_definition
   if list.mistakes.is_empty() or last == retired.text { return retired }
   definitions.parse_saved(last, today) catch _ { return none }
+}
+
+// A link to another album's link leads nowhere once that has gone, but its ledger knows the photo.
+fn trace_strays(edit albums: List<Album>) {
+  if albums.all(album => album.seen.strays().is_empty()) { return }
+  var photo_at = Map<(Text, Text), Text>()
+  for album in albums {
+    for photo, name in album.seen.earlier_names() { photo_at[(album.name, name)] = photo }
+  }
+
+  for edit album in albums {
+    for item in album.seen.strays() {
+      if item is :hidden_link(photo) { album.strays[item] = photo }
+      if item is :stray_link(target)
+          and album_folders.album_link_at(target, album.name) is some(link)
+          and photo_at.get(link) is some(photo) {
+        album.strays[item] = photo
+      }
+    }
+  }
 }
 
 spec fn has_nested_links_of(links: Nested, albums: [Album]) -> Bool {
@@ -434,7 +469,10 @@ fn grant_requests(
   // If the record is damaged, any change by hand may be what's left of a refused move.
   earlier = undoing.load(library.top)
   half_undone = earlier?.photos else changed_photos(albums, _ => true)
-  var moves = Undoing { photos: half_undone.union(moved_into_doubt(albums)) }
+  var moves = Undoing {
+    photos: half_undone.union(moved_into_doubt(albums)).union(gone_astray(albums)),
+  }
+
   by_photo = requests_by_photo(albums)
 
   // So by `splits_no_move`, none of these photos has a change in an album that's left out.
@@ -468,6 +506,7 @@ fn grant_requests(
     log("{photo} was {notes.describe_requests(asked)}, so: {edit_made}")
   }
 
+  for edit album in albums { album.undo_rest_of(moves) }
   if moves != earlier { moves.save(library.top) }
   moves
 }
@@ -486,8 +525,41 @@ fn moved_into_doubt(albums: [Album]) -> Set<Text> {
   removed.intersection(arrived)
 }
 
+// The photos whose links have left one album, and are strays in another. Until one of the two has
+// settled, the link may yet be given a proper name.
+fn gone_astray(albums: [Album]) -> Set<Text> {
+  var astray = Set<Text>()
+  for to in albums {
+    if to.strays.is_empty() { continue }
+    arrived = Set.of(to.strays.values())
+    for from in albums {
+      if from.name != to.name and (from.is_settled or to.is_settled) {
+        astray.add_all(from.missing.intersection(arrived))
+      }
+    }
+  }
+
+  astray
+}
+
+// Sees to the parts of refused moves that made no request. Only their stray links are to go, and a
+// link that has left needs a note even if its album is in doubt.
+fn Album.undo_rest_of(edit self, moves: Undoing) {
+  @strays.retain((_, photo) => moves.photos.has(photo))
+  var unexplained = @missing.intersection(moves.photos)
+  for change in @hand_changes { unexplained.swap_remove(change.photo) }
+  for photo in unexplained {
+    removal = Request { album: @name, definition: Frozen.of(@definition), act: :removed }
+    @refusals[photo] = notes.for_refusal(photo, [removal], :half_undone)
+  }
+}
+
 fn forget_undone(library: Library, moves: Undoing, albums: [Album]) {
-  pending = changed_photos(albums, album => not album.is_updated)
+  var pending = changed_photos(albums, album => not album.is_updated)
+  for album in albums {
+    if not album.is_updated { pending.extend(album.missing.keys() + album.strays.values()) }
+  }
+
   left = Undoing { photos: moves.photos.filter(photo => pending.has(photo)) }
   if left != moves { left.save(library.top) }
 }
@@ -531,11 +603,14 @@ fn Keeper.update(
   }
 
   Album { name, definition, seen, .. } = album
-  plan = plan_for(library, seen, catalog.members(definition.rule, today), undecided) catch e {
+  var plan = plan_for(library, seen, catalog.members(definition.rule, today), undecided) catch e {
     outcome.add_failure(e)
     return false
   }
 
+  plan.take_out_hidden(
+    seen.hidden_links.filter(link => seen.is_new(link) and album.strays.has(link.item))
+  )
   var reasons = notes.for_plan(name, definition.text, seen, plan, in_folders, album.refusals)
   if seen.folder is none and @filled.has(name) { reasons.push(notes.deleted) }
 

@@ -4,7 +4,7 @@
 // The ledger is inside the folder so that deleting the album deletes it too, and with no ledger
 // there's nothing to differ from.
 import json { Json }
-import ./plans { Entry, LinkId, Links, Plan, has_link }
+import ./plans { Entry, Item, LinkId, Links, Plan, has_link }
 
 // A folder that's made again often gets the same inode, so `created` has the time of its stamp
 // file, or none if that's missing.
@@ -42,7 +42,9 @@ pub data Contents {
 
   entries: List<Entry> = [],
   nested: Nested = Nested {},
-  hidden: Set<Text> = Set(),  // the photos whose links have been given hidden names
+  hidden: Set<Text> = Set(),       // the photos whose links have been given hidden names
+  hidden_links: List<Entry> = [],  // the other hidden links at its top
+  nested_strays: List<Item> = [],  // the links in its folders that lead to no photo
 
   // How many things a disturbed album has at any depth, hidden or not, so that it doesn't settle
   // while any part of it is being filled or emptied.
@@ -297,11 +299,23 @@ pub fn Contents.missing_photos(self) -> List<Text> {
   ledger.links.keys().filter(photo => not linked.has(photo))
 }
 
+// The new links that are hidden or lead to no photo. They can't add a tag, but may be half of a
+// move.
+pub fn Contents.strays(self) -> List<Item> {
+  odd = @entries.filter(entry => entry.item is :hidden_link(_) | :stray_link(_)) + @hidden_links
+  odd.filter(entry => @is_new(entry)).map(entry => entry.item) + @nested_strays
+}
+
+pub fn Contents.is_new(self, entry: Entry) -> Bool {
+  not (@ledger is some(ledger) and ledger.knows(entry))
+}
+
 // Whether the folder is exactly as the watcher left it.
 pub fn Contents.is_undisturbed(self) -> Bool {
   ledger = @ledger else return false
   @entries.size == ledger.links.size
     and @entries.all(entry => plans.is_kept(entry, ledger.links) and ledger.knows(entry))
+    and @hidden_links.all(entry => ledger.knows(entry))
 }
 
 // Whether carrying out the plan may make or take out a link to this photo. Someone may move any
@@ -361,7 +375,9 @@ fn Contents.ids_kept_by(self, plan: Plan) -> Set<LinkId> {
     if entry.id is some(id) and plans.is_kept(entry, plan.kept) { result.has(id) }
   }
 
-  var ids = Set<LinkId>()
+  leaving = Set.of(plan.taken_out.map(entry => entry.name))
+  var ids =
+    Set.of(@hidden_links.filter_map(entry => if leaving.has(entry.name) { none } else { entry.id }))
   for entry in @entries {
     if entry.id is some(id) and plans.is_kept(entry, plan.kept) { ids.add(id) }
   }

@@ -6,7 +6,7 @@ pub type Item =
   // A standard link is written as the watcher would write it, so it works if the library is moved.
   | link(photo: Text, is_standard: Bool)
   | stray_link(target: Text)  // a link that doesn't lead into the photos folder
-  | hidden_link(photo: Text)  // one of the album's links, which has been given a hidden name
+  | hidden_link(photo: Text)  // a link to a photo, under a hidden name
   | folder
   | not_a_link  // and not a folder either
 
@@ -32,6 +32,14 @@ pub data Plan {
 pub fn Plan.is_empty(self) -> Bool { @taken_out.is_empty() and @made.is_empty() }
 
 pub fn Plan.moves_a_folder(self) -> Bool { @taken_out.any(entry => entry.item is :folder) }
+
+// Hidden links aren't among a folder's entries, so they stay unless they're given here.
+pub fn Plan.take_out_hidden(edit self, links: [Entry]) {
+  claim identical(self, Plan { ..old self, taken_out: @taken_out })
+  claim every entries: List<Entry> { @fits(entries) or not (old self).fits(entries) }
+
+  @taken_out += links.filter(link => link.item is :hidden_link(_) | :stray_link(_))
+}
 
 // The photos whose new links can't have their file names.
 pub fn Plan.numbered_photos(self) -> List<Text> {

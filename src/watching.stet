@@ -47,7 +47,7 @@ pub fn run(
     if outcome.is_waiting { interval = min(interval, settling_time) }
 
     (has_library, _, _, signal) = tasks.race(
-      () => wait_for_changes(edit watch, outcome.in_the_way),
+      () => wait_for_changes(library, edit watch, outcome.in_the_way),
       () => tasks.sleep(interval),
       () => wait_for_another_day(local, today),
       () => signals.next(),
@@ -78,10 +78,10 @@ fn wait_for_another_day(local: Zone, today: Date) {
 }
 
 // Returns false if the library's folder has gone.
-fn wait_for_changes(edit watch: TreeWatch, in_the_way: [Text]) -> Bool {
+fn wait_for_changes(library: Library, edit watch: TreeWatch, in_the_way: [Text]) -> Bool {
   {
     while watch.next() is some(changes)
-      and not changes.any(change => matters(change, in_the_way)) {}
+      and not changes.any(change => matters(library, change, in_the_way)) {}
     tasks.limit_waits(max_wait_for_lull, () => {
       while tasks.limit_waits(lull, () => watch.next()) is not none {}
     })
@@ -96,12 +96,20 @@ fn wait_for_changes(edit watch: TreeWatch, in_the_way: [Text]) -> Bool {
   true
 }
 
-// Hidden files don't matter, unless someone has been asked to move them.
-fn matters(change: Change, in_the_way: [Text]) -> Bool {
+// Hidden files don't matter, unless they're links in an album or someone has been asked to move
+// them.
+fn matters(library: Library, change: Change, in_the_way: [Text]) -> Bool {
   if change.kind is :events_lost | :watch_ended { return true }
   path = system.decode_file_name(change.name)
   (top, _) = path.cut('/')
   [layout.album_list, layout.photos, layout.albums].has(top)
     and (not layout.is_hidden(layout.file_name(path))
-      or in_the_way.any(file => "{file}/".starts_with("{path}/")))
+      or in_the_way.any(file => "{file}/".starts_with("{path}/"))
+      or is_link_in_album(library, path))
+}
+
+fn is_link_in_album(library: Library, path: Str) -> Bool {
+  if not path.starts_with("{layout.albums}/") or path.count("/") != 2 { return false }
+  stat = library.top.stat(path) catch _ { return true }
+  stat is some(found) and found.kind is :link
 }
