@@ -341,3 +341,17 @@ test "a link that only has a hidden name for a moment is moved as usual" with sc
     expect tags("bay.jpg") == "print, fort" and not has_notes()
   })
 }
+
+test "a move isn't split if its album's line is out for a moment" with scenarios {
+  coast.in_mode(:watching, () => {
+    list = text_of("albums.txt")
+    move("Beaches/bay.jpg", "{for_print}/bay.jpg")
+    wait(3s)
+    staff.write("albums.txt", list + "# campaigns\n")
+    wait(3s)
+    staff.write("albums.txt", list.replace("Beaches = beach\n", ""))
+    wait(1s)
+    staff.write("albums.txt", list)
+    expect_bay_to_come_back(:watching)
+  })
+}
