@@ -355,3 +355,24 @@ test "a move isn't split if its album's line is out for a moment" with scenarios
     expect_bay_to_come_back(:watching)
   })
 }
+
+test "a move isn't split, whenever and however either album's line is briefly changed"
+    with scenarios {
+  set_time_limit(120s)
+  coast.in_mode(:watching, () => {
+    list = text_of("albums.txt")
+    line = each("Beaches = beach", "Forts = fort")
+    changed = list.replace(line, each("", "{line} or reef", "{line} or"))
+    (start, length) = (each(0..8), each(1, 3))
+    move("Beaches/bay.jpg", "Forts/bay.jpg")
+    for second in 0..12 {
+      staff.write("albums.txt", if start <= second < start + length { changed } else { list })
+      wait(1s)
+      expect tags("bay.jpg") is "beach, print" | "print, fort"
+    }
+
+    wait(12s)
+    if tags("bay.jpg") == "print, fort" { return }
+    expect_bay_to_come_back(:watching)
+  })
+}
