@@ -64,7 +64,7 @@ Changes by hand:
 - All the changes to one photo's links are decided together, so a move between albums is granted or
   undone as a whole. An edit may also put the photo in other albums, or take it out of them.
   But links that are moved out of an album that's emptied or redefined, or has no ledger, count only as
-  additions where they arrive.
+  additions where they arrive. Those wait for that album to settle, in case its line is put back.
 - A removal is undone, with a note, if the link may have been moved to an album whose changes are being
   undone because it's redefined, emptied or has no ledger.
 - An edit writes the `tags:` line with a comma and a space between tags, and puts new ones last.

@@ -173,7 +173,8 @@ pub fn Keeper.pass(edit self, library: Library, today: Date) -> Outcome {
 
   trace_strays(edit albums)
   in_folders = links_in_folders(albums, set_aside)
-  hold_back_related(edit albums, lost_from_folders(albums, @in_folders, in_folders))
+  unsure = lost_from_folders(albums, @in_folders, in_folders).union(missing_from_unsettled(albums))
+  hold_back_related(edit albums, unsure)
   @in_folders = in_folders
   var catalog = photos.read_catalog(library.top, @register.known)
   outcome.problems += catalog.problems()
@@ -343,6 +344,16 @@ fn links_in_folders(albums: [Album], set_aside: Nested) -> Nested {
 fn lost_from_folders(albums: [Album], before: Nested, now: Nested) -> Set<Text> {
   changed_photos(albums, _ => true)
     .filter(photo => before.may_have(photo) and not now.may_have(photo))
+}
+
+// An album that's in doubt has no changes by hand, but the doubt may pass before it settles.
+fn missing_from_unsettled(albums: [Album]) -> Set<Text> {
+  var missing = Set<Text>()
+  for album in albums {
+    if not album.is_settled { missing.add_all(album.missing) }
+  }
+
+  missing
 }
 
 // They're the same albums, except that some are no longer settled.
@@ -557,7 +568,8 @@ fn Album.undo_rest_of(edit self, moves: Undoing) {
 fn forget_undone(library: Library, moves: Undoing, albums: [Album]) {
   var pending = changed_photos(albums, album => not album.is_updated)
   for album in albums {
-    if not album.is_updated { pending.extend(album.missing.keys() + album.strays.values()) }
+    if album.is_updated { continue }
+    pending.extend(album.missing.keys() + album.doubted_additions.keys() + album.strays.values())
   }
 
   left = Undoing { photos: moves.photos.filter(photo => pending.has(photo)) }

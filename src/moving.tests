@@ -368,6 +368,13 @@ test "a move isn't split, whenever and however either album's line is briefly ch
     for second in 0..12 {
       staff.write("albums.txt", if start <= second < start + length { changed } else { list })
       wait(1s)
+
+      // A sound definition takes effect at once, so Beaches may settle under it.
+      if note("Beaches").contains("definition was changed") {
+        expect changed.contains("beach or reef") and tags("bay.jpg") == "beach, print, fort"
+        return
+      }
+
       expect tags("bay.jpg") is "beach, print" | "print, fort"
     }
 
