@@ -321,6 +321,17 @@ test "if all of an album's links go astray, its note names each" with scenarios 
   })
 }
 
+test "a link to the old link doesn't tag another photo that's moved to its name" with scenarios {
+  in_each_mode(mode => {
+    staff.make_link("albums/Forts/odd.jpg", "../Beaches/bay.jpg")
+    wait(1s)
+    move(each("Beaches/cove.jpg", "{for_print}/cove.jpg"), "Beaches/bay.jpg")
+    mode.settle()
+    expect album("Forts") == "fort.jpg" and not tags("cove.jpg").contains("fort")
+    expect tags("bay.jpg") == "beach, print" and note("Beaches").contains("bay.jpg")
+  })
+}
+
 test "a hidden link that has settled is left alone, and doesn't stop a removal" with scenarios {
   in_each_mode(mode => {
     staff.make_link("albums/Forts/.cover.jpg", each("../../photos/bay.jpg", "../Beaches/bay.jpg"))
