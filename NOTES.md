@@ -100,7 +100,7 @@ Changes by hand:
 - A link that's moved over a real file just before that's set aside is moved back. If the watcher is
   killed or the disk fails in between, it counts as removed.
 - A link to anything but a photo is removed, with a note. So is a link to an album's link that has
-  been made again since, which may be another photo's by now. That's only seen if its target ends in
+  been replaced since, which may be another photo's by now. That's only seen if its target ends in
   `ALBUM/NAME`, and not if it reaches the album under some other name.
 - Hidden folders in an album are ignored, so a link that's moved into one has been removed.
 - Hidden files at an album's top are ignored too, except a link to a photo whose own link is missing.

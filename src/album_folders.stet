@@ -221,21 +221,21 @@ fn item_of(library: Library, folder: io.Folder, path: Str, entry: io.Entry) -> I
   :link(photo, false)
 }
 
-// A link may lead to an album's link. If that one is the newer, its name may have gone to another
-// photo since. `path` is the folder that has the link, and albums are known by their names.
+// A link may lead to an album's link. If that one has been made or moved since, it may be another
+// photo's. `path` is the folder that has the link, and albums are known by their names.
 fn passes_newer_link(top: io.Folder, path: Str, take target: Text, made: system.FileTime) -> Bool {
   var album = Text(layout.file_name(path))
   for _ in 0..max_links_in_chain {
     (parent, name) = album_link_at(target, album) else return false
     album = parent
     next = layout.in_album(album, name)
-    stat = top.stat(next) catch e {
+    found = file_details.metadata_in(top, next) catch e {
       if may_pass(e) { fail e } else { none }
     }
 
-    link = stat else return false
+    link = found else return false
     if link.kind is not :link { return false }
-    if link.modified > made { return true }
+    if link.changed > made { return true }
     target = system.decode_file_name(file_details.link_target_in(top, next))
   }
 
