@@ -87,6 +87,16 @@ test "$(names)" = "$names_before"
 test "$(tag_files)" = "$before"
 test "$(grep -c 'in another album, so it has been put back' L/albums/All.note.txt)" -eq 3330
 
+# Move thousands over their twins, in a copy of the album.
+printf 'All = all\nOdd = t1\nAll again = all\n' > L/albums.txt
+cp -a L/albums/All 'L/albums/All again'
+"$PROGRAM" L --once --settle 100ms
+mv L/albums/All/6* 'L/albums/All again/'
+"$PROGRAM" L --once --settle 100ms 2> log
+test "$(names)" = "$names_before"
+test "$(tag_files)" = "$before"
+test "$(grep -c 'No tags could do it' L/albums/All.note.txt)" -eq 3330
+
 # Make t1 a clearance, and remove thousands of links that need it.
 printf 'clearances: t1\nAll = all\nOdd = t1 for 3650 days\n' > L/albums.txt
 "$PROGRAM" L --once --settle 100ms
