@@ -29,7 +29,7 @@ pub const deleted = Note(stage => {
 })
 
 table doubted(doubt: Doubt) -> Text {
-  :no_ledger => "The album's hidden ledger was missing, or was another folder's, so there's no telling which links were changed by hand."
+  :no_ledger => "The album's hidden ledger was missing, or was another folder's or an earlier copy, so there's no telling which links were changed by hand."
   :emptied   => "All of the album's links were removed at once, which counts as deleting it. To untag every photo, remove them in two goes. {for_good}"
   :redefined => "The album's definition was changed at the same time as its links."
 }
