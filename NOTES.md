@@ -105,8 +105,8 @@ Changes by hand:
 - Hidden folders in an album are ignored, so a link that's moved into one has been removed.
 - Hidden files at an album's top are ignored too, except a link to a photo whose own link is missing.
   That's taken to have been renamed, so it gets its old name back, with a note.
-- A new hidden link at an album's top goes if another album is missing its photo, and all the changes
-  to that photo's links are undone. One that had already settled is left alone, and undoes nothing.
+- The other exception is a new link to a photo that another album is missing. That goes, and all the
+  changes to the photo's links are undone. One that had already settled stays, and undoes nothing.
 - They're undone too if a new link, even one that's hidden or in a folder, leads to a link that another
   album is missing. That also goes by its target ending in `ALBUM/NAME`.
 

@@ -73,8 +73,13 @@ photo in the album that it was moved to.
   the photo's link, and removing that before it settles. The stray link goes, the old one comes back,
   and its album's note names the photo.
 
-That has a limit: links that are moved out of an album which is emptied or redefined, or has no ledger,
-count only as additions where they arrive.
+There are limits to that:
+
+- Links that are moved out of an album which is emptied, redefined or finished, or has no ledger that
+  counts, count only as additions where they arrive. So does one whose photo may still have a link in
+  the album that it left, in a folder or under a hidden name.
+- Half of a move isn't seen if the watcher is making or taking out that photo's link in that album just
+  then, or was doing so when it was killed or the disk failed.
 
 Removing all the links of an album that had several counts as deleting it, so they come back and no tag
 changes. That has two limits:
@@ -108,6 +113,7 @@ Some restores can't be told from changes by hand, and count as those:
   be updating that album.
 - The copy was taken between two updates of the album that came within one tick of the disk's clock.
   That's a few milliseconds on most disks.
+- The album was last updated by a version of the program that didn't detect restores.
 
 ## Finishing an album
 
@@ -177,7 +183,7 @@ the links to make and take out in each album. The numbers below are those of the
 
 The proofs start from what a pass has read, and end at what it asks the system to do. So they don't
 cover which day it is, or finding the mistakes in albums.txt, including that it's missing or
-unreadable. REVIEWS.md has the bugs that have been found outside the proofs.
+unreadable. REVIEWS.md has the bugs that reviews have found outside the proofs, mended or not.
 
 - **Albums (1).** The photos chosen for an album are exactly those that match its definition and are
   within their dates. A clearance term matches exactly when the clearance is in force on each of its
@@ -186,18 +192,21 @@ unreadable. REVIEWS.md has the bugs that have been found outside the proofs.
 
   *Only tested:* that such a link is made later, which date `for 30 days` ends on, and that a pass
   updates every settled album, by the right definition.
-- **Photos (2).** The program removes only links that it has just checked, empty folders, and files
+- **Photos (2, 19).** The program removes only links that it has just checked, empty folders, and files
   that are named as its own, as notes or as a file manager's. It only moves things within albums/, even
   to clear an album away. It only writes over its own files, its notes, and the tag file of a photo
   whose links were changed. All of that goes by their paths.
 
   *Only tested:* that clearing away doesn't leave a real file under a hidden name.
 - **Its own changes (3, 9).** No plan changes a link until the ledger marks it as changing. With that
-  ledger, or the one that's saved afterward, no part of the change can be taken for a person's.
+  ledger, or the one that's saved afterward, no part of the change can be taken for a person's, as long
+  as the watcher knows its own links when it sees them again. Nor is a link changed until the album's
+  .stamp, which its ledger has to match, has been made afresh.
 
-  *Only tested:* that a ledger reads back after a crash or a power cut, that moving a photo or clearing
-  an album away changes no tags, and that a link is spared if it's moved over something that the
-  watcher is taking out.
+  *Only tested:* that it does know its own links, and that an earlier ledger doesn't match the new
+  stamp. Also that a ledger reads back after a crash or a power cut, that moving a photo or clearing an
+  album away changes no tags, and that a link is spared if it's moved over something that the watcher
+  is taking out.
 - **Deleting an album (4).** An album leads to no tag edit if its ledger is gone, or if it had several
   links and all are gone, from its folders too. A change by hand only leads to an edit once its album
   has looked the same for the whole settling time. So **a deletion that stalls for longer than that
@@ -205,17 +214,21 @@ unreadable. REVIEWS.md has the bugs that have been found outside the proofs.
 
   *Only tested:* how that time is set and measured, that an album keeps looking different while it's
   being deleted, and that a link which the watcher makes meanwhile is overlooked.
-- **Changes by hand (5).** These are exactly the links that have been added or removed since the ledger
-  was saved, and nothing else leads to a tag edit. An album has none while it's deleted, redefined or
-  without a ledger that the watcher accepts. A link doesn't count if it was overwritten or hidden, may
-  be in a folder, or was being changed by the watcher. The changes to one photo that count in one pass
-  are decided together.
+- **Changes by hand (5, part of 20).** These are exactly the links that have been added, put in again,
+  removed or overwritten since the ledger was saved, and nothing else leads to a tag edit. An album has
+  none while it's deleted, redefined or without a ledger that the watcher accepts. A link doesn't count
+  if it was hidden, may be in a folder, or was being changed by the watcher.
+
+  The changes to one photo that count in one pass are decided together, so an edit leaves it matching
+  each album that it was put in. A link that's put in again leads to no edit by itself. One that's
+  overwritten is part of the decision just when the photo has been put in an album.
 
   **It isn't proved that both halves of a move count in the same pass,** and so that a move is granted
   or undone as a whole.
 
-  *Only tested:* which photo a link stands for, which ledgers are accepted, and that each change goes
-  on to be decided, and is undone with a note if it's refused.
+  *Only tested:* which photo a link stands for, telling a link from its twin, which ledgers are accepted,
+  and undoing a move to a hidden name or by a link to a link. Also that each change goes on to be
+  decided, and is undone with a note if it's refused.
 - **One clear way (5).** A photo's tags are only edited if there's one clear way to grant all that was
   asked. If there is one, it's chosen, as long as the photo is within its dates, no clearance term
   would change, and the search for it finishes. The edit is then saved, or else refused.
@@ -248,7 +261,7 @@ unreadable. REVIEWS.md has the bugs that have been found outside the proofs.
 
   *Only tested:* that nothing else removes a note or what's been set aside, and that an album keeps
   them on a disk that ignores case. Also that clearing waits for the settling time, stays inside its
-  folder, removes everything or names it in problems.txt, and is finished after a crash (16).
+  folder, removes everything or names it in problems.txt (18), and is finished after a crash (16).
 
 ## What's checked as it runs
 
@@ -269,4 +282,4 @@ cut the power and fail the disk as it works, and delete or empty albums, move ph
 links before each of its file operations. The scripts in test/ use a real disk, with up to 30,000
 photos, and folders that are 3,000 deep.
 
-Each pass reads the whole library, which took about 2 seconds for 100,000 photos and 200,000 links.
+Each pass reads the whole library, which took 2 to 3 seconds for 100,000 photos and 200,000 links.
