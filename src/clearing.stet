@@ -233,11 +233,5 @@ fn open_in_albums(top: io.Folder, parent: io.Folder, path: Str) -> io.Folder {
   proved require is_in_albums(top, parent, path)
   claim if succeeds { is_below_albums(top, result) }
 
-  folder = parent.subfolder(path)
-  prove is_below_albums(top, folder) by {
-    unfold is_below_albums(top, parent)
-    unfold is_below_albums(top, folder)
-  }
-
-  folder
+  parent.subfolder(path)
 }
