@@ -1,6 +1,6 @@
 import server/scenarios { start_command, wait }
-import ./campaigns { expect_whole, in_mode, put_summer_back, take_out_summer }
-import ./staff { album }
+import ./testing/samples/summer_campaign { expect_whole, in_mode, put_summer_back, take_out_summer }
+import ./testing/staff { album }
 
 test "an album is finished once a sound list has been without it for long enough" {
   var absences = Absences.new(5s)

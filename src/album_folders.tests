@@ -3,7 +3,7 @@
 import server/scenarios { main_host, move_clock, power_loss, start_command, wait }
 import ./ledgers { Doubt }
 import ./main as program
-import ./staff { album, changed_files, meddle, note, recover, sync, text_of }
+import ./testing/staff { album, changed_files, meddle, note, recover, sync, text_of }
 
 const fort_tags = "tags: beach, print\n"
 

@@ -1,9 +1,9 @@
 // Campaigns end, both while the real main is watching and between runs with --once.
 import server/scenarios { main_host, wait }
-import ./campaigns {
+import ./testing/samples/summer_campaign {
   Scene, expect_summer_gone, expect_whole, in_each_mode, in_mode, put_summer_back, take_out_summer,
 }
-import ./staff { album, note, text_of }
+import ./testing/staff { album, note, text_of }
 
 fn expect_summer_to_go(scene: Scene) {
   take_out_summer()

@@ -1,7 +1,7 @@
 // The staff drag links into folders inside other albums.
 import server/scenarios { main_host, wait }
-import ./board { all_beaches, changed_files, in_each_mode, in_mode }
-import ./staff { album, note, text_of }
+import ./testing/samples/beaches_and_forts { all_beaches, changed_files, in_each_mode, in_mode }
+import ./testing/staff { album, note, text_of }
 
 // Moves something within albums/, to a path whose folders may be new.
 fn drag(from: Str, to: Str) {
@@ -65,7 +65,7 @@ test "it's undone whichever album is busy, and the link can then be removed" wit
 
 test "such a move adds no tag, and nor does a link that's added along with it" with scenarios {
   in_each_mode(mode => {
-    board.add_albums("Quiet = not people")
+    beaches_and_forts.add_albums("Quiet = not people")
     mode.settle()
     drag("Quiet/bay.jpg", "Beaches/best/bay.jpg")
     is_added = each(false, true)

@@ -2,12 +2,12 @@
 // crash it or to have the staff act just then.
 import sim
 import server/scenarios
-import ./campaigns { expect_summer_gone, put_summer_back, take_out_summer }
-import ./staff { album, recover, sync, text_of }
+import ./testing/samples/summer_campaign { expect_summer_gone, put_summer_back, take_out_summer }
+import ./testing/staff { album, recover, sync, text_of }
 
 // Summer's line has been taken out, and the next run has some of everything to clear away.
 fn with_summer_ending(scene: fn()) {
-  campaigns.in_mode(:once, _ => {
+  summer_campaign.in_mode(:once, _ => {
     for name in ["Summer/.DS_Store", "Summer/Thumbs.db", "Summer.set-aside/best/.directory"] {
       staff.write("albums/{name}", "")
     }

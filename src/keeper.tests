@@ -2,7 +2,7 @@
 // work.
 import server/scenarios { move_clock, start_command, wait }
 import ./main as program
-import ./staff
+import ./testing/staff
 
 type Tag = beach | print | web
 type Photo = bay | cove | fort

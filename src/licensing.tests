@@ -1,9 +1,9 @@
 // A library with clearances, in scenes that run the real main.
 import server/scenarios { move_clock, start_command, wait }
-import ./board { add_albums }
-import ./coast
+import ./testing/samples/beaches_and_forts { add_albums }
+import ./testing/samples/overlapping_albums
 import ./main as program
-import ./staff { Mode, album, note, text_of }
+import ./testing/staff { Mode, album, note, text_of }
 
 const album_list = """
   clearances: print, web
@@ -253,7 +253,7 @@ test "whatever fails, a clearance that has been named is remembered" with scenar
 
 test "a library with no clearances has no record of them, and its mistakes don't mention them"
     with scenarios {
-  board.in_each_mode(mode => {
+  beaches_and_forts.in_each_mode(mode => {
     add_albums("Odd = {each("made for print", "print for 30 days")}")
     staff.write("photos/bay.jpg.txt", "tags: beach, print\nprint until: 2027-03-31\n")
     mode.settle_with_problems()
@@ -425,7 +425,7 @@ test "an album that looks ahead grants no clearance, even if the record has been
 
 test "an equals sign on the clearances line is reported, and lets no link grant one"
     with scenarios {
-  coast.in_each_mode(mode => {
+  overlapping_albums.in_each_mode(mode => {
     add_albums("{each("clearances = print", "Clearances: print, OOH = billboards")}\nPrint = print")
     mode.settle_with_problems()
     expect text_of("problems.txt").starts_with("albums.txt, line 4: ")
@@ -433,13 +433,13 @@ test "an equals sign on the clearances line is reported, and lets no link grant 
 
     staff.add_link("Print", "fort.jpg")
     mode.settle_with_problems()
-    coast.expect_all_as_at_first()
+    overlapping_albums.expect_all_as_at_first()
     expect album("Print") == "bay.jpg cove.jpg" and note("Print").contains("fort.jpg")
   })
 }
 
 test "an album's name may begin with the word clearances" with scenarios {
-  coast.in_each_mode(mode => {
+  overlapping_albums.in_each_mode(mode => {
     add_albums("Clearances due = print")
     mode.settle()
     expect album("Clearances due") == "bay.jpg cove.jpg" and not staff.exists("problems.txt")

@@ -1,6 +1,6 @@
 // These tests run the real main on a simulated machine.
 import server/scenarios { CommandResult, main_host, move_clock, run_command }
-import ./staff { album, changed_files, expect_albums_as_at_first, note, sync, text_of }
+import ./testing/staff { album, changed_files, expect_albums_as_at_first, note, sync, text_of }
 
 // Runs a scene in a library whose albums have been filled.
 fn in_library(scene: fn()) {

@@ -1,8 +1,10 @@
 // The staff move links between albums, in ways that leave less to see than a plain move does.
 import server/scenarios { wait }
-import ./board
-import ./coast { changed_files, expect_all_as_at_first, in_each_mode, tags }
-import ./staff { Mode, album, note, text_of }
+import ./testing/samples/beaches_and_forts
+import ./testing/samples/overlapping_albums {
+  changed_files, expect_all_as_at_first, in_each_mode, tags,
+}
+import ./testing/staff { Mode, album, note, text_of }
 
 const for_print = "Beaches for print"
 
@@ -75,7 +77,7 @@ test "a link that's renamed, or that the watcher has made, doesn't stop a remova
 }
 
 test "an earlier version's ledger tells a move from a removal" with scenarios {
-  coast.in_mode(:once, () => {
+  overlapping_albums.in_mode(:once, () => {
     ledger = "albums/{for_print}/.ledger"
     (before, some(_)) = text_of(ledger).cut_text(`,"ids"`) else panic("no such field")
     staff.write(ledger, before + "}")
@@ -93,7 +95,7 @@ test "an earlier version's ledger tells a move from a removal" with scenarios {
 
 test "a link can be moved over its twin at any moment" with scenarios {
   set_time_limit(120s)
-  coast.in_mode(:once, () => {
+  overlapping_albums.in_mode(:once, () => {
     staff.write("photos/fort.jpg.txt", "tags: beach, print, fort")
     _ = staff.meddle(() => move("Beaches/bay.jpg", "{for_print}/bay.jpg"))
     expect changed_files() == ["fort.jpg.txt"] and album("Beaches") == "bay.jpg cove.jpg fort.jpg"
@@ -110,7 +112,7 @@ const stages = "Inbox = inbox\nDraft = draft\nFinal = final"
 
 test "a move is granted even if another photo's link takes its old name" with scenarios {
   in_each_mode(mode => {
-    board.add_albums(stages)
+    beaches_and_forts.add_albums(stages)
     add_photo("a/IMG_1.jpg", "draft")
     add_photo("b/IMG_1.jpg", "inbox")
     add_photo("reef.jpg", "draft, inbox")
@@ -141,7 +143,7 @@ type Step = move(Place, Place) | save_file(Place)
 fn expect_tags_to_follow_links(steps: [Step]) {
   in_each_mode(mode => {
     // Each photo is known by the stage that it starts in. reef.jpg keeps any from being emptied.
-    board.add_albums(stages)
+    beaches_and_forts.add_albums(stages)
     add_photo("reef.jpg", "inbox, draft, final")
     for photo in Stage.all { add_photo("{photo.name}/IMG_1.jpg", photo.name) }
     mode.settle()
@@ -201,7 +203,7 @@ test "the same goes for longer shuffles" (steps: [Step; 8]) with scenarios {
 
 test "whatever fails, a move whose old name is taken isn't split" with scenarios {
   set_time_limit(120s)
-  coast.in_mode(:once, () => {
+  overlapping_albums.in_mode(:once, () => {
     to = each("Forts", for_print)
     move("Beaches/bay.jpg", "{to}/bay.jpg")
     staff.make_link("albums/Beaches/bay.jpg", "../../photos/cove.jpg")
@@ -214,7 +216,7 @@ test "whatever fails, a move whose old name is taken isn't split" with scenarios
 }
 
 test "a move whose old name is taken is undone in both albums, whichever is busy" with scenarios {
-  coast.in_mode(:watching, () => {
+  overlapping_albums.in_mode(:watching, () => {
     add_photo("reef.jpg", "beach")
     wait(12s)
     move("Beaches/reef.jpg", "{for_print}/reef.jpg")
@@ -278,7 +280,7 @@ test "a move is undone wherever its link goes astray, and whichever album is bus
 
 test "whatever fails, a move that has gone astray is undone" with scenarios {
   set_time_limit(120s)
-  coast.in_mode(:once, () => {
+  overlapping_albums.in_mode(:once, () => {
     move_astray("Forts")
     simulate(() => { _ = staff.run_once() })
     staff.recover()
@@ -289,7 +291,7 @@ test "whatever fails, a move that has gone astray is undone" with scenarios {
 
 test "a link can be moved to a hidden name at any moment" with scenarios {
   set_time_limit(120s)
-  coast.in_mode(:once, () => {
+  overlapping_albums.in_mode(:once, () => {
     add_photo("reef.jpg", "beach, fort")
     (link, to) = each(("Beaches/bay.jpg", "Forts"), ("Forts/fort.jpg", "Beaches"))
     _ = staff.meddle(() => move(link, "{to}/.odd.jpg"))
@@ -354,7 +356,7 @@ test "a link that only has a hidden name for a moment is moved as usual" with sc
 }
 
 test "a move isn't split if its album's line is out for a moment" with scenarios {
-  coast.in_mode(:watching, () => {
+  overlapping_albums.in_mode(:watching, () => {
     list = text_of("albums.txt")
     move("Beaches/bay.jpg", "{for_print}/bay.jpg")
     wait(3s)
@@ -370,7 +372,7 @@ test "a move isn't split if its album's line is out for a moment" with scenarios
 test "a move isn't split, whenever and however either album's line is briefly changed"
     with scenarios {
   set_time_limit(120s)
-  coast.in_mode(:watching, () => {
+  overlapping_albums.in_mode(:watching, () => {
     list = text_of("albums.txt")
     line = each("Beaches = beach", "Forts = fort")
     changed = list.replace(line, each("", "{line} or reef", "{line} or"))

@@ -1,7 +1,7 @@
 // The notes are read after the real main has failed to do what they're about.
 import server/scenarios { wait }
-import ./board { all_beaches, in_each_mode }
-import ./staff { album, note, text_of }
+import ./testing/samples/beaches_and_forts { all_beaches, in_each_mode }
+import ./testing/staff { album, note, text_of }
 
 test "a note doesn't say that a file has been moved until it has" with scenarios {
   in_each_mode(mode => {
@@ -56,7 +56,7 @@ fn Mishap.is_over(self) -> Bool {
 
 test "whatever fails, a note only reports what has been done" with scenarios {
   set_time_limit(120s)
-  board.in_mode(:once, () => {
+  beaches_and_forts.in_mode(:once, () => {
     mishap = each(Mishap.all)
     mishap.happen()
     simulate(() => { _ = staff.run_once() })

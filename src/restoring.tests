@@ -1,8 +1,10 @@
 // The library is backed up and restored, while the real main is watching and between its runs.
 import sim
 import server/scenarios
-import ./coast { changed_files, expect_all_as_at_first, in_each_mode, tags }
-import ./staff { Chore, Mode, album, note, text_of }
+import ./testing/samples/overlapping_albums {
+  changed_files, expect_all_as_at_first, in_each_mode, tags,
+}
+import ./testing/staff { Chore, Mode, album, note, text_of }
 
 fn edit_list(was: Str, now: Str) {
   staff.write("albums.txt", text_of("albums.txt").replace(was, now))
@@ -81,7 +83,7 @@ test "whatever has upset an album, and whatever its line is, it keeps no expired
 
 test "whatever fails, an album that was upset is cleared away" with scenarios {
   set_time_limit(120s)
-  coast.in_mode(:once, () => {
+  overlapping_albums.in_mode(:once, () => {
     Upset.stamp_lost.happen()
     edit_list("Beaches = beach\n", "")
     simulate(() => { _ = staff.run_once() })
@@ -126,7 +128,7 @@ test "a mistake that's taken back from a backup stays taken back" with scenarios
 }
 
 test "an earlier ledger doesn't untag a photo that had expired" with scenarios {
-  coast.in_mode(:once, () => {
+  overlapping_albums.in_mode(:once, () => {
     earlier = text_of(ledger)
     staff.write("photos/bay.jpg.txt", expired)
     staff.sync()
@@ -188,7 +190,7 @@ const max_operations = 500
 
 test "a ledger that was copied at any moment can be put back" with scenarios {
   set_time_limit(120s)
-  coast.in_mode(:once, () => {
+  overlapping_albums.in_mode(:once, () => {
     set_beach(:fort, true)
     operation = each(1..=max_operations)
     (_, copied) =
@@ -206,7 +208,7 @@ test "a ledger that was copied at any moment can be put back" with scenarios {
 
 test "whatever fails, the ledger from before that run can be put back" with scenarios {
   set_time_limit(120s)
-  coast.in_mode(:once, () => {
+  overlapping_albums.in_mode(:once, () => {
     earlier = text_of(ledger)
     for photo in Photo.all { set_beach(photo, photo is :fort) }
     simulate(() => { _ = staff.run_once() })

@@ -1,8 +1,8 @@
 // The staff write one tag in several ways.
 import json
 import server/scenarios { wait }
-import ./board { add_albums, all_beaches, changed_files, in_each_mode }
-import ./staff { album, text_of }
+import ./testing/samples/beaches_and_forts { add_albums, all_beaches, changed_files, in_each_mode }
+import ./testing/staff { album, text_of }
 
 test "a pasted definition keeps out the photos that it bars" with scenarios {
   in_each_mode(mode => {
@@ -71,7 +71,7 @@ test "single quotes make no tag by themselves, and don't join words" with scenar
 
 test "an album keeps a definition that only an earlier version allowed, and photos still expire"
     with scenarios {
-  board.in_mode(:once, () => {
+  beaches_and_forts.in_mode(:once, () => {
     definition = "beach and not {each("''", "“crowd", "big\u{a0}crowd", `"a “big” crowd"`)}"
     staff.write("albums.txt", "Beaches = {definition}\nForts = fort")
     ledger = text_of("albums/Beaches/.ledger")

@@ -1,7 +1,7 @@
 // The staff tidy up folders, both while the real main is watching and between runs with --once.
 import server/scenarios { main_host, wait }
 import ./main as program
-import ./staff { Mode, album, note, text_of }
+import ./testing/staff { Mode, album, note, text_of }
 
 const files: [(Str, [u8])] = [
   ("L/albums.txt", "Beaches = beach\nForts = fort\n"),

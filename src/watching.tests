@@ -1,7 +1,7 @@
 // These tests leave the real main running on a simulated machine, while the staff work.
 import server/scenarios { HostProcess, main_host, move_clock, start_command, wait }
 import ./main as program
-import ./staff { album, changed_files, expect_albums_as_at_first, note, text_of }
+import ./testing/staff { album, changed_files, expect_albums_as_at_first, note, text_of }
 
 // It's 09:00 UTC, which is 05:00 in the eastern Caribbean.
 fn while_watching(scene: fn(HostProcess)) {

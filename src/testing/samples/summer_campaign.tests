@@ -1,7 +1,7 @@
 // The library of a campaign that's about to end, for scenes that run the real main.
 import server/scenarios { HostProcess, wait }
-import ./main as program
-import ./staff { Mode, album, note, text_of }
+import ../../main as program
+import ../staff { Mode, album, note, text_of }
 
 pub const album_list = "Beaches = beach\nSummer = summer\nSummer 2 = summer\n"
 

@@ -1,17 +1,23 @@
-// A library in which one album is part of another, for scenes that run the real main.
+// A library of beaches and forts, for scenes that run the real main.
 import server/scenarios
-import ./main as program
-import ./staff { Mode, album, text_of }
+import ../../main as program
+import ../staff { Mode }
 
 const files: [(Str, [u8])] = [
-  ("L/albums.txt", "Beaches = beach\nBeaches for print = beach and print\nForts = fort\n"),
+  ("L/albums.txt", "Beaches = beach\nForts = fort\n"),
   ("L/photos/bay.jpg", "bay pixels"),
   ("L/photos/bay.jpg.txt", "tags: beach, print\n"),
   ("L/photos/cove.jpg", "cove pixels"),
   ("L/photos/cove.jpg.txt", "tags: beach, print\n"),
+  ("L/photos/crowd.jpg", "crowd pixels"),
+  ("L/photos/crowd.jpg.txt", "tags: beach, people\n"),
   ("L/photos/fort.jpg", "fort pixels"),
   ("L/photos/fort.jpg.txt", "tags: fort\n"),
+  ("L/photos/reef.jpg", "reef pixels"),
+  ("L/photos/reef.jpg.txt", "tags: beach, print\n"),
 ]
+
+pub const all_beaches = "bay.jpg cove.jpg crowd.jpg reef.jpg"
 
 // Runs a scene once the library has settled.
 pub fn in_mode(mode: Mode, scene: fn()) {
@@ -26,14 +32,9 @@ pub fn in_each_mode(scene: fn(Mode)) {
   in_mode(mode, () => scene(mode))
 }
 
-pub fn tags(photo: Str) -> Text { text_of("photos/{photo}.txt").trim_prefix("tags:").trim() }
+pub fn add_albums(lines: Str) {
+  staff.write("albums.txt", "{staff.text_of("albums.txt")}{lines}\n")
+}
 
 // The photos and tag files that aren't as they were at the start.
 pub fn changed_files() -> List<Text> { staff.changed_files(files) }
-
-pub fn expect_all_as_at_first() {
-  expect changed_files() == []
-  expect album("Beaches") == "bay.jpg cove.jpg"
-  expect album("Beaches for print") == "bay.jpg cove.jpg"
-  expect album("Forts") == "fort.jpg"
-}
