@@ -229,11 +229,7 @@ test "a link that was moved into a finished album's folder still comes back" wit
     take_out_summer()
 
     // Beaches doesn't settle until the folder has gone.
-    for number in 0..6 {
-      staff.write("albums/Beaches/.{number}", "")
-      wait(3s)
-    }
-
+    staff.keep_busy("Beaches", :saving_hidden_files)
     expect not staff.exists("albums/Summer.set-aside") and album("Beaches") == "bay.jpg"
     _ = scene.settle()
     expect album("Beaches") == "bay.jpg cove.jpg" and note("Beaches").contains("cove.jpg")

@@ -1,23 +1,7 @@
 // The staff drag links into folders inside other albums.
 import server/scenarios { main_host, wait }
 import ./testing/samples/beaches_and_forts { all_beaches, changed_files, in_each_mode, in_mode }
-import ./testing/staff { album, note, text_of }
-
-// Moves something within albums/, to a path whose folders may be new.
-fn drag(from: Str, to: Str) {
-  staff.make_folder("albums/{to.cut_last('/').0}")
-  staff.move("albums/{from}", "albums/{to}")
-}
-
-// Keeps an album from settling for 18 seconds, by renaming a link to each name in turn.
-fn keep_busy(name: Str, link: Str, other_name: Str) {
-  for _ in 0..3 {
-    for (from, to) in [(link, other_name), (other_name, link)] {
-      staff.move("albums/{name}/{from}", "albums/{name}/{to}")
-      wait(3s)
-    }
-  }
-}
+import ./testing/staff { add_albums, album, drag, keep_busy, note, text_of }
 
 fn expect_bay_to_be_back() {
   expect changed_files().is_empty()
@@ -39,7 +23,7 @@ test "a move into another album's folder is undone, and a removal beside it coun
 test "it's undone even if the folder is set aside long before the album settles" with scenarios {
   in_mode(:watching, () => {
     drag("Beaches/bay.jpg", "Forts/best/bay.jpg")
-    keep_busy("Beaches", "reef.jpg", "cover.jpg")
+    keep_busy("Beaches", :renaming_to_and_fro("reef.jpg", "cover.jpg"))
     expect staff.exists("albums/Forts.set-aside/best")
     wait(12s)
     expect_bay_to_be_back()
@@ -53,7 +37,7 @@ test "it's undone whichever album is busy, and the link can then be removed" wit
     (busy, link) = each(("Beaches", "reef.jpg"), ("Forts", "fort.jpg"))
 
     // While another link has its name, the missing one looks overwritten and not removed.
-    keep_busy(busy, link, "bay.jpg")
+    keep_busy(busy, :renaming_to_and_fro(link, "bay.jpg"))
     wait(12s)
     expect_bay_to_be_back()
 
@@ -65,7 +49,7 @@ test "it's undone whichever album is busy, and the link can then be removed" wit
 
 test "such a move adds no tag, and nor does a link that's added along with it" with scenarios {
   in_each_mode(mode => {
-    beaches_and_forts.add_albums("Quiet = not people")
+    add_albums("Quiet = not people")
     mode.settle()
     drag("Quiet/bay.jpg", "Beaches/best/bay.jpg")
     is_added = each(false, true)
@@ -92,7 +76,10 @@ test "a link that may be in another album's unreadable folder comes back" with s
       disk.denied = ["L/albums/Forts/best/private", "L/albums/Forts.set-aside/best/private"]
     })
 
-    if each(false, true) { keep_busy("Beaches", "reef.jpg", "cover.jpg") }
+    if each(false, true) {
+      keep_busy("Beaches", :renaming_to_and_fro("reef.jpg", "cover.jpg"))
+    }
+
     wait(12s)
     expect_bay_to_be_back()
   })
@@ -115,7 +102,7 @@ test "a link that was set aside earlier doesn't stop a later removal" with scena
     wait(12s)
     drag("Beaches/cove.jpg", "Forts/best/cove.jpg")
     staff.remove("albums/Beaches/bay.jpg")
-    keep_busy("Beaches", "reef.jpg", "cover.jpg")
+    keep_busy("Beaches", :renaming_to_and_fro("reef.jpg", "cover.jpg"))
     wait(12s)
     expect changed_files() == ["bay.jpg.txt"] and not staff.exists("albums/.moved-folders")
   })
@@ -124,7 +111,7 @@ test "a link that was set aside earlier doesn't stop a later removal" with scena
 test "the link comes back even if the record of its folder is spoiled" with scenarios {
   in_mode(:watching, () => {
     drag("Beaches/bay.jpg", "Forts/best/bay.jpg")
-    keep_busy("Beaches", "reef.jpg", "cover.jpg")
+    keep_busy("Beaches", :renaming_to_and_fro("reef.jpg", "cover.jpg"))
     record = "albums/.moved-folders"
     staff.remove(record)
     if each(true, false) { staff.write(record, "\{") } else { staff.make_folder(record) }

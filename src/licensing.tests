@@ -1,9 +1,9 @@
 // A library with clearances, in scenes that run the real main.
 import server/scenarios { move_clock, start_command, wait }
-import ./testing/samples/beaches_and_forts { add_albums }
+import ./testing/samples/beaches_and_forts
 import ./testing/samples/overlapping_albums
 import ./main as program
-import ./testing/staff { Mode, album, note, text_of }
+import ./testing/staff { Mode, add_albums, album, edit_list, note, text_of }
 
 const album_list = """
   clearances: print, web
@@ -51,10 +51,6 @@ fn pass_days(mode: Mode, days: Int) {
   move_clock(24h * days)
   wait(1m)
   mode.settle()
-}
-
-fn edit_list(was: Str, now: Str) {
-  staff.write("albums.txt", text_of("albums.txt").replace(was, now))
 }
 
 fn changed_files() -> List<Text> { staff.changed_files(files) }

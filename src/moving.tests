@@ -1,25 +1,12 @@
 // The staff move links between albums, in ways that leave less to see than a plain move does.
 import server/scenarios { wait }
-import ./testing/samples/beaches_and_forts
-import ./testing/samples/overlapping_albums {
-  changed_files, expect_all_as_at_first, in_each_mode, tags,
-}
-import ./testing/staff { Mode, album, note, text_of }
+import ./testing/samples/overlapping_albums { changed_files, expect_all_as_at_first, in_each_mode }
+import ./testing/staff { Mode, add_albums, add_photo, album, drag, keep_busy, note, tags, text_of }
 
 const for_print = "Beaches for print"
 
-fn move(from: Str, to: Str) { staff.move("albums/{from}", "albums/{to}") }
-
 fn has_notes() -> Bool {
   staff.names_in("albums").any(name => name.ends_with(".note.txt"))
-}
-
-// Keeps an album from settling for 18 seconds.
-fn keep_busy(name: Str) {
-  for number in 0..6 {
-    staff.write("albums/{name}/.{number}", "")
-    wait(3s)
-  }
 }
 
 // A plain removal still works afterward.
@@ -35,7 +22,7 @@ fn expect_bay_to_come_back(mode: Mode) {
 
 test "a move that can't leave the photo in an album that already had it is undone" with scenarios {
   in_each_mode(mode => {
-    move("Beaches/bay.jpg", "{for_print}/{each("bay.jpg", "bay (copy).jpg")}")
+    drag("Beaches/bay.jpg", "{for_print}/{each("bay.jpg", "bay (copy).jpg")}")
     expect_bay_to_come_back(mode)
   })
 }
@@ -43,7 +30,7 @@ test "a move that can't leave the photo in an album that already had it is undon
 test "a move into an album that had the photo can be clear, and a copy asks for nothing"
     with scenarios {
   in_each_mode(mode => {
-    move("{for_print}/bay.jpg", "Beaches/bay.jpg")
+    drag("{for_print}/bay.jpg", "Beaches/bay.jpg")
     mode.settle()
     expect tags("bay.jpg") == "beach"
 
@@ -68,7 +55,7 @@ test "a second link doesn't bring back a tag or a date that has been edited" wit
 
 test "a link that's renamed, or that the watcher has made, doesn't stop a removal" with scenarios {
   in_each_mode(mode => {
-    move("{for_print}/bay.jpg", "{for_print}/cover.jpg")
+    drag("{for_print}/bay.jpg", "{for_print}/cover.jpg")
     staff.remove("albums/Beaches/bay.jpg")
     staff.write("photos/bay.jpg.txt", "tags: beach, print, fort")
     mode.settle()
@@ -82,7 +69,7 @@ test "an earlier version's ledger tells a move from a removal" with scenarios {
     (before, some(_)) = text_of(ledger).cut_text(`,"ids"`) else panic("no such field")
     staff.write(ledger, before + "}")
     wait(1s)
-    move("Beaches/bay.jpg", "{for_print}/bay.jpg")
+    drag("Beaches/bay.jpg", "{for_print}/bay.jpg")
     staff.sync()
     expect_all_as_at_first()
 
@@ -97,28 +84,22 @@ test "a link can be moved over its twin at any moment" with scenarios {
   set_time_limit(120s)
   overlapping_albums.in_mode(:once, () => {
     staff.write("photos/fort.jpg.txt", "tags: beach, print, fort")
-    _ = staff.meddle(() => move("Beaches/bay.jpg", "{for_print}/bay.jpg"))
+    _ = staff.meddle(() => drag("Beaches/bay.jpg", "{for_print}/bay.jpg"))
     expect changed_files() == ["fort.jpg.txt"] and album("Beaches") == "bay.jpg cove.jpg fort.jpg"
   })
-}
-
-fn add_photo(photo: Str, with_tags: Str) {
-  if photo.cut('/') is (folder, some(_)) { staff.make_folder("photos/{folder}") }
-  staff.write("photos/{photo}", "pixels")
-  staff.write("photos/{photo}.txt", "tags: {with_tags}\n")
 }
 
 const stages = "Inbox = inbox\nDraft = draft\nFinal = final"
 
 test "a move is granted even if another photo's link takes its old name" with scenarios {
   in_each_mode(mode => {
-    beaches_and_forts.add_albums(stages)
+    add_albums(stages)
     add_photo("a/IMG_1.jpg", "draft")
     add_photo("b/IMG_1.jpg", "inbox")
     add_photo("reef.jpg", "draft, inbox")
     mode.settle()
-    move("Draft/IMG_1.jpg", "Final/IMG_1.jpg")
-    move("Inbox/IMG_1.jpg", "Draft/IMG_1.jpg")
+    drag("Draft/IMG_1.jpg", "Final/IMG_1.jpg")
+    drag("Inbox/IMG_1.jpg", "Draft/IMG_1.jpg")
     mode.settle()
     expect tags("a/IMG_1.jpg") == "final" and tags("b/IMG_1.jpg") == "draft"
     expect album("Draft") == "IMG_1.jpg>b/IMG_1.jpg reef.jpg" and not has_notes()
@@ -143,7 +124,7 @@ type Step = move(Place, Place) | save_file(Place)
 fn expect_tags_to_follow_links(steps: [Step]) {
   in_each_mode(mode => {
     // Each photo is known by the stage that it starts in. reef.jpg keeps any from being emptied.
-    beaches_and_forts.add_albums(stages)
+    add_albums(stages)
     add_photo("reef.jpg", "inbox, draft, final")
     for photo in Stage.all { add_photo("{photo.name}/IMG_1.jpg", photo.name) }
     mode.settle()
@@ -152,12 +133,12 @@ fn expect_tags_to_follow_links(steps: [Step]) {
     for step in steps {
       match step {
         :move(from, to) => if held.swap_remove(from) is some(moved) {
-          move(from.path(), to.path())
+          drag(from.path(), to.path())
           held[to] = moved
         }
         :save_file(place) => {
           staff.write("albums/mine.jpg", "pixels")
-          move("mine.jpg", place.path())
+          drag("mine.jpg", place.path())
           held[place] = none
         }
       }
@@ -205,7 +186,7 @@ test "whatever fails, a move whose old name is taken isn't split" with scenarios
   set_time_limit(120s)
   overlapping_albums.in_mode(:once, () => {
     to = each("Forts", for_print)
-    move("Beaches/bay.jpg", "{to}/bay.jpg")
+    drag("Beaches/bay.jpg", "{to}/bay.jpg")
     staff.make_link("albums/Beaches/bay.jpg", "../../photos/cove.jpg")
     for name in ["Beaches", to] { staff.flush("albums/{name}") }
     simulate(() => { _ = staff.run_once() })
@@ -219,9 +200,9 @@ test "a move whose old name is taken is undone in both albums, whichever is busy
   overlapping_albums.in_mode(:watching, () => {
     add_photo("reef.jpg", "beach")
     wait(12s)
-    move("Beaches/reef.jpg", "{for_print}/reef.jpg")
-    move("Beaches/cove.jpg", "Beaches/reef.jpg")
-    keep_busy(each("Beaches", for_print))
+    drag("Beaches/reef.jpg", "{for_print}/reef.jpg")
+    drag("Beaches/cove.jpg", "Beaches/reef.jpg")
+    keep_busy(each("Beaches", for_print), :saving_hidden_files)
     wait(12s)
     expect tags("reef.jpg") == "beach" and changed_files().is_empty()
     for name in ["Beaches", for_print] { expect note(name).contains("reef.jpg was removed from") }
@@ -232,7 +213,7 @@ test "a move whose old name is taken is undone in both albums, whichever is busy
 test "a move to a hidden name, or by a link to the old link, is undone" with scenarios {
   in_each_mode(mode => {
     if each(true, false) {
-      move("Beaches/bay.jpg", "Forts/.bay.jpg")
+      drag("Beaches/bay.jpg", "Forts/.bay.jpg")
     } else {
       staff.make_link("albums/Forts/bay.jpg", "../Beaches/bay.jpg")
       staff.remove("albums/Beaches/bay.jpg")
@@ -271,7 +252,7 @@ test "a move is undone wherever its link goes astray, and whichever album is bus
     to = each("Forts", for_print)
     move_astray(to)
     if each(false, true) { staff.remove("albums/{to}/.ledger") }
-    if mode is :watching { keep_busy(each("Beaches", to)) }
+    if mode is :watching { keep_busy(each("Beaches", to), :saving_hidden_files) }
     mode.settle()
     expect_no_stray_in(to)
     expect_bay_to_come_back(mode)
@@ -294,7 +275,7 @@ test "a link can be moved to a hidden name at any moment" with scenarios {
   overlapping_albums.in_mode(:once, () => {
     add_photo("reef.jpg", "beach, fort")
     (link, to) = each(("Beaches/bay.jpg", "Forts"), ("Forts/fort.jpg", "Beaches"))
-    _ = staff.meddle(() => move(link, "{to}/.odd.jpg"))
+    _ = staff.meddle(() => drag(link, "{to}/.odd.jpg"))
     expect changed_files().is_empty() and staff.exists("albums/{link}")
     expect_no_stray_in(to)
   })
@@ -302,7 +283,7 @@ test "a link can be moved to a hidden name at any moment" with scenarios {
 
 test "the photo's other changes are undone along with a move that has gone astray" with scenarios {
   in_each_mode(mode => {
-    move("Beaches/bay.jpg", "{for_print}/.odd.jpg")
+    drag("Beaches/bay.jpg", "{for_print}/.odd.jpg")
     if each(true, false) {
       staff.remove("albums/{for_print}/bay.jpg")
     } else {
@@ -316,7 +297,7 @@ test "the photo's other changes are undone along with a move that has gone astra
 
 test "if all of an album's links go astray, its note names each" with scenarios {
   in_each_mode(mode => {
-    for link in ["bay.jpg", "cove.jpg"] { move("Beaches/{link}", "Forts/.odd {link}") }
+    for link in ["bay.jpg", "cove.jpg"] { drag("Beaches/{link}", "Forts/.odd {link}") }
     expect_bay_to_come_back(mode)
     expect note("Beaches").contains("cove.jpg")
     expect_no_stray_in("Forts")
@@ -327,7 +308,7 @@ test "a link to the old link doesn't tag another photo that's moved to its name"
   in_each_mode(mode => {
     staff.make_link("albums/Forts/odd.jpg", "../Beaches/bay.jpg")
     wait(1s)
-    move(each("Beaches/cove.jpg", "{for_print}/cove.jpg"), "Beaches/bay.jpg")
+    drag(each("Beaches/cove.jpg", "{for_print}/cove.jpg"), "Beaches/bay.jpg")
     mode.settle()
     expect album("Forts") == "fort.jpg" and not tags("cove.jpg").contains("fort")
     expect tags("bay.jpg") == "beach, print" and note("Beaches").contains("bay.jpg")
@@ -347,9 +328,9 @@ test "a hidden link that has settled is left alone, and doesn't stop a removal" 
 
 test "a link that only has a hidden name for a moment is moved as usual" with scenarios {
   in_each_mode(mode => {
-    move("Beaches/bay.jpg", "Forts/.bay.jpg")
+    drag("Beaches/bay.jpg", "Forts/.bay.jpg")
     wait(2s)
-    move("Forts/.bay.jpg", "Forts/bay.jpg")
+    drag("Forts/.bay.jpg", "Forts/bay.jpg")
     mode.settle()
     expect tags("bay.jpg") == "print, fort" and not has_notes()
   })
@@ -358,7 +339,7 @@ test "a link that only has a hidden name for a moment is moved as usual" with sc
 test "a move isn't split if its album's line is out for a moment" with scenarios {
   overlapping_albums.in_mode(:watching, () => {
     list = text_of("albums.txt")
-    move("Beaches/bay.jpg", "{for_print}/bay.jpg")
+    drag("Beaches/bay.jpg", "{for_print}/bay.jpg")
     wait(3s)
     staff.write("albums.txt", list + "# campaigns\n")
     wait(3s)
@@ -377,7 +358,7 @@ test "a move isn't split, whenever and however either album's line is briefly ch
     line = each("Beaches = beach", "Forts = fort")
     changed = list.replace(line, each("", "{line} or reef", "{line} or"))
     (start, length) = (each(0..8), each(1, 3))
-    move("Beaches/bay.jpg", "Forts/bay.jpg")
+    drag("Beaches/bay.jpg", "Forts/bay.jpg")
     for second in 0..12 {
       staff.write("albums.txt", if start <= second < start + length { changed } else { list })
       wait(1s)

@@ -1,14 +1,8 @@
 // The library is backed up and restored, while the real main is watching and between its runs.
 import sim
 import server/scenarios
-import ./testing/samples/overlapping_albums {
-  changed_files, expect_all_as_at_first, in_each_mode, tags,
-}
-import ./testing/staff { Chore, Mode, album, note, text_of }
-
-fn edit_list(was: Str, now: Str) {
-  staff.write("albums.txt", text_of("albums.txt").replace(was, now))
-}
+import ./testing/samples/overlapping_albums { changed_files, expect_all_as_at_first, in_each_mode }
+import ./testing/staff { Chore, Mode, album, edit_list, note, tags, text_of }
 
 const expired = "tags: beach, print\nuntil: 2020-01-01\n"
 

@@ -1,8 +1,8 @@
 // The staff write one tag in several ways.
 import json
 import server/scenarios { wait }
-import ./testing/samples/beaches_and_forts { add_albums, all_beaches, changed_files, in_each_mode }
-import ./testing/staff { album, text_of }
+import ./testing/samples/beaches_and_forts { all_beaches, changed_files, in_each_mode }
+import ./testing/staff { add_albums, album, text_of }
 
 test "a pasted definition keeps out the photos that it bars" with scenarios {
   in_each_mode(mode => {
@@ -30,11 +30,7 @@ test "a tag that's quoted in a tag file bars its photo, and can be taken off" wi
 test "each spelling matches and is kept, and an added tag has the definition's" with scenarios {
   in_each_mode(mode => {
     tags = [("a", "St John’s"), ("b", "st  johns"), ("c", "St\u{a0}John's"), ("d", "St. John's")]
-    for (name, tag) in tags {
-      staff.write("photos/{name}.jpg", "pixels")
-      staff.write("photos/{name}.jpg.txt", "tags: {tag}\n")
-    }
-
+    for (name, tag) in tags { staff.add_photo("{name}.jpg", tag) }
     add_albums("Town = “St John's”")
     mode.settle()
     expect album("Town") == "a.jpg b.jpg c.jpg" and changed_files().is_empty()

@@ -1,7 +1,7 @@
 // The staff tidy up folders, both while the real main is watching and between runs with --once.
 import server/scenarios { main_host, wait }
 import ./main as program
-import ./testing/staff { Mode, album, note, text_of }
+import ./testing/staff { Mode, add_photo, album, drag, note, text_of }
 
 const files: [(Str, [u8])] = [
   ("L/albums.txt", "Beaches = beach\nForts = fort\n"),
@@ -38,12 +38,6 @@ fn changed_files(folder: Str = "new") -> List<Text> {
   })
 }
 
-// Moves a link within Beaches, to a path whose folders may be new.
-fn drag(name: Str, to: Str) {
-  if to.cut_last('/') is (folder, some(_)) { staff.make_folder("albums/Beaches/{folder}") }
-  staff.move("albums/Beaches/{name}", "albums/Beaches/{to}")
-}
-
 fn put_back(photo: Str) -> Text {
   "The link to {photo} was moved into a folder, so it has been put back. Its tags weren't changed."
 }
@@ -52,7 +46,7 @@ test "links that are sorted into a folder come back, and the note names them" wi
   in_each_mode(mode => {
     names = ["bay.jpg", "cove.jpg", "reef.jpg"]
     moved = each(2, 3)
-    for name in names[..moved] { drag(name, "best/{name}") }
+    for name in names[..moved] { drag("Beaches/{name}", "Beaches/best/{name}") }
     mode.settle()
     expect changed_files().is_empty() and album("Beaches") == all_beaches
     expect staff.exists("albums/Beaches.set-aside/best/bay.jpg")
@@ -67,7 +61,7 @@ test "links that are sorted into a folder come back, and the note names them" wi
 test "a link that's renamed into a deep folder comes back, and a removal beside it counts"
     with scenarios {
   in_each_mode(mode => {
-    drag("bay.jpg", "best/print/cover.jpg")
+    drag("Beaches/bay.jpg", "Beaches/best/print/cover.jpg")
     staff.remove("albums/Beaches/cove.jpg")
     mode.settle()
     expect changed_files() == ["new/cove.jpg.txt"]
@@ -89,7 +83,7 @@ test "a link in a folder adds no tag" with scenarios {
 
 test "a link that's moved into a hidden folder has been removed" with scenarios {
   in_each_mode(mode => {
-    drag("bay.jpg", each(".trash/bay.jpg", "best/.trash/bay.jpg"))
+    drag("Beaches/bay.jpg", "Beaches/{each(".trash", "best/.trash")}/bay.jpg")
     mode.settle()
     expect text_of("photos/new/bay.jpg.txt") == "tags: print\n"
     expect album("Beaches") == "cove.jpg>new/cove.jpg reef.jpg>new/reef.jpg"
@@ -98,7 +92,7 @@ test "a link that's moved into a hidden folder has been removed" with scenarios 
 
 test "a link that's given a hidden name comes back, and can then be removed" with scenarios {
   in_each_mode(mode => {
-    drag("bay.jpg", ".bay.jpg")
+    drag("Beaches/bay.jpg", "Beaches/.bay.jpg")
     mode.settle()
     expect changed_files().is_empty() and album("Beaches") == all_beaches
     expect not staff.exists("albums/Beaches/.bay.jpg")
@@ -151,7 +145,7 @@ test "however links are moved about in their album, no tag changes" (shuffles: [
     var paths = Map.of(Beach.all, photo => (photo, "{photo.name}.jpg"))
     for at, Shuffle { photo, to, is_renamed, is_rewritten } in shuffles {
       path = if is_renamed { "{to.prefix}{at}.jpg" } else { "{to.prefix}{photo.name}.jpg" }
-      drag(paths[photo], path)
+      drag("Beaches/{paths[photo]}", "Beaches/{path}")
       paths[photo] = path
       if is_rewritten and to is not :top {
         staff.remove("albums/Beaches/{path}")
@@ -178,21 +172,13 @@ test "however links are moved about in their album, no tag changes" (shuffles: [
 
 test "a link that may be in a folder that can't be read comes back" with scenarios {
   in_each_mode(mode => {
-    drag("bay.jpg", "best/private/bay.jpg")
+    drag("Beaches/bay.jpg", "Beaches/best/private/bay.jpg")
     main_host().edit_disk(disk => disk.denied = ["L/albums/Beaches/best/private"])
     mode.settle()
     expect changed_files().is_empty() and album("Beaches") == all_beaches
     expect note("Beaches").contains("new/bay.jpg may have been moved into a folder")
   })
 }
-
-fn add_beach(folder: Str, name: Str) {
-  staff.make_folder("photos/{folder}")
-  staff.write("photos/{folder}/{name}", "more pixels")
-  staff.write("photos/{folder}/{name}.txt", "tags: beach\n")
-}
-
-fn add_another_bay() { add_beach("new/x", "bay.jpg") }
 
 test "renaming a folder of photos keeps their links' names" with scenarios {
   in_each_mode(mode => {
@@ -235,7 +221,7 @@ test "photos that swap places keep their own tags" with scenarios {
 
 test "photos that move together are numbered as when an album is first filled" with scenarios {
   in_each_mode(mode => {
-    add_another_bay()
+    add_photo("new/x/bay.jpg", "beach")
     mode.settle()
     links = "bay (2).jpg>new/x/bay.jpg {all_beaches}"
     expect album("Beaches") == links
@@ -248,7 +234,7 @@ test "photos that move together are numbered as when an album is first filled" w
 
 test "a numbered link keeps its name when the plain one goes" with scenarios {
   in_each_mode(mode => {
-    add_another_bay()
+    add_photo("new/x/bay.jpg", "beach")
     mode.settle()
     staff.write("photos/new/bay.jpg.txt", "tags: print\n")
     mode.settle()
@@ -263,7 +249,7 @@ test "a new link gets the name of one that was removed while the watcher was sto
   in_library(() => {
     staff.sync()
     staff.remove("albums/Beaches/bay.jpg")
-    add_another_bay()
+    add_photo("new/x/bay.jpg", "beach")
     _watcher = mode.start()
     expect text_of("photos/new/bay.jpg.txt") == "tags: print\n"
     expect album("Beaches") == all_beaches.replace("new/bay", "new/x/bay")
@@ -275,7 +261,7 @@ test "a new link gets the name of one that a removal from another album takes ou
     staff.write("albums.txt", "Beaches = beach\nWater = beach or reef\n")
     mode.settle()
     staff.remove("albums/Beaches/bay.jpg")
-    add_another_bay()
+    add_photo("new/x/bay.jpg", "beach")
     mode.settle()
     expect album("Water") == all_beaches.replace("new/bay", "new/x/bay")
   })
@@ -287,7 +273,7 @@ test "a new link waits for a removal that can't be decided yet" with scenarios {
     mode.settle()
     staff.make_folder("albums/.undoing")
     staff.remove("albums/Beaches/bay.jpg")
-    add_another_bay()
+    add_photo("new/x/bay.jpg", "beach")
     if mode is :watching { wait(12s) } else { expect staff.run_once().exit_code == 1 }
     expect album("Water") == all_beaches
 
@@ -317,7 +303,7 @@ test "whatever changes at once, new links get the lowest free names" (fates: [Fa
   in_each_mode(mode => {
     staff.write("albums.txt", "Beaches = beach\nWater = beach or reef\n")
     for at, fate in fates {
-      if fate is not :arrives { add_beach("{at}", "x.jpg") }
+      if fate is not :arrives { add_photo("{at}/x.jpg", "beach") }
     }
 
     mode.settle()
@@ -325,11 +311,11 @@ test "whatever changes at once, new links get the lowest free names" (fates: [Fa
     for at, fate in fates {
       match fate {
         :stays => {}
-        :arrives => add_beach("{at}", "x.jpg")
+        :arrives => add_photo("{at}/x.jpg", "beach")
         :moves => staff.move("photos/{at}", "photos/moved{at}")
         :is_untagged => staff.write("photos/{at}/x.jpg.txt", "tags:\n")
         :is_unlinked => staff.remove("albums/Beaches/{before[0]["{at}/x.jpg"]}")
-        :is_sorted_away => drag(before[0]["{at}/x.jpg"], "best/{at}.jpg")
+        :is_sorted_away => drag("Beaches/{before[0]["{at}/x.jpg"]}", "Beaches/best/{at}.jpg")
       }
     }
 
@@ -349,7 +335,7 @@ test "a link to another album's link doesn't tag the next photo to get that name
   in_each_mode(mode => {
     staff.make_link("albums/Forts/bay.jpg", "/here/L/albums/Beaches/bay.jpg")
     wait(1s)
-    add_another_bay()
+    add_photo("new/x/bay.jpg", "beach")
     staff.write("photos/new/bay.jpg.txt", "tags: beach\nuntil: 2027-02-28\n")
     mode.settle()
     expect text_of("photos/new/x/bay.jpg.txt") == "tags: beach\n" and album("Forts") == "fort.jpg"
@@ -366,7 +352,7 @@ test "a link by way of other links only ever tags the photo that it first led to
     }
 
     wait(1s)
-    add_another_bay()
+    add_photo("new/x/bay.jpg", "beach")
     fate = each(Fate.stays, Fate.moves, Fate.is_untagged)
     if fate is :is_untagged { staff.write("photos/new/bay.jpg.txt", "tags: print\n") }
     if fate is :moves {

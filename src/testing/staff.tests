@@ -155,6 +155,46 @@ pub fn add_link(name: Str, photo: Str) {
   make_link("albums/{name}/{file_name else photo}", "../../photos/{photo}")
 }
 
+// Moves something within albums/, to a path whose folders may be new.
+pub fn drag(from: Str, to: Str) {
+  (folder, _) = to.cut_last('/')
+  if not exists("albums/{folder}") { make_folder("albums/{folder}") }
+  move("albums/{from}", "albums/{to}")
+}
+
+// The ways to disturb an album that ask for no tag edit.
+pub type Activity = saving_hidden_files | renaming_to_and_fro(link: Text, other_name: Text)
+
+// Keeps an album from settling for 18 seconds.
+pub fn keep_busy(name: Str, activity: Activity) {
+  for step in 0..6 {
+    match activity {
+      :saving_hidden_files => write("albums/{name}/.{step}", "")
+      :renaming_to_and_fro(link, other_name) => {
+        (from, to) = if step % 2 == 0 { (link, other_name) } else { (other_name, link) }
+        move("albums/{name}/{from}", "albums/{name}/{to}")
+      }
+    }
+
+    wait(3s)
+  }
+}
+
+pub fn add_photo(photo: Str, with_tags: Str) {
+  if photo.cut_last('/') is (folder, some(_)) { make_folder("photos/{folder}") }
+  write("photos/{photo}", "pixels")
+  write("photos/{photo}.txt", "tags: {with_tags}\n")
+}
+
+// What follows `tags:` in a tag file that has no other line.
+pub fn tags(photo: Str) -> Text { text_of("photos/{photo}.txt").trim_prefix("tags:").trim() }
+
+pub fn add_albums(lines: Str) { write("albums.txt", "{text_of("albums.txt")}{lines}\n") }
+
+pub fn edit_list(was: Str, now: Str) {
+  write("albums.txt", text_of("albums.txt").replace(was, now))
+}
+
 const max_operations = 500
 
 // Runs the program, has the staff act before one of its file operations, and runs it again. Returns

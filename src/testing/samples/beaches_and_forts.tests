@@ -32,9 +32,5 @@ pub fn in_each_mode(scene: fn(Mode)) {
   in_mode(mode, () => scene(mode))
 }
 
-pub fn add_albums(lines: Str) {
-  staff.write("albums.txt", "{staff.text_of("albums.txt")}{lines}\n")
-}
-
 // The photos and tag files that aren't as they were at the start.
 pub fn changed_files() -> List<Text> { staff.changed_files(files) }

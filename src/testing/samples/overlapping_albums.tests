@@ -1,7 +1,7 @@
 // A library in which one album is part of another, for scenes that run the real main.
 import server/scenarios
 import ../../main as program
-import ../staff { Mode, album, text_of }
+import ../staff { Mode, album }
 
 const files: [(Str, [u8])] = [
   ("L/albums.txt", "Beaches = beach\nBeaches for print = beach and print\nForts = fort\n"),
@@ -25,8 +25,6 @@ pub fn in_each_mode(scene: fn(Mode)) {
   mode = each(Mode.all)
   in_mode(mode, () => scene(mode))
 }
-
-pub fn tags(photo: Str) -> Text { text_of("photos/{photo}.txt").trim_prefix("tags:").trim() }
 
 // The photos and tag files that aren't as they were at the start.
 pub fn changed_files() -> List<Text> { staff.changed_files(files) }
