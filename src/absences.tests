@@ -1,5 +1,6 @@
 import server/scenarios { start_command, wait }
 import ./testing/samples/summer_campaign { expect_whole, in_mode, put_summer_back, take_out_summer }
+import ./testing/runs { run_once, sync }
 import ./testing/staff { album }
 
 test "an album is finished once a sound list has been without it for long enough" {
@@ -52,11 +53,11 @@ test "an album that had begun to go stays as it is while the list has a mistake"
     ledger = staff.text_of("albums/Summer/.ledger")
     staff.write("albums/Summer/.ledger", ledger.replace(`"definition":"summer"`, `"definition":""`))
     take_out_summer("oops")
-    expect staff.run_once().exit_code == 1
+    expect run_once().exit_code == 1
     expect_whole("Summer")
 
     take_out_summer()
-    staff.sync()
+    sync()
     expect album("Summer") == "(missing)"
   })
 }

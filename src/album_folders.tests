@@ -3,7 +3,8 @@
 import server/scenarios { main_host, move_clock, power_loss, start_command, wait }
 import ./ledgers { Doubt }
 import ./main as program
-import ./testing/staff { album, changed_files, meddle, note, recover, sync, text_of }
+import ./testing/runs { meddle, recover, run_with_faults_on_one_day, sync }
+import ./testing/staff { album, changed_files, note, text_of }
 
 const fort_tags = "tags: beach, print\n"
 
@@ -26,17 +27,12 @@ fn expect_work_done_and_no_tags_changed() {
   expect text_of("photos/town/fort.jpg.txt") == fort_tags
 }
 
-// A jump in the date is left out, since it rightly changes what the albums should hold.
-fn run_with_faults() {
-  simulate(except: [:clock_jump], () => { _ = staff.run_once() })
-}
-
 test "whatever fails, the watcher's own changes alter no tags" with scenarios {
   set_time_limit(120s)
   with_work_to_do(() => {
     // A link that was half taken out would now be asking for its tags back.
     staff.write("photos/bay.jpg.txt", "tags: beach\n")
-    run_with_faults()
+    run_with_faults_on_one_day()
     expect text_of("photos/bay.jpg.txt") == "tags: beach\n"
     sync()
     expect text_of("photos/bay.jpg.txt") == "tags: beach\n"
@@ -52,7 +48,7 @@ test "whatever fails, a deleted album comes back and a real file is kept" with s
   with_work_to_do(() => {
     staff.remove("albums/Beaches")
     staff.write("albums/Print/mine.jpg", "mine")
-    run_with_faults()
+    run_with_faults_on_one_day()
     recover()
     expect_work_done_and_no_tags_changed()
     expect text_of("albums/Print.set-aside/mine.jpg") == "mine"
@@ -63,7 +59,7 @@ test "whatever fails, a removal is either made or explained" with scenarios {
   set_time_limit(120s)
   with_work_to_do(() => {
     staff.remove("albums/Beaches/dunes.jpg")
-    run_with_faults()
+    run_with_faults_on_one_day()
     recover()
     if text_of("photos/dunes.jpg.txt") == "tags:\n" {
       expect album("Beaches") == "bay.jpg fort.jpg>town/fort.jpg"
@@ -78,7 +74,7 @@ test "whatever fails, half of a refused move isn't granted" with scenarios {
   set_time_limit(120s)
   with_work_to_do(() => {
     staff.move("albums/Beaches/dunes.jpg", "albums/Print/dunes.jpg")
-    run_with_faults()
+    run_with_faults_on_one_day()
     recover()
     expect_work_done_and_no_tags_changed()
   })
@@ -100,7 +96,7 @@ test "whatever fails, a move is undone in both albums if it's undone where it ar
   set_time_limit(120s)
   with_work_to_do(() => {
     move_into_doubt(each(Doubt.all))
-    run_with_faults()
+    run_with_faults_on_one_day()
     recover()
     expect_work_done_and_no_tags_changed()
     expect note("Beaches").contains("dunes.jpg was removed")
@@ -226,7 +222,7 @@ test "whatever fails, all of an album's links can be removed afterward" with sce
   set_time_limit(120s)
   with_work_to_do(() => {
     make_removals_clear()
-    run_with_faults()
+    run_with_faults_on_one_day()
     remove_all_if_several("Print")
     recover()
     expect_work_done_and_no_tags_changed()
@@ -319,7 +315,7 @@ test "whatever fails, a link that was moved into a folder comes back" with scena
   with_work_to_do(() => {
     staff.make_folder("albums/Beaches/best")
     staff.move("albums/Beaches/dunes.jpg", "albums/Beaches/best/dunes.jpg")
-    run_with_faults()
+    run_with_faults_on_one_day()
     has_left = has_left_beaches("dunes.jpg")
     recover()
     expect_work_done_and_no_tags_changed()
@@ -336,7 +332,7 @@ test "whatever fails, moving photos alters no tags and keeps their links' names"
       staff.move("photos/bay.jpg{suffix}", "photos/city/bay.jpg{suffix}")
     }
 
-    run_with_faults()
+    run_with_faults_on_one_day()
     recover()
     expect album("Beaches") == "bay.jpg>city/bay.jpg dunes.jpg fort.jpg>city/fort.jpg"
     expect album("Print") == "bay.jpg>city/bay.jpg fort.jpg>city/fort.jpg"
@@ -379,7 +375,7 @@ test "whatever fails, a link that's put back or rewritten keeps its name" with s
     staff.remove("albums/Beaches/bay.jpg")
     staff.make_link("albums/Beaches/front.jpg", "/here/L/photos/bay.jpg")
     staff.flush("albums/Beaches")  // Or a power cut could lose that link, and keep the removal.
-    run_with_faults()
+    run_with_faults_on_one_day()
     links: List<Text> = [
       if has_left_beaches("dunes.jpg") { "dunes.jpg" } else { "cover.jpg>dunes.jpg" },
       if has_left_beaches("bay.jpg") { "bay.jpg" } else { "front.jpg>bay.jpg" },
@@ -400,7 +396,7 @@ test "whatever fails, a link that was moved into another album's folder comes ba
     // Beaches is updated first, so the folder goes before the link is back.
     staff.make_folder("albums/Beaches/best")
     staff.move("albums/Print/bay.jpg", "albums/Beaches/best/bay.jpg")
-    run_with_faults()
+    run_with_faults_on_one_day()
     recover()
     expect_work_done_and_no_tags_changed()
 
@@ -448,7 +444,7 @@ test "whatever fails, a folder counts in an album whose line has a mistake" with
     staff.write("albums.txt", "{list} and")
     staff.make_folder("albums/Print/best")
     staff.move("albums/Beaches/dunes.jpg", "albums/Print/best/dunes.jpg")
-    run_with_faults()
+    run_with_faults_on_one_day()
     staff.write("albums.txt", list)
     recover()
     expect_work_done_and_no_tags_changed()

@@ -1,6 +1,7 @@
 // The staff drag links into folders inside other albums.
 import server/scenarios { main_host, wait }
 import ./testing/samples/beaches_and_forts { all_beaches, changed_files, in_each_mode, in_mode }
+import ./testing/runs { run_once }
 import ./testing/staff { add_albums, album, drag, keep_busy, note, text_of }
 
 fn expect_bay_to_be_back() {
@@ -91,7 +92,7 @@ test "a link that ends up in a hidden folder, or in no album, has been removed" 
     wait(2s)
     folder = each("Forts/.trash", "Forts/best/.trash", "Forts.set-aside/old", "Other/best")
     drag("Forts/best/bay.jpg", "{folder}/bay.jpg")
-    if mode is :watching { wait(12s) } else { _ = staff.run_once() }
+    if mode is :watching { wait(12s) } else { _ = run_once() }
     expect text_of("photos/bay.jpg.txt") == "tags: print\n"
   })
 }

@@ -3,7 +3,8 @@
 import sim
 import server/scenarios
 import ./testing/samples/summer_campaign { expect_summer_gone, put_summer_back, take_out_summer }
-import ./testing/staff { album, recover, sync, text_of }
+import ./testing/runs { recover, run_once, run_with_faults, run_with_pause, sync }
+import ./testing/staff { album, text_of }
 
 // Summer's line has been taken out, and the next run has some of everything to clear away.
 fn with_summer_ending(scene: fn()) {
@@ -17,16 +18,12 @@ fn with_summer_ending(scene: fn()) {
   })
 }
 
-fn run_with_faults() {
-  simulate(() => { _ = staff.run_once() })
-}
-
 test "if it's killed or the disk fails, the next run finishes clearing an album away"
     with scenarios {
   set_time_limit(120s)
   with_summer_ending(() => {
     staff.make_folder("albums/Drafts")
-    simulate(except: [:power_loss], () => { _ = staff.run_once() })
+    run_with_faults(except: [:power_loss])
     sync()
     expect staff.exists("albums/Drafts")
     staff.remove("albums/Drafts")
@@ -60,31 +57,22 @@ test "whatever fails, a photo is kept, and another album's link comes back" with
     staff.write("albums/Summer/new/mine.jpg", "mine")
     staff.move("albums/Beaches/cove.jpg", "albums/Summer/new/cove.jpg")
     run_with_faults()
-    expect staff.run_once().exit_code == 1
+    expect run_once().exit_code == 1
     expect text_of("albums/Summer.set-aside/new/mine.jpg") == "mine"
     expect album("Beaches") == "bay.jpg cove.jpg" and album("Summer.set-aside") == "new!"
   })
 }
-
-const max_operations = 500
 
 test "a photo that's dropped in at any moment is kept, and problems.txt says where" with scenarios {
   set_time_limit(120s)
   with_summer_ending(() => {
     staff.write("mine.jpg", "mine")
     (folder, name) = each(("Summer", "mine.jpg"), ("Summer.set-aside/best/old", "bay.jpg"))
-    operation = each(1..=max_operations)
-    (_, acted) = sim.pause_at_file_operation(
-      operation,
-      1m,
-      () => staff.run_once(),
-      _ => {
-        if staff.exists("albums/{folder}") { staff.move("mine.jpg", "albums/{folder}/{name}") }
-      },
-    )
+    _ = run_with_pause(() => {
+      if staff.exists("albums/{folder}") { staff.move("mine.jpg", "albums/{folder}/{name}") }
+    })
 
-    if operation == max_operations { expect acted is none }  // So no operation was left out.
-    _ = staff.run_once()
+    _ = run_once()
     if staff.exists("mine.jpg") { return expect_summer_gone() }
     [problem] = text_of("problems.txt").lines() else panic("there should be one problem")
     expect text_of(problem.cut(':').0) == "mine"

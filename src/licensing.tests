@@ -3,7 +3,8 @@ import server/scenarios { move_clock, start_command, wait }
 import ./testing/samples/beaches_and_forts
 import ./testing/samples/overlapping_albums
 import ./main as program
-import ./testing/staff { Mode, add_albums, album, edit_list, note, text_of }
+import ./testing/runs { Mode, recover, run_once, run_with_faults, run_with_faults_on_one_day, sync }
+import ./testing/staff { add_albums, album, edit_list, note, text_of }
 
 const album_list = """
   clearances: print, web
@@ -226,7 +227,7 @@ test "with a mistake and no record to go by, no link changes a tag until it's me
 
     edit_list("clearence:", "clearances:")
     staff.add_link("Beaches", "fort.jpg")
-    expect staff.run_once().exit_code == if is_damaged { 0 } else { 1 }
+    expect run_once().exit_code == if is_damaged { 0 } else { 1 }
     expect changed_files() == ["fort.jpg.txt"]
   })
 }
@@ -235,8 +236,8 @@ test "whatever fails, a clearance that has been named is remembered" with scenar
   set_time_limit(120s)
   in_mode(:once, () => {
     edit_list("print, web", "print, web, beach")
-    simulate(() => { _ = staff.run_once() })
-    staff.sync()
+    run_with_faults()
+    sync()
     scenarios.power_loss()
 
     edit_list("clearances:", "clearence:")
@@ -335,12 +336,10 @@ test "whatever fails as clearances start and lapse, no tag file changes" with sc
     staff.write("albums.txt", "clearances: print\nPrint = print\nTo clear = beach and not print")
     starting = "tags: beach, print\nprint from: 2027-04-01\n"
     staff.write("photos/cove.jpg.txt", starting)
-    staff.sync()
+    sync()
     move_clock(24h * 22)
-
-    // A jump in the date is left out, since it rightly changes what the albums should hold.
-    simulate(except: [:clock_jump], () => { _ = staff.run_once() })
-    staff.recover()
+    run_with_faults_on_one_day()
+    recover()
     expect changed_files() == ["cove.jpg.txt"] and text_of("photos/cove.jpg.txt") == starting
     expect album("Print") == "cove.jpg fort.jpg reef.jpg" and album("To clear") == "bay.jpg"
     expect note("Print") == "(missing)" and note("To clear") == "(missing)"
@@ -410,7 +409,7 @@ test "an album that looks ahead grants no clearance, even if the record has been
     with scenarios {
   in_mode(:once, () => {
     add_albums(looking_ahead)
-    staff.sync()
+    sync()
     staff.remove(".clearances")
     edit_list("clearances:", "clearence:")
     staff.add_link("Brochure", "cove.jpg")

@@ -1,6 +1,7 @@
 // These tests run the real main on a simulated machine.
 import server/scenarios { CommandResult, main_host, move_clock, run_command }
-import ./testing/staff { album, changed_files, expect_albums_as_at_first, note, sync, text_of }
+import ./testing/runs { run_once, sync }
+import ./testing/staff { album, changed_files, expect_albums_as_at_first, note, text_of }
 
 // Runs a scene in a library whose albums have been filled.
 fn in_library(scene: fn()) {
@@ -13,7 +14,7 @@ fn in_library(scene: fn()) {
 test "albums are filled, and a second run changes nothing" with scenarios {
   in_library(() => {
     expect_albums_as_at_first()
-    expect staff.run_once() == CommandResult {}
+    expect run_once() == CommandResult {}
     expect_albums_as_at_first()
     expect changed_files().is_empty()
   })
@@ -50,7 +51,7 @@ test "an album whose folder is a link to the photos is reported, and isn't touch
   in_library(() => {
     staff.remove("albums/Print")
     staff.make_link("albums/Print", "../photos")
-    result = staff.run_once()
+    result = run_once()
     expect result.exit_code == 1 and result.stderr.contains("albums/Print")
     expect changed_files().is_empty()
   })
@@ -126,7 +127,7 @@ test "changes by hand wait while the record of refused moves can't be read" with
     staff.make_folder("albums/.undoing")
     staff.remove("albums/Beaches/dunes.jpg")
     move_clock(24h)
-    expect staff.run_once().exit_code == 1 and text_of("problems.txt").contains(".undoing")
+    expect run_once().exit_code == 1 and text_of("problems.txt").contains(".undoing")
     expect changed_files().is_empty() and album("Print") == "bay.jpg"
 
     staff.remove("albums/.undoing")
@@ -140,7 +141,7 @@ test "a damaged record of refused moves keeps no expired photo in an album" with
     staff.write("albums/.undoing", "\{")
     staff.remove("albums/Beaches/dunes.jpg")
     move_clock(24h)
-    _ = staff.run_once()
+    _ = run_once()
     expect album("Beaches") == "bay.jpg dunes.jpg" and changed_files().is_empty()
     expect note("Beaches").contains("may have been part of a move")
   })
@@ -161,7 +162,7 @@ test "whichever of the watcher's files is damaged, the library mends itself" (ju
     staff.write("albums/{file}", junk)
     staff.move("albums/Beaches/dunes.jpg", "albums/Print/dunes.jpg")
     move_clock(24h)
-    expect staff.run_once().exit_code == 0 and changed_files().is_empty()
+    expect run_once().exit_code == 0 and changed_files().is_empty()
     expect album("Beaches") == "bay.jpg dunes.jpg" and album("Print") == "bay.jpg"
 
     staff.remove("albums/Beaches/dunes.jpg")
@@ -224,7 +225,7 @@ test "a note that can't be written doesn't keep an expired photo in its album" w
     staff.make_folder("albums/Print.note.txt")
     staff.write("albums/Print/new.jpg", "new")
     move_clock(24h)
-    expect staff.run_once().exit_code == 1 and album("Print") == "bay.jpg"
+    expect run_once().exit_code == 1 and album("Print") == "bay.jpg"
   })
 }
 
@@ -297,7 +298,7 @@ test "a link can't bring in a photo that's expired, untagged or missing" with sc
   in_library(() => {
     staff.write("photos/bare.jpg", "pixels")
     for photo in ["expired.jpg", "bare.jpg", "gone.jpg"] { staff.add_link("Print", photo) }
-    expect staff.run_once().exit_code == 1
+    expect run_once().exit_code == 1
     expect_albums_as_at_first()
     expect changed_files().is_empty()
     for reason in ["only be used until 2027-02-28", "has no tag file", "no such photo"] {
@@ -420,7 +421,7 @@ test "an album that's taken off the list goes, and no tag or photo does" with sc
     staff.write("albums/Water/mine.jpg", "mine")
     staff.remove("albums/Water/bay.jpg")
     staff.write("albums.txt", "Print = beach and print")
-    expect staff.run_once().exit_code == 1
+    expect run_once().exit_code == 1
     expect text_of("problems.txt").starts_with("albums/Water.set-aside/mine.jpg: it hasn't been")
     expect album("Beaches") == "(missing)" and album("Water") == "(missing)"
     expect changed_files().is_empty() and text_of("albums/Water.set-aside/mine.jpg") == "mine"
@@ -434,7 +435,7 @@ test "while the list has a mistake, albums keep their definitions and photos sti
     staff.write("albums.txt", list.replace("Print =", "Print:"))
     move_clock(24h)
     problem = "albums.txt, line 2: it should look like NAME = DEFINITION\n"
-    result = staff.run_once()
+    result = run_once()
     expect result.exit_code == 1 and result.stderr.ends_with(problem)
     expect album("Print") == "bay.jpg" and text_of("problems.txt") == problem
 
@@ -447,7 +448,7 @@ test "while the list has a mistake, albums keep their definitions and photos sti
 test "a list with unusual line endings retires no album" with scenarios {
   in_library(() => {
     staff.write("albums.txt", "# Ours\n{text_of("albums.txt")}".replace("\n", "\r"))
-    expect staff.run_once().exit_code == 1
+    expect run_once().exit_code == 1
     expect_albums_as_at_first()
   })
 }
@@ -455,7 +456,7 @@ test "a list with unusual line endings retires no album" with scenarios {
 test "a folder that isn't an album is reported and left alone" with scenarios {
   in_library(() => {
     staff.move("albums/Print", "albums/Old print")
-    expect staff.run_once().exit_code == 1
+    expect run_once().exit_code == 1
     expect_albums_as_at_first()
     expect changed_files().is_empty() and album("Old print") == "bay.jpg cove.jpg"
     expect text_of("problems.txt").starts_with("albums/Old print: it isn't an album")

@@ -1,7 +1,8 @@
 // The staff move links between albums, in ways that leave less to see than a plain move does.
 import server/scenarios { wait }
 import ./testing/samples/overlapping_albums { changed_files, expect_all_as_at_first, in_each_mode }
-import ./testing/staff { Mode, add_albums, add_photo, album, drag, keep_busy, note, tags, text_of }
+import ./testing/runs { Mode, meddle, recover, run_with_faults, sync }
+import ./testing/staff { add_albums, add_photo, album, drag, keep_busy, note, tags, text_of }
 
 const for_print = "Beaches for print"
 
@@ -70,12 +71,12 @@ test "an earlier version's ledger tells a move from a removal" with scenarios {
     staff.write(ledger, before + "}")
     wait(1s)
     drag("Beaches/bay.jpg", "{for_print}/bay.jpg")
-    staff.sync()
+    sync()
     expect_all_as_at_first()
 
     staff.write(ledger, text_of(ledger).cut_text(`,"ids"`).0 + "}")
     staff.remove("albums/Beaches/bay.jpg")
-    staff.sync()
+    sync()
     expect tags("bay.jpg") == "print"
   })
 }
@@ -84,7 +85,7 @@ test "a link can be moved over its twin at any moment" with scenarios {
   set_time_limit(120s)
   overlapping_albums.in_mode(:once, () => {
     staff.write("photos/fort.jpg.txt", "tags: beach, print, fort")
-    _ = staff.meddle(() => drag("Beaches/bay.jpg", "{for_print}/bay.jpg"))
+    _ = meddle(() => drag("Beaches/bay.jpg", "{for_print}/bay.jpg"))
     expect changed_files() == ["fort.jpg.txt"] and album("Beaches") == "bay.jpg cove.jpg fort.jpg"
   })
 }
@@ -189,8 +190,8 @@ test "whatever fails, a move whose old name is taken isn't split" with scenarios
     drag("Beaches/bay.jpg", "{to}/bay.jpg")
     staff.make_link("albums/Beaches/bay.jpg", "../../photos/cove.jpg")
     for name in ["Beaches", to] { staff.flush("albums/{name}") }
-    simulate(() => { _ = staff.run_once() })
-    staff.recover()
+    run_with_faults()
+    recover()
     if to == "Forts" and tags("bay.jpg") == "print, fort" { return }
     expect_all_as_at_first()
   })
@@ -263,8 +264,8 @@ test "whatever fails, a move that has gone astray is undone" with scenarios {
   set_time_limit(120s)
   overlapping_albums.in_mode(:once, () => {
     move_astray("Forts")
-    simulate(() => { _ = staff.run_once() })
-    staff.recover()
+    run_with_faults()
+    recover()
     expect_all_as_at_first()
     expect_no_stray_in("Forts")
   })
@@ -275,7 +276,7 @@ test "a link can be moved to a hidden name at any moment" with scenarios {
   overlapping_albums.in_mode(:once, () => {
     add_photo("reef.jpg", "beach, fort")
     (link, to) = each(("Beaches/bay.jpg", "Forts"), ("Forts/fort.jpg", "Beaches"))
-    _ = staff.meddle(() => drag(link, "{to}/.odd.jpg"))
+    _ = meddle(() => drag(link, "{to}/.odd.jpg"))
     expect changed_files().is_empty() and staff.exists("albums/{link}")
     expect_no_stray_in(to)
   })

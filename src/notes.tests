@@ -1,13 +1,14 @@
 // The notes are read after the real main has failed to do what they're about.
 import server/scenarios { wait }
 import ./testing/samples/beaches_and_forts { all_beaches, in_each_mode }
+import ./testing/runs { recover, run_once, run_with_faults }
 import ./testing/staff { album, note, text_of }
 
 test "a note doesn't say that a file has been moved until it has" with scenarios {
   in_each_mode(mode => {
     staff.write("albums/Beaches.set-aside", "in the way")
     staff.write("albums/Beaches/real.jpg", "pixels")
-    if mode is :watching { wait(1m) } else { expect staff.run_once().exit_code == 1 }
+    if mode is :watching { wait(1m) } else { expect run_once().exit_code == 1 }
     expect album("Beaches").contains("real.jpg!")
     expect text_of("problems.txt").contains("albums/Beaches.set-aside")
     expect note("Beaches").count("real.jpg") == 1 and not note("Beaches").contains("moved")
@@ -59,12 +60,12 @@ test "whatever fails, a note only reports what has been done" with scenarios {
   beaches_and_forts.in_mode(:once, () => {
     mishap = each(Mishap.all)
     mishap.happen()
-    simulate(() => { _ = staff.run_once() })
+    run_with_faults()
     expect mishap.is_over() or not note("Beaches").contains(mishap.report)
 
     // While photos/ can't be read, an empty album is in step, so there's nothing to explain.
     was_in_step = mishap is :emptied and not text_of("albums/Beaches/.ledger").contains(".jpg")
-    staff.recover()
+    recover()
     expect album("Beaches") == all_beaches
     expect note("Beaches").contains(mishap.subject) != was_in_step
   })

@@ -2,7 +2,8 @@
 import sim
 import server/scenarios
 import ./testing/samples/overlapping_albums { changed_files, expect_all_as_at_first, in_each_mode }
-import ./testing/staff { Chore, Mode, album, edit_list, note, tags, text_of }
+import ./testing/runs { Mode, recover, run_with_faults, run_with_pause, sync }
+import ./testing/staff { Chore, album, edit_list, note, tags, text_of }
 
 const expired = "tags: beach, print\nuntil: 2020-01-01\n"
 
@@ -80,8 +81,8 @@ test "whatever fails, an album that was upset is cleared away" with scenarios {
   overlapping_albums.in_mode(:once, () => {
     Upset.stamp_lost.happen()
     edit_list("Beaches = beach\n", "")
-    simulate(() => { _ = staff.run_once() })
-    staff.recover()
+    run_with_faults()
+    recover()
     expect album("Beaches") == "(missing)" and album(".Beaches.leaving") == "(missing)"
     expect changed_files().is_empty()
   })
@@ -125,10 +126,10 @@ test "an earlier ledger doesn't untag a photo that had expired" with scenarios {
   overlapping_albums.in_mode(:once, () => {
     earlier = text_of(ledger)
     staff.write("photos/bay.jpg.txt", expired)
-    staff.sync()
+    sync()
     staff.write("photos/bay.jpg.txt", "tags: beach, print\n")
     staff.write_over(ledger, earlier)
-    staff.sync()
+    sync()
     expect_all_as_at_first()
   })
 }
@@ -180,20 +181,14 @@ test "whichever earlier ledger is put back, no tag changes" (
   })
 }
 
-const max_operations = 500
-
 test "a ledger that was copied at any moment can be put back" with scenarios {
   set_time_limit(120s)
   overlapping_albums.in_mode(:once, () => {
     set_beach(:fort, true)
-    operation = each(1..=max_operations)
-    (_, copied) =
-      sim.pause_at_file_operation(operation, 1m, () => staff.run_once(), _ => text_of(ledger))
-    earlier = copied else return
-    expect operation < max_operations  // So no operation was left out.
+    earlier = run_with_pause(() => text_of(ledger)) else return
     if each(false, true) {
       set_beach(:bay, false)
-      staff.sync()
+      sync()
     }
 
     expect_restore_to_change_no_tags(:once, earlier, [:bay])
@@ -205,7 +200,7 @@ test "whatever fails, the ledger from before that run can be put back" with scen
   overlapping_albums.in_mode(:once, () => {
     earlier = text_of(ledger)
     for photo in Photo.all { set_beach(photo, photo is :fort) }
-    simulate(() => { _ = staff.run_once() })
+    run_with_faults()
     expect_restore_to_change_no_tags(:once, earlier, [:bay])
   })
 }

@@ -1,7 +1,8 @@
 // The staff write one tag in several ways.
 import json
-import server/scenarios { wait }
+import server/scenarios
 import ./testing/samples/beaches_and_forts { all_beaches, changed_files, in_each_mode }
+import ./testing/runs { run_once }
 import ./testing/staff { add_albums, album, text_of }
 
 test "a pasted definition keeps out the photos that it bars" with scenarios {
@@ -57,7 +58,7 @@ test "a removal takes off every spelling of its tag, and leaves the others alone
 test "single quotes make no tag by themselves, and don't join words" with scenarios {
   in_each_mode(mode => {
     add_albums("Odd = beach and not ''\nLucia = 'St Lucia'")
-    if mode is :watching { wait(12s) } else { expect staff.run_once().exit_code == 1 }
+    mode.settle_with_problems()
     expect album("Odd") == "(missing)" and album("Lucia") == "(missing)"
     expect text_of("problems.txt").starts_with(
       "albums.txt, line 3: a tag can't be empty\nalbums.txt, line 4: `and` or `or` is missing"
@@ -73,7 +74,7 @@ test "an album keeps a definition that only an earlier version allowed, and phot
     ledger = text_of("albums/Beaches/.ledger")
     staff.write("albums/Beaches/.ledger", ledger.replace(`"beach"`, json.encode(definition)))
     staff.write("photos/cove.jpg.txt", "tags: beach\nuntil: 2027-02-28\n")
-    expect staff.run_once().exit_code == 1 and text_of("problems.txt").contains("line 1")
+    expect run_once().exit_code == 1 and text_of("problems.txt").contains("line 1")
     expect album("Beaches") == "bay.jpg crowd.jpg reef.jpg"
   })
 }

@@ -1,7 +1,8 @@
 // The staff tidy up folders, both while the real main is watching and between runs with --once.
 import server/scenarios { main_host, wait }
 import ./main as program
-import ./testing/staff { Mode, add_photo, album, drag, note, text_of }
+import ./testing/runs { Mode, sync }
+import ./testing/staff { add_photo, album, drag, note, text_of }
 
 const files: [(Str, [u8])] = [
   ("L/albums.txt", "Beaches = beach\nForts = fort\n"),
@@ -247,7 +248,7 @@ test "a new link gets the name of one that was removed while the watcher was sto
     with scenarios {
   mode = each(Mode.all)
   in_library(() => {
-    staff.sync()
+    sync()
     staff.remove("albums/Beaches/bay.jpg")
     add_photo("new/x/bay.jpg", "beach")
     _watcher = mode.start()
@@ -274,7 +275,7 @@ test "a new link waits for a removal that can't be decided yet" with scenarios {
     staff.make_folder("albums/.undoing")
     staff.remove("albums/Beaches/bay.jpg")
     add_photo("new/x/bay.jpg", "beach")
-    if mode is :watching { wait(12s) } else { expect staff.run_once().exit_code == 1 }
+    mode.settle_with_problems()
     expect album("Water") == all_beaches
 
     staff.remove("albums/.undoing")

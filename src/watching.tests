@@ -1,6 +1,7 @@
 // These tests leave the real main running on a simulated machine, while the staff work.
 import server/scenarios { HostProcess, main_host, move_clock, start_command, wait }
 import ./main as program
+import ./testing/runs
 import ./testing/staff { album, changed_files, expect_albums_as_at_first, note, text_of }
 
 // It's 09:00 UTC, which is 05:00 in the eastern Caribbean.
@@ -202,7 +203,7 @@ test "a move waits for both its albums, and a busy album holds up no others" wit
 
 test "a second copy is refused, and a signal stops the first" with scenarios {
   while_watching(watcher => {
-    result = staff.run_once()
+    result = runs.run_once()
     expect result.exit_code == 2 and result.stderr.contains("another copy")
     watcher.signal(:term)
     expect watcher.wait_for_exit(1s) == 143

@@ -2,12 +2,8 @@
 // date there is 2027-03-01.
 import file_details
 import io
-import sim
 import system
-import server/scenarios {
-  CommandResult, HostProcess, main_host, power_loss, read_file, run_command, start_command, wait,
-  write_file,
-}
+import server/scenarios { main_host, read_file, wait }
 
 pub const files: [(Str, [u8])] = [
   ("L/albums.txt", "Beaches = beach\nPrint = beach and print\nWater = beach or reef\n"),
@@ -28,37 +24,6 @@ fn on_machine<R>(work: fn() -> R fails io.Error) -> R {
 }
 
 fn top() -> io.Folder { io.Folder.open_to_edit("L") }
-
-pub fn run_once() -> CommandResult { run_command("L --once") }
-
-pub fn sync() {
-  result = run_once()
-  if result.exit_code != 0 { panic("{result.stderr}") }
-}
-
-// The power cut loses whatever a failed run left unsynced, even though a later run has built on it.
-pub fn recover() {
-  sync()
-  power_loss()
-  sync()
-}
-
-pub type Mode = watching | once
-
-pub fn Mode.settle(self) {
-  if self is :watching { wait(12s) } else { sync() }
-}
-
-pub fn Mode.settle_with_problems(self) {
-  if self is :watching { wait(12s) } else { expect run_once().exit_code == 1 }
-}
-
-// Lets the library settle, and returns the watcher if it's still running.
-pub fn Mode.start(self) -> HostProcess? {
-  watcher = if self is :watching { some(start_command("L")) } else { none }
-  @settle()
-  watcher
-}
 
 pub fn remove(path: Str) { on_machine(() => top().remove_tree(path)) }
 pub fn move(from: Str, to: Str) { on_machine(() => top().rename(from, to)) }
@@ -193,16 +158,4 @@ pub fn add_albums(lines: Str) { write("albums.txt", "{text_of("albums.txt")}{lin
 
 pub fn edit_list(was: Str, now: Str) {
   write("albums.txt", text_of("albums.txt").replace(was, now))
-}
-
-const max_operations = 500
-
-// Runs the program, has the staff act before one of its file operations, and runs it again. Returns
-// false if the run had fewer operations than that.
-pub fn meddle(act: concurrent fn()) -> Bool {
-  operation = each(1..=max_operations)
-  (_, acted) = sim.pause_at_file_operation(operation, 1m, () => run_once(), _ => act())
-  if operation == max_operations { expect acted is none }  // So no operation was left out.
-  sync()
-  acted is not none
 }

@@ -1,7 +1,8 @@
 // A library of beaches and forts, for scenes that run the real main.
 import server/scenarios
 import ../../main as program
-import ../staff { Mode }
+import ../runs { Mode }
+import ../staff
 
 const files: [(Str, [u8])] = [
   ("L/albums.txt", "Beaches = beach\nForts = fort\n"),

@@ -1,7 +1,8 @@
 // A library in which one album is part of another, for scenes that run the real main.
 import server/scenarios
 import ../../main as program
-import ../staff { Mode, album }
+import ../runs { Mode }
+import ../staff { album }
 
 const files: [(Str, [u8])] = [
   ("L/albums.txt", "Beaches = beach\nBeaches for print = beach and print\nForts = fort\n"),

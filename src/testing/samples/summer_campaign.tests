@@ -1,7 +1,8 @@
 // The library of a campaign that's about to end, for scenes that run the real main.
 import server/scenarios { HostProcess, wait }
 import ../../main as program
-import ../staff { Mode, album, note, text_of }
+import ../runs { Mode, run_once }
+import ../staff { album, note, text_of }
 
 pub const album_list = "Beaches = beach\nSummer = summer\nSummer 2 = summer\n"
 
@@ -22,7 +23,7 @@ pub fn Scene.settle(self, has_problems: Bool = false) -> Text {
     wait(12s)
     Text(watcher.stderr().trim_prefix(before))
   } else {
-    result = staff.run_once()
+    result = run_once()
     expect result.exit_code == if has_problems { 1 } else { 0 }
     result.stderr
   }
