@@ -1,5 +1,7 @@
 import server/scenarios { start_command, wait }
-import ./testing/samples/summer_campaign { expect_whole, in_mode, put_summer_back, take_out_summer }
+import ./testing/samples/summer_campaign {
+  during_campaign, expect_whole, put_summer_back, take_out_summer,
+}
 import ./testing/runs { run_once, sync }
 import ./testing/staff { album }
 
@@ -22,7 +24,7 @@ test "an album is finished once a sound list has been without it for long enough
 }
 
 test "nothing goes if the line is put back in time, however often" with scenarios {
-  in_mode(:watching, _ => {
+  during_campaign(only: :watching, _ => {
     for _ in 0..3 {
       take_out_summer()
       wait(4s)
@@ -36,7 +38,7 @@ test "nothing goes if the line is put back in time, however often" with scenario
 }
 
 test "the wait starts when the line goes, even if the album was already settling" with scenarios {
-  in_mode(:watching, _ => {
+  during_campaign(only: :watching, _ => {
     staff.move("albums/Summer/bay.jpg", "albums/Summer/cover.jpg")
     wait(3s)
     take_out_summer()
@@ -48,7 +50,7 @@ test "the wait starts when the line goes, even if the album was already settling
 }
 
 test "an album that had begun to go stays as it is while the list has a mistake" with scenarios {
-  in_mode(:once, _ => {
+  during_campaign(only: :once, _ => {
     // This is how a run that's killed before it takes any link out leaves the ledger.
     ledger = staff.text_of("albums/Summer/.ledger")
     staff.write("albums/Summer/.ledger", ledger.replace(`"definition":"summer"`, `"definition":""`))

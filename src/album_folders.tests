@@ -2,16 +2,16 @@
 // staff act just then.
 import server/scenarios { main_host, move_clock, power_loss, start_command, wait }
 import ./ledgers { Doubt }
-import ./main as program
+import ./testing/samples/dated_photos { sample }
 import ./testing/runs { meddle, recover, run_with_faults_on_one_day, sync }
-import ./testing/staff { album, changed_files, note, text_of }
+import ./testing/staff { album, note, text_of }
 
 const fort_tags = "tags: beach, print\n"
 
 // The albums have been filled, and since then cove.jpg has expired and fort.jpg has been tagged. So
 // the next run has a link to take out of each album, and one to make.
 fn with_work_to_do(scene: fn()) {
-  scenarios.run(program.main, autostart: false, settings: ["TZ=UTC"], files: staff.files, () => {
+  sample.before_first_run(() => {
     staff.write("albums.txt", "Beaches = beach\nPrint = beach and print")
     sync()
     move_clock(24h)
@@ -23,7 +23,7 @@ fn with_work_to_do(scene: fn()) {
 fn expect_work_done_and_no_tags_changed() {
   expect album("Beaches") == "bay.jpg dunes.jpg fort.jpg>town/fort.jpg"
   expect album("Print") == "bay.jpg fort.jpg>town/fort.jpg"
-  expect changed_files() == ["town/fort.jpg.txt"]
+  expect sample.changed_files() == ["town/fort.jpg.txt"]
   expect text_of("photos/town/fort.jpg.txt") == fort_tags
 }
 
@@ -245,7 +245,7 @@ test "a link that's renamed over one that's leaving, at any moment, keeps its ta
   set_time_limit(120s)
   with_work_to_do(() => {
     if meddle(() => staff.move("albums/Beaches/dunes.jpg", "albums/Beaches/cove.jpg")) {
-      expect changed_files() == ["town/fort.jpg.txt"]
+      expect sample.changed_files() == ["town/fort.jpg.txt"]
       expect album("Beaches") == "bay.jpg cove.jpg>dunes.jpg fort.jpg>town/fort.jpg"
     }
   })
@@ -273,7 +273,7 @@ test "whatever the watcher takes out, it never takes a photo's last link by mist
   with_work_to_do(() => {
     path = each(Unwanted.all).plant()
     _ = meddle(() => staff.move("albums/Beaches/dunes.jpg", path))
-    expect changed_files() == ["town/fort.jpg.txt"]
+    expect sample.changed_files() == ["town/fort.jpg.txt"]
     expect staff.links_in("Beaches").size == 3 and album("Beaches").contains("dunes.jpg")
   })
 }

@@ -1,7 +1,7 @@
 // Campaigns end, both while the real main is watching and between runs with --once.
 import server/scenarios { main_host, wait }
 import ./testing/samples/summer_campaign {
-  Scene, expect_summer_gone, expect_whole, in_each_mode, in_mode, put_summer_back, take_out_summer,
+  Scene, during_campaign, expect_summer_gone, expect_whole, put_summer_back, take_out_summer,
 }
 import ./testing/staff { album, note, text_of }
 
@@ -13,11 +13,11 @@ fn expect_summer_to_go(scene: Scene) {
 }
 
 test "a finished album's folder, note and set-aside folder go" with scenarios {
-  in_each_mode(scene => expect_summer_to_go(scene))
+  during_campaign(scene => expect_summer_to_go(scene))
 }
 
 test "file managers' files go with them, however often Thumbs.db was set aside" with scenarios {
-  in_each_mode(scene => {
+  during_campaign(scene => {
     for name in [".DS_Store", ".directory"] { staff.write("albums/Summer/{name}", "") }
     staff.write("albums/Summer.set-aside/best/.DS_Store", "")
     for _ in 0..each(1, 2) {
@@ -31,7 +31,7 @@ test "file managers' files go with them, however often Thumbs.db was set aside" 
 }
 
 test "so does a Thumbs.db that's made as the line is taken out" with scenarios {
-  in_each_mode(scene => {
+  during_campaign(scene => {
     staff.write("albums/Summer.set-aside/Thumbs.db", "")
     staff.write("albums/Summer/Thumbs.db", "")
     take_out_summer()
@@ -41,7 +41,7 @@ test "so does a Thumbs.db that's made as the line is taken out" with scenarios {
 }
 
 test "hidden links go, and a hidden file keeps its folder until it's moved" with scenarios {
-  in_each_mode(scene => {
+  during_campaign(scene => {
     staff.make_folder("albums/Summer/.trash/old")
     staff.add_link("Summer/.trash/old", "bay.jpg")
     staff.make_link("albums/Summer/.cover.jpg", "../../photos/bay.jpg")
@@ -63,7 +63,7 @@ test "hidden links go, and a hidden file keeps its folder until it's moved" with
 }
 
 test "nothing goes while someone is still busy in the album" with scenarios {
-  in_mode(:watching, scene => {
+  during_campaign(only: :watching, scene => {
     take_out_summer()
     for (from, to) in [("bay", "a"), ("a", "b"), ("b", "c")] {
       staff.move("albums/Summer/{from}.jpg", "albums/Summer/{to}.jpg")
@@ -78,7 +78,7 @@ test "nothing goes while someone is still busy in the album" with scenarios {
 }
 
 test "an album that's deleted by hand keeps its note and its set-aside folder" with scenarios {
-  in_each_mode(scene => {
+  during_campaign(scene => {
     had = note("Summer")
     staff.remove("albums/Summer")
     _ = scene.settle()
@@ -88,7 +88,7 @@ test "an album that's deleted by hand keeps its note and its set-aside folder" w
 }
 
 test "nothing goes while the list has a mistake" with scenarios {
-  in_each_mode(scene => {
+  during_campaign(scene => {
     take_out_summer("oops")
     _ = scene.settle(has_problems: true)
     expect_whole("Summer")
@@ -97,7 +97,7 @@ test "nothing goes while the list has a mistake" with scenarios {
 }
 
 test "nothing goes while the list is missing or can't be read" with scenarios {
-  in_mode(:watching, scene => {
+  during_campaign(only: :watching, scene => {
     take_out_summer()
     wait(3s)
     if each(true, false) { staff.remove("albums.txt") } else { staff.make_unreadable("albums.txt") }
@@ -110,7 +110,7 @@ test "nothing goes while the list is missing or can't be read" with scenarios {
 
 test "a note and a set-aside folder that were left earlier go, and another folder stays"
     with scenarios {
-  in_each_mode(scene => {
+  during_campaign(scene => {
     staff.write("albums/Easter.note.txt", "")
     for folder in ["Easter.set-aside/old", "Drafts"] { staff.make_folder("albums/{folder}") }
     log = scene.settle()
@@ -125,7 +125,7 @@ test "a note and a set-aside folder that were left earlier go, and another folde
 }
 
 test "what only looks like a finished album's is left alone" with scenarios {
-  in_each_mode(scene => {
+  during_campaign(scene => {
     folders = ["Easter", "Easter.note.txt", ".old.set-aside", ".set-aside"]
     files = ["Easter/.DS_Store", ".note.txt", "Summer.set-aside.note.txt", "note.txt"]
     for folder in folders[..] + ["Easter.set-aside"] { staff.make_folder("albums/{folder}") }
@@ -137,7 +137,7 @@ test "what only looks like a finished album's is left alone" with scenarios {
 }
 
 test "an album that comes back after it has gone starts afresh" with scenarios {
-  in_each_mode(scene => {
+  during_campaign(scene => {
     expect_summer_to_go(scene)
     put_summer_back()
     _ = scene.settle()
@@ -147,7 +147,7 @@ test "an album that comes back after it has gone starts afresh" with scenarios {
 }
 
 test "real files stay and are named, and the rest goes" with scenarios {
-  in_each_mode(scene => {
+  during_campaign(scene => {
     staff.make_folder("albums/Summer.set-aside/Thumbs.db")
     kept = [
       "best/mine.jpg", "best/.leaving", "best/mine.jpg.txt", "Thumbs.db/a.jpg", "Thumbs (x).db",
@@ -176,7 +176,7 @@ test "real files stay and are named, and the rest goes" with scenarios {
 }
 
 test "no link is followed" with scenarios {
-  in_each_mode(scene => {
+  during_campaign(scene => {
     staff.make_link("albums/Summer.set-aside/all", "../../photos")
     staff.make_link("albums/Summer.set-aside/other", "../Summer 2.set-aside")
     expect_summer_to_go(scene)
@@ -192,7 +192,7 @@ test "no link is followed" with scenarios {
 }
 
 test "a folder that can't be cleared is named, and the rest goes" with scenarios {
-  in_each_mode(scene => {
+  during_campaign(scene => {
     staff.make_folder("albums/Summer.set-aside/locked")
     for folder in ["", "/locked"] { staff.add_link("Summer.set-aside{folder}", "cove.jpg") }
     staff.set_mode("albums/Summer.set-aside/locked", each(0o000, 0o400, 0o500))
@@ -210,7 +210,7 @@ test "a folder that can't be cleared is named, and the rest goes" with scenarios
 }
 
 test "if the album's own folder is stuck, the rest goes, and only once" with scenarios {
-  in_each_mode(scene => {
+  during_campaign(scene => {
     staff.write("albums/Summer/mine.jpg", "mine")
     staff.set_mode("albums/Summer", 0o500)
     take_out_summer()
@@ -223,7 +223,7 @@ test "if the album's own folder is stuck, the rest goes, and only once" with sce
 }
 
 test "a link that was moved into a finished album's folder still comes back" with scenarios {
-  in_mode(:watching, scene => {
+  during_campaign(only: :watching, scene => {
     staff.make_folder("albums/Summer/best")
     staff.move("albums/Beaches/cove.jpg", "albums/Summer/best/cove.jpg")
     take_out_summer()
@@ -237,7 +237,7 @@ test "a link that was moved into a finished album's folder still comes back" wit
 }
 
 test "a set-aside folder stays while the record of moved folders can't be read" with scenarios {
-  in_each_mode(scene => {
+  during_campaign(scene => {
     staff.make_folder("albums/.moved-folders")
     take_out_summer()
     _ = scene.settle(has_problems: true)
@@ -252,7 +252,7 @@ test "a set-aside folder stays while the record of moved folders can't be read" 
 
 test "an album keeps a note and a set-aside folder that the disk spells differently"
     with scenarios {
-  in_mode(:once, scene => {
+  during_campaign(only: :once, scene => {
     for suffix in [".note.txt", ".set-aside"] {
       staff.move("albums/Summer{suffix}", "albums/SUMMER{suffix}")
     }

@@ -1,20 +1,21 @@
 // The staff drag links into folders inside other albums.
 import server/scenarios { main_host, wait }
-import ./testing/samples/beaches_and_forts { all_beaches, changed_files, in_each_mode, in_mode }
+import ./testing/samples/beaches_and_forts { all_beaches, sample }
 import ./testing/runs { run_once }
 import ./testing/staff { add_albums, album, drag, keep_busy, note, text_of }
 
 fn expect_bay_to_be_back() {
-  expect changed_files().is_empty()
+  expect sample.changed_files().is_empty()
   expect album("Beaches") == all_beaches and note("Beaches").contains("bay.jpg")
 }
 
 test "a move into another album's folder is undone, and a removal beside it counts" with scenarios {
-  in_each_mode(mode => {
+  sample.in_each_mode(mode => {
     drag("Beaches/bay.jpg", "Forts/best/old/cover.jpg")
     staff.remove("albums/Beaches/cove.jpg")
     mode.settle()
-    expect changed_files() == ["cove.jpg.txt"] and text_of("photos/cove.jpg.txt") == "tags: print\n"
+    expect sample.changed_files() == ["cove.jpg.txt"]
+      and text_of("photos/cove.jpg.txt") == "tags: print\n"
     expect album("Beaches") == "bay.jpg crowd.jpg reef.jpg"
     expect note("Beaches").contains("bay.jpg") and not note("Beaches").contains("cove.jpg")
     expect album("Forts") == "fort.jpg" and staff.exists("albums/Forts.set-aside/best")
@@ -22,7 +23,7 @@ test "a move into another album's folder is undone, and a removal beside it coun
 }
 
 test "it's undone even if the folder is set aside long before the album settles" with scenarios {
-  in_mode(:watching, () => {
+  sample.in_mode(:watching, () => {
     drag("Beaches/bay.jpg", "Forts/best/bay.jpg")
     keep_busy("Beaches", :renaming_to_and_fro("reef.jpg", "cover.jpg"))
     expect staff.exists("albums/Forts.set-aside/best")
@@ -32,7 +33,7 @@ test "it's undone even if the folder is set aside long before the album settles"
 }
 
 test "it's undone whichever album is busy, and the link can then be removed" with scenarios {
-  in_mode(:watching, () => {
+  sample.in_mode(:watching, () => {
     drag("Beaches/bay.jpg", each("Forts/best/bay.jpg", "Forts/best/old/.cover.jpg"))
     if each(true, false) { staff.remove("albums/Forts/.ledger") }
     (busy, link) = each(("Beaches", "reef.jpg"), ("Forts", "fort.jpg"))
@@ -49,20 +50,21 @@ test "it's undone whichever album is busy, and the link can then be removed" wit
 }
 
 test "such a move adds no tag, and nor does a link that's added along with it" with scenarios {
-  in_each_mode(mode => {
+  sample.in_each_mode(mode => {
     add_albums("Quiet = not people")
     mode.settle()
     drag("Quiet/bay.jpg", "Beaches/best/bay.jpg")
     is_added = each(false, true)
     if is_added { staff.add_link("Forts", "bay.jpg") }
     mode.settle()
-    expect changed_files().is_empty() and album("Quiet") == "bay.jpg cove.jpg fort.jpg reef.jpg"
+    expect sample.changed_files().is_empty()
+      and album("Quiet") == "bay.jpg cove.jpg fort.jpg reef.jpg"
     expect note("Quiet").contains("bay.jpg") and note("Forts").contains("bay.jpg") == is_added
   })
 }
 
 test "if all of an album's links go into another's folder, its note names each" with scenarios {
-  in_each_mode(mode => {
+  sample.in_each_mode(mode => {
     for link in all_beaches.words() { drag("Beaches/{link}", "Forts/best/{link}") }
     mode.settle()
     expect_bay_to_be_back()
@@ -71,7 +73,7 @@ test "if all of an album's links go into another's folder, its note names each" 
 }
 
 test "a link that may be in another album's unreadable folder comes back" with scenarios {
-  in_mode(:watching, () => {
+  sample.in_mode(:watching, () => {
     drag("Beaches/bay.jpg", "Forts/best/private/bay.jpg")
     main_host().edit_disk(disk => {
       disk.denied = ["L/albums/Forts/best/private", "L/albums/Forts.set-aside/best/private"]
@@ -87,7 +89,7 @@ test "a link that may be in another album's unreadable folder comes back" with s
 }
 
 test "a link that ends up in a hidden folder, or in no album, has been removed" with scenarios {
-  in_each_mode(mode => {
+  sample.in_each_mode(mode => {
     drag("Beaches/bay.jpg", "Forts/best/bay.jpg")
     wait(2s)
     folder = each("Forts/.trash", "Forts/best/.trash", "Forts.set-aside/old", "Other/best")
@@ -98,19 +100,19 @@ test "a link that ends up in a hidden folder, or in no album, has been removed" 
 }
 
 test "a link that was set aside earlier doesn't stop a later removal" with scenarios {
-  in_mode(:watching, () => {
+  sample.in_mode(:watching, () => {
     drag("Beaches/bay.jpg", "Forts/best/bay.jpg")
     wait(12s)
     drag("Beaches/cove.jpg", "Forts/best/cove.jpg")
     staff.remove("albums/Beaches/bay.jpg")
     keep_busy("Beaches", :renaming_to_and_fro("reef.jpg", "cover.jpg"))
     wait(12s)
-    expect changed_files() == ["bay.jpg.txt"] and not staff.exists("albums/.moved-folders")
+    expect sample.changed_files() == ["bay.jpg.txt"] and not staff.exists("albums/.moved-folders")
   })
 }
 
 test "the link comes back even if the record of its folder is spoiled" with scenarios {
-  in_mode(:watching, () => {
+  sample.in_mode(:watching, () => {
     drag("Beaches/bay.jpg", "Forts/best/bay.jpg")
     keep_busy("Beaches", :renaming_to_and_fro("reef.jpg", "cover.jpg"))
     record = "albums/.moved-folders"

@@ -2,13 +2,15 @@
 // crash it or to have the staff act just then.
 import sim
 import server/scenarios
-import ./testing/samples/summer_campaign { expect_summer_gone, put_summer_back, take_out_summer }
+import ./testing/samples/summer_campaign {
+  during_campaign, expect_summer_gone, put_summer_back, take_out_summer,
+}
 import ./testing/runs { recover, run_once, run_with_faults, run_with_pause, sync }
 import ./testing/staff { album, text_of }
 
 // Summer's line has been taken out, and the next run has some of everything to clear away.
 fn with_summer_ending(scene: fn()) {
-  summer_campaign.in_mode(:once, _ => {
+  during_campaign(only: :once, _ => {
     for name in ["Summer/.DS_Store", "Summer/Thumbs.db", "Summer.set-aside/best/.directory"] {
       staff.write("albums/{name}", "")
     }

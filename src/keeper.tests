@@ -1,7 +1,7 @@
 // Compares the running watcher with a model that's written from the spec, over generated days of
 // work.
 import server/scenarios { move_clock, start_command, wait }
-import ./main as program
+import ./testing/scenes { Sample }
 import ./testing/staff
 
 type Tag = beach | print | web
@@ -209,33 +209,28 @@ fn Model.expect_library_to_match(self, noted: [Collection]) {
 
 fn follow_model(take model: Model, at_first: [Facts], steps: [Step]) {
   list = model.album_list()
-  scenarios.run(
-    program.main,
-    autostart: false,
-    settings: ["TZ=UTC"],
-    files: [("L/albums.txt", list.bytes)],
-    () => {
-      staff.make_folder("photos")
-      for photo in Photo.all {
-        staff.write("photos/{photo.name}", "pixels")
-        model.describe(photo, at_first[Int(photo)])
+  files: [(Str, [u8])] = [("L/albums.txt", list.bytes)]
+  Sample { files }.before_first_run(() => {
+    staff.make_folder("photos")
+    for photo in Photo.all {
+      staff.write("photos/{photo.name}", "pixels")
+      model.describe(photo, at_first[Int(photo)])
+    }
+
+    var watcher = start_command("L")
+    wait(3s)
+    for step in steps {
+      noted = model.take(step)
+      if step is :kill {
+        watcher.signal(:kill)
+        _ = watcher.wait_for_exit(1s)
+        watcher = start_command("L")
       }
 
-      var watcher = start_command("L")
-      wait(3s)
-      for step in steps {
-        noted = model.take(step)
-        if step is :kill {
-          watcher.signal(:kill)
-          _ = watcher.wait_for_exit(1s)
-          watcher = start_command("L")
-        }
-
-        wait(if step is :next_day { 70s } else { 12s })
-        model.expect_library_to_match(noted)
-      }
-    },
-  )
+      wait(if step is :next_day { 70s } else { 12s })
+      model.expect_library_to_match(noted)
+    }
+  })
 }
 
 const all_days = Span { from: 1, until: 3 }

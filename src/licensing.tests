@@ -2,7 +2,7 @@
 import server/scenarios { move_clock, start_command, wait }
 import ./testing/samples/beaches_and_forts
 import ./testing/samples/overlapping_albums
-import ./main as program
+import ./testing/scenes { Sample }
 import ./testing/runs { Mode, recover, run_once, run_with_faults, run_with_faults_on_one_day, sync }
 import ./testing/staff { add_albums, album, edit_list, note, text_of }
 
@@ -15,37 +15,20 @@ const album_list = """
 
   """
 
-const files: [(Str, [u8])] = [
-  ("L/albums.txt", album_list),
-  ("L/photos/bay.jpg", "bay pixels"),
-  ("L/photos/bay.jpg.txt", "tags: beach, print, web\nprint until: 2027-03-31\n"),
-  ("L/photos/cove.jpg", "cove pixels"),
-  ("L/photos/cove.jpg.txt", "tags: beach, web\n"),
-  ("L/photos/fort.jpg", "fort pixels"),
-  ("L/photos/fort.jpg.txt", "tags: fort, print\nuntil: 2027-06-30\n"),
-  ("L/photos/reef.jpg", "reef pixels"),
-  ("L/photos/reef.jpg.txt", "tags: beach, print\n"),
-]
-
-// Runs a scene on 2027-03-10, before the program's first run.
-fn in_library(scene: fn()) {
-  scenarios.run(program.main, autostart: false, settings: ["TZ=UTC"], files: files, () => {
-    move_clock(24h * 9)
-    scene()
-  })
-}
-
-// Runs a scene once the library has settled.
-fn in_mode(mode: Mode, scene: fn()) {
-  in_library(() => {
-    _watcher = mode.start()
-    scene()
-  })
-}
-
-fn in_each_mode(scene: fn(Mode)) {
-  mode = each(Mode.all)
-  in_mode(mode, () => scene(mode))
+// Its scenes begin on 2027-03-10.
+const sample = Sample {
+  days_later: 9,
+  files: [
+    ("L/albums.txt", album_list),
+    ("L/photos/bay.jpg", "bay pixels"),
+    ("L/photos/bay.jpg.txt", "tags: beach, print, web\nprint until: 2027-03-31\n"),
+    ("L/photos/cove.jpg", "cove pixels"),
+    ("L/photos/cove.jpg.txt", "tags: beach, web\n"),
+    ("L/photos/fort.jpg", "fort pixels"),
+    ("L/photos/fort.jpg.txt", "tags: fort, print\nuntil: 2027-06-30\n"),
+    ("L/photos/reef.jpg", "reef pixels"),
+    ("L/photos/reef.jpg.txt", "tags: beach, print\n"),
+  ],
 }
 
 fn pass_days(mode: Mode, days: Int) {
@@ -54,10 +37,8 @@ fn pass_days(mode: Mode, days: Int) {
   mode.settle()
 }
 
-fn changed_files() -> List<Text> { staff.changed_files(files) }
-
 fn expect_all_as_at_first() {
-  expect changed_files().is_empty()
+  expect sample.changed_files().is_empty()
   expect album("Beaches") == "bay.jpg cove.jpg reef.jpg"
   expect album("Print") == "bay.jpg fort.jpg reef.jpg"
   expect album("Beaches for print") == "bay.jpg reef.jpg"
@@ -69,10 +50,10 @@ fn choices_in(name: Str) -> List<Text> {
 }
 
 test "a link adds an ordinary tag, and never a clearance" with scenarios {
-  in_each_mode(mode => {
+  sample.in_each_mode(mode => {
     for photo in ["cove.jpg", "fort.jpg"] { staff.add_link("Beaches for print", photo) }
     mode.settle()
-    expect changed_files() == ["fort.jpg.txt"]
+    expect sample.changed_files() == ["fort.jpg.txt"]
     expect text_of("photos/fort.jpg.txt") == "tags: fort, print, beach\nuntil: 2027-06-30\n"
     expect album("Beaches for print") == "bay.jpg fort.jpg reef.jpg"
     expect note("Beaches for print") == """
@@ -85,7 +66,7 @@ test "a link adds an ordinary tag, and never a clearance" with scenarios {
 }
 
 test "a removal takes off no clearance, and no other tag on a guess" with scenarios {
-  in_each_mode(mode => {
+  sample.in_each_mode(mode => {
     staff.remove("albums/Print/reef.jpg")
     mode.settle()
     expect_all_as_at_first()
@@ -107,7 +88,7 @@ test "a removal takes off no clearance, and no other tag on a guess" with scenar
 
 test "a move that needs a clearance is undone whole, and a clearance is still a choice"
     with scenarios {
-  in_each_mode(mode => {
+  sample.in_each_mode(mode => {
     staff.move("albums/Beaches/cove.jpg", "albums/Print/cove.jpg")
     mode.settle()
     expect_all_as_at_first()
@@ -127,7 +108,7 @@ test "a move that needs a clearance is undone whole, and a clearance is still a 
 
 test "clearances outlast a misspelled line and a restart, and end when a sound list drops them"
     with scenarios {
-  in_library(() => {
+  sample.before_first_run(() => {
     mode = each(Mode.all)
     first = mode.start()
     edit_list("clearances:", "clearence:")
@@ -178,7 +159,7 @@ fn Spoiling.happen(self) {
 }
 
 test "however the list is spoiled, no link grants a clearance after a restart" with scenarios {
-  in_library(() => {
+  sample.before_first_run(() => {
     first = start_command("L")
     wait(12s)
     spoiling = each(Spoiling.all)
@@ -200,7 +181,7 @@ test "however the list is spoiled, no link grants a clearance after a restart" w
 }
 
 test "a link that settles while the list is half saved grants no clearance" with scenarios {
-  in_mode(:watching, () => {
+  sample.in_mode(:watching, () => {
     staff.add_link("Print", "cove.jpg")
     wait(3s)
     for _ in 0..4 {
@@ -215,26 +196,27 @@ test "a link that settles while the list is half saved grants no clearance" with
 
 test "with a mistake and no record to go by, no link changes a tag until it's mended"
     with scenarios {
-  in_mode(:once, () => {
+  sample.in_mode(:once, () => {
     is_damaged = each(true, false)
     if is_damaged { staff.write(".clearances", "\{") } else { staff.make_unreadable(".clearances") }
     edit_list("clearances:", "clearence:")
     for _ in 0..2 {
       staff.add_link("Print", "cove.jpg")
       Mode.once.settle_with_problems()
-      expect changed_files().is_empty() and note("Print").contains("which tags are clearances")
+      expect sample.changed_files().is_empty()
+        and note("Print").contains("which tags are clearances")
     }
 
     edit_list("clearence:", "clearances:")
     staff.add_link("Beaches", "fort.jpg")
     expect run_once().exit_code == if is_damaged { 0 } else { 1 }
-    expect changed_files() == ["fort.jpg.txt"]
+    expect sample.changed_files() == ["fort.jpg.txt"]
   })
 }
 
 test "whatever fails, a clearance that has been named is remembered" with scenarios {
   set_time_limit(120s)
-  in_mode(:once, () => {
+  sample.in_mode(:once, () => {
     edit_list("print, web", "print, web, beach")
     run_with_faults()
     sync()
@@ -244,13 +226,13 @@ test "whatever fails, a clearance that has been named is remembered" with scenar
     staff.add_link("Beaches", "fort.jpg")
     staff.add_link("Print", "cove.jpg")
     Mode.once.settle_with_problems()
-    expect changed_files().is_empty()
+    expect sample.changed_files().is_empty()
   })
 }
 
 test "a library with no clearances has no record of them, and its mistakes don't mention them"
     with scenarios {
-  beaches_and_forts.in_each_mode(mode => {
+  beaches_and_forts.sample.in_each_mode(mode => {
     add_albums("Odd = {each("made for print", "print for 30 days")}")
     staff.write("photos/bay.jpg.txt", "tags: beach, print\nprint until: 2027-03-31\n")
     mode.settle_with_problems()
@@ -264,7 +246,7 @@ test "a library with no clearances has no record of them, and its mistakes don't
 }
 
 test "a clearance lapses after its last day, and a link doesn't renew it" with scenarios {
-  in_each_mode(mode => {
+  sample.in_each_mode(mode => {
     add_albums("To clear = beach and not print")
     for days in [0, 21] {
       pass_days(mode, days)
@@ -280,7 +262,7 @@ test "a clearance lapses after its last day, and a link doesn't renew it" with s
 
     staff.add_link("Print", "bay.jpg")
     mode.settle()
-    expect changed_files().is_empty() and album("Print") == "fort.jpg reef.jpg"
+    expect sample.changed_files().is_empty() and album("Print") == "fort.jpg reef.jpg"
     expect note("Print").contains(
       "bay.jpg.txt to clear it for print (it only has the clearance print until 2027-03-31)"
     )
@@ -288,7 +270,7 @@ test "a clearance lapses after its last day, and a link doesn't renew it" with s
 }
 
 test "a lapsed clearance outlasts an edit, and no choice says to add it" with scenarios {
-  in_each_mode(mode => {
+  sample.in_each_mode(mode => {
     add_albums("Either = fort or print")
     pass_days(mode, 22)
     staff.add_link("Either", "bay.jpg")
@@ -305,7 +287,7 @@ test "a lapsed clearance outlasts an edit, and no choice says to add it" with sc
 }
 
 test "a clearance starts on its first day, and only a clearance may have dates" with scenarios {
-  in_each_mode(mode => {
+  sample.in_each_mode(mode => {
     staff.write("photos/cove.jpg.txt", "tags: beach, web, “Print”\nPRINT from: 2027-03-11\n")
     mode.settle()
     expect album("Print") == "bay.jpg fort.jpg reef.jpg"
@@ -332,7 +314,7 @@ test "a clearance starts on its first day, and only a clearance may have dates" 
 
 test "whatever fails as clearances start and lapse, no tag file changes" with scenarios {
   set_time_limit(120s)
-  in_library(() => {
+  sample.before_first_run(() => {
     staff.write("albums.txt", "clearances: print\nPrint = print\nTo clear = beach and not print")
     starting = "tags: beach, print\nprint from: 2027-04-01\n"
     staff.write("photos/cove.jpg.txt", starting)
@@ -340,7 +322,7 @@ test "whatever fails as clearances start and lapse, no tag file changes" with sc
     move_clock(24h * 22)
     run_with_faults_on_one_day()
     recover()
-    expect changed_files() == ["cove.jpg.txt"] and text_of("photos/cove.jpg.txt") == starting
+    expect sample.changed_files() == ["cove.jpg.txt"] and text_of("photos/cove.jpg.txt") == starting
     expect album("Print") == "cove.jpg fort.jpg reef.jpg" and album("To clear") == "bay.jpg"
     expect note("Print") == "(missing)" and note("To clear") == "(missing)"
   })
@@ -355,7 +337,7 @@ const looking_ahead = """
   """
 
 test "albums look ahead, by the clearance's dates and the photo's" with scenarios {
-  in_each_mode(mode => {
+  sample.in_each_mode(mode => {
     add_albums(looking_ahead)
     mode.settle()
     expect album("Brochure") == "fort.jpg reef.jpg" and album("Summer") == "reef.jpg"
@@ -376,7 +358,7 @@ test "albums look ahead, by the clearance's dates and the photo's" with scenario
 }
 
 test "albums go on looking ahead while their clearance is off the line" with scenarios {
-  in_each_mode(mode => {
+  sample.in_each_mode(mode => {
     add_albums(looking_ahead)
     mode.settle()
     edit_list("clearances: print,", each("clearence: print,", "clearances:"))
@@ -390,7 +372,7 @@ test "albums go on looking ahead while their clearance is off the line" with sce
 }
 
 test "an album that looks ahead wrongly isn't made, and those words are still tags" with scenarios {
-  in_each_mode(mode => {
+  sample.in_each_mode(mode => {
     add_albums("Odd = beach through 2027-06-30\nLong = print for 3651 days")
     add_albums("Leap = print through 2027-02-29\nWords = for or through or days")
     mode.settle_with_problems()
@@ -407,20 +389,21 @@ test "an album that looks ahead wrongly isn't made, and those words are still ta
 
 test "an album that looks ahead grants no clearance, even if the record has been deleted"
     with scenarios {
-  in_mode(:once, () => {
+  sample.in_mode(:once, () => {
     add_albums(looking_ahead)
     sync()
     staff.remove(".clearances")
     edit_list("clearances:", "clearence:")
     staff.add_link("Brochure", "cove.jpg")
     Mode.once.settle_with_problems()
-    expect changed_files().is_empty() and note("Brochure").contains("lacks the clearance print")
+    expect sample.changed_files().is_empty()
+      and note("Brochure").contains("lacks the clearance print")
   })
 }
 
 test "an equals sign on the clearances line is reported, and lets no link grant one"
     with scenarios {
-  overlapping_albums.in_each_mode(mode => {
+  overlapping_albums.sample.in_each_mode(mode => {
     add_albums("{each("clearances = print", "Clearances: print, OOH = billboards")}\nPrint = print")
     mode.settle_with_problems()
     expect text_of("problems.txt").starts_with("albums.txt, line 4: ")
@@ -434,7 +417,7 @@ test "an equals sign on the clearances line is reported, and lets no link grant 
 }
 
 test "an album's name may begin with the word clearances" with scenarios {
-  overlapping_albums.in_each_mode(mode => {
+  overlapping_albums.sample.in_each_mode(mode => {
     add_albums("Clearances due = print")
     mode.settle()
     expect album("Clearances due") == "bay.jpg cove.jpg" and not staff.exists("problems.txt")

@@ -1,6 +1,6 @@
 // The staff move links between albums, in ways that leave less to see than a plain move does.
 import server/scenarios { wait }
-import ./testing/samples/overlapping_albums { changed_files, expect_all_as_at_first, in_each_mode }
+import ./testing/samples/overlapping_albums { expect_all_as_at_first, sample }
 import ./testing/runs { Mode, meddle, recover, run_with_faults, sync }
 import ./testing/staff { add_albums, add_photo, album, drag, keep_busy, note, tags, text_of }
 
@@ -22,7 +22,7 @@ fn expect_bay_to_come_back(mode: Mode) {
 }
 
 test "a move that can't leave the photo in an album that already had it is undone" with scenarios {
-  in_each_mode(mode => {
+  sample.in_each_mode(mode => {
     drag("Beaches/bay.jpg", "{for_print}/{each("bay.jpg", "bay (copy).jpg")}")
     expect_bay_to_come_back(mode)
   })
@@ -30,7 +30,7 @@ test "a move that can't leave the photo in an album that already had it is undon
 
 test "a move into an album that had the photo can be clear, and a copy asks for nothing"
     with scenarios {
-  in_each_mode(mode => {
+  sample.in_each_mode(mode => {
     drag("{for_print}/bay.jpg", "Beaches/bay.jpg")
     mode.settle()
     expect tags("bay.jpg") == "beach"
@@ -38,13 +38,13 @@ test "a move into an album that had the photo can be clear, and a copy asks for 
     staff.remove("albums/{for_print}/cove.jpg")
     staff.add_link(for_print, "cove.jpg")
     mode.settle()
-    expect changed_files() == ["bay.jpg.txt"] and not has_notes()
+    expect sample.changed_files() == ["bay.jpg.txt"] and not has_notes()
     expect album("Beaches") == "bay.jpg cove.jpg" and album(for_print) == "cove.jpg"
   })
 }
 
 test "a second link doesn't bring back a tag or a date that has been edited" with scenarios {
-  in_each_mode(mode => {
+  sample.in_each_mode(mode => {
     staff.make_link("albums/Beaches/again.jpg", "../../photos/bay.jpg")
     edited = each("tags: print", "tags: beach\nuntil: 2020-01-01")
     staff.write("photos/bay.jpg.txt", edited)
@@ -55,7 +55,7 @@ test "a second link doesn't bring back a tag or a date that has been edited" wit
 }
 
 test "a link that's renamed, or that the watcher has made, doesn't stop a removal" with scenarios {
-  in_each_mode(mode => {
+  sample.in_each_mode(mode => {
     drag("{for_print}/bay.jpg", "{for_print}/cover.jpg")
     staff.remove("albums/Beaches/bay.jpg")
     staff.write("photos/bay.jpg.txt", "tags: beach, print, fort")
@@ -65,7 +65,7 @@ test "a link that's renamed, or that the watcher has made, doesn't stop a remova
 }
 
 test "an earlier version's ledger tells a move from a removal" with scenarios {
-  overlapping_albums.in_mode(:once, () => {
+  sample.in_mode(:once, () => {
     ledger = "albums/{for_print}/.ledger"
     (before, some(_)) = text_of(ledger).cut_text(`,"ids"`) else panic("no such field")
     staff.write(ledger, before + "}")
@@ -83,17 +83,18 @@ test "an earlier version's ledger tells a move from a removal" with scenarios {
 
 test "a link can be moved over its twin at any moment" with scenarios {
   set_time_limit(120s)
-  overlapping_albums.in_mode(:once, () => {
+  sample.in_mode(:once, () => {
     staff.write("photos/fort.jpg.txt", "tags: beach, print, fort")
     _ = meddle(() => drag("Beaches/bay.jpg", "{for_print}/bay.jpg"))
-    expect changed_files() == ["fort.jpg.txt"] and album("Beaches") == "bay.jpg cove.jpg fort.jpg"
+    expect sample.changed_files() == ["fort.jpg.txt"]
+      and album("Beaches") == "bay.jpg cove.jpg fort.jpg"
   })
 }
 
 const stages = "Inbox = inbox\nDraft = draft\nFinal = final"
 
 test "a move is granted even if another photo's link takes its old name" with scenarios {
-  in_each_mode(mode => {
+  sample.in_each_mode(mode => {
     add_albums(stages)
     add_photo("a/IMG_1.jpg", "draft")
     add_photo("b/IMG_1.jpg", "inbox")
@@ -123,7 +124,7 @@ type Step = move(Place, Place) | save_file(Place)
 
 // Takes the steps at once.
 fn expect_tags_to_follow_links(steps: [Step]) {
-  in_each_mode(mode => {
+  sample.in_each_mode(mode => {
     // Each photo is known by the stage that it starts in. reef.jpg keeps any from being emptied.
     add_albums(stages)
     add_photo("reef.jpg", "inbox, draft, final")
@@ -185,7 +186,7 @@ test "the same goes for longer shuffles" (steps: [Step; 8]) with scenarios {
 
 test "whatever fails, a move whose old name is taken isn't split" with scenarios {
   set_time_limit(120s)
-  overlapping_albums.in_mode(:once, () => {
+  sample.in_mode(:once, () => {
     to = each("Forts", for_print)
     drag("Beaches/bay.jpg", "{to}/bay.jpg")
     staff.make_link("albums/Beaches/bay.jpg", "../../photos/cove.jpg")
@@ -198,21 +199,21 @@ test "whatever fails, a move whose old name is taken isn't split" with scenarios
 }
 
 test "a move whose old name is taken is undone in both albums, whichever is busy" with scenarios {
-  overlapping_albums.in_mode(:watching, () => {
+  sample.in_mode(:watching, () => {
     add_photo("reef.jpg", "beach")
     wait(12s)
     drag("Beaches/reef.jpg", "{for_print}/reef.jpg")
     drag("Beaches/cove.jpg", "Beaches/reef.jpg")
     keep_busy(each("Beaches", for_print), :saving_hidden_files)
     wait(12s)
-    expect tags("reef.jpg") == "beach" and changed_files().is_empty()
+    expect tags("reef.jpg") == "beach" and sample.changed_files().is_empty()
     for name in ["Beaches", for_print] { expect note(name).contains("reef.jpg was removed from") }
     expect not note("Beaches").contains("overwritten")
   })
 }
 
 test "a move to a hidden name, or by a link to the old link, is undone" with scenarios {
-  in_each_mode(mode => {
+  sample.in_each_mode(mode => {
     if each(true, false) {
       drag("Beaches/bay.jpg", "Forts/.bay.jpg")
     } else {
@@ -249,7 +250,7 @@ fn expect_no_stray_in(name: Str) {
 
 test "a move is undone wherever its link goes astray, and whichever album is busy" with scenarios {
   set_time_limit(120s)
-  in_each_mode(mode => {
+  sample.in_each_mode(mode => {
     to = each("Forts", for_print)
     move_astray(to)
     if each(false, true) { staff.remove("albums/{to}/.ledger") }
@@ -262,7 +263,7 @@ test "a move is undone wherever its link goes astray, and whichever album is bus
 
 test "whatever fails, a move that has gone astray is undone" with scenarios {
   set_time_limit(120s)
-  overlapping_albums.in_mode(:once, () => {
+  sample.in_mode(:once, () => {
     move_astray("Forts")
     run_with_faults()
     recover()
@@ -273,17 +274,17 @@ test "whatever fails, a move that has gone astray is undone" with scenarios {
 
 test "a link can be moved to a hidden name at any moment" with scenarios {
   set_time_limit(120s)
-  overlapping_albums.in_mode(:once, () => {
+  sample.in_mode(:once, () => {
     add_photo("reef.jpg", "beach, fort")
     (link, to) = each(("Beaches/bay.jpg", "Forts"), ("Forts/fort.jpg", "Beaches"))
     _ = meddle(() => drag(link, "{to}/.odd.jpg"))
-    expect changed_files().is_empty() and staff.exists("albums/{link}")
+    expect sample.changed_files().is_empty() and staff.exists("albums/{link}")
     expect_no_stray_in(to)
   })
 }
 
 test "the photo's other changes are undone along with a move that has gone astray" with scenarios {
-  in_each_mode(mode => {
+  sample.in_each_mode(mode => {
     drag("Beaches/bay.jpg", "{for_print}/.odd.jpg")
     if each(true, false) {
       staff.remove("albums/{for_print}/bay.jpg")
@@ -297,7 +298,7 @@ test "the photo's other changes are undone along with a move that has gone astra
 }
 
 test "if all of an album's links go astray, its note names each" with scenarios {
-  in_each_mode(mode => {
+  sample.in_each_mode(mode => {
     for link in ["bay.jpg", "cove.jpg"] { drag("Beaches/{link}", "Forts/.odd {link}") }
     expect_bay_to_come_back(mode)
     expect note("Beaches").contains("cove.jpg")
@@ -306,7 +307,7 @@ test "if all of an album's links go astray, its note names each" with scenarios 
 }
 
 test "a link to the old link doesn't tag another photo that's moved to its name" with scenarios {
-  in_each_mode(mode => {
+  sample.in_each_mode(mode => {
     staff.make_link("albums/Forts/odd.jpg", "../Beaches/bay.jpg")
     wait(1s)
     drag(each("Beaches/cove.jpg", "{for_print}/cove.jpg"), "Beaches/bay.jpg")
@@ -317,7 +318,7 @@ test "a link to the old link doesn't tag another photo that's moved to its name"
 }
 
 test "a hidden link that has settled is left alone, and doesn't stop a removal" with scenarios {
-  in_each_mode(mode => {
+  sample.in_each_mode(mode => {
     staff.make_link("albums/Forts/.cover.jpg", each("../../photos/bay.jpg", "../Beaches/bay.jpg"))
     mode.settle()
     staff.remove("albums/Beaches/bay.jpg")
@@ -328,7 +329,7 @@ test "a hidden link that has settled is left alone, and doesn't stop a removal" 
 }
 
 test "a link that only has a hidden name for a moment is moved as usual" with scenarios {
-  in_each_mode(mode => {
+  sample.in_each_mode(mode => {
     drag("Beaches/bay.jpg", "Forts/.bay.jpg")
     wait(2s)
     drag("Forts/.bay.jpg", "Forts/bay.jpg")
@@ -338,7 +339,7 @@ test "a link that only has a hidden name for a moment is moved as usual" with sc
 }
 
 test "a move isn't split if its album's line is out for a moment" with scenarios {
-  overlapping_albums.in_mode(:watching, () => {
+  sample.in_mode(:watching, () => {
     list = text_of("albums.txt")
     drag("Beaches/bay.jpg", "{for_print}/bay.jpg")
     wait(3s)
@@ -354,7 +355,7 @@ test "a move isn't split if its album's line is out for a moment" with scenarios
 test "a move isn't split, whenever and however either album's line is briefly changed"
     with scenarios {
   set_time_limit(120s)
-  overlapping_albums.in_mode(:watching, () => {
+  sample.in_mode(:watching, () => {
     list = text_of("albums.txt")
     line = each("Beaches = beach", "Forts = fort")
     changed = list.replace(line, each("", "{line} or reef", "{line} or"))

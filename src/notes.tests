@@ -1,11 +1,11 @@
 // The notes are read after the real main has failed to do what they're about.
 import server/scenarios { wait }
-import ./testing/samples/beaches_and_forts { all_beaches, in_each_mode }
+import ./testing/samples/beaches_and_forts { all_beaches, sample }
 import ./testing/runs { recover, run_once, run_with_faults }
 import ./testing/staff { album, note, text_of }
 
 test "a note doesn't say that a file has been moved until it has" with scenarios {
-  in_each_mode(mode => {
+  sample.in_each_mode(mode => {
     staff.write("albums/Beaches.set-aside", "in the way")
     staff.write("albums/Beaches/real.jpg", "pixels")
     if mode is :watching { wait(1m) } else { expect run_once().exit_code == 1 }
@@ -57,7 +57,7 @@ fn Mishap.is_over(self) -> Bool {
 
 test "whatever fails, a note only reports what has been done" with scenarios {
   set_time_limit(120s)
-  beaches_and_forts.in_mode(:once, () => {
+  sample.in_mode(:once, () => {
     mishap = each(Mishap.all)
     mishap.happen()
     run_with_faults()

@@ -1,14 +1,14 @@
 // The library is backed up and restored, while the real main is watching and between its runs.
 import sim
 import server/scenarios
-import ./testing/samples/overlapping_albums { changed_files, expect_all_as_at_first, in_each_mode }
+import ./testing/samples/overlapping_albums { expect_all_as_at_first, sample }
 import ./testing/runs { Mode, recover, run_with_faults, run_with_pause, sync }
 import ./testing/staff { Chore, album, edit_list, note, tags, text_of }
 
 const expired = "tags: beach, print\nuntil: 2020-01-01\n"
 
 test "after a chore, a finished album goes, and a faulty one drops expired photos" with scenarios {
-  in_each_mode(mode => {
+  sample.in_each_mode(mode => {
     chore = each(Chore.all)
     chore.run()
     edit_list("Forts = fort\n", "")
@@ -22,7 +22,7 @@ test "after a chore, a finished album goes, and a faulty one drops expired photo
     mode.settle_with_problems()
     expect album("Beaches") == "cove.jpg"
     expect text_of("problems.txt") == "albums.txt, line 1: a tag is missing\n"
-    expect changed_files() == ["bay.jpg.txt"] and text_of("photos/bay.jpg.txt") == expired
+    expect sample.changed_files() == ["bay.jpg.txt"] and text_of("photos/bay.jpg.txt") == expired
   })
 }
 
@@ -58,7 +58,7 @@ type Line = sound | faulty | doubled | taken_out
 
 test "whatever has upset an album, and whatever its line is, it keeps no expired photo"
     with scenarios {
-  in_each_mode(mode => {
+  sample.in_each_mode(mode => {
     each_upset().happen()
     line = each(Line.all)
     edit_list("Beaches = beach\n", match line {
@@ -72,24 +72,24 @@ test "whatever has upset an album, and whatever its line is, it keeps no expired
     if line is :faulty | :doubled { mode.settle_with_problems() } else { mode.settle() }
     expect album("Beaches") == if line is :taken_out { "(missing)" } else { "cove.jpg" }
     expect not text_of("problems.txt").contains("albums/")
-    expect changed_files() == ["bay.jpg.txt"] and text_of("photos/bay.jpg.txt") == expired
+    expect sample.changed_files() == ["bay.jpg.txt"] and text_of("photos/bay.jpg.txt") == expired
   })
 }
 
 test "whatever fails, an album that was upset is cleared away" with scenarios {
   set_time_limit(120s)
-  overlapping_albums.in_mode(:once, () => {
+  sample.in_mode(:once, () => {
     Upset.stamp_lost.happen()
     edit_list("Beaches = beach\n", "")
     run_with_faults()
     recover()
     expect album("Beaches") == "(missing)" and album(".Beaches.leaving") == "(missing)"
-    expect changed_files().is_empty()
+    expect sample.changed_files().is_empty()
   })
 }
 
 test "a folder that's renamed, or copied under another name, is left alone" with scenarios {
-  in_each_mode(mode => {
+  sample.in_each_mode(mode => {
     if each(true, false) { copy_beaches("Old") } else { staff.move("albums/Beaches", "albums/Old") }
     each(Chore.all).run()
     edit_list("Beaches = beach\n", each("", "Old = beach and\n"))
@@ -103,7 +103,7 @@ test "a folder that's renamed, or copied under another name, is left alone" with
 const ledger = "albums/Beaches/.ledger"
 
 test "a mistake that's taken back from a backup stays taken back" with scenarios {
-  in_each_mode(mode => {
+  sample.in_each_mode(mode => {
     copies = [ledger, "photos/fort.jpg.txt"].map(path => (path, text_of(path)))
     staff.write("photos/fort.jpg.txt", "tags: fort, beach\n")
     mode.settle()
@@ -123,7 +123,7 @@ test "a mistake that's taken back from a backup stays taken back" with scenarios
 }
 
 test "an earlier ledger doesn't untag a photo that had expired" with scenarios {
-  overlapping_albums.in_mode(:once, () => {
+  sample.in_mode(:once, () => {
     earlier = text_of(ledger)
     staff.write("photos/bay.jpg.txt", expired)
     sync()
@@ -163,7 +163,7 @@ test "whichever earlier ledger is put back, no tag changes" (
   beaches: List<Photo>,
 ) with scenarios {
   set_time_limit(120s)
-  in_each_mode(mode => {
+  sample.in_each_mode(mode => {
     var copies = List<Text>()
     for Turn { photo, is_by_link } in turns {
       copies.push(text_of(ledger))
@@ -183,7 +183,7 @@ test "whichever earlier ledger is put back, no tag changes" (
 
 test "a ledger that was copied at any moment can be put back" with scenarios {
   set_time_limit(120s)
-  overlapping_albums.in_mode(:once, () => {
+  sample.in_mode(:once, () => {
     set_beach(:fort, true)
     earlier = run_with_pause(() => text_of(ledger)) else return
     if each(false, true) {
@@ -197,7 +197,7 @@ test "a ledger that was copied at any moment can be put back" with scenarios {
 
 test "whatever fails, the ledger from before that run can be put back" with scenarios {
   set_time_limit(120s)
-  overlapping_albums.in_mode(:once, () => {
+  sample.in_mode(:once, () => {
     earlier = text_of(ledger)
     for photo in Photo.all { set_beach(photo, photo is :fort) }
     run_with_faults()

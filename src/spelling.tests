@@ -1,12 +1,12 @@
 // The staff write one tag in several ways.
 import json
 import server/scenarios
-import ./testing/samples/beaches_and_forts { all_beaches, changed_files, in_each_mode }
+import ./testing/samples/beaches_and_forts { all_beaches, sample }
 import ./testing/runs { run_once }
 import ./testing/staff { add_albums, album, text_of }
 
 test "a pasted definition keeps out the photos that it bars" with scenarios {
-  in_each_mode(mode => {
+  sample.in_each_mode(mode => {
     add_albums("A = beach and not “people”\nB = beach and not 'people'")
     add_albums("C = beach and not\u{a0}people")
     mode.settle()
@@ -16,7 +16,7 @@ test "a pasted definition keeps out the photos that it bars" with scenarios {
 }
 
 test "a tag that's quoted in a tag file bars its photo, and can be taken off" with scenarios {
-  in_each_mode(mode => {
+  sample.in_each_mode(mode => {
     staff.write("photos/crowd.jpg.txt", "tags: beach, \"people\"\n")
     add_albums("Quiet = beach and not people")
     mode.settle()
@@ -29,12 +29,12 @@ test "a tag that's quoted in a tag file bars its photo, and can be taken off" wi
 }
 
 test "each spelling matches and is kept, and an added tag has the definition's" with scenarios {
-  in_each_mode(mode => {
+  sample.in_each_mode(mode => {
     tags = [("a", "St John’s"), ("b", "st  johns"), ("c", "St\u{a0}John's"), ("d", "St. John's")]
     for (name, tag) in tags { staff.add_photo("{name}.jpg", tag) }
     add_albums("Town = “St John's”")
     mode.settle()
-    expect album("Town") == "a.jpg b.jpg c.jpg" and changed_files().is_empty()
+    expect album("Town") == "a.jpg b.jpg c.jpg" and sample.changed_files().is_empty()
     for (name, tag) in tags { expect text_of("photos/{name}.jpg.txt") == "tags: {tag}\n" }
 
     staff.add_link("Town", "fort.jpg")
@@ -44,7 +44,7 @@ test "each spelling matches and is kept, and an added tag has the definition's" 
 }
 
 test "a removal takes off every spelling of its tag, and leaves the others alone" with scenarios {
-  in_each_mode(mode => {
+  sample.in_each_mode(mode => {
     staff.write("photos/bay.jpg.txt", "tags: ‘Beach’, “print”, '', beach\n")
     mode.settle()
     expect album("Beaches") == all_beaches and not staff.exists("problems.txt")
@@ -56,7 +56,7 @@ test "a removal takes off every spelling of its tag, and leaves the others alone
 }
 
 test "single quotes make no tag by themselves, and don't join words" with scenarios {
-  in_each_mode(mode => {
+  sample.in_each_mode(mode => {
     add_albums("Odd = beach and not ''\nLucia = 'St Lucia'")
     mode.settle_with_problems()
     expect album("Odd") == "(missing)" and album("Lucia") == "(missing)"
@@ -68,7 +68,7 @@ test "single quotes make no tag by themselves, and don't join words" with scenar
 
 test "an album keeps a definition that only an earlier version allowed, and photos still expire"
     with scenarios {
-  beaches_and_forts.in_mode(:once, () => {
+  sample.in_mode(:once, () => {
     definition = "beach and not {each("''", "“crowd", "big\u{a0}crowd", `"a “big” crowd"`)}"
     staff.write("albums.txt", "Beaches = {definition}\nForts = fort")
     ledger = text_of("albums/Beaches/.ledger")

@@ -1,55 +1,20 @@
 // The staff tidy up folders, both while the real main is watching and between runs with --once.
 import server/scenarios { main_host, wait }
-import ./main as program
+import ./testing/samples/photos_in_a_folder { all_beaches, sample }
 import ./testing/runs { Mode, sync }
 import ./testing/staff { add_photo, album, drag, note, text_of }
-
-const files: [(Str, [u8])] = [
-  ("L/albums.txt", "Beaches = beach\nForts = fort\n"),
-  ("L/photos/new/bay.jpg", "bay pixels"),
-  ("L/photos/new/bay.jpg.txt", "tags: beach, print\n"),
-  ("L/photos/new/cove.jpg", "cove pixels"),
-  ("L/photos/new/cove.jpg.txt", "tags: beach, print\n"),
-  ("L/photos/new/reef.jpg", "reef pixels"),
-  ("L/photos/new/reef.jpg.txt", "tags: beach, print\n"),
-  ("L/photos/fort.jpg", "fort pixels"),
-  ("L/photos/fort.jpg.txt", "tags: fort\n"),
-]
-
-const all_beaches = "bay.jpg>new/bay.jpg cove.jpg>new/cove.jpg reef.jpg>new/reef.jpg"
-
-fn in_library(scene: fn()) {
-  scenarios.run(program.main, autostart: false, settings: ["TZ=UTC"], files: files, scene)
-}
-
-// Runs a scene in a settled library, once in each mode.
-fn in_each_mode(scene: fn(Mode)) {
-  mode = each(Mode.all)
-  in_library(() => {
-    _watcher = mode.start()
-    scene(mode)
-  })
-}
-
-// The photos and tag files that aren't as they were at the start, now that new/ is called `folder`.
-fn changed_files(folder: Str = "new") -> List<Text> {
-  files.filter_map(((path, text)) => {
-    now = (try path.strip_prefix("L/photos/")).replace("new/", "{folder}/")
-    if text_of("photos/{now}").bytes == text { none } else { now }
-  })
-}
 
 fn put_back(photo: Str) -> Text {
   "The link to {photo} was moved into a folder, so it has been put back. Its tags weren't changed."
 }
 
 test "links that are sorted into a folder come back, and the note names them" with scenarios {
-  in_each_mode(mode => {
+  sample.in_each_mode(mode => {
     names = ["bay.jpg", "cove.jpg", "reef.jpg"]
     moved = each(2, 3)
     for name in names[..moved] { drag("Beaches/{name}", "Beaches/best/{name}") }
     mode.settle()
-    expect changed_files().is_empty() and album("Beaches") == all_beaches
+    expect sample.changed_files().is_empty() and album("Beaches") == all_beaches
     expect staff.exists("albums/Beaches.set-aside/best/bay.jpg")
     for at, name in names {
       expect note("Beaches").contains(put_back("new/{name}")) == (at < moved)
@@ -61,29 +26,29 @@ test "links that are sorted into a folder come back, and the note names them" wi
 
 test "a link that's renamed into a deep folder comes back, and a removal beside it counts"
     with scenarios {
-  in_each_mode(mode => {
+  sample.in_each_mode(mode => {
     drag("Beaches/bay.jpg", "Beaches/best/print/cover.jpg")
     staff.remove("albums/Beaches/cove.jpg")
     mode.settle()
-    expect changed_files() == ["new/cove.jpg.txt"]
+    expect sample.changed_files() == ["new/cove.jpg.txt"]
     expect text_of("photos/new/cove.jpg.txt") == "tags: print\n"
     expect album("Beaches") == "bay.jpg>new/bay.jpg reef.jpg>new/reef.jpg"
   })
 }
 
 test "a link in a folder adds no tag" with scenarios {
-  in_each_mode(mode => {
+  sample.in_each_mode(mode => {
     staff.make_folder("albums/Beaches/best")
     staff.make_link("albums/Beaches/best/fort.jpg", "/here/L/photos/fort.jpg")
     mode.settle()
-    expect changed_files().is_empty() and album("Beaches") == all_beaches
+    expect sample.changed_files().is_empty() and album("Beaches") == all_beaches
     expect staff.exists("albums/Beaches.set-aside/best/fort.jpg")
     expect not note("Beaches").contains("put back")
   })
 }
 
 test "a link that's moved into a hidden folder has been removed" with scenarios {
-  in_each_mode(mode => {
+  sample.in_each_mode(mode => {
     drag("Beaches/bay.jpg", "Beaches/{each(".trash", "best/.trash")}/bay.jpg")
     mode.settle()
     expect text_of("photos/new/bay.jpg.txt") == "tags: print\n"
@@ -92,10 +57,10 @@ test "a link that's moved into a hidden folder has been removed" with scenarios 
 }
 
 test "a link that's given a hidden name comes back, and can then be removed" with scenarios {
-  in_each_mode(mode => {
+  sample.in_each_mode(mode => {
     drag("Beaches/bay.jpg", "Beaches/.bay.jpg")
     mode.settle()
-    expect changed_files().is_empty() and album("Beaches") == all_beaches
+    expect sample.changed_files().is_empty() and album("Beaches") == all_beaches
     expect not staff.exists("albums/Beaches/.bay.jpg")
     expect note("Beaches").contains("The link to new/bay.jpg was given a hidden name")
 
@@ -106,22 +71,22 @@ test "a link that's given a hidden name comes back, and can then be removed" wit
 }
 
 test "other hidden links are left alone" with scenarios {
-  in_each_mode(mode => {
+  sample.in_each_mode(mode => {
     staff.make_link("albums/Beaches/.cover.jpg", "../../photos/{each("new/bay.jpg", "fort.jpg")}")
     mode.settle()
-    expect changed_files().is_empty() and album("Beaches") == all_beaches
+    expect sample.changed_files().is_empty() and album("Beaches") == all_beaches
     expect staff.exists("albums/Beaches/.cover.jpg") and note("Beaches") == "(missing)"
   })
 }
 
 test "removing all that's visible is deleting the album, whatever is left hidden" with scenarios {
-  in_each_mode(mode => {
+  sample.in_each_mode(mode => {
     staff.make_folder("albums/Beaches/.trash")
     name = each(".cover.jpg", ".leaving", ".trash/bay.jpg")
     staff.make_link("albums/Beaches/{name}", "../../photos/new/bay.jpg")
     for link in staff.links_in("Beaches") { staff.remove("albums/Beaches/{link}") }
     mode.settle()
-    expect changed_files().is_empty() and album("Beaches") == all_beaches
+    expect sample.changed_files().is_empty() and album("Beaches") == all_beaches
   })
 }
 
@@ -142,7 +107,7 @@ data Shuffle { photo: Beach, to: Place, is_renamed: Bool, is_rewritten: Bool }
 test "however links are moved about in their album, no tag changes" (shuffles: [Shuffle; 5])
     with scenarios {
   set_time_limit(120s)
-  in_each_mode(mode => {
+  sample.in_each_mode(mode => {
     var paths = Map.of(Beach.all, photo => (photo, "{photo.name}.jpg"))
     for at, Shuffle { photo, to, is_renamed, is_rewritten } in shuffles {
       path = if is_renamed { "{to.prefix}{at}.jpg" } else { "{to.prefix}{photo.name}.jpg" }
@@ -155,7 +120,7 @@ test "however links are moved about in their album, no tag changes" (shuffles: [
     }
 
     mode.settle()
-    expect changed_files().is_empty()
+    expect sample.changed_files().is_empty()
     links = paths.map((photo, path) => {
       (is_nested, is_hidden) = (path.has('/'), path.starts_with("."))
       expect note("Beaches").contains(put_back("new/{photo.name}.jpg")) == is_nested
@@ -172,38 +137,39 @@ test "however links are moved about in their album, no tag changes" (shuffles: [
 }
 
 test "a link that may be in a folder that can't be read comes back" with scenarios {
-  in_each_mode(mode => {
+  sample.in_each_mode(mode => {
     drag("Beaches/bay.jpg", "Beaches/best/private/bay.jpg")
     main_host().edit_disk(disk => disk.denied = ["L/albums/Beaches/best/private"])
     mode.settle()
-    expect changed_files().is_empty() and album("Beaches") == all_beaches
+    expect sample.changed_files().is_empty() and album("Beaches") == all_beaches
     expect note("Beaches").contains("new/bay.jpg may have been moved into a folder")
   })
 }
 
 test "renaming a folder of photos keeps their links' names" with scenarios {
-  in_each_mode(mode => {
+  sample.in_each_mode(mode => {
     staff.move("photos/new", "photos/2026")
     mode.settle()
     expect album("Beaches") == all_beaches.replace("new/", "2026/")
-    expect changed_files("2026").is_empty() and note("Beaches") == "(missing)"
+    expect sample.changed_files(renamed: ("new", "2026")).is_empty()
+      and note("Beaches") == "(missing)"
   })
 }
 
 test "a link that's changed by hand asks for nothing once its photo has moved" with scenarios {
-  in_each_mode(mode => {
+  sample.in_each_mode(mode => {
     staff.remove("albums/Beaches/bay.jpg")
     staff.add_link("Forts", "new/cove.jpg")
     staff.move("photos/new", "photos/2026")
     mode.settle()
-    expect changed_files("2026").is_empty()
+    expect sample.changed_files(renamed: ("new", "2026")).is_empty()
     expect album("Beaches") == all_beaches.replace("new/", "2026/") and album("Forts") == "fort.jpg"
     expect note("Beaches") == "(missing)" and note("Forts").contains("there's no such photo")
   })
 }
 
 test "photos that swap places keep their own tags" with scenarios {
-  in_each_mode(mode => {
+  sample.in_each_mode(mode => {
     for (from, to) in [
       ("fort.jpg", "spare.jpg"),
       ("new/bay.jpg", "fort.jpg"),
@@ -221,7 +187,7 @@ test "photos that swap places keep their own tags" with scenarios {
 }
 
 test "photos that move together are numbered as when an album is first filled" with scenarios {
-  in_each_mode(mode => {
+  sample.in_each_mode(mode => {
     add_photo("new/x/bay.jpg", "beach")
     mode.settle()
     links = "bay (2).jpg>new/x/bay.jpg {all_beaches}"
@@ -234,7 +200,7 @@ test "photos that move together are numbered as when an album is first filled" w
 }
 
 test "a numbered link keeps its name when the plain one goes" with scenarios {
-  in_each_mode(mode => {
+  sample.in_each_mode(mode => {
     add_photo("new/x/bay.jpg", "beach")
     mode.settle()
     staff.write("photos/new/bay.jpg.txt", "tags: print\n")
@@ -247,7 +213,7 @@ test "a numbered link keeps its name when the plain one goes" with scenarios {
 test "a new link gets the name of one that was removed while the watcher was stopped"
     with scenarios {
   mode = each(Mode.all)
-  in_library(() => {
+  sample.before_first_run(() => {
     sync()
     staff.remove("albums/Beaches/bay.jpg")
     add_photo("new/x/bay.jpg", "beach")
@@ -258,7 +224,7 @@ test "a new link gets the name of one that was removed while the watcher was sto
 }
 
 test "a new link gets the name of one that a removal from another album takes out" with scenarios {
-  in_each_mode(mode => {
+  sample.in_each_mode(mode => {
     staff.write("albums.txt", "Beaches = beach\nWater = beach or reef\n")
     mode.settle()
     staff.remove("albums/Beaches/bay.jpg")
@@ -269,7 +235,7 @@ test "a new link gets the name of one that a removal from another album takes ou
 }
 
 test "a new link waits for a removal that can't be decided yet" with scenarios {
-  in_each_mode(mode => {
+  sample.in_each_mode(mode => {
     staff.write("albums.txt", "Beaches = beach\nWater = beach or reef\n")
     mode.settle()
     staff.make_folder("albums/.undoing")
@@ -301,7 +267,7 @@ fn names_in(name: Str) -> Map<Text, Text> {
 test "whatever changes at once, new links get the lowest free names" (fates: [Fate; 4])
     with scenarios {
   set_time_limit(120s)
-  in_each_mode(mode => {
+  sample.in_each_mode(mode => {
     staff.write("albums.txt", "Beaches = beach\nWater = beach or reef\n")
     for at, fate in fates {
       if fate is not :arrives { add_photo("{at}/x.jpg", "beach") }
@@ -333,7 +299,7 @@ test "whatever changes at once, new links get the lowest free names" (fates: [Fa
 }
 
 test "a link to another album's link doesn't tag the next photo to get that name" with scenarios {
-  in_each_mode(mode => {
+  sample.in_each_mode(mode => {
     staff.make_link("albums/Forts/bay.jpg", "/here/L/albums/Beaches/bay.jpg")
     wait(1s)
     add_photo("new/x/bay.jpg", "beach")
@@ -346,7 +312,7 @@ test "a link to another album's link doesn't tag the next photo to get that name
 
 test "a link by way of other links only ever tags the photo that it first led to" with scenarios {
   set_time_limit(120s)
-  in_each_mode(mode => {
+  sample.in_each_mode(mode => {
     staff.make_link("albums/Forts/a.jpg", "{each("..", "/here/L/albums")}/Beaches/bay.jpg")
     if each(false, true) {
       staff.make_link("albums/Forts/b.jpg", each("a.jpg", "./a.jpg"))

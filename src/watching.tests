@@ -1,12 +1,13 @@
 // These tests leave the real main running on a simulated machine, while the staff work.
 import server/scenarios { HostProcess, main_host, move_clock, start_command, wait }
-import ./main as program
+import ./testing/samples/dated_photos { expect_albums_as_at_first, sample }
+import ./testing/scenes { Sample }
 import ./testing/runs
-import ./testing/staff { album, changed_files, expect_albums_as_at_first, note, text_of }
+import ./testing/staff { album, note, text_of }
 
 // It's 09:00 UTC, which is 05:00 in the eastern Caribbean.
 fn while_watching(scene: fn(HostProcess)) {
-  scenarios.run(program.main, autostart: false, settings: ["TZ=AST4"], files: staff.files, () => {
+  Sample { ..sample, time_zone: "AST4" }.before_first_run(() => {
     watcher = start_command("L")
     wait(3s)
     scene(watcher)
@@ -21,7 +22,7 @@ test "a tag that's edited takes effect at once, and a link once its album is sti
 
     staff.remove("albums/Beaches/bay.jpg")
     wait(4s)
-    expect changed_files() == ["dunes.jpg.txt"]
+    expect sample.changed_files() == ["dunes.jpg.txt"]
     wait(2s)
     expect text_of("photos/bay.jpg.txt") == "tags: print\n"
       and album("Print") == "cove.jpg dunes.jpg"
@@ -37,7 +38,7 @@ test "photos leave and arrive at local midnight" with scenarios {
     wait(10s)
     expect album("Print") == "bay.jpg fort.jpg>town/fort.jpg"
     wait(1m)
-    expect changed_files() == ["town/fort.jpg.txt"] and note("Print") == "(missing)"
+    expect sample.changed_files() == ["town/fort.jpg.txt"] and note("Print") == "(missing)"
 
     move_clock(-24h)
     wait(61s)
@@ -57,7 +58,7 @@ test "deleting an album slowly changes no tags, whichever file goes first" with 
     staff.remove("albums/Beaches")
     wait(1m)
     expect_albums_as_at_first()
-    expect changed_files().is_empty() and note("Beaches").contains("The album was deleted")
+    expect sample.changed_files().is_empty() and note("Beaches").contains("The album was deleted")
   })
 }
 
@@ -75,7 +76,7 @@ fn expect_slow_deletion_to_change_no_tags(prefix: Str) {
 
     staff.remove("albums/Beaches")
     wait(1m)
-    expect changed_files().is_empty()
+    expect sample.changed_files().is_empty()
     expect_albums_as_at_first()
   })
 }
@@ -114,7 +115,7 @@ test "deleting every album changes no tags" with scenarios {
     staff.remove("albums")
     wait(1m)
     expect_albums_as_at_first()
-    expect changed_files().is_empty()
+    expect sample.changed_files().is_empty()
   })
 }
 
@@ -124,7 +125,7 @@ test "while the list is missing, no album goes and photos still expire" with sce
     move_clock(24h)
     wait(2m)
     expect album("Beaches") == "bay.jpg dunes.jpg" and album("Print") == "bay.jpg"
-    expect changed_files().is_empty() and text_of("problems.txt").starts_with("albums.txt")
+    expect sample.changed_files().is_empty() and text_of("problems.txt").starts_with("albums.txt")
   })
 }
 
@@ -158,7 +159,7 @@ test "after the disk fails, the watcher soon tries again by itself" with scenari
     simulate(only: [:error], () => wait(1s))
     wait(30s)
     expect album("Water") == "bay.jpg cove.jpg dunes.jpg fort.jpg>town/fort.jpg"
-    expect changed_files() == ["town/fort.jpg.txt"] and not staff.exists("problems.txt")
+    expect sample.changed_files() == ["town/fort.jpg.txt"] and not staff.exists("problems.txt")
   })
 }
 
@@ -170,9 +171,9 @@ test "a change that was taken back has to settle afresh if it's made again" with
     wait(1m)
     staff.remove("albums/Beaches/bay.jpg")
     wait(4s)
-    expect changed_files().is_empty()
+    expect sample.changed_files().is_empty()
     wait(2s)
-    expect changed_files() == ["bay.jpg.txt"]
+    expect sample.changed_files() == ["bay.jpg.txt"]
   })
 }
 
@@ -182,7 +183,7 @@ test "a link that's put straight back changes no tags" with scenarios {
     wait(3s)
     staff.add_link("Beaches", "bay.jpg")
     wait(1m)
-    expect changed_files().is_empty() and note("Beaches") == "(missing)"
+    expect sample.changed_files().is_empty() and note("Beaches") == "(missing)"
   })
 }
 
@@ -195,9 +196,10 @@ test "a move waits for both its albums, and a busy album holds up no others" wit
       wait(3s)
     }
 
-    expect changed_files() == ["cove.jpg.txt"]
+    expect sample.changed_files() == ["cove.jpg.txt"]
     wait(1m)
-    expect changed_files() == ["cove.jpg.txt"] and note("Beaches").contains("No tags could do it")
+    expect sample.changed_files() == ["cove.jpg.txt"]
+      and note("Beaches").contains("No tags could do it")
   })
 }
 
@@ -212,7 +214,7 @@ test "a second copy is refused, and a signal stops the first" with scenarios {
 
 // Watches the library as `path`, which `divert` then makes lead somewhere else, as to a backup.
 fn expect_diverted_watcher_to_stop(path: Str, divert: fn()) {
-  scenarios.run(program.main, autostart: false, settings: ["TZ=UTC"], files: staff.files, () => {
+  sample.before_first_run(() => {
     for folder in ["live", "backup"] {
       staff.make_folder("{folder}/board/photos")
       staff.write("{folder}/board/albums.txt", "Beaches = beach")

@@ -39,8 +39,7 @@ pub fn run_with_faults(except: [sim.FaultKind] = []) {
   simulate(except: except, () => { _ = run_once() })
 }
 
-// For scenes that turn on a date, where a jump in the clock rightly changes what albums should
-// hold.
+// A jump in the date is left out, since it rightly changes what the albums should hold.
 pub fn run_with_faults_on_one_day() { run_with_faults(except: [:clock_jump]) }
 
 const max_operations = 500

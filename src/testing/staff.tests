@@ -1,23 +1,9 @@
-// What the staff do and see, on the simulated machine of a scenario test. The library is L, and the
-// date there is 2027-03-01.
+// What the staff do and see, on the simulated machine of a scenario test. The library is L, and
+// paths start from there.
 import file_details
 import io
 import system
 import server/scenarios { main_host, read_file, wait }
-
-pub const files: [(Str, [u8])] = [
-  ("L/albums.txt", "Beaches = beach\nPrint = beach and print\nWater = beach or reef\n"),
-  ("L/photos/bay.jpg", "bay pixels"),
-  ("L/photos/bay.jpg.txt", "tags: beach, print\n"),
-  ("L/photos/cove.jpg", "cove pixels"),
-  ("L/photos/cove.jpg.txt", "# A. Joseph\ntags: beach, print\nuntil: 2027-03-01\n"),
-  ("L/photos/dunes.jpg", "dunes pixels"),
-  ("L/photos/dunes.jpg.txt", "tags: beach\n"),
-  ("L/photos/expired.jpg", "expired pixels"),
-  ("L/photos/expired.jpg.txt", "tags: print\nuntil: 2027-02-28\n"),
-  ("L/photos/town/fort.jpg", "fort pixels"),
-  ("L/photos/town/fort.jpg.txt", "tags: history\n"),
-]
 
 fn on_machine<R>(work: fn() -> R fails io.Error) -> R {
   main_host().run_function(() => work() catch e { panic("the staff couldn't do that: {e}") })
@@ -97,20 +83,6 @@ pub fn links_in(name: Str) -> List<Text> {
     if not top().exists("albums/{name}") { return [] }
     top().list_names("albums/{name}").filter(link => not link.starts_with("."))
   })
-}
-
-// The photos and tag files that aren't as they were at the start.
-pub fn changed_files(at_first: [(Str, [u8])] = files) -> List<Text> {
-  changed = at_first.filter(
-    ((path, text)) => path.starts_with("L/photos/") and read_file(path)?.bytes != text
-  )
-  changed.map(((path, _)) => Text(path.trim_prefix("L/photos/")))
-}
-
-pub fn expect_albums_as_at_first() {
-  expect album("Beaches") == "bay.jpg cove.jpg dunes.jpg"
-  expect album("Print") == "bay.jpg cove.jpg"
-  expect album("Water") == "bay.jpg cove.jpg dunes.jpg"
 }
 
 pub fn note(name: Str) -> Text { text_of("albums/{name}.note.txt") }

@@ -1,18 +1,20 @@
-// The library of a campaign that's about to end, for scenes that run the real main.
+// The library of a campaign that's about to end.
 import server/scenarios { HostProcess, wait }
-import ../../main as program
+import ../scenes { Sample }
 import ../runs { Mode, run_once }
 import ../staff { album, note, text_of }
 
 pub const album_list = "Beaches = beach\nSummer = summer\nSummer 2 = summer\n"
 
-const files: [(Str, [u8])] = [
-  ("L/albums.txt", album_list),
-  ("L/photos/bay.jpg", "bay pixels"),
-  ("L/photos/bay.jpg.txt", "tags: beach, summer\n"),
-  ("L/photos/cove.jpg", "cove pixels"),
-  ("L/photos/cove.jpg.txt", "tags: beach, summer\n"),
-]
+const sample = Sample {
+  files: [
+    ("L/albums.txt", album_list),
+    ("L/photos/bay.jpg", "bay pixels"),
+    ("L/photos/bay.jpg.txt", "tags: beach, summer\n"),
+    ("L/photos/cove.jpg", "cove pixels"),
+    ("L/photos/cove.jpg.txt", "tags: beach, summer\n"),
+  ],
+}
 
 pub data Scene { mode: Mode, watcher: HostProcess? }
 
@@ -32,10 +34,11 @@ pub fn Scene.settle(self, has_problems: Bool = false) -> Text {
   log
 }
 
-// Runs a scene once both Summer albums have a note and a set-aside folder. It mustn't change any
-// tag file, or anything of Summer 2's.
-pub fn in_mode(mode: Mode, scene: fn(Scene)) {
-  scenarios.run(program.main, autostart: false, settings: ["TZ=UTC"], files: files, () => {
+// Runs a scene in each mode, or in `only` one, once both Summer albums have a note and a set-aside
+// folder. It mustn't change any tag file, or anything of Summer 2's.
+pub fn during_campaign(only: Mode? = none, scene: fn(Scene)) {
+  mode = only else each(Mode.all)
+  sample.before_first_run(() => {
     watcher = mode.start()
     for name in ["Summer", "Summer 2"] {
       staff.make_folder("albums/{name}/best/old")
@@ -46,11 +49,9 @@ pub fn in_mode(mode: Mode, scene: fn(Scene)) {
     other_note = note("Summer 2")
     scene(Scene { mode, watcher })
     expect_whole("Summer 2")
-    expect note("Summer 2") == other_note and staff.changed_files(files).is_empty()
+    expect note("Summer 2") == other_note and sample.changed_files().is_empty()
   })
 }
-
-pub fn in_each_mode(scene: fn(Scene)) { in_mode(each(Mode.all), scene) }
 
 pub fn take_out_summer(added_lines: Str = "") {
   staff.write("albums.txt", "{album_list.replace("Summer = summer\n", "")}{added_lines}")
