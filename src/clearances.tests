@@ -6,7 +6,7 @@ import ./testing/scenes { Sample }
 import ./testing/runs { Mode, recover, run_once, run_with_faults, run_with_faults_on_one_day, sync }
 import ./testing/staff { add_albums, album, edit_list, note, text_of }
 
-const album_list = """
+const first_list = """
   clearances: print, web
   Beaches = beach
   Print = print
@@ -19,7 +19,7 @@ const album_list = """
 const sample = Sample {
   days_later: 9,
   files: [
-    ("L/albums.txt", album_list),
+    ("L/albums.txt", first_list),
     ("L/photos/bay.jpg", "bay pixels"),
     ("L/photos/bay.jpg.txt", "tags: beach, print, web\nprint until: 2027-03-31\n"),
     ("L/photos/cove.jpg", "cove pixels"),
@@ -155,7 +155,7 @@ fn Spoiling.happen(self) {
     }
   }
 
-  staff.write("albums.txt", album_list.replace("clearances: print, web", "Odd = and"))
+  staff.write("albums.txt", first_list.replace("clearances: print, web", "Odd = and"))
 }
 
 test "however the list is spoiled, no link grants a clearance after a restart" with scenarios {
