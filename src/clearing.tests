@@ -3,6 +3,8 @@ import server/scenarios { main_host, wait }
 import ./testing/samples/summer_campaign {
   Scene, during_campaign, expect_summer_gone, expect_whole, put_summer_back, take_out_summer,
 }
+import ./testing/samples/overlapping_albums
+import ./testing/runs { run_once, sync }
 import ./testing/staff { album, note, text_of }
 
 fn expect_summer_to_go(scene: Scene) {
@@ -262,5 +264,25 @@ test "an album keeps a note and a set-aside folder that the disk spells differen
     _ = scene.settle()
     expect staff.exists("albums/SUMMER.set-aside/best/old/bay.jpg") == ignores_case
     expect staff.exists("albums/SUMMER.note.txt") == ignores_case
+  })
+}
+
+test "another album's ledger and stamp keep a set-aside folder until they're deleted"
+    with scenarios {
+  overlapping_albums.sample.in_mode(:once, () => {
+    staff.move("albums/Beaches", "albums/Forts/Beaches")
+    sync()
+    overlapping_albums.expect_all_as_at_first()
+    expect album("Forts.set-aside/Beaches") == "bay.jpg cove.jpg"
+
+    staff.edit_list("Forts = fort\n", "")
+    kept = [".stamp", ".ledger"].map(name => "albums/Forts.set-aside/Beaches/{name}")
+    expect run_once().exit_code == 1
+    expect text_of("problems.txt").lines().map(line => Text(line.cut(':').0)) == kept
+
+    for path in kept { staff.remove(path) }
+    sync()
+    expect not staff.exists("albums/Forts.set-aside")
+    expect overlapping_albums.sample.changed_files().is_empty()
   })
 }

@@ -1,6 +1,7 @@
 // These tests run the real main on a simulated machine.
 import server/scenarios { CommandResult, main_host, move_clock, run_command }
 import ./testing/samples/dated_photos { expect_albums_as_at_first, sample }
+import ./testing/samples/overlapping_albums
 import ./testing/runs { run_once, sync }
 import ./testing/staff { album, note, text_of }
 
@@ -469,5 +470,30 @@ test "a ledger from before it had `restoring` still counts" with scenarios {
     staff.remove("albums/Beaches/dunes.jpg")
     sync()
     expect text_of("photos/dunes.jpg.txt") == "tags:\n"
+  })
+}
+
+test "it doesn't start without a settling time, or without albums.txt" with scenarios {
+  overlapping_albums.sample.in_mode(:once, () => {
+    staff.write("photos/fort.jpg.txt", "tags: beach\n")  // So a pass would change links.
+    hasty = run_command("L --once --settle 0s")
+    expect hasty.exit_code == 2 and hasty.stderr.contains("has to be more than 0s")
+
+    staff.remove("albums.txt")
+    unlisted = run_once()
+    expect unlisted.exit_code == 2 and unlisted.stderr.contains("albums.txt")
+
+    staff.write("photos/fort.jpg.txt", "tags: fort\n")
+    overlapping_albums.expect_all_as_at_first()
+    expect not staff.exists("problems.txt")
+  })
+}
+
+test "a removal keeps a tag that's written in the tag file while it waits" with scenarios {
+  overlapping_albums.sample.in_mode(:once, () => {
+    staff.remove("albums/Beaches/bay.jpg")
+    staff.write("photos/bay.jpg.txt", "tags: beach, print, sunset\n")
+    sync()
+    expect text_of("photos/bay.jpg.txt") == "tags: print, sunset\n"
   })
 }

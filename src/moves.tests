@@ -1,7 +1,7 @@
-// The staff move links between albums, in ways that leave less to see than a plain move does.
-import server/scenarios { wait }
+// The staff move links between albums, mostly in ways that leave less to see than a plain move.
+import server/scenarios { CommandResult, wait }
 import ./testing/samples/overlapping_albums { expect_all_as_at_first, sample }
-import ./testing/runs { Mode, meddle, recover, run_with_faults, sync }
+import ./testing/runs { Mode, meddle, recover, run_once, run_with_faults, sync }
 import ./testing/staff { add_albums, add_photo, album, drag, keep_busy, note, tags, text_of }
 
 const for_print = "Beaches for print"
@@ -377,5 +377,20 @@ test "a move isn't split, whenever and however either album's line is briefly ch
     wait(12s)
     if tags("bay.jpg") == "print, fort" { return }
     expect_bay_to_come_back(:watching)
+  })
+}
+
+test "a plain move is one edit, which is logged and keeps the tag file's mode" with scenarios {
+  sample.in_mode(:once, () => {
+    staff.set_mode("photos/bay.jpg.txt", 0o640)
+    drag("Beaches/bay.jpg", "Forts/bay.jpg")
+    log = """
+      bay.jpg was removed from Beaches (beach) and added to Forts (fort), so: remove the tag "beach" and add the tag "fort"
+      Beaches for print: 0 in, 1 out
+
+      """
+    expect run_once() == CommandResult { stderr: log }
+    expect text_of("photos/bay.jpg.txt") == "tags: print, fort\n"
+    expect staff.mode_of("photos/bay.jpg.txt") == 0o640
   })
 }

@@ -1,7 +1,8 @@
-// The notes are read after the real main has failed to do what they're about.
-import server/scenarios { wait }
+// The staff read the notes, mostly after the real main has failed to do what they're about.
+import server/scenarios { move_clock, wait }
 import ./testing/samples/beaches_and_forts { all_beaches, sample }
-import ./testing/runs { recover, run_once, run_with_faults }
+import ./testing/samples/overlapping_albums
+import ./testing/runs { recover, run_once, run_with_faults, sync }
 import ./testing/staff { album, note, text_of }
 
 test "a note doesn't say that a file has been moved until it has" with scenarios {
@@ -68,5 +69,24 @@ test "whatever fails, a note only reports what has been done" with scenarios {
     recover()
     expect album("Beaches") == all_beaches
     expect note("Beaches").contains(mishap.subject) != was_in_step
+  })
+}
+
+test "a note says a thing once a day, and doesn't come back once it's deleted" with scenarios {
+  overlapping_albums.sample.in_mode(:once, () => {
+    name = "Beaches for print"
+    for (delay, dates) in [(0h, "2027-03-01"), (1h, "2027-03-01"), (24h, "2027-03-01 2027-03-02")] {
+      move_clock(delay)
+      staff.remove("albums/{name}/bay.jpg")
+      sync()
+      text = note(name)
+      paragraphs = text.trim().split_text("\n\n")
+      expect paragraphs.map(paragraph => paragraph.cut(':').0).join(" ") == dates
+    }
+
+    staff.remove("albums/{name}.note.txt")
+    sync()
+    expect note(name) == "(missing)"
+    overlapping_albums.expect_all_as_at_first()
   })
 }

@@ -1,8 +1,8 @@
 // The library is backed up and restored, while the real main is watching and between its runs.
 import sim
-import server/scenarios
+import server/scenarios { run_command }
 import ./testing/samples/overlapping_albums { expect_all_as_at_first, sample }
-import ./testing/runs { Mode, recover, run_with_faults, run_with_pause, sync }
+import ./testing/runs { Mode, recover, run_once, run_with_faults, run_with_pause, sync }
 import ./testing/staff { Chore, album, edit_list, note, tags, text_of }
 
 const expired = "tags: beach, print\nuntil: 2020-01-01\n"
@@ -202,5 +202,41 @@ test "whatever fails, the ledger from before that run can be put back" with scen
     for photo in Photo.all { set_beach(photo, photo is :fort) }
     run_with_faults()
     expect_restore_to_change_no_tags(:once, earlier, [:bay])
+  })
+}
+
+test "a removal counts after the library has been renamed, and every link works" with scenarios {
+  sample.in_mode(:once, () => {
+    staff.remove("albums/Beaches/bay.jpg")
+    staff.rename_library("L", "Renamed")
+    expect run_command("Renamed --once").exit_code == 0
+    links = [("Beaches", "cove"), ("Beaches for print", "cove"), ("Forts", "fort")]
+    for (name, photo) in links {
+      expect staff.open("Renamed/albums/{name}/{photo}.jpg") == "{photo} pixels"
+    }
+
+    staff.rename_library("Renamed", "L")  // That's where the helpers look.
+    expect tags("bay.jpg") == "print"
+    for (name, photo) in links {
+      expect album(name) == "{photo}.jpg" and note(name) == "(missing)"
+    }
+  })
+}
+
+test "an album that's begun with cp -rs is left alone until its .ledger is deleted" with scenarios {
+  sample.in_mode(:once, () => {
+    staff.make_folder("albums/New")
+    for name in staff.names_in("albums/Beaches") {
+      staff.make_link("albums/New/{name}", "/here/L/albums/Beaches/{name}")
+    }
+
+    staff.add_albums("New = fort")
+    expect run_once().exit_code == 1 and text_of("problems.txt").contains("albums/New/.ledger")
+    expect staff.links_in("New") == ["bay.jpg", "cove.jpg"]
+
+    staff.remove("albums/New/.ledger")
+    sync()
+    expect album("New") == "fort.jpg" and note("New").contains("ledger was missing")
+    expect_all_as_at_first()
   })
 }

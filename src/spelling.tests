@@ -2,7 +2,8 @@
 import json
 import server/scenarios
 import ./testing/samples/beaches_and_forts { all_beaches, sample }
-import ./testing/runs { run_once }
+import ./testing/samples/overlapping_albums
+import ./testing/runs { run_once, sync }
 import ./testing/staff { add_albums, album, text_of }
 
 test "a pasted definition keeps out the photos that it bars" with scenarios {
@@ -76,5 +77,14 @@ test "an album keeps a definition that only an earlier version allowed, and phot
     staff.write("photos/cove.jpg.txt", "tags: beach\nuntil: 2027-02-28\n")
     expect run_once().exit_code == 1 and text_of("problems.txt").contains("line 1")
     expect album("Beaches") == "bay.jpg crowd.jpg reef.jpg"
+  })
+}
+
+test "a comment at the end of the tags line is part of its last tag" with scenarios {
+  overlapping_albums.sample.in_mode(:once, () => {
+    staff.write("photos/bay.jpg.txt", "tags: beach, print # checked\n")
+    sync()
+    expect album("Beaches") == "bay.jpg cove.jpg" and album("Beaches for print") == "cove.jpg"
+    expect not staff.exists("problems.txt")
   })
 }

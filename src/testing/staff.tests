@@ -18,6 +18,11 @@ pub fn write(path: Str, text: Str) { on_machine(() => top().save(path, text)) }
 pub fn flush(path: Str) { on_machine(() => top().sync(path)) }
 pub fn make_folder(path: Str) { on_machine(() => top().make_folders(path)) }
 
+pub fn rename_library(from: Path, to: Path) { on_machine(() => io.rename(from, to)) }
+
+// Unlike `text_of`, this follows links, and its path begins with the library's name.
+pub fn open(path: Str) -> Text { on_machine(() => io.read_text(system.any_path(path))) }
+
 // Unlike `write`, this doesn't replace the file.
 pub fn write_over(path: Str, text: Str) {
   on_machine(() => {
@@ -31,6 +36,10 @@ pub fn names_in(path: Str) -> List<Text> { on_machine(() => top().list_names(pat
 
 pub fn set_mode(path: Str, mode: Int) {
   on_machine(() => file_details.set_metadata(top(), path, mode: mode))
+}
+
+pub fn mode_of(path: Str) -> Int? {
+  on_machine(() => file_details.metadata_in(top(), path).map(found => found.mode & 0o777))
 }
 
 pub fn make_read_only(path: Str) { set_mode(path, 0o444) }
