@@ -1,21 +1,26 @@
 // Brings a library's albums into step, a pass at a time. Each pass looks at everything afresh.
 import io
-import system
 import time { Date }
 import ./absences { Absences }
 import ./album_folders
 import ./album_list { AlbumList }
+import ./albums { Album, changed_photos, retired }
 import ./clearances { Register }
 import ./clearing { Remnant }
 import ./definitions { Definition }
+import ./granting { grant_requests }
 import ./layout
 import ./ledgers { Contents, HandChange, Nested }
 import ./library { Library, may_pass }
 import ./moved_folders
-import ./notes { Note }
+import ./moves {
+  forget_undone, hold_back_related, links_in_folders, lost_from_folders, missing_from_unsettled,
+  trace_strays,
+}
+import ./notes
+import ./outcomes { Outcome, log }
 import ./photos { Catalog }
-import ./plans { Item, Plan }
-import ./requests { Refusal, Request }
+import ./plans { Plan }
 import ./retagging
 import ./settling { Settler }
 import ./undoing { Undoing }
@@ -37,48 +42,6 @@ pub fn Keeper.new(settling_time: Duration) -> Keeper {
   }
 }
 
-pub data Outcome {
-  is_waiting: Bool = false,     // some album, or a change to albums.txt, has yet to settle
-  problems: List<Text> = [],    // what needs a person's attention
-  has_failed: Bool = false,     // the system refused something, which may be worth trying again
-  in_the_way: List<Text> = [],  // the real files that keep a finished album from going
-}
-
-fn Outcome.add_failure(edit self, failure: io.Error) {
-  @problems.push(failure.unquoted())
-  @has_failed = true
-}
-
-fn Outcome.add_remnant(edit self, remnant: Remnant) {
-  @problems.push(remnant.problem())
-  if remnant.reason is :failed(_) { @has_failed = true }
-  if remnant.reason is :real_file { @in_the_way.push(remnant.path) }
-}
-
-// Stands for the definition of an album that's no longer listed.
-const retired = Definition { text: "", rule: :constant(false), spellings: Map() }
-
-// An album as one pass finds it.
-type Album {
-  name: Text,
-  definition: Definition,
-  seen: Contents,
-  hand_changes: List<HandChange>,
-  doubted_additions: Set<Text>,
-  missing: Set<Text>,  // the photos whose links have left it, even if that asks for nothing
-  is_settled: Bool,
-  strays: Map<Item, Text> = Map(),    // the photo that each of its stray links was meant for
-  refusals: Map<Text, Note> = Map(),  // why each of these photos' hand changes has to be undone
-  is_updated: Bool = false,
-}
-  claim every change: HandChange {
-    @hand_changes.has(change) == @seen.asks_for(change, @definition.text)
-  }
-
-fn Album.may_have_half_a_move(self) -> Bool {
-  not (@hand_changes.is_empty() and @doubted_additions.is_empty() and @seen.strays().is_empty())
-}
-
 // In this pass, the Settler has said that the album has had these contents for long enough.
 spec fn was_still(name: Text, seen: Contents) -> Bool {
   any Settler.has_settled(_, album, contents, _, _) returned true {
@@ -86,19 +49,8 @@ spec fn was_still(name: Text, seen: Contents) -> Bool {
   }
 }
 
-spec fn Album.has_waited(self) -> Bool {
-  not @is_settled or @hand_changes.is_empty() or was_still(@name, @seen)
-}
-
-// The request is one of this album's changes by hand.
-spec fn Album.makes(self, request: Request, photo: Text) -> Bool {
-  request.album == @name
-    and identical(request.definition, Frozen.of(@definition))
-    and @hand_changes.has(HandChange { photo, act: request.act })
-}
-
-spec fn Album.has_asked(self, asked: [Request], change: HandChange) -> Bool {
-  any request in asked { @makes(request, change.photo) and request.act == change.act }
+spec fn has_waited(album: Album) -> Bool {
+  not album.is_settled or album.hand_changes.is_empty() or was_still(album.name, album.seen)
 }
 
 pub fn Keeper.pass(edit self, library: Library, today: Date) -> Outcome {
@@ -226,7 +178,7 @@ fn Keeper.look_at_albums(
   today: Date,
   edit outcome: Outcome,
 ) -> (List<Album>, Bool) {
-  claim every album in result.0 { album.has_waited() }
+  claim every album in result.0 { has_waited(album) }
 
   // The Settler is shown what the latest look found, and is told when that look ended.
   claim before Settler.has_settled(_, album, contents, _, ended) {
@@ -265,29 +217,19 @@ fn Keeper.look_at_albums(
       continue
     }
 
-    is_new = seen.folder is none and not @filled.has(name)
-    hand_changes = seen.hand_changes(definition.text)
-    needs_no_wait = (is_new or seen.is_undisturbed()) and hand_changes.is_empty()
+    var album = Album(name, definition, seen)
+    is_new = album.seen.folder is none and not @filled.has(name)
+    needs_no_wait = (is_new or album.is_undisturbed) and album.hand_changes.is_empty()
 
     // The Settler isn't shown this look, so it mustn't count across it from an earlier one.
     if needs_no_wait { @settler.forget(name) }
     ended = Clock.monotonic()
-    is_still = needs_no_wait or @settler.has_settled(name, seen, started, ended)
-    may_return = definition == retired
+    is_still = needs_no_wait or @settler.has_settled(name, album.seen, started, ended)
+    may_return = album.definition == retired
       and list.mistakes.is_empty()
       and not @absences.is_finished(name, list, ended)
-    is_settled = is_still and not may_return
-    doubted_additions = seen.doubted_additions(definition.text)
-    missing = if needs_no_wait { Set<Text>() } else { Set.of(seen.missing_photos()) }
-    albums.push(Album {
-      name,
-      definition,
-      seen,
-      hand_changes,
-      doubted_additions,
-      missing,
-      is_settled,
-    })
+    album.is_settled = is_still and not may_return
+    albums.push(album)
   }
 
   (albums, saw_all)
@@ -300,280 +242,6 @@ fn definition_of(name: Str, list: AlbumList, seen: Contents, today: Date) -> Def
   last = try seen.last_definition
   if list.mistakes.is_empty() or last == retired.text { return retired }
   definitions.parse_saved(last, today) catch _ { return none }
-}
-
-// A link to another album's link leads nowhere once that has gone, but its ledger knows the photo.
-fn trace_strays(edit albums: List<Album>) {
-  if albums.all(album => album.seen.strays().is_empty()) { return }
-  var photo_at = Map<(Text, Text), Text>()
-  for album in albums {
-    for photo, name in album.seen.earlier_names() { photo_at[(album.name, name)] = photo }
-  }
-
-  for edit album in albums {
-    for item in album.seen.strays() {
-      if item is :hidden_link(photo) { album.strays[item] = photo }
-      if item is :stray_link(target)
-          and album_folders.album_link_at(target, album.name) is some(link)
-          and photo_at.get(link) is some(photo) {
-        album.strays[item] = photo
-      }
-    }
-  }
-}
-
-spec fn has_nested_links_of(links: Nested, albums: [Album]) -> Bool {
-  every album in albums {
-    every photo: Text {
-      links.may_have(photo) or not album.seen.nested.may_have(photo)
-    }
-  }
-}
-
-fn links_in_folders(albums: [Album], set_aside: Nested) -> Nested {
-  claim has_nested_links_of(result, albums)
-  claim every photo: Text { result.may_have(photo) or not set_aside.may_have(photo) }
-
-  var links = set_aside
-  for album in albums { links.add_all(album.seen.nested) }
-  links
-}
-
-// The changed photos whose links were in folders, and now seem not to be. A look can miss a folder
-// that's being moved, so it takes another pass to be sure.
-fn lost_from_folders(albums: [Album], before: Nested, now: Nested) -> Set<Text> {
-  changed_photos(albums, _ => true)
-    .filter(photo => before.may_have(photo) and not now.may_have(photo))
-}
-
-// An album that's in doubt has no changes by hand, but the doubt may pass before it settles.
-fn missing_from_unsettled(albums: [Album]) -> Set<Text> {
-  var missing = Set<Text>()
-  for album in albums {
-    if not album.is_settled { missing.add_all(album.missing) }
-  }
-
-  missing
-}
-
-// They're the same albums, except that some are no longer settled.
-spec fn are_held_back(before: [Album], after: [Album]) -> Bool {
-  after.size == before.size and every at in 0..after.size {
-    identical(after[at], before[at])
-      or identical(after[at], Album { ..before[at], is_settled: false })
-  }
-}
-
-// No photo has changes by hand both in an album that's settled and in one that isn't.
-spec fn splits_no_move(albums: [Album]) -> Bool {
-  every album in albums {
-    every other in albums {
-      album.is_settled == other.is_settled
-        or every change in album.hand_changes { not other.has_changed(change.photo) }
-    }
-  }
-}
-
-spec fn Album.has_changed(self, photo: Text) -> Bool {
-  any change in @hand_changes { change.photo == photo }
-}
-
-// The two halves of a move have to be decided together, so an album waits for any other in which
-// the same photo has been added or removed. It also waits if it has changed an `unsure` photo.
-fn hold_back_related(edit albums: List<Album>, unsure: Set<Text>) {
-  claim are_held_back(old albums, albums)
-  claim splits_no_move(albums)
-
-  loop {
-    held = changed_photos(albums, album => not album.is_settled).union(unsure)
-    at = albums.find_where(album => {
-      album.is_settled and album.hand_changes.any(change => held.has(change.photo))
-    }) else return
-
-    albums[at].is_settled = false
-  }
-}
-
-// The photos that have been added or removed by hand in some of the albums.
-fn changed_photos(albums: [Album], includes: fn(Album) -> Bool) -> Set<Text> {
-  claim every album in albums {
-    not includes(album) or every change in album.hand_changes { result.has(change.photo) }
-  }
-
-  var changed = Set<Text>()
-  for album in albums {
-    if includes(album) {
-      changed.extend(album.hand_changes.map(change => change.photo))
-    }
-  }
-
-  changed
-}
-
-fn requests_by_photo(albums: [Album]) -> Map<Text, List<Request>> {
-  claim every _, asked in result { not asked.is_empty() }
-  claim every photo, asked in result {
-    every request in asked {
-      any album in albums { album.is_settled and album.makes(request, photo) }
-    }
-  }
-
-  claim every album in albums {
-    not album.is_settled or every change in album.hand_changes {
-      result.get(change.photo) is some(asked) and album.has_asked(asked, change)
-    }
-  }
-
-  var by_photo = Map<Text, List<Request>>()
-  for album in albums {
-    if not album.is_settled { continue }
-    definition = Frozen.of(album.definition)
-    for HandChange { photo, act } in album.hand_changes {
-      by_photo.get_or_insert(photo, []).push(Request { album: album.name, definition, act })
-    }
-  }
-
-  by_photo
-}
-
-// Edits the tags that can be edited, and gives the albums notes about the rest. Returns the refused
-// moves, which it has saved.
-fn grant_requests(
-  library: Library,
-  edit albums: List<Album>,
-  edit catalog: Catalog,
-  in_folders: Nested,
-  today: Date,
-) -> Undoing {
-  proved require splits_no_move(albums)
-  proved require has_nested_links_of(in_folders, albums)
-
-  // A photo's changes are decided together, whichever albums they're in. Only an overwritten link
-  // is left out, and only if the photo hasn't been put in any album.
-  claim before retagging.grant(_, _, photo, asked, _) {
-    every album in old albums {
-      every change in album.hand_changes {
-        change.photo != photo
-          or album.has_asked(asked, change)
-          or (change.act is :overwritten and every request in asked { not request.act.is_added })
-      }
-    }
-  }
-
-  claim before retagging.grant(_, _, photo, asked, _) {
-    every request in asked {
-      any album in old albums { album.is_settled and album.makes(request, photo) }
-    }
-  }
-
-  // No removal changes a photo's tags while any album has a folder that may have its link.
-  claim before retagging.grant(_, _, photo, asked, _) {
-    (every request in asked { request.act.is_added })
-      or (not in_folders.may_have(photo)
-        and every album in old albums { not album.seen.nested.may_have(photo) })
-  }
-
-  claim before retagging.grant(_, current, _, _, _) {
-    identical(current.clearances, (old catalog).clearances)
-  }
-
-  // If the record is damaged, any change by hand may be what's left of a refused move.
-  earlier = undoing.load(library.top)
-  half_undone = earlier?.photos else changed_photos(albums, _ => true)
-  var moves = Undoing {
-    photos: half_undone.union(moved_into_doubt(albums)).union(gone_astray(albums)),
-  }
-
-  by_photo = requests_by_photo(albums)
-
-  // So by `splits_no_move`, none of these photos has a change in an album that's left out.
-  prove every photo, _ in by_photo {
-    any album in albums { album.is_settled and album.has_changed(photo) }
-  }
-
-  for photo, made in by_photo {
-    asked = requests.that_count(made)
-    if asked.is_empty() { continue }
-
-    // Such a link is explained as it's put back, so only an addition along with it needs a refusal.
-    is_in_folder = in_folders.may_have(photo) and asked.any(request => not request.act.is_added)
-    if is_in_folder and not asked.any(request => request.act.is_added) { continue }
-
-    changes = {
-      if is_in_folder or moves.photos.has(photo) { fail Refusal.half_undone }
-      retagging.grant(library, edit catalog, photo, asked, today)
-    } catch refusal {
-      if asked.size > 1 { moves.photos.add(photo) }
-      note = notes.for_refusal(photo, asked, refusal)
-      for edit album in albums {
-        if asked.any(request => request.album == album.name) { album.refusals[photo] = note }
-      }
-
-      continue
-    }
-
-    if changes.is_empty() { continue }
-    edit_made = notes.describe_changes(changes, requests.spellings(asked))
-    log("{photo} was {notes.describe_requests(asked)}, so: {edit_made}")
-  }
-
-  for edit album in albums { album.undo_rest_of(moves) }
-  if moves != earlier { moves.save(library.top) }
-  moves
-}
-
-// The photos whose links may have been moved to an album that's in doubt. That half of the move
-// asks for nothing, so the other half mustn't be granted alone.
-fn moved_into_doubt(albums: [Album]) -> Set<Text> {
-  var arrived = Set<Text>(), removed = Set<Text>()
-  for album in albums {
-    arrived.add_all(album.doubted_additions)
-    for change in album.hand_changes {
-      if not change.act.is_added { removed.add(change.photo) }
-    }
-  }
-
-  removed.intersection(arrived)
-}
-
-// The photos whose links have left one album, and are strays in another. Until one of the two has
-// settled, the link may yet be given a proper name.
-fn gone_astray(albums: [Album]) -> Set<Text> {
-  var astray = Set<Text>()
-  for to in albums {
-    if to.strays.is_empty() { continue }
-    arrived = Set.of(to.strays.values())
-    for from in albums {
-      if from.name != to.name and (from.is_settled or to.is_settled) {
-        astray.add_all(from.missing.intersection(arrived))
-      }
-    }
-  }
-
-  astray
-}
-
-// Sees to the parts of refused moves that made no request. Only their stray links are to go, and a
-// link that has left needs a note even if its album is in doubt.
-fn Album.undo_rest_of(edit self, moves: Undoing) {
-  @strays.retain((_, photo) => moves.photos.has(photo))
-  var unexplained = @missing.intersection(moves.photos)
-  for change in @hand_changes { unexplained.swap_remove(change.photo) }
-  for photo in unexplained {
-    removal = Request { album: @name, definition: Frozen.of(@definition), act: :removed }
-    @refusals[photo] = notes.for_refusal(photo, [removal], :half_undone)
-  }
-}
-
-fn forget_undone(library: Library, moves: Undoing, albums: [Album]) {
-  var pending = changed_photos(albums, album => not album.is_updated)
-  for album in albums {
-    if album.is_updated { continue }
-    pending.extend(album.missing.keys() + album.doubted_additions.keys() + album.strays.values())
-  }
-
-  left = Undoing { photos: moves.photos.filter(photo => pending.has(photo)) }
-  if left != moves { left.save(library.top) }
 }
 
 // Returns whether the album is now in step. The `undecided` photos have changes by hand that may
@@ -742,5 +410,3 @@ fn plan_for(library: Library, seen: Contents, members: Set<Text>, undecided: Set
   if gone.is_empty() { return plan }
   plans.make_for_now(seen.entries, members.difference(gone), earlier, undecided)
 }
-
-fn log(message: Str) { Log.line("{system.unquoted_line(message)}") }

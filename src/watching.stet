@@ -8,9 +8,10 @@ import tasks
 import time { Date }
 import unix { Change, SignalKind }
 import zone { Zone }
-import ./keeper { Keeper, Outcome }
+import ./keeper { Keeper }
 import ./layout
 import ./library { Library }
+import ./outcomes { Outcome }
 
 // Saving a file takes several steps, so a pass waits for a lull, though not for ever.
 const lull = 200ms

@@ -1,0 +1,80 @@
+// An album as one pass finds it, and what the pass has done about it so far.
+import ./definitions { Definition }
+import ./ledgers { Contents, HandChange }
+import ./notes { Note }
+import ./plans { Item }
+import ./requests { Request }
+
+// Stands for the definition of an album that's no longer listed.
+pub const retired = Definition { text: "", rule: :constant(false), spellings: Map() }
+
+pub type Album {
+  pub readonly name: Text,
+  pub readonly definition: Definition,
+  pub readonly seen: Contents,
+  pub readonly is_undisturbed: Bool,
+  pub readonly hand_changes: List<HandChange>,
+  pub readonly doubted_additions: Set<Text>,
+
+  // The photos whose links have left it, even if that asks for nothing.
+  pub readonly missing: Set<Text>,
+
+  pub is_settled: Bool = false,
+  pub strays: Map<Item, Text> = Map(),    // the photo that each of its stray links was meant for
+  pub refusals: Map<Text, Note> = Map(),  // why each of these photos' hand changes has to be undone
+  pub is_updated: Bool = false,
+}
+  claim every change: HandChange {
+    @hand_changes.has(change) == @seen.asks_for(change, @definition.text)
+  }
+
+pub fn Album.new(name: Str, take definition: Definition, take seen: Contents) -> Album {
+  hand_changes = seen.hand_changes(definition.text)
+  doubted_additions = seen.doubted_additions(definition.text)
+  is_undisturbed = seen.is_undisturbed()
+  missing = if is_undisturbed { Set<Text>() } else { Set.of(seen.missing_photos()) }
+  Album { name, definition, seen, is_undisturbed, hand_changes, doubted_additions, missing }
+}
+
+pub fn Album.may_have_half_a_move(self) -> Bool {
+  not (@hand_changes.is_empty() and @doubted_additions.is_empty() and @seen.strays().is_empty())
+}
+
+// The request is one of this album's changes by hand.
+pub spec fn Album.makes(self, request: Request, photo: Text) -> Bool {
+  request.album == @name
+    and identical(request.definition, Frozen.of(@definition))
+    and @hand_changes.has(HandChange { photo, act: request.act })
+}
+
+pub spec fn Album.has_asked(self, asked: [Request], change: HandChange) -> Bool {
+  any request in asked { @makes(request, change.photo) and request.act == change.act }
+}
+
+pub spec fn Album.has_changed(self, photo: Text) -> Bool {
+  any change in @hand_changes { change.photo == photo }
+}
+
+// They're the same albums, except that some are no longer settled.
+pub spec fn are_held_back(before: [Album], after: [Album]) -> Bool {
+  after.size == before.size and every at in 0..after.size {
+    identical(after[at], before[at])
+      or identical(after[at], Album { ..before[at], is_settled: false })
+  }
+}
+
+// The photos that have been added or removed by hand in some of the albums.
+pub fn changed_photos(albums: [Album], includes: fn(Album) -> Bool) -> Set<Text> {
+  claim every album in albums {
+    not includes(album) or every change in album.hand_changes { result.has(change.photo) }
+  }
+
+  var changed = Set<Text>()
+  for album in albums {
+    if includes(album) {
+      changed.extend(album.hand_changes.map(change => change.photo))
+    }
+  }
+
+  changed
+}
