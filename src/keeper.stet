@@ -1,13 +1,13 @@
 // Brings a library's albums into step, a pass at a time. Each pass looks at everything afresh.
-import io
 import time { Date }
 import ./absences { Absences }
 import ./album_folders
 import ./album_list { AlbumList }
 import ./albums { Album, changed_photos, retired }
 import ./clearances { Register }
-import ./clearing { Remnant }
+import ./clearing
 import ./definitions { Definition }
+import ./finishing
 import ./granting { grant_requests }
 import ./layout
 import ./ledgers { Contents, HandChange, Nested }
@@ -17,13 +17,12 @@ import ./moves {
   forget_undone, hold_back_related, links_in_folders, lost_from_folders, missing_from_unsettled,
   trace_strays,
 }
-import ./notes
 import ./outcomes { Outcome, log }
-import ./photos { Catalog }
-import ./plans { Plan }
+import ./photos
 import ./retagging
 import ./settling { Settler }
 import ./undoing { Undoing }
+import ./updating
 
 pub type Keeper {
   settler: Settler,
@@ -92,11 +91,14 @@ pub fn Keeper.pass(edit self, library: Library, today: Date) -> Outcome {
   claim last photos.read_catalog returned read and identical(read.clearances, @register.known)
 
   // Updating an album forgets its changes by hand, so that waits until they've been decided.
-  claim before Keeper.update(_, _, album, _, _, _, day, _) {
+  claim before updating.update(album: album, today: day) {
     day == today
       and album.is_settled
       and (album.hand_changes.is_empty() or grant_requests returned _)
   }
+
+  // A change that's made again afterward has to settle afresh.
+  claim after updating.update(album: album) returned true { Settler.forget(_, album.name) called }
 
   // Nothing is cleared away unless the list that was just read is sound, and is without its album.
   claim before clearing.release_folder(_, album, _) {
@@ -150,8 +152,17 @@ pub fn Keeper.pass(edit self, library: Library, today: Date) -> Outcome {
     // One that had begun to go stays as it is while the list has a mistake.
     is_paused = album.definition == retired and not list.mistakes.is_empty()
     if album.is_settled and is_decided and not is_paused {
-      album.is_updated =
-        @update(library, album, catalog, undecided, in_folders, today, edit outcome)
+      album.is_updated = updating.update(
+        library,
+        album,
+        @filled.has(album.name),
+        catalog,
+        undecided,
+        in_folders,
+        today,
+        edit outcome,
+      )
+      if album.is_updated { @note_updated(album) }
     }
   }
 
@@ -160,7 +171,10 @@ pub fn Keeper.pass(edit self, library: Library, today: Date) -> Outcome {
   }
 
   moved_folders.forget_restored(library) catch e { outcome.add_failure(e) }
-  @clear_away(library, list, albums, edit outcome) catch e { outcome.add_failure(e) }
+  finishing.clear_away(library, list, albums, edit @absences, edit outcome) catch e {
+    outcome.add_failure(e)
+  }
+
   library.publish_problems(outcome.problems) catch e { outcome.add_failure(e) }
   for problem in outcome.problems {
     if not @logged.has(problem) { log(problem) }
@@ -244,169 +258,12 @@ fn definition_of(name: Str, list: AlbumList, seen: Contents, today: Date) -> Def
   definitions.parse_saved(last, today) catch _ { return none }
 }
 
-// Returns whether the album is now in step. The `undecided` photos have changes by hand that may
-// yet alter their tags.
-fn Keeper.update(
-  edit self,
-  library: Library,
-  album: Album,
-  catalog: Catalog,
-  undecided: Set<Text>,
-  in_folders: Nested,
-  today: Date,
-  edit outcome: Outcome,
-) -> Bool {
-  // What's carried out is a plan for this album, with just the photos that belong in it today.
-  claim before album_folders.carry_out(_, name, definition, seen, plan) {
-    name == album.name
-      and definition == album.definition.text
-      and identical(seen, album.seen)
-      and plan.is_well_named(seen.entries, seen.earlier_names())
-      and every photo: Text {
-        if catalog.belongs(photo, album.definition.rule, today) {
-          plan.links_to(photo)
-            or plans.may_wait(photo, seen.earlier_names(), undecided)
-            or was_found_missing(photo)
-        } else {
-          not plan.links_to(photo)
-        }
-      }
+fn Keeper.note_updated(edit self, album: Album) {
+  if album.definition == retired {
+    @filled.swap_remove(album.name)
+  } else {
+    @filled.add(album.name)
   }
 
-  claim if result {
-    album_folders.carry_out returned _ and Settler.forget(_, album.name) called
-  }
-
-  // Its note is only worded as done once the whole plan has been carried out.
-  claim before notes.add(_, _, _, stage, _) {
-    stage is :planned or album_folders.carry_out returned _
-  }
-
-  Album { name, definition, seen, .. } = album
-  var plan = plan_for(library, seen, catalog.members(definition.rule, today), undecided) catch e {
-    outcome.add_failure(e)
-    return false
-  }
-
-  plan.take_out_hidden(
-    seen.hidden_links.filter(link => seen.is_new(link) and album.strays.has(link.item))
-  )
-  var reasons = notes.for_plan(name, definition.text, seen, plan, in_folders, album.refusals)
-  if seen.folder is none and @filled.has(name) { reasons.push(notes.deleted) }
-
-  // The note comes first, so that no failure leaves an album restored with no explanation. But one
-  // that can never be written mustn't keep an expired photo in the album, and then the log has to
-  // do.
-  for reason in reasons { log("{name}: {reason.planned.replace("\n ", "")}") }
-  var has_note = definition != retired  // A finished album's would only be cleared away.
-  if has_note {
-    notes.add(library, name, reasons, :planned, today) catch e {
-      outcome.add_failure(e)
-      if e.reason is not :denied | :is_folder | :link | :not_file { return false }
-      has_note = false
-    }
-  }
-
-  album_folders.carry_out(library, name, definition.text, seen, plan) catch e {
-    outcome.add_failure(e)
-    return false
-  }
-
-  if has_note {
-    notes.add(library, name, reasons, :done, today) catch e { outcome.add_failure(e) }
-  }
-
-  if not plan.is_empty() {
-    log("{name}: {plan.made.size} in, {plan.taken_out.size} out")
-  }
-
-  if definition == retired { @filled.swap_remove(name) } else { @filled.add(name) }
-  @settler.forget(name)
-  true
-}
-
-// Clears away what finished albums have left, whether in this pass or long ago.
-fn Keeper.clear_away(
-  edit self,
-  library: Library,
-  list: AlbumList,
-  albums: [Album],
-  edit outcome: Outcome,
-) {
-  if not list.mistakes.is_empty() { return }
-  var left = List<Remnant>(), busy = Set<Text>(), setting_aside = Set<Text>()
-  for album in albums {
-    if not @absences.is_finished(album.name, list, Clock.monotonic()) { continue }
-    if not album.is_settled {
-      busy.add(album.name)
-    } else if album.is_updated {
-      clearing.release_folder(library.top, album.name, edit left)
-    } else {
-      left.push(Remnant { path: layout.album_folder(album.name), reason: :not_emptied })
-      if album.seen.entries.any(entry => entry.item is :folder | :not_a_link) {
-        setting_aside.add(album.name)
-      }
-    }
-  }
-
-  for leftover in clearing.leftovers(library.top) {
-    // That's already on its way out, even if its album has come back since a crash.
-    if leftover.part is :leaving {
-      _ = clearing.clear(library.top, leftover, false, edit left)
-      continue
-    }
-
-    if leftover.is_listed(library.top, list) { continue }
-    name = leftover.album
-    if not @absences.is_finished(name, list, Clock.monotonic()) or busy.has(name) {
-      outcome.is_waiting = true
-      continue
-    }
-
-    if clearing.clear(library.top, leftover, setting_aside.has(name), edit left) {
-      log("cleared away {leftover.path()}")
-    }
-  }
-
-  for remnant in Set.of(left) { outcome.add_remnant(remnant) }
-}
-
-spec fn was_found_missing(photo: Text) -> Bool {
-  any io.Folder.exists(_, path) returned false { path == "photos/{photo}" }
-}
-
-// A photo that's moved while the catalog is being read may be in it twice, so before a link is
-// numbered, this checks that the photos with its file name are all still there.
-fn plan_for(library: Library, seen: Contents, members: Set<Text>, undecided: Set<Text>) -> Plan {
-  claim if succeeds {
-    result.fits(seen.entries) and result.is_well_named(seen.entries, seen.earlier_names())
-  }
-
-  claim if succeeds {
-    every photo: Text { members.has(photo) or not result.links_to(photo) }
-  }
-
-  claim if succeeds {
-    every photo in members {
-      result.links_to(photo)
-        or plans.may_wait(photo, seen.earlier_names(), undecided)
-        or was_found_missing(photo)
-    }
-  }
-
-  earlier = seen.earlier_names()
-  plan = plans.make_for_now(seen.entries, members, earlier, undecided)
-  contested = Set.of(plan.numbered_photos().map(photo => Text(layout.file_name(photo))))
-  if contested.is_empty() { return plan }
-
-  var gone = Set<Text>()
-  for photo in members {
-    invariant every other in gone { was_found_missing(other) }
-
-    if not contested.has(layout.file_name(photo)) { continue }
-    if not library.top.exists("{layout.photos}/{photo}") { gone.add(photo) }
-  }
-
-  if gone.is_empty() { return plan }
-  plans.make_for_now(seen.entries, members.difference(gone), earlier, undecided)
+  @settler.forget(album.name)
 }

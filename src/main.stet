@@ -11,6 +11,7 @@ import ./keeper
 import ./layout
 import ./library { Library }
 import ./retagging
+import ./updating
 import ./watching
 
 // These are the only ways in which the program changes files.
@@ -62,7 +63,8 @@ claim before io.Folder.rename_new(folder, from, to, _, into) {
 claim never uses file_details.make_symlink_below except [album_folders.change_links]
 claim never uses album_folders.take_out except [album_folders.change_links]
 claim never uses album_folders.change_links except [album_folders.carry_out]
-claim never uses album_folders.carry_out except [keeper.Keeper.update]
+claim never uses album_folders.carry_out except [updating.update]
+claim never uses updating.update except [keeper.Keeper.pass]
 
 // Nothing is cleared away except by a pass, whose claims say which albums it may clear.
 claim never uses clearing.empty except [clearing.clear, clearing.release_folder]
