@@ -19,9 +19,11 @@ pub type Album {
   // The photos whose links have left it, even if that asks for nothing.
   pub readonly missing: Set<Text>,
 
+  // The steps of a pass fill these in, in this order.
   pub is_settled: Bool = false,
-  pub strays: Map<Item, Text> = Map(),    // the photo that each of its stray links was meant for
-  pub refusals: Map<Text, Note> = Map(),  // why each of these photos' hand changes has to be undone
+  pub meant_for: Map<Item, Text> = Map(),  // the photo behind each of its strays, if that's known
+  pub refusals: Map<Text, Note> = Map(),   // why each of these photos' changes has to be undone
+  pub refused_links: Set<Item> = Set(),    // the strays that are to go, with their refused moves
   pub is_updated: Bool = false,
 }
   claim every change: HandChange {

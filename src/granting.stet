@@ -1,9 +1,9 @@
 // Decides the changes by hand in the albums that have settled, a photo at a time.
 import time { Date }
-import ./albums { Album, changed_photos }
+import ./albums { Album }
 import ./ledgers { HandChange, Nested }
 import ./library { Library }
-import ./moves { gone_astray, has_nested_links_of, moved_into_doubt, splits_no_move, undo_rest_of }
+import ./moves { has_nested_links_of, splits_no_move }
 import ./notes
 import ./outcomes { log }
 import ./photos { Catalog }
@@ -52,13 +52,8 @@ pub fn grant_requests(
     identical(current.clearances, (old catalog).clearances)
   }
 
-  // If the record is damaged, any change by hand may be what's left of a refused move.
   earlier = undoing.load(library.top)
-  half_undone = earlier?.photos else changed_photos(albums, _ => true)
-  var moves = Undoing {
-    photos: half_undone.union(moved_into_doubt(albums)).union(gone_astray(albums)),
-  }
-
+  var refused_moves = moves.to_undo(albums, earlier)
   by_photo = requests_by_photo(albums)
 
   // So by `splits_no_move`, none of these photos has a change in an album that's left out.
@@ -69,16 +64,14 @@ pub fn grant_requests(
   for photo, made in by_photo {
     asked = requests.that_count(made)
     if asked.is_empty() { continue }
-
-    // Such a link is explained as it's put back, so only an addition along with it needs a refusal.
-    is_in_folder = in_folders.may_have(photo) and asked.any(request => not request.act.is_added)
-    if is_in_folder and not asked.any(request => request.act.is_added) { continue }
-
     changes = {
-      if is_in_folder or moves.photos.has(photo) { fail Refusal.half_undone }
-      retagging.grant(library, edit catalog, photo, asked, today)
+      match moves.course_for(photo, asked, refused_moves, in_folders) {
+        :decide => retagging.grant(library, edit catalog, photo, asked, today)
+        :refuse => fail Refusal.half_undone
+        :put_back => continue
+      }
     } catch refusal {
-      if asked.size > 1 { moves.photos.add(photo) }
+      if asked.size > 1 { refused_moves.photos.add(photo) }
       note = notes.for_refusal(photo, asked, refusal)
       for edit album in albums {
         if asked.any(request => request.album == album.name) { album.refusals[photo] = note }
@@ -92,9 +85,9 @@ pub fn grant_requests(
     log("{photo} was {notes.describe_requests(asked)}, so: {edit_made}")
   }
 
-  for edit album in albums { undo_rest_of(edit album, moves) }
-  if moves != earlier { moves.save(library.top) }
-  moves
+  for edit album in albums { moves.undo_silent_halves(edit album, refused_moves) }
+  if refused_moves != earlier { refused_moves.save(library.top) }
+  refused_moves
 }
 
 fn requests_by_photo(albums: [Album]) -> Map<Text, List<Request>> {

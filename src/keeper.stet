@@ -1,4 +1,9 @@
-// Brings a library's albums into step, a pass at a time. Each pass looks at everything afresh.
+// Brings a library's albums into step, a pass at a time. Each pass looks at everything afresh, and
+// then:
+// 1. holds back the albums that may have half of a move (moves.stet),
+// 2. edits tags for the other albums' changes by hand, or refuses them (granting.stet),
+// 3. brings those albums into step (updating.stet), and
+// 4. clears away the albums that are finished (finishing.stet).
 import time { Date }
 import ./absences { Absences }
 import ./album_folders
@@ -7,22 +12,19 @@ import ./albums { Album, changed_photos, retired }
 import ./clearances { Register }
 import ./clearing
 import ./definitions { Definition }
-import ./finishing
+import ./finishing { clear_away }
 import ./granting { grant_requests }
 import ./layout
 import ./ledgers { Contents, HandChange, Nested }
 import ./library { Library, may_pass }
 import ./moved_folders
-import ./moves {
-  forget_undone, hold_back_related, links_in_folders, lost_from_folders, missing_from_unsettled,
-  trace_strays,
-}
+import ./moves
 import ./outcomes { Outcome, log }
-import ./photos
+import ./photos { Catalog }
 import ./retagging
 import ./settling { Settler }
 import ./undoing { Undoing }
-import ./updating
+import ./updating { update }
 
 pub type Keeper {
   settler: Settler,
@@ -40,6 +42,11 @@ pub fn Keeper.new(settling_time: Duration) -> Keeper {
     absences: Absences.new(settling_time),
   }
 }
+
+// Whether a pass has decided the changes by hand in the albums that have settled.
+type Decisions =
+  | made(refused_moves: Undoing)
+  | put_off  // Something that may have half of a move couldn't be read or saved.
 
 // In this pass, the Settler has said that the album has had these contents for long enough.
 spec fn was_still(name: Text, seen: Contents) -> Bool {
@@ -91,14 +98,14 @@ pub fn Keeper.pass(edit self, library: Library, today: Date) -> Outcome {
   claim last photos.read_catalog returned read and identical(read.clearances, @register.known)
 
   // Updating an album forgets its changes by hand, so that waits until they've been decided.
-  claim before updating.update(album: album, today: day) {
+  claim before update(album: album, today: day) {
     day == today
       and album.is_settled
       and (album.hand_changes.is_empty() or grant_requests returned _)
   }
 
   // A change that's made again afterward has to settle afresh.
-  claim after updating.update(album: album) returned true { Settler.forget(_, album.name) called }
+  claim after update(album: album) returned true { Settler.forget(_, album.name) called }
 
   // Nothing is cleared away unless the list that was just read is sound, and is without its album.
   claim before clearing.release_folder(_, album, _) {
@@ -125,10 +132,9 @@ pub fn Keeper.pass(edit self, library: Library, today: Date) -> Outcome {
     Nested {}
   }
 
-  trace_strays(edit albums)
-  in_folders = links_in_folders(albums, set_aside)
-  unsure = lost_from_folders(albums, @in_folders, in_folders).union(missing_from_unsettled(albums))
-  hold_back_related(edit albums, unsure)
+  moves.trace_strays(edit albums)
+  in_folders = moves.links_in_folders(albums, set_aside)
+  moves.hold_back(edit albums, @in_folders, in_folders)
   @in_folders = in_folders
   var catalog = photos.read_catalog(library.top, @register.known)
   outcome.problems += catalog.problems()
@@ -136,51 +142,27 @@ pub fn Keeper.pass(edit self, library: Library, today: Date) -> Outcome {
 
   // Tags are saved before any ledger, so a crash can't lose a change by hand. The next run finds it
   // again, and has nothing left to edit.
-  var refused: Undoing? = none
+  var decisions: Decisions = :put_off
   if saw_all {
-    refused = grant_requests(library, edit albums, edit catalog, in_folders, today) catch e {
+    {
+      decisions = :made(grant_requests(library, edit albums, edit catalog, in_folders, today))
+    } catch e {
       outcome.add_failure(e)
-      none
     }
   }
 
   outcome.is_waiting = @register.is_waiting() or albums.any(album => not album.is_settled)
-  undecided = changed_photos(albums, album => not album.is_settled or refused is none)
-  for edit album in albums {
-    is_decided = refused is not none or not album.may_have_half_a_move()
-
-    // One that had begun to go stays as it is while the list has a mistake.
-    is_paused = album.definition == retired and not list.mistakes.is_empty()
-    if album.is_settled and is_decided and not is_paused {
-      album.is_updated = updating.update(
-        library,
-        album,
-        @filled.has(album.name),
-        catalog,
-        undecided,
-        in_folders,
-        today,
-        edit outcome,
-      )
-      if album.is_updated { @note_updated(album) }
+  @update_albums(library, list, edit albums, catalog, decisions, today, edit outcome)
+  if decisions is :made(refused_moves) {
+    left = moves.left_to_undo(albums, refused_moves)
+    if left != refused_moves {
+      left.save(library.top) catch e { outcome.add_failure(e) }
     }
   }
 
-  if refused is some(moves) {
-    forget_undone(library, moves, albums) catch e { outcome.add_failure(e) }
-  }
-
   moved_folders.forget_restored(library) catch e { outcome.add_failure(e) }
-  finishing.clear_away(library, list, albums, edit @absences, edit outcome) catch e {
-    outcome.add_failure(e)
-  }
-
-  library.publish_problems(outcome.problems) catch e { outcome.add_failure(e) }
-  for problem in outcome.problems {
-    if not @logged.has(problem) { log(problem) }
-  }
-
-  @logged = Set.of(outcome.problems)
+  clear_away(library, list, albums, edit @absences, edit outcome) catch e { outcome.add_failure(e) }
+  @report(library, edit outcome)
   outcome
 }
 
@@ -258,12 +240,39 @@ fn definition_of(name: Str, list: AlbumList, seen: Contents, today: Date) -> Def
   definitions.parse_saved(last, today) catch _ { return none }
 }
 
-fn Keeper.note_updated(edit self, album: Album) {
-  if album.definition == retired {
-    @filled.swap_remove(album.name)
-  } else {
-    @filled.add(album.name)
+fn Keeper.update_albums(
+  edit self,
+  library: Library,
+  list: AlbumList,
+  edit albums: List<Album>,
+  catalog: Catalog,
+  decisions: Decisions,
+  today: Date,
+  edit outcome: Outcome,
+) {
+  undecided = changed_photos(albums, album => not album.is_settled or decisions is :put_off)
+  for edit album in albums {
+    if not album.is_settled { continue }
+    if decisions is :put_off and album.may_have_half_a_move() { continue }
+
+    // One that had begun to go stays as it is while the list has a mistake.
+    if album.definition == retired and not list.mistakes.is_empty() { continue }
+
+    (name, was_filled) = (album.name, @filled.has(album.name))
+    if update(library, album, was_filled, catalog, undecided, @in_folders, today, edit outcome) {
+      if album.definition == retired { @filled.swap_remove(name) } else { @filled.add(name) }
+      @settler.forget(name)
+      album.is_updated = true
+    }
+  }
+}
+
+// A problem is logged once, for as long as it lasts.
+fn Keeper.report(edit self, library: Library, edit outcome: Outcome) {
+  library.publish_problems(outcome.problems) catch e { outcome.add_failure(e) }
+  for problem in outcome.problems {
+    if not @logged.has(problem) { log(problem) }
   }
 
-  @settler.forget(album.name)
+  @logged = Set.of(outcome.problems)
 }

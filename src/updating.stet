@@ -54,7 +54,7 @@ pub fn update(
   }
 
   plan.take_out_hidden(
-    seen.hidden_links.filter(link => seen.is_new(link) and album.strays.has(link.item))
+    seen.hidden_links.filter(link => seen.is_new(link) and album.refused_links.has(link.item))
   )
   var reasons = notes.for_plan(name, definition.text, seen, plan, in_folders, album.refusals)
   if seen.folder is none and was_filled { reasons.push(notes.deleted) }
