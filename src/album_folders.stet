@@ -7,7 +7,7 @@ import ./layout
 import ./ledgers { Contents, FolderId, Ledger, Nested }
 import ./library { Library, may_pass }
 import ./moved_folders
-import ./plans { Entry, Item, LinkId, Links, Plan }
+import ./plans { Entry, HiddenLink, Item, LinkId, Links, Plan }
 
 pub const ledger_name = ".ledger"
 pub const ledger_draft = "{layout.albums}/.ledger-draft"
@@ -70,8 +70,7 @@ pub fn look(library: Library, album: Str) -> Contents {
     }
   }
 
-  hidden = listed.filter(entry => layout.is_hidden(entry.name) and entry.stat.kind is :link)
-  if not hidden.is_empty() { find_hidden(library, folder, path, hidden, edit contents) }
+  contents.hidden_links = find_hidden(library, folder, path, listed, contents)
   if not contents.is_undisturbed() { contents.count = count_everything(folder, path) }
   contents
 }
@@ -102,16 +101,19 @@ fn count_everything(folder: io.Folder, path: Str) -> Int {
   found.size
 }
 
-// Adds the album's missing links that are there under hidden names to its entries, and lists the
-// other hidden links apart.
+// `seen` has the album's ledger and its visible entries.
 fn find_hidden(
   library: Library,
   folder: io.Folder,
   path: Str,
-  hidden: [io.Entry],
-  edit contents: Contents,
-) {
-  (earlier, linked) = (contents.earlier_names(), ledgers.linked_photos(contents.entries))
+  listed: [io.Entry],
+  seen: Contents,
+) -> List<HiddenLink> {
+  hidden = listed.filter(entry => layout.is_hidden(entry.name) and entry.stat.kind is :link)
+  if hidden.is_empty() { return [] }
+
+  (earlier, linked) = (seen.earlier_names(), ledgers.linked_photos(seen.entries))
+  var links = List<HiddenLink>()
   for entry in hidden {
     item = item_of(library, folder, path, entry) catch io.Error { reason: :missing, .. } {
       continue
@@ -119,19 +121,18 @@ fn find_hidden(
 
     (name, id) = (entry.name, link_id(entry.stat))
     :link(photo, _) = item else {
-      contents.hidden_links.push(Entry { name, item, id })
+      links.push(HiddenLink { entry: Entry { name, item, id } })
       continue
     }
 
-    link = Entry { name, item: :hidden_link(photo), id }
-    is_own = name == leaving_name and contents.ledger is some(ledger) and ledger.changing.has(photo)
-    if earlier.has(photo) and not linked.has(photo) {
-      contents.entries.push(link)
-      contents.hidden.add(photo)
-    } else if not is_own {
-      contents.hidden_links.push(link)
+    is_renamed = earlier.has(photo) and not linked.has(photo)
+    is_own = name == leaving_name and seen.ledger is some(ledger) and ledger.changing.has(photo)
+    if is_renamed or not is_own {
+      links.push(HiddenLink { entry: Entry { name, item: :hidden_link(photo), id }, is_renamed })
     }
   }
+
+  links
 }
 
 // Adds the links that are in a folder, and in those below it that aren't hidden. It skips the names

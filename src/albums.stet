@@ -2,7 +2,7 @@
 import ./definitions { Definition }
 import ./ledgers { Contents, HandChange }
 import ./notes { Note }
-import ./plans { Item }
+import ./plans { HiddenLink, Item }
 import ./requests { Request }
 
 // Stands for the definition of an album that's no longer listed.
@@ -21,9 +21,9 @@ pub type Album {
 
   // The steps of a pass fill these in, in this order.
   pub is_settled: Bool = false,
-  pub meant_for: Map<Item, Text> = Map(),  // the photo behind each of its strays, if that's known
+  pub meant_for: Map<Item, Text> = Map(),  // the photo behind each odd link, if that's known
   pub refusals: Map<Text, Note> = Map(),   // why each of these photos' changes has to be undone
-  pub refused_links: Set<Item> = Set(),    // the strays that are to go, with their refused moves
+  pub refused_links: Set<Item> = Set(),    // the odd links that are to go, with their refused moves
   pub is_updated: Bool = false,
 }
   claim every change: HandChange {
@@ -39,7 +39,17 @@ pub fn Album.new(name: Str, take definition: Definition, take seen: Contents) ->
 }
 
 pub fn Album.may_have_half_a_move(self) -> Bool {
-  not (@hand_changes.is_empty() and @doubted_additions.is_empty() and @seen.strays().is_empty())
+  not (@hand_changes.is_empty() and @doubted_additions.is_empty() and @seen.odd_links().is_empty())
+}
+
+// A renamed link goes, to be made again under its old name, and so does half of a refused move. Any
+// other hidden link is left alone.
+pub fn Album.unwanted_hidden_links(self) -> List<HiddenLink> {
+  refused = @seen.hidden_links.filter(link => {
+    not link.is_renamed and @seen.is_new(link.entry) and @refused_links.has(link.entry.item)
+  })
+
+  @seen.hidden_links.filter(link => link.is_renamed) + refused
 }
 
 // The request is one of this album's changes by hand.

@@ -132,7 +132,7 @@ pub fn Keeper.pass(edit self, library: Library, today: Date) -> Outcome {
     Nested {}
   }
 
-  moves.trace_strays(edit albums)
+  moves.trace_odd_links(edit albums)
   in_folders = moves.links_in_folders(albums, set_aside)
   moves.hold_back(edit albums, @in_folders, in_folders)
   @in_folders = in_folders
@@ -204,7 +204,7 @@ fn Keeper.look_at_albums(
 
     definition = definition_of(name, list, seen, today) else {
       if list.has_failed { saw_all = false }  // It may be a listed album that has no ledger.
-      if not seen.entries.is_empty() {
+      if not seen.is_empty() {
         outcome.problems.push(
           "{layout.album_folder(name)}: it isn't an album, so it isn't kept up to date"
         )

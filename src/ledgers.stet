@@ -4,7 +4,7 @@
 // The ledger is inside the folder so that deleting the album deletes it too, and with no ledger
 // there's nothing to differ from.
 import json { Json }
-import ./plans { Entry, Item, LinkId, Links, Plan, has_link }
+import ./plans { Entry, HiddenLink, Item, LinkId, Links, Plan, has_link }
 
 // A folder that's made again often gets the same inode, so `created` has the time of its stamp
 // file, or none if that's missing.
@@ -40,11 +40,10 @@ pub data Contents {
   // Even a ledger that doesn't count shows that the folder is this album's, and how it was defined.
   last_definition: Text? = none,
 
-  entries: List<Entry> = [],
-  nested: Nested = Nested {},
-  hidden: Set<Text> = Set(),       // the photos whose links have been given hidden names
-  hidden_links: List<Entry> = [],  // the other hidden links at its top
-  nested_strays: List<Item> = [],  // the links in its folders that lead to no photo
+  entries: List<Entry> = [],            // all that's visible at its top
+  hidden_links: List<HiddenLink> = [],  // the only hidden things that matter there
+  nested: Nested = Nested {},           // the links in its folders that lead to photos
+  nested_strays: List<Item> = [],       // and those that don't
 
   // How many things a disturbed album has at any depth, hidden or not, so that it doesn't settle
   // while any part of it is being filled or emptied.
@@ -111,6 +110,21 @@ pub fn linked_photos(entries: [Entry]) -> Set<Text> {
   photos
 }
 
+spec fn Contents.has_hidden_link(self, photo: Text) -> Bool {
+  any link in @hidden_links { link.entry.item is :hidden_link(target) and target == photo }
+}
+
+pub fn Contents.hidden_photos(self) -> Set<Text> {
+  claim every photo: Text { result.has(photo) == @has_hidden_link(photo) }
+
+  var photos = Set<Text>()
+  for link in @hidden_links {
+    if link.entry.item is :hidden_link(photo) { photos.add(photo) }
+  }
+
+  photos
+}
+
 spec fn is_gone(seen: Contents, photo: Text) -> Bool {
   not has_link(seen.entries, photo) and not seen.nested.photos.has(photo)
 }
@@ -157,7 +171,7 @@ spec fn has_left(ledger: Ledger, seen: Contents, photo: Text, is_name_taken: Boo
   ledger.links.get(photo) is some(name)
     and not has_link(seen.entries, photo)
     and not (seen.nested.photos.has(photo) or seen.nested.is_partial)
-    and not seen.hidden.has(photo)
+    and not seen.has_hidden_link(photo)
     and is_name_taken == any entry in seen.entries { entry.name == name }
 }
 
@@ -229,11 +243,11 @@ pub fn Contents.hand_changes(self, definition: Str) -> List<HandChange> {
   }
 
   // Nor while its link is there under a hidden name.
-  claim every change in result { change.act.is_added or not @hidden.has(change.photo) }
+  claim every change in result { change.act.is_added or not @has_hidden_link(change.photo) }
 
   if @doubt(definition) is not none { return [] }
   ledger = @ledger else panic("a missing ledger is a doubt")
-  linked = linked_photos(@entries)
+  (linked, hidden) = (linked_photos(@entries), @hidden_photos())
   names = Set.of(@entries.map(entry => entry.name))
   var changes = List<HandChange>()
   for photo, name in ledger.links {
@@ -245,7 +259,7 @@ pub fn Contents.hand_changes(self, definition: Str) -> List<HandChange> {
     }
 
     if linked.has(photo) or ledger.changing.has(photo) { continue }
-    if @nested.may_have(photo) or @hidden.has(photo) { continue }
+    if @nested.may_have(photo) or hidden.has(photo) { continue }
     changes.push(HandChange { photo, act: if names.has(name) { :overwritten } else { :removed } })
   }
 
@@ -299,11 +313,12 @@ pub fn Contents.missing_photos(self) -> List<Text> {
   ledger.links.keys().filter(photo => not linked.has(photo))
 }
 
-// The new links that are hidden or lead to no photo. They can't add a tag, but may be half of a
+// An odd link is a new one that's hidden, or is a stray. It can't add a tag, but may be half of a
 // move.
-pub fn Contents.strays(self) -> List<Item> {
-  odd = @entries.filter(entry => entry.item is :hidden_link(_) | :stray_link(_)) + @hidden_links
-  odd.filter(entry => @is_new(entry)).map(entry => entry.item) + @nested_strays
+pub fn Contents.odd_links(self) -> List<Item> {
+  at_top =
+    @entries.filter(entry => entry.item is :stray_link(_)) + @hidden_links.map(link => link.entry)
+  at_top.filter(entry => @is_new(entry)).map(entry => entry.item) + @nested_strays
 }
 
 pub fn Contents.is_new(self, entry: Entry) -> Bool {
@@ -315,7 +330,12 @@ pub fn Contents.is_undisturbed(self) -> Bool {
   ledger = @ledger else return false
   @entries.size == ledger.links.size
     and @entries.all(entry => plans.is_kept(entry, ledger.links) and ledger.knows(entry))
-    and @hidden_links.all(entry => ledger.knows(entry))
+    and @hidden_links.all(link => ledger.knows(link.entry) and not link.is_renamed)
+}
+
+// Hidden things don't count, unless they're the album's own links.
+pub fn Contents.is_empty(self) -> Bool {
+  @entries.is_empty() and not @hidden_links.any(link => link.is_renamed)
 }
 
 // Whether carrying out the plan may make or take out a link to this photo. Someone may move any
@@ -376,8 +396,8 @@ fn Contents.ids_kept_by(self, plan: Plan) -> Set<LinkId> {
   }
 
   leaving = Set.of(plan.taken_out.map(entry => entry.name))
-  var ids =
-    Set.of(@hidden_links.filter_map(entry => if leaving.has(entry.name) { none } else { entry.id }))
+  staying = @hidden_links.filter(link => not leaving.has(link.entry.name))
+  var ids = Set.of(staying.filter_map(link => link.entry.id))
   for entry in @entries {
     if entry.id is some(id) and plans.is_kept(entry, plan.kept) { ids.add(id) }
   }

@@ -1,6 +1,5 @@
-// A move is a link that leaves one album and arrives in another. Each album only shows its own
-// half, and each half could pass for a clear request. This module has the rules that keep them
-// together.
+// A move is a link that leaves one album and arrives in another. Each album only shows one half,
+// which could pass for a clear request. This module has the rules that keep the halves together.
 //
 // A photo's changes by hand wait, along with the albums that have them (`hold_back`), while:
 // - it has another change in an album that has yet to settle,
@@ -20,15 +19,15 @@ import ./requests { Request }
 import ./undoing { Undoing }
 
 // A link to another album's link leads nowhere once that has gone, but its ledger knows the photo.
-pub fn trace_strays(edit albums: List<Album>) {
-  if albums.all(album => album.seen.strays().is_empty()) { return }
+pub fn trace_odd_links(edit albums: List<Album>) {
+  if albums.all(album => album.seen.odd_links().is_empty()) { return }
   var photo_at = Map<(Text, Text), Text>()
   for album in albums {
     for photo, name in album.seen.earlier_names() { photo_at[(album.name, name)] = photo }
   }
 
   for edit album in albums {
-    for item in album.seen.strays() {
+    for item in album.seen.odd_links() {
       if item is :hidden_link(photo) { album.meant_for[item] = photo }
       if item is :stray_link(target)
           and album_folders.album_link_at(target, album.name) is some(link)
@@ -101,7 +100,7 @@ fn unaccounted_for(albums: [Album], were_in_folders: Nested, in_folders: Nested)
 // and then any change by hand may be what's left of a refused move.
 pub fn to_undo(albums: [Album], earlier: Undoing?) -> Undoing {
   half_undone = earlier?.photos else changed_photos(albums, _ => true)
-  Undoing { photos: half_undone.union(moved_into_doubt(albums)).union(gone_astray(albums)) }
+  Undoing { photos: half_undone.union(moved_into_doubt(albums)).union(moved_to_odd_links(albums)) }
 }
 
 // The photos whose links may have been moved to an album that's in doubt. That half of the move
@@ -118,9 +117,9 @@ fn moved_into_doubt(albums: [Album]) -> Set<Text> {
   removed.intersection(arrived)
 }
 
-// The photos whose links have left one album, and are strays in another. Until one of the two has
-// settled, the link may yet be given a proper name.
-fn gone_astray(albums: [Album]) -> Set<Text> {
+// The photos whose links have left one album, and are odd links in another. Until one of the two
+// has settled, the link may yet be given a proper name.
+fn moved_to_odd_links(albums: [Album]) -> Set<Text> {
   var astray = Set<Text>()
   for to in albums {
     if to.meant_for.is_empty() { continue }

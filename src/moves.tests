@@ -244,7 +244,7 @@ fn move_astray(to: Str) {
   for changed in [to, "Beaches"] { staff.flush("albums/{changed}") }
 }
 
-fn expect_no_stray_in(name: Str) {
+fn expect_no_odd_link_in(name: Str) {
   expect staff.names_in("albums/{name}").filter(link => link.contains("odd")) == []
 }
 
@@ -256,7 +256,7 @@ test "a move is undone wherever its link goes astray, and whichever album is bus
     if each(false, true) { staff.remove("albums/{to}/.ledger") }
     if mode is :watching { keep_busy(each("Beaches", to), :saving_hidden_files) }
     mode.settle()
-    expect_no_stray_in(to)
+    expect_no_odd_link_in(to)
     expect_bay_to_come_back(mode)
   })
 }
@@ -268,7 +268,7 @@ test "whatever fails, a move that has gone astray is undone" with scenarios {
     run_with_faults()
     recover()
     expect_all_as_at_first()
-    expect_no_stray_in("Forts")
+    expect_no_odd_link_in("Forts")
   })
 }
 
@@ -279,7 +279,7 @@ test "a link can be moved to a hidden name at any moment" with scenarios {
     (link, to) = each(("Beaches/bay.jpg", "Forts"), ("Forts/fort.jpg", "Beaches"))
     _ = meddle(() => drag(link, "{to}/.odd.jpg"))
     expect sample.changed_files().is_empty() and staff.exists("albums/{link}")
-    expect_no_stray_in(to)
+    expect_no_odd_link_in(to)
   })
 }
 
@@ -293,7 +293,7 @@ test "the photo's other changes are undone along with a move that has gone astra
     }
 
     expect_bay_to_come_back(mode)
-    expect_no_stray_in(for_print)
+    expect_no_odd_link_in(for_print)
   })
 }
 
@@ -302,7 +302,7 @@ test "if all of an album's links go astray, its note names each" with scenarios 
     for link in ["bay.jpg", "cove.jpg"] { drag("Beaches/{link}", "Forts/.odd {link}") }
     expect_bay_to_come_back(mode)
     expect note("Beaches").contains("cove.jpg")
-    expect_no_stray_in("Forts")
+    expect_no_odd_link_in("Forts")
   })
 }
 

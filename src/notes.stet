@@ -51,11 +51,11 @@ pub fn for_plan(
 
   ledger = seen.ledger else return notes
   names = Set.of(seen.entries.map(entry => entry.name))
-  linked = ledgers.linked_photos(seen.entries)
+  (linked, hidden) = (ledgers.linked_photos(seen.entries), seen.hidden_photos())
   for photo, _ in plan.made {
     if linked.has(photo) { continue }
     name = ledger.links.get(photo) else continue
-    if seen.hidden.has(photo) {
+    if hidden.has(photo) {
       notes.push(put_back(photo, "was given a hidden name"))
     } else if seen.nested.photos.has(photo) {
       notes.push(put_back(photo, "was moved into a folder"))

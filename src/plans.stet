@@ -19,6 +19,12 @@ pub fn Entry.photo(self) -> Text? {
   if @item is :link(photo, _) { photo } else { none }
 }
 
+// A link with a hidden name, at an album's top. It never counts as the photo's link in that album.
+pub data HiddenLink {
+  entry: Entry,
+  is_renamed: Bool = false,  // its photo's own link is missing, so this is taken to be that one
+} where entry.item is :hidden_link(_) | :stray_link(_)
+
 // The name of each photo's link, by the photo.
 pub type Links = Map<Text, Text>
 
@@ -32,14 +38,6 @@ pub data Plan {
 pub fn Plan.is_empty(self) -> Bool { @taken_out.is_empty() and @made.is_empty() }
 
 pub fn Plan.moves_a_folder(self) -> Bool { @taken_out.any(entry => entry.item is :folder) }
-
-// Hidden links aren't among a folder's entries, so they stay unless they're given here.
-pub fn Plan.take_out_hidden(edit self, links: [Entry]) {
-  claim identical(self, Plan { ..old self, taken_out: @taken_out })
-  claim every entries: List<Entry> { @fits(entries) or not (old self).fits(entries) }
-
-  @taken_out += links.filter(link => link.item is :hidden_link(_) | :stray_link(_))
-}
 
 // The photos whose new links can't have their file names.
 pub fn Plan.numbered_photos(self) -> List<Text> {
@@ -98,6 +96,10 @@ pub spec fn Plan.fits(self, entries: [Entry]) -> Bool {
   }) and every entry in entries { @taken_out.has(entry) != is_kept(entry, @kept) }
 }
 
+pub spec fn Plan.takes_out(self, links: [HiddenLink]) -> Bool {
+  every link in links { @taken_out.has(link.entry) }
+}
+
 pub spec fn Plan.is_well_named(self, entries: [Entry], earlier: Links) -> Bool {
   makes_no_clash(@kept, @made)
     and @numbers_only_if_needed(entries, earlier)
@@ -134,16 +136,22 @@ spec fn Plan.restores_old_names(self, entries: [Entry], earlier: Links) -> Bool 
 }
 
 // `earlier` has the names that links used to have, so that a restored link gets its name back.
-pub fn make(entries: [Entry], members: Set<Text>, earlier: Links) -> Plan {
+// `unwanted` has the hidden links that are to go. Any others stay.
+pub fn make(
+  entries: [Entry],
+  members: Set<Text>,
+  earlier: Links,
+  unwanted: [HiddenLink] = [],
+) -> Plan {
   claim every photo: Text { result.links_to(photo) == members.has(photo) }
-  claim result.fits(entries)
+  claim result.fits(entries) and result.takes_out(unwanted)
   claim makes_no_clash(result.kept, result.made)
   claim result.numbers_only_if_needed(entries, earlier)
   claim result.keeps_present_names(entries)
   claim result.restores_old_names(entries, earlier)
 
   kept = links_to_keep(entries, members, earlier)
-  taken_out = entries.filter(entry => not is_kept(entry, kept))
+  taken_out = entries.filter(entry => not is_kept(entry, kept)) + unwanted.map(link => link.entry)
   restored = names_to_restore(entries, members, kept, earlier)
   var names = Names { taken: Set.of(kept.values() + restored.values()) }, made = restored
   for photo in members {
@@ -190,26 +198,27 @@ pub fn make_for_now(
   members: Set<Text>,
   earlier: Links,
   undecided: Set<Text>,
+  unwanted: [HiddenLink] = [],
 ) -> Plan {
   claim every photo: Text { members.has(photo) or not result.links_to(photo) }
-  claim result.fits(entries)
+  claim result.fits(entries) and result.takes_out(unwanted)
   claim result.is_well_named(entries, earlier)
 
   // Every member gets its link, unless that's a new one which would have been numbered.
   claim every photo in members {
     result.links_to(photo)
       or (may_wait(photo, earlier, undecided)
-        and make(entries, members, earlier).made.get(photo) is some(name)
+        and make(entries, members, earlier, unwanted).made.get(photo) is some(name)
         and name != layout.file_name(photo))
   }
 
-  plan = make(entries, members, earlier)
+  plan = make(entries, members, earlier, unwanted)
   new = plan.numbered_photos().filter(photo => not earlier.has(photo))
   if new.is_empty() or undecided.is_empty() { return plan }
 
   without = make(entries, members.difference(undecided), earlier)
   if new.all(photo => without.made.get(photo) == plan.made.get(photo)) { return plan }
-  make(entries, members.difference(Set.of(new)), earlier)
+  make(entries, members.difference(Set.of(new)), earlier, unwanted)
 }
 
 pub fn is_kept(entry: Entry, kept: Links) -> Bool {

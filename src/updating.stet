@@ -9,7 +9,7 @@ import ./library { Library }
 import ./notes
 import ./outcomes { Outcome, log }
 import ./photos { Catalog }
-import ./plans { Plan }
+import ./plans { HiddenLink, Plan }
 
 // Returns whether the album is now in step. `was_filled` says that it has been before, in this run.
 // The `undecided` photos have changes by hand that may yet alter their tags.
@@ -29,6 +29,9 @@ pub fn update(
       and definition == album.definition.text
       and identical(seen, album.seen)
       and plan.is_well_named(seen.entries, seen.earlier_names())
+      and (every link in seen.hidden_links {
+        not link.is_renamed or plan.taken_out.has(link.entry)
+      })
       and every photo: Text {
         if catalog.belongs(photo, album.definition.rule, today) {
           plan.links_to(photo)
@@ -48,14 +51,12 @@ pub fn update(
   }
 
   Album { name, definition, seen, .. } = album
-  var plan = plan_for(library, seen, catalog.members(definition.rule, today), undecided) catch e {
+  members = catalog.members(definition.rule, today)
+  plan = plan_for(library, seen, members, undecided, album.unwanted_hidden_links()) catch e {
     outcome.add_failure(e)
     return false
   }
 
-  plan.take_out_hidden(
-    seen.hidden_links.filter(link => seen.is_new(link) and album.refused_links.has(link.item))
-  )
   var reasons = notes.for_plan(name, definition.text, seen, plan, in_folders, album.refusals)
   if seen.folder is none and was_filled { reasons.push(notes.deleted) }
 
@@ -94,7 +95,14 @@ spec fn was_found_missing(photo: Text) -> Bool {
 
 // A photo that's moved while the catalog is being read may be in it twice, so before a link is
 // numbered, this checks that the photos with its file name are all still there.
-fn plan_for(library: Library, seen: Contents, members: Set<Text>, undecided: Set<Text>) -> Plan {
+fn plan_for(
+  library: Library,
+  seen: Contents,
+  members: Set<Text>,
+  undecided: Set<Text>,
+  unwanted: [HiddenLink],
+) -> Plan {
+  claim if succeeds { result.takes_out(unwanted) }
   claim if succeeds {
     result.fits(seen.entries) and result.is_well_named(seen.entries, seen.earlier_names())
   }
@@ -112,7 +120,7 @@ fn plan_for(library: Library, seen: Contents, members: Set<Text>, undecided: Set
   }
 
   earlier = seen.earlier_names()
-  plan = plans.make_for_now(seen.entries, members, earlier, undecided)
+  plan = plans.make_for_now(seen.entries, members, earlier, undecided, unwanted)
   contested = Set.of(plan.numbered_photos().map(photo => Text(layout.file_name(photo))))
   if contested.is_empty() { return plan }
 
@@ -125,5 +133,5 @@ fn plan_for(library: Library, seen: Contents, members: Set<Text>, undecided: Set
   }
 
   if gone.is_empty() { return plan }
-  plans.make_for_now(seen.entries, members.difference(gone), earlier, undecided)
+  plans.make_for_now(seen.entries, members.difference(gone), earlier, undecided, unwanted)
 }
