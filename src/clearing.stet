@@ -3,9 +3,9 @@
 import io
 import system
 import unicode
-import ./album_folders { ledger_draft, ledger_name, stamp_name }
 import ./album_list { AlbumList }
 import ./layout
+import ./ledger_files { ledger_draft, ledger_name, stamp_name }
 import ./moved_folders
 
 pub table Part | prefix: Str | suffix: Str             | kind: system.FileKind {

@@ -5,11 +5,11 @@ import io
 import sockets
 import system
 import zone
-import ./album_folders
 import ./clearing
 import ./keeper
 import ./layout
 import ./library { Library }
+import ./relinking
 import ./retagging
 import ./updating
 import ./watching
@@ -60,10 +60,10 @@ claim before io.Folder.rename_new(folder, from, to, _, into) {
 
 // An album's links are only made and taken out by `carry_out`, whose claims say that the ledger
 // comes first.
-claim never uses file_details.make_symlink_below except [album_folders.change_links]
-claim never uses album_folders.take_out except [album_folders.change_links]
-claim never uses album_folders.change_links except [album_folders.carry_out]
-claim never uses album_folders.carry_out except [updating.update]
+claim never uses file_details.make_symlink_below except [relinking.change_links]
+claim never uses relinking.take_out except [relinking.change_links]
+claim never uses relinking.change_links except [relinking.carry_out]
+claim never uses relinking.carry_out except [updating.update]
 claim never uses updating.update except [keeper.Keeper.pass]
 
 // Nothing is cleared away except by a pass, whose claims say which albums it may clear.

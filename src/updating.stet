@@ -1,7 +1,6 @@
 // Brings one album that has settled into step with the catalog, and explains whatever that undoes.
 import io
 import time { Date }
-import ./album_folders
 import ./albums { Album, retired }
 import ./layout
 import ./ledgers { Contents, Nested }
@@ -10,6 +9,7 @@ import ./notes
 import ./outcomes { Outcome, log }
 import ./photos { Catalog }
 import ./plans { HiddenLink, Plan }
+import ./relinking
 
 // Returns whether the album is now in step. `was_filled` says that it has been before, in this run.
 // The `undecided` photos have changes by hand that may yet alter their tags.
@@ -24,7 +24,7 @@ pub fn update(
   edit outcome: Outcome,
 ) -> Bool {
   // What's carried out is a plan for this album, with just the photos that belong in it today.
-  claim before album_folders.carry_out(_, name, definition, seen, plan) {
+  claim before relinking.carry_out(_, name, definition, seen, plan) {
     name == album.name
       and definition == album.definition.text
       and identical(seen, album.seen)
@@ -43,12 +43,10 @@ pub fn update(
       }
   }
 
-  claim if result { album_folders.carry_out returned _ }
+  claim if result { relinking.carry_out returned _ }
 
   // Its note is only worded as done once the whole plan has been carried out.
-  claim before notes.add(_, _, _, stage, _) {
-    stage is :planned or album_folders.carry_out returned _
-  }
+  claim before notes.add(_, _, _, stage, _) { stage is :planned or relinking.carry_out returned _ }
 
   Album { name, definition, seen, .. } = album
   members = catalog.members(definition.rule, today)
@@ -73,7 +71,7 @@ pub fn update(
     }
   }
 
-  album_folders.carry_out(library, name, definition.text, seen, plan) catch e {
+  relinking.carry_out(library, name, definition.text, seen, plan) catch e {
     outcome.add_failure(e)
     return false
   }
