@@ -3,7 +3,7 @@ import file_details
 import io
 import system
 import ./layout
-import ./ledger_files { id_of, ledger_name, read_ledger, spare_stamp_name, stamp_name }
+import ./ledger_files { ledger_name }
 import ./ledgers { Contents, Nested }
 import ./library { Library, may_pass }
 import ./plans { Entry, HiddenLink, Item, LinkId }
@@ -27,14 +27,7 @@ pub fn look(library: Library, album: Str) -> Contents {
     return Contents {}
   }
 
-  (id, spare) = (id_of(folder, stamp_name), id_of(folder, spare_stamp_name))
-  has_spare = spare.created is not none
-  var contents = Contents { folder: id, needs_saving: has_spare }
-  if read_ledger(folder, album) is some(ledger) {
-    contents.last_definition = ledger.definition
-    if ledger.folder == id or (has_spare and ledger.folder == spare) { contents.ledger = ledger }
-  }
-
+  var contents = ledger_files.read(folder, album)
   listed = folder.list()
   if edit contents.ledger is some(ledger)
       and ledger.ids.is_empty()

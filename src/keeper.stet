@@ -214,7 +214,7 @@ fn Keeper.look_at_albums(
     }
 
     var album = Album(name, definition, seen)
-    is_new = album.seen.folder is none and not @filled.has(name)
+    is_new = album.seen.is_folder_missing() and not @filled.has(name)
     needs_no_wait = (is_new or album.is_undisturbed) and album.hand_changes.is_empty()
 
     // The Settler isn't shown this look, so it mustn't count across it from an earlier one.

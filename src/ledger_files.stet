@@ -1,28 +1,51 @@
-// Reads and saves an album's ledger.
+// Reads and saves an album's ledger, so that it still counts after a crash, but not in a copy or
+// once a later one has been saved.
+//
+// A ledger only counts beside its stamp, which is an empty file whose time of last change is in the
+// ledger. No copy can have that time. The stamp is made afresh for each update, so the ledger needs
+// a spare one to rest on meanwhile. An update goes in this order:
+//
+// 1. Make the spare stamp.
+// 2. Save a ledger that rests on the spare, and marks the links that are about to change.
+// 3. Make the stamp afresh. No earlier ledger counts from here on.
+// 4. Change the links, which relinking.stet does.
+// 5. Save a ledger that rests on the new stamp, and has the links as they've been left.
+// 6. Remove the spare, so that the ledger from step 2 no longer counts.
+//
+// Wherever that stops, the saved ledger rests on a stamp that's there, and marks every link that
+// the watcher may have changed.
 import file_details
 import io
 import json
 import ./layout
-import ./ledgers { Contents, FolderId, Ledger }
-import ./plans { Links }
+import ./ledgers { Contents, Ledger, StampId }
+import ./plans { Links, Plan }
 
 pub const ledger_name = ".ledger"
 pub const ledger_draft = "{layout.albums}/.ledger-draft"
-
-// An empty file, whose time of last change is in the ledger. No copy can have that time, and the
-// file is made again whenever the ledger changes, so neither a copy nor an earlier ledger counts.
 pub const stamp_name = ".stamp"
+const spare_stamp_name = ".spare-stamp"
 
-// The ledger rests on this while the stamp is being made again, so that it counts after a crash.
-pub const spare_stamp_name = ".spare-stamp"
+// Begins a look at an album, with all that its ledger and stamps show.
+pub fn read(folder: io.Folder, album: Str) -> Contents {
+  (stamp, spare) = (stamp_id(folder, stamp_name), stamp_id(folder, spare_stamp_name))
+  has_spare = spare.changed_at is not none
+  var contents = Contents { stamp, needs_saving: has_spare }
+  if read_ledger(folder, album) is some(ledger) {
+    contents.last_definition = ledger.definition
+    if ledger.stamp == stamp or (has_spare and ledger.stamp == spare) { contents.ledger = ledger }
+  }
 
-pub fn id_of(folder: io.Folder, stamp: Str) -> FolderId {
-  created = file_details.metadata_in(folder, stamp)?.changed.to_nanos()
-  FolderId { inode: file_details.metadata_of(folder).inode, created }
+  contents
+}
+
+fn stamp_id(folder: io.Folder, name: Str) -> StampId {
+  changed_at = file_details.metadata_in(folder, name)?.changed.to_nanos()
+  StampId { folder_inode: file_details.metadata_of(folder).inode, changed_at }
 }
 
 // A ledger that's damaged, or that's another album's, is as good as none.
-pub fn read_ledger(folder: io.Folder, album: Str) -> Ledger? {
+fn read_ledger(folder: io.Folder, album: Str) -> Ledger? {
   text = folder.read(ledger_name) catch io.Error { reason: :missing, .. } { return none }
   ledger = json.decode<Ledger>(text) catch _ { return none }
   is_damaged = has_bad_name(ledger.links) or has_bad_name(ledger.restoring)
@@ -38,23 +61,52 @@ pub spec fn has_saved(ledger: Ledger) -> Bool {
     or (last replace_ledger(_, next) returned _ and identical(next, ledger))
 }
 
-// The id for the ledger that's saved first. A crash may have left the old one on the spare stamp.
-pub fn id_while_changing(top: io.Folder, album: Str, seen: Contents) -> FolderId {
-  id = seen.ledger?.folder else {
+// Whether an update would change no link, and would save the very same ledger again.
+pub fn is_up_to_date(album: Str, definition: Str, seen: Contents, plan: Plan) -> Bool {
+  plan.is_empty()
+    and not seen.needs_saving
+    and seen.ledger is some(saved)
+    and saved == ledgers.before_plan(album, saved.stamp, definition, seen, plan)
+}
+
+// Takes steps 1 to 3. Returns the ledger that it saved, changed to rest on the new stamp.
+pub fn begin_update(
+  top: io.Folder,
+  album: Str,
+  definition: Str,
+  seen: Contents,
+  plan: Plan,
+) -> Ledger {
+  // If no ledger counts yet, then there's none to keep, and so no need for a spare.
+  rests_on = seen.ledger?.stamp else {
     top.make_folders(layout.album_folder(album))
-    return make_stamp(top, album, stamp_name)
+    first = ledgers.before_plan(album, make_stamp(top, album, stamp_name), definition, seen, plan)
+    start_ledger(top, first)
+    return first
   }
 
-  if id == seen.folder { make_stamp(top, album, spare_stamp_name) } else { id }
+  // A crash may have left the ledger on the spare, which then mustn't be made again.
+  spare = if rests_on == seen.stamp { make_stamp(top, album, spare_stamp_name) } else { rests_on }
+  var ledger = ledgers.before_plan(album, spare, definition, seen, plan)
+  replace_ledger(top, ledger)
+  ledger.stamp = make_stamp(top, album, stamp_name)
+  top.sync(layout.album_folder(album))
+  ledger
+}
+
+// Takes steps 5 and 6.
+pub fn end_update(top: io.Folder, ledger: Ledger) {
+  replace_ledger(top, ledger)
+  top.remove(layout.in_album(ledger.album, spare_stamp_name), durable: false)
 }
 
 // Its name isn't durable until the album's folder is synced.
-pub fn make_stamp(top: io.Folder, album: Str, name: Str) -> FolderId {
+fn make_stamp(top: io.Folder, album: Str, name: Str) -> StampId {
   path = layout.in_album(album, name)
   top.remove(path, durable: false)
   top.stage(path, [], path)
-  id = id_of(top.subfolder(layout.album_folder(album)), name)
-  if id.created is none { fail top.error(path, :missing) }
+  id = stamp_id(top.subfolder(layout.album_folder(album)), name)
+  if id.changed_at is none { fail top.error(path, :missing) }
   id
 }
 
@@ -67,7 +119,7 @@ spec fn is_ready_to_save(draft: Str, path: Str, ledger: Ledger) -> Bool {
     and any io.Folder.sync(_, folder) returned _ { folder == "albums/{ledger.album}" }
 }
 
-pub fn start_ledger(top: io.Folder, ledger: Ledger) {
+fn start_ledger(top: io.Folder, ledger: Ledger) {
   claim if succeeds {
     any io.Folder.save(_, path, text, _, durable) returned _ {
       is_ledger_of(path, ledger) and json.spells(text, ledger) and durable
@@ -80,7 +132,7 @@ pub fn start_ledger(top: io.Folder, ledger: Ledger) {
 
 // Fails if the old ledger has gone. The album is then being deleted, and a new ledger would make
 // the rest of that look like links being removed one by one.
-pub fn replace_ledger(top: io.Folder, ledger: Ledger) {
+fn replace_ledger(top: io.Folder, ledger: Ledger) {
   claim before io.Folder.stage(_, _, text, draft, _, durable, _) {
     draft == ledger_draft and json.spells(text, ledger) and durable
   }

@@ -6,14 +6,22 @@
 import json { Json }
 import ./plans { Entry, HiddenLink, Item, LinkId, Links, Plan, has_link }
 
-// A folder that's made again often gets the same inode, so `created` has the time of its stamp
-// file, or none if that's missing.
-pub data FolderId { inode: Int, created: Int? }
+// Tells an album's stamp file from a copy, and from the one before it. So an album gets a new id
+// whenever it's updated, as ledger_files.stet explains.
+pub data StampId {
+  folder_inode: Int,
+  changed_at: Int?,  // in nanoseconds, or none if the stamp is missing
+}
+
+pub StampId is Json {
+  folder_inode as "inode"
+  changed_at as "created"
+}
 
 pub data Ledger {
   // A ledger only counts beside the stamp that it was written for, and not in a copy.
   album: Text,
-  folder: FolderId,
+  stamp: StampId,
   definition: Text,
   links: Links,
   changing: Set<Text>,       // the photos whose links the watcher had begun to change
@@ -26,14 +34,17 @@ pub data Ledger {
   ids: Set<LinkId> = Set(),  // of the links that the watcher left there
 }
 
-pub Ledger is Json { is_saved = true }
+pub Ledger is Json {
+  is_saved = true
+  stamp as "folder"
+}
 
 // Whether this very link was there, under any name.
 pub fn Ledger.knows(self, entry: Entry) -> Bool { entry.id is some(id) and @ids.has(id) }
 
-// What one look at an album found. A missing folder has no id.
+// What one look at an album found.
 pub data Contents {
-  folder: FolderId? = none,
+  stamp: StampId? = none,  // none if the album's folder is missing
   ledger: Ledger? = none,
   needs_saving: Bool = false,  // saving the ledger was cut short, or an earlier version did it
 
@@ -49,6 +60,8 @@ pub data Contents {
   // while any part of it is being filled or emptied.
   count: Int = 0,
 }
+
+pub fn Contents.is_folder_missing(self) -> Bool { @stamp is none }
 
 // The names that the album's links had, before any changes by hand or unfinished ones.
 pub fn Contents.earlier_names(self) -> Links {
@@ -370,7 +383,7 @@ pub spec fn Ledger.is_done_with(self, plan: Plan) -> Bool {
 // The ledger to save before any of a plan is carried out.
 pub fn before_plan(
   album: Str,
-  folder: FolderId,
+  stamp: StampId,
   definition: Str,
   seen: Contents,
   plan: Plan,
@@ -387,7 +400,7 @@ pub fn before_plan(
   }
 
   ids = seen.ids_kept_by(plan)
-  Ledger { album, folder, definition, links: plan.kept, changing, restoring: plan.restored, ids }
+  Ledger { album, stamp, definition, links: plan.kept, changing, restoring: plan.restored, ids }
 }
 
 fn Contents.ids_kept_by(self, plan: Plan) -> Set<LinkId> {

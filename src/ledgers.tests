@@ -9,19 +9,12 @@ fn removed(photo: Str) -> HandChange { HandChange { photo, act: :removed } }
 
 // An album whose ledger has these photos, and whose folder now has these entries.
 fn album(recorded: [Text], entries: [Entry], changing: [Text] = []) -> Contents {
-  folder = FolderId { inode: 1, created: none }
+  stamp = StampId { folder_inode: 1, changed_at: none }
   links = Links.of(recorded, photo => (photo, photo))
   ids = Set.of(recorded.map(photo => id_of(photo)))
-  ledger = Ledger {
-    album: "A",
-    folder,
-    definition: "beach",
-    links,
-    changing: Set.of(changing),
-    ids,
-  }
+  ledger = Ledger { album: "A", stamp, definition: "beach", links, changing: Set.of(changing), ids }
 
-  Contents { folder, ledger, entries: copy entries }
+  Contents { stamp, ledger, entries: copy entries }
 }
 
 test "links that differ from the ledger were added or removed by hand" {

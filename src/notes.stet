@@ -45,7 +45,7 @@ pub fn for_plan(
   refusals: Map<Text, Note>,
 ) -> List<Note> {
   var notes = refusals.values() + plan.taken_out.filter_map(entry => for_unwanted(album, entry))
-  if seen.folder is none or seen.is_undisturbed() or plan.is_empty() { return notes }
+  if seen.is_folder_missing() or seen.is_undisturbed() or plan.is_empty() { return notes }
   doubt = seen.doubt(definition)
   if doubt is some(reason) { notes.push(for_doubt(reason, plan)) }
 

@@ -3,10 +3,7 @@ import file_details
 import io
 import ./album_folders { find_nested, leaving_name, link_id, photo_at, way_to_photos }
 import ./layout
-import ./ledger_files {
-  has_saved, id_while_changing, make_stamp, replace_ledger, spare_stamp_name, stamp_name,
-  start_ledger,
-}
+import ./ledger_files { stamp_name }
 import ./ledgers { Contents, Nested }
 import ./library { Library }
 import ./moved_folders
@@ -25,14 +22,14 @@ pub fn carry_out(library: Library, album: Str, definition: Str, seen: Contents, 
       and ledger.is_ready_for(plan)
       and ledger.knows_kept(seen.entries, plan)
       and ledger.album == album
-      and has_saved(ledger)
+      and ledger_files.has_saved(ledger)
   }
 
   // Nor until it has a new stamp, which no earlier ledger matches.
-  claim before change_links(_, _, _) { make_stamp(_, album, stamp_name) returned _ }
+  claim before change_links(_, _, _) { ledger_files.make_stamp(_, album, stamp_name) returned _ }
 
   // The ledger only says that the plan is done once it is, and then not for the links that failed.
-  claim before replace_ledger(_, ledger) {
+  claim before ledger_files.replace_ledger(_, ledger) {
     if change_links called {
       last change_links returned (made, failed, _)
         and ledger.is_done_with(plan)
@@ -45,23 +42,9 @@ pub fn carry_out(library: Library, album: Str, definition: Str, seen: Contents, 
   }
 
   top = library.top
-  if plan.is_empty()
-      and not seen.needs_saving
-      and seen.ledger is some(saved)
-      and saved == ledgers.before_plan(album, saved.folder, definition, seen, plan) {
-    return finish_leaving(top, album)
-  }
+  if ledger_files.is_up_to_date(album, definition, seen, plan) { return finish_leaving(top, album) }
 
-  var ledger =
-    ledgers.before_plan(album, id_while_changing(top, album, seen), definition, seen, plan)
-  if seen.ledger is none {
-    start_ledger(top, ledger)
-  } else {
-    replace_ledger(top, ledger)
-    ledger.folder = make_stamp(top, album, stamp_name)
-    top.sync(layout.album_folder(album))
-  }
-
+  ledger = ledger_files.begin_update(top, album, definition, seen, plan)
   finish_leaving(top, album)
   aside_before = links_set_aside(library, album, plan)
   (made, failed, failure) = change_links(library, album, plan)
@@ -73,8 +56,7 @@ pub fn carry_out(library: Library, album: Str, definition: Str, seen: Contents, 
   moved = Set.of(lost.filter(photo => plan.kept.has(photo) and aside.may_have(photo)))
   arrived = aside.photos.difference(aside_before.photos.union(seen.nested.photos))
   may_be_emptying = not lost.is_empty() and not moved.has_any(arrived)
-  replace_ledger(top, ledger.after_plan(plan, made, failed.union(moved), may_be_emptying))
-  top.remove(layout.in_album(album, spare_stamp_name), durable: false)
+  ledger_files.end_update(top, ledger.after_plan(plan, made, failed.union(moved), may_be_emptying))
   if failure is some(e) { fail e }
 }
 

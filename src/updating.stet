@@ -56,7 +56,7 @@ pub fn update(
   }
 
   var reasons = notes.for_plan(name, definition.text, seen, plan, in_folders, album.refusals)
-  if seen.folder is none and was_filled { reasons.push(notes.deleted) }
+  if seen.is_folder_missing() and was_filled { reasons.push(notes.deleted) }
 
   // The note comes first, so that no failure leaves an album restored with no explanation. But one
   // that can never be written mustn't keep an expired photo in the album, and then the log has to
