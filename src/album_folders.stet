@@ -44,11 +44,9 @@ pub fn look(library: Library, album: Str) -> Contents {
 
     contents.entries.push(Entry { name: entry.name, item, id: link_id(entry.stat) })
     if item is :folder {
-      contents.nested_strays += find_nested(
-        library,
-        layout.in_album(album, entry.name),
-        edit contents.nested,
-      )
+      (nested, strays) = find_nested(library, layout.in_album(album, entry.name))
+      contents.nested.add_all(nested)
+      contents.nested_strays += strays
     }
   }
 
@@ -117,17 +115,13 @@ fn find_hidden(
   links
 }
 
-// Adds the links that are in a folder, and in those below it that aren't hidden. It skips the names
-// in `except`. Returns the links that lead to no photo.
-pub fn find_nested(
-  library: Library,
-  path: Str,
-  edit nested: Nested,
-  except: Set<Text> = Set(),
-) -> ignorable List<Item> {
+// Finds the links that are in a folder, and in those below it that aren't hidden. It skips the
+// names in `except`. Returns the links that lead to photos, and the strays.
+pub fn find_nested(library: Library, path: Str, except: Set<Text> = Set()) -> (Nested, List<Item>) {
+  var nested = Nested {}, strays = List<Item>()
   folder = library.top.subfolder(path) catch e {
     pass_over(e, edit nested)
-    return []
+    return (nested, strays)
   }
 
   found = folder.walk(
@@ -139,10 +133,9 @@ pub fn find_nested(
     on_failure: (_, e) => pass_over(e, edit nested),
   ) catch e {
     pass_over(e, edit nested)
-    return []
+    return (nested, strays)
   }
 
-  var strays = List<Item>()
   for entry in found {
     if except.has(entry.name) { continue }
     if is_too_deep(path, entry.name) { nested.is_partial = true }
@@ -155,7 +148,7 @@ pub fn find_nested(
     if item is :stray_link(_) { strays.push(item) }
   }
 
-  strays
+  (nested, strays)
 }
 
 fn is_too_deep(path: Str, below: Str) -> Bool { path.size + below.size > max_path_bytes }

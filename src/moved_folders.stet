@@ -67,7 +67,8 @@ pub fn is_done_with(top: io.Folder, album: Str) -> Bool {
 fn MovedFolders.find_links(self, library: Library) -> Nested {
   var found = @links
   for album, names in @names_before {
-    album_folders.find_nested(library, layout.set_aside_folder(album), edit found, except: names)
+    (nested, _) = album_folders.find_nested(library, layout.set_aside_folder(album), except: names)
+    found.add_all(nested)
   }
 
   found

@@ -72,11 +72,8 @@ fn missing_from(links: Links, names: Set<Text>) -> List<Text> {
 
 // The links in an album's set-aside folders, which only matter to a plan that adds to those.
 fn links_set_aside(library: Library, album: Str, plan: Plan) -> Nested {
-  var nested = Nested {}
-  if plan.moves_a_folder() {
-    find_nested(library, layout.set_aside_folder(album), edit nested)
-  }
-
+  if not plan.moves_a_folder() { return Nested {} }
+  (nested, _) = find_nested(library, layout.set_aside_folder(album))
   nested
 }
 
