@@ -1,16 +1,13 @@
 // An album as one pass finds it, and what the pass has done about it so far.
-import ./definitions { Definition }
 import ./ledgers { Contents, HandChange }
 import ./notes { Note }
 import ./plans { HiddenLink, Item }
 import ./requests { Request }
-
-// Stands for the definition of an album that's no longer listed.
-pub const retired = Definition { text: "", rule: :constant(false), spellings: Map() }
+import ./standings { Standing }
 
 pub type Album {
   pub readonly name: Text,
-  pub readonly definition: Definition,
+  pub readonly standing: Standing,
   pub readonly seen: Contents,
   pub readonly is_undisturbed: Bool,
   pub readonly hand_changes: List<HandChange>,
@@ -27,15 +24,15 @@ pub type Album {
   pub is_updated: Bool = false,
 }
   claim every change: HandChange {
-    @hand_changes.has(change) == @seen.asks_for(change, @definition.text)
+    @hand_changes.has(change) == @seen.asks_for(change, @standing.definition_text())
   }
 
-pub fn Album.new(name: Str, take definition: Definition, take seen: Contents) -> Album {
-  hand_changes = seen.hand_changes(definition.text)
-  doubted_additions = seen.doubted_additions(definition.text)
+pub fn Album.new(name: Str, take standing: Standing, take seen: Contents) -> Album {
+  hand_changes = seen.hand_changes(standing.definition_text())
+  doubted_additions = seen.doubted_additions(standing.definition_text())
   is_undisturbed = seen.is_undisturbed()
   missing = if is_undisturbed { Set<Text>() } else { Set.of(seen.missing_photos()) }
-  Album { name, definition, seen, is_undisturbed, hand_changes, doubted_additions, missing }
+  Album { name, standing, seen, is_undisturbed, hand_changes, doubted_additions, missing }
 }
 
 pub fn Album.may_have_half_a_move(self) -> Bool {
@@ -55,7 +52,7 @@ pub fn Album.unwanted_hidden_links(self) -> List<HiddenLink> {
 // The request is one of this album's changes by hand.
 pub spec fn Album.makes(self, request: Request, photo: Text) -> Bool {
   request.album == @name
-    and identical(request.definition, Frozen.of(@definition))
+    and identical(request.standing, Frozen.of(@standing))
     and @hand_changes.has(HandChange { photo, act: request.act })
 }
 

@@ -107,9 +107,9 @@ fn requests_by_photo(albums: [Album]) -> Map<Text, List<Request>> {
   var by_photo = Map<Text, List<Request>>()
   for album in albums {
     if not album.is_settled { continue }
-    definition = Frozen.of(album.definition)
+    standing = Frozen.of(album.standing)
     for HandChange { photo, act } in album.hand_changes {
-      by_photo.get_or_insert(photo, []).push(Request { album: album.name, definition, act })
+      by_photo.get_or_insert(photo, []).push(Request { album: album.name, standing, act })
     }
   }
 

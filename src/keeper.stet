@@ -8,10 +8,9 @@ import time { Date }
 import ./absences { Absences }
 import ./album_folders
 import ./album_list { AlbumList }
-import ./albums { Album, changed_photos, retired }
+import ./albums { Album, changed_photos }
 import ./clearances { Register }
 import ./clearing
-import ./definitions { Definition }
 import ./finishing { clear_away }
 import ./granting { grant_requests }
 import ./layout
@@ -23,6 +22,7 @@ import ./outcomes { Outcome, log }
 import ./photos { Catalog }
 import ./retagging
 import ./settling { Settler }
+import ./standings
 import ./undoing { Undoing }
 import ./updating { update }
 
@@ -65,7 +65,10 @@ pub fn Keeper.pass(edit self, library: Library, today: Date) -> Outcome {
     every request in asked {
       any Settler.has_settled(_, album, seen, _, _) returned true {
         album == request.album
-          and seen.asks_for(HandChange { photo, act: request.act }, request.definition.text)
+          and seen.asks_for(
+            HandChange { photo, act: request.act },
+            request.standing.definition_text(),
+          )
       }
     }
   }
@@ -152,7 +155,7 @@ pub fn Keeper.pass(edit self, library: Library, today: Date) -> Outcome {
   }
 
   outcome.is_waiting = @register.is_waiting() or albums.any(album => not album.is_settled)
-  @update_albums(library, list, edit albums, catalog, decisions, today, edit outcome)
+  @update_albums(library, edit albums, catalog, decisions, today, edit outcome)
   if decisions is :made(refused_moves) {
     left = moves.left_to_undo(albums, refused_moves)
     if left != refused_moves {
@@ -202,7 +205,8 @@ fn Keeper.look_at_albums(
       continue
     }
 
-    definition = definition_of(name, list, seen, today) else {
+    ended = Clock.monotonic()
+    standing = standings.of(name, seen, list, edit @absences, today, ended) else {
       if list.has_failed { saw_all = false }  // It may be a listed album that has no ledger.
       if not seen.is_empty() {
         outcome.problems.push(
@@ -213,37 +217,23 @@ fn Keeper.look_at_albums(
       continue
     }
 
-    var album = Album(name, definition, seen)
+    var album = Album(name, standing, seen)
     is_new = album.seen.is_folder_missing() and not @filled.has(name)
     needs_no_wait = (is_new or album.is_undisturbed) and album.hand_changes.is_empty()
 
     // The Settler isn't shown this look, so it mustn't count across it from an earlier one.
     if needs_no_wait { @settler.forget(name) }
-    ended = Clock.monotonic()
     is_still = needs_no_wait or @settler.has_settled(name, album.seen, started, ended)
-    may_return = album.definition == retired
-      and list.mistakes.is_empty()
-      and not @absences.is_finished(name, list, ended)
-    album.is_settled = is_still and not may_return
+    album.is_settled = is_still and album.standing is not :absent
     albums.push(album)
   }
 
   (albums, saw_all)
 }
 
-// Returns none for a folder that isn't the watcher's. While the list has a mistake, an album that
-// seems to be missing from it keeps its last definition, so that its photos still expire.
-fn definition_of(name: Str, list: AlbumList, seen: Contents, today: Date) -> Definition? {
-  if list.albums.get(name) is some(definition) { return definition }
-  last = try seen.last_definition
-  if list.mistakes.is_empty() or last == retired.text { return retired }
-  definitions.parse_saved(last, today) catch _ { return none }
-}
-
 fn Keeper.update_albums(
   edit self,
   library: Library,
-  list: AlbumList,
   edit albums: List<Album>,
   catalog: Catalog,
   decisions: Decisions,
@@ -252,15 +242,12 @@ fn Keeper.update_albums(
 ) {
   undecided = changed_photos(albums, album => not album.is_settled or decisions is :put_off)
   for edit album in albums {
-    if not album.is_settled { continue }
+    if not album.is_settled or album.standing is :paused { continue }
     if decisions is :put_off and album.may_have_half_a_move() { continue }
-
-    // One that had begun to go stays as it is while the list has a mistake.
-    if album.definition == retired and not list.mistakes.is_empty() { continue }
 
     (name, was_filled) = (album.name, @filled.has(album.name))
     if update(library, album, was_filled, catalog, undecided, @in_folders, today, edit outcome) {
-      if album.definition == retired { @filled.swap_remove(name) } else { @filled.add(name) }
+      if album.standing is :finished { @filled.swap_remove(name) } else { @filled.add(name) }
       @settler.forget(name)
       album.is_updated = true
     }

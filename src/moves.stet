@@ -158,7 +158,7 @@ pub fn undo_silent_halves(edit album: Album, undoing: Undoing) {
   var unexplained = album.missing.intersection(undoing.photos)
   for change in album.hand_changes { unexplained.swap_remove(change.photo) }
   for photo in unexplained {
-    removal = Request { album: album.name, definition: Frozen.of(album.definition), act: :removed }
+    removal = Request { album: album.name, standing: Frozen.of(album.standing), act: :removed }
     album.refusals[photo] = notes.for_refusal(photo, [removal], :half_undone)
   }
 }

@@ -136,7 +136,7 @@ pub fn for_refusal(photo: Str, asked: [Request], refusal: Refusal) -> Note {
 pub fn describe_requests(asked: [Request]) -> Text {
   phrases = asked.map(request => {
     verb = if request.act.is_added { "added to" } else { "removed from" }
-    "{verb} {request.album} ({request.definition.text})"
+    "{verb} {request.album} ({request.standing.definition_text()})"
   })
 
   phrases.join(" and ")

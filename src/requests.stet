@@ -2,14 +2,14 @@
 // taken together, so that moving a link from one album to another is a single request.
 import time { Date }
 import ./choices { Choice }
-import ./definitions { Definition }
 import ./ledgers { Act }
 import ./rules { Rule, Tags, Term, Terms, holds, mentions }
+import ./standings { Standing }
 import ./tag_files { Dates, TagFile }
 import ./ways
 
 // Someone wants the photo in this album, or out of it.
-pub data Request { album: Text, definition: Frozen<Definition>, act: Act }
+pub data Request { album: Text, standing: Frozen<Standing>, act: Act }
 
 pub type Verdict = nothing_to_do | retag(after: Tags) | refuse(Refusal)
 
@@ -37,13 +37,13 @@ pub fn that_count(changes: [Request]) -> List<Request> {
 // from.
 pub spec fn grants(requests: [Request], terms: Terms) -> Bool {
   every request in requests {
-    holds(request.definition.rule, terms) == request.act.is_added
+    holds(request.standing.rule(), terms) == request.act.is_added
   }
 }
 
 spec fn are_met(requests: [Request], file: TagFile, today: Date) -> Bool {
   every request in requests {
-    file.satisfies(request.definition.rule, today) == request.act.is_added
+    file.satisfies(request.standing.rule(), today) == request.act.is_added
   }
 }
 
@@ -65,7 +65,7 @@ spec fn is_clearance(key: Text, named: Tags, requests: [Request], file: TagFile)
 }
 
 spec fn are_about(requests: [Request], term: Term) -> Bool {
-  any request in requests { mentions(request.definition.rule, term) }
+  any request in requests { mentions(request.standing.rule(), term) }
 }
 
 spec fn keeps_clearances(named: Tags, requests: [Request], file: TagFile, after: Tags) -> Bool {
@@ -95,7 +95,7 @@ pub fn decide(requests: [Request], file: TagFile, named: Tags, today: Date) -> V
   // A request is only passed over in silence if the albums will be as it asked anyway.
   claim if result is :nothing_to_do {
     every request in requests {
-      file.belongs(request.definition.rule, today) == request.act.is_added
+      file.belongs(request.standing.rule(), today) == request.act.is_added
     }
   }
 
@@ -212,7 +212,7 @@ fn combined(requests: [Request]) -> Rule {
   claim every term: Term { mentions(result, term) == are_about(requests, term) }
 
   first = requests.first() else return :constant(true)
-  rule = first.definition.rule
+  rule = first.standing.rule()
   :both(if first.act.is_added { rule } else { :negated(rule) }, combined(requests[1..]))
 }
 
@@ -220,7 +220,8 @@ fn combined(requests: [Request]) -> Rule {
 pub fn spellings(requests: [Request]) -> Map<Text, Text> {
   var all = Map<Text, Text>()
   for request in requests {
-    for key, spelling in request.definition.spellings { all[key] = spelling }
+    :defined(definition) = request.standing else continue
+    for key, spelling in definition.spellings { all[key] = spelling }
   }
 
   all
@@ -241,9 +242,9 @@ proof fn terms_tell_all(requests: [Request], terms: Terms, file: TagFile, today:
   }
 
   claim every request in requests {
-    holds(request.definition.rule, terms) == file.satisfies(request.definition.rule, today)
+    holds(request.standing.rule(), terms) == file.satisfies(request.standing.rule(), today)
   } by {
-    terms_tell(request.definition.rule, terms, file, today)
+    terms_tell(request.standing.rule(), terms, file, today)
   }
 }
 

@@ -1,10 +1,12 @@
+import ./definitions
+
 const today = Date { year: 2027, month: 1, day: 7 }
 const clearances = Set.of<Text>(["web"])
 
 fn request(definition: Str, is_added: Bool) -> Request {
   Request {
     album: "A",
-    definition: Frozen.of(definitions.parse(definition, today, clearances)),
+    standing: Frozen.of(Standing.defined(definitions.parse(definition, today, clearances))),
     act: if is_added { :added } else { :removed },
   }
 }

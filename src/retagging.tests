@@ -2,6 +2,7 @@ import system { FakeDisk }
 import unicode
 import ./clearances { Clearances }
 import ./definitions { Definition }
+import ./standings { Standing }
 
 with Fs, Disk, FileInfo, FileControl = FakeDisk.new()
 
@@ -19,7 +20,7 @@ fn library_with(text: Str) -> (Library, Catalog) {
 fn request(definition: Definition, is_added: Bool = true) -> Request {
   Request {
     album: "A",
-    definition: Frozen.of(definition),
+    standing: Frozen.of(Standing.defined(definition)),
     act: if is_added { :added } else { :removed },
   }
 }

@@ -1,7 +1,7 @@
 // Brings one album that has settled into step with the catalog, and explains whatever that undoes.
 import io
 import time { Date }
-import ./albums { Album, retired }
+import ./albums { Album }
 import ./layout
 import ./ledgers { Contents, Nested }
 import ./library { Library }
@@ -26,14 +26,14 @@ pub fn update(
   // What's carried out is a plan for this album, with just the photos that belong in it today.
   claim before relinking.carry_out(_, name, definition, seen, plan) {
     name == album.name
-      and definition == album.definition.text
+      and definition == album.standing.definition_text()
       and identical(seen, album.seen)
       and plan.is_well_named(seen.entries, seen.earlier_names())
       and (every link in seen.hidden_links {
         not link.is_renamed or plan.taken_out.has(link.entry)
       })
       and every photo: Text {
-        if catalog.belongs(photo, album.definition.rule, today) {
+        if catalog.belongs(photo, album.standing.rule(), today) {
           plan.links_to(photo)
             or plans.may_wait(photo, seen.earlier_names(), undecided)
             or was_found_missing(photo)
@@ -48,21 +48,22 @@ pub fn update(
   // Its note is only worded as done once the whole plan has been carried out.
   claim before notes.add(_, _, _, stage, _) { stage is :planned or relinking.carry_out returned _ }
 
-  Album { name, definition, seen, .. } = album
-  members = catalog.members(definition.rule, today)
+  Album { name, standing, seen, .. } = album
+  members = catalog.members(standing.rule(), today)
   plan = plan_for(library, seen, members, undecided, album.unwanted_hidden_links()) catch e {
     outcome.add_failure(e)
     return false
   }
 
-  var reasons = notes.for_plan(name, definition.text, seen, plan, in_folders, album.refusals)
+  var reasons =
+    notes.for_plan(name, standing.definition_text(), seen, plan, in_folders, album.refusals)
   if seen.is_folder_missing() and was_filled { reasons.push(notes.deleted) }
 
   // The note comes first, so that no failure leaves an album restored with no explanation. But one
   // that can never be written mustn't keep an expired photo in the album, and then the log has to
   // do.
   for reason in reasons { log("{name}: {reason.planned.replace("\n ", "")}") }
-  var has_note = definition != retired  // A finished album's would only be cleared away.
+  var has_note = standing is not :finished  // A finished album's would only be cleared away.
   if has_note {
     notes.add(library, name, reasons, :planned, today) catch e {
       outcome.add_failure(e)
@@ -71,7 +72,7 @@ pub fn update(
     }
   }
 
-  relinking.carry_out(library, name, definition.text, seen, plan) catch e {
+  relinking.carry_out(library, name, standing.definition_text(), seen, plan) catch e {
     outcome.add_failure(e)
     return false
   }
