@@ -2,14 +2,11 @@
 import file_details
 import io
 import system
-import ./layout
-import ./ledger_files { ledger_name }
+import ./layout { ledger_name, outgoing_link_name }
+import ./ledger_files
 import ./ledgers { Contents, Nested }
 import ./library { Library, may_pass }
 import ./plans { Entry, HiddenLink, Item, LinkId }
-
-// Whatever is being taken out of an album has this name for a moment.
-pub const leaving_name = ".leaving"
 
 // What a standard link's target begins with.
 pub const way_to_photos = "../../{layout.photos}/"
@@ -106,7 +103,8 @@ fn find_hidden(
     }
 
     is_renamed = earlier.has(photo) and not linked.has(photo)
-    is_own = name == leaving_name and seen.ledger is some(ledger) and ledger.changing.has(photo)
+    is_own =
+      name == outgoing_link_name and seen.ledger is some(ledger) and ledger.changing.has(photo)
     if is_renamed or not is_own {
       links.push(HiddenLink { entry: Entry { name, item: :hidden_link(photo), id }, is_renamed })
     }

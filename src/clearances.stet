@@ -3,10 +3,9 @@
 import io
 import json { Json }
 import ./album_list { AlbumList }
+import ./layout
+import ./records
 import ./rules { Tags }
-
-// It isn't in albums/, which the staff may delete.
-const path = ".clearances"
 
 pub data Clearances {
   keys: Set<Text> = Set(),
@@ -85,11 +84,9 @@ fn Register.follow(edit self, list: AlbumList, saved: Clearances, now: Monotonic
 }
 
 fn load(top: io.Folder) -> Clearances {
-  text = top.read(path) catch io.Error { reason: :missing, .. } { return Clearances {} }
-  json.decode<Clearances>(text) catch _ { unknown }
+  records.load(top, layout.clearances_record, blank: Clearances {}) else unknown
 }
 
-// The file is only there while it has something to say.
 fn Clearances.save(self, top: io.Folder) {
-  if self == Clearances {} { top.remove(path) } else { top.save(path, json.encode(self)) }
+  records.save(top, layout.clearances_record, self, blank: Clearances {})
 }

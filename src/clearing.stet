@@ -4,14 +4,13 @@ import io
 import system
 import unicode
 import ./album_list { AlbumList }
-import ./layout
-import ./ledger_files { ledger_draft, ledger_name, stamp_name }
+import ./layout { ledger_draft, ledger_name, stamp_name }
 import ./moved_folders
 
-pub table Part | prefix: Str | suffix: Str             | kind: system.FileKind {
-  note         | ""          | layout.note_suffix      | :file
-  set_aside    | ""          | layout.set_aside_suffix | :folder
-  leaving      | "."         | ".leaving"              | :folder
+pub table Part | prefix: Str | suffix: Str                   | kind: system.FileKind {
+  note         | ""          | layout.note_suffix            | :file
+  set_aside    | ""          | layout.set_aside_suffix       | :folder
+  released     | "."         | layout.released_folder_suffix | :folder
 }
 
 // Something in albums/ that's named for an album, which may or may not be finished.
@@ -43,7 +42,7 @@ pub fn Remnant.problem(self) -> Text {
     :wrong_kind => "it has the name of a note or a set-aside folder, but isn't one"
     :not_emptied => "it has yet to be emptied, because of another problem that's listed here"
     :in_use => "something in its album has yet to be set aside"
-    :on_record => "{moved_folders.path} may still need it"
+    :on_record => "{layout.moved_folders_record} may still need it"
     :failed(reason) => "{reason}"
   }
 
@@ -72,7 +71,7 @@ pub fn release_folder(top: io.Folder, album: Str, edit left: List<Remnant>) {
   inside = empty(top, top, path, path, is_album: true)
   {
     if top.list_names(path).all(name => name == ledger_name or name == stamp_name) {
-      return top.rename_new(path, Leftover { album, part: :leaving }.path())
+      return top.rename_new(path, Leftover { album, part: :released }.path())
     }
 
     left += what_keeps(path, inside)
@@ -91,7 +90,7 @@ pub fn clear(top: io.Folder, leftover: Leftover, in_use: Bool, edit left: List<R
 
   // A set-aside folder isn't touched while it may have a link that another album is missing.
   claim before empty(_, _, _, _, _) {
-    leftover.part is :leaving or moved_folders.is_done_with(_, leftover.album) returned true
+    leftover.part is :released or moved_folders.is_done_with(_, leftover.album) returned true
   }
 
   path = leftover.path()
@@ -112,7 +111,7 @@ pub fn clear(top: io.Folder, leftover: Leftover, in_use: Bool, edit left: List<R
         left.push(Remnant { path, reason: :on_record })
         return false
       }
-      :leaving => {
+      :released => {
         top.remove(ledger_draft, durable: false)  // A crash may have left an old ledger there.
         top.sync(layout.albums)  // A power cut mustn't give it its old name back, with no ledger.
         top.remove("{path}/{ledger_name}", durable: false)
@@ -204,7 +203,7 @@ fn remove(top: io.Folder, folder: io.Folder, entry: io.Entry, path: Str, edit le
 // Someone may have moved a real file over the link since we looked. So it's first given a name that
 // others don't use, and is judged there. Returns false if it wasn't a link after all.
 fn remove_link(folder: io.Folder, name: Str) -> Bool {
-  var spare = layout.leaving_name_for(name)
+  var spare = layout.outgoing_path_for(name)
   while folder.exists(spare) { spare.add("~") }
   folder.rename_new(name, spare, durable: false)
   stat = folder.stat(spare) else return true

@@ -34,7 +34,7 @@ pub fn clear_away(
 
   for leftover in clearing.leftovers(library.top) {
     // That's already on its way out, even if its album has come back since a crash.
-    if leftover.part is :leaving {
+    if leftover.part is :released {
       _ = clearing.clear(library.top, leftover, false, edit left)
       continue
     }

@@ -120,7 +120,7 @@ pub fn Keeper.pass(edit self, library: Library, today: Date) -> Outcome {
   claim before clearing.clear(_, leftover, _, _) {
     last Library.read_album_list returned list
       and list.mistakes.is_empty()
-      and (leftover.part is :leaving or not list.albums.has(leftover.album))
+      and (leftover.part is :released or not list.albums.has(leftover.album))
   }
 
   @absences.start_pass(Clock.monotonic())

@@ -17,14 +17,9 @@
 import file_details
 import io
 import json
-import ./layout
+import ./layout { ledger_draft, ledger_name, spare_stamp_name, stamp_name }
 import ./ledgers { Contents, Ledger, StampId }
 import ./plans { Links, Plan }
-
-pub const ledger_name = ".ledger"
-pub const ledger_draft = "{layout.albums}/.ledger-draft"
-pub const stamp_name = ".stamp"
-const spare_stamp_name = ".spare-stamp"
 
 // Begins a look at an album, with all that its ledger and stamps show.
 pub fn read(folder: io.Folder, album: Str) -> Contents {

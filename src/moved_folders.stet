@@ -6,8 +6,7 @@ import ./album_folders
 import ./layout
 import ./ledgers { Nested }
 import ./library { Library, may_pass }
-
-pub const path = "{layout.albums}/.moved-folders"
+import ./records
 
 data MovedFolders {
   // Each album whose folders are being set aside, with the names that were set aside before them.
@@ -89,11 +88,10 @@ fn missing_photos(library: Library) -> Set<Text> {
 
 // If the file is damaged, any link may have been in it.
 fn load(top: io.Folder) -> MovedFolders {
-  text = top.read(path) catch io.Error { reason: :missing, .. } { return MovedFolders {} }
-  json.decode<MovedFolders>(text) catch _ { MovedFolders { links: Nested { is_partial: true } } }
+  saved = records.load(top, layout.moved_folders_record, blank: MovedFolders {})
+  saved else MovedFolders { links: Nested { is_partial: true } }
 }
 
-// The file is only there while it has something to say.
 fn MovedFolders.save(self, top: io.Folder) {
-  if self == MovedFolders {} { top.remove(path) } else { top.save(path, json.encode(self)) }
+  records.save(top, layout.moved_folders_record, self, blank: MovedFolders {})
 }

@@ -179,7 +179,7 @@ fn describe_obstacle(obstacle: Obstacle, clearance: Str) -> Text {
 // a change again doesn't repeat what it said that day.
 pub fn add(library: Library, album: Str, notes: [Note], stage: Stage, today: Date) {
   if notes.is_empty() { return }
-  path = "{layout.album_folder(album)}{layout.note_suffix}"
+  path = layout.note(album)
   earlier = library.top.read(path) catch io.Error { reason: :missing, .. } { [] }
   var kept = earlier.split_bytes("\n\n")
   if stage is :done {

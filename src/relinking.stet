@@ -1,9 +1,9 @@
 // Changes an album's links as a plan says, in an order that's safe to stop at any point.
 import file_details
 import io
-import ./album_folders { find_nested, leaving_name, link_id, photo_at, way_to_photos }
-import ./layout
-import ./ledger_files { stamp_name }
+import ./album_folders { find_nested, link_id, photo_at, way_to_photos }
+import ./layout { outgoing_link_name, stamp_name }
+import ./ledger_files
 import ./ledgers { Contents, Nested }
 import ./library { Library }
 import ./moved_folders
@@ -42,10 +42,12 @@ pub fn carry_out(library: Library, album: Str, definition: Str, seen: Contents, 
   }
 
   top = library.top
-  if ledger_files.is_up_to_date(album, definition, seen, plan) { return finish_leaving(top, album) }
+  if ledger_files.is_up_to_date(album, definition, seen, plan) {
+    return finish_taking_out(top, album)
+  }
 
   ledger = ledger_files.begin_update(top, album, definition, seen, plan)
-  finish_leaving(top, album)
+  finish_taking_out(top, album)
   aside_before = links_set_aside(library, album, plan)
   (made, failed, failure) = change_links(library, album, plan)
   lost = lost_links(top, album, plan).filter(photo => not failed.has(photo))
@@ -118,10 +120,10 @@ fn change_links(library: Library, album: Str, plan: Plan) -> (Set<LinkId>, Set<T
 // Someone may have moved something else over the entry since we looked. So it's first moved to a
 // name that others don't use, and is judged there.
 fn take_out(library: Library, album: Str, entry: Entry, kept: Links) {
-  if entry.name == leaving_name { return }  // `carry_out` has already seen to it.
+  if entry.name == outgoing_link_name { return }  // `carry_out` has already seen to it.
   top = library.top
   path = layout.in_album(album, entry.name)
-  var folder = layout.album_folder(album), name = Text(leaving_name)
+  var folder = layout.album_folder(album), name = Text(outgoing_link_name)
   if entry.item is :folder | :not_a_link {
     folder = layout.set_aside_folder(album)
     name = set_aside(top, album, entry.name, entry.name)
@@ -138,18 +140,18 @@ fn take_out(library: Library, album: Str, entry: Entry, kept: Links) {
   if has_to_stay {
     top.rename_new("{folder}/{name}", path)
   } else {
-    finish_leaving(top, album, entry.name)
+    finish_taking_out(top, album, entry.name)
   }
 }
 
 // After a crash, the name that it had is no longer known.
-fn finish_leaving(top: io.Folder, album: Str, name: Str = "recovered") {
-  path = layout.in_album(album, leaving_name)
+fn finish_taking_out(top: io.Folder, album: Str, name: Str = "recovered") {
+  path = layout.in_album(album, outgoing_link_name)
   stat = top.stat(path) else return
   if stat.kind is :link {
     top.remove(path, durable: false)
   } else {
-    _ = set_aside(top, album, leaving_name, name)
+    _ = set_aside(top, album, outgoing_link_name, name)
   }
 }
 

@@ -3,8 +3,7 @@
 import io
 import json { Json }
 import ./layout
-
-pub const path = "{layout.albums}/.undoing"
+import ./records
 
 pub data Undoing { photos: Set<Text> = Set() }
 
@@ -12,11 +11,9 @@ pub Undoing is Json { is_saved = true }
 
 // Returns none if the file is damaged.
 pub fn load(top: io.Folder) -> Undoing? {
-  text = top.read(path) catch io.Error { reason: :missing, .. } { return Undoing {} }
-  json.decode<Undoing>(text) catch _ { return none }
+  records.load(top, layout.undoing_record, blank: Undoing {})
 }
 
-// The file is only there while it has something to say.
 pub fn Undoing.save(self, top: io.Folder) {
-  if @photos.is_empty() { top.remove(path) } else { top.save(path, json.encode(self)) }
+  records.save(top, layout.undoing_record, self, blank: Undoing {})
 }
