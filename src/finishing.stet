@@ -19,7 +19,7 @@ pub fn clear_away(
   if not list.mistakes.is_empty() { return }
   var left = List<Remnant>(), busy = Set<Text>(), setting_aside = Set<Text>()
   for album in albums {
-    if album.standing is not :finished { continue }
+    if not absences.is_finished(album.name, list, Clock.monotonic()) { continue }
     if not album.is_settled {
       busy.add(album.name)
     } else if album.is_updated {
