@@ -3,7 +3,7 @@ import ./testing/samples/summer_campaign {
   during_campaign, expect_whole, put_summer_back, take_out_summer,
 }
 import ./testing/runs { run_once, sync }
-import ./testing/staff { album }
+import ./testing/staff { album, note }
 
 test "an album is finished once a sound list has been without it for long enough" {
   var absences = Absences.new(5s)
@@ -61,5 +61,17 @@ test "an album that had begun to go stays as it is while the list has a mistake"
     take_out_summer()
     sync()
     expect album("Summer") == "(missing)"
+  })
+}
+
+test "a move into a finished album whose folder can't go is undone" with scenarios {
+  during_campaign(scene => {
+    staff.write("albums/Summer/.mine.jpg", "mine")
+    take_out_summer()
+    _ = scene.settle(has_problems: true)
+    staff.drag("Beaches/bay.jpg", "Summer/bay.jpg")
+    _ = scene.settle(has_problems: true)
+    expect album("Beaches") == "bay.jpg cove.jpg" and album("Summer") == ""
+    expect note("Beaches").contains("No tags could do it") and note("Summer") == "(missing)"
   })
 }

@@ -1,5 +1,5 @@
-// Brings a library's albums into step, a pass at a time. Each pass looks at everything afresh, and
-// then:
+// Brings a library's albums into step, a pass at a time. Each pass looks at everything afresh.
+// Then it:
 // 1. holds back the albums that may have half of a move (moves.stet),
 // 2. edits tags for the other albums' changes by hand, or refuses them (granting.stet),
 // 3. brings those albums into step (updating.stet), and

@@ -74,3 +74,10 @@ test "a link that was made as the others were removed doesn't keep the album fro
 test "a change that was made under another definition asks for nothing" {
   expect album(["a", "b"], [link("a")]).hand_changes("print").is_empty()
 }
+
+test "a ledger's stamp is saved under the names that earlier versions used" {
+  saved = `{"album":"A","folder":{"inode":7,"created":9},"definition":"a","links":{},"changing":[]}`
+  ledger = json.decode<Ledger>(saved)
+  expect ledger.stamp == StampId { folder_inode: 7, changed_at: 9 }
+  expect json.encode(ledger).starts_with(saved.trim_suffix("}"))
+}

@@ -15,6 +15,8 @@ pub type Standing =
 // As notes and the ledger have it. No definition is empty, so a ledger with no text shows that its
 // album had begun to go.
 pub fn Standing.definition_text(self) -> Str {
+  claim if self is :defined(definition) { result == definition.text } else { result.is_empty() }
+
   if self is :defined(definition) { definition.text } else { "" }
 }
 
@@ -22,6 +24,9 @@ const no_photos: Rule = :constant(false)
 
 // Which photos the album may hold.
 pub fn Standing.rule(self) -> read Rule {
+  claim if self is :defined(definition) { identical(result, definition.rule) }
+  claim self is :defined(_) or result is :constant(false)
+
   if self is :defined(definition) { definition.rule } else { no_photos }
 }
 
