@@ -195,8 +195,39 @@ tag files, and no tag changes. It gets a note if any link had to change.
 These are the cases in which the watcher may not do what you meant. If it has made an edit that you
 didn't want, the log says what that was, and you can put it right in the tag file.
 
+### Writing albums.txt and tag files
+
+- **A comment or a date at the end of a line becomes part of a tag, with no warning.** A photo with
+  `tags: beach, people # two kids` goes into `beach and not people`, and one with
+  `tags: beach, until: 2020-01-01` doesn't expire. With `clearances: print, web # licences`, a link can
+  grant `web`. Put each comment and date on a line of its own. A zero-width space is part of a tag too,
+  so retype a pasted tag that doesn't match.
+- **An empty albums.txt finishes every album.** So a save that fails and leaves it empty for the
+  settling time deletes all the notes, and the links in every set-aside folder. Keep a copy of the
+  file. Putting it back fills the albums again, though it doesn't bring those back.
+- **A link can grant a clearance if .clearances is deleted while the watcher is stopped, and the
+  `clearances:` line is misspelled.** Include hidden files when you copy a library, and mend what
+  problems.txt names before you change links.
+
 ### Adding and removing links
 
+- **Two ways of emptying an album take tags off.** One is removing its only link, as `rm ALBUM/*` does
+  if it has just one. The other is a deletion that stalls for longer than the settling time, which
+  counts as removing the links that it has reached. To be safe, move the album's folder out of albums/
+  and delete it there. On a slow disk, choose a longer `--settle`.
+- **A link that has yet to settle wins over a later edit of the tag file.** If you add a photo to
+  `beach and not people` and then tag it `people`, the watcher takes `people` off. Let your changes to
+  links settle before you edit those photos' tags. With `--once`, that means running it in between.
+- **A removal is forgotten, with no note, if its photo is moved before it settles.** With `--once`,
+  that's any time between two runs. The link comes back, so remove it again.
+- **While an album can't be written, a removal from it counts over and over.** If you remove a link and
+  write-protect the folder before that settles, the tag is taken off each time that you write it back.
+  If the removal was refused, adding that photo to another album is refused with it. problems.txt only
+  says that access to one of the watcher's files is denied. Make the album writable, and let it settle.
+- **Very long definitions are slow, and even a clear change may be undone as "too intricate".** The
+  watcher gives each photo a second. If two albums share 16 pairs such as `(island1 and theme1) or …`,
+  moving 200 links between them takes about 18 seconds. With 20 pairs it takes over three minutes, and
+  every move is undone. Edit the tag files instead, or use one tag in place of the shared part.
 - **Deleting a selection after the watcher has added a link counts as removing those links,** even if
   they were the whole album when they were selected. To keep the tags, delete the album's folder.
 - **Removing all but the links that the watcher is just making counts as deleting the album,** so they
@@ -206,6 +237,13 @@ didn't want, the log says what that was, and you can put it right in the tag fil
 
 ### Moving links
 
+- **A move loses the photo's tag if what arrives isn't a link in an album,** and no note says so. That
+  happens if you copy the photo itself across and then delete its link. It also happens if you move the
+  link into a new folder in albums/, and that settles before the folder has a line in albums.txt. Move
+  the link itself, and let the watcher make a new album before you move links into it.
+- **A move that has yet to settle goes to whichever photo has the path by then.** If you move
+  IMG_1.jpg's link, file that photo away and import a new IMG_1.jpg, the new one gets the tag. Let
+  moves settle before you rearrange photos/.
 - **A move counts only as an addition if the album that it left is emptied, redefined or finished, or
   has no ledger that counts.** So does one whose photo may still have a link in that album, in a folder
   or under a hidden name. Take the old tag off in the tag file.
@@ -215,8 +253,19 @@ didn't want, the log says what that was, and you can put it right in the tag fil
   just then,** or was doing so when it was killed or the disk failed. After a crash, run the watcher
   before you move links.
 
+### Finishing an album
+
+- **Any real file keeps a finished album's folders from going,** even one that a file manager left, if
+  it isn't one of the three that are named above. `._.DS_Store` keeps the album's folder, and
+  `desktop.ini` keeps its set-aside folder. Move or delete the files that problems.txt names.
+- **So do the watcher's own files, if one album's folder was moved into another.** That's set aside,
+  and when the other album is finished, problems.txt says that the .ledger and .stamp in there may be
+  photos. They aren't, so delete them.
+
 ### Copying and restoring
 
+- **An album that's begun with `cp -rs` of another isn't kept up to date,** since its .ledger is a
+  link. It keeps the other album's photos, and problems.txt names that link. Delete it.
 - **Restoring links without their ledger counts as adding and removing them by hand.** Restore .ledger
   along with them. Stop the watcher first if that could take longer than the settling time, or if it
   may be updating that album.
@@ -239,23 +288,23 @@ unreadable.
 - **An album gets just the photos that belong in it.** The photos chosen for an album are exactly those
   that match its definition and are within their dates. A clearance term matches exactly when the
   clearance is in force on each of its days. The plan leaves one link to each chosen photo, and takes
-  out everything else that it saw there. It may skip a photo that has just gone, or put off a new link
-  while changes by hand are undecided.
+  out everything else that it saw there, unless that's hidden. It may skip a photo that has just gone,
+  or put off a new link while changes by hand are undecided.
 
-  *The tests alone check* that such a link is made later, which date `for 30 days` ends on, and that a
+  *Only the tests check* that such a link is made later, which date `for 30 days` ends on, and that a
   pass updates every settled album, by the right definition.
 - **The watcher doesn't remove a photo.** The program removes only links that it has just checked,
   empty folders, and files that are named as its own, as notes or as a file manager's. It only moves
   things within albums/, even to clear an album away. It only writes over its own files, its notes, and
   the tag file of a photo whose links were changed. All of that goes by their paths.
 
-  *The tests alone check* that clearing away doesn't leave a real file under a hidden name.
+  *Only the tests check* that clearing away doesn't leave a real file under a hidden name.
 - **The watcher's own changes to links don't change tags.** No plan changes a link until the ledger
   marks it as changing. With that ledger, or the one that's saved afterward, no part of the change can
   be taken for a person's, as long as the watcher knows its own links when it sees them again. Nor is a
   link changed until the album's .stamp, which its ledger has to match, has been made afresh.
 
-  *The tests alone check* that it does know its own links, and that an earlier ledger doesn't match the
+  *Only the tests check* that it does know its own links, and that an earlier ledger doesn't match the
   new stamp. They also check that a ledger reads back after a crash or a power cut, that moving a photo
   or clearing an album away changes no tags, and that a link is spared if it's moved over something
   that the watcher is taking out.
@@ -264,9 +313,9 @@ unreadable.
   once its album has looked the same for the whole settling time. So **a deletion that stalls for
   longer than that counts as removing links by hand.**
 
-  *The tests alone check* how that time is set and measured, that an album keeps looking different
+  *Only the tests check* how that time is set and measured, that an album keeps looking different
   while it's being deleted, and that a link which the watcher makes meanwhile is overlooked.
-- **Only changes by hand lead to tag edits.** These are exactly the links that have been added, put in
+- **Only changes by hand lead to tag edits.** Those are exactly the links that have been added, put in
   again, removed or overwritten since the ledger was saved, and nothing else leads to a tag edit. An
   album has none while it's deleted, redefined or without a ledger that the watcher accepts. A link
   doesn't count if it was hidden, may be in a folder, or was being changed by the watcher.
@@ -278,7 +327,7 @@ unreadable.
   **It isn't proved that both halves of a move count in the same pass,** and so that a move is granted
   or undone as a whole.
 
-  *The tests alone check* which photo a link stands for, how it's told from its twin, which ledgers are
+  *Only the tests check* which photo a link stands for, how it's told from its twin, which ledgers are
   accepted, and that a move to a hidden name or by a link to a link is undone. They also check that
   each change goes on to be decided, and is undone with a note if it's refused.
 - **The watcher doesn't guess which tags to change.** A photo's tags are only edited if there's one
@@ -286,7 +335,7 @@ unreadable.
   its dates, no clearance term would change, and the search for it finishes. The edit is then saved, or
   else refused.
 
-  *The tests alone check* that a search is stopped after a second's work on one photo, and no sooner.
+  *Only the tests check* that a search is stopped after a second's work on one photo, and no sooner.
   **The change is then undone, even if it was clear.**
 - **An edit changes only the tags.** Every line of a tag file but its `tags:` line stays the same, byte
   for byte, so no date is ever changed.
@@ -295,25 +344,25 @@ unreadable.
   top. No removal leads to an edit if the pass found a link to that photo in a folder in any album, or
   in its record of the folders that were set aside.
 
-  *The tests alone check* how those links are found, what that record holds, and that the link comes
+  *Only the tests check* how those links are found, what that record holds, and that the link comes
   back with a note.
 - **Links keep their names, and are only numbered if they have to be.** No two links in a plan have one
   name, provided that the system never lists a name twice in a folder. A link that's there keeps its
   name. One that's put back gets its old name, unless another link that had that name keeps it. Any
   other gets its photo's file name, unless another link in the plan has it.
 
-  *The tests alone check* which number a link gets, and that the plain name is still in use once
+  *Only the tests check* which number a link gets, and that the plain name is still in use once
   everything has settled.
 - **No link grants or ends a clearance.** No tag edit adds or removes a clearance that the pass knows
   of, or changes the days on which it's in force. A pass knows of each one that it read from
   albums.txt. If it found a mistake there, it also knows of each one that the pass before did.
 
-  *The tests alone check* that they're still known after a restart.
+  *Only the tests check* that they're still known after a restart.
 - **An album that's in albums.txt isn't cleared away.** A pass only starts to clear away an album's
   folder, note or set-aside folder if it has just found no mistake in albums.txt, and no album of
   exactly that name. Clearing a note away removes just that album's note.
 
-  *The tests alone check* that nothing else removes a note or what's been set aside, and that an album
+  *Only the tests check* that nothing else removes a note or what's been set aside, and that an album
   keeps them on a disk that ignores case. They also check that clearing waits for the settling time,
   stays inside its folder, removes everything or names it in problems.txt, and is finished after a
   crash.
