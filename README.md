@@ -374,7 +374,8 @@ the same dates, the change is undone with a note. The proof about clearances rel
 check comes before every save is proved. That a fair edit passes it is only tested, and so is that the
 other tags keep their spelling.
 
-Before each pass, it checks that the library's path still leads to the folder that it opened.
+Before each pass, the watcher checks that the library's path still leads to the folder that it opened,
+and exits if it doesn't, as when a folder above has been moved.
 
 ## What's only tested
 
