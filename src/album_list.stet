@@ -55,7 +55,7 @@ fn clearances_on(line: Str) -> Tags? {
 }
 
 fn AlbumList.add_line(edit self, line: Str, today: Date, edit seen: Seen) {
-  // The albums after it would pass for part of a comment, and so be retired.
+  // The albums after it would pass for part of a comment, and so be finished.
   if tag_files.has_unusual_ending(unicode.trim(line)) {
     fail Mistake { message: "it has an unusual line ending" }
   }

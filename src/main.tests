@@ -444,7 +444,7 @@ test "while the list has a mistake, albums keep their definitions and photos sti
   })
 }
 
-test "a list with unusual line endings retires no album" with scenarios {
+test "a list with unusual line endings finishes no album" with scenarios {
   sample.in_mode(:once, () => {
     staff.write("albums.txt", "# Ours\n{text_of("albums.txt")}".replace("\n", "\r"))
     expect run_once().exit_code == 1
