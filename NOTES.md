@@ -76,6 +76,8 @@ Changes by hand:
   `ALBUM/NAME`, and not if it reaches the album under some other name.
 
 Folders and hidden names in an album:
+- A link in a folder counts at any depth and under any name. It only comes back at the top if its photo
+  still belongs in the album.
 - If a removal is undone because the photo has a link in a folder inside another album, so are the
   other changes to that photo's links. The link still counts once its folder has been set aside, for
   as long as some album is missing the photo's link.
@@ -85,8 +87,9 @@ Folders and hidden names in an album:
   can't be read. While it can't be read, no folder is set aside, and problems.txt says so.
 - A link that's moved over a real file just before that's set aside is moved back. If the watcher is
   killed or the disk fails in between, it counts as removed.
-- Hidden files and folders in an album are left alone, unless they're links that have just been renamed
-  or moved there. A hidden link that had already settled undoes no removal from another album.
+- A hidden link at an album's top counts as renamed whenever its photo's own link there is missing. It
+  counts as moved if it's new, and another album is missing the photo. Anything else that's hidden is
+  ignored, so a hidden link that had already settled undoes no removal from another album.
 - All the changes to a photo's links are undone along with a move to a hidden name. So they are if a
   new link, even one that's hidden or in a folder, leads to its link in another album and that's
   missing. That also goes by the target ending in `ALBUM/NAME`.

@@ -107,7 +107,7 @@ photo in the album that it was moved to.
 - A link that has left one album, while its photo was put in another, has been moved, even if something
   else has taken its name. One that's only overwritten comes back, and changes no tag.
 - A move to a hidden name at the top of another album is undone. So is one that's made by linking to
-  the photo's link, and removing that before it settles. The stray link goes, the old one comes back,
+  the photo's link, and removing that before it settles. The new link goes, the old one comes back,
   and its album's note names the photo.
 
 An album holds only links, so a real file or a folder that you put in one is moved to its set-aside
