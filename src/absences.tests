@@ -1,8 +1,8 @@
-import server/scenarios { start_command, wait }
+import server/scenarios { wait }
+import ./testing/runs { run_once, sync }
 import ./testing/samples/summer_campaign {
   during_campaign, expect_whole, put_summer_back, take_out_summer,
 }
-import ./testing/runs { run_once, sync }
 import ./testing/staff { album, note }
 
 test "an album is finished once a sound list has been without it for long enough" {

@@ -1,9 +1,9 @@
 // A library with clearances, in scenes that run the real main.
 import server/scenarios { move_clock, start_command, wait }
+import ./testing/runs { Mode, recover, run_once, run_with_faults, run_with_faults_on_one_day, sync }
 import ./testing/samples/beaches_and_forts
 import ./testing/samples/overlapping_albums
 import ./testing/scenes { Sample }
-import ./testing/runs { Mode, recover, run_once, run_with_faults, run_with_faults_on_one_day, sync }
 import ./testing/staff { add_albums, album, edit_list, note, text_of }
 
 const first_list = """

@@ -1,10 +1,10 @@
 // Campaigns end, both while the real main is watching and between runs with --once.
 import server/scenarios { main_host, wait }
+import ./testing/runs { run_once, sync }
+import ./testing/samples/overlapping_albums
 import ./testing/samples/summer_campaign {
   Scene, during_campaign, expect_summer_gone, expect_whole, put_summer_back, take_out_summer,
 }
-import ./testing/samples/overlapping_albums
-import ./testing/runs { run_once, sync }
 import ./testing/staff { album, note, text_of }
 
 fn expect_summer_to_go(scene: Scene) {

@@ -1,11 +1,10 @@
 // The real main is stopped at each of its file operations in turn as it clears an album away, to
 // crash it or to have the staff act just then.
-import sim
 import server/scenarios
+import ./testing/runs { recover, run_once, run_with_faults, run_with_pause, sync }
 import ./testing/samples/summer_campaign {
   during_campaign, expect_summer_gone, put_summer_back, take_out_summer,
 }
-import ./testing/runs { recover, run_once, run_with_faults, run_with_pause, sync }
 import ./testing/staff { album, text_of }
 
 // Summer's line has been taken out, and the next run has some of everything to clear away.

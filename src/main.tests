@@ -1,8 +1,8 @@
 // These tests run the real main on a simulated machine.
 import server/scenarios { CommandResult, main_host, move_clock, run_command }
+import ./testing/runs { run_once, sync }
 import ./testing/samples/dated_photos { expect_albums_as_at_first, sample }
 import ./testing/samples/overlapping_albums
-import ./testing/runs { run_once, sync }
 import ./testing/staff { album, note, text_of }
 
 test "albums are filled, and a second run changes nothing" with scenarios {

@@ -1,7 +1,7 @@
 // The staff drag links into folders inside other albums.
 import server/scenarios { main_host, wait }
-import ./testing/samples/beaches_and_forts { all_beaches, sample }
 import ./testing/runs { run_once }
+import ./testing/samples/beaches_and_forts { all_beaches, sample }
 import ./testing/staff { add_albums, album, drag, keep_busy, note, text_of }
 
 fn expect_bay_to_be_back() {

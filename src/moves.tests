@@ -1,7 +1,7 @@
 // The staff move links between albums, mostly in ways that leave less to see than a plain move.
 import server/scenarios { CommandResult, wait }
-import ./testing/samples/overlapping_albums { expect_all_as_at_first, sample }
 import ./testing/runs { Mode, meddle, recover, run_once, run_with_faults, sync }
+import ./testing/samples/overlapping_albums { expect_all_as_at_first, sample }
 import ./testing/staff { add_albums, add_photo, album, drag, keep_busy, note, tags, text_of }
 
 const for_print = "Beaches for print"

@@ -1,8 +1,8 @@
 // The staff read the notes, mostly after the real main has failed to do what they're about.
 import server/scenarios { move_clock, wait }
+import ./testing/runs { recover, run_once, run_with_faults, sync }
 import ./testing/samples/beaches_and_forts { all_beaches, sample }
 import ./testing/samples/overlapping_albums
-import ./testing/runs { recover, run_once, run_with_faults, sync }
 import ./testing/staff { album, note, text_of }
 
 test "a note doesn't say that a file has been moved until it has" with scenarios {

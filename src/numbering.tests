@@ -1,7 +1,7 @@
 // Photos that share a file name get numbered links.
 import server/scenarios
-import ./testing/samples/photos_in_a_folder { all_beaches, sample }
 import ./testing/runs { Mode, sync }
+import ./testing/samples/photos_in_a_folder { all_beaches, sample }
 import ./testing/staff { add_photo, album, drag, text_of }
 
 test "photos that move together are numbered as when an album is first filled" with scenarios {

@@ -2,8 +2,8 @@
 // staff act just then.
 import server/scenarios { main_host, move_clock, power_loss, start_command, wait }
 import ./ledgers { Doubt }
-import ./testing/samples/dated_photos { sample }
 import ./testing/runs { meddle, recover, run_with_faults_on_one_day, sync }
+import ./testing/samples/dated_photos { sample }
 import ./testing/staff { album, note, text_of }
 
 const fort_tags = "tags: beach, print\n"

@@ -1,8 +1,7 @@
 // The library is backed up and restored, while the real main is watching and between its runs.
-import sim
 import server/scenarios { run_command }
-import ./testing/samples/overlapping_albums { expect_all_as_at_first, sample }
 import ./testing/runs { Mode, recover, run_once, run_with_faults, run_with_pause, sync }
+import ./testing/samples/overlapping_albums { expect_all_as_at_first, sample }
 import ./testing/staff { Chore, album, edit_list, note, tags, text_of }
 
 const expired = "tags: beach, print\nuntil: 2020-01-01\n"

@@ -1,9 +1,9 @@
 // The staff write one tag in several ways.
 import json
 import server/scenarios
+import ./testing/runs { run_once, sync }
 import ./testing/samples/beaches_and_forts { all_beaches, sample }
 import ./testing/samples/overlapping_albums
-import ./testing/runs { run_once, sync }
 import ./testing/staff { add_albums, album, text_of }
 
 test "a pasted definition keeps out the photos that it bars" with scenarios {

@@ -1,8 +1,8 @@
 // These tests leave the real main running on a simulated machine, while the staff work.
 import server/scenarios { HostProcess, main_host, move_clock, start_command, wait }
+import ./testing/runs
 import ./testing/samples/dated_photos { expect_albums_as_at_first, sample }
 import ./testing/scenes { Sample }
-import ./testing/runs
 import ./testing/staff { album, note, text_of }
 
 // It's 09:00 UTC, which is 05:00 in the eastern Caribbean.

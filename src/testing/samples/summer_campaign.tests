@@ -1,7 +1,7 @@
 // The library of a campaign that's about to end.
 import server/scenarios { HostProcess, wait }
-import ../scenes { Sample }
 import ../runs { Mode, run_once }
+import ../scenes { Sample }
 import ../staff { album, note, text_of }
 
 pub const album_list = "Beaches = beach\nSummer = summer\nSummer 2 = summer\n"
